@@ -1,0 +1,22 @@
+# Notes
+
+## Open questions about the spec
+- **Do several reads of the very same block each need a group of their own?** The spec speaks of
+  "simultaneous reads of one popular block", but also of "reusing pieces already fetched". Here one
+  fetch answers everyone who waits for that block, and the separate groups go to different blocks
+  of the same drive. Plain copies get the same reuse, so it doesn't tilt the comparison.
+- **What becomes of a request that the working drives can't recover?** Here it keeps its place,
+  holds nobody up, and can be served once enough drives are restored.
+- **Which plain copies use "the same space"?** Here it's the same number of drives, each a whole
+  copy of one data drive. Where they don't divide evenly, the most requested drives get the extra
+  copies. Copies that are striped over the spare drives aren't compared.
+
+## Rules that must always hold
+1. No drive is read more than once in a round.
+2. A failed drive is never read.
+3. Every block that I get back is byte for byte the one that was stored.
+4. The oldest request that the working drives can recover, by any XOR at all, is served in the next
+   round, however popular the others are.
+5. My request is never lost, and never answered twice.
+6. My request doesn't wait while idle drives and the pieces already fetched could serve it.
+7. The comparison gives parity and plain copies the same space, requests, failures and scheduler.
