@@ -1,0 +1,89 @@
+// Says which XOR combination each drive stores.
+//
+// Drives are numbered from 0, with the data drives first. Row r of each other drive is the XOR of
+// row r of some of the data drives.
+import ./drive_set { DriveSet, first_drives, max_drives, members, only }
+
+pub type Layout { pub readonly data_drives: Size, mixes: List<DriveSet> }
+  where 1 <= data_drives <= mixes.size <= max_drives
+
+pub type LayoutError =
+  | no_data_drives
+  | too_many_drives
+  | empty_parity(Int)
+  | unknown_data_drive(Int)
+  | repeated_data_drive(Int)
+
+LayoutError is Shown {
+  fn text(self) -> Text {
+    match self {
+      :no_data_drives => "a layout needs at least one data drive"
+      :too_many_drives => "a layout can have at most {max_drives} drives"
+      :empty_parity(at) => "parity {at} lists no data drives"
+      :unknown_data_drive(drive) => "a parity lists drive {drive}, which isn't a data drive"
+      :repeated_data_drive(drive) => "a parity lists drive {drive} twice, which would cancel it"
+    }
+  }
+}
+
+// Stores every XOR of the data drives. With k of those, from 1 to 6, that takes 2^k - 1 drives, and
+// gives each block 2^(k - 1) separate groups of one or two drives.
+pub fn Layout.simplex(data_drives: Int) -> Layout fails LayoutError {
+  if data_drives < 1 { fail :no_data_drives }
+  if data_drives > max_drives.trailing_zeros() { fail :too_many_drives }
+
+  var parities = List<DriveSet>()
+  for mix in 1..=first_drives(data_drives) {
+    if not mix.is_power_of_two() { parities.push(mix) }
+  }
+
+  Layout.of_mixes(data_drives, parities)
+}
+
+// Sets width * height data drives out in a grid, and adds a parity drive for each line across and
+// each line down. That gives each block three separate groups, for much less space than a simplex.
+pub fn Layout.grid(width: Int, height: Int) -> Layout fails LayoutError {
+  if width < 1 or height < 1 { fail :no_data_drives }
+  if max(width, height) > max_drives { fail :too_many_drives }
+
+  across = List.filled_by(height, y => List.filled_by(width, x => y * width + x))
+  down = List.filled_by(width, x => List.filled_by(height, y => y * width + x))
+  Layout.custom(width * height, across + down)
+}
+
+// Adds a drive for each list in parities, which stores the XOR of the data drives in that list.
+pub fn Layout.custom(data_drives: Int, parities: [List<Int>]) -> Layout fails LayoutError {
+  if data_drives < 1 { fail :no_data_drives }
+  if data_drives > max_drives - parities.size { fail :too_many_drives }
+
+  var mixes = List<DriveSet>()
+  for at, sources in parities {
+    if sources.is_empty() { fail :empty_parity(at) }
+    var mix: DriveSet = 0
+    for drive in sources {
+      if not 0 <= drive < data_drives { fail :unknown_data_drive(drive) }
+      if drive_set.has(mix, drive) { fail :repeated_data_drive(drive) }
+      mix |= only(drive)
+    }
+
+    mixes.push(mix)
+  }
+
+  Layout.of_mixes(data_drives, mixes)
+}
+
+fn Layout.of_mixes(data_drives: Size, parities: [DriveSet]) -> Layout {
+  var mixes = List.filled_by(data_drives, drive => only(drive))
+  mixes.extend(parities)
+  Layout { data_drives, mixes }
+}
+
+// Returns the number of drives, both data and parity.
+pub fn Layout.drives(self) -> Size { @mixes.size }
+
+// Returns the data drives whose XOR a drive stores.
+pub fn Layout.sources(self, drive: Int) -> List<Int> {
+  require 0 <= drive < @drives()
+
+  members(@mixes[drive]).map(source => Int(source))
+}
