@@ -4,7 +4,7 @@
 // row r of some of the data drives.
 import ./drive_set { DriveSet, first_drives, max_drives, members, only }
 
-pub type Layout { pub readonly data_drives: Size, mixes: List<DriveSet> }
+pub type Layout { pub readonly data_drives: Size, internal readonly mixes: List<DriveSet> }
   where 1 <= data_drives <= mixes.size <= max_drives
 
 pub type LayoutError =

@@ -1,0 +1,96 @@
+// Finds a group that recovers a block from the drives that a round can still use.
+//
+// Most requests are met from a short table of small groups, at one AND for each. Elimination
+// handles the rest, so a group is never missed, however oddly the drives have failed.
+import ./drive_set { Drive, DriveSet, first_drives, is_within, members, only }
+import ./layout { Layout }
+import ./span { Span }
+
+// How to recover one data drive.
+type Target {
+  holders: DriveSet,  // The drives whose mixes include it. Every group has at least one of them.
+  small_groups: List<DriveSet>,  // Smallest first, starting with the drive itself.
+}
+
+pub type Groups { mixes: List<DriveSet>, targets: List<Target> }
+
+pub fn Groups.new(layout: Layout) -> Groups {
+  targets = List.filled_by(layout.data_drives, target => tabulate(layout.mixes, target))
+  Groups { mixes: layout.mixes, targets }
+}
+
+// Lists every group of one or two drives, and each parity together with its other data drives.
+fn tabulate(mixes: [DriveSet], target: Drive) -> Target {
+  var holders: DriveSet = 0, small_groups = List<DriveSet>()
+  for drive, mix in mixes {
+    if not drive_set.has(mix, target) { continue }
+    holders |= only(drive)
+    others = mix ^ only(target)
+    small_groups.push_unique(only(drive) | others)
+    for partner, partner_mix in mixes {
+      if partner_mix == others { small_groups.push_unique(only(drive) | only(partner)) }
+    }
+  }
+
+  small_groups.sort_by(group => group.count_ones())
+  Target { holders, small_groups }
+}
+
+// Returns a group for a data drive's block, or none if there isn't one. It may use the idle drives,
+// and the drives whose pieces of that block's row have been fetched, which cost nothing more.
+pub fn Groups.choose(self, target: Drive, idle: DriveSet, fetched: DriveSet) -> DriveSet? {
+  if @targets[target].holders & (idle | fetched) == 0 { return none }
+  if fetched != 0 { return @choose_with_reuse(target, idle, fetched) }
+
+  for group in @targets[target].small_groups {
+    if is_within(group, idle) { return group }
+  }
+
+  var reachable = Span.new()
+  reachable.add(@mixes, idle)
+  reachable.group_for(target)
+}
+
+fn Groups.choose_with_reuse(self, target: Drive, idle: DriveSet, fetched: DriveSet) -> DriveSet? {
+  var reachable = Span.new()
+  reachable.add(@mixes, fetched)
+  if reachable.group_for(target) is some(free) { return free }
+
+  var cheapest: DriveSet? = none, fewest_reads = Int.max_value()
+  for group in @targets[target].small_groups {
+    reads = (group & ~fetched).count_ones()
+    if is_within(group, idle | fetched) and reads < fewest_reads {
+      (cheapest, fewest_reads) = (group, reads)
+    }
+  }
+
+  if cheapest is not none { return cheapest }
+  reachable.add(@mixes, idle)
+  reachable.group_for(target)
+}
+
+// Returns the data drives that the working drives can recover.
+pub fn Groups.recoverable(self, working: DriveSet) -> DriveSet {
+  var reachable = Span.new(), found: DriveSet = 0
+  reachable.add(@mixes, working)
+  for target in members(first_drives(@targets.size)) {
+    if reachable.group_for(target) is not none { found |= only(target) }
+  }
+
+  found
+}
+
+// Returns groups that each recover a data drive's blocks, and have no drive in common. They're the
+// ones that a round uses if all of its requests are for that drive, in different rows.
+pub fn separate_groups(layout: Layout, data_drive: Int) -> List<List<Int>> {
+  require 0 <= data_drive < layout.data_drives
+
+  groups = Groups.new(layout)
+  var idle = first_drives(layout.drives()), found = List<List<Int>>()
+  while groups.choose(data_drive, idle, 0) is some(group) {
+    found.push(members(group).map(drive => Int(drive)))
+    idle &= ~group
+  }
+
+  found
+}

@@ -1,0 +1,49 @@
+import random
+import ./plain
+import ./samples
+
+test "a simplex gives each block a group for every two drives" {
+  expect separate_groups(Layout.simplex(3), 0) == [[0], [1, 3], [2, 4], [5, 6]]
+  data_drives = each(1..=6)
+  for target in 0..data_drives {
+    expect separate_groups(Layout.simplex(data_drives), target).size == 1 << (data_drives - 1)
+  }
+}
+
+test "a grid gives each block three groups" {
+  expect separate_groups(Layout.grid(3, 2), 4) == [[4], [1, 9], [3, 5, 7]]
+  expect separate_groups(Layout.grid(7, 7), each(0..49)).size == 3
+}
+
+test "a group is found when every small one is broken" {
+  // Drives 3, 5 and 2 store a^b, b^c and c, and no two of them give a.
+  expect Groups.new(Layout.simplex(3)).choose(0, 0b0101100, 0) == 0b0101100
+}
+
+test "a fetched piece is preferred to a new read" {
+  groups = Groups.new(Layout.simplex(3))
+  expect groups.choose(0, 0b1111110, 0) == 0b0001010
+  expect groups.choose(0, 0b0111110, 0b1000000) == 0b1100000
+}
+
+test "choose agrees with trying every XOR" (seed: u32) {
+  var rng = random.new(seed)
+  layout = samples.random_layout(edit rng)
+  groups = Groups.new(layout)
+  for _ in 0..20 {
+    usable = rng.next() & first_drives(layout.drives())
+    fetched = if rng.chance(0.5) { usable & rng.next() } else { 0 }
+    target = rng.below(layout.data_drives)
+    is_possible = plain.can_recover(plain.selected(layout.mixes, usable), target)
+    expect drive_set.has(groups.recoverable(usable), target) == is_possible
+
+    chosen = groups.choose(target, usable & ~fetched, fetched)
+    expect (chosen is not none) == is_possible
+    group = chosen else continue
+    expect group & ~usable == 0
+    expect plain.xor_all(plain.selected(layout.mixes, group)) == u64(1) << target
+    if plain.can_recover(plain.selected(layout.mixes, fetched), target) {
+      expect group & ~fetched == 0
+    }
+  }
+}
