@@ -1,0 +1,52 @@
+// With so few blocks, steps often name the same one.
+type Small = Int where 0 <= it < 3
+type Step = add(Small, Small) | remove(Small, Small)
+
+data Waiting { block: Block, request: Request }
+
+test "a backlog agrees with a plain list" (steps: List<Step>) {
+  var backlog = Backlog.new([3, 3, 3]), model = List<Waiting>(), added = 0
+  for round, step in steps {
+    match step {
+      :add(drive, row) => {
+        block = Block { drive, row }
+        expect backlog.add(block, round) == added
+        model.push(Waiting { block, request: Request { ticket: added, first_round: round } })
+        added += 1
+      }
+      :remove(drive, row) => {
+        block = Block { drive, row }
+        expected = model.filter(each => each.block == block).map(each => each.request)
+        if expected.is_empty() { continue }
+        expect backlog.remove(block) == Demand { row, first: expected[0], later: expected[1..] }
+        model.retain(each => each.block != block)
+      }
+    }
+
+    expect_same(backlog, model)
+  }
+}
+
+fn expect_same(backlog: Backlog, model: [Waiting]) {
+  expect backlog.size == model.size
+  for drives in 0..8 {
+    oldest = model.first_where(each => (drives >> each.block.drive) & 1 == 1)
+    expect backlog.oldest_among(u64(drives)) == oldest?.block
+  }
+
+  for drive in 0..3 {
+    for row in 0..3 {
+      is_wanted = model.any(each => each.block == Block { drive, row })
+      expect drive_set.has(backlog.wanted_in(row), drive) == is_wanted
+    }
+  }
+}
+
+test "a block that's served out of turn goes to the back when it's wanted again" {
+  var backlog = Backlog.new([3])
+  for row in 0..3 { _ = backlog.add(Block { drive: 0, row }, 0) }
+  _ = backlog.remove(Block { drive: 0, row: 1 })
+  _ = backlog.add(Block { drive: 0, row: 1 }, 0)
+  _ = backlog.remove(Block { drive: 0, row: 0 })
+  expect backlog.oldest_on(0).row == 2
+}
