@@ -1,0 +1,91 @@
+fn scheduler_for(layout: Layout) -> Scheduler {
+  Scheduler.new(layout, List.filled(layout.data_drives, Size(100)))
+}
+
+fn Scheduler.request_all(edit self, blocks: [(Int, Int)]) {
+  for (drive, row) in blocks { _ = @request(Block { drive, row }) }
+}
+
+// Runs a round, and returns the drive and row of each block that it served.
+fn Scheduler.served(edit self) -> List<(Int, Int)> {
+  @next_round()
+  @picks.map(pick => (pick.block.drive, pick.block.row))
+}
+
+test "seven drives serve four blocks of one drive in a round" {
+  var scheduler = scheduler_for(Layout.simplex(3))
+  scheduler.request_all([(0, 0), (0, 1), (0, 2), (0, 3), (0, 4)])
+  expect scheduler.served() == [(0, 0), (0, 1), (0, 2), (0, 3)]
+  expect scheduler.served() == [(0, 4)]
+  expect scheduler.served().is_empty()
+}
+
+test "one read answers everyone who wants the same block" {
+  var scheduler = scheduler_for(Layout.simplex(3))
+  scheduler.request_all([(1, 7)].repeat(1000))
+  expect scheduler.served() == [(1, 7)]
+  expect scheduler.plan.reads.size == 1 and scheduler.waiting() == 0
+}
+
+test "a fetched piece serves a request from far back in its queue" {
+  var scheduler = scheduler_for(Layout.simplex(2))
+  scheduler.set_working(0, false)
+  scheduler.request_all([(0, 9), (1, 0), (1, 1), (1, 9)])
+  expect scheduler.served() == [(0, 9), (1, 9)]
+  expect scheduler.plan.reads.size == 2
+}
+
+test "a group doesn't take a drive that has a request of its own" {
+  var scheduler = scheduler_for(Layout.grid(2, 2))
+  scheduler.request_all([(0, 0), (0, 1), (0, 2), (1, 3), (2, 4), (3, 5)])
+  expect scheduler.served() == [(0, 0), (1, 3), (2, 4), (3, 5)]
+}
+
+test "the oldest request takes a popular drive if it needs to" {
+  var scheduler = scheduler_for(Layout.simplex(2))
+  scheduler.set_working(1, false)
+  scheduler.request_all([(1, 9), (0, 0), (0, 1), (0, 2)])
+  expect scheduler.served() == [(1, 9)]
+}
+
+test "a request that can't be recovered holds nobody up, and keeps its place" {
+  var scheduler = scheduler_for(Layout.simplex(2))
+  scheduler.set_working(0, false)
+  scheduler.set_working(2, false)
+  scheduler.request_all([(0, 0), (1, 1)])
+  expect scheduler.served() == [(1, 1)]
+  expect not scheduler.has_work() and scheduler.waiting() == 1
+
+  scheduler.request_all([(1, 2)])
+  scheduler.set_working(2, true)
+  expect scheduler.served() == [(0, 0)]
+}
+
+// Tries every order of `count` requests for different rows, and returns how many of those orders
+// had each number of requests served in one round.
+fn served_counts(layout: Layout, count: Int) -> Map<Int, Int> {
+  var scheduler = scheduler_for(layout), counts = Map<Int, Int>()
+  for order in 0..layout.data_drives.pow(count) {
+    var digits = order
+    for row in 0..count {
+      _ = scheduler.request(Block { drive: digits % layout.data_drives, row })
+      digits /= layout.data_drives
+    }
+
+    counts.increment(scheduler.served().size)
+    while scheduler.has_work() { scheduler.next_round() }
+  }
+
+  counts
+}
+
+test "seven drives serve any four requests in one round" {
+  expect served_counts(Layout.simplex(3), 4) == Map.of_pairs([(4, 81)])
+}
+
+test "fifteen drives serve at least six of any eight requests, and nearly always all" {
+  set_time_limit(120s)
+  counts = served_counts(Layout.simplex(4), 8)
+  expect counts.all((served, _) => served >= 6)
+  expect counts[8] * 100 >= 97 * 65_536
+}
