@@ -1,0 +1,42 @@
+import random
+import ./plain
+
+fn plain_xor(a: [u8], b: [u8]) -> List<u8> {
+  List.filled_by(max(a.size, b.size), at => (a.get(at) else 0) ^ (b.get(at) else 0))
+}
+
+test "xor_into agrees with a byte at a time, on both sides of a vector's width" {
+  var rng = random.new(1)
+  a = rng.bytes(each(0, 1, 31, 32, 33, 200))
+  b = rng.bytes(each(0, 1, 31, 32, 33, 200))
+  var total = copy a
+  xor_into(edit total, b)
+  expect total == plain_xor(a, b)
+}
+
+test "every group gives back every block, whatever the drives' lengths" (
+  data: [List<u8>; 3],
+  small_size: u8,
+) {
+  block_size = 1 + Int(small_size) % 5
+  layout = Layout.simplex(3)
+  drives = Drives.new(layout, block_size, data.list())
+  for drive, bytes in data {
+    blocks = bytes.chunks(block_size).list()
+    expect drives.rows(drive) == blocks.size
+    for row, expected in blocks {
+      fetched = drives.fetch(List.filled_by(7, each => Read { drive: each, row }))
+      for group in u64(1)..128 {
+        if plain.xor_all(plain.selected(layout.mixes, group)) != u64(1) << drive { continue }
+        expect fetched.rebuild(Block { drive, row }, group) == expected
+      }
+    }
+  }
+}
+
+test "a block may be larger than any drive" {
+  drives = Drives.new(Layout.simplex(2), Int.max_value(), [[1, 2, 3], [7]])
+  fetched = drives.fetch([Read { drive: 0, row: 0 }, Read { drive: 2, row: 0 }])
+  expect drives.rows(0) == 1
+  expect fetched.rebuild(Block { drive: 1, row: 0 }, 0b101) == [7]
+}
