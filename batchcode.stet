@@ -1,9 +1,23 @@
 // Serves many reads of one busy drive at once, by combining parity from drives that would otherwise
 // sit idle.
+//
+// Choose a Layout, store your data in a Mirror, make requests, and call serve_round.
 
 pub module
 
+import ./src/backlog
+import ./src/drive_set
 import ./src/layout
+import ./src/mirror
+import ./src/plan
 
+pub type Drive = drive_set.Drive
 pub type Layout = layout.Layout
 pub type LayoutError = layout.LayoutError
+
+pub type Mirror = mirror.Mirror
+pub type MirrorError = mirror.MirrorError
+pub type Block = backlog.Block
+pub type Round = mirror.Round
+pub type Reply = mirror.Reply
+pub type Read = plan.Read

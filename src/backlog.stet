@@ -8,8 +8,16 @@ pub data Block { drive: Int, row: Int }
 // Tickets rise, so the oldest request has the lowest.
 pub data Request { ticket: Int, first_round: Int }
 
+// Returns how many rounds a request has waited if it's served in this one, which is counted.
+pub fn Request.wait_until(self, round: Int) -> Int { round - @first_round + 1 }
+
 // All the requests for one block, oldest first. Most blocks have one, which needs no allocation.
 pub data Demand { row: Int, first: Request, later: List<Request> = [] }
+
+pub fn Demand.each_request(self, visit: fn(Request)) {
+  visit(@first)
+  for request in @later { visit(request) }
+}
 
 // One data drive's demands, oldest first. One that's served out of turn leaves a gap, so that the
 // others keep their positions. There's never a gap at the front.

@@ -40,3 +40,5 @@ pub Members is Iterator {
     drive
   }
 }
+
+pub fn to_list(set: DriveSet) -> List<Int> { members(set).map(drive => Int(drive)) }

@@ -80,15 +80,11 @@ pub fn Groups.recoverable(self, working: DriveSet) -> DriveSet {
   found
 }
 
-// Returns groups that each recover a data drive's blocks, and have no drive in common. They're the
-// ones that a round uses if all of its requests are for that drive, in different rows.
-pub fn separate_groups(layout: Layout, data_drive: Int) -> List<List<Int>> {
-  require 0 <= data_drive < layout.data_drives
-
-  groups = Groups.new(layout)
-  var idle = first_drives(layout.drives()), found = List<List<Int>>()
-  while groups.choose(data_drive, idle, 0) is some(group) {
-    found.push(members(group).map(drive => Int(drive)))
+// Returns the groups that a round uses if all of its requests are for different rows of one drive.
+pub fn Groups.separate(self, target: Drive) -> List<DriveSet> {
+  var idle = first_drives(@mixes.size), found = List<DriveSet>()
+  while @choose(target, idle, 0) is some(group) {
+    found.push(group)
     idle &= ~group
   }
 

@@ -3,16 +3,16 @@ import ./plain
 import ./samples
 
 test "a simplex gives each block a group for every two drives" {
-  expect separate_groups(Layout.simplex(3), 0) == [[0], [1, 3], [2, 4], [5, 6]]
+  expect Layout.simplex(3).separate_groups(0) == [[0], [1, 3], [2, 4], [5, 6]]
   data_drives = each(1..=6)
   for target in 0..data_drives {
-    expect separate_groups(Layout.simplex(data_drives), target).size == 1 << (data_drives - 1)
+    expect Layout.simplex(data_drives).separate_groups(target).size == 1 << (data_drives - 1)
   }
 }
 
 test "a grid gives each block three groups" {
-  expect separate_groups(Layout.grid(3, 2), 4) == [[4], [1, 9], [3, 5, 7]]
-  expect separate_groups(Layout.grid(7, 7), each(0..49)).size == 3
+  expect Layout.grid(3, 2).separate_groups(4) == [[4], [1, 9], [3, 5, 7]]
+  expect Layout.grid(7, 7).separate_groups(each(0..49)).size == 3
 }
 
 test "a group is found when every small one is broken" {

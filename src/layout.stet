@@ -3,6 +3,7 @@
 // Drives are numbered from 0, with the data drives first. Row r of each other drive is the XOR of
 // row r of some of the data drives.
 import ./drive_set { DriveSet, first_drives, max_drives, members, only }
+import ./groups { Groups }
 
 pub type Layout { pub readonly data_drives: Size, internal readonly mixes: List<DriveSet> }
   where 1 <= data_drives <= mixes.size <= max_drives
@@ -85,5 +86,13 @@ pub fn Layout.drives(self) -> Size { @mixes.size }
 pub fn Layout.sources(self, drive: Int) -> List<Int> {
   require 0 <= drive < @drives()
 
-  members(@mixes[drive]).map(source => Int(source))
+  drive_set.to_list(@mixes[drive])
+}
+
+// Returns groups of drives that each recover a data drive's blocks, and have no drive in common. So
+// that many of its blocks can be served in one round.
+pub fn Layout.separate_groups(self, data_drive: Int) -> List<List<Int>> {
+  require 0 <= data_drive < @data_drives
+
+  Groups.new(self).separate(data_drive).map(drive_set.to_list)
 }

@@ -1,0 +1,121 @@
+// Joins the scheduler to the drives, and checks what callers pass in.
+import ./backlog { Block }
+import ./drive_set { Drive, DriveSet, members }
+import ./drives { Drives }
+import ./layout { Layout }
+import ./plan { Read }
+import ./scheduler { Scheduler }
+
+// A set of simulated drives that holds some data and its parity, and serves it in rounds.
+pub type Mirror { pub readonly layout: Layout, drives: Drives, scheduler: Scheduler }
+
+pub type MirrorError =
+  | bad_block_size(Int)
+  | wrong_data_drive_count(Int)
+  | no_such_block(Block)
+  | no_such_drive(Int)
+
+MirrorError is Shown {
+  fn text(self) -> Text {
+    match self {
+      :bad_block_size(size) => "a block size has to be at least 1, and not {size}"
+      :wrong_data_drive_count(count) => "the layout doesn't have {count} data drives"
+      :no_such_block(block) => "there's no block of data at row {block.row} of drive {block.drive}"
+      :no_such_drive(drive) => "there's no drive {drive}"
+    }
+  }
+}
+
+// What one round read and served. The first round's number is 1.
+pub data Round { number: Int, reads: List<Read>, replies: List<Reply> }
+
+// The answer to one request.
+pub type Reply {
+  pub readonly ticket: Int,
+  pub readonly block: Block,
+  pub readonly bytes: Frozen<List<u8>>,  // Shared by the round's replies for this block.
+  pub readonly waited: Int,  // In rounds. It's 1 if the very next round served the request.
+  members: DriveSet,
+}
+
+// Returns the drives whose pieces were XORed to make the block.
+pub fn Reply.group(self) -> List<Int> { drive_set.to_list(@members) }
+
+// Stores data, which has the bytes of each of the layout's data drives. Those may differ in length.
+// Each is cut into blocks, of which the last may be short.
+pub fn Mirror.new(layout: Layout, block_size: Int, take data: List<List<u8>>) -> Mirror
+    fails MirrorError {
+  if block_size < 1 { fail :bad_block_size(block_size) }
+  if data.size != layout.data_drives { fail :wrong_data_drive_count(data.size) }
+
+  drives = Drives.new(layout, block_size, data)
+  scheduler = Scheduler.new(layout, List.filled_by(layout.data_drives, drive => drives.rows(drive)))
+  Mirror { layout, drives, scheduler }
+}
+
+// Returns how many blocks a data drive has.
+pub fn Mirror.rows(self, data_drive: Int) -> Size {
+  require 0 <= data_drive < @layout.data_drives
+
+  @drives.rows(data_drive)
+}
+
+// Asks for a block, and returns the ticket that its reply will have. Tickets count up from 0.
+pub fn Mirror.request(edit self, block: Block) -> Int fails MirrorError {
+  @check_block(block)
+  @scheduler.request(block)
+}
+
+// Runs one round, in which each working drive reads at most one piece. It serves the oldest request
+// that can be recovered, and then others until the idle drives can serve no more.
+pub fn Mirror.serve_round(edit self) -> Round {
+  @scheduler.next_round()
+  number = @scheduler.round
+  fetched = @drives.fetch(@scheduler.plan.reads)
+  var replies = List<Reply>()
+  replies.reserve(@scheduler.picks.size)
+  for pick in @scheduler.picks {
+    bytes = Frozen.of(fetched.rebuild(pick.block, pick.group))
+    pick.demand.each_request(request => replies.push(Reply {
+      ticket: request.ticket,
+      block: pick.block,
+      bytes,
+      waited: request.wait_until(number),
+      members: pick.group,
+    }))
+  }
+
+  Round { number, reads: @scheduler.plan.reads, replies }
+}
+
+// Whether the next round would serve anything. Loop on this and not on waiting(), which also counts
+// the requests that have to wait for a drive to be restored.
+pub fn Mirror.has_work(self) -> Bool { @scheduler.has_work() }
+
+// Returns how many requests haven't been answered.
+pub fn Mirror.waiting(self) -> Size { @scheduler.waiting() }
+
+// Takes a drive out of use. It keeps its bytes, but isn't read until it's restored.
+pub fn Mirror.fail_drive(edit self, drive: Int) fails MirrorError {
+  @scheduler.set_working(@check_drive(drive), false)
+}
+
+pub fn Mirror.restore_drive(edit self, drive: Int) fails MirrorError {
+  @scheduler.set_working(@check_drive(drive), true)
+}
+
+// Whether some XOR of the working drives gives the block.
+pub fn Mirror.can_recover(self, block: Block) -> Bool fails MirrorError {
+  @check_block(block)
+  drive_set.has(@scheduler.recoverable, block.drive)
+}
+
+internal fn Mirror.check_block(self, block: Block) fails MirrorError {
+  is_stored = 0 <= block.drive < @layout.data_drives and 0 <= block.row < @rows(block.drive)
+  if not is_stored { fail :no_such_block(block) }
+}
+
+internal fn Mirror.check_drive(self, drive: Int) -> Drive fails MirrorError {
+  if not 0 <= drive < @layout.drives() { fail :no_such_drive(drive) }
+  drive
+}

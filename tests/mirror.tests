@@ -1,0 +1,57 @@
+// These see only what a user of the package would.
+import batchcode { Block, Layout, Mirror }
+
+fn small_mirror() -> Mirror {
+  data = ["release-day", "docs", ""].map(text => copy text.bytes)
+  Mirror.new(Layout.simplex(3), 3, data)
+}
+
+test "four blocks of one drive come back in one round, from separate groups" {
+  var mirror = small_mirror()
+  for row in 0..4 { expect mirror.request(Block { drive: 0, row }) == row }
+  round = mirror.serve_round()
+  expect round.number == 1 and round.reads.size == 7
+  expect round.replies.map(reply => reply.bytes.utf8_lossy()) == ["rel", "eas", "e-d", "ay"]
+  expect round.replies.map(reply => reply.group()) == mirror.layout.separate_groups(0)
+  expect round.replies.all(reply => reply.waited == 1)
+}
+
+test "a request waits for a drive to be restored if nothing can recover it" {
+  var mirror = small_mirror()
+  block = Block { drive: 1, row: 1 }
+  for drive in [1, 3, 5, 6] { mirror.fail_drive(drive) }
+  _ = mirror.request(block)
+  expect not mirror.can_recover(block) and not mirror.has_work()
+  expect mirror.serve_round().reads.is_empty() and mirror.waiting() == 1
+
+  mirror.restore_drive(6)
+  expect mirror.can_recover(block) and mirror.has_work()
+  [reply] = mirror.serve_round().replies else panic("there's one reply")
+  expect reply.bytes.utf8_lossy() == "s" and reply.waited == 2 and reply.group() == [4, 6]
+}
+
+test "a block that isn't stored is refused, and takes no ticket" {
+  var mirror = small_mirror()
+  (drive, row) = each((0, 4), (0, -1), (1, 2), (2, 0), (3, 0), (-1, 0), (0, Int.max_value()))
+  block = Block { drive, row }
+  expect mirror.request(block) fails :no_such_block(_)
+  expect mirror.can_recover(block) fails :no_such_block(_)
+  expect mirror.waiting() == 0 and mirror.request(Block { drive: 0, row: 0 }) == 0
+}
+
+test "a drive that doesn't exist is refused" {
+  var mirror = small_mirror()
+  drive = each(-1, 7, 64)
+  expect mirror.fail_drive(drive) fails :no_such_drive(_)
+  expect mirror.restore_drive(drive) fails :no_such_drive(_)
+}
+
+test "a mirror needs a block size, and the bytes of each data drive" {
+  expect Mirror.new(Layout.simplex(1), each(0, -1), [[1]]) fails :bad_block_size(_)
+  expect Mirror.new(Layout.simplex(2), 8, [[1]]) fails :wrong_data_drive_count(1)
+}
+
+test "a mirror may be empty" {
+  var mirror = Mirror.new(Layout.simplex(2), 8, [[], []])
+  expect mirror.rows(0) == 0 and mirror.serve_round().replies.is_empty()
+}
