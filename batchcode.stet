@@ -6,10 +6,12 @@
 pub module
 
 import ./src/backlog
+import ./src/comparison
 import ./src/drive_set
 import ./src/layout
 import ./src/mirror
 import ./src/plan
+import ./src/waits
 
 pub type Drive = drive_set.Drive
 pub type Layout = layout.Layout
@@ -21,3 +23,8 @@ pub type Block = backlog.Block
 pub type Round = mirror.Round
 pub type Reply = mirror.Reply
 pub type Read = plan.Read
+
+pub type Event = comparison.Event
+pub type Comparison = comparison.Comparison
+pub type Outcome = comparison.Outcome
+pub type Waits = waits.Waits

@@ -73,6 +73,15 @@ pub fn Layout.custom(data_drives: Int, parities: [List<Int>]) -> Layout fails La
   Layout.of_mixes(data_drives, mixes)
 }
 
+// Returns a layout with as many drives, in which each spare one is a copy of a data drive. They're
+// dealt out in the given order, so those that come first get any that are left over.
+internal fn Layout.plain_copies(self, order: [Int]) -> Layout {
+  require order.size == @data_drives
+
+  copies = List.filled_by(@drives() - @data_drives, spare => only(order[spare % order.size]))
+  Layout.of_mixes(@data_drives, copies)
+}
+
 fn Layout.of_mixes(data_drives: Size, parities: [DriveSet]) -> Layout {
   var mixes = List.filled_by(data_drives, drive => only(drive))
   mixes.extend(parities)

@@ -1,5 +1,6 @@
 // Joins the scheduler to the drives, and checks what callers pass in.
 import ./backlog { Block }
+import ./comparison { Comparison, Event }
 import ./drive_set { Drive, DriveSet, members }
 import ./drives { Drives }
 import ./layout { Layout }
@@ -49,8 +50,12 @@ pub fn Mirror.new(layout: Layout, block_size: Int, take data: List<List<u8>>) ->
   if data.size != layout.data_drives { fail :wrong_data_drive_count(data.size) }
 
   drives = Drives.new(layout, block_size, data)
-  scheduler = Scheduler.new(layout, List.filled_by(layout.data_drives, drive => drives.rows(drive)))
+  scheduler = Scheduler.new(layout, data_rows(layout, drives))
   Mirror { layout, drives, scheduler }
+}
+
+fn data_rows(layout: Layout, drives: Drives) -> List<Size> {
+  List.filled_by(layout.data_drives, drive => drives.rows(drive))
 }
 
 // Returns how many blocks a data drive has.
@@ -110,12 +115,27 @@ pub fn Mirror.can_recover(self, block: Block) -> Bool fails MirrorError {
   drive_set.has(@scheduler.recoverable, block.drive)
 }
 
-internal fn Mirror.check_block(self, block: Block) fails MirrorError {
+// Works out how long requests would wait with this mirror's layout, and with plain copies on as
+// many drives. Both start with every drive working and nothing waiting, whatever state the mirror
+// is in. After the last event, rounds go on until nothing more can be served.
+pub fn Mirror.compare(self, events: [Event]) -> Comparison fails MirrorError {
+  for event in events {
+    match event {
+      :request(block) => @check_block(block)
+      :fail_drive(drive) | :restore_drive(drive) => _ = @check_drive(drive)
+      :serve_round => {}
+    }
+  }
+
+  comparison.compare(@layout, data_rows(@layout, @drives), events)
+}
+
+fn Mirror.check_block(self, block: Block) fails MirrorError {
   is_stored = 0 <= block.drive < @layout.data_drives and 0 <= block.row < @rows(block.drive)
   if not is_stored { fail :no_such_block(block) }
 }
 
-internal fn Mirror.check_drive(self, drive: Int) -> Drive fails MirrorError {
+fn Mirror.check_drive(self, drive: Int) -> Drive fails MirrorError {
   if not 0 <= drive < @layout.drives() { fail :no_such_drive(drive) }
   drive
 }

@@ -1,0 +1,81 @@
+// Plays the same events on a layout and on plain copies with as many drives. Copies are just a
+// layout in which nothing is mixed, so both go through the same scheduler.
+import unicode
+import ./backlog { Block }
+import ./layout { Layout }
+import ./scheduler { Scheduler }
+import ./waits { Waits }
+
+// Each case stands for a call of the Mirror method that has its name.
+pub type Event = request(Block) | fail_drive(Int) | restore_drive(Int) | serve_round
+
+// How one layout fared.
+pub data Outcome {
+  waits: Waits = Waits.new(),
+  unserved: Int = 0,  // Requests that couldn't be recovered by the end. They aren't in waits.
+  rounds: Int = 0,
+  reads: Int = 0,
+}
+
+pub data Comparison { parity: Outcome, copies: Outcome }
+
+// The events have to name blocks and drives that exist.
+pub fn compare(layout: Layout, rows: [Size], events: [Event]) -> Comparison {
+  copies = layout.plain_copies(most_requested_first(layout.data_drives, events))
+  Comparison { parity: play(layout, rows, events), copies: play(copies, rows, events) }
+}
+
+fn most_requested_first(data_drives: Size, events: [Event]) -> List<Int> {
+  var requests = List.filled(data_drives, 0)
+  for event in events {
+    if event is :request(block) { requests[block.drive] += 1 }
+  }
+
+  requests.sorted_indexes((a, b) => a > b)
+}
+
+fn play(layout: Layout, rows: [Size], events: [Event]) -> Outcome {
+  var scheduler = Scheduler.new(layout, rows), outcome = Outcome {}
+  for event in events {
+    match event {
+      :request(block) => _ = scheduler.request(block)
+      :fail_drive(drive) => scheduler.set_working(drive, false)
+      :restore_drive(drive) => scheduler.set_working(drive, true)
+      :serve_round => outcome.add_round(edit scheduler)
+    }
+  }
+
+  while scheduler.has_work() { outcome.add_round(edit scheduler) }
+  outcome.unserved = scheduler.waiting()
+  outcome
+}
+
+fn Outcome.add_round(edit self, edit scheduler: Scheduler) {
+  scheduler.next_round()
+  @rounds += 1
+  @reads += scheduler.plan.reads.size
+  for pick in scheduler.picks {
+    pick.demand.each_request(request => @waits.add(request.wait_until(scheduler.round)))
+  }
+}
+
+// Returns a table with a line for parity and one for copies. Its waits are in rounds.
+pub fn Comparison.table(self) -> Text {
+  headings: List<Text> = ["", "served", "unserved", "mean wait", "99th", "longest", "drive reads"]
+  unicode.format_table(
+    [headings, @parity.cells("parity"), @copies.cells("copies")],
+    [:left, :right, :right, :right, :right, :right, :right],
+  )
+}
+
+fn Outcome.cells(self, name: Str) -> List<Text> {
+  [
+    name,
+    "{@waits.served()}",
+    "{@unserved}",
+    @waits.mean()?.to_fixed(1) else "-",
+    @waits.percentile(99).map(rounds => "{rounds}") else "-",
+    @waits.longest().map(rounds => "{rounds}") else "-",
+    "{@reads}",
+  ]
+}

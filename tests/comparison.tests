@@ -1,0 +1,95 @@
+import batchcode { Block, Event, Layout, Mirror }
+import random
+import /src/samples
+
+const rows = 24
+
+fn mirror_for(layout: Layout) -> Mirror {
+  Mirror.new(layout, 1, List.filled(layout.data_drives, List.filled(rows, u8(0))))
+}
+
+fn every_block_of(drive: Int) -> List<Event> {
+  List.filled_by(rows, row => Event.request(Block { drive, row }))
+}
+
+test "on seven drives, a popular drive gets four reads a round from parity and three from copies" {
+  result = mirror_for(Layout.simplex(3)).compare(every_block_of(each(0..3)))
+  expect result.parity.rounds == 6 and result.copies.rounds == 8
+  expect result.table() == """
+            served  unserved  mean wait  99th  longest  drive reads
+    parity      24         0        3.5     6        6           42
+    copies      24         0        4.5     8        8           24
+
+    """
+}
+
+test "requests that can't be recovered are counted apart" {
+  // The copies of drive 1 are on drives 1 and 4.
+  failures = [Event.fail_drive(1), :fail_drive(4)]
+  result = mirror_for(Layout.simplex(3)).compare(failures + every_block_of(0) + every_block_of(1))
+  expect result.parity.unserved == 0 and result.parity.waits.served() == 48
+  expect result.copies.unserved == 24 and result.copies.waits.served() == 24
+}
+
+test "with nothing served, there are no waits to report" {
+  result = mirror_for(Layout.simplex(1)).compare([:fail_drive(0)] + every_block_of(0))
+  expect result.table().lines()[1].words().list() == ["parity", "0", "24", "-", "-", "-", "0"]
+}
+
+test "an event that names a missing block or drive is refused" {
+  mirror = mirror_for(Layout.simplex(2))
+  expect mirror.compare([:request(Block { drive: 0, row: rows })]) fails :no_such_block(_)
+  expect mirror.compare([:fail_drive(3)]) fails :no_such_drive(3)
+  expect mirror.compare([:restore_drive(-1)]) fails :no_such_drive(-1)
+}
+
+// Makes the calls that the events stand for, and returns each reply's wait.
+fn real_waits(edit mirror: Mirror, events: [Event]) -> List<Int> {
+  var waits = List<Int>()
+  for event in events {
+    match event {
+      :request(block) => _ = mirror.request(block)
+      :fail_drive(drive) => mirror.fail_drive(drive)
+      :restore_drive(drive) => mirror.restore_drive(drive)
+      :serve_round => waits.append(mirror.serve_round().replies.map(reply => reply.waited))
+    }
+  }
+
+  while mirror.has_work() {
+    waits.append(mirror.serve_round().replies.map(reply => reply.waited))
+  }
+
+  waits
+}
+
+fn copies_for(layout: Layout, events: [Event]) -> Layout {
+  count = layout.data_drives
+  order = List.filled_by(count, drive => drive).sorted_by(drive => {
+    -events.count(event => event is :request(block) and block.drive == drive)
+  })
+
+  Layout.custom(count, List.filled_by(layout.drives() - count, spare => [order[spare % count]]))
+}
+
+test "the waits are those of real mirrors, one with parity and one with copies" (seed: u32) {
+  var rng = random.new(seed)
+  layout = samples.random_layout(edit rng)
+  events = List.filled_by(150, _ => match rng.below(20) {
+    0 => Event.fail_drive(rng.below(layout.drives()))
+    1 => :restore_drive(rng.below(layout.drives()))
+    2 => :serve_round
+    else => :request(Block { drive: rng.below(layout.data_drives), row: rng.below(rows) })
+  })
+
+  result = mirror_for(layout).compare(events)
+  for (real_layout, outcome) in [
+    (layout, result.parity),
+    (copies_for(layout, events), result.copies),
+  ] {
+    var mirror = mirror_for(real_layout)
+    waits = real_waits(edit mirror, events)
+    expect outcome.waits.served() == waits.size and outcome.unserved == mirror.waiting()
+    expect outcome.waits.longest() == waits.max()
+    if outcome.waits.mean() is some(mean) { expect mean == F64(waits.sum()) / F64(waits.size) }
+  }
+}
