@@ -1,0 +1,56 @@
+// Release day at a university mirror. It has four drives of data and eleven of parity, and the new
+// release is on drive 0.
+import batchcode { Block, Event, Layout, Mirror }
+import random { Rng }
+
+const block_size = 512
+const rows = 4096
+
+fn main() {
+  var rng = random.new(2027)
+  layout = Layout.simplex(4)
+  data = List.filled_by(layout.data_drives, _ => rng.bytes(rows * block_size))
+  var mirror = Mirror.new(layout, block_size, data)
+
+  Console.print("Drive 0 has failed, and nine people want blocks that were on it.")
+  mirror.fail_drive(0)
+  for row in [10, 11, 12, 13, 14, 15, 16, 17, 10] { _ = mirror.request(Block { drive: 0, row }) }
+  while mirror.has_work() { print_round(edit mirror, data) }
+
+  release_day = traffic(edit rng, per_round: 7, share_for_release: 0.75)
+  Console.print("\nRelease day: 7 requests a round, most of them for drive 0.")
+  Console.print(mirror.compare(release_day).table())
+
+  Console.print("The same day, with drives 0 and 4 failed.")
+  Console.print(mirror.compare([Event.fail_drive(0), :fail_drive(4)] + release_day).table())
+
+  // A group takes two drives where a copy takes one, so parity doesn't always win.
+  Console.print("A busy day with no favorite: 11 requests a round, spread evenly.")
+  Console.print(mirror.compare(traffic(edit rng, per_round: 11, share_for_release: 0.0)).table())
+}
+
+fn print_round(edit mirror: Mirror, data: [List<u8>]) {
+  round = mirror.serve_round()
+  Console.print("Round {round.number}, drives read: {round.reads.size}")
+  for reply in round.replies {
+    Block { drive, row } = reply.block
+    is_intact = reply.bytes.value == data[drive].chunk(row, block_size)
+    verdict = if is_intact { "intact" } else { "DAMAGED" }
+    Console.print("  ticket {reply.ticket}: row {row}, {verdict}, from drives {reply.group()}")
+  }
+}
+
+// Returns 300 rounds of requests. Those that aren't for the release are for any of the drives.
+fn traffic(edit rng: Rng, per_round: Int, share_for_release: F64) -> List<Event> {
+  var events = List<Event>()
+  for _ in 0..300 {
+    for _ in 0..per_round {
+      drive = if rng.chance(share_for_release) { 0 } else { rng.below(4) }
+      events.push(:request(Block { drive, row: rng.below(rows) }))
+    }
+
+    events.push(:serve_round)
+  }
+
+  events
+}
