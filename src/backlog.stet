@@ -2,6 +2,8 @@
 // in the rows that it reads, so its cost doesn't depend on how many are waiting.
 import ./drive_set { Drive, DriveSet, members, only }
 
+const prefetch_distance = 4
+
 // A block's address: the data drive that holds it, and its position there, both from 0.
 pub data Block { drive: Int, row: Int }
 
@@ -79,6 +81,7 @@ pub fn Backlog.remove(edit self, block: Block) -> Demand {
   while not queue.demands.is_empty() {
     if queue.demands[0] is some(front) {
       @oldest_tickets[block.drive] = front.first.ticket
+      queue.prefetch_ahead(@wanted_by_row)
       return demand
     }
 
@@ -88,6 +91,15 @@ pub fn Backlog.remove(edit self, block: Block) -> Demand {
 
   @wanted_drives &= ~only(block.drive)
   demand
+}
+
+// Rows are wanted in no order, so the tables that are indexed by row miss the cache. This starts
+// loading the entries of a demand that will soon be served.
+fn Queue.prefetch_ahead(self, wanted_by_row: [DriveSet]) {
+  if @demands.size > prefetch_distance and @demands[prefetch_distance] is some(demand) {
+    @positions.prefetch(demand.row)
+    wanted_by_row.prefetch(demand.row)
+  }
 }
 
 // Returns the data drives whose blocks in this row are wanted.

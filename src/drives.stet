@@ -38,7 +38,11 @@ pub type Fetched { drives: read Drives, pieces: List<Piece?> }
 
 pub fn Drives.fetch(self, reads: [Read]) -> Fetched {
   var pieces = List<Piece?>.filled(@contents.size, none)
-  for Read { drive, row } in reads { pieces[drive] = Piece { row, bytes: @piece(drive, row) } }
+  for Read { drive, row } in reads {
+    bytes = @piece(drive, row)
+    bytes.prefetch(0)  // This lets the drives' cache misses overlap.
+    pieces[drive] = Piece { row, bytes }
+  }
 
   Fetched { drives: self, pieces }
 }
