@@ -71,6 +71,9 @@ pub fn Fetched.rebuild(self, block: Block, group: DriveSet) -> List<u8> {
 
 // XORs more into total, and lengthens total if it's the shorter.
 fn xor_into(edit total: List<u8>, more: [u8]) {
+  claim total.size == max(old total.size, more.size)
+  claim every at, byte in total { byte == ((old total).get(at) else 0) ^ (more.get(at) else 0) }
+
   common = min(total.size, more.size)
   xor_equal_lengths(edit total[..common], more[..common])
   total.extend(more[common..])
@@ -78,6 +81,7 @@ fn xor_into(edit total: List<u8>, more: [u8]) {
 
 simd fn xor_equal_lengths(edit total: [u8], more: [u8]) {
   require total.size == more.size
+  claim every at, byte in total { byte == (old total)[at] ^ more[at] }
 
   for at in 0..total.size { total[at] ^= more[at] }
 }

@@ -4,7 +4,7 @@ import ./comparison { Comparison, Event }
 import ./drive_set { Drive, DriveSet, members }
 import ./drives { Drives }
 import ./layout { Layout }
-import ./plan { Read }
+import ./plan { Read, reads_each_drive_once }
 import ./scheduler { Scheduler }
 
 // A set of simulated drives that holds some data and its parity, and serves it in rounds.
@@ -67,6 +67,8 @@ pub fn Mirror.rows(self, data_drive: Int) -> Size {
 
 // Asks for a block, and returns the ticket that its reply will have. Tickets count up from 0.
 pub fn Mirror.request(edit self, block: Block) -> Int fails MirrorError {
+  claim every drive: Drive { @has_failed(drive) == (old self).has_failed(drive) }
+
   @check_block(block)
   @scheduler.request(block)
 }
@@ -74,12 +76,17 @@ pub fn Mirror.request(edit self, block: Block) -> Int fails MirrorError {
 // Runs one round, in which each working drive reads at most one piece. It serves the oldest request
 // that can be recovered, and then others until the idle drives can serve no more.
 pub fn Mirror.serve_round(edit self) -> Round {
+  claim reads_each_drive_once(result.reads)
+  claim every read in result.reads { not (old self).has_failed(read.drive) }
+  claim every drive: Drive { @has_failed(drive) == (old self).has_failed(drive) }
+
   @scheduler.next_round()
   number = @scheduler.round
   fetched = @drives.fetch(@scheduler.plan.reads)
   var replies = List<Reply>()
   replies.reserve(@scheduler.picks.size)
   for pick in @scheduler.picks {
+    // allow(slow-guard): checking the group costs one XOR for each of its drives.
     bytes = Frozen.of(fetched.rebuild(pick.block, pick.group))
     pick.demand.each_request(request => replies.push(Reply {
       ticket: request.ticket,
@@ -102,12 +109,25 @@ pub fn Mirror.waiting(self) -> Size { @scheduler.waiting() }
 
 // Takes a drive out of use. It keeps its bytes, but isn't read until it's restored.
 pub fn Mirror.fail_drive(edit self, drive: Int) fails MirrorError {
+  claim succeeds == (0 <= drive < @layout.drives())
+  claim every each: Drive {
+    @has_failed(each) == ((old self).has_failed(each) or (succeeds and each == drive))
+  }
+
   @scheduler.set_working(@check_drive(drive), false)
 }
 
 pub fn Mirror.restore_drive(edit self, drive: Int) fails MirrorError {
+  claim succeeds == (0 <= drive < @layout.drives())
+  claim every each: Drive {
+    @has_failed(each) == ((old self).has_failed(each) and not (succeeds and each == drive))
+  }
+
   @scheduler.set_working(@check_drive(drive), true)
 }
+
+// The claims above use this. A drive that the layout doesn't have counts as failed.
+pub spec fn Mirror.has_failed(self, drive: Drive) -> Bool { not has_bit(@scheduler.working, drive) }
 
 // Whether some XOR of the working drives gives the block.
 pub fn Mirror.can_recover(self, block: Block) -> Bool fails MirrorError {

@@ -37,6 +37,11 @@ pub fn Scheduler.new(layout: Layout, rows: [Size]) -> Scheduler {
 pub fn Scheduler.request(edit self, block: Block) -> Int { @backlog.add(block, @round + 1) }
 
 pub fn Scheduler.set_working(edit self, drive: Drive, is_working: Bool) {
+  claim every other: Drive {
+    has_bit(@working, other)
+      == if other == drive { is_working } else { has_bit(old @working, other) }
+  }
+
   @working = if is_working { @working | only(drive) } else { @working & ~only(drive) }
   @recoverable = @groups.recoverable(@working)
 }
@@ -48,6 +53,8 @@ pub fn Scheduler.has_work(self) -> Bool { @backlog.wanted_drives & @recoverable 
 
 // Plans the next round, and takes what it serves out of the backlog.
 pub fn Scheduler.next_round(edit self) {
+  claim @working == old @working and @plan.working == @working
+
   @round += 1
   @plan.reset(@working)
   @picks.clear()
