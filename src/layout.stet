@@ -7,6 +7,7 @@ import ./groups { Groups }
 
 pub type Layout { pub readonly data_drives: Size, internal readonly mixes: List<DriveSet> }
   where 1 <= data_drives <= mixes.size <= max_drives
+  claim every drive in 0..@data_drives { @mixes[drive] == u64(1) << drive }
 
 pub type LayoutError =
   | no_data_drives

@@ -2,13 +2,14 @@
 import ./backlog { Block }
 import ./comparison { Comparison, Event }
 import ./drive_set { Drive, DriveSet, members }
-import ./drives { Drives }
+import ./drives { Drives, is_block }
 import ./layout { Layout }
 import ./plan { Read, reads_each_drive_once }
-import ./scheduler { Scheduler }
+import ./scheduler { Pick, Scheduler }
 
 // A set of simulated drives that holds some data and its parity, and serves it in rounds.
 pub type Mirror { pub readonly layout: Layout, drives: Drives, scheduler: Scheduler }
+  claim every pub method { identical(@drives, old @drives) }
 
 pub type MirrorError =
   | bad_block_size(Int)
@@ -77,6 +78,7 @@ pub fn Mirror.request(edit self, block: Block) -> Int fails MirrorError {
 // that can be recovered, and then others until the idle drives can serve no more.
 pub fn Mirror.serve_round(edit self) -> Round {
   claim reads_each_drive_once(result.reads)
+  claim every reply in result.replies { (old self).stores(reply.block, reply.bytes) }
   claim every read in result.reads { not (old self).has_failed(read.drive) }
   claim every drive: Drive { @has_failed(drive) == (old self).has_failed(drive) }
 
@@ -85,16 +87,16 @@ pub fn Mirror.serve_round(edit self) -> Round {
   fetched = @drives.fetch(@scheduler.plan.reads)
   var replies = List<Reply>()
   replies.reserve(@scheduler.picks.size)
-  for pick in @scheduler.picks {
-    // allow(slow-guard): checking the group costs one XOR for each of its drives.
-    bytes = Frozen.of(fetched.rebuild(pick.block, pick.group))
-    pick.demand.each_request(request => replies.push(Reply {
-      ticket: request.ticket,
-      block: pick.block,
-      bytes,
-      waited: request.wait_until(number),
-      members: pick.group,
-    }))
+  for Pick { block, group, demand } in @scheduler.picks {
+    invariant every reply in replies { @stores(reply.block, reply.bytes) }
+
+    bytes = Frozen.of(fetched.rebuild(block, group))
+    demand.each_request(request => {
+      invariant every reply in replies { @stores(reply.block, reply.bytes) }
+
+      waited = request.wait_until(number)
+      replies.push(Reply { ticket: request.ticket, block, bytes, waited, members: group })
+    })
   }
 
   Round { number, reads: @scheduler.plan.reads, replies }
@@ -126,9 +128,6 @@ pub fn Mirror.restore_drive(edit self, drive: Int) fails MirrorError {
   @scheduler.set_working(@check_drive(drive), true)
 }
 
-// The claims above use this. A drive that the layout doesn't have counts as failed.
-pub spec fn Mirror.has_failed(self, drive: Drive) -> Bool { not has_bit(@scheduler.working, drive) }
-
 // Whether some XOR of the working drives gives the block.
 pub fn Mirror.can_recover(self, block: Block) -> Bool fails MirrorError {
   @check_block(block)
@@ -159,3 +158,13 @@ fn Mirror.check_drive(self, drive: Int) -> Drive fails MirrorError {
   if not 0 <= drive < @layout.drives() { fail :no_such_drive(drive) }
   drive
 }
+
+// The claims above are written in terms of these definitions, which are never compiled.
+
+// Whether some bytes are exactly a block of the data that Mirror.new was given.
+pub spec fn Mirror.stores(self, block: Block, bytes: [u8]) -> Bool {
+  is_block(bytes, @drives.stored, @drives.block_size, block)
+}
+
+// A drive that the layout doesn't have counts as failed.
+pub spec fn Mirror.has_failed(self, drive: Drive) -> Bool { not has_bit(@scheduler.working, drive) }

@@ -42,10 +42,3 @@ inline fn Span.reduce(self, start: Recipe) -> Recipe {
 
   Recipe { mix, group }
 }
-
-// Returns the mix that results from XORing a group's drives together.
-pub fn mix_of(mixes: [DriveSet], group: DriveSet) -> DriveSet {
-  var mix: DriveSet = 0
-  for drive in members(group) { mix ^= mixes[drive] }
-  mix
-}

@@ -16,7 +16,6 @@ test "a group is found exactly when some XOR gives the target" (
   if found is some(group) {
     expect group & ~drives == 0
     expect plain.xor_all(plain.selected(mixes, group)) == u64(1) << target
-    expect mix_of(mixes, group) == u64(1) << target
   }
 }
 

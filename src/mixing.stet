@@ -1,0 +1,63 @@
+// What a mix means in bytes. These definitions and lemmas are for claims, and are never compiled.
+import ./drive_set { Drive, DriveSet, max_drives }
+
+// Bytes past the end count as zeros.
+pub spec fn byte_at(bytes: [u8], at: Int) -> u8 { bytes.get(at) else 0 }
+
+// The XOR of the bytes at one position on each data drive of a mix.
+pub spec fn mixed_byte(data: [List<u8>], mix: DriveSet, at: Int) -> u8 {
+  mixed_below(data, mix, at, max_drives)
+}
+
+spec fn mixed_below(data: [List<u8>], mix: DriveSet, at: Int, end: Int) -> u8 {
+  if end <= 0 { return 0 }
+  own = if has_bit(mix, end - 1) and end <= data.size { byte_at(data[end - 1], at) } else { 0 }
+  mixed_below(data, mix, at, end - 1) ^ own
+}
+
+pub proof fn empty_mix_is_zeros(data: [List<u8>]) {
+  claim every at: Int { mixed_byte(data, 0, at) == 0 } by { empty_below(data, at, max_drives) }
+}
+
+pub proof fn lone_drive_is_itself(data: [List<u8>], drive: Drive) {
+  require drive < data.size
+  claim every at: Int {
+    mixed_byte(data, u64(1) << drive, at) == byte_at(data[drive], at)
+  } by {
+    lone_below(data, drive, at, max_drives)
+  }
+}
+
+// This is why parity works: a data drive that's in both mixes cancels out of their XOR.
+pub proof fn mixing_is_linear(data: [List<u8>], a: DriveSet, b: DriveSet) {
+  claim every at: Int {
+    mixed_byte(data, a ^ b, at) == mixed_byte(data, a, at) ^ mixed_byte(data, b, at)
+  } by {
+    linear_below(data, a, b, at, max_drives)
+  }
+}
+
+proof fn empty_below(data: [List<u8>], at: Int, end: Int) {
+  claim mixed_below(data, 0, at, end) == 0
+}
+
+proof fn lone_below(data: [List<u8>], drive: Drive, at: Int, end: Int) {
+  require drive < data.size
+  claim mixed_below(data, u64(1) << drive, at, end)
+    == if drive < end { byte_at(data[drive], at) } else { 0 }
+
+  if end > 0 {
+    lone_below(data, drive, at, end - 1)
+    prove has_bit(u64(1) << drive, end - 1) == (drive == end - 1)
+  }
+}
+
+proof fn linear_below(data: [List<u8>], a: DriveSet, b: DriveSet, at: Int, end: Int) {
+  claim mixed_below(data, a ^ b, at, end)
+    == mixed_below(data, a, at, end) ^ mixed_below(data, b, at, end)
+
+  if end > 0 {
+    linear_below(data, a, b, at, end - 1)
+    prove has_bit(a ^ b, end - 1) == (has_bit(a, end - 1) != has_bit(b, end - 1))
+  }
+}
