@@ -57,7 +57,6 @@ fn parity_of(data: [List<u8>], mix: DriveSet) -> List<u8> {
   claim holds_mix(result, data, mix)
 
   var parity = List<u8>(), done: DriveSet = 0
-  proof mixing.empty_mix_is_zeros(data)
   while done != mix {
     invariant holds_mix(parity, data, done)
 

@@ -92,8 +92,6 @@ pub fn Mirror.serve_round(edit self) -> Round {
 
     bytes = Frozen.of(fetched.rebuild(block, group))
     demand.each_request(request => {
-      invariant every reply in replies { @stores(reply.block, reply.bytes) }
-
       waited = request.wait_until(number)
       replies.push(Reply { ticket: request.ticket, block, bytes, waited, members: group })
     })

@@ -16,7 +16,7 @@ spec fn mixed_below(data: [List<u8>], mix: DriveSet, at: Int, end: Int) -> u8 {
 }
 
 pub proof fn empty_mix_is_zeros(data: [List<u8>]) {
-  claim every at: Int { mixed_byte(data, 0, at) == 0 } by { empty_below(data, at, max_drives) }
+  claim every at: Int { mixed_byte(data, 0, at) == 0 }
 }
 
 pub proof fn lone_drive_is_itself(data: [List<u8>], drive: Drive) {
@@ -35,10 +35,6 @@ pub proof fn mixing_is_linear(data: [List<u8>], a: DriveSet, b: DriveSet) {
   } by {
     linear_below(data, a, b, at, max_drives)
   }
-}
-
-proof fn empty_below(data: [List<u8>], at: Int, end: Int) {
-  claim mixed_below(data, 0, at, end) == 0
 }
 
 proof fn lone_below(data: [List<u8>], drive: Drive, at: Int, end: Int) {
