@@ -99,8 +99,8 @@ pub fn Layout.sources(self, drive: Int) -> List<Int> {
   drive_set.to_list(@mixes[drive])
 }
 
-// Returns groups of drives that each recover a data drive's blocks, and have no drive in common. So
-// that many of its blocks can be served in one round.
+// Returns groups of drives that each recover a data drive's blocks, and have no drive in common. A
+// round can serve one of its blocks from each.
 pub fn Layout.separate_groups(self, data_drive: Int) -> List<List<Int>> {
   require 0 <= data_drive < @data_drives
 

@@ -20,6 +20,15 @@ test "seven drives serve four blocks of one drive in a round" {
   expect scheduler.served().is_empty()
 }
 
+test "a round serves one of a popular drive's blocks from each of its separate groups" {
+  layout = each(Layout.simplex(4), Layout.simplex(6), Layout.grid(12, 4))
+  for drive in 0..layout.data_drives {
+    var scheduler = scheduler_for(layout)
+    scheduler.request_all(List.filled_by(100, row => (drive, row)))
+    expect scheduler.served().size == layout.separate_groups(drive).size
+  }
+}
+
 test "one read answers everyone who wants the same block" {
   var scheduler = scheduler_for(Layout.simplex(3))
   scheduler.request_all([(1, 7)].repeat(1000))

@@ -55,3 +55,17 @@ test "a mirror may be empty" {
   var mirror = Mirror.new(Layout.simplex(2), 8, [[], []])
   expect mirror.rows(0) == 0 and mirror.serve_round().replies.is_empty()
 }
+
+test "the widest parity recovers any drive, and the last drive can hold data" {
+  data = List.filled_by(64, drive => List.filled(2, u8(drive)))
+  var mirror = Mirror.new(Layout.custom(63, [List.filled_by(63, drive => drive)]), 2, data[..63])
+  drive = each(0, 62)
+  mirror.fail_drive(drive)
+  _ = mirror.request(Block { drive, row: 0 })
+  round = mirror.serve_round()
+  expect round.reads.size == 63 and round.replies[0].bytes.value == data[drive]
+
+  mirror = Mirror.new(Layout.custom(64, []), 2, data)
+  _ = mirror.request(Block { drive: 63, row: 0 })
+  expect mirror.serve_round().replies[0].bytes.value == [63, 63]
+}
