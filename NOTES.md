@@ -20,3 +20,16 @@
 5. My request is never lost, and never answered twice.
 6. My request doesn't wait while idle drives and the pieces already fetched could serve it.
 7. The comparison gives parity and plain copies the same space, requests, failures and scheduler.
+
+## Other rules
+- A mirror's data can't be changed once it's stored.
+- A drive's last block may be short, and comes back at its own length.
+- A failed drive keeps its bytes, so it needs no rebuilding when it's restored. Failing a failed
+  drive, or restoring a working one, changes nothing.
+- A request can't be withdrawn.
+- A request's wait counts the round that serves it, so the shortest is 1. A round that serves
+  nothing still counts.
+- A request for a block that isn't stored is refused, and takes no ticket.
+- A comparison starts with every drive working and nothing waiting, and fails the same drive numbers
+  on both sides. Requests that can't be recovered by its end are counted as unserved, and are left
+  out of the waits.
