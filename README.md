@@ -26,6 +26,7 @@ fn main() {
     }
   }
 
+  // A comparison starts afresh, with every drive working.
   rush = List.filled_by(4, row => Event.request(Block { drive: 0, row }))
   Console.print(mirror.compare(rush).table())
 }
