@@ -1,5 +1,7 @@
 #!/bin/sh
-# Runs the built benchmark, which checks every reply from large mirrors and long queues.
+# Runs the built benchmarks, which check every reply from large mirrors and long queues.
 set -e
 stet build bench/main.stet -o tmp/bench
 tmp/bench
+stet build bench/release_day.stet -o tmp/release_day
+tmp/release_day
