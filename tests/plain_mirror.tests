@@ -1,0 +1,164 @@
+// The plain version of a mirror, which fixes every answer that the tuned one may give: which
+// requests a round serves, from which groups, and in what order. It calls none of the package's
+// code, apart from asking a layout what its drives store.
+import batchcode { Block, Layout, Read }
+
+pub data PlainReply { ticket: Int, block: Block, bytes: List<u8>, waited: Int, group: List<Int> }
+pub data PlainRound { number: Int, reads: List<Read> = [], replies: List<PlainReply> = [] }
+
+data Waiting { ticket: Int, block: Block, rounds_before: Int }
+
+pub type PlainMirror {
+  mixes: List<u64>,
+  small_groups: List<List<u64>>,
+  blocks: List<List<List<u8>>>,
+  working: u64,
+  waiting: List<Waiting> = [],  // Oldest first.
+  tickets: Int = 0,
+  round: PlainRound = PlainRound { number: 0 },
+}
+
+pub fn PlainMirror.new(layout: Layout, block_size: Int, data: [List<u8>]) -> PlainMirror {
+  mixes = List.filled_by(layout.drives(), drive => layout.sources(drive).sum(bit))
+  PlainMirror {
+    small_groups: List.filled_by(data.size, target => small_groups(mixes, target)),
+    blocks: data.map(bytes => bytes.chunks(block_size).map(block => block.list())),
+    working: u64.max_value() >> (64 - mixes.size),
+    mixes,
+  }
+}
+
+pub fn PlainMirror.request(edit self, block: Block) -> Int {
+  @waiting.push(Waiting { ticket: @tickets, block, rounds_before: @round.number })
+  @tickets += 1
+  @tickets - 1
+}
+
+pub fn PlainMirror.fail_drive(edit self, drive: Int) { @working &= ~bit(drive) }
+
+pub fn PlainMirror.restore_drive(edit self, drive: Int) { @working |= bit(drive) }
+
+pub fn PlainMirror.unanswered(self) -> Int { @waiting.size }
+
+pub fn PlainMirror.has_work(self) -> Bool { @oldest_among(@recoverable()) is not none }
+
+// Follows the four steps in README.md.
+pub fn PlainMirror.serve_round(edit self) -> PlainRound {
+  @round = PlainRound { number: @round.number + 1 }
+  var candidates = @recoverable()
+  oldest = @oldest_among(candidates) else return @round
+  expect @try_serve(oldest)
+
+  for drive in drives_of(@idle()) {
+    if @oldest_among(bit(drive)) is some(block) { _ = @try_serve(block) }
+  }
+
+  while @idle() != 0 and @oldest_among(candidates) is some(block) {
+    if not @try_serve(block) { candidates &= ~bit(block.drive) }
+  }
+
+  for row in Set.of(@round.reads.map(read => read.row)) {
+    wanted = @waiting.filter(each => each.block.row == row).map(each => each.block.drive)
+    for drive in Set.of(wanted.sorted()) { _ = @try_serve(Block { drive, row }) }
+  }
+
+  @round
+}
+
+fn PlainMirror.recoverable(self) -> u64 {
+  recipes = eliminate(@mixes, drives_of(@working))
+  var found: u64 = 0
+  for target in 0..@blocks.size {
+    if group_for(recipes, target) is not none { found |= bit(target) }
+  }
+
+  found
+}
+
+fn PlainMirror.oldest_among(self, drives: u64) -> Block? {
+  @waiting.first_where(each => drives & bit(each.block.drive) != 0)?.block
+}
+
+fn PlainMirror.idle(self) -> u64 { @working & ~@round.reads.sum(read => bit(read.drive)) }
+
+fn PlainMirror.try_serve(edit self, block: Block) -> Bool {
+  fetched = @round.reads.sum(read => if read.row == block.row { bit(read.drive) } else { 0 })
+  group = @choose(block.drive, @idle(), fetched) else return false
+  for drive in drives_of(group & ~fetched) { @round.reads.push(Read { drive, row: block.row }) }
+  for request in @waiting.filter(each => each.block == block) {
+    @round.replies.push(PlainReply {
+      ticket: request.ticket,
+      block,
+      bytes: @blocks[block.drive][block.row],
+      waited: @round.number - request.rounds_before,
+      group: drives_of(group),
+    })
+  }
+
+  @waiting.retain(each => each.block != block)
+  true
+}
+
+// Prefers a group that needs no read, then the small group that needs fewest, and then any.
+pub fn PlainMirror.choose(self, target: Int, idle: u64, fetched: u64) -> u64? {
+  if group_for(eliminate(@mixes, drives_of(fetched)), target) is some(free) { return free }
+  usable = @small_groups[target].filter(group => group & ~(idle | fetched) == 0)
+  if usable.min_by(group => (group & ~fetched).count_ones()) is some(small) { return small }
+  group_for(eliminate(@mixes, drives_of(fetched) + drives_of(idle)), target)
+}
+
+// Lists every group of one or two drives, and each parity together with its other data drives.
+fn small_groups(mixes: [u64], target: Int) -> List<u64> {
+  var groups = List<u64>()
+  for drive, mix in mixes {
+    if mix & bit(target) == 0 { continue }
+    groups.push_unique(bit(drive) | (mix ^ bit(target)))
+    for partner, partner_mix in mixes {
+      if mix ^ partner_mix == bit(target) { groups.push_unique(bit(drive) | bit(partner)) }
+    }
+  }
+
+  groups.sorted_by(group => group.count_ones())
+}
+
+// A mix, and the group whose XOR gives it.
+data Recipe { mix: u64, group: u64 }
+
+// Returns a recipe for each drive that adds something to those before it.
+fn eliminate(mixes: [u64], drives: [Int]) -> List<Recipe> {
+  var recipes = List<Recipe>()
+  for drive in drives {
+    recipe = reduce(recipes, Recipe { mix: mixes[drive], group: bit(drive) })
+    if recipe.mix != 0 { recipes.push(recipe) }
+  }
+
+  recipes
+}
+
+fn reduce(recipes: [Recipe], start: Recipe) -> Recipe {
+  var rest = start
+  for Recipe { mix, group } in recipes {
+    if rest.mix & bit(mix.trailing_zeros()) != 0 {
+      rest = Recipe { mix: rest.mix ^ mix, group: rest.group ^ group }
+    }
+  }
+
+  rest
+}
+
+fn group_for(recipes: [Recipe], target: Int) -> u64? {
+  rest = reduce(recipes, Recipe { mix: bit(target), group: 0 })
+  if rest.mix == 0 { rest.group } else { none }
+}
+
+fn bit(drive: Int) -> u64 { u64(1) << drive }
+
+fn drives_of(set: u64) -> List<Int> {
+  var drives = List<Int>(), rest = set
+  while rest != 0 {
+    drives.push(rest.trailing_zeros())
+    rest &= rest - 1
+  }
+
+  drives
+}

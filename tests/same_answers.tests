@@ -1,0 +1,116 @@
+// Plays the same events on a mirror and on its plain version, and compares all that they return.
+import batchcode { Block, Event, Layout, Mirror, Round }
+import random { Rng }
+import /src/samples
+import ./plain_mirror { PlainMirror, PlainReply, PlainRound }
+
+fn plain_form(round: Round) -> PlainRound {
+  replies = round.replies.map(reply => PlainReply {
+    ticket: reply.ticket,
+    block: reply.block,
+    bytes: reply.bytes.value,
+    waited: reply.waited,
+    group: reply.group(),
+  })
+
+  PlainRound { number: round.number, reads: round.reads, replies }
+}
+
+// The rounds are kept until the end, so a later one mustn't disturb an earlier one's bytes.
+fn expect_same(layout: Layout, block_size: Int, data: [List<u8>], events: [Event]) {
+  var mirror = Mirror.new(layout, block_size, data), rounds = List<Round>()
+  var plain = PlainMirror.new(layout, block_size, data), expected = List<PlainRound>()
+  for event in events {
+    match event {
+      :request(block) => expect mirror.request(block) == plain.request(block)
+      :fail_drive(drive) => {
+        mirror.fail_drive(drive)
+        plain.fail_drive(drive)
+      }
+      :restore_drive(drive) => {
+        mirror.restore_drive(drive)
+        plain.restore_drive(drive)
+      }
+      :serve_round => {
+        expect mirror.has_work() == plain.has_work()
+        rounds.push(mirror.serve_round())
+        expected.push(plain.serve_round())
+      }
+    }
+
+    expect mirror.waiting() == plain.unanswered()
+  }
+
+  while plain.has_work() {
+    rounds.push(mirror.serve_round())
+    expected.push(plain.serve_round())
+  }
+
+  expect not mirror.has_work()
+  for at, round in rounds { expect plain_form(round) == expected[at] }
+
+  outcome = mirror.compare(events).parity
+  waits = expected.flat_map(round => round.replies.map(reply => reply.waited)).sorted()
+  expect outcome.rounds == expected.size and outcome.unserved == plain.unanswered()
+  expect outcome.reads == expected.sum(round => round.reads.size)
+  expect outcome.waits.served() == waits.size
+  for percent in 1..=100 {
+    expect outcome.waits.percentile(percent) == waits.get((waits.size * percent).ceil_div(100) - 1)
+  }
+}
+
+// Returns a small release day, with rushes, and outages of drive 0 and two others.
+fn release_day(layout: Layout, rows: Int, per_round: Int, edit rng: Rng) -> List<Event> {
+  var events = List<Event>(), failed = List<Int>()
+  for round in 0..100 {
+    if round % 20 == 15 {
+      failed = [0, rng.below(layout.drives()), rng.below(layout.drives())]
+      for drive in failed { events.push(:fail_drive(drive)) }
+    } else if round % 20 == 0 {
+      for drive in failed.take() { events.push(:restore_drive(drive)) }
+    }
+
+    for _ in 0..per_round + if round % 50 == 0 { 400 } else { 0 } {
+      drive = if rng.chance(0.75) { 0 } else { 1 + rng.below(layout.data_drives - 1) }
+      events.push(:request(Block { drive, row: rng.below(rows) }))
+    }
+
+    events.push(:serve_round)
+  }
+
+  events
+}
+
+test "release day has the plain version's answers" {
+  set_time_limit(120s)
+  (layout, per_round) =
+    each((Layout.simplex(4), 6), (Layout.simplex(6), 24), (Layout.grid(12, 4), 3))
+  (rows, block_size) = each((12, 320), (300, 8))
+  var rng = random.new(2027)
+  data = List.filled_by(layout.data_drives, _ => rng.bytes(rows * block_size))
+  expect_same(layout, block_size, data, release_day(layout, rows, per_round, edit rng))
+}
+
+test "any layout, drive lengths and events have the plain version's answers" (seed: u32) {
+  set_time_limit(120s)
+  var rng = random.new(seed)
+  layout = if rng.chance(0.1) { Layout.grid(5, 4) } else { samples.random_layout(edit rng) }
+  block_size = 1 + rng.below(if rng.chance(0.5) { 8 } else { 300 })
+  most_bytes = block_size * (1 + rng.below(12))
+  data = List.filled_by(layout.data_drives, _ => {
+    rng.bytes(if rng.chance(0.5) { most_bytes } else { 1 + rng.below(most_bytes) })
+  })
+
+  spacing = 4 + rng.below(40)
+  events = List.filled_by(150, _ => match rng.below(spacing) {
+    0 => Event.fail_drive(rng.below(layout.drives()))
+    1 => :restore_drive(rng.below(layout.drives()))
+    2 => :serve_round
+    else => {
+      drive = if rng.chance(0.5) { 0 } else { rng.below(layout.data_drives) }
+      :request(Block { drive, row: rng.below(data[drive].size.ceil_div(block_size)) })
+    }
+  })
+
+  expect_same(layout, block_size, data, events)
+}
