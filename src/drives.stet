@@ -3,10 +3,12 @@
 // Drives may differ in length. Bytes past a drive's end count as zeros, so nothing is padded, and a
 // parity drive is as long as the longest of its data drives.
 import ./backlog { Block }
-import ./drive_set { DriveSet, members, only }
+import ./drive_set { DriveSet, is_within, max_drives, members, only }
 import ./layout { Layout }
 import ./mixing { byte_at, mixed_byte }
 import ./plan { Read }
+import ./scheduler { Pick }
+import ./xor
 
 pub type BlockSize = Int where it >= 1
 
@@ -73,16 +75,6 @@ fn parity_of(data: [List<u8>], mix: DriveSet) -> List<u8> {
 // Returns how many blocks a drive has. Its last may be short.
 pub fn Drives.rows(self, drive: Int) -> Size { @contents[drive].size.ceil_div(@block_size) }
 
-// What a drive has read in this round.
-data Piece { row: Int, bytes: [u8] }
-
-// What a round has read. Blocks are made from this alone, so a drive that isn't in the round's
-// reads isn't touched, and one whose piece is in several groups is still read once.
-pub type Fetched { pub readonly drives: read Drives, pieces: List<Piece?> }
-  claim every drive, each in @pieces {
-    if each is some(piece) { @drives.is_piece(drive, piece.row, piece.bytes) }
-  }
-
 spec fn Drives.is_piece(self, drive: Int, row: Int, bytes: [u8]) -> Bool {
   0 <= drive < @contents.size
     and row >= 0
@@ -90,19 +82,6 @@ spec fn Drives.is_piece(self, drive: Int, row: Int, bytes: [u8]) -> Bool {
     and every at in 0..@block_size {
       byte_at(bytes, at) == byte_at(@contents[drive], row * @block_size + at)
     }
-}
-
-pub fn Drives.fetch(self, reads: [Read]) -> Fetched {
-  claim identical(result.drives, self)
-
-  var pieces = List<Piece?>.filled(@contents.size, none)
-  for Read { drive, row } in reads {
-    bytes = @piece(drive, row)
-    bytes.prefetch(0)  // This lets the drives' cache misses overlap.
-    pieces[drive] = Piece { row, bytes }
-  }
-
-  Fetched { drives: self, pieces }
 }
 
 fn Drives.piece(self, drive: Int, row: Int) -> [u8] {
@@ -113,31 +92,59 @@ fn Drives.piece(self, drive: Int, row: Int) -> [u8] {
   @contents[drive][start..].first_items(@block_size)
 }
 
-// Returns a block's bytes. A wrong group would give plausible but wrong bytes, so it's checked.
-pub fn Fetched.rebuild(self, block: Block, group: DriveSet) -> List<u8> {
-  claim is_block(result, @drives.stored, @drives.block_size, block)
-
-  if not 0 <= block.drive < @drives.data_drives { panic("a block is on a data drive") }
-  size = @drives.piece(block.drive, block.row).size
-  spec start = block.row * @drives.block_size
-  var bytes = List<u8>(), mix: DriveSet = 0
-  bytes.reserve_exact(size)
-  proof mixing.empty_mix_is_zeros(@drives.stored)
-  for drive in members(group) {
-    invariant every at in 0..size {
-      byte_at(bytes, at) == mixed_byte(@drives.stored, mix, start + at)
-    }
-
-    piece = @pieces[drive] else panic("a group's drives have all been read")
-    if piece.row != block.row { panic("a group's pieces are all from its block's row") }
-    xor_into(edit bytes, piece.bytes.first_items(size))
-    proof mixing.mixing_is_linear(@drives.stored, mix, @drives.mixes[drive])
-    mix ^= @drives.mixes[drive]
+// Puts the bytes of each pick's block in the buffer at the same position. Buffers are kept from one
+// round to the next, since allocating one costs as much as filling it. One that a caller still
+// holds is left to the caller, and replaced.
+pub fn Drives.rebuild(self, reads: [Read], picks: [Pick], edit buffers: List<Frozen<List<u8>>>) {
+  tested claim every at, pick in picks {
+    is_block(buffers[at].value, @stored, @block_size, pick.block)
   }
 
-  if mix != only(block.drive) or bytes.size != size { panic("a group's XOR is its block") }
-  proof mixing.lone_drive_is_itself(@drives.stored, block.drive)
-  bytes
+  pieces = @fetch(reads, picks)
+  while buffers.size < picks.size { buffers.push(Frozen.of([])) }
+  var start = 0
+  for at, Pick { block, group, .. } in picks {
+    end = start + group.count_ones()
+    upcoming = if at + 1 < picks.size { picks[at + 1].group.count_ones() } else { 0 }
+    size = @piece(block.drive, block.row).size
+    buffers[at].edit_value(bytes => {
+      if bytes.size != size { bytes = List.filled(size, 0) }
+      xor.combine(edit bytes, pieces[start..end], pieces[end..end + upcoming])
+    })
+
+    start = end
+  }
+}
+
+// Returns the pieces of each pick's group, one group after another. They all come from the round's
+// reads, so no other drive is touched. A wrong group would give plausible but wrong bytes, so each
+// is checked.
+fn Drives.fetch(self, reads: [Read], picks: [Pick]) -> List<[u8]> {
+  from self
+
+  var read_drives: DriveSet = 0, row_read_by = [0; max_drives]
+  for Read { drive, row } in reads {
+    read_drives |= only(drive)
+    row_read_by[drive] = row
+  }
+
+  var pieces = List<[u8]>()
+  pieces.reserve(reads.size)
+  for Pick { block, group, .. } in picks {
+    if not is_within(group, read_drives) { panic("a group's drives have all been read") }
+    var mix: DriveSet = 0
+    for drive in members(group) {
+      if row_read_by[drive] != block.row { panic("a group's pieces are all from its block's row") }
+      piece = @piece(drive, block.row)
+      piece.prefetch(0)  // This lets the pieces' page table walks overlap.
+      pieces.push(piece)
+      mix ^= @mixes[drive]
+    }
+
+    if mix != only(block.drive) { panic("a group's XOR is its block") }
+  }
+
+  pieces
 }
 
 // XORs more into total, and lengthens total if it's the shorter.

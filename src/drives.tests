@@ -1,4 +1,5 @@
 import random
+import ./backlog { Demand, Request }
 import ./plain
 
 fn plain_xor(a: [u8], b: [u8]) -> List<u8> {
@@ -14,6 +15,13 @@ test "xor_into agrees with a byte at a time, on both sides of a vector's width" 
   expect total == plain_xor(a, b)
 }
 
+fn Drives.rebuild_one(self, reads: [Read], block: Block, group: DriveSet) -> List<u8> {
+  demand = Demand { row: block.row, first: Request { ticket: 0, first_round: 1 } }
+  var buffers: List<Frozen<List<u8>>> = [Frozen.of([0xff, 0xff])]
+  @rebuild(reads, [Pick { block, group, demand }], edit buffers)
+  buffers[0].value
+}
+
 test "every group gives back every block, whatever the drives' lengths" (
   data: [List<u8>; 3],
   small_size: u8,
@@ -25,10 +33,10 @@ test "every group gives back every block, whatever the drives' lengths" (
     blocks = bytes.chunks(block_size).list()
     expect drives.rows(drive) == blocks.size
     for row, expected in blocks {
-      fetched = drives.fetch(List.filled_by(7, each => Read { drive: each, row }))
+      reads = List.filled_by(7, each => Read { drive: each, row })
       for group in u64(1)..128 {
         if plain.xor_all(plain.selected(layout.mixes, group)) != u64(1) << drive { continue }
-        expect fetched.rebuild(Block { drive, row }, group) == expected
+        expect drives.rebuild_one(reads, Block { drive, row }, group) == expected
       }
     }
   }
@@ -36,7 +44,7 @@ test "every group gives back every block, whatever the drives' lengths" (
 
 test "a block may be larger than any drive" {
   drives = Drives.new(Layout.simplex(2), Int.max_value(), [[1, 2, 3], [7]])
-  fetched = drives.fetch([Read { drive: 0, row: 0 }, Read { drive: 2, row: 0 }])
+  reads = [Read { drive: 0, row: 0 }, Read { drive: 2, row: 0 }]
   expect drives.rows(0) == 1
-  expect fetched.rebuild(Block { drive: 1, row: 0 }, 0b101) == [7]
+  expect drives.rebuild_one(reads, Block { drive: 1, row: 0 }, 0b101) == [7]
 }

@@ -8,7 +8,12 @@ import ./plan { Read, reads_each_drive_once }
 import ./scheduler { Pick, Scheduler }
 
 // A set of simulated drives that holds some data and its parity, and serves it in rounds.
-pub type Mirror { pub readonly layout: Layout, drives: Drives, scheduler: Scheduler }
+pub type Mirror {
+  pub readonly layout: Layout,
+  drives: Drives,
+  scheduler: Scheduler,
+  buffers: List<Frozen<List<u8>>> = [],  // The latest round's blocks come first.
+}
   claim every pub method { identical(@drives, old @drives) }
 
 pub type MirrorError =
@@ -78,19 +83,17 @@ pub fn Mirror.request(edit self, block: Block) -> Int fails MirrorError {
 // that can be recovered, and then others until the idle drives can serve no more.
 pub fn Mirror.serve_round(edit self) -> Round {
   claim reads_each_drive_once(result.reads)
-  claim every reply in result.replies { (old self).stores(reply.block, reply.bytes) }
+  tested claim every reply in result.replies { (old self).stores(reply.block, reply.bytes) }
   claim every read in result.reads { not (old self).has_failed(read.drive) }
   claim every drive: Drive { @has_failed(drive) == (old self).has_failed(drive) }
 
   @scheduler.next_round()
   number = @scheduler.round
-  fetched = @drives.fetch(@scheduler.plan.reads)
+  @drives.rebuild(@scheduler.plan.reads, @scheduler.picks, edit @buffers)
   var replies = List<Reply>()
   replies.reserve(@scheduler.picks.size)
-  for Pick { block, group, demand } in @scheduler.picks {
-    invariant every reply in replies { @stores(reply.block, reply.bytes) }
-
-    bytes = Frozen.of(fetched.rebuild(block, group))
+  for at, Pick { block, group, demand } in @scheduler.picks {
+    bytes = @buffers[at]
     demand.each_request(request => {
       waited = request.wait_until(number)
       replies.push(Reply { ticket: request.ticket, block, bytes, waited, members: group })

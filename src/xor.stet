@@ -1,0 +1,87 @@
+// XORs pieces together. Pieces are scattered over far more memory than the caches hold, so what
+// matters is how many loads are in flight: several pieces are read side by side, and each is
+// prefetched well ahead.
+import ./mixing { byte_at }
+
+const line_size = 64
+const prefetch_distance = 1536
+
+// Any more would run out of registers.
+const most_at_once = 4
+
+// Overwrites out with the XOR of the pieces. Bytes past a piece's end count as zeros, and those
+// past the end of out are left out. `upcoming` is what the next call will read, and is only
+// prefetched.
+pub fn combine(edit out: [u8], pieces: [[u8]], upcoming: [[u8]]) {
+  tested claim every at, byte in out { byte == xor_at(pieces, at) }
+
+  if out.size < line_size or pieces.is_empty() or pieces.any(piece => piece.size < out.size) {
+    return combine_uneven(edit out, pieces)
+  }
+
+  var done = 0
+  while done < pieces.size {
+    rest = pieces[done..]
+    next = if rest.size > most_at_once { rest[most_at_once..] } else { upcoming }
+    ahead = next.first_items(most_at_once)
+    match rest.size {
+      1 => stream<1>(edit out, done > 0, rest, ahead)
+      2 => stream<2>(edit out, done > 0, rest, ahead)
+      3 => stream<3>(edit out, done > 0, rest, ahead)
+      else => stream<most_at_once>(edit out, done > 0, rest, ahead)
+    }
+
+    done += most_at_once
+  }
+}
+
+spec fn xor_at(pieces: [[u8]], at: Int) -> u8 {
+  last = pieces.last() else return 0
+  xor_at(pieces[..pieces.size - 1], at) ^ byte_at(last, at)
+}
+
+simd fn combine_uneven(edit out: [u8], pieces: [[u8]]) {
+  out.fill(0)
+  for piece in pieces {
+    for at in 0..min(out.size, piece.size) { out[at] ^= piece[at] }
+  }
+}
+
+// Writes the XOR of the first n pieces to out, or with is_added, XORs it into what's there. Near
+// their end, it prefetches the start of those that come next.
+simd fn stream<n>(edit out: [u8], is_added: Bool, pieces: [[u8]], next: [[u8]]) {
+  var sources = [pieces[0]; n], at: Size = 0
+  for k in 0..n { sources[k] = pieces[k][..out.size] }
+
+  while at + prefetch_distance + line_size <= out.size {
+    for k in 0..n { sources[k].prefetch(at + prefetch_distance) }
+    mix_line(edit out, is_added, sources, at)
+    at += line_size
+  }
+
+  turn = at
+  while at + line_size <= out.size {
+    for piece in next { piece.prefetch(at - turn) }
+    mix_line(edit out, is_added, sources, at)
+    at += line_size
+  }
+
+  for last in at..out.size {
+    var byte = if is_added { out[last] } else { 0 }
+    for k in 0..n { byte ^= sources[k][last] }
+    out[last] = byte
+  }
+}
+
+inline fn mix_line<n>(edit out: [u8], is_added: Bool, sources: [[u8]; n], at: Size) {
+  var line = [u8(0); line_size]
+  for k in 0..n {
+    for i in 0..line_size { line[i] ^= sources[k][at + i] }
+  }
+
+  if is_added {
+    for i in 0..line_size { line[i] ^= out[at + i] }
+  }
+
+  for i in 0..line_size { out[at + i] = line[i] }
+}
