@@ -10,6 +10,8 @@ import ./plan { Read }
 import ./scheduler { Pick }
 import ./xor
 
+const huge_page_size = 2 << 20
+
 pub type BlockSize = Int where it >= 1
 
 pub type Drives {
@@ -41,7 +43,7 @@ pub fn Drives.new(layout: Layout, block_size: BlockSize, take data: List<List<u8
   require data.size == layout.data_drives
   claim result.stored == old data and result.block_size == block_size
 
-  parities = layout.mixes[layout.data_drives..].map(mix => parity_of(data, mix))
+  parities = parities_of(data, layout.mixes[layout.data_drives..], huge_page_size)
   prove every drive, bytes in data { holds_mix(bytes, data, layout.mixes[drive]) } by {
     mixing.lone_drive_is_itself(data, drive)
   }
@@ -55,21 +57,33 @@ pub fn Drives.new(layout: Layout, block_size: BlockSize, take data: List<List<u8
   }
 }
 
-fn parity_of(data: [List<u8>], mix: DriveSet) -> List<u8> {
-  claim holds_mix(result, data, mix)
+// Works through all the drives a band at a time, so that the data is in the cache for every parity
+// but the first that needs it.
+fn parities_of(data: [List<u8>], mixes: [DriveSet], band_size: Size) -> List<List<u8>> {
+  require band_size > 0
+  tested claim result.size == mixes.size
+  tested claim every at, bytes in result { holds_mix(bytes, data, mixes[at]) }
 
-  var parity = List<u8>(), done: DriveSet = 0
-  while done != mix {
-    invariant holds_mix(parity, data, done)
-
-    source = drive_set.lowest(mix ^ done)
-    xor_into(edit parity, data[source])
-    proof mixing.lone_drive_is_itself(data, source)
-    proof mixing.mixing_is_linear(data, done, only(source))
-    done ^= only(source)
+  var parities = mixes.map(mix => List.filled(longest_in(data, mix), u8(0)))
+  for start in 0..(parities.map(bytes => bytes.size).max() else 0) by band_size {
+    parities.parallel_each((at, edit bytes) => {
+      if start < bytes.size {
+        mix_into(edit bytes[start..].first_items(band_size), data, mixes[at], start)
+      }
+    })
   }
 
-  parity
+  parities
+}
+
+fn longest_in(data: [List<u8>], mix: DriveSet) -> Size {
+  members(mix).map(drive => data[drive].size).max() else 0
+}
+
+// Overwrites out with a mix's bytes from start on.
+fn mix_into(edit out: [u8], data: [List<u8>], mix: DriveSet, start: Size) {
+  pieces = members(mix).filter_map(drive => data[drive].slice(start, data[drive].size))
+  xor.combine(edit out, pieces, [])
 }
 
 // Returns how many blocks a drive has. Its last may be short.
@@ -145,23 +159,4 @@ fn Drives.fetch(self, reads: [Read], picks: [Pick]) -> List<[u8]> {
   }
 
   pieces
-}
-
-// XORs more into total, and lengthens total if it's the shorter.
-fn xor_into(edit total: List<u8>, more: [u8]) {
-  claim total.size == max(old total.size, more.size)
-  claim every at: Int {
-    byte_at(total, at) == byte_at(old total, at) ^ byte_at(more, at)
-  }
-
-  common = min(total.size, more.size)
-  xor_equal_lengths(edit total[..common], more[..common])
-  total.extend(more[common..])
-}
-
-simd fn xor_equal_lengths(edit total: [u8], more: [u8]) {
-  require total.size == more.size
-  claim every at, byte in total { byte == (old total)[at] ^ more[at] }
-
-  for at in 0..total.size { total[at] ^= more[at] }
 }
