@@ -1,5 +1,6 @@
 // Plays the same events on a layout and on plain copies with as many drives. Copies are just a
 // layout in which nothing is mixed, so both go through the same scheduler.
+import parallel
 import unicode
 import ./backlog { Block }
 import ./layout { Layout }
@@ -19,19 +20,20 @@ pub data Outcome {
 
 pub data Comparison { parity: Outcome, copies: Outcome }
 
-// The events have to name blocks and drives that exist.
-pub fn compare(layout: Layout, rows: [Size], events: [Event]) -> Comparison {
-  copies = layout.plain_copies(most_requested_first(layout.data_drives, events))
-  Comparison { parity: play(layout, rows, events), copies: play(copies, rows, events) }
-}
+// Below this many events, starting a second thread takes longer than it saves.
+const fewest_events_for_threads = 10_000
 
-fn most_requested_first(data_drives: Size, events: [Event]) -> List<Int> {
-  var requests = List.filled(data_drives, 0)
-  for event in events {
-    if event is :request(block) { requests[block.drive] += 1 }
+// The events have to name blocks and drives that exist, and requests has how many of them are for
+// each data drive.
+pub fn compare(layout: Layout, rows: [Size], events: [Event], requests: [Int]) -> Comparison {
+  plain = layout.plain_copies(requests.sorted_indexes((a, b) => a > b))
+  if events.size < fewest_events_for_threads {
+    return Comparison { parity: play(layout, rows, events), copies: play(plain, rows, events) }
   }
 
-  requests.sorted_indexes((a, b) => a > b)
+  (parity, copies) =
+    parallel.both_complete(() => play(layout, rows, events), () => play(plain, rows, events))
+  Comparison { parity, copies }
 }
 
 fn play(layout: Layout, rows: [Size], events: [Event]) -> Outcome {

@@ -11,6 +11,7 @@ import ./scheduler { Pick, Scheduler }
 pub type Mirror {
   pub readonly layout: Layout,
   drives: Drives,
+  row_counts: List<Size>,  // How many blocks each data drive has.
   scheduler: Scheduler,
   buffers: List<Frozen<List<u8>>> = [],  // The latest round's blocks come first.
 }
@@ -56,19 +57,15 @@ pub fn Mirror.new(layout: Layout, block_size: Int, take data: List<List<u8>>) ->
   if data.size != layout.data_drives { fail :wrong_data_drive_count(data.size) }
 
   drives = Drives.new(layout, block_size, data)
-  scheduler = Scheduler.new(layout, data_rows(layout, drives))
-  Mirror { layout, drives, scheduler }
-}
-
-fn data_rows(layout: Layout, drives: Drives) -> List<Size> {
-  List.filled_by(layout.data_drives, drive => drives.rows(drive))
+  row_counts = List.filled_by(layout.data_drives, drive => drives.rows(drive))
+  Mirror { layout, drives, row_counts, scheduler: Scheduler.new(layout, row_counts) }
 }
 
 // Returns how many blocks a data drive has.
 pub fn Mirror.rows(self, data_drive: Int) -> Size {
   require 0 <= data_drive < @layout.data_drives
 
-  @drives.rows(data_drive)
+  @row_counts[data_drive]
 }
 
 // Asks for a block, and returns the ticket that its reply will have. Tickets count up from 0.
@@ -139,19 +136,23 @@ pub fn Mirror.can_recover(self, block: Block) -> Bool fails MirrorError {
 // many drives. Both start with every drive working and nothing waiting, whatever state the mirror
 // is in. After the last event, rounds go on until nothing more can be served.
 pub fn Mirror.compare(self, events: [Event]) -> Comparison fails MirrorError {
+  var requests = List.filled(@layout.data_drives, 0)
   for event in events {
     match event {
-      :request(block) => @check_block(block)
+      :request(block) => {
+        @check_block(block)
+        requests[block.drive] += 1
+      }
       :fail_drive(drive) | :restore_drive(drive) => _ = @check_drive(drive)
       :serve_round => {}
     }
   }
 
-  comparison.compare(@layout, data_rows(@layout, @drives), events)
+  comparison.compare(@layout, @row_counts, events, requests)
 }
 
 fn Mirror.check_block(self, block: Block) fails MirrorError {
-  is_stored = 0 <= block.drive < @layout.data_drives and 0 <= block.row < @rows(block.drive)
+  is_stored = 0 <= block.drive < @row_counts.size and 0 <= block.row < @row_counts[block.drive]
   if not is_stored { fail :no_such_block(block) }
 }
 

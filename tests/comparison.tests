@@ -23,6 +23,13 @@ test "on seven drives, a popular drive gets four reads a round from parity and t
     """
 }
 
+test "a comparison that's long enough for two threads keeps its sides apart" {
+  day = every_block_of(0) + List.filled(8, Event.serve_round)
+  result = mirror_for(Layout.simplex(3)).compare(day.repeat(400))
+  expect result.parity.waits.mean() == 3.5 and result.parity.reads == 42 * 400
+  expect result.copies.waits.mean() == 4.5 and result.copies.reads == 24 * 400
+}
+
 test "requests that can't be recovered are counted apart" {
   // The copies of drive 1 are on drives 1 and 4.
   failures = [Event.fail_drive(1), :fail_drive(4)]
