@@ -12,11 +12,11 @@ type Target {
   small_groups: List<DriveSet>,  // Smallest first, starting with the drive itself.
 }
 
-pub type Groups { mixes: List<DriveSet>, targets: List<Target> }
+pub type Groups { mixes: List<DriveSet>, targets: List<Target>, scratch: Span }
 
 pub fn Groups.new(layout: Layout) -> Groups {
   targets = List.filled_by(layout.data_drives, target => tabulate(layout.mixes, target))
-  Groups { mixes: layout.mixes, targets }
+  Groups { mixes: layout.mixes, targets, scratch: Span.new(first_drives(layout.data_drives)) }
 }
 
 // Lists every group of one or two drives, and each parity together with its other data drives.
@@ -38,7 +38,12 @@ fn tabulate(mixes: [DriveSet], target: Drive) -> Target {
 
 // Returns a group for a data drive's block, or none if there isn't one. It may use the idle drives,
 // and the drives whose pieces of that block's row have been fetched, which cost nothing more.
-pub fn Groups.choose(self, target: Drive, idle: DriveSet, fetched: DriveSet) -> DriveSet? {
+pub inline fn Groups.choose(
+  edit self,
+  target: Drive,
+  idle: DriveSet,
+  fetched: DriveSet,
+) -> DriveSet? {
   if @targets[target].holders & (idle | fetched) == 0 { return none }
   if fetched != 0 { return @choose_with_reuse(target, idle, fetched) }
 
@@ -46,15 +51,24 @@ pub fn Groups.choose(self, target: Drive, idle: DriveSet, fetched: DriveSet) -> 
     if is_within(group, idle) { return group }
   }
 
-  var reachable = Span.new()
-  reachable.add(@mixes, idle)
-  reachable.group_for(target)
+  @choose_any(target, idle)
 }
 
-fn Groups.choose_with_reuse(self, target: Drive, idle: DriveSet, fetched: DriveSet) -> DriveSet? {
-  var reachable = Span.new()
-  reachable.add(@mixes, fetched)
-  if reachable.group_for(target) is some(free) { return free }
+fn Groups.choose_any(edit self, target: Drive, idle: DriveSet) -> DriveSet? {
+  @scratch.clear()
+  @scratch.add(@mixes, idle)
+  @scratch.group_for(target)
+}
+
+fn Groups.choose_with_reuse(
+  edit self,
+  target: Drive,
+  idle: DriveSet,
+  fetched: DriveSet,
+) -> DriveSet? {
+  @scratch.clear()
+  @scratch.add(@mixes, fetched)
+  if @scratch.group_for(target) is some(free) { return free }
 
   var cheapest: DriveSet? = none, fewest_reads = Int.max_value()
   for group in @targets[target].small_groups {
@@ -65,23 +79,24 @@ fn Groups.choose_with_reuse(self, target: Drive, idle: DriveSet, fetched: DriveS
   }
 
   if cheapest is not none { return cheapest }
-  reachable.add(@mixes, idle)
-  reachable.group_for(target)
+  @scratch.add(@mixes, idle)
+  @scratch.group_for(target)
 }
 
 // Returns the data drives that the working drives can recover.
-pub fn Groups.recoverable(self, working: DriveSet) -> DriveSet {
-  var reachable = Span.new(), found: DriveSet = 0
-  reachable.add(@mixes, working)
+pub fn Groups.recoverable(edit self, working: DriveSet) -> DriveSet {
+  var found: DriveSet = 0
+  @scratch.clear()
+  @scratch.add(@mixes, working)
   for target in members(first_drives(@targets.size)) {
-    if reachable.group_for(target) is not none { found |= only(target) }
+    if @scratch.group_for(target) is not none { found |= only(target) }
   }
 
   found
 }
 
 // Returns the groups that a round uses if all of its requests are for different rows of one drive.
-pub fn Groups.separate(self, target: Drive) -> List<DriveSet> {
+pub fn Groups.separate(edit self, target: Drive) -> List<DriveSet> {
   var idle = first_drives(@mixes.size), found = List<DriveSet>()
   while @choose(target, idle, 0) is some(group) {
     found.push(group)

@@ -17,11 +17,12 @@ test "a grid gives each block three groups" {
 
 test "a group is found when every small one is broken" {
   // Drives 3, 5 and 2 store a^b, b^c and c, and no two of them give a.
-  expect Groups.new(Layout.simplex(3)).choose(0, 0b0101100, 0) == 0b0101100
+  var groups = Groups.new(Layout.simplex(3))
+  expect groups.choose(0, 0b0101100, 0) == 0b0101100
 }
 
 test "a fetched piece is preferred to a new read" {
-  groups = Groups.new(Layout.simplex(3))
+  var groups = Groups.new(Layout.simplex(3))
   expect groups.choose(0, 0b1111110, 0) == 0b0001010
   expect groups.choose(0, 0b0111110, 0b1000000) == 0b1100000
 }
@@ -29,7 +30,7 @@ test "a fetched piece is preferred to a new read" {
 test "choose agrees with trying every XOR" (seed: u32) {
   var rng = random.new(seed)
   layout = samples.random_layout(edit rng)
-  groups = Groups.new(layout)
+  var groups = Groups.new(layout)
   for _ in 0..20 {
     usable = rng.next() & first_drives(layout.drives())
     fetched = if rng.chance(0.5) { usable & rng.next() } else { 0 }

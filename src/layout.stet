@@ -104,5 +104,6 @@ pub fn Layout.sources(self, drive: Int) -> List<Int> {
 pub fn Layout.separate_groups(self, data_drive: Int) -> List<List<Int>> {
   require 0 <= data_drive < @data_drives
 
-  Groups.new(self).separate(data_drive).map(drive_set.to_list)
+  var groups = Groups.new(self)
+  groups.separate(data_drive).map(drive_set.to_list)
 }

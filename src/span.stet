@@ -7,16 +7,29 @@ import ./drive_set { Drive, DriveSet, lowest, max_drives, members, only }
 // A mix, and the group whose XOR gives it.
 type Recipe { mix: DriveSet, group: DriveSet }
 
-// For each drive p in pivots, recipes[p] has a mix whose lowest member is p.
-pub type Span { pivots: DriveSet, recipes: [Recipe; max_drives] }
+// The data drives in `known` were added before any parity. They need no recipes, as each is its own
+// mix, and no recipe's mix has one. For each drive p in pivots, recipes[p] has a mix whose lowest
+// member is p.
+pub type Span {
+  data_drives: DriveSet,
+  known: DriveSet = 0,
+  pivots: DriveSet = 0,
+  recipes: [Recipe; max_drives] = [Recipe { mix: 0, group: 0 }; max_drives],
+}
 
-pub inline fn Span.new() -> Span {
-  Span { pivots: 0, recipes: [Recipe { mix: 0, group: 0 }; max_drives] }
+// The data drives have to be the first drives.
+pub inline fn Span.new(data_drives: DriveSet) -> Span { Span { data_drives } }
+
+// Forgets the drives that were added, which is much quicker than making a new Span.
+pub fn Span.clear(edit self) {
+  @known = 0
+  @pivots = 0
 }
 
 // Adds some drives. Groups are made from the drives that were added first, wherever those suffice.
 pub fn Span.add(edit self, mixes: [DriveSet], drives: DriveSet) {
-  for drive in members(drives) {
+  if @pivots == 0 { @known |= drives & @data_drives }
+  for drive in members(drives & ~@known) {
     recipe = @reduce(Recipe { mix: mixes[drive], group: only(drive) })
     if recipe.mix == 0 { continue }
     pivot = lowest(recipe.mix)
@@ -33,7 +46,7 @@ pub fn Span.group_for(self, target: Drive) -> DriveSet? {
 
 // Cancels every pivot in a recipe's mix. Each pass clears the lowest and changes only higher bits.
 inline fn Span.reduce(self, start: Recipe) -> Recipe {
-  var mix = start.mix, group = start.group
+  var mix = start.mix & ~@known, group = start.group ^ (start.mix & @known)
   while mix & @pivots != 0 {
     recipe = @recipes[lowest(mix & @pivots)]
     mix ^= recipe.mix
