@@ -55,7 +55,7 @@ fn play(layout: Layout, rows: [Size], events: [Event]) -> Outcome {
 fn Outcome.add_round(edit self, edit scheduler: Scheduler) {
   scheduler.next_round()
   @rounds += 1
-  @reads += scheduler.plan.reads.size
+  @reads += scheduler.read_count()
   for pick in scheduler.picks {
     pick.demand.each_request(request => @waits.add(request.wait_until(scheduler.round)))
   }

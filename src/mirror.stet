@@ -86,7 +86,8 @@ pub fn Mirror.serve_round(edit self) -> Round {
 
   @scheduler.next_round()
   number = @scheduler.round
-  @drives.rebuild(@scheduler.plan.reads, @scheduler.picks, edit @buffers)
+  reads = plan.reads_for(@scheduler.picks, @scheduler.working)
+  @drives.rebuild(reads, @scheduler.picks, edit @buffers)
   var replies = List<Reply>()
   replies.reserve(@scheduler.picks.size)
   for at, Pick { block, group, demand } in @scheduler.picks {
@@ -97,7 +98,7 @@ pub fn Mirror.serve_round(edit self) -> Round {
     })
   }
 
-  Round { number, reads: @scheduler.plan.reads, replies }
+  Round { number, reads, replies }
 }
 
 // Whether the next round would serve anything. Loop on this and not on waiting(), which also counts

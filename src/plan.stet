@@ -1,23 +1,9 @@
-// The reads of one round. This module alone adds to them, and it only hands out idle drives.
+// Lists the reads of one round. This module alone does that, and it only hands out idle drives.
 import ./drive_set { Drive, DriveSet, members, only }
+import ./scheduler { Pick }
 
 // One drive reads its piece of one row.
 pub data Read { drive: Drive, row: Int }
-
-// A row that the round reads, and the drives whose pieces of it are fetched.
-pub data OpenRow { row: Int, fetched: DriveSet }
-
-pub type Plan {
-  pub readonly working: DriveSet,
-  pub readonly idle: DriveSet,
-  pub readonly reads: List<Read>,
-  pub readonly open_rows: List<OpenRow>,
-}
-  claim reads_each_drive_once(@reads)
-  claim every read in @reads {
-    has_bit(@working, read.drive) and not has_bit(@idle, read.drive)
-  }
-  claim @idle & ~@working == 0
 
 pub spec fn reads_each_drive_once(reads: [Read]) -> Bool {
   every i in 0..reads.size {
@@ -25,40 +11,21 @@ pub spec fn reads_each_drive_once(reads: [Read]) -> Bool {
   }
 }
 
-pub fn Plan.new(working: DriveSet) -> Plan {
-  Plan { working, idle: working, reads: [], open_rows: [] }
-}
+// Each working drive reads for the first pick whose group has it.
+pub fn reads_for(picks: [Pick], working: DriveSet) -> List<Read> {
+  claim reads_each_drive_once(result)
+  claim every read in result { has_bit(working, read.drive) }
 
-// Starts a new round, and keeps the lists' memory.
-pub fn Plan.reset(edit self, working: DriveSet) {
-  claim @working == working
-
-  @working = working
-  @idle = working
-  @reads.clear()
-  @open_rows.clear()
-}
-
-pub fn Plan.fetched_in(self, row: Int) -> DriveSet {
-  @open_rows.first_where(open => open.row == row)?.fetched else 0
-}
-
-fn Plan.add_read(edit self, drive: Drive, row: Int) {
-  require drive_set.has(@idle, drive)
-  claim @working == old @working
-
-  @reads.push(Read { drive, row })
-  @idle &= ~only(drive)
-}
-
-// Has each of some idle drives read its piece of a row.
-pub fn Plan.fetch(edit self, drives: DriveSet, row: Int) {
-  claim @working == old @working
-
-  for drive in members(drives) { @add_read(drive, row) }
-  if edit @open_rows.first_where(open => open.row == row) is some(open) {
-    open.fetched |= drives
-  } else {
-    @open_rows.push(OpenRow { row, fetched: drives })
+  var reads = List<Read>(), idle = working, used: DriveSet = 0
+  for pick in picks { used |= pick.group }
+  reads.reserve_exact(used.count_ones())
+  for Pick { block, group, .. } in picks {
+    while group & idle != 0 {
+      drive = drive_set.lowest(group & idle)
+      reads.push(Read { drive, row: block.row })
+      idle &= ~only(drive)
+    }
   }
+
+  reads
 }

@@ -33,7 +33,7 @@ test "one read answers everyone who wants the same block" {
   var scheduler = scheduler_for(Layout.simplex(3))
   scheduler.request_all([(1, 7)].repeat(1000))
   expect scheduler.served() == [(1, 7)]
-  expect scheduler.plan.reads.size == 1 and scheduler.waiting() == 0
+  expect scheduler.read_count() == 1 and scheduler.waiting() == 0
 }
 
 test "a fetched piece serves a request from far back in its queue" {
@@ -41,7 +41,7 @@ test "a fetched piece serves a request from far back in its queue" {
   scheduler.set_working(0, false)
   scheduler.request_all([(0, 9), (1, 0), (1, 1), (1, 9)])
   expect scheduler.served() == [(0, 9), (1, 9)]
-  expect scheduler.plan.reads.size == 2
+  expect scheduler.read_count() == 2
 }
 
 test "a group doesn't take a drive that has a request of its own" {
