@@ -4,7 +4,6 @@
 import ./mixing { byte_at }
 
 const line_size = 64
-const prefetch_distance = 1536
 
 // Any more would run out of registers.
 const most_at_once = 4
@@ -53,8 +52,10 @@ simd fn stream<n>(edit out: [u8], is_added: Bool, pieces: [[u8]], next: [[u8]]) 
   var sources = [pieces[0]; n], at: Size = 0
   for k in 0..n { sources[k] = pieces[k][..out.size] }
 
-  while at + prefetch_distance + line_size <= out.size {
-    for k in 0..n { sources[k].prefetch(at + prefetch_distance) }
+  // The fewer the pieces, the further ahead it has to look to keep memory busy.
+  distance = if n == 1 { 3072 } else if n == 2 { 2048 } else { 1024 }
+  while at + distance + line_size <= out.size {
+    for k in 0..n { sources[k].prefetch(at + distance) }
     mix_line(edit out, is_added, sources, at)
     at += line_size
   }
