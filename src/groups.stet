@@ -12,11 +12,21 @@ type Target {
   small_groups: List<DriveSet>,  // Smallest first, starting with the drive itself.
 }
 
-pub type Groups { mixes: List<DriveSet>, targets: List<Target>, scratch: Span }
+pub type Groups {
+  mixes: List<DriveSet>,
+  targets: List<Target>,
+  scratch: Span,
+
+  // A round may turn many requests down in a row, so the idle drives' span is kept until they
+  // change.
+  idle_span: Span,
+  spanned: DriveSet = 0,
+}
 
 pub fn Groups.new(layout: Layout) -> Groups {
   targets = List.filled_by(layout.data_drives, target => tabulate(layout.mixes, target))
-  Groups { mixes: layout.mixes, targets, scratch: Span.new(first_drives(layout.data_drives)) }
+  empty = Span.new(first_drives(layout.data_drives))
+  Groups { mixes: layout.mixes, targets, scratch: empty, idle_span: empty }
 }
 
 // Lists every group of one or two drives, and each parity together with its other data drives.
@@ -51,13 +61,15 @@ pub inline fn Groups.choose(
     if is_within(group, idle) { return group }
   }
 
-  @choose_any(target, idle)
+  @span_idle(idle)
+  @idle_span.group_for(target)
 }
 
-fn Groups.choose_any(edit self, target: Drive, idle: DriveSet) -> DriveSet? {
-  @scratch.clear()
-  @scratch.add(@mixes, idle)
-  @scratch.group_for(target)
+fn Groups.span_idle(edit self, idle: DriveSet) {
+  if idle == @spanned { return }
+  @idle_span.clear()
+  @idle_span.add(@mixes, idle)
+  @spanned = idle
 }
 
 fn Groups.choose_with_reuse(
@@ -66,6 +78,9 @@ fn Groups.choose_with_reuse(
   idle: DriveSet,
   fetched: DriveSet,
 ) -> DriveSet? {
+  @span_idle(idle)
+  if not @idle_span.would_recover(@mixes, fetched, target) { return none }
+
   @scratch.clear()
   @scratch.add(@mixes, fetched)
   if @scratch.group_for(target) is some(free) { return free }

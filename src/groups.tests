@@ -48,3 +48,10 @@ test "choose agrees with trying every XOR" (seed: u32) {
     }
   }
 }
+
+test "a piece that was fetched for one row isn't offered to the next" {
+  var groups = Groups.new(Layout.simplex(3))
+  idle = u64(each(0b0001000, 0b0001100))
+  expect groups.choose(0, idle, 0b0000010) == 0b0001010
+  expect groups.choose(0, idle, 0) is none
+}

@@ -44,6 +44,15 @@ pub fn Span.group_for(self, target: Drive) -> DriveSet? {
   if rest.mix == 0 { rest.group } else { none }
 }
 
+// Whether a data drive could be recovered if some more drives were added. They aren't kept.
+pub fn Span.would_recover(edit self, mixes: [DriveSet], more: DriveSet, target: Drive) -> Bool {
+  (known, pivots) = (@known, @pivots)
+  @add(mixes, more)
+  is_found = @group_for(target) is not none
+  (@known, @pivots) = (known, pivots)
+  is_found
+}
+
 // Cancels every pivot in a recipe's mix. Each pass clears the lowest and changes only higher bits.
 inline fn Span.reduce(self, start: Recipe) -> Recipe {
   var mix = start.mix & ~@known, group = start.group ^ (start.mix & @known)
