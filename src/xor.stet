@@ -5,6 +5,9 @@ import ./mixing { byte_at }
 
 const line_size = 64
 
+// Shorter pieces leave nothing to prefetch, and are mostly the odd bytes after their last line.
+const shortest_stream = 4 * line_size
+
 // Any more would run out of registers.
 const most_at_once = 4
 
@@ -14,8 +17,8 @@ const most_at_once = 4
 pub fn combine(edit out: [u8], pieces: [[u8]], upcoming: [[u8]]) {
   tested claim every at, byte in out { byte == xor_at(pieces, at) }
 
-  if out.size < line_size or pieces.is_empty() or pieces.any(piece => piece.size < out.size) {
-    return combine_uneven(edit out, pieces)
+  if out.size < shortest_stream or pieces.is_empty() or pieces.any(piece => piece.size < out.size) {
+    return combine_in_turn(edit out, pieces)
   }
 
   var done = 0
@@ -39,7 +42,7 @@ spec fn xor_at(pieces: [[u8]], at: Int) -> u8 {
   xor_at(pieces[..pieces.size - 1], at) ^ byte_at(last, at)
 }
 
-simd fn combine_uneven(edit out: [u8], pieces: [[u8]]) {
+simd fn combine_in_turn(edit out: [u8], pieces: [[u8]]) {
   out.fill(0)
   for piece in pieces {
     for at in 0..min(out.size, piece.size) { out[at] ^= piece[at] }

@@ -95,7 +95,7 @@ test "any layout, drive lengths and events have the plain version's answers" (se
   set_time_limit(120s)
   var rng = random.new(seed)
   layout = if rng.chance(0.1) { Layout.grid(5, 4) } else { samples.random_layout(edit rng) }
-  block_size = 1 + rng.below(if rng.chance(0.5) { 8 } else { 300 })
+  block_size = 1 + rng.below(if rng.chance(0.5) { 8 } else { 500 })
   most_bytes = block_size * (1 + rng.below(12))
   data = List.filled_by(layout.data_drives, _ => {
     rng.bytes(if rng.chance(0.5) { most_bytes } else { 1 + rng.below(most_bytes) })
