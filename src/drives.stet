@@ -8,7 +8,7 @@ import ./layout { Layout }
 import ./mixing { byte_at, mixed_byte }
 import ./plan { Read }
 import ./scheduler { Pick }
-import ./xor
+import ./xor { xor_at }
 
 const huge_page_size = 2 << 20
 
@@ -61,28 +61,72 @@ pub fn Drives.new(layout: Layout, block_size: BlockSize, take data: List<List<u8
 // but the first that needs it.
 fn parities_of(data: [List<u8>], mixes: [DriveSet], band_size: Size) -> List<List<u8>> {
   require band_size > 0
-  tested claim result.size == mixes.size
-  tested claim every at, bytes in result { holds_mix(bytes, data, mixes[at]) }
+  claim result.size == mixes.size
+  claim every at, bytes in result { holds_mix(bytes, data, mixes[at]) }
 
-  var parities = mixes.map(mix => List.filled(longest_in(data, mix), u8(0)))
-  for start in 0..(parities.map(bytes => bytes.size).max() else 0) by band_size {
+  sizes = mixes.map(mix => longest_in(data, mix))
+  longest = sizes.max() else 0
+  var parities = sizes.map(size => List.filled(size, u8(0))), start: Size = 0
+  while start < longest {
+    invariant parities.size == mixes.size
+    invariant every k, bytes in parities {
+      bytes.size == sizes[k] and is_mixed_up_to(bytes, data, mixes[k], start)
+    }
+
+    end = min(start + band_size, longest)
     parities.parallel_each((at, edit bytes) => {
+      invariant parities.size == mixes.size
+      invariant every k, each in parities {
+        each.size == sizes[k]
+          and is_mixed_up_to(each, data, mixes[k], if k < at { end } else { start })
+      }
+
       if start < bytes.size {
-        mix_into(edit bytes[start..].first_items(band_size), data, mixes[at], start)
+        mix_into(edit bytes[start..min(end, bytes.size)], data, mixes[at], start)
       }
     })
+
+    start = end
   }
 
   parities
 }
 
+spec fn is_mixed_up_to(bytes: [u8], data: [List<u8>], mix: DriveSet, end: Int) -> Bool {
+  every at, byte in bytes { at >= end or byte == mixed_byte(data, mix, at) }
+}
+
+// Returns the size of a mix's longest drive.
 fn longest_in(data: [List<u8>], mix: DriveSet) -> Size {
-  members(mix).map(drive => data[drive].size).max() else 0
+  claim every at: Int { 0 <= at < result or mixed_byte(data, mix, at) == 0 }
+
+  var longest: Size = 0, done: DriveSet = 0
+  while done != mix {
+    invariant every at: Int { 0 <= at < longest or mixed_byte(data, done, at) == 0 }
+
+    source = drive_set.lowest(mix ^ done)
+    longest = max(longest, data[source].size)
+    proof mixing.add_drive(data, done, source)
+    done ^= only(source)
+  }
+
+  longest
 }
 
 // Overwrites out with a mix's bytes from start on.
 fn mix_into(edit out: [u8], data: [List<u8>], mix: DriveSet, start: Size) {
-  pieces = members(mix).filter_map(drive => data[drive].slice(start, data[drive].size))
+  claim every at, byte in out { byte == mixed_byte(data, mix, start + at) }
+
+  var pieces = List<[u8]>(), done: DriveSet = 0
+  while done != mix {
+    invariant every at in 0..out.size { xor_at(pieces, at) == mixed_byte(data, done, start + at) }
+
+    source = drive_set.lowest(mix ^ done)
+    pieces.push(data[source][min(start, data[source].size)..])
+    proof mixing.add_drive(data, done, source)
+    done ^= only(source)
+  }
+
   xor.combine(edit out, pieces, [])
 }
 
@@ -110,7 +154,7 @@ fn Drives.piece(self, drive: Int, row: Int) -> [u8] {
 // round to the next, since allocating one costs as much as filling it. One that a caller still
 // holds is left to the caller, and replaced.
 pub fn Drives.rebuild(self, reads: [Read], picks: [Pick], edit buffers: List<Frozen<List<u8>>>) {
-  tested claim every at, pick in picks {
+  claim every at, pick in picks {
     is_block(buffers[at].value, @stored, @block_size, pick.block)
   }
 
@@ -118,9 +162,16 @@ pub fn Drives.rebuild(self, reads: [Read], picks: [Pick], edit buffers: List<Fro
   while buffers.size < picks.size { buffers.push(Frozen.of([])) }
   var start = 0
   for at, Pick { block, group, .. } in picks {
+    invariant start == start_of(picks, at) and buffers.size >= picks.size
+    invariant every k in 0..at {
+      is_block(buffers[k].value, @stored, @block_size, picks[k].block)
+    }
+
+    prove @add_up_to(pieces[start_of(picks, at)..start_of(picks, at + 1)], block)
     end = start + group.count_ones()
     upcoming = if at + 1 < picks.size { picks[at + 1].group.count_ones() } else { 0 }
     size = @piece(block.drive, block.row).size
+    proof mixing.lone_drive_is_itself(@stored, block.drive)
     buffers[at].edit_value(bytes => {
       if bytes.size != size { bytes = List.filled(size, 0) }
       xor.combine(edit bytes, pieces[start..end], pieces[end..end + upcoming])
@@ -131,10 +182,13 @@ pub fn Drives.rebuild(self, reads: [Read], picks: [Pick], edit buffers: List<Fro
 }
 
 // Returns the pieces of each pick's group, one group after another. They all come from the round's
-// reads, so no other drive is touched. A wrong group would give plausible but wrong bytes, so each
-// is checked.
+// reads, so no other drive is touched.
 fn Drives.fetch(self, reads: [Read], picks: [Pick]) -> List<[u8]> {
   from self
+  claim every k, pick in picks {
+    0 <= start_of(picks, k) <= start_of(picks, k + 1) <= result.size
+      and @add_up_to(result[start_of(picks, k)..start_of(picks, k + 1)], pick.block)
+  }
 
   var read_drives: DriveSet = 0, row_read_by = [0; max_drives]
   for Read { drive, row } in reads {
@@ -144,19 +198,92 @@ fn Drives.fetch(self, reads: [Read], picks: [Pick]) -> List<[u8]> {
 
   var pieces = List<[u8]>()
   pieces.reserve(reads.size)
-  for Pick { block, group, .. } in picks {
-    if not is_within(group, read_drives) { panic("a group's drives have all been read") }
-    var mix: DriveSet = 0
-    for drive in members(group) {
-      if row_read_by[drive] != block.row { panic("a group's pieces are all from its block's row") }
-      piece = @piece(drive, block.row)
-      piece.prefetch(0)  // This lets the pieces' page table walks overlap.
-      pieces.push(piece)
-      mix ^= @mixes[drive]
+  for done, Pick { block, group, .. } in picks {
+    invariant pieces.size == start_of(picks, done)
+    invariant every k in 0..done {
+      0 <= start_of(picks, k) <= start_of(picks, k + 1) <= pieces.size
+        and @add_up_to(pieces[start_of(picks, k)..start_of(picks, k + 1)], picks[k].block)
     }
 
-    if mix != only(block.drive) { panic("a group's XOR is its block") }
+    if not is_within(group, read_drives) { panic("a group's drives have all been read") }
+    @fetch_group(block, group, row_read_by, edit pieces)
   }
 
   pieces
+}
+
+// Appends a group's pieces. A wrong group would give plausible but wrong bytes, so it's checked.
+fn Drives.fetch_group(
+  self,
+  block: Block,
+  group: DriveSet,
+  row_read_by: [Int; max_drives],
+  edit pieces: List<[u8]>,
+) {
+  from self
+  spec first = old pieces.size
+  claim pieces.size == first + group.count_ones() and identical(pieces[..first], (old pieces)[..])
+  claim @add_up_to(pieces[first..], block)
+
+  if not 0 <= block.drive < @data_drives { panic("a block is on a data drive") }
+  spec start = block.row * @block_size
+  var mix: DriveSet = 0, rest = group
+  proof mixing.empty_mix_is_zeros(@stored)
+  for _done in 0..group.count_ones() {
+    invariant pieces.size == first + _done and identical(pieces[..first], (old pieces)[..])
+    invariant gives_mix(pieces[first..], @stored, mix, start, @block_size)
+
+    drive = drive_set.lowest(rest)
+    if row_read_by[drive] != block.row { panic("a group's pieces are all from its block's row") }
+    piece = @piece(drive, block.row)
+    piece.prefetch(0)  // This lets the pieces' page table walks overlap.
+    spec earlier = pieces[first..]
+    prove every at in 0..@block_size {
+      byte_at(piece, at) == mixed_byte(@stored, @mixes[drive], start + at)
+    }
+
+    proof add_piece(earlier, piece, @stored, mix, @mixes[drive], start, @block_size)
+    pieces.push(piece)
+    prove identical(pieces[first..][..pieces.size - first - 1], earlier)
+    prove every at: Int { xor_at(pieces[first..], at) == xor_at(earlier + [piece], at) }
+    mix ^= @mixes[drive]
+    rest &= rest - 1
+  }
+
+  if mix != only(block.drive) { panic("a group's XOR is its block") }
+}
+
+// Where a pick's pieces start, in the list that fetch returns.
+spec fn start_of(picks: [Pick], at: Int) -> Int {
+  if 0 < at <= picks.size { start_of(picks, at - 1) + picks[at - 1].group.count_ones() } else { 0 }
+}
+
+// Whether the XOR of some pieces is a block of the data.
+spec fn Drives.add_up_to(self, pieces: [[u8]], block: Block) -> Bool {
+  0 <= block.drive < @data_drives
+    and gives_mix(pieces, @stored, u64(1) << block.drive, block.row * @block_size, @block_size)
+}
+
+// Whether the XOR of some pieces has size bytes of a mix, from start on.
+spec fn gives_mix(pieces: [[u8]], data: [List<u8>], mix: DriveSet, start: Int, size: Int) -> Bool {
+  every at in 0..size { xor_at(pieces, at) == mixed_byte(data, mix, start + at) }
+}
+
+proof fn add_piece(
+  pieces: [[u8]],
+  piece: [u8],
+  data: [List<u8>],
+  mix: DriveSet,
+  more: DriveSet,
+  start: Int,
+  size: Int,
+) {
+  require gives_mix(pieces, data, mix, start, size)
+  require every at in 0..size { byte_at(piece, at) == mixed_byte(data, more, start + at) }
+  claim gives_mix(pieces + [piece], data, mix ^ more, start, size)
+
+  mixing.mixing_is_linear(data, mix, more)
+  prove every at: Int {
+    xor_at(pieces + [piece], at) == xor_at(pieces, at) ^ byte_at(piece, at)
+  }
 }

@@ -80,7 +80,7 @@ pub fn Mirror.request(edit self, block: Block) -> Int fails MirrorError {
 // that can be recovered, and then others until the idle drives can serve no more.
 pub fn Mirror.serve_round(edit self) -> Round {
   claim reads_each_drive_once(result.reads)
-  tested claim every reply in result.replies { (old self).stores(reply.block, reply.bytes) }
+  claim every reply in result.replies { (old self).stores(reply.block, reply.bytes) }
   claim every read in result.reads { not (old self).has_failed(read.drive) }
   claim every drive: Drive { @has_failed(drive) == (old self).has_failed(drive) }
 
@@ -91,8 +91,13 @@ pub fn Mirror.serve_round(edit self) -> Round {
   var replies = List<Reply>()
   replies.reserve(@scheduler.picks.size)
   for at, Pick { block, group, demand } in @scheduler.picks {
+    invariant every reply in replies { @stores(reply.block, reply.bytes) }
+
     bytes = @buffers[at]
+    prove @stores(block, bytes.value)
     demand.each_request(request => {
+      invariant every reply in replies { @stores(reply.block, reply.bytes) }
+
       waited = request.wait_until(number)
       replies.push(Reply { ticket: request.ticket, block, bytes, waited, members: group })
     })

@@ -37,6 +37,17 @@ pub proof fn mixing_is_linear(data: [List<u8>], a: DriveSet, b: DriveSet) {
   }
 }
 
+pub proof fn add_drive(data: [List<u8>], mix: DriveSet, drive: Drive) {
+  require drive < data.size
+  claim every at: Int {
+    mixed_byte(data, mix ^ (u64(1) << drive), at)
+      == mixed_byte(data, mix, at) ^ byte_at(data[drive], at)
+  }
+
+  lone_drive_is_itself(data, drive)
+  mixing_is_linear(data, mix, u64(1) << drive)
+}
+
 proof fn lone_below(data: [List<u8>], drive: Drive, at: Int, end: Int) {
   require drive < data.size
   claim mixed_below(data, u64(1) << drive, at, end)

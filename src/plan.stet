@@ -20,7 +20,11 @@ pub fn reads_for(picks: [Pick], working: DriveSet) -> List<Read> {
   for pick in picks { used |= pick.group }
   reads.reserve_exact(used.count_ones())
   for Pick { block, group, .. } in picks {
+    invariant leaves_idle(reads, working, idle)
+
     while group & idle != 0 {
+      invariant leaves_idle(reads, working, idle)
+
       drive = drive_set.lowest(group & idle)
       reads.push(Read { drive, row: block.row })
       idle &= ~only(drive)
@@ -28,4 +32,10 @@ pub fn reads_for(picks: [Pick], working: DriveSet) -> List<Read> {
   }
 
   reads
+}
+
+spec fn leaves_idle(reads: [Read], working: DriveSet, idle: DriveSet) -> Bool {
+  reads_each_drive_once(reads) and idle & ~working == 0 and every read in reads {
+    has_bit(working, read.drive) and not has_bit(idle, read.drive)
+  }
 }
