@@ -68,14 +68,8 @@ fn parities_of(data: [List<u8>], mixes: [DriveSet], band_size: Size) -> List<Lis
   longest = sizes.max() else 0
   var parities = sizes.map(size => List.filled(size, u8(0))), start: Size = 0
   while start < longest {
-    invariant parities.size == mixes.size
-    invariant every k, bytes in parities {
-      bytes.size == sizes[k] and is_mixed_up_to(bytes, data, mixes[k], start)
-    }
-
     end = min(start + band_size, longest)
     parities.parallel_each((at, edit bytes) => {
-      invariant parities.size == mixes.size
       invariant every k, each in parities {
         each.size == sizes[k]
           and is_mixed_up_to(each, data, mixes[k], if k < at { end } else { start })
@@ -167,7 +161,6 @@ pub fn Drives.rebuild(self, reads: [Read], picks: [Pick], edit buffers: List<Fro
       is_block(buffers[k].value, @stored, @block_size, picks[k].block)
     }
 
-    prove @add_up_to(pieces[start_of(picks, at)..start_of(picks, at + 1)], block)
     end = start + group.count_ones()
     upcoming = if at + 1 < picks.size { picks[at + 1].group.count_ones() } else { 0 }
     size = @piece(block.drive, block.row).size
@@ -230,6 +223,7 @@ fn Drives.fetch_group(
   var mix: DriveSet = 0, rest = group
   proof mixing.empty_mix_is_zeros(@stored)
   for _done in 0..group.count_ones() {
+    // The pieces so far XOR to the bytes of their drives' combined mix.
     invariant pieces.size == first + _done and identical(pieces[..first], (old pieces)[..])
     invariant gives_mix(pieces[first..], @stored, mix, start, @block_size)
 
@@ -244,8 +238,6 @@ fn Drives.fetch_group(
 
     proof add_piece(earlier, piece, @stored, mix, @mixes[drive], start, @block_size)
     pieces.push(piece)
-    prove identical(pieces[first..][..pieces.size - first - 1], earlier)
-    prove every at: Int { xor_at(pieces[first..], at) == xor_at(earlier + [piece], at) }
     mix ^= @mixes[drive]
     rest &= rest - 1
   }

@@ -23,8 +23,6 @@ pub fn reads_for(picks: [Pick], working: DriveSet) -> List<Read> {
     invariant leaves_idle(reads, working, idle)
 
     while group & idle != 0 {
-      invariant leaves_idle(reads, working, idle)
-
       drive = drive_set.lowest(group & idle)
       reads.push(Read { drive, row: block.row })
       idle &= ~only(drive)

@@ -104,8 +104,6 @@ simd fn stream<n>(edit out: [u8], is_added: Bool, pieces: [[u8]], next: [[u8]]) 
   }
 
   for last in at..out.size {
-    invariant is_mixed(out, old out, is_added, pieces, n, last)
-
     var byte = if is_added { out[last] } else { 0 }
     for k in 0..n {
       invariant byte == (if is_added { out[last] } else { u8(0) }) ^ xor_of_few(pieces, k, last)
