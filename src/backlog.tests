@@ -50,3 +50,20 @@ test "a block that's served out of turn goes to the back when it's wanted again"
   _ = backlog.remove(Block { drive: 0, row: 0 })
   expect backlog.oldest_on(0).row == 2
 }
+
+test "demands are still found after the gaps before them are cut off" {
+  var backlog = Backlog.new([400])
+  for row in 0..400 { _ = backlog.add(Block { drive: 0, row }, 0) }
+  for row in 0..200 {
+    // The front is served in turn, and the back out of turn, after a second request for it.
+    back = Block { drive: 0, row: 399 - row }
+    ticket = backlog.add(back, 1)
+    expect backlog.oldest_on(0).row == row
+    expect backlog.remove(Block { drive: 0, row }).first.ticket == row
+    first = Request { ticket: back.row, first_round: 0 }
+    later: List<Request> = [Request { ticket, first_round: 1 }]
+    expect backlog.remove(back) == Demand { row: back.row, first, later }
+  }
+
+  expect backlog.size == 0 and backlog.wanted_drives == 0
+}

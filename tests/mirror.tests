@@ -1,5 +1,5 @@
 // These see only what a user of the package would.
-import batchcode { Block, Layout, Mirror }
+import batchcode { Block, Layout, Mirror, Reply }
 
 fn small_mirror() -> Mirror {
   data = ["release-day", "docs", ""].map(text => copy text.bytes)
@@ -68,4 +68,21 @@ test "the widest parity recovers any drive, and the last drive can hold data" {
   mirror = Mirror.new(Layout.custom(64, []), 2, data)
   _ = mirror.request(Block { drive: 63, row: 0 })
   expect mirror.serve_round().replies[0].bytes.value == [63, 63]
+}
+
+test "a reply that's kept has its bytes, whether or not the rounds around it are dropped" {
+  data = List.filled_by(2, drive => List.filled_by(2900, at => u8((at + drive) % 251)))
+  var mirror = Mirror.new(Layout.simplex(2), 300, data), kept = List<Reply>()
+  for number in 0..30 {
+    for row in [number % 10, (number + 3) % 10] { _ = mirror.request(Block { drive: 0, row }) }
+    for reply in mirror.serve_round().replies {
+      expect reply.bytes.value == data[0].chunk_up_to(reply.block.row, 300)
+      if reply.ticket % 7 == 0 { kept.push(reply) }
+    }
+  }
+
+  expect kept.size == 9
+  for reply in kept {
+    expect reply.bytes.value == data[0].chunk_up_to(reply.block.row, 300)
+  }
 }
