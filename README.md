@@ -79,9 +79,24 @@ serves 8 for one drive, all of 8 mixed ones in 97% of orders, and never fewer th
 
 A group takes two drives where a copy takes one, so copies win under a heavy, even load.
 
-A round's cost doesn't grow with the queue. On one core of a Xeon server, bench/main.stet measures
-about 0.7 µs a request with 4 KiB blocks on 1 GB of drives, and 0.3 to 0.7 µs with 8-byte blocks
-and a million requests waiting.
+## Speed and memory
+bench/release_day.stet serves 2 million requests for 4 KiB blocks from each of three mirrors, with
+rushes and failed drives, to a caller who reads every byte. On four cores of a shared EPYC server:
+
+| Mirror | Drives | Store | Serve | Compare |
+|-|-:|-:|-:|-:|
+| `simplex(4)` | 15 of 64 MiB | 30 ms | 0.7 s | 60 ms |
+| `simplex(6)` | 63 of 16 MiB | 30 ms | 0.7 s | 60 ms |
+| `grid(12, 4)` | 64 of 16 MiB | 25 ms | 1.0 s | 70 ms |
+
+- Most of serving is spent waiting for the pieces to come from memory. A round's cost doesn't grow
+  with the queue: with 8-byte blocks and a million requests waiting, bench/main.stet measures 0.15
+  to 0.3 µs a request.
+- `Mirror.new` and a long `compare` use several cores, and a round uses one.
+- The peak is about 1,100 MiB, of which 1,024 are the drives and 55 are the caller's events.
+- A mirror keeps a buffer for each block of its busiest round, and fills them again in later rounds.
+  You can keep a reply for as long as you like, but one that you still hold at the next round costs
+  an extra copy.
 
 ## What's proved
 For every layout, and whatever has been requested or has failed:
@@ -96,3 +111,6 @@ with failing drives:
 - Each request is answered once, with the block that it asked for, and with the right wait.
 - No request waits while the idle drives and fetched pieces could serve it, and no round panics.
 - The comparison's waits are those of real mirrors with the two layouts.
+
+Every round's reads and replies, with their groups and their order, are also tested against a plain
+version of the mirror, in tests/plain_mirror.tests.
