@@ -81,7 +81,8 @@ A group takes two drives where a copy takes one, so copies win under a heavy, ev
 
 ## Speed and memory
 bench/release_day.stet serves 2 million requests for 4 KiB blocks from each of three mirrors, with
-rushes and failed drives, to a caller who reads every byte. On four cores of a shared EPYC server:
+rushes and failed drives, to a caller who reads every byte. These times are from four cores of
+a shared EPYC server, and are about a third longer when it's busy.
 
 | Mirror | Drives | Store | Serve | Compare |
 |-|-:|-:|-:|-:|
