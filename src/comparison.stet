@@ -26,6 +26,8 @@ const fewest_events_for_threads = 10_000
 // The events have to name blocks and drives that exist, and requests has how many of them are for
 // each data drive.
 pub fn compare(layout: Layout, rows: [Size], events: [Event], requests: [Int]) -> Comparison {
+  require requests.size == layout.data_drives
+
   plain = layout.plain_copies(requests.sorted_indexes((a, b) => a > b))
   if events.size < fewest_events_for_threads {
     return Comparison { parity: play(layout, rows, events), copies: play(plain, rows, events) }

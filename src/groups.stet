@@ -2,8 +2,9 @@
 //
 // Most requests are met from a short table of small groups, at one AND for each. Elimination
 // handles the rest, so a group is never missed, however oddly the drives have failed.
-import ./drive_set { Drive, DriveSet, first_drives, is_within, members, only }
+import ./drive_set { Drive, DriveSet, first_drives, is_below, is_within, max_drives, members, only }
 import ./layout { Layout }
+import ./recovery { can_recover, recovers }
 import ./span { Span }
 
 // How to recover one data drive.
@@ -13,7 +14,7 @@ type Target {
 }
 
 pub type Groups {
-  mixes: List<DriveSet>,
+  pub readonly layout: Layout,
   targets: List<Target>,
   scratch: Span,
 
@@ -22,23 +23,48 @@ pub type Groups {
   idle_span: Span,
   spanned: DriveSet = 0,
 }
+  claim @targets.size == @layout.data_drives
+  claim every drive, target in @targets { target.is_for(@layout.mixes, drive) }
+  claim @scratch.mixes == @layout.mixes and @idle_span.mixes == @layout.mixes
+  claim @idle_span.added == @spanned
+
+spec fn Target.is_for(self, mixes: [DriveSet], target: Int) -> Bool {
+  recovery.has_holders(mixes, @holders, target)
+    and every group in @small_groups { recovers(mixes, group, target) }
+}
 
 pub fn Groups.new(layout: Layout) -> Groups {
-  targets = List.filled_by(layout.data_drives, target => tabulate(layout.mixes, target))
-  empty = Span.new(first_drives(layout.data_drives))
-  Groups { mixes: layout.mixes, targets, scratch: empty, idle_span: empty }
+  claim identical(result.layout, layout)
+
+  targets = List.filled_by(layout.data_drives, target => tabulate(layout, target))
+  empty = Span.new(layout.mixes, first_drives(layout.data_drives))
+  Groups { layout, targets, scratch: empty, idle_span: empty }
 }
 
 // Lists every group of one or two drives, and each parity together with its other data drives.
-fn tabulate(mixes: [DriveSet], target: Drive) -> Target {
+fn tabulate(layout: Layout, target: Drive) -> Target {
+  claim result.is_for(layout.mixes, target)
+
+  mixes = layout.mixes
   var holders: DriveSet = 0, small_groups = List<DriveSet>()
   for drive, mix in mixes {
+    invariant recovery.has_holders(mixes[..drive], holders, target)
+    invariant every group in small_groups { recovers(mixes, group, target) }
+
     if not drive_set.has(mix, target) { continue }
+    proof drive_set.with_drive(holders, drive)
     holders |= only(drive)
     others = mix ^ only(target)
+    proof recovery.mix_of_data_drives(mixes, others)
+    proof recovery.holder_completes(mixes, drive, others, target)
     small_groups.push_unique(only(drive) | others)
     for partner, partner_mix in mixes {
-      if partner_mix == others { small_groups.push_unique(only(drive) | only(partner)) }
+      invariant every group in small_groups { recovers(mixes, group, target) }
+
+      if partner_mix != others { continue }
+      proof recovery.mix_of_one(mixes, partner)
+      proof recovery.holder_completes(mixes, drive, u64(1) << partner, target)
+      small_groups.push_unique(only(drive) | only(partner))
     }
   }
 
@@ -54,7 +80,14 @@ pub inline fn Groups.choose(
   idle: DriveSet,
   fetched: DriveSet,
 ) -> DriveSet? {
-  if @targets[target].holders & (idle | fetched) == 0 { return none }
+  proved require is_below(idle | fetched, @layout.mixes.size)
+  claim is_answer(result, @layout.mixes, idle | fetched, target)
+
+  if @targets[target].holders & (idle | fetched) == 0 {
+    proof recovery.needs_a_holder(@layout.mixes, @targets[target].holders, idle | fetched, target)
+    return none
+  }
+
   if fetched != 0 { return @choose_with_reuse(target, idle, fetched) }
 
   for group in @targets[target].small_groups {
@@ -65,10 +98,19 @@ pub inline fn Groups.choose(
   @idle_span.group_for(target)
 }
 
+// Whether it's a group of the usable drives that recovers the target, or none if there isn't one.
+spec fn is_answer(found: DriveSet?, mixes: [DriveSet], usable: DriveSet, target: Int) -> Bool {
+  group = found else return not can_recover(mixes, usable, target)
+  group & ~usable == 0 and recovers(mixes, group, target)
+}
+
 fn Groups.span_idle(edit self, idle: DriveSet) {
+  proved require is_below(idle, @layout.mixes.size)
+  claim @spanned == idle
+
   if idle == @spanned { return }
   @idle_span.clear()
-  @idle_span.add(@mixes, idle)
+  @idle_span.add(@layout.mixes, idle)
   @spanned = idle
 }
 
@@ -78,15 +120,20 @@ fn Groups.choose_with_reuse(
   idle: DriveSet,
   fetched: DriveSet,
 ) -> DriveSet? {
+  proved require is_below(idle | fetched, @layout.mixes.size)
+  claim is_answer(result, @layout.mixes, idle | fetched, target)
+
   @span_idle(idle)
-  if not @idle_span.would_recover(@mixes, fetched, target) { return none }
+  if not @idle_span.would_recover(@layout.mixes, fetched, target) { return none }
 
   @scratch.clear()
-  @scratch.add(@mixes, fetched)
+  @scratch.add(@layout.mixes, fetched)
   if @scratch.group_for(target) is some(free) { return free }
 
   var cheapest: DriveSet? = none, fewest_reads = Int.max_value()
   for group in @targets[target].small_groups {
+    invariant cheapest is none or is_answer(cheapest, @layout.mixes, idle | fetched, target)
+
     reads = (group & ~fetched).count_ones()
     if is_within(group, idle | fetched) and reads < fewest_reads {
       (cheapest, fewest_reads) = (group, reads)
@@ -94,16 +141,27 @@ fn Groups.choose_with_reuse(
   }
 
   if cheapest is not none { return cheapest }
-  @scratch.add(@mixes, idle)
+  @scratch.add(@layout.mixes, idle)
   @scratch.group_for(target)
 }
 
 // Returns the data drives that the working drives can recover.
 pub fn Groups.recoverable(edit self, working: DriveSet) -> DriveSet {
+  proved require is_below(working, @layout.mixes.size)
+  claim every drive in 0..max_drives {
+    has_bit(result, drive)
+      == (drive < @layout.data_drives and can_recover(@layout.mixes, working, drive))
+  }
+
   var found: DriveSet = 0
   @scratch.clear()
-  @scratch.add(@mixes, working)
-  for target in members(first_drives(@targets.size)) {
+  @scratch.add(@layout.mixes, working)
+  for target in 0..@targets.size {
+    invariant every drive in 0..max_drives {
+      has_bit(found, drive) == (drive < target and can_recover(@layout.mixes, working, drive))
+    }
+
+    proof drive_set.with_drive(found, target)
     if @scratch.group_for(target) is not none { found |= only(target) }
   }
 
@@ -112,8 +170,10 @@ pub fn Groups.recoverable(edit self, working: DriveSet) -> DriveSet {
 
 // Returns the groups that a round uses if all of its requests are for different rows of one drive.
 pub fn Groups.separate(edit self, target: Drive) -> List<DriveSet> {
-  var idle = first_drives(@mixes.size), found = List<DriveSet>()
+  var idle = first_drives(@layout.mixes.size), found = List<DriveSet>()
   while @choose(target, idle, 0) is some(group) {
+    invariant is_below(idle, @layout.mixes.size)
+
     found.push(group)
     idle &= ~group
   }

@@ -2,12 +2,13 @@
 //
 // Drives are numbered from 0, with the data drives first. Row r of each other drive is the XOR of
 // row r of some of the data drives.
-import ./drive_set { DriveSet, first_drives, max_drives, members, only }
+import ./drive_set { DriveSet, first_drives, is_below, max_drives, members, only }
 import ./groups { Groups }
 
 pub type Layout { pub readonly data_drives: Size, internal readonly mixes: List<DriveSet> }
   where 1 <= data_drives <= mixes.size <= max_drives
   claim every drive in 0..@data_drives { @mixes[drive] == u64(1) << drive }
+  claim every mix in @mixes { is_below(mix, @data_drives) }
 
 pub type LayoutError =
   | no_data_drives
@@ -36,6 +37,9 @@ pub fn Layout.simplex(data_drives: Int) -> Layout fails LayoutError {
 
   var parities = List<DriveSet>()
   for mix in 1..=first_drives(data_drives) {
+    invariant every parity in parities { is_below(parity, data_drives) }
+
+    proof drive_set.at_most_first_drives(mix, data_drives)
     if not mix.is_power_of_two() { parities.push(mix) }
   }
 
@@ -60,11 +64,16 @@ pub fn Layout.custom(data_drives: Int, parities: [List<Int>]) -> Layout fails La
 
   var mixes = List<DriveSet>()
   for at, sources in parities {
+    invariant every earlier in mixes { is_below(earlier, data_drives) }
+
     if sources.is_empty() { fail :empty_parity(at) }
     var mix: DriveSet = 0
     for drive in sources {
+      invariant is_below(mix, data_drives)
+
       if not 0 <= drive < data_drives { fail :unknown_data_drive(drive) }
       if drive_set.has(mix, drive) { fail :repeated_data_drive(drive) }
+      proof drive_set.with_drive(mix, drive)
       mix |= only(drive)
     }
 
@@ -78,12 +87,15 @@ pub fn Layout.custom(data_drives: Int, parities: [List<Int>]) -> Layout fails La
 // dealt out in the given order, so those that come first get any that are left over.
 internal fn Layout.plain_copies(self, order: [Int]) -> Layout {
   require order.size == @data_drives
+  proved require every drive in order { 0 <= drive < @data_drives }
 
   copies = List.filled_by(@drives() - @data_drives, spare => only(order[spare % order.size]))
   Layout.of_mixes(@data_drives, copies)
 }
 
 fn Layout.of_mixes(data_drives: Size, parities: [DriveSet]) -> Layout {
+  proved require every mix in parities { is_below(mix, data_drives) }
+
   var mixes = List.filled_by(data_drives, drive => only(drive))
   mixes.extend(parities)
   Layout { data_drives, mixes }

@@ -1,0 +1,134 @@
+// What it means for drives to recover a block. These definitions and lemmas are for claims, and are
+// never compiled. They share nothing with the code that searches for groups.
+//
+// A drive's *mix* is the set of data drives whose blocks are XORed together on it. A *group*
+// recovers a data drive if the XOR of its members' mixes is that drive alone.
+import ./drive_set { Drive, DriveSet, max_drives }
+
+// Whether any XOR at all of some drives gives a data drive.
+pub spec fn can_recover(mixes: [DriveSet], drives: DriveSet, target: Int) -> Bool {
+  any group: DriveSet { group & ~drives == 0 and recovers(mixes, group, target) }
+}
+
+pub spec fn recovers(mixes: [DriveSet], group: DriveSet, target: Int) -> Bool {
+  0 <= target < max_drives and mix_of(mixes, group) == u64(1) << target
+}
+
+// The XOR of the mixes of a group's members.
+pub spec fn mix_of(mixes: [DriveSet], group: DriveSet) -> DriveSet {
+  opaque
+  mix_below(mixes, group, max_drives)
+}
+
+spec fn mix_below(mixes: [DriveSet], group: DriveSet, end: Int) -> DriveSet {
+  if end <= 0 { return 0 }
+  own = if has_bit(group, end - 1) and end <= mixes.size { mixes[end - 1] } else { 0 }
+  mix_below(mixes, group, end - 1) ^ own
+}
+
+// Whether each of some drives stores its own data, and nothing else.
+pub spec fn are_data_drives(mixes: [DriveSet], drives: DriveSet) -> Bool {
+  every drive in 0..max_drives {
+    if has_bit(drives, drive) { drive < mixes.size and mixes[drive] == u64(1) << drive }
+  }
+}
+
+// Whether holders has every drive whose mix includes the target.
+pub spec fn has_holders(mixes: [DriveSet], holders: DriveSet, target: Int) -> Bool {
+  every drive, mix in mixes {
+    if has_bit(mix, target) { has_bit(holders, drive) }
+  }
+}
+
+pub proof fn mix_of_nothing(mixes: [DriveSet]) { claim mix_of(mixes, 0) == 0 }
+
+pub proof fn mix_of_one(mixes: [DriveSet], drive: Drive) {
+  require drive < mixes.size
+  claim mix_of(mixes, u64(1) << drive) == mixes[drive]
+
+  one_below(mixes, drive, max_drives)
+}
+
+pub proof fn mix_of_xor(mixes: [DriveSet], a: DriveSet, b: DriveSet) {
+  claim mix_of(mixes, a ^ b) == mix_of(mixes, a) ^ mix_of(mixes, b)
+
+  xor_below(mixes, a, b, max_drives)
+}
+
+// Splits a group into its lowest drive and the rest, for a proof by induction.
+pub proof fn mix_of_lowest_and_rest(mixes: [DriveSet], group: DriveSet) {
+  require group != 0, group.trailing_zeros() < mixes.size
+  claim mix_of(mixes, group) == mixes[group.trailing_zeros()] ^ mix_of(mixes, group & (group - 1))
+
+  drive_set.without_lowest(group)
+  mix_of_one(mixes, group.trailing_zeros())
+  mix_of_xor(mixes, u64(1) << group.trailing_zeros(), group & (group - 1))
+}
+
+pub proof fn mix_of_data_drives(mixes: [DriveSet], group: DriveSet) {
+  require are_data_drives(mixes, group)
+  decreases group
+  claim mix_of(mixes, group) == group
+
+  if group == 0 {
+    mix_of_nothing(mixes)
+  } else {
+    drive_set.without_lowest(group)
+    mix_of_lowest_and_rest(mixes, group)
+    mix_of_data_drives(mixes, group & (group - 1))
+  }
+}
+
+// A drive that holds the target recovers it, along with a group that gives the rest of its mix.
+pub proof fn holder_completes(mixes: [DriveSet], holder: Drive, rest: DriveSet, target: Drive) {
+  require holder < mixes.size, not has_bit(rest, holder)
+  require mix_of(mixes, rest) == mixes[holder] ^ (u64(1) << target)
+  claim recovers(mixes, (u64(1) << holder) | rest, target)
+
+  mix_of_one(mixes, holder)
+  mix_of_xor(mixes, u64(1) << holder, rest)
+  prove (u64(1) << holder) | rest == (u64(1) << holder) ^ rest
+}
+
+pub proof fn needs_a_holder(mixes: [DriveSet], holders: DriveSet, drives: DriveSet, target: Drive) {
+  require has_holders(mixes, holders, target), holders & drives == 0
+  claim not can_recover(mixes, drives, target)
+
+  prove every group: DriveSet {
+    if group & ~drives == 0 { not has_bit(mix_of(mixes, group), target) }
+  } by {
+    absent_below(mixes, holders, group, target, max_drives)
+  }
+}
+
+proof fn absent_below(
+  mixes: [DriveSet],
+  holders: DriveSet,
+  group: DriveSet,
+  target: Drive,
+  end: Int,
+) {
+  require has_holders(mixes, holders, target), holders & group == 0
+  claim not has_bit(mix_below(mixes, group, end), target)
+
+  if end > 0 { absent_below(mixes, holders, group, target, end - 1) }
+}
+
+proof fn one_below(mixes: [DriveSet], drive: Drive, end: Int) {
+  require drive < mixes.size
+  claim mix_below(mixes, u64(1) << drive, end) == if drive < end { mixes[drive] } else { 0 }
+
+  if end > 0 {
+    one_below(mixes, drive, end - 1)
+    prove has_bit(u64(1) << drive, end - 1) == (drive == end - 1)
+  }
+}
+
+proof fn xor_below(mixes: [DriveSet], a: DriveSet, b: DriveSet, end: Int) {
+  claim mix_below(mixes, a ^ b, end) == mix_below(mixes, a, end) ^ mix_below(mixes, b, end)
+
+  if end > 0 {
+    xor_below(mixes, a, b, end - 1)
+    prove has_bit(a ^ b, end - 1) == (has_bit(a, end - 1) != has_bit(b, end - 1))
+  }
+}
