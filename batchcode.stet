@@ -5,8 +5,8 @@
 
 pub module
 
-import ./src/backlog
 import ./src/comparison
+import ./src/demand
 import ./src/drive_set
 import ./src/layout
 import ./src/mirror
@@ -19,7 +19,7 @@ pub type LayoutError = layout.LayoutError
 
 pub type Mirror = mirror.Mirror
 pub type MirrorError = mirror.MirrorError
-pub type Block = backlog.Block
+pub type Block = demand.Block
 pub type Round = mirror.Round
 pub type Reply = mirror.Reply
 pub type Read = plan.Read

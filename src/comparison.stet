@@ -2,7 +2,7 @@
 // layout in which nothing is mixed, so both go through the same scheduler.
 import parallel
 import unicode
-import ./backlog { Block }
+import ./demand { Block }
 import ./layout { Layout }
 import ./scheduler { Scheduler }
 import ./waits { Waits }

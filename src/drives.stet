@@ -2,7 +2,7 @@
 //
 // Drives may differ in length. Bytes past a drive's end count as zeros, so nothing is padded, and a
 // parity drive is as long as the longest of its data drives.
-import ./backlog { Block }
+import ./demand { Block }
 import ./drive_set { DriveSet, is_within, max_drives, members, only }
 import ./layout { Layout }
 import ./mixing { byte_at, mixed_byte }

@@ -1,5 +1,5 @@
 import random
-import ./backlog { Demand, Request }
+import ./demand { Demand, Request }
 import ./plain
 
 fn plain_xor(a: [u8], b: [u8]) -> List<u8> {

@@ -1,5 +1,5 @@
 // Joins the scheduler to the drives, and checks what callers pass in.
-import ./backlog { Block }
+import ./demand { Block }
 import ./comparison { Comparison, Event }
 import ./drive_set { Drive, DriveSet, members }
 import ./drives { Drives, is_block }

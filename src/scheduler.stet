@@ -1,6 +1,7 @@
 // Decides which requests each round serves, and from which drives. It never touches a block's
 // bytes.
-import ./backlog { Backlog, Block, Demand }
+import ./backlog { Backlog }
+import ./demand { Block, Demand }
 import ./drive_set { Drive, DriveSet, first_drives, members, only }
 import ./groups { Groups }
 import ./layout { Layout }
