@@ -20,6 +20,11 @@ pub fn Demand.each_request(self, visit: fn(Request)) {
 // What a ticket was given for. Proofs keep a list of these, by ticket, which the code never stores.
 pub data Asked { block: Block, first_round: Int }
 
+// There's an item of rows for each data drive, which says how many blocks it has.
+pub spec fn Block.is_in(self, rows: [Size]) -> Bool {
+  0 <= @drive < rows.size and 0 <= @row < rows[@drive]
+}
+
 pub spec fn Request.is_for(self, block: Block, asked: [Asked]) -> Bool {
   0 <= @ticket < asked.size
     and asked[@ticket].block == block

@@ -156,3 +156,6 @@ pub spec fn Queue.starts_with(self, oldest: Oldest) -> Bool {
       if slot is some(other) { oldest.ticket <= other.first.ticket }
     }
 }
+
+// How many requests it has.
+pub spec fn Queue.requests(self) -> Int { @by_row.sum(slot => slot?.size() else 0) }
