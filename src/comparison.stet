@@ -58,7 +58,7 @@ fn Outcome.add_round(edit self, edit scheduler: Scheduler) {
   scheduler.next_round()
   @rounds += 1
   @reads += scheduler.read_count()
-  for pick in scheduler.picks {
+  for pick in scheduler.plan.picks {
     pick.demand.each_request(request => @waits.add(request.wait_until(scheduler.round)))
   }
 }

@@ -6,8 +6,7 @@ import ./demand { Block }
 import ./drive_set { DriveSet, is_within, max_drives, members, only }
 import ./layout { Layout }
 import ./mixing { byte_at, mixed_byte }
-import ./plan { Read }
-import ./scheduler { Pick }
+import ./plan { Pick, Read }
 import ./xor { xor_at }
 
 const huge_page_size = 2 << 20

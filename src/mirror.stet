@@ -4,8 +4,8 @@ import ./comparison { Comparison, Event }
 import ./drive_set { Drive, DriveSet, members }
 import ./drives { Drives, is_block }
 import ./layout { Layout }
-import ./plan { Read, reads_each_drive_once }
-import ./scheduler { Pick, Scheduler }
+import ./plan { Pick, Read, reads_each_drive_once }
+import ./scheduler { Scheduler }
 
 // A set of simulated drives that holds some data and its parity, and serves it in rounds.
 pub type Mirror {
@@ -86,11 +86,11 @@ pub fn Mirror.serve_round(edit self) -> Round {
 
   @scheduler.next_round()
   number = @scheduler.round
-  reads = plan.reads_for(@scheduler.picks, @scheduler.working)
-  @drives.rebuild(reads, @scheduler.picks, edit @buffers)
+  reads = @scheduler.plan.reads()
+  @drives.rebuild(reads, @scheduler.plan.picks, edit @buffers)
   var replies = List<Reply>()
-  replies.reserve(@scheduler.picks.size)
-  for at, Pick { block, group, demand } in @scheduler.picks {
+  replies.reserve(@scheduler.plan.picks.size)
+  for at, Pick { block, group, demand } in @scheduler.plan.picks {
     invariant every reply in replies { @stores(reply.block, reply.bytes) }
 
     bytes = @buffers[at]

@@ -1,9 +1,53 @@
-// Lists the reads of one round. This module alone does that, and it only hands out idle drives.
-import ./drive_set { Drive, DriveSet, members, only }
-import ./scheduler { Pick }
+// What one round serves, and from which drives. Every round is built here, in a mirror and in a
+// comparison, and this module only hands out idle drives.
+import ./demand { Block, Demand }
+import ./drive_set { Drive, DriveSet, is_within, max_drives, members }
+
+// A block that a round serves, the group that recovers it, and the requests that it answers.
+pub data Pick { block: Block, group: DriveSet, demand: Demand }
 
 // One drive reads its piece of one row.
 pub data Read { drive: Drive, row: Int }
+
+// A row that the round reads, and the drives whose pieces of it are fetched.
+pub data OpenRow { row: Int, fetched: DriveSet }
+
+pub type Plan {
+  pub readonly working: DriveSet,
+  pub readonly busy: DriveSet = 0,
+  pub readonly picks: List<Pick> = [],
+
+  // A row is only listed if another of its blocks is wanted, since nothing else can reuse its
+  // pieces. That leaves most rounds with none to search.
+  pub readonly open_rows: List<OpenRow> = [],
+}
+  // No group has a failed drive, and two groups only share a drive if they need the same piece.
+  claim every pick in @picks { pick.group & ~@working == 0 }
+  claim keeps_rows_apart(@picks)
+  claim @busy == drives_of(@picks) and @busy & ~@working == 0
+  claim every open in @open_rows { open.fetched == readers_of(@picks, open.row) }
+  claim every j in 0..@open_rows.size {
+    every i in 0..j { @open_rows[i].row != @open_rows[j].row }
+  }
+
+// The drives in the groups for one row's blocks.
+pub spec fn readers_of(picks: [Pick], row: Int) -> DriveSet {
+  claim result & ~drives_of(picks) == 0
+
+  pick = picks.last() else return 0
+  readers_of(picks[..picks.size - 1], row) | if pick.block.row == row { pick.group } else { 0 }
+}
+
+pub spec fn keeps_rows_apart(picks: [Pick]) -> Bool {
+  every a: Int {
+    every b: Int { a == b or readers_of(picks, a) & readers_of(picks, b) == 0 }
+  }
+}
+
+pub spec fn drives_of(picks: [Pick]) -> DriveSet {
+  pick = picks.last() else return 0
+  drives_of(picks[..picks.size - 1]) | pick.group
+}
 
 pub spec fn reads_each_drive_once(reads: [Read]) -> Bool {
   every i in 0..reads.size {
@@ -11,29 +55,143 @@ pub spec fn reads_each_drive_once(reads: [Read]) -> Bool {
   }
 }
 
-// Each working drive reads for the first pick whose group has it.
-pub fn reads_for(picks: [Pick], working: DriveSet) -> List<Read> {
-  claim reads_each_drive_once(result)
-  claim every read in result { has_bit(working, read.drive) }
+pub spec fn has_read(reads: [Read], drive: Int, row: Int) -> Bool {
+  any read in reads { read.drive == drive and read.row == row }
+}
 
-  var reads = List<Read>(), idle = working, used: DriveSet = 0
-  for pick in picks { used |= pick.group }
-  reads.reserve_exact(used.count_ones())
-  for Pick { block, group, .. } in picks {
-    invariant leaves_idle(reads, working, idle)
+pub spec fn Plan.is_open(self, row: Int) -> Bool {
+  any open in @open_rows { open.row == row }
+}
 
-    while group & idle != 0 {
-      drive = drive_set.lowest(group & idle)
+// Whether fetched_in has all the drives that read a row.
+pub spec fn Plan.is_tracking(self, row: Int) -> Bool {
+  @is_open(row) or readers_of(@picks, row) == 0
+}
+
+pub fn Plan.new(working: DriveSet) -> Plan { Plan { working } }
+
+// Starts a new round, and keeps the lists' memory.
+pub fn Plan.reset(edit self, working: DriveSet) {
+  claim @working == working and @busy == 0 and @picks.is_empty()
+
+  @working = working
+  @busy = 0
+  @picks.clear()
+  @open_rows.clear()
+}
+
+pub fn Plan.idle(self) -> DriveSet { @working & ~@busy }
+
+// Returns the drives whose pieces of a row can be reused.
+pub inline fn Plan.fetched_in(self, row: Int) -> DriveSet {
+  claim result == if @is_open(row) { readers_of(@picks, row) } else { 0 }
+
+  @open_rows.first_where(open => open.row == row)?.fetched else 0
+}
+
+// Whether each drive of a group is idle, or has fetched this row already.
+inline fn Plan.has_room_for(self, group: DriveSet, row: Int) -> Bool {
+  claim if result {
+    group & ~@working == 0 and group & @busy & ~readers_of(@picks, row) == 0
+  }
+
+  prove readers_of(@picks, row) & ~@busy == 0
+  is_within(group, @idle()) or is_within(group, @idle() | @fetched_in(row))
+}
+
+// Adds a pick. Unless is_row_wanted, it has to be the round's last for its row.
+pub inline fn Plan.add(edit self, take pick: Pick, is_row_wanted: Bool) {
+  require @has_room_for(pick.group, pick.block.row)
+  proved require @is_tracking(pick.block.row)
+  claim every row: Int {
+    @is_open(row) == ((old self).is_open(row) or (row == pick.block.row and is_row_wanted))
+  }
+
+  claim every row: Int {
+    readers_of(@picks, row)
+      == readers_of(old @picks, row) | if row == pick.block.row { pick.group } else { 0 }
+  }
+
+  claim identical(@picks, old @picks + [pick]) and @busy == old @busy | pick.group
+
+  (row, group) = (pick.block.row, pick.group)
+  proof one_more_pick(@picks, pick)
+  @busy |= group
+  @picks.push(pick)
+  if @open_rows.find_where(open => open.row == row) is some(at) {
+    @open_rows[at].fetched |= group
+  } else if is_row_wanted {
+    @open_rows.push(OpenRow { row, fetched: group })
+  }
+}
+
+// Lists the pieces that the groups need. A drive reads for the first pick whose group has it.
+pub fn Plan.reads(self) -> List<Read> {
+  claim lists_pieces(result, @picks)
+  claim every read in result { has_bit(@working, read.drive) }
+
+  var reads = List<Read>(), listed: DriveSet = 0
+  reads.reserve_exact(@busy.count_ones())
+  for done, Pick { block, group, .. } in @picks {
+    invariant listed == drives_of(@picks[..done]) and listed & ~@busy == 0
+    invariant @lists(reads, listed)
+
+    proof group_is_read(@picks, done)
+    for drive in members(group & ~listed) {
+      invariant _rest.remaining & ~group == 0 and _rest.remaining & listed == 0
+      invariant @lists(reads, (listed | group) & ~_rest.remaining)
+
       reads.push(Read { drive, row: block.row })
-      idle &= ~only(drive)
     }
+
+    listed |= group
   }
 
   reads
 }
 
-spec fn leaves_idle(reads: [Read], working: DriveSet, idle: DriveSet) -> Bool {
-  reads_each_drive_once(reads) and idle & ~working == 0 and every read in reads {
-    has_bit(working, read.drive) and not has_bit(idle, read.drive)
+// Whether the reads are exactly the pieces that some picks' groups need, each from its own drive.
+pub spec fn lists_pieces(reads: [Read], picks: [Pick]) -> Bool {
+  reads_each_drive_once(reads) and every drive in 0..max_drives {
+    every row: Int {
+      has_read(reads, drive, row) == has_bit(readers_of(picks, row), drive)
+    }
+  }
+}
+
+spec fn Plan.lists(self, reads: [Read], drives: DriveSet) -> Bool {
+  reads_each_drive_once(reads)
+    and (every read in reads {
+      has_bit(drives, read.drive) and has_bit(readers_of(@picks, read.row), read.drive)
+    })
+    and every drive in 0..max_drives {
+      if has_bit(drives, drive) {
+        any read in reads { read.drive == drive }
+      }
+    }
+}
+
+pub proof fn group_is_read(picks: [Pick], at: Size) {
+  require at < picks.size
+  claim picks[at].group & ~readers_of(picks, picks[at].block.row) == 0
+
+  if at < picks.size - 1 { group_is_read(picks[..picks.size - 1], at) }
+}
+
+proof fn one_more_pick(picks: [Pick], pick: Pick) {
+  require keeps_rows_apart(picks)
+  require pick.group & drives_of(picks) & ~readers_of(picks, pick.block.row) == 0
+  claim every row: Int {
+    readers_of(picks + [pick], row)
+      == readers_of(picks, row) | if row == pick.block.row { pick.group } else { 0 }
+  }
+
+  claim keeps_rows_apart(picks + [pick])
+
+  prove every row: Int {
+    row == pick.block.row or readers_of(picks, row) & pick.group == 0
+  } by {
+    prove row == pick.block.row or readers_of(picks, row) & readers_of(picks, pick.block.row) == 0
+    prove readers_of(picks, row) & ~drives_of(picks) == 0
   }
 }

@@ -1,29 +1,19 @@
 // Decides which requests each round serves, and from which drives. It never touches a block's
 // bytes.
 import ./backlog { Backlog }
-import ./demand { Block, Demand }
+import ./demand { Block }
 import ./drive_set { Drive, DriveSet, first_drives, members, only }
 import ./groups { Groups }
 import ./layout { Layout }
-
-// A block that a round serves, the group that recovers it, and the requests that it answers.
-pub data Pick { block: Block, group: DriveSet, demand: Demand }
-
-// A row that the round reads, and the drives whose pieces of it are fetched.
-data OpenRow { row: Int, fetched: DriveSet }
+import ./plan { Pick, Plan }
 
 pub type Scheduler {
   groups: Groups,
   backlog: Backlog,
   pub readonly working: DriveSet,
-  pub readonly recoverable: DriveSet,   // The data drives that the working ones can recover.
-  pub readonly round: Int = 0,          // The latest round's number. The first is 1.
-  pub readonly picks: List<Pick> = [],  // What the latest round served.
-  busy: DriveSet = 0,                   // The drives that the latest round read.
-
-  // A row is only listed if another of its blocks is wanted, since nothing else can reuse its
-  // pieces. That leaves most rounds with none to search.
-  open_rows: List<OpenRow> = [],
+  pub readonly recoverable: DriveSet,  // The data drives that the working ones can recover.
+  pub readonly round: Int = 0,         // The latest round's number. The first is 1.
+  pub readonly plan: Plan,             // What the latest round served.
 }
 
 // There's an item of rows for each data drive, which says how many blocks it has.
@@ -36,6 +26,7 @@ pub fn Scheduler.new(layout: Layout, rows: [Size]) -> Scheduler {
     backlog: Backlog.new(rows),
     working,
     recoverable: first_drives(layout.data_drives),
+    plan: Plan.new(working),
   }
 }
 
@@ -58,16 +49,14 @@ pub fn Scheduler.waiting(self) -> Size { @backlog.size }
 pub fn Scheduler.has_work(self) -> Bool { @backlog.wanted_drives & @recoverable != 0 }
 
 // Returns how many drives the latest round read.
-pub fn Scheduler.read_count(self) -> Int { @busy.count_ones() }
+pub fn Scheduler.read_count(self) -> Int { @plan.busy.count_ones() }
 
 // Plans the next round, and takes what it serves out of the backlog.
 pub fn Scheduler.next_round(edit self) {
   claim @working == old @working
 
   @round += 1
-  @busy = 0
-  @open_rows.clear()
-  @picks.clear()
+  @plan.reset(@working)
 
   // The order matters. The oldest request chooses first, so nothing can be in its way.
   oldest = @backlog.oldest_among(@recoverable) else return
@@ -83,7 +72,7 @@ pub fn Scheduler.next_round(edit self) {
 // Lets each idle data drive serve its own oldest request, so that other requests' groups only get
 // drives that would otherwise sit idle.
 fn Scheduler.serve_from_own_drives(edit self) {
-  for drive in members(@backlog.wanted_drives & @idle()) {
+  for drive in members(@backlog.wanted_drives & @plan.idle()) {
     _ = @try_serve(@backlog.oldest_on(drive))
   }
 }
@@ -92,15 +81,15 @@ fn Scheduler.serve_from_own_drives(edit self) {
 // they can't serve any other without a fetched piece, so the rest of its queue is passed over.
 fn Scheduler.serve_by_age(edit self) {
   var candidates = @recoverable
-  while @idle() != 0 and @backlog.oldest_among(candidates) is some(block) {
+  while @plan.idle() != 0 and @backlog.oldest_among(candidates) is some(block) {
     if not @try_serve(block) { candidates &= ~only(block.drive) }
   }
 }
 
 // Serves what was passed over, wherever the pieces that are already fetched make that possible.
 fn Scheduler.serve_open_rows(edit self) {
-  for at in 0..@open_rows.size {
-    row = @open_rows[at].row
+  for at in 0..@plan.open_rows.size {
+    row = @plan.open_rows[at].row
     for drive in members(@backlog.wanted_in(row) & @recoverable) {
       _ = @try_serve(Block { drive, row })
     }
@@ -109,18 +98,10 @@ fn Scheduler.serve_open_rows(edit self) {
 
 // Returns false, and changes nothing, if this round has no group left for the block.
 inline fn Scheduler.try_serve(edit self, block: Block) -> Bool {
-  open = @open_rows.find_where(each => each.row == block.row)
-  fetched = if open is some(at) { @open_rows[at].fetched } else { 0 }
-  group = @groups.choose(block.drive, @idle(), fetched) else return false
-  @busy |= group
-  @picks.push(Pick { block, group, demand: @backlog.remove(block) })
-  if open is some(at) {
-    @open_rows[at].fetched |= group
-  } else if @backlog.wanted_in(block.row) != 0 {
-    @open_rows.push(OpenRow { row: block.row, fetched: group })
-  }
+  group = @groups.choose(block.drive, @plan.idle(), @plan.fetched_in(block.row)) else return false
+  demand = @backlog.remove(block)
 
+  // allow(slow-guard): It only searches the open rows for a group that reuses a piece.
+  @plan.add(Pick { block, group, demand }, @backlog.wanted_in(block.row) != 0)
   true
 }
-
-fn Scheduler.idle(self) -> DriveSet { @working & ~@busy }

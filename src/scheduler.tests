@@ -9,7 +9,7 @@ fn Scheduler.request_all(edit self, blocks: [(Int, Int)]) {
 // Runs a round, and returns the drive and row of each block that it served.
 fn Scheduler.served(edit self) -> List<(Int, Int)> {
   @next_round()
-  @picks.map(pick => (pick.block.drive, pick.block.row))
+  @plan.picks.map(pick => (pick.block.drive, pick.block.row))
 }
 
 test "seven drives serve four blocks of one drive in a round" {
