@@ -79,6 +79,14 @@ pub proof fn mix_of_data_drives(mixes: [DriveSet], group: DriveSet) {
   }
 }
 
+pub proof fn recovers_itself(mixes: [DriveSet], drives: DriveSet, drive: Drive) {
+  require drive < mixes.size, mixes[drive] == u64(1) << drive, has_bit(drives, drive)
+  claim can_recover(mixes, drives, drive)
+
+  mix_of_one(mixes, drive)
+  prove (u64(1) << drive) & ~drives == 0 and recovers(mixes, u64(1) << drive, drive)
+}
+
 // A drive that holds the target recovers it, along with a group that gives the rest of its mix.
 pub proof fn holder_completes(mixes: [DriveSet], holder: Drive, rest: DriveSet, target: Drive) {
   require holder < mixes.size, not has_bit(rest, holder)

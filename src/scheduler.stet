@@ -1,26 +1,41 @@
 // Decides which requests each round serves, and from which drives. It never touches a block's
 // bytes.
 import ./backlog { Backlog }
-import ./demand { Block }
-import ./drive_set { Drive, DriveSet, first_drives, members, only }
+import ./demand { Asked, Block }
+import ./drive_set { Drive, DriveSet, first_drives, is_below, max_drives, members, only }
 import ./groups { Groups }
 import ./layout { Layout }
 import ./plan { Pick, Plan }
+import ./recovery { can_recover, recovers }
 
 pub type Scheduler {
-  groups: Groups,
-  backlog: Backlog,
+  pub readonly groups: Groups,
+  pub readonly backlog: Backlog,
   pub readonly working: DriveSet,
   pub readonly recoverable: DriveSet,  // The data drives that the working ones can recover.
   pub readonly round: Int = 0,         // The latest round's number. The first is 1.
   pub readonly plan: Plan,             // What the latest round served.
 }
+  claim is_below(@working, @groups.layout.mixes.size) and @round >= 0
+  claim @backlog.rows.size == @groups.layout.data_drives
+  claim every drive in 0..max_drives {
+    has_bit(@recoverable, drive)
+      == (drive < @groups.layout.data_drives and can_recover(@groups.layout.mixes, @working, drive))
+  }
+  claim every asked in @backlog.asked { 1 <= asked.first_round <= @round + 1 }
 
 // There's an item of rows for each data drive, which says how many blocks it has.
 pub fn Scheduler.new(layout: Layout, rows: [Size]) -> Scheduler {
   require rows.size == layout.data_drives
+  claim identical(result.groups.layout, layout) and result.backlog.rows == rows
+  claim result.backlog.asked.is_empty() and result.backlog.size == 0 and result.round == 0
+  claim every drive: Drive { has_bit(result.working, drive) == (drive < layout.drives()) }
 
   working = first_drives(layout.drives())
+  prove every drive in 0..layout.data_drives { can_recover(layout.mixes, working, drive) } by {
+    recovery.recovers_itself(layout.mixes, working, drive)
+  }
+
   Scheduler {
     groups: Groups.new(layout),
     backlog: Backlog.new(rows),
@@ -30,15 +45,27 @@ pub fn Scheduler.new(layout: Layout, rows: [Size]) -> Scheduler {
   }
 }
 
-// Adds a request for a block that exists, and returns its ticket.
-pub fn Scheduler.request(edit self, block: Block) -> Int { @backlog.add(block, @round + 1) }
+// Adds a request, and returns its ticket.
+pub fn Scheduler.request(edit self, block: Block) -> Int {
+  proved require block.is_in(@backlog.rows)
+  claim result == old @backlog.asked.size and @backlog.size == old @backlog.size + 1
+  claim @backlog.asked == old @backlog.asked + [Asked { block, first_round: @round + 1 }]
+  claim every ticket: Int {
+    @backlog.is_waiting(ticket) == ((old @backlog).is_waiting(ticket) or ticket == result)
+  }
+
+  @backlog.add(block, round_after(@round))
+}
 
 pub fn Scheduler.set_working(edit self, drive: Drive, is_working: Bool) {
+  proved require drive < @groups.layout.mixes.size
   claim every other: Drive {
     has_bit(@working, other)
       == if other == drive { is_working } else { has_bit(old @working, other) }
   }
 
+  proof drive_set.with_drive(@working, drive)
+  proof drive_set.without_drive(@working, drive)
   @working = if is_working { @working | only(drive) } else { @working & ~only(drive) }
   @recoverable = @groups.recoverable(@working)
 }
@@ -53,55 +80,176 @@ pub fn Scheduler.read_count(self) -> Int { @plan.busy.count_ones() }
 
 // Plans the next round, and takes what it serves out of the backlog.
 pub fn Scheduler.next_round(edit self) {
-  claim @working == old @working
+  claim @working == old @working and @round == old @round + 1
+  claim @has_planned_from(old @backlog)
+  claim every ticket: Int {
+    if (old @backlog).is_oldest_among(ticket, @recoverable) { not @backlog.is_waiting(ticket) }
+  }
 
-  @round += 1
+  claim (@backlog.size < old @backlog.size) == (old self).has_work()
+
+  before: ProofOnly<Backlog> = proof_only(@backlog)
+  @round = round_after(@round)
   @plan.reset(@working)
 
   // The order matters. The oldest request chooses first, so nothing can be in its way.
   oldest = @backlog.oldest_among(@recoverable) else return
-  if not @try_serve(oldest) {
+  if not @try_serve(oldest, before) {
     panic("a recoverable block has a group when every drive is idle")
   }
 
-  @serve_from_own_drives()
-  @serve_by_age()
-  @serve_open_rows()
+  prove not @backlog.is_wanted(oldest)
+  @serve_from_own_drives(before)
+  @serve_by_age(before)
+  @serve_open_rows(before)
 }
+
+// This panics if an Int can't count the rounds, which would take centuries.
+pub fn round_after(round: Int) -> Int { round + 1 }
 
 // Lets each idle data drive serve its own oldest request, so that other requests' groups only get
 // drives that would otherwise sit idle.
-fn Scheduler.serve_from_own_drives(edit self) {
+fn Scheduler.serve_from_own_drives(edit self, before: ProofOnly<Backlog>) {
+  proved require @has_planned_from(before)
+  claim @has_planned_from(before) and @follows(old self)
+
   for drive in members(@backlog.wanted_drives & @plan.idle()) {
-    _ = @try_serve(@backlog.oldest_on(drive))
+    invariant @has_planned_from(before) and @follows(old self)
+    invariant every later in 0..max_drives {
+      if has_bit(_rest.remaining, later) { has_bit(@backlog.wanted_drives, later) }
+    }
+
+    _ = @try_serve(@backlog.oldest_on(drive), before)
+    proof drive_set.with_drive(@backlog.wanted_drives, drive)
   }
 }
 
 // Gives the remaining drives to the oldest requests. Once they can't serve one block of a drive,
 // they can't serve any other without a fetched piece, so the rest of its queue is passed over.
-fn Scheduler.serve_by_age(edit self) {
+fn Scheduler.serve_by_age(edit self, before: ProofOnly<Backlog>) {
+  proved require @has_planned_from(before)
+  claim @has_planned_from(before) and @follows(old self)
+  claim terminates
+
   var candidates = @recoverable
   while @plan.idle() != 0 and @backlog.oldest_among(candidates) is some(block) {
-    if not @try_serve(block) { candidates &= ~only(block.drive) }
+    invariant @has_planned_from(before) and @follows(old self)
+    decreases (candidates, @backlog.size)
+
+    if not @try_serve(block, before) { candidates &= ~only(block.drive) }
   }
 }
 
 // Serves what was passed over, wherever the pieces that are already fetched make that possible.
-fn Scheduler.serve_open_rows(edit self) {
+fn Scheduler.serve_open_rows(edit self, before: ProofOnly<Backlog>) {
+  proved require @has_planned_from(before)
+  claim @has_planned_from(before) and @follows(old self)
+
   for at in 0..@plan.open_rows.size {
-    row = @plan.open_rows[at].row
-    for drive in members(@backlog.wanted_in(row) & @recoverable) {
-      _ = @try_serve(Block { drive, row })
+    invariant @has_planned_from(before) and @follows(old self)
+
+    @serve_row(@plan.open_rows[at].row, before)
+  }
+}
+
+inline fn Scheduler.serve_row(edit self, row: Int, before: ProofOnly<Backlog>) {
+  proved require @has_planned_from(before)
+  claim @has_planned_from(before) and @follows(old self)
+
+  for drive in members(@backlog.wanted_in(row) & @recoverable) {
+    invariant @has_planned_from(before) and @follows(old self)
+    invariant every later in 0..max_drives {
+      if has_bit(_rest.remaining, later) { @backlog.is_wanted(Block { drive: later, row }) }
     }
+
+    _ = @try_serve(Block { drive, row }, before)
   }
 }
 
 // Returns false, and changes nothing, if this round has no group left for the block.
-inline fn Scheduler.try_serve(edit self, block: Block) -> Bool {
+inline fn Scheduler.try_serve(edit self, block: Block, before: ProofOnly<Backlog>) -> Bool {
+  proved require @has_planned_from(before) and @backlog.is_wanted(block)
+  claim @has_planned_from(before) and @follows(old self)
+  claim result == (old self).can_still_serve(block)
+  claim if result { @backlog.size < old @backlog.size }
+  claim every other: Block {
+    @backlog.is_wanted(other)
+      == ((old @backlog).is_wanted(other) and not (result and other == block))
+  }
+
+  claim @backlog.wanted_drives | (u64(1) << block.drive)
+    == old @backlog.wanted_drives | (u64(1) << block.drive)
+
   group = @groups.choose(block.drive, @plan.idle(), @plan.fetched_in(block.row)) else return false
-  demand = @backlog.remove(block)
+  spec backlog = @backlog
+  pick = Pick { block, group, demand: @backlog.remove(block) }
+  proof one_more_moved(before, @plan.picks, backlog, pick, @backlog)
 
   // allow(slow-guard): It only searches the open rows for a group that reuses a piece.
-  @plan.add(Pick { block, group, demand }, @backlog.wanted_in(block.row) != 0)
+  @plan.add(pick, @backlog.wanted_in(block.row) != 0)
   true
+}
+
+// Whether the round so far is sound, if it started with this backlog.
+pub spec fn Scheduler.has_planned_from(self, before: Backlog) -> Bool {
+  @plan.working == @working
+    and are_moved(before, @plan.picks, @backlog)
+    and are_sound(@plan.picks, @groups.layout.mixes)
+    and tracks_wanted_rows(@plan, @backlog)
+}
+
+pub spec fn are_sound(picks: [Pick], mixes: [DriveSet]) -> Bool {
+  every pick in picks { recovers(mixes, pick.group, pick.block.drive) }
+}
+
+spec fn tracks_wanted_rows(round: Plan, backlog: Backlog) -> Bool {
+  every block: Block {
+    if backlog.is_wanted(block) { round.is_tracking(block.row) }
+  }
+}
+
+// Whether the picks hold exactly the demands that have left a backlog, each once.
+pub spec fn are_moved(before: Backlog, picks: [Pick], after: Backlog) -> Bool {
+  opaque
+  before.size == after.size + picks.sum(pick => pick.demand.size())
+    and (every j in 0..picks.size {
+      every i in 0..j { picks[i].block != picks[j].block }
+    })
+    and (every pick in picks {
+      identical(before.demand_for(pick.block), some(pick.demand))
+        and not after.is_wanted(pick.block)
+    })
+    and every block: Block {
+      identical(after.demand_for(block), before.demand_for(block))
+        or any pick in picks { pick.block == block }
+    }
+}
+
+// Whether the idle drives and the pieces that are fetched can recover a block.
+pub spec fn Scheduler.can_still_serve(self, block: Block) -> Bool {
+  can_recover(
+    @groups.layout.mixes,
+    @plan.idle() | plan.readers_of(@plan.picks, block.row),
+    block.drive,
+  )
+}
+
+// What stays true as a round goes on.
+spec fn Scheduler.follows(self, earlier: Scheduler) -> Bool {
+  @backlog.size <= earlier.backlog.size and every block: Block {
+    if @backlog.is_wanted(block) { earlier.backlog.is_wanted(block) }
+  }
+}
+
+proof fn one_more_moved(before: Backlog, picks: [Pick], now: Backlog, pick: Pick, after: Backlog) {
+  require are_moved(before, picks, now), identical(now.demand_for(pick.block), some(pick.demand))
+  require after.size == now.size - pick.demand.size()
+  require every other: Block {
+    identical(
+      after.demand_for(other),
+      if other == pick.block { none } else { now.demand_for(other) },
+    )
+  }
+
+  claim are_moved(before, picks + [pick], after)
 }
