@@ -11,6 +11,7 @@ import ./src/drive_set
 import ./src/layout
 import ./src/mirror
 import ./src/plan
+import ./src/reply
 import ./src/waits
 
 pub type Drive = drive_set.Drive
@@ -21,7 +22,7 @@ pub type Mirror = mirror.Mirror
 pub type MirrorError = mirror.MirrorError
 pub type Block = demand.Block
 pub type Round = mirror.Round
-pub type Reply = mirror.Reply
+pub type Reply = reply.Reply
 pub type Read = plan.Read
 
 pub type Event = comparison.Event

@@ -2,6 +2,7 @@
 // in the rows that it reads, so its cost doesn't depend on how many are waiting.
 import ./demand { Asked, Block, Demand, Request }
 import ./drive_set { Drive, DriveSet, is_below, max_drives, members, only }
+import ./plan { Pick }
 import ./queue { Oldest, Queue }
 
 pub type Backlog {
@@ -183,6 +184,37 @@ pub spec fn Backlog.is_waiting(self, ticket: Int) -> Bool {
 pub spec fn Backlog.is_oldest_among(self, ticket: Int, drives: DriveSet) -> Bool {
   @is_waiting(ticket) and has_bit(drives, @asked[ticket].block.drive) and every older in 0..ticket {
     not (@is_waiting(older) and has_bit(drives, @asked[older].block.drive))
+  }
+}
+
+// Whether each pick has the whole demand for its block, and no two have the same block.
+pub spec fn Backlog.has_demands_of(self, picks: [Pick]) -> Bool {
+  every j, pick in picks {
+    identical(@demand_for(pick.block), some(pick.demand))
+      and every i in 0..j { picks[i].block != pick.block }
+  }
+}
+
+pub spec fn Backlog.is_served_by(self, picks: [Pick], ticket: Int) -> Bool {
+  @is_waiting(ticket) and any pick in picks { pick.block == @asked[ticket].block }
+}
+
+pub proof fn wanted_drives_have_requests(backlog: Backlog, drives: DriveSet) {
+  claim (backlog.wanted_drives & drives != 0) == any ticket: Int {
+    backlog.is_waiting(ticket) and has_bit(drives, backlog.asked[ticket].block.drive)
+  }
+
+  both = backlog.wanted_drives & drives
+  if both != 0 {
+    prove has_bit(backlog.wanted_drives, both.trailing_zeros())
+      and has_bit(drives, both.trailing_zeros())
+    oldest_is_waiting(backlog, both.trailing_zeros())
+  } else {
+    prove every ticket: Int {
+      if backlog.is_waiting(ticket) { not has_bit(drives, backlog.asked[ticket].block.drive) }
+    } by {
+      none_is_older(backlog, ticket)
+    }
   }
 }
 

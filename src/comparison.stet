@@ -10,6 +10,15 @@ import ./waits { Waits }
 // Each case stands for a call of the Mirror method that has its name.
 pub type Event = request(Block) | fail_drive(Int) | restore_drive(Int) | serve_round
 
+// Whether it only names a block or a drive that exists.
+internal spec fn Event.is_valid(self, drives: Int, rows: [Size]) -> Bool {
+  match self {
+    :request(block) => block.is_in(rows)
+    :fail_drive(drive) | :restore_drive(drive) => 0 <= drive < drives
+    :serve_round => true
+  }
+}
+
 // How one layout fared.
 pub data Outcome {
   waits: Waits = Waits.new(),
@@ -23,10 +32,10 @@ pub data Comparison { parity: Outcome, copies: Outcome }
 // Below this many events, starting a second thread takes longer than it saves.
 const fewest_events_for_threads = 10_000
 
-// The events have to name blocks and drives that exist, and requests has how many of them are for
-// each data drive.
+// There's an item of requests for each data drive, which says how many of the events ask for it.
 pub fn compare(layout: Layout, rows: [Size], events: [Event], requests: [Int]) -> Comparison {
   require requests.size == layout.data_drives
+  proved require every event in events { event.is_valid(layout.drives(), rows) }
 
   plain = layout.plain_copies(requests.sorted_indexes((a, b) => a > b))
   if events.size < fewest_events_for_threads {
@@ -39,6 +48,8 @@ pub fn compare(layout: Layout, rows: [Size], events: [Event], requests: [Int]) -
 }
 
 fn play(layout: Layout, rows: [Size], events: [Event]) -> Outcome {
+  proved require every event in events { event.is_valid(layout.drives(), rows) }
+
   var scheduler = Scheduler.new(layout, rows), outcome = Outcome {}
   for event in events {
     match event {

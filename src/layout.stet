@@ -88,6 +88,7 @@ pub fn Layout.custom(data_drives: Int, parities: [List<Int>]) -> Layout fails La
 internal fn Layout.plain_copies(self, order: [Int]) -> Layout {
   require order.size == @data_drives
   proved require every drive in order { 0 <= drive < @data_drives }
+  claim result.drives() == @drives() and result.data_drives == @data_drives
 
   copies = List.filled_by(@drives() - @data_drives, spare => only(order[spare % order.size]))
   Layout.of_mixes(@data_drives, copies)

@@ -1,10 +1,13 @@
 // Joins the scheduler to the drives, and checks what callers pass in.
-import ./demand { Block }
+import ./backlog { Backlog }
 import ./comparison { Comparison, Event }
-import ./drive_set { Drive, DriveSet, members }
+import ./demand { Block }
+import ./drive_set { Drive }
 import ./drives { Drives, is_block }
 import ./layout { Layout }
-import ./plan { Pick, Read, reads_each_drive_once }
+import ./plan { Read, reads_each_drive_once }
+import ./recovery
+import ./reply { Reply, answers_each_once, has_ticket }
 import ./scheduler { Scheduler }
 
 // A set of simulated drives that holds some data and its parity, and serves it in rounds.
@@ -15,7 +18,23 @@ pub type Mirror {
   scheduler: Scheduler,
   buffers: List<Frozen<List<u8>>> = [],  // The latest round's blocks come first.
 }
+  claim identical(@scheduler.groups.layout, @layout) and @scheduler.backlog.rows == @row_counts
   claim every pub method { identical(@drives, old @drives) }
+  // A ticket keeps its block for good, and one that has been answered never waits again.
+  claim every pub method {
+    every ticket in 0..(old self).tickets() {
+      @block_for(ticket) == (old self).block_for(ticket)
+        and ((old self).is_waiting(ticket) or not @is_waiting(ticket))
+    }
+  }
+  // Only a round ends a request's wait.
+  claim every pub method except [serve_round] {
+    every ticket: Int {
+      if (old self).is_waiting(ticket) {
+        @is_waiting(ticket) and @rounds_since(ticket) == (old self).rounds_since(ticket)
+      }
+    }
+  }
 
 pub type MirrorError =
   | bad_block_size(Int)
@@ -37,22 +56,20 @@ MirrorError is Shown {
 // What one round read and served. The first round's number is 1.
 pub data Round { number: Int, reads: List<Read>, replies: List<Reply> }
 
-// The answer to one request.
-pub type Reply {
-  pub readonly ticket: Int,
-  pub readonly block: Block,
-  pub readonly bytes: Frozen<List<u8>>,  // Shared by the round's replies for this block.
-  pub readonly waited: Int,  // In rounds. It's 1 if the very next round served the request.
-  members: DriveSet,
-}
-
-// Returns the drives whose pieces were XORed to make the block.
-pub fn Reply.group(self) -> List<Int> { drive_set.to_list(@members) }
-
 // Stores data, which has the bytes of each of the layout's data drives. Those may differ in length.
 // Each is cut into blocks, of which the last may be short.
 pub fn Mirror.new(layout: Layout, block_size: Int, take data: List<List<u8>>) -> Mirror
     fails MirrorError {
+  claim succeeds == (block_size >= 1 and data.size == layout.data_drives)
+  claim if succeeds {
+    identical(result.layout, layout) and result.tickets() == 0 and result.waiting() == 0
+  }
+
+  claim if succeeds { result.was_given(data, block_size) }
+  claim if succeeds {
+    every drive in 0..layout.drives() { not result.has_failed(drive) }
+  }
+
   if block_size < 1 { fail :bad_block_size(block_size) }
   if data.size != layout.data_drives { fail :wrong_data_drive_count(data.size) }
 
@@ -71,6 +88,17 @@ pub fn Mirror.rows(self, data_drive: Int) -> Size {
 // Asks for a block, and returns the ticket that its reply will have. Tickets count up from 0.
 pub fn Mirror.request(edit self, block: Block) -> Int fails MirrorError {
   claim every drive: Drive { @has_failed(drive) == (old self).has_failed(drive) }
+  claim succeeds == @has_block(block)
+  claim if fails { identical(self, old self) }
+  claim if succeeds {
+    result == (old self).tickets()
+      and @tickets() == result + 1
+      and @waiting() == (old self).waiting() + 1
+  }
+
+  claim if succeeds {
+    @is_waiting(result) and @block_for(result) == block and @rounds_since(result) == 0
+  }
 
   @check_block(block)
   @scheduler.request(block)
@@ -84,31 +112,52 @@ pub fn Mirror.serve_round(edit self) -> Round {
   claim every read in result.reads { not (old self).has_failed(read.drive) }
   claim every drive: Drive { @has_failed(drive) == (old self).has_failed(drive) }
 
-  @scheduler.next_round()
-  number = @scheduler.round
-  reads = @scheduler.plan.reads()
-  @drives.rebuild(reads, @scheduler.plan.picks, edit @buffers)
-  var replies = List<Reply>()
-  replies.reserve(@scheduler.plan.picks.size)
-  for at, Pick { block, group, demand } in @scheduler.plan.picks {
-    invariant every reply in replies { @stores(reply.block, reply.bytes) }
-
-    bytes = @buffers[at]
-    prove @stores(block, bytes.value)
-    demand.each_request(request => {
-      invariant every reply in replies { @stores(reply.block, reply.bytes) }
-
-      waited = request.wait_until(number)
-      replies.push(Reply { ticket: request.ticket, block, bytes, waited, members: group })
-    })
+  // A reply is to a ticket that was waiting, with the block that it asked for and its true wait.
+  claim every reply in result.replies {
+    (old self).is_waiting(reply.ticket)
+      and @block_for(reply.ticket) == reply.block
+      and reply.waited == @rounds_since(reply.ticket)
   }
 
+  // A request either gets one reply, or goes on waiting.
+  claim answers_each_once(result.replies)
+  claim every ticket: Int {
+    @is_waiting(ticket)
+      == ((old self).is_waiting(ticket) and not has_ticket(result.replies, ticket))
+  }
+
+  claim @waiting() == (old self).waiting() - result.replies.size
+
+  // The oldest request that any XOR of the working drives could serve is served.
+  claim every ticket: Int {
+    if (old self).is_oldest_recoverable(ticket) { has_ticket(result.replies, ticket) }
+  }
+
+  prove every ticket: Int {
+    if @is_oldest_recoverable(ticket) {
+      @scheduler.backlog.is_oldest_among(ticket, @scheduler.recoverable)
+    }
+  }
+
+  before: ProofOnly<Backlog> = proof_only(@scheduler.backlog)
+  @scheduler.next_round()
+  proof scheduler.unserved_still_wait(before, @scheduler.plan.picks, @scheduler.backlog)
+  number = @scheduler.round
+  picks = @scheduler.plan.picks
+  reads = @scheduler.plan.reads()
+  @drives.rebuild(reads, picks, edit @buffers)
+  replies = reply.replies_to(picks, @buffers, number, before)
   Round { number, reads, replies }
 }
 
 // Whether the next round would serve anything. Loop on this and not on waiting(), which also counts
 // the requests that have to wait for a drive to be restored.
-pub fn Mirror.has_work(self) -> Bool { @scheduler.has_work() }
+pub fn Mirror.has_work(self) -> Bool {
+  claim result == any ticket: Int { @is_recoverable_request(ticket) }
+
+  proof backlog.wanted_drives_have_requests(@scheduler.backlog, @scheduler.recoverable)
+  @scheduler.has_work()
+}
 
 // Returns how many requests haven't been answered.
 pub fn Mirror.waiting(self) -> Size { @scheduler.waiting() }
@@ -134,6 +183,9 @@ pub fn Mirror.restore_drive(edit self, drive: Int) fails MirrorError {
 
 // Whether some XOR of the working drives gives the block.
 pub fn Mirror.can_recover(self, block: Block) -> Bool fails MirrorError {
+  claim succeeds == @has_block(block)
+  claim if succeeds { result == @is_recoverable(block) }
+
   @check_block(block)
   drive_set.has(@scheduler.recoverable, block.drive)
 }
@@ -143,7 +195,9 @@ pub fn Mirror.can_recover(self, block: Block) -> Bool fails MirrorError {
 // is in. After the last event, rounds go on until nothing more can be served.
 pub fn Mirror.compare(self, events: [Event]) -> Comparison fails MirrorError {
   var requests = List.filled(@layout.data_drives, 0)
-  for event in events {
+  for at, event in events {
+    invariant every earlier in events[..at] { earlier.is_valid(@layout.drives(), @row_counts) }
+
     match event {
       :request(block) => {
         @check_block(block)
@@ -176,3 +230,39 @@ pub spec fn Mirror.stores(self, block: Block, bytes: [u8]) -> Bool {
 
 // A drive that the layout doesn't have counts as failed.
 pub spec fn Mirror.has_failed(self, drive: Drive) -> Bool { not has_bit(@scheduler.working, drive) }
+
+pub spec fn Mirror.was_given(self, data: [List<u8>], block_size: Int) -> Bool {
+  @drives.stored == data and @drives.block_size == block_size
+}
+
+pub spec fn Mirror.has_block(self, block: Block) -> Bool { block.is_in(@row_counts) }
+
+// How many tickets have been given out.
+pub spec fn Mirror.tickets(self) -> Int { @scheduler.backlog.asked.size }
+
+// The block that a ticket was given for.
+pub spec fn Mirror.block_for(self, ticket: Int) -> Block? {
+  @scheduler.backlog.asked.get(ticket)?.block
+}
+
+// How many rounds have run since a ticket was given out.
+pub spec fn Mirror.rounds_since(self, ticket: Int) -> Int {
+  asked = @scheduler.backlog.asked.get(ticket) else return 0
+  @scheduler.round - asked.first_round + 1
+}
+
+pub spec fn Mirror.is_waiting(self, ticket: Int) -> Bool { @scheduler.backlog.is_waiting(ticket) }
+
+// Whether any XOR at all of the working drives gives a block.
+pub spec fn Mirror.is_recoverable(self, block: Block) -> Bool {
+  recovery.can_recover(@layout.mixes, @scheduler.working, block.drive)
+}
+
+pub spec fn Mirror.is_recoverable_request(self, ticket: Int) -> Bool {
+  @is_waiting(ticket) and @block_for(ticket) is some(block) and @is_recoverable(block)
+}
+
+pub spec fn Mirror.is_oldest_recoverable(self, ticket: Int) -> Bool {
+  @is_recoverable_request(ticket)
+    and every older in 0..ticket { not @is_recoverable_request(older) }
+}

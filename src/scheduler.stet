@@ -211,14 +211,9 @@ spec fn tracks_wanted_rows(round: Plan, backlog: Backlog) -> Bool {
 // Whether the picks hold exactly the demands that have left a backlog, each once.
 pub spec fn are_moved(before: Backlog, picks: [Pick], after: Backlog) -> Bool {
   opaque
-  before.size == after.size + picks.sum(pick => pick.demand.size())
-    and (every j in 0..picks.size {
-      every i in 0..j { picks[i].block != picks[j].block }
-    })
-    and (every pick in picks {
-      identical(before.demand_for(pick.block), some(pick.demand))
-        and not after.is_wanted(pick.block)
-    })
+  before.has_demands_of(picks)
+    and before.size == after.size + picks.sum(pick => pick.demand.size())
+    and (every pick in picks { not after.is_wanted(pick.block) })
     and every block: Block {
       identical(after.demand_for(block), before.demand_for(block))
         or any pick in picks { pick.block == block }
@@ -252,4 +247,12 @@ proof fn one_more_moved(before: Backlog, picks: [Pick], now: Backlog, pick: Pick
   }
 
   claim are_moved(before, picks + [pick], after)
+}
+
+pub proof fn unserved_still_wait(before: Backlog, picks: [Pick], after: Backlog) {
+  require are_moved(before, picks, after), before.asked == after.asked
+  claim every ticket: Int {
+    after.is_waiting(ticket)
+      == (before.is_waiting(ticket) and not before.is_served_by(picks, ticket))
+  }
 }
