@@ -21,7 +21,7 @@ pub fn Demand.each_request(self, visit: fn(Request)) {
 pub data Asked { block: Block, first_round: Int }
 
 // There's an item of rows for each data drive, which says how many blocks it has.
-pub spec fn Block.is_in(self, rows: [Size]) -> Bool {
+internal spec fn Block.is_in(self, rows: [Size]) -> Bool {
   0 <= @drive < rows.size and 0 <= @row < rows[@drive]
 }
 

@@ -1,6 +1,4 @@
 import random
-import ./demand { Demand, Request }
-import ./plain
 
 fn plain_xor(a: [u8], b: [u8]) -> List<u8> {
   List.filled_by(max(a.size, b.size), at => (a.get(at) else 0) ^ (b.get(at) else 0))
@@ -11,38 +9,4 @@ test "parities agree with a byte at a time, on both sides of a vector's width an
   a = rng.bytes(each(0, 1, 31, 32, 33, 200))
   b = rng.bytes(each(0, 1, 31, 32, 33, 200))
   expect parities_of([a, b], [0b11, 0b01, 0b10], each(1, 32, 70, 1000)) == [plain_xor(a, b), a, b]
-}
-
-fn Drives.rebuild_one(self, reads: [Read], block: Block, group: DriveSet) -> List<u8> {
-  demand = Demand { row: block.row, first: Request { ticket: 0, first_round: 1 } }
-  var buffers: List<Frozen<List<u8>>> = [Frozen.of([0xff, 0xff])]
-  @rebuild(reads, [Pick { block, group, demand }], edit buffers)
-  buffers[0].value
-}
-
-test "every group gives back every block, whatever the drives' lengths" (
-  data: [List<u8>; 3],
-  small_size: u8,
-) {
-  block_size = 1 + Int(small_size) % 5
-  layout = Layout.simplex(3)
-  drives = Drives.new(layout, block_size, data.list())
-  for drive, bytes in data {
-    blocks = bytes.chunks(block_size).list()
-    expect drives.rows(drive) == blocks.size
-    for row, expected in blocks {
-      reads = List.filled_by(7, each => Read { drive: each, row })
-      for group in u64(1)..128 {
-        if plain.xor_all(plain.selected(layout.mixes, group)) != u64(1) << drive { continue }
-        expect drives.rebuild_one(reads, Block { drive, row }, group) == expected
-      }
-    }
-  }
-}
-
-test "a block may be larger than any drive" {
-  drives = Drives.new(Layout.simplex(2), Int.max_value(), [[1, 2, 3], [7]])
-  reads = [Read { drive: 0, row: 0 }, Read { drive: 2, row: 0 }]
-  expect drives.rows(0) == 1
-  expect drives.rebuild_one(reads, Block { drive: 1, row: 0 }, 0b101) == [7]
 }

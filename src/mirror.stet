@@ -4,8 +4,9 @@ import ./comparison { Comparison, Event }
 import ./demand { Block }
 import ./drive_set { Drive }
 import ./drives { Drives, is_block }
+import ./fetched { Fetched }
 import ./layout { Layout }
-import ./plan { Read, reads_each_drive_once }
+import ./plan { Read, reads_each_drive_once, reads_group }
 import ./recovery
 import ./reply { Reply, answers_each_once, has_ticket }
 import ./scheduler { Scheduler }
@@ -19,6 +20,8 @@ pub type Mirror {
   buffers: List<Frozen<List<u8>>> = [],  // The latest round's blocks come first.
 }
   claim identical(@scheduler.groups.layout, @layout) and @scheduler.backlog.rows == @row_counts
+  claim identical(@drives.layout, @layout)
+  claim every block: Block { block.is_in(@row_counts) == @drives.has_block(block) }
   claim every pub method { identical(@drives, old @drives) }
   // A ticket keeps its block for good, and one that has been answered never waits again.
   claim every pub method {
@@ -112,6 +115,13 @@ pub fn Mirror.serve_round(edit self) -> Round {
   claim every read in result.reads { not (old self).has_failed(read.drive) }
   claim every drive: Drive { @has_failed(drive) == (old self).has_failed(drive) }
 
+  // The reads that it reports are all that it makes, and each reply's group is among them.
+  claim Drives.read.calls.size == result.reads.size
+  claim every Drives.read(_, drive, row) returned _ { plan.has_read(result.reads, drive, row) }
+  claim before Drives.read(_, drive, _) { not (old self).has_failed(drive) }
+  claim before Drives.read(_, again, _) { Drives.read(drive: again) never called }
+  claim every reply in result.replies { reads_group(result.reads, reply.members, reply.block.row) }
+
   // A reply is to a ticket that was waiting, with the block that it asked for and its true wait.
   claim every reply in result.replies {
     (old self).is_waiting(reply.ticket)
@@ -145,7 +155,8 @@ pub fn Mirror.serve_round(edit self) -> Round {
   number = @scheduler.round
   picks = @scheduler.plan.picks
   reads = @scheduler.plan.reads()
-  @drives.rebuild(reads, picks, edit @buffers)
+  prove every pick in picks { @drives.has_block(pick.block) }
+  Fetched.new(@drives, reads).rebuild(picks, edit @buffers)
   replies = reply.replies_to(picks, @buffers, number, before)
   Round { number, reads, replies }
 }
@@ -229,13 +240,13 @@ pub spec fn Mirror.stores(self, block: Block, bytes: [u8]) -> Bool {
 }
 
 // A drive that the layout doesn't have counts as failed.
-pub spec fn Mirror.has_failed(self, drive: Drive) -> Bool { not has_bit(@scheduler.working, drive) }
+pub spec fn Mirror.has_failed(self, drive: Int) -> Bool { not has_bit(@scheduler.working, drive) }
 
 pub spec fn Mirror.was_given(self, data: [List<u8>], block_size: Int) -> Bool {
   @drives.stored == data and @drives.block_size == block_size
 }
 
-pub spec fn Mirror.has_block(self, block: Block) -> Bool { block.is_in(@row_counts) }
+pub spec fn Mirror.has_block(self, block: Block) -> Bool { @drives.has_block(block) }
 
 // How many tickets have been given out.
 pub spec fn Mirror.tickets(self) -> Int { @scheduler.backlog.asked.size }

@@ -59,6 +59,12 @@ pub spec fn has_read(reads: [Read], drive: Int, row: Int) -> Bool {
   any read in reads { read.drive == drive and read.row == row }
 }
 
+pub spec fn reads_group(reads: [Read], group: DriveSet, row: Int) -> Bool {
+  every drive in 0..max_drives {
+    if has_bit(group, drive) { has_read(reads, drive, row) }
+  }
+}
+
 pub spec fn Plan.is_open(self, row: Int) -> Bool {
   any open in @open_rows { open.row == row }
 }
@@ -127,7 +133,9 @@ pub inline fn Plan.add(edit self, take pick: Pick, is_row_wanted: Bool) {
 
 // Lists the pieces that the groups need. A drive reads for the first pick whose group has it.
 pub fn Plan.reads(self) -> List<Read> {
-  claim lists_pieces(result, @picks)
+  claim reads_each_drive_once(result)
+  claim every pick in @picks { reads_group(result, pick.group, pick.block.row) }
+  claim every read in result { read.is_for(@picks) }
   claim every read in result { has_bit(@working, read.drive) }
 
   var reads = List<Read>(), listed: DriveSet = 0
@@ -147,20 +155,20 @@ pub fn Plan.reads(self) -> List<Read> {
     listed |= group
   }
 
+  prove every at, pick in @picks { reads_group(reads, pick.group, pick.block.row) } by {
+    lists_group(self, reads, at)
+  }
+
   reads
 }
 
-// Whether the reads are exactly the pieces that some picks' groups need, each from its own drive.
-pub spec fn lists_pieces(reads: [Read], picks: [Pick]) -> Bool {
-  reads_each_drive_once(reads) and every drive in 0..max_drives {
-    every row: Int {
-      has_read(reads, drive, row) == has_bit(readers_of(picks, row), drive)
-    }
-  }
+internal spec fn Read.is_for(self, picks: [Pick]) -> Bool {
+  any pick in picks { pick.block.row == @row and has_bit(pick.group, @drive) }
 }
 
 spec fn Plan.lists(self, reads: [Read], drives: DriveSet) -> Bool {
   reads_each_drive_once(reads)
+    and (every read in reads { read.is_for(@picks) })
     and (every read in reads {
       has_bit(drives, read.drive) and has_bit(readers_of(@picks, read.row), read.drive)
     })
@@ -171,11 +179,22 @@ spec fn Plan.lists(self, reads: [Read], drives: DriveSet) -> Bool {
     }
 }
 
-pub proof fn group_is_read(picks: [Pick], at: Size) {
+proof fn group_is_read(picks: [Pick], at: Size) {
   require at < picks.size
   claim picks[at].group & ~readers_of(picks, picks[at].block.row) == 0
 
   if at < picks.size - 1 { group_is_read(picks[..picks.size - 1], at) }
+}
+
+proof fn lists_group(plan: Plan, reads: [Read], at: Size) {
+  require plan.lists(reads, plan.busy), at < plan.picks.size
+  claim reads_group(reads, plan.picks[at].group, plan.picks[at].block.row)
+
+  row = plan.picks[at].block.row
+  group_is_read(plan.picks, at)
+  prove every read in reads {
+    if has_bit(readers_of(plan.picks, row), read.drive) { read.row == row }
+  }
 }
 
 proof fn one_more_pick(picks: [Pick], pick: Pick) {

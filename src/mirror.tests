@@ -1,0 +1,37 @@
+import random { Rng }
+import ./samples
+
+// Returns a mirror with some requests waiting, and some drives failed.
+fn busy_mirror(edit rng: Rng) -> Mirror {
+  layout = samples.random_layout(edit rng)
+  data = List.filled_by(layout.data_drives, _ => rng.bytes(1 + rng.below(40)))
+  var mirror = Mirror.new(layout, 8, data)
+  for _ in 0..rng.below(4) { mirror.fail_drive(rng.below(layout.drives())) }
+  for _ in 0..12 {
+    drive = rng.below(layout.data_drives)
+    _ = mirror.request(Block { drive, row: rng.below(mirror.rows(drive)) })
+  }
+
+  mirror
+}
+
+test "no reply depends on a piece that its round didn't read" (seed: u32) {
+  var rng = random.new(seed), mirror = busy_mirror(edit rng), spoiled = copy mirror
+  round = mirror.serve_round()
+  drives.spoil(edit spoiled.drives, edit rng, (drive, row) => not round.reads.has(Read {
+    drive,
+    row,
+  }))
+
+  expect spoiled.serve_round() == round
+}
+
+test "a piece that's read goes into just the replies whose groups have its drive" (seed: u32) {
+  var rng = random.new(seed), mirror = busy_mirror(edit rng), spoiled = copy mirror
+  round = mirror.serve_round()
+  read = rng.choice(round.reads) else return
+  drives.spoil(edit spoiled.drives, edit rng, (drive, row) => read == Read { drive, row })
+  for at, reply in spoiled.serve_round().replies {
+    expect (reply.bytes != round.replies[at].bytes) == reply.group().has(read.drive)
+  }
+}
