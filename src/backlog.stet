@@ -22,6 +22,7 @@ pub type Backlog {
       if slot is some(demand) { demand.is_for(Block { drive, row }, @asked) }
     }
   }
+  claim @size <= @next_ticket and every queue in @queues { queue.end() <= @next_ticket }
   // The other fields only sum up the queues.
   claim @size == @queues.sum(queue => queue.requests())
   claim every row, wanted in @wanted_by_row {
@@ -52,7 +53,9 @@ pub fn Backlog.new(rows: [Size]) -> Backlog {
 
 // Adds a request that could first be served in the given round, and returns its ticket.
 pub inline fn Backlog.add(edit self, block: Block, first_round: Int) -> Int {
+  require @size < 1 << 56, @next_ticket < Int.max_value()  // These are their types' limits.
   proved require block.is_in(@rows)
+  claim never panics
   claim result == old @asked.size and @asked == old @asked + [Asked { block, first_round }]
   claim every ticket: Int {
     @is_waiting(ticket) == ((old self).is_waiting(ticket) or ticket == result)
@@ -93,7 +96,9 @@ pub inline fn Backlog.remove(edit self, block: Block) -> Demand {
 
   claim @size == old @size - result.size()
   claim @wanted_drives | (u64(1) << block.drive) == old @wanted_drives
+  claim never panics
 
+  proof demand_is_counted(self, block)
   proof drive_set.without_drive(@wanted_by_row[block.row], block.drive)
   proof drive_set.without_drive(@wanted_drives, block.drive)
   edit queue = @queues[block.drive]
@@ -118,6 +123,8 @@ pub inline fn Backlog.remove(edit self, block: Block) -> Demand {
 
 // Returns the data drives whose blocks in this row are wanted.
 pub fn Backlog.wanted_in(self, row: Int) -> DriveSet {
+  proved require has_row(@rows, row)
+  claim never panics
   claim every drive in 0..max_drives { has_bit(result, drive) == @is_wanted(Block { drive, row }) }
 
   @wanted_by_row[row]
@@ -167,6 +174,10 @@ pub inline fn Backlog.oldest_among(self, drives: DriveSet) -> Block? {
   }
 
   @oldest_on(oldest)
+}
+
+pub spec fn has_row(rows: [Size], row: Int) -> Bool {
+  any count in rows { 0 <= row < count }
 }
 
 pub spec fn Backlog.demand_for(self, block: Block) -> Demand? {
@@ -231,4 +242,13 @@ proof fn none_is_older(backlog: Backlog, ticket: Int) {
 
   spec drive = backlog.asked[ticket].block.drive
   claim has_bit(backlog.wanted_drives, drive) and backlog.oldest[drive].ticket <= ticket
+}
+
+proof fn demand_is_counted(backlog: Backlog, block: Block) {
+  claim if backlog.demand_for(block) is some(demand) { demand.size() <= backlog.size }
+
+  if backlog.demand_for(block) is some(demand) {
+    prove every queue in backlog.queues { queue.requests() >= 0 }
+    prove demand.size() <= backlog.queues[block.drive].requests() <= backlog.size
+  }
 }

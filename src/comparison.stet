@@ -2,7 +2,8 @@
 // layout in which nothing is mixed, so both go through the same scheduler.
 import parallel
 import unicode
-import ./demand { Block }
+import ./demand { Block, Demand }
+import ./drive_set
 import ./layout { Layout }
 import ./scheduler { Scheduler }
 import ./waits { Waits }
@@ -32,10 +33,14 @@ pub data Comparison { parity: Outcome, copies: Outcome }
 // Below this many events, starting a second thread takes longer than it saves.
 const fewest_events_for_threads = 10_000
 
+// A list's size limits the events, and each round after the last event serves one of them.
+const most_rounds = 2 * Size.max_items()
+
 // There's an item of requests for each data drive, which says how many of the events ask for it.
 pub fn compare(layout: Layout, rows: [Size], events: [Event], requests: [Int]) -> Comparison {
-  require requests.size == layout.data_drives
+  require requests.size == rows.size == layout.data_drives
   proved require every event in events { event.is_valid(layout.drives(), rows) }
+  claim result.parity.accounts_for(events) and result.copies.accounts_for(events)
 
   plain = layout.plain_copies(requests.sorted_indexes((a, b) => a > b))
   if events.size < fewest_events_for_threads {
@@ -48,10 +53,18 @@ pub fn compare(layout: Layout, rows: [Size], events: [Event], requests: [Int]) -
 }
 
 fn play(layout: Layout, rows: [Size], events: [Event]) -> Outcome {
+  require rows.size == layout.data_drives
   proved require every event in events { event.is_valid(layout.drives(), rows) }
+  claim result.accounts_for(events)
+  claim never panics
+  claim terminates
 
   var scheduler = Scheduler.new(layout, rows), outcome = Outcome {}
-  for event in events {
+  for done, event in events {
+    invariant outcome.is_level_with(scheduler) and scheduler.round <= done
+    invariant scheduler.backlog.asked.size == requests_in(events[..done]) <= done
+
+    prove scheduler.backlog.size <= scheduler.backlog.asked.size < Size.max_items()
     match event {
       :request(block) => _ = scheduler.request(block)
       :fail_drive(drive) => scheduler.set_working(drive, false)
@@ -60,19 +73,68 @@ fn play(layout: Layout, rows: [Size], events: [Event]) -> Outcome {
     }
   }
 
-  while scheduler.has_work() { outcome.add_round(edit scheduler) }
+  while scheduler.has_work() {
+    invariant outcome.is_level_with(scheduler)
+    invariant scheduler.round + scheduler.waiting() <= 2 * events.size
+    decreases scheduler.waiting()
+
+    outcome.add_round(edit scheduler)
+  }
+
   outcome.unserved = scheduler.waiting()
   outcome
 }
 
-fn Outcome.add_round(edit self, edit scheduler: Scheduler) {
+inline fn Outcome.add_round(edit self, edit scheduler: Scheduler) {
+  proved require @is_level_with(scheduler) and scheduler.round < most_rounds
+  claim never panics
+  claim @is_level_with(scheduler) and scheduler.round == old scheduler.round + 1
+  claim scheduler.waiting() <= (old scheduler).waiting() - Int((old scheduler).has_work())
+
+  spec before = scheduler.backlog
   scheduler.next_round()
   @rounds += 1
   @reads += scheduler.read_count()
-  for pick in scheduler.plan.picks {
-    pick.demand.each_request(request => @waits.add(request.wait_until(scheduler.round)))
+  picks = scheduler.plan.picks
+  prove before.has_demands_of(picks)
+  prove before.size == scheduler.backlog.size + picks.sum(pick => pick.demand.size())
+  for done, pick in picks {
+    invariant @waits.total() == (old @waits).total() + picks[..done].sum(each => each.demand.size())
+
+    prove pick.demand.is_for(pick.block, before.asked)
+    prove picks[..done + 1].sum(each => each.demand.size()) <= picks.sum(each => each.demand.size())
+    add_waits(edit @waits, pick.demand, scheduler.round)
   }
 }
+
+inline fn add_waits(edit waits: Waits, demand: Demand, round: Int) {
+  proved require waits.total() + demand.size() <= Size.max_items() and round <= most_rounds
+  proved require 1 <= demand.first.first_round <= round
+  proved require every request in demand.later { 1 <= request.first_round <= round }
+  claim never panics
+  claim waits.total() == (old waits).total() + demand.size()
+
+  waits.add(demand.first.wait_until(round))
+  for done, request in demand.later {
+    invariant waits.total() == (old waits).total() + 1 + done
+
+    waits.add(request.wait_until(round))
+  }
+}
+
+// Whether it has counted the scheduler's rounds, and each request that no longer waits.
+spec fn Outcome.is_level_with(self, scheduler: Scheduler) -> Bool {
+  @rounds == scheduler.round
+    and 0 <= @reads <= drive_set.max_drives * @rounds
+    and @waits.total() + scheduler.backlog.size == scheduler.backlog.asked.size <= Size.max_items()
+}
+
+// Whether it counts as many requests, served or unserved, as the events make.
+internal spec fn Outcome.accounts_for(self, events: [Event]) -> Bool {
+  @waits.total() + @unserved == requests_in(events)
+}
+
+spec fn requests_in(events: [Event]) -> Int { events.count(event => event is :request(_)) }
 
 // Returns a table with a line for parity and one for copies. Its waits are in rounds.
 pub fn Comparison.table(self) -> Text {

@@ -12,11 +12,6 @@ pub fn Request.wait_until(self, round: Int) -> Int { round - @first_round + 1 }
 // All the requests for one block, oldest first. Most blocks have one, which needs no allocation.
 pub data Demand { row: Int, first: Request, later: List<Request> = [] }
 
-pub fn Demand.each_request(self, visit: fn(Request)) {
-  visit(@first)
-  for request in @later { visit(request) }
-}
-
 // What a ticket was given for. Proofs keep a list of these, by ticket, which the code never stores.
 pub data Asked { block: Block, first_round: Int }
 

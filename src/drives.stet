@@ -134,11 +134,16 @@ pub fn Drives.rows(self, drive: Int) -> Size {
 // Returns a drive's piece of a row. No other function gives out a drive's bytes, and the claims on
 // what a round reads are about this one's calls.
 pub inline fn Drives.read(self, drive: Int, row: Int) -> [u8] {
+  proved require @can_read(drive, row)
   claim @is_piece(drive, row, result)
 
   start = row * @block_size
   if start >= @contents[drive].size { return [] }
   @contents[drive][start..].first_items(@block_size)
+}
+
+pub spec fn Drives.can_read(self, drive: Int, row: Int) -> Bool {
+  0 <= drive < @layout.mixes.size and 0 <= row * @block_size <= Int.max_value()
 }
 
 pub spec fn Drives.has_block(self, block: Block) -> Bool {

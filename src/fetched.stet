@@ -25,6 +25,7 @@ pub type Fetched {
 pub inline fn Fetched.new(drives: Drives, reads: [Read]) -> Fetched {
   from drives
   proved require reads_each_drive_once(reads)
+  proved require every read in reads { drives.can_read(read.drive, read.row) }
   claim identical(result.drives, drives) and result.reads == reads
 
   nothing: [u8] = []

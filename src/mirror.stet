@@ -143,6 +143,9 @@ pub fn Mirror.serve_round(edit self) -> Round {
     if (old self).is_oldest_recoverable(ticket) { has_ticket(result.replies, ticket) }
   }
 
+  claim never panics except [scheduler.round_after]
+  claim terminates
+
   prove every ticket: Int {
     if @is_oldest_recoverable(ticket) {
       @scheduler.backlog.is_oldest_among(ticket, @scheduler.recoverable)
@@ -205,9 +208,17 @@ pub fn Mirror.can_recover(self, block: Block) -> Bool fails MirrorError {
 // many drives. Both start with every drive working and nothing waiting, whatever state the mirror
 // is in. After the last event, rounds go on until nothing more can be served.
 pub fn Mirror.compare(self, events: [Event]) -> Comparison fails MirrorError {
+  claim terminates
+  claim succeeds == every event in events { event.is_valid(@layout.drives(), @row_counts) }
+  claim never panics
+  claim if succeeds {
+    result.parity.accounts_for(events) and result.copies.accounts_for(events)
+  }
+
   var requests = List.filled(@layout.data_drives, 0)
   for at, event in events {
     invariant every earlier in events[..at] { earlier.is_valid(@layout.drives(), @row_counts) }
+    invariant every count in requests { count <= at }
 
     match event {
       :request(block) => {

@@ -31,7 +31,10 @@ test "a piece that's read goes into just the replies whose groups have its drive
   round = mirror.serve_round()
   read = rng.choice(round.reads) else return
   drives.spoil(edit spoiled.drives, edit rng, (drive, row) => read == Read { drive, row })
+
+  // A read past the end of a short drive has no bytes to spoil.
+  has_bytes = not mirror.drives.read(read.drive, read.row).is_empty()
   for at, reply in spoiled.serve_round().replies {
-    expect (reply.bytes != round.replies[at].bytes) == reply.group().has(read.drive)
+    expect (reply.bytes != round.replies[at].bytes) == (has_bytes and reply.group().has(read.drive))
   }
 }

@@ -74,6 +74,11 @@ pub spec fn Plan.is_tracking(self, row: Int) -> Bool {
   @is_open(row) or readers_of(@picks, row) == 0
 }
 
+pub spec fn Plan.keeps_open_rows_of(self, earlier: Plan) -> Bool {
+  earlier.open_rows.size <= @open_rows.size
+    and every at, open in earlier.open_rows { @open_rows[at].row == open.row }
+}
+
 pub fn Plan.new(working: DriveSet) -> Plan { Plan { working } }
 
 // Starts a new round, and keeps the lists' memory.
@@ -118,6 +123,7 @@ pub inline fn Plan.add(edit self, take pick: Pick, is_row_wanted: Bool) {
       == readers_of(old @picks, row) | if row == pick.block.row { pick.group } else { 0 }
   }
 
+  claim @keeps_open_rows_of(old self)
   claim identical(@picks, old @picks + [pick]) and @busy == old @busy | pick.group
 
   (row, group) = (pick.block.row, pick.group)

@@ -17,7 +17,8 @@ pub type Queue {
   positions: List<Int>,  // Where each row's demand is, if it has one.
   pub readonly by_row: ProofOnly<List<Demand?>>,
 }
-  claim @by_row.size == @positions.size
+  claim @by_row.size == @positions.size and @cut_off >= 0
+  claim every pub method except [push] { @end() <= (old self).end() }
   claim if @demands.is_empty() {
     @front == 0
   } else {
@@ -70,6 +71,7 @@ pub inline fn Queue.push(edit self, row: Int, request: Request) {
   }
 
   claim identical(@by_row, (old @by_row).with_item_at(row, Demand { row, first: request }))
+  claim @end() == (old self).end() + 1
 
   @positions[row] = @cut_off + @demands.size
   @demands.push(Demand { row, first: request })
@@ -158,4 +160,11 @@ pub spec fn Queue.starts_with(self, oldest: Oldest) -> Bool {
 }
 
 // How many requests it has.
-pub spec fn Queue.requests(self) -> Int { @by_row.sum(slot => slot?.size() else 0) }
+pub spec fn Queue.requests(self) -> Int {
+  claim result >= 0
+
+  @by_row.sum(slot => slot?.size() else 0)
+}
+
+// The position that its next demand would have.
+pub spec fn Queue.end(self) -> Int { @cut_off + @demands.size }

@@ -24,6 +24,8 @@ pub fn replies_to(
   before: ProofOnly<Backlog>,
 ) -> List<Reply> {
   proved require picks.size <= blocks.size and before.has_demands_of(picks)
+  proved require round >= 0 and every asked in before.asked { asked.first_round >= 1 }
+  claim never panics
   claim answers_each_once(result) and result.size == picks.sum(pick => pick.demand.size())
   claim every reply in result {
     reply.answers(before, round) and reply.is_from(picks, blocks)

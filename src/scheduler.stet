@@ -1,6 +1,6 @@
 // Decides which requests each round serves, and from which drives. It never touches a block's
 // bytes.
-import ./backlog { Backlog }
+import ./backlog { Backlog, has_row }
 import ./demand { Asked, Block }
 import ./drive_set { Drive, DriveSet, first_drives, is_below, max_drives, members, only }
 import ./groups { Groups }
@@ -46,7 +46,7 @@ pub fn Scheduler.new(layout: Layout, rows: [Size]) -> Scheduler {
 }
 
 // Adds a request, and returns its ticket.
-pub fn Scheduler.request(edit self, block: Block) -> Int {
+pub inline fn Scheduler.request(edit self, block: Block) -> Int {
   proved require block.is_in(@backlog.rows)
   claim result == old @backlog.asked.size and @backlog.size == old @backlog.size + 1
   claim @backlog.asked == old @backlog.asked + [Asked { block, first_round: @round + 1 }]
@@ -87,6 +87,8 @@ pub fn Scheduler.next_round(edit self) {
   }
 
   claim (@backlog.size < old @backlog.size) == (old self).has_work()
+  claim never panics except [round_after]
+  claim terminates
 
   before: ProofOnly<Backlog> = proof_only(@backlog)
   @round = round_after(@round)
@@ -94,6 +96,8 @@ pub fn Scheduler.next_round(edit self) {
 
   // The order matters. The oldest request chooses first, so nothing can be in its way.
   oldest = @backlog.oldest_among(@recoverable) else return
+  prove @plan.idle() | plan.readers_of(@plan.picks, oldest.row) == @working
+  prove @can_still_serve(oldest)
   if not @try_serve(oldest, before) {
     panic("a recoverable block has a group when every drive is idle")
   }
@@ -105,12 +109,13 @@ pub fn Scheduler.next_round(edit self) {
 }
 
 // This panics if an Int can't count the rounds, which would take centuries.
-pub fn round_after(round: Int) -> Int { round + 1 }
+inline fn round_after(round: Int) -> Int { round + 1 }
 
 // Lets each idle data drive serve its own oldest request, so that other requests' groups only get
 // drives that would otherwise sit idle.
 fn Scheduler.serve_from_own_drives(edit self, before: ProofOnly<Backlog>) {
   proved require @has_planned_from(before)
+  claim never panics
   claim @has_planned_from(before) and @follows(old self)
 
   for drive in members(@backlog.wanted_drives & @plan.idle()) {
@@ -128,6 +133,7 @@ fn Scheduler.serve_from_own_drives(edit self, before: ProofOnly<Backlog>) {
 // they can't serve any other without a fetched piece, so the rest of its queue is passed over.
 fn Scheduler.serve_by_age(edit self, before: ProofOnly<Backlog>) {
   proved require @has_planned_from(before)
+  claim never panics
   claim @has_planned_from(before) and @follows(old self)
   claim terminates
 
@@ -143,6 +149,7 @@ fn Scheduler.serve_by_age(edit self, before: ProofOnly<Backlog>) {
 // Serves what was passed over, wherever the pieces that are already fetched make that possible.
 fn Scheduler.serve_open_rows(edit self, before: ProofOnly<Backlog>) {
   proved require @has_planned_from(before)
+  claim never panics
   claim @has_planned_from(before) and @follows(old self)
 
   for at in 0..@plan.open_rows.size {
@@ -153,7 +160,8 @@ fn Scheduler.serve_open_rows(edit self, before: ProofOnly<Backlog>) {
 }
 
 inline fn Scheduler.serve_row(edit self, row: Int, before: ProofOnly<Backlog>) {
-  proved require @has_planned_from(before)
+  proved require @has_planned_from(before) and has_row(@backlog.rows, row)
+  claim never panics
   claim @has_planned_from(before) and @follows(old self)
 
   for drive in members(@backlog.wanted_in(row) & @recoverable) {
@@ -169,6 +177,7 @@ inline fn Scheduler.serve_row(edit self, row: Int, before: ProofOnly<Backlog>) {
 // Returns false, and changes nothing, if this round has no group left for the block.
 inline fn Scheduler.try_serve(edit self, block: Block, before: ProofOnly<Backlog>) -> Bool {
   proved require @has_planned_from(before) and @backlog.is_wanted(block)
+  claim never panics
   claim @has_planned_from(before) and @follows(old self)
   claim result == (old self).can_still_serve(block)
   claim if result { @backlog.size < old @backlog.size }
@@ -182,11 +191,19 @@ inline fn Scheduler.try_serve(edit self, block: Block, before: ProofOnly<Backlog
 
   group = @groups.choose(block.drive, @plan.idle(), @plan.fetched_in(block.row)) else return false
   spec backlog = @backlog
+  spec earlier = @plan
   pick = Pick { block, group, demand: @backlog.remove(block) }
   proof one_more_moved(before, @plan.picks, backlog, pick, @backlog)
+  is_row_wanted = @backlog.wanted_in(block.row) != 0
 
   // allow(slow-guard): It only searches the open rows for a group that reuses a piece.
-  @plan.add(pick, @backlog.wanted_in(block.row) != 0)
+  @plan.add(pick, is_row_wanted)
+  prove are_moved(before, @plan.picks, @backlog)
+  prove are_sound(@plan.picks, @groups.layout.mixes)
+  prove tracks_wanted_rows(@plan, @backlog) by {
+    still_tracks(earlier, backlog, block.row, @plan, @backlog, is_row_wanted)
+  }
+
   true
 }
 
@@ -196,6 +213,7 @@ pub spec fn Scheduler.has_planned_from(self, before: Backlog) -> Bool {
     and are_moved(before, @plan.picks, @backlog)
     and are_sound(@plan.picks, @groups.layout.mixes)
     and tracks_wanted_rows(@plan, @backlog)
+    and every open in @plan.open_rows { has_row(@backlog.rows, open.row) }
 }
 
 pub spec fn are_sound(picks: [Pick], mixes: [DriveSet]) -> Bool {
@@ -231,9 +249,11 @@ pub spec fn Scheduler.can_still_serve(self, block: Block) -> Bool {
 
 // What stays true as a round goes on.
 spec fn Scheduler.follows(self, earlier: Scheduler) -> Bool {
-  @backlog.size <= earlier.backlog.size and every block: Block {
-    if @backlog.is_wanted(block) { earlier.backlog.is_wanted(block) }
-  }
+  @backlog.size <= earlier.backlog.size
+    and @plan.keeps_open_rows_of(earlier.plan)
+    and every block: Block {
+      if @backlog.is_wanted(block) { earlier.backlog.is_wanted(block) }
+    }
 }
 
 proof fn one_more_moved(before: Backlog, picks: [Pick], now: Backlog, pick: Pick, after: Backlog) {
@@ -255,4 +275,26 @@ pub proof fn unserved_still_wait(before: Backlog, picks: [Pick], after: Backlog)
     after.is_waiting(ticket)
       == (before.is_waiting(ticket) and not before.is_served_by(picks, ticket))
   }
+}
+
+proof fn still_tracks(
+  earlier: Plan,
+  backlog: Backlog,
+  picked_row: Int,
+  later: Plan,
+  rest: Backlog,
+  is_row_wanted: Bool,
+) {
+  require tracks_wanted_rows(earlier, backlog)
+  require every block: Block {
+    if rest.is_wanted(block) {
+      backlog.is_wanted(block) and (is_row_wanted or block.row != picked_row)
+    }
+  }
+
+  require every row: Int {
+    if earlier.is_tracking(row) and (is_row_wanted or row != picked_row) { later.is_tracking(row) }
+  }
+
+  claim tracks_wanted_rows(later, rest)
 }

@@ -5,12 +5,21 @@ pub type Waits { counts: List<Size> }  // counts[n] requests waited n rounds.
 pub fn Waits.new() -> Waits { Waits { counts: [] } }
 
 internal fn Waits.add(edit self, rounds: Size) {
+  proved require @total() < Size.max_items()
+  claim @total() == (old self).total() + 1
+
   if rounds >= @counts.size { @counts.grow_to(rounds + 1, 0) }
   @counts[rounds] += 1
 }
 
 // Returns how many requests were served. If none was, the other methods return none.
-pub fn Waits.served(self) -> Int { @counts.sum() }
+pub fn Waits.served(self) -> Int {
+  claim result == @total()
+
+  @counts.sum()
+}
+
+internal spec fn Waits.total(self) -> Int { @counts.sum() }
 
 pub fn Waits.mean(self) -> F64? {
   if @served() == 0 { return none }
