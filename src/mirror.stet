@@ -2,7 +2,7 @@
 import ./backlog { Backlog }
 import ./comparison { Comparison, Event }
 import ./demand { Block }
-import ./drive_set { Drive }
+import ./drive_set { Drive, DriveSet }
 import ./drives { Drives, is_block }
 import ./fetched { Fetched }
 import ./layout { Layout }
@@ -143,6 +143,13 @@ pub fn Mirror.serve_round(edit self) -> Round {
     if (old self).is_oldest_recoverable(ticket) { has_ticket(result.replies, ticket) }
   }
 
+  // No request is left waiting that the idle drives and the fetched pieces could have served.
+  claim every ticket: Int {
+    if @is_waiting(ticket) and @block_for(ticket) is some(block) {
+      not @could_add(block, result.reads)
+    }
+  }
+
   claim never panics except [scheduler.round_after]
   claim terminates
 
@@ -161,6 +168,12 @@ pub fn Mirror.serve_round(edit self) -> Round {
   prove every pick in picks { @drives.has_block(pick.block) }
   Fetched.new(@drives, reads).rebuild(picks, edit @buffers)
   replies = reply.replies_to(picks, @buffers, number, before)
+  prove every block: Block {
+    if @could_add(block, reads) { @scheduler.can_still_serve(block) }
+  } by {
+    plan.spare_drives_are_usable(@scheduler.plan, reads, block.row)
+  }
+
   Round { number, reads, replies }
 }
 
@@ -287,4 +300,13 @@ pub spec fn Mirror.is_recoverable_request(self, ticket: Int) -> Bool {
 pub spec fn Mirror.is_oldest_recoverable(self, ticket: Int) -> Bool {
   @is_recoverable_request(ticket)
     and every older in 0..ticket { not @is_recoverable_request(older) }
+}
+
+// Whether some group gives a block, and has no drive that has failed or that reads another row.
+pub spec fn Mirror.could_add(self, block: Block, reads: [Read]) -> Bool {
+  any group: DriveSet {
+    recovery.recovers(@layout.mixes, group, block.drive)
+      and group & ~@scheduler.working == 0
+      and plan.fits_beside(reads, group, block.row)
+  }
 }

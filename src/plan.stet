@@ -65,6 +65,12 @@ pub spec fn reads_group(reads: [Read], group: DriveSet, row: Int) -> Bool {
   }
 }
 
+pub spec fn fits_beside(reads: [Read], group: DriveSet, row: Int) -> Bool {
+  every read in reads {
+    if has_bit(group, read.drive) { read.row == row }
+  }
+}
+
 pub spec fn Plan.is_open(self, row: Int) -> Bool {
   any open in @open_rows { open.row == row }
 }
@@ -77,6 +83,11 @@ pub spec fn Plan.is_tracking(self, row: Int) -> Bool {
 pub spec fn Plan.keeps_open_rows_of(self, earlier: Plan) -> Bool {
   earlier.open_rows.size <= @open_rows.size
     and every at, open in earlier.open_rows { @open_rows[at].row == open.row }
+}
+
+// The drives that are idle, or that read this row.
+pub spec fn Plan.usable_for(self, row: Int) -> DriveSet {
+  (@working & ~@busy) | readers_of(@picks, row)
 }
 
 pub fn Plan.new(working: DriveSet) -> Plan { Plan { working } }
@@ -139,7 +150,7 @@ pub inline fn Plan.add(edit self, take pick: Pick, is_row_wanted: Bool) {
 
 // Lists the pieces that the groups need. A drive reads for the first pick whose group has it.
 pub fn Plan.reads(self) -> List<Read> {
-  claim reads_each_drive_once(result)
+  claim reads_each_drive_once(result) and @lists(result, @busy)
   claim every pick in @picks { reads_group(result, pick.group, pick.block.row) }
   claim every read in result { read.is_for(@picks) }
   claim every read in result { has_bit(@working, read.drive) }
@@ -218,5 +229,21 @@ proof fn one_more_pick(picks: [Pick], pick: Pick) {
   } by {
     prove row == pick.block.row or readers_of(picks, row) & readers_of(picks, pick.block.row) == 0
     prove readers_of(picks, row) & ~drives_of(picks) == 0
+  }
+}
+
+pub proof fn spare_drives_are_usable(plan: Plan, reads: [Read], row: Int) {
+  require plan.lists(reads, plan.busy)
+  claim every group: DriveSet {
+    if group & ~plan.working == 0 and fits_beside(reads, group, row) {
+      group & ~plan.usable_for(row) == 0
+    }
+  } by {
+    unusable = group & ~plan.usable_for(row)
+    if unusable != 0 {
+      drive = unusable.trailing_zeros()
+      prove has_bit(group, drive) and has_bit(plan.busy, drive)
+      prove not has_bit(readers_of(plan.picks, row), drive)
+    }
   }
 }

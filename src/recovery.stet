@@ -79,6 +79,23 @@ pub proof fn mix_of_data_drives(mixes: [DriveSet], group: DriveSet) {
   }
 }
 
+pub proof fn fewer_recover_less(mixes: [DriveSet], fewer: DriveSet, more: DriveSet) {
+  require fewer & ~more == 0
+  claim every target: Int {
+    if can_recover(mixes, fewer, target) { can_recover(mixes, more, target) }
+  }
+
+  prove every group: DriveSet {
+    if group & ~fewer == 0 { group & ~more == 0 }
+  }
+}
+
+pub proof fn none_recover_nothing(mixes: [DriveSet]) {
+  claim every target: Int { not can_recover(mixes, 0, target) }
+
+  mix_of_nothing(mixes)
+}
+
 pub proof fn recovers_itself(mixes: [DriveSet], drives: DriveSet, drive: Drive) {
   require drive < mixes.size, mixes[drive] == u64(1) << drive, has_bit(drives, drive)
   claim can_recover(mixes, drives, drive)

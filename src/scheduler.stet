@@ -87,6 +87,7 @@ pub fn Scheduler.next_round(edit self) {
   }
 
   claim (@backlog.size < old @backlog.size) == (old self).has_work()
+  claim every block: Block { @is_done_with(block) }
   claim never panics except [round_after]
   claim terminates
 
@@ -105,6 +106,7 @@ pub fn Scheduler.next_round(edit self) {
   prove not @backlog.is_wanted(oldest)
   @serve_from_own_drives(before)
   @serve_by_age(before)
+  prove every block: Block { @plan.is_open(block.row) or @is_done_with(block) }
   @serve_open_rows(before)
 }
 
@@ -135,14 +137,29 @@ fn Scheduler.serve_by_age(edit self, before: ProofOnly<Backlog>) {
   proved require @has_planned_from(before)
   claim never panics
   claim @has_planned_from(before) and @follows(old self)
+  claim @has_no_use_for_idle_drives()
   claim terminates
 
   var candidates = @recoverable
+  proof recovery.fewer_recover_less(@groups.layout.mixes, @plan.idle(), @working)
   while @plan.idle() != 0 and @backlog.oldest_among(candidates) is some(block) {
     invariant @has_planned_from(before) and @follows(old self)
+    invariant every drive in 0..@backlog.rows.size {
+      has_bit(candidates, drive) or not can_recover(@groups.layout.mixes, @plan.idle(), drive)
+    }
+
     decreases (candidates, @backlog.size)
 
+    spec idle = @plan.idle()
+    proof recovery.fewer_recover_less(@groups.layout.mixes, idle, @plan.usable_for(block.row))
+    proof drive_set.without_drive(candidates, block.drive)
     if not @try_serve(block, before) { candidates &= ~only(block.drive) }
+    proof recovery.fewer_recover_less(@groups.layout.mixes, @plan.idle(), idle)
+  }
+
+  proof recovery.none_recover_nothing(@groups.layout.mixes)
+  prove every block: Block {
+    if @backlog.is_wanted(block) { has_bit(@backlog.wanted_drives, block.drive) }
   }
 }
 
@@ -151,8 +168,10 @@ fn Scheduler.serve_open_rows(edit self, before: ProofOnly<Backlog>) {
   proved require @has_planned_from(before)
   claim never panics
   claim @has_planned_from(before) and @follows(old self)
+  claim every open in (old @plan).open_rows { @is_done_with_row(open.row) }
 
   for at in 0..@plan.open_rows.size {
+    invariant every done in 0..at { @is_done_with_row((old @plan).open_rows[done].row) }
     invariant @has_planned_from(before) and @follows(old self)
 
     @serve_row(@plan.open_rows[at].row, before)
@@ -161,13 +180,20 @@ fn Scheduler.serve_open_rows(edit self, before: ProofOnly<Backlog>) {
 
 inline fn Scheduler.serve_row(edit self, row: Int, before: ProofOnly<Backlog>) {
   proved require @has_planned_from(before) and has_row(@backlog.rows, row)
+  claim @is_done_with_row(row)
   claim never panics
   claim @has_planned_from(before) and @follows(old self)
 
+  prove plan.readers_of(@plan.picks, row) & ~@plan.busy == 0
+  proof recovery.fewer_recover_less(@groups.layout.mixes, @plan.usable_for(row), @working)
   for drive in members(@backlog.wanted_in(row) & @recoverable) {
     invariant @has_planned_from(before) and @follows(old self)
     invariant every later in 0..max_drives {
       if has_bit(_rest.remaining, later) { @backlog.is_wanted(Block { drive: later, row }) }
+    }
+
+    invariant every done in 0..max_drives {
+      has_bit(_rest.remaining, done) or @is_done_with(Block { drive: done, row })
     }
 
     _ = @try_serve(Block { drive, row }, before)
@@ -198,6 +224,7 @@ inline fn Scheduler.try_serve(edit self, block: Block, before: ProofOnly<Backlog
 
   // allow(slow-guard): It only searches the open rows for a group that reuses a piece.
   @plan.add(pick, is_row_wanted)
+  proof fewer_are_usable(@groups.layout.mixes, earlier, block.row, group, @plan)
   prove are_moved(before, @plan.picks, @backlog)
   prove are_sound(@plan.picks, @groups.layout.mixes)
   prove tracks_wanted_rows(@plan, @backlog) by {
@@ -240,17 +267,35 @@ pub spec fn are_moved(before: Backlog, picks: [Pick], after: Backlog) -> Bool {
 
 // Whether the idle drives and the pieces that are fetched can recover a block.
 pub spec fn Scheduler.can_still_serve(self, block: Block) -> Bool {
-  can_recover(
-    @groups.layout.mixes,
-    @plan.idle() | plan.readers_of(@plan.picks, block.row),
-    block.drive,
-  )
+  can_recover(@groups.layout.mixes, @plan.usable_for(block.row), block.drive)
+}
+
+pub spec fn Scheduler.is_done_with(self, block: Block) -> Bool {
+  not (@backlog.is_wanted(block) and @can_still_serve(block))
+}
+
+spec fn Scheduler.is_done_with_row(self, row: Int) -> Bool {
+  every block: Block {
+    if block.row == row { @is_done_with(block) }
+  }
+}
+
+spec fn Scheduler.has_no_use_for_idle_drives(self) -> Bool {
+  every block: Block {
+    if @backlog.is_wanted(block) {
+      not can_recover(@groups.layout.mixes, @plan.idle(), block.drive)
+    }
+  }
 }
 
 // What stays true as a round goes on.
 spec fn Scheduler.follows(self, earlier: Scheduler) -> Bool {
   @backlog.size <= earlier.backlog.size
     and @plan.keeps_open_rows_of(earlier.plan)
+    and @plan.idle() & ~earlier.plan.idle() == 0
+    and (every block: Block {
+      if @can_still_serve(block) { earlier.can_still_serve(block) }
+    })
     and every block: Block {
       if @backlog.is_wanted(block) { earlier.backlog.is_wanted(block) }
     }
@@ -297,4 +342,31 @@ proof fn still_tracks(
   }
 
   claim tracks_wanted_rows(later, rest)
+}
+
+proof fn fewer_are_usable(
+  mixes: [DriveSet],
+  earlier: Plan,
+  picked_row: Int,
+  group: DriveSet,
+  later: Plan,
+) {
+  require group & ~earlier.usable_for(picked_row) == 0, later.idle() & ~earlier.idle() == 0
+  require every row: Int {
+    plan.readers_of(later.picks, row)
+      == plan.readers_of(earlier.picks, row) | if row == picked_row { group } else { 0 }
+  }
+
+  claim every block: Block {
+    if can_recover(mixes, later.usable_for(block.row), block.drive) {
+      can_recover(mixes, earlier.usable_for(block.row), block.drive)
+    }
+  } by {
+    added = if block.row == picked_row { group } else { 0 }
+    prove plan.readers_of(later.picks, block.row)
+      == plan.readers_of(earlier.picks, block.row) | added
+    prove added & ~earlier.usable_for(block.row) == 0
+    prove later.usable_for(block.row) & ~earlier.usable_for(block.row) == 0 by bits
+    recovery.fewer_recover_less(mixes, later.usable_for(block.row), earlier.usable_for(block.row))
+  }
 }
