@@ -52,7 +52,20 @@ pub Members is Iterator {
   }
 }
 
-pub fn to_list(set: DriveSet) -> List<Int> { members(set).map(drive => Int(drive)) }
+pub fn to_list(set: DriveSet) -> List<Int> {
+  claim every drive: Int { result.has(drive) == has_bit(set, drive) }
+
+  var drives = List<Int>()
+  for drive in members(set) {
+    invariant every each: Int {
+      has_bit(set, each) == (drives.has(each) or has_bit(_rest.remaining, each))
+    }
+
+    drives.push(drive)
+  }
+
+  drives
+}
 
 // Whether each drive of a set is one of the first count.
 pub spec fn is_below(set: DriveSet, count: Int) -> Bool {

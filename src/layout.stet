@@ -89,6 +89,9 @@ internal fn Layout.plain_copies(self, order: [Int]) -> Layout {
   require order.size == @data_drives
   proved require every drive in order { 0 <= drive < @data_drives }
   claim result.drives() == @drives() and result.data_drives == @data_drives
+  claim every mix in result.mixes {
+    any drive in 0..@data_drives { mix == u64(1) << drive }
+  }
 
   copies = List.filled_by(@drives() - @data_drives, spare => only(order[spare % order.size]))
   Layout.of_mixes(@data_drives, copies)

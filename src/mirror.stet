@@ -30,6 +30,7 @@ pub type Mirror {
         and ((old self).is_waiting(ticket) or not @is_waiting(ticket))
     }
   }
+  claim every pub method except [request] { @tickets() == (old self).tickets() }
   // Only a round ends a request's wait.
   claim every pub method except [serve_round] {
     every ticket: Int {
@@ -129,6 +130,10 @@ pub fn Mirror.serve_round(edit self) -> Round {
       and reply.waited == @rounds_since(reply.ticket)
   }
 
+  claim every ticket in 0..@tickets() {
+    @rounds_since(ticket) == (old self).rounds_since(ticket) + 1
+  }
+
   // A request either gets one reply, or goes on waiting.
   claim answers_each_once(result.replies)
   claim every ticket: Int {
@@ -142,6 +147,8 @@ pub fn Mirror.serve_round(edit self) -> Round {
   claim every ticket: Int {
     if (old self).is_oldest_recoverable(ticket) { has_ticket(result.replies, ticket) }
   }
+
+  claim result.replies.is_empty() == not (old self).has_work()
 
   // No request is left waiting that the idle drives and the fetched pieces could have served.
   claim every ticket: Int {

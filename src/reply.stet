@@ -14,7 +14,11 @@ pub type Reply {
 }
 
 // Returns the drives whose pieces were XORed to make the block.
-pub fn Reply.group(self) -> List<Int> { drive_set.to_list(@members) }
+pub fn Reply.group(self) -> List<Int> {
+  claim every drive: Int { result.has(drive) == has_bit(@members, drive) }
+
+  drive_set.to_list(@members)
+}
 
 // Answers everyone who waited for a picked block. Each pick's bytes are at its position in blocks.
 pub fn replies_to(
