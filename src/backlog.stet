@@ -5,6 +5,8 @@ import ./drive_set { Drive, DriveSet, is_below, max_drives, members, only }
 import ./plan { Pick }
 import ./queue { Oldest, Queue }
 
+part proofs/backlog
+
 pub type Backlog {
   queues: List<Queue>,
   wanted_by_row: List<DriveSet>,
@@ -208,47 +210,4 @@ pub spec fn Backlog.has_demands_of(self, picks: [Pick]) -> Bool {
 
 pub spec fn Backlog.is_served_by(self, picks: [Pick], ticket: Int) -> Bool {
   @is_waiting(ticket) and any pick in picks { pick.block == @asked[ticket].block }
-}
-
-pub proof fn wanted_drives_have_requests(backlog: Backlog, drives: DriveSet) {
-  claim (backlog.wanted_drives & drives != 0) == any ticket: Int {
-    backlog.is_waiting(ticket) and has_bit(drives, backlog.asked[ticket].block.drive)
-  }
-
-  both = backlog.wanted_drives & drives
-  if both != 0 {
-    prove has_bit(backlog.wanted_drives, both.trailing_zeros())
-      and has_bit(drives, both.trailing_zeros())
-    oldest_is_waiting(backlog, both.trailing_zeros())
-  } else {
-    prove every ticket: Int {
-      if backlog.is_waiting(ticket) { not has_bit(drives, backlog.asked[ticket].block.drive) }
-    } by {
-      none_is_older(backlog, ticket)
-    }
-  }
-}
-
-proof fn oldest_is_waiting(backlog: Backlog, drive: Drive) {
-  require has_bit(backlog.wanted_drives, drive)
-
-  spec oldest = backlog.oldest[drive]
-  claim backlog.is_waiting(oldest.ticket)
-    and backlog.asked[oldest.ticket].block == Block { drive, row: oldest.row }
-}
-
-proof fn none_is_older(backlog: Backlog, ticket: Int) {
-  require backlog.is_waiting(ticket)
-
-  spec drive = backlog.asked[ticket].block.drive
-  claim has_bit(backlog.wanted_drives, drive) and backlog.oldest[drive].ticket <= ticket
-}
-
-proof fn demand_is_counted(backlog: Backlog, block: Block) {
-  claim if backlog.demand_for(block) is some(demand) { demand.size() <= backlog.size }
-
-  if backlog.demand_for(block) is some(demand) {
-    prove every queue in backlog.queues { queue.requests() >= 0 }
-    prove demand.size() <= backlog.queues[block.drive].requests() <= backlog.size
-  }
 }

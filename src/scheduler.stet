@@ -8,6 +8,8 @@ import ./layout { Layout }
 import ./plan { Pick, Plan }
 import ./recovery { can_recover, recovers }
 
+part proofs/scheduler
+
 pub type Scheduler {
   pub readonly groups: Groups,
   pub readonly backlog: Backlog,
@@ -91,6 +93,7 @@ pub fn Scheduler.next_round(edit self) {
   claim never panics except [round_after]
   claim terminates
 
+  // Only proofs have this copy, which the steps' claims compare the backlog with.
   before: ProofOnly<Backlog> = proof_only(@backlog)
   @round = round_after(@round)
   @plan.reset(@working)
@@ -247,12 +250,6 @@ pub spec fn are_sound(picks: [Pick], mixes: [DriveSet]) -> Bool {
   every pick in picks { recovers(mixes, pick.group, pick.block.drive) }
 }
 
-spec fn tracks_wanted_rows(round: Plan, backlog: Backlog) -> Bool {
-  every block: Block {
-    if backlog.is_wanted(block) { round.is_tracking(block.row) }
-  }
-}
-
 // Whether the picks hold exactly the demands that have left a backlog, each once.
 pub spec fn are_moved(before: Backlog, picks: [Pick], after: Backlog) -> Bool {
   opaque
@@ -272,101 +269,4 @@ pub spec fn Scheduler.can_still_serve(self, block: Block) -> Bool {
 
 pub spec fn Scheduler.is_done_with(self, block: Block) -> Bool {
   not (@backlog.is_wanted(block) and @can_still_serve(block))
-}
-
-spec fn Scheduler.is_done_with_row(self, row: Int) -> Bool {
-  every block: Block {
-    if block.row == row { @is_done_with(block) }
-  }
-}
-
-spec fn Scheduler.has_no_use_for_idle_drives(self) -> Bool {
-  every block: Block {
-    if @backlog.is_wanted(block) {
-      not can_recover(@groups.layout.mixes, @plan.idle(), block.drive)
-    }
-  }
-}
-
-// What stays true as a round goes on.
-spec fn Scheduler.follows(self, earlier: Scheduler) -> Bool {
-  @backlog.size <= earlier.backlog.size
-    and @plan.keeps_open_rows_of(earlier.plan)
-    and @plan.idle() & ~earlier.plan.idle() == 0
-    and (every block: Block {
-      if @can_still_serve(block) { earlier.can_still_serve(block) }
-    })
-    and every block: Block {
-      if @backlog.is_wanted(block) { earlier.backlog.is_wanted(block) }
-    }
-}
-
-proof fn one_more_moved(before: Backlog, picks: [Pick], now: Backlog, pick: Pick, after: Backlog) {
-  require are_moved(before, picks, now), identical(now.demand_for(pick.block), some(pick.demand))
-  require after.size == now.size - pick.demand.size()
-  require every other: Block {
-    identical(
-      after.demand_for(other),
-      if other == pick.block { none } else { now.demand_for(other) },
-    )
-  }
-
-  claim are_moved(before, picks + [pick], after)
-}
-
-pub proof fn unserved_still_wait(before: Backlog, picks: [Pick], after: Backlog) {
-  require are_moved(before, picks, after), before.asked == after.asked
-  claim every ticket: Int {
-    after.is_waiting(ticket)
-      == (before.is_waiting(ticket) and not before.is_served_by(picks, ticket))
-  }
-}
-
-proof fn still_tracks(
-  earlier: Plan,
-  backlog: Backlog,
-  picked_row: Int,
-  later: Plan,
-  rest: Backlog,
-  is_row_wanted: Bool,
-) {
-  require tracks_wanted_rows(earlier, backlog)
-  require every block: Block {
-    if rest.is_wanted(block) {
-      backlog.is_wanted(block) and (is_row_wanted or block.row != picked_row)
-    }
-  }
-
-  require every row: Int {
-    if earlier.is_tracking(row) and (is_row_wanted or row != picked_row) { later.is_tracking(row) }
-  }
-
-  claim tracks_wanted_rows(later, rest)
-}
-
-proof fn fewer_are_usable(
-  mixes: [DriveSet],
-  earlier: Plan,
-  picked_row: Int,
-  group: DriveSet,
-  later: Plan,
-) {
-  require group & ~earlier.usable_for(picked_row) == 0, later.idle() & ~earlier.idle() == 0
-  require every row: Int {
-    plan.readers_of(later.picks, row)
-      == plan.readers_of(earlier.picks, row) | if row == picked_row { group } else { 0 }
-  }
-
-  claim every block: Block {
-    if can_recover(mixes, later.usable_for(block.row), block.drive) {
-      can_recover(mixes, earlier.usable_for(block.row), block.drive)
-    }
-  } by {
-    added = if block.row == picked_row { group } else { 0 }
-    prove plan.readers_of(later.picks, block.row)
-      == plan.readers_of(earlier.picks, block.row) | added
-    prove added & ~earlier.usable_for(block.row) == 0
-    prove later.usable_for(block.row) & ~earlier.usable_for(block.row) == 0 by bits
-    recovery.fewer_recover_less(mixes, later.usable_for(block.row), earlier.usable_for(block.row))
-  }
 }

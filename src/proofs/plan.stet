@@ -1,0 +1,67 @@
+// Why a plan's groups never collide, and why its reads are the pieces that they need.
+part of plan
+
+spec fn Plan.lists(self, reads: [Read], drives: DriveSet) -> Bool {
+  reads_each_drive_once(reads)
+    and (every read in reads { read.is_for(@picks) })
+    and (every read in reads {
+      has_bit(drives, read.drive) and has_bit(readers_of(@picks, read.row), read.drive)
+    })
+    and every drive in 0..max_drives {
+      if has_bit(drives, drive) {
+        any read in reads { read.drive == drive }
+      }
+    }
+}
+
+proof fn group_is_read(picks: [Pick], at: Size) {
+  require at < picks.size
+  claim picks[at].group & ~readers_of(picks, picks[at].block.row) == 0
+
+  if at < picks.size - 1 { group_is_read(picks[..picks.size - 1], at) }
+}
+
+proof fn lists_group(plan: Plan, reads: [Read], at: Size) {
+  require plan.lists(reads, plan.busy), at < plan.picks.size
+  claim reads_group(reads, plan.picks[at].group, plan.picks[at].block.row)
+
+  row = plan.picks[at].block.row
+  group_is_read(plan.picks, at)
+  prove every read in reads {
+    if has_bit(readers_of(plan.picks, row), read.drive) { read.row == row }
+  }
+}
+
+proof fn one_more_pick(picks: [Pick], pick: Pick) {
+  require keeps_rows_apart(picks)
+  require pick.group & drives_of(picks) & ~readers_of(picks, pick.block.row) == 0
+  claim every row: Int {
+    readers_of(picks + [pick], row)
+      == readers_of(picks, row) | if row == pick.block.row { pick.group } else { 0 }
+  }
+
+  claim keeps_rows_apart(picks + [pick])
+
+  prove every row: Int {
+    row == pick.block.row or readers_of(picks, row) & pick.group == 0
+  } by {
+    prove row == pick.block.row or readers_of(picks, row) & readers_of(picks, pick.block.row) == 0
+    prove readers_of(picks, row) & ~drives_of(picks) == 0
+  }
+}
+
+pub proof fn spare_drives_are_usable(plan: Plan, reads: [Read], row: Int) {
+  require plan.lists(reads, plan.busy)
+  claim every group: DriveSet {
+    if group & ~plan.working == 0 and fits_beside(reads, group, row) {
+      group & ~plan.usable_for(row) == 0
+    }
+  } by {
+    unusable = group & ~plan.usable_for(row)
+    if unusable != 0 {
+      drive = unusable.trailing_zeros()
+      prove has_bit(group, drive) and has_bit(plan.busy, drive)
+      prove not has_bit(readers_of(plan.picks, row), drive)
+    }
+  }
+}
