@@ -100,18 +100,46 @@ a shared EPYC server, and are about a third longer when it's busy.
   an extra copy.
 
 ## What's proved
-For every layout, and whatever has been requested or has failed:
-- No drive appears twice in a round's reads, and no failed drive appears at all.
-- The bytes of a reply are exactly those that `Mirror.new` was given for the block that the reply
-  names. Part of this is checked on every call: the proof is that a group whose combinations cancel
-  down to the block gives the right bytes, and a round panics if the scheduler picks any other.
+These hold for every layout, and whatever has been requested or has failed. The claims are in
+src/mirror.stet, and `stet prove --list-claims` lists them.
 
-These are only tested, against a plain list of requests and a search of every XOR, on random layouts
-with failing drives:
-- The oldest recoverable request is served in the next round.
-- Each request is answered once, with the block that it asked for, and with the right wait.
-- No request waits while the idle drives and fetched pieces could serve it, and no round panics.
-- The comparison's waits are those of real mirrors with the two layouts.
+**Reads**
+- A round reads no drive twice, and never reads a failed one. The reads that it reports are the ones
+  that it makes, and they include every piece of each reply's group.
+- No group has a failed drive, and two groups only share a drive if they need the same piece. That's
+  a claim on `Plan`, in src/plan.stet, so it covers a comparison's rounds too.
 
-Every round's reads and replies, with their groups and their order, are also tested against a plain
-version of the mirror, in tests/plain_mirror.tests.
+**Replies**
+- A request is accepted exactly if its block is stored, and it gets a new ticket.
+- A reply has the block that its ticket asked for, with exactly the bytes that `Mirror.new` was
+  given, and the number of rounds that it waited.
+- A request waits until it gets one reply, and never gets another.
+
+**Who is served**
+- The oldest request that any XOR of the working drives can recover is served in the next round.
+- A round leaves no request waiting that its idle drives and fetched pieces could have served.
+- `can_recover` and `has_work` are true exactly if some XOR gives the block, or one that's waiting.
+
+**Ending**
+- A round always ends. It can't panic, unless the number of rounds overflows an Int.
+- A comparison always ends, can't panic, and only refuses a block or a drive that doesn't exist. On
+  each side, the served and unserved requests add up to those that were made.
+
+### Where the proofs stop
+- A read is a call of `Drives.read`, which is the only function that gives out a drive's bytes.
+  Blocks are rebuilt by `Fetched`, which holds only the round's pieces. No claim would see a second
+  way to get those bytes, so src/mirror.tests spoils every piece that a round didn't read, and
+  expects the same replies.
+- Running out of memory isn't covered.
+
+### What's only tested
+- `simplex`, `grid` and `custom` store the combinations that they say, `separate_groups` lists as
+  many groups as the table gives, and a round serves as many requests as this page says.
+- The two sides of a comparison get the same drives, requests and failures, and the most requested
+  drives get the spare copies. Their waits are those of real mirrors with the two layouts.
+- The means, the percentiles and the printed table.
+- Which groups a round picks, and the order of its reads and replies. These are compared with
+  a plain version of the mirror, in tests/plain_mirror.tests.
+
+tests/rules.tests also tries the rules of a round against a plain list of requests and a search of
+every XOR, on random layouts with failing drives.
