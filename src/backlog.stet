@@ -100,8 +100,6 @@ pub inline fn Backlog.remove(edit self, block: Block) -> Demand {
   claim @wanted_drives | (u64(1) << block.drive) == old @wanted_drives
   claim never panics
 
-  proof demand_is_counted(self, block)
-  proof drive_set.without_drive(@wanted_by_row[block.row], block.drive)
   proof drive_set.without_drive(@wanted_drives, block.drive)
   edit queue = @queues[block.drive]
   oldest = @oldest[block.drive]
@@ -165,7 +163,6 @@ pub inline fn Backlog.oldest_among(self, drives: DriveSet) -> Block? {
     lowest_ticket = min(lowest_ticket, ticket)
   }
 
-  prove has_bit(drives, oldest) and has_bit(@wanted_drives, oldest)
   proof oldest_is_waiting(self, oldest)
   prove every ticket: Int {
     if @is_waiting(ticket) and has_bit(drives, @asked[ticket].block.drive) {

@@ -45,7 +45,6 @@ pub Members is Iterator {
     }
 
     if @remaining == 0 { return none }
-    proof without_lowest(@remaining)
     drive = lowest(@remaining)
     @remaining &= @remaining - 1
     drive
@@ -97,9 +96,4 @@ pub proof fn without_drive(set: DriveSet, drive: Drive) {
   claim every other in 0..max_drives {
     has_bit(set & ~(u64(1) << drive), other) == (has_bit(set, other) and other != drive)
   }
-}
-
-pub proof fn at_most_first_drives(set: DriveSet, count: Drive) {
-  require set < u64(1) << count
-  claim is_below(set, count)
 }

@@ -67,11 +67,7 @@ pub fn Fetched.rebuild(self, picks: [Pick], edit buffers: List<Frozen<List<u8>>>
   var pieces = List<[u8]>(), upcoming = List<[u8]>()
   @gather(picks[0], edit upcoming)
   for at, Pick { block, .. } in picks {
-    invariant buffers.size >= picks.size
     invariant at == picks.size or @add_up_to(upcoming, picks[at].block)
-    invariant every k in 0..at {
-      is_block(buffers[k].value, @drives.stored, @block_size, picks[k].block)
-    }
 
     swap(edit pieces, edit upcoming)
     if at + 1 < picks.size { @gather(picks[at + 1], edit upcoming) } else { upcoming.clear() }
@@ -165,7 +161,4 @@ proof fn add_piece(
   )
 
   mixing.mixing_is_linear(drives.stored, mix, drives.layout.mixes[drive])
-  prove every at: Int {
-    xor_at(pieces + [piece], at) == xor_at(pieces, at) ^ byte_at(piece, at)
-  }
 }

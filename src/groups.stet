@@ -48,19 +48,15 @@ fn tabulate(layout: Layout, target: Drive) -> Target {
   mixes = layout.mixes
   var holders: DriveSet = 0, small_groups = List<DriveSet>()
   for drive, mix in mixes {
-    invariant recovery.has_holders(mixes[..drive], holders, target)
     invariant every group in small_groups { recovers(mixes, group, target) }
 
     if not drive_set.has(mix, target) { continue }
-    proof drive_set.with_drive(holders, drive)
     holders |= only(drive)
     others = mix ^ only(target)
     proof recovery.mix_of_data_drives(mixes, others)
     proof recovery.holder_completes(mixes, drive, others, target)
     small_groups.push_unique(only(drive) | others)
     for partner, partner_mix in mixes {
-      invariant every group in small_groups { recovers(mixes, group, target) }
-
       if partner_mix != others { continue }
       proof recovery.mix_of_one(mixes, partner)
       proof recovery.holder_completes(mixes, drive, u64(1) << partner, target)
@@ -161,7 +157,6 @@ pub fn Groups.recoverable(edit self, working: DriveSet) -> DriveSet {
       has_bit(found, drive) == (drive < target and can_recover(@layout.mixes, working, drive))
     }
 
-    proof drive_set.with_drive(found, target)
     if @scratch.group_for(target) is not none { found |= only(target) }
   }
 
@@ -172,8 +167,6 @@ pub fn Groups.recoverable(edit self, working: DriveSet) -> DriveSet {
 pub fn Groups.separate(edit self, target: Drive) -> List<DriveSet> {
   var idle = first_drives(@layout.mixes.size), found = List<DriveSet>()
   while @choose(target, idle, 0) is some(group) {
-    invariant is_below(idle, @layout.mixes.size)
-
     found.push(group)
     idle &= ~group
   }

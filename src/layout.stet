@@ -39,7 +39,6 @@ pub fn Layout.simplex(data_drives: Int) -> Layout fails LayoutError {
   for mix in 1..=first_drives(data_drives) {
     invariant every parity in parities { is_below(parity, data_drives) }
 
-    proof drive_set.at_most_first_drives(mix, data_drives)
     if not mix.is_power_of_two() { parities.push(mix) }
   }
 
@@ -69,11 +68,8 @@ pub fn Layout.custom(data_drives: Int, parities: [List<Int>]) -> Layout fails La
     if sources.is_empty() { fail :empty_parity(at) }
     var mix: DriveSet = 0
     for drive in sources {
-      invariant is_below(mix, data_drives)
-
       if not 0 <= drive < data_drives { fail :unknown_data_drive(drive) }
       if drive_set.has(mix, drive) { fail :repeated_data_drive(drive) }
-      proof drive_set.with_drive(mix, drive)
       mix |= only(drive)
     }
 

@@ -236,10 +236,7 @@ pub fn Mirror.compare(self, events: [Event]) -> Comparison fails MirrorError {
   }
 
   var requests = List.filled(@layout.data_drives, 0)
-  for at, event in events {
-    invariant every earlier in events[..at] { earlier.is_valid(@layout.drives(), @row_counts) }
-    invariant every count in requests { count <= at }
-
+  for event in events {
     match event {
       :request(block) => {
         @check_block(block)

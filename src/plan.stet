@@ -119,7 +119,6 @@ inline fn Plan.has_room_for(self, group: DriveSet, row: Int) -> Bool {
     group & ~@working == 0 and group & @busy & ~readers_of(@picks, row) == 0
   }
 
-  prove readers_of(@picks, row) & ~@busy == 0
   is_within(group, @idle()) or is_within(group, @idle() | @fetched_in(row))
 }
 
@@ -161,7 +160,6 @@ pub fn Plan.reads(self) -> List<Read> {
   reads.reserve_exact(@busy.count_ones())
   for done, Pick { block, group, .. } in @picks {
     invariant listed == drives_of(@picks[..done]) and listed & ~@busy == 0
-    invariant @lists(reads, listed)
 
     proof group_is_read(@picks, done)
     for drive in members(group & ~listed) {

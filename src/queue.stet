@@ -114,19 +114,15 @@ pub inline fn Queue.remove_oldest(
   claim identical(@by_row, (old @by_row).with_item_at(oldest.row, none))
   claim if result.1 is some(next) { @starts_with(next) } else { @has_nothing() }
 
-  prove @positions[oldest.row] - @cut_off == @front
   served = @demands[@front].take() else panic("a wanted block has a demand")
   @by_row = proof_only(@by_row.with_item_at(oldest.row, none))
   for at in @front + 1..@demands.size {
-    invariant every gap in 0..at { @demands[gap] is none }
-
     demand = @demands[at] else continue
     next = Oldest { ticket: demand.first.ticket, row: demand.row }
 
     // Rows are wanted in no order, so the table that they index misses the cache.
     if @demands.get(at + prefetch_distance) is some(some(soon)) { wanted_by_row.prefetch(soon.row) }
     @front = at
-    prove @starts_with(next)
     if at >= fewest_gaps_to_cut and 2 * at >= @demands.size { @cut_gaps() }
     return (served, next)
   }

@@ -70,9 +70,7 @@ pub proof fn mix_of_data_drives(mixes: [DriveSet], group: DriveSet) {
   decreases group
   claim mix_of(mixes, group) == group
 
-  if group == 0 {
-    mix_of_nothing(mixes)
-  } else {
+  if group != 0 {
     drive_set.without_lowest(group)
     mix_of_lowest_and_rest(mixes, group)
     mix_of_data_drives(mixes, group & (group - 1))
@@ -83,10 +81,6 @@ pub proof fn fewer_recover_less(mixes: [DriveSet], fewer: DriveSet, more: DriveS
   require fewer & ~more == 0
   claim every target: Int {
     if can_recover(mixes, fewer, target) { can_recover(mixes, more, target) }
-  }
-
-  prove every group: DriveSet {
-    if group & ~fewer == 0 { group & ~more == 0 }
   }
 }
 
@@ -101,7 +95,6 @@ pub proof fn recovers_itself(mixes: [DriveSet], drives: DriveSet, drive: Drive) 
   claim can_recover(mixes, drives, drive)
 
   mix_of_one(mixes, drive)
-  prove (u64(1) << drive) & ~drives == 0 and recovers(mixes, u64(1) << drive, drive)
 }
 
 // A drive that holds the target recovers it, along with a group that gives the rest of its mix.

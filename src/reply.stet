@@ -42,15 +42,12 @@ pub fn replies_to(
   var replies = List<Reply>()
   replies.reserve(picks.size)
   for at, pick in picks {
-    invariant answers_each_once(replies)
-      and replies.size == picks[..at].sum(done => done.demand.size())
     invariant every reply in replies {
       reply.answers(before, round) and reply.is_from(picks[..at], blocks)
     }
 
     invariant every done in picks[..at] { answers_all_of(replies, done) }
 
-    prove every reply in replies { reply.block != pick.block }
     add_replies(edit replies, pick, blocks[at], round, before)
   }
 
@@ -83,11 +80,7 @@ inline fn add_replies(
   replies.push(Reply.to(pick.demand.first, pick, bytes, round))
   for done, request in pick.demand.later {
     invariant replies.size == start + 1 + done and identical(replies[..start], (old replies)[..])
-    invariant every at in start..replies.size {
-      replies[at].answers(before, round) and replies[at].is_for(pick, bytes)
-    }
 
-    invariant replies[start].ticket == pick.demand.first.ticket
     invariant every k in 0..done { replies[start + 1 + k].ticket == pick.demand.later[k].ticket }
 
     replies.push(Reply.to(request, pick, bytes, round))

@@ -66,8 +66,6 @@ pub fn Scheduler.set_working(edit self, drive: Drive, is_working: Bool) {
       == if other == drive { is_working } else { has_bit(old @working, other) }
   }
 
-  proof drive_set.with_drive(@working, drive)
-  proof drive_set.without_drive(@working, drive)
   @working = if is_working { @working | only(drive) } else { @working & ~only(drive) }
   @recoverable = @groups.recoverable(@working)
 }
@@ -101,12 +99,10 @@ pub fn Scheduler.next_round(edit self) {
   // The order matters. The oldest request chooses first, so nothing can be in its way.
   oldest = @backlog.oldest_among(@recoverable) else return
   prove @plan.idle() | plan.readers_of(@plan.picks, oldest.row) == @working
-  prove @can_still_serve(oldest)
   if not @try_serve(oldest, before) {
     panic("a recoverable block has a group when every drive is idle")
   }
 
-  prove not @backlog.is_wanted(oldest)
   @serve_from_own_drives(before)
   @serve_by_age(before)
   prove every block: Block { @plan.is_open(block.row) or @is_done_with(block) }
@@ -124,13 +120,11 @@ fn Scheduler.serve_from_own_drives(edit self, before: ProofOnly<Backlog>) {
   claim @has_planned_from(before) and @follows(old self)
 
   for drive in members(@backlog.wanted_drives & @plan.idle()) {
-    invariant @has_planned_from(before) and @follows(old self)
     invariant every later in 0..max_drives {
       if has_bit(_rest.remaining, later) { has_bit(@backlog.wanted_drives, later) }
     }
 
     _ = @try_serve(@backlog.oldest_on(drive), before)
-    proof drive_set.with_drive(@backlog.wanted_drives, drive)
   }
 }
 
@@ -146,7 +140,6 @@ fn Scheduler.serve_by_age(edit self, before: ProofOnly<Backlog>) {
   var candidates = @recoverable
   proof recovery.fewer_recover_less(@groups.layout.mixes, @plan.idle(), @working)
   while @plan.idle() != 0 and @backlog.oldest_among(candidates) is some(block) {
-    invariant @has_planned_from(before) and @follows(old self)
     invariant every drive in 0..@backlog.rows.size {
       has_bit(candidates, drive) or not can_recover(@groups.layout.mixes, @plan.idle(), drive)
     }
@@ -173,12 +166,7 @@ fn Scheduler.serve_open_rows(edit self, before: ProofOnly<Backlog>) {
   claim @has_planned_from(before) and @follows(old self)
   claim every open in (old @plan).open_rows { @is_done_with_row(open.row) }
 
-  for at in 0..@plan.open_rows.size {
-    invariant every done in 0..at { @is_done_with_row((old @plan).open_rows[done].row) }
-    invariant @has_planned_from(before) and @follows(old self)
-
-    @serve_row(@plan.open_rows[at].row, before)
-  }
+  for at in 0..@plan.open_rows.size { @serve_row(@plan.open_rows[at].row, before) }
 }
 
 inline fn Scheduler.serve_row(edit self, row: Int, before: ProofOnly<Backlog>) {
@@ -187,10 +175,8 @@ inline fn Scheduler.serve_row(edit self, row: Int, before: ProofOnly<Backlog>) {
   claim never panics
   claim @has_planned_from(before) and @follows(old self)
 
-  prove plan.readers_of(@plan.picks, row) & ~@plan.busy == 0
   proof recovery.fewer_recover_less(@groups.layout.mixes, @plan.usable_for(row), @working)
   for drive in members(@backlog.wanted_in(row) & @recoverable) {
-    invariant @has_planned_from(before) and @follows(old self)
     invariant every later in 0..max_drives {
       if has_bit(_rest.remaining, later) { @backlog.is_wanted(Block { drive: later, row }) }
     }

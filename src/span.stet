@@ -90,7 +90,6 @@ inline fn Span.add_recipe(edit self, drive: Drive, mix: DriveSet) {
   proof one_more_row(@basis, recipe.mix)
   pivot = lowest(recipe.mix)
   prove is_made_from(recipe, @mixes, @added)
-  proof drive_set.with_drive(@pivots, pivot)
   @recipes[pivot] = recipe
   @pivots |= only(pivot)
   @basis = proof_only(@basis + [recipe.mix])
@@ -101,7 +100,6 @@ pub fn Span.group_for(self, target: Drive) -> DriveSet? {
   claim if result is some(group) { group & ~@added == 0 and recovers(@mixes, group, target) }
   claim (result is not none) == can_recover(@mixes, @added, target)
 
-  proof recovery.mix_of_nothing(@mixes)
   rest = @reduce(Recipe { mix: only(target), group: 0 })
   prove every group: DriveSet {
     if group & ~@added == 0 { residue(@basis, mix_of(@mixes, group) & ~@known) == 0 }
@@ -148,7 +146,6 @@ inline fn Span.reduce(self, start: Recipe) -> Recipe {
     decreases max_drives - (mix & @pivots).trailing_zeros()
 
     recipe = @recipes[lowest(mix & @pivots)]
-    prove has_bit(@pivots, (mix & @pivots).trailing_zeros())
     prove is_made_from(recipe, @mixes, @added)
     prove is_row(recipe.mix, (mix & @pivots).trailing_zeros(), @basis, @known)
     proof same_difference(@mixes, Recipe { mix, group }, recipe)

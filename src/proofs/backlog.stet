@@ -5,19 +5,6 @@ pub proof fn wanted_drives_have_requests(backlog: Backlog, drives: DriveSet) {
   claim (backlog.wanted_drives & drives != 0) == any ticket: Int {
     backlog.is_waiting(ticket) and has_bit(drives, backlog.asked[ticket].block.drive)
   }
-
-  both = backlog.wanted_drives & drives
-  if both != 0 {
-    prove has_bit(backlog.wanted_drives, both.trailing_zeros())
-      and has_bit(drives, both.trailing_zeros())
-    oldest_is_waiting(backlog, both.trailing_zeros())
-  } else {
-    prove every ticket: Int {
-      if backlog.is_waiting(ticket) { not has_bit(drives, backlog.asked[ticket].block.drive) }
-    } by {
-      none_is_older(backlog, ticket)
-    }
-  }
 }
 
 proof fn oldest_is_waiting(backlog: Backlog, drive: Drive) {
@@ -33,13 +20,4 @@ proof fn none_is_older(backlog: Backlog, ticket: Int) {
 
   spec drive = backlog.asked[ticket].block.drive
   claim has_bit(backlog.wanted_drives, drive) and backlog.oldest[drive].ticket <= ticket
-}
-
-proof fn demand_is_counted(backlog: Backlog, block: Block) {
-  claim if backlog.demand_for(block) is some(demand) { demand.size() <= backlog.size }
-
-  if backlog.demand_for(block) is some(demand) {
-    prove every queue in backlog.queues { queue.requests() >= 0 }
-    prove demand.size() <= backlog.queues[block.drive].requests() <= backlog.size
-  }
 }

@@ -25,11 +25,7 @@ proof fn lists_group(plan: Plan, reads: [Read], at: Size) {
   require plan.lists(reads, plan.busy), at < plan.picks.size
   claim reads_group(reads, plan.picks[at].group, plan.picks[at].block.row)
 
-  row = plan.picks[at].block.row
   group_is_read(plan.picks, at)
-  prove every read in reads {
-    if has_bit(readers_of(plan.picks, row), read.drive) { read.row == row }
-  }
 }
 
 proof fn one_more_pick(picks: [Pick], pick: Pick) {
@@ -44,9 +40,6 @@ proof fn one_more_pick(picks: [Pick], pick: Pick) {
 
   prove every row: Int {
     row == pick.block.row or readers_of(picks, row) & pick.group == 0
-  } by {
-    prove row == pick.block.row or readers_of(picks, row) & readers_of(picks, pick.block.row) == 0
-    prove readers_of(picks, row) & ~drives_of(picks) == 0
   }
 }
 
@@ -61,7 +54,6 @@ pub proof fn spare_drives_are_usable(plan: Plan, reads: [Read], row: Int) {
     if unusable != 0 {
       drive = unusable.trailing_zeros()
       prove has_bit(group, drive) and has_bit(plan.busy, drive)
-      prove not has_bit(readers_of(plan.picks, row), drive)
     }
   }
 }

@@ -100,6 +100,5 @@ proof fn fewer_are_usable(
       == plan.readers_of(earlier.picks, block.row) | added
     prove added & ~earlier.usable_for(block.row) == 0
     prove later.usable_for(block.row) & ~earlier.usable_for(block.row) == 0 by bits
-    recovery.fewer_recover_less(mixes, later.usable_for(block.row), earlier.usable_for(block.row))
   }
 }

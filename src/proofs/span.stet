@@ -106,7 +106,6 @@ proof fn cancels_group(span: Span, group: DriveSet) {
   claim residue(span.basis, mix_of(span.mixes, group) & ~span.known) == 0
 
   if group == 0 {
-    recovery.mix_of_nothing(span.mixes)
     nothing_to_cancel(span.basis)
   } else {
     rest = group & (group - 1)
@@ -139,9 +138,5 @@ proof fn more_known(
 
   prove every drive, mix in mixes {
     if has_bit(more, drive) { mix & ~more == 0 }
-  }
-
-  prove every drive, mix in mixes {
-    if has_bit(drives | more, drive) { mix & ~(known | more) == 0 }
   }
 }
