@@ -86,3 +86,27 @@ test "a reply that's kept has its bytes, whether or not the rounds around it are
     expect reply.bytes.value == data[0].chunk_up_to(reply.block.row, 300)
   }
 }
+
+// Drive 1 has only row 0, so from row 1 on, the parity on drive 2 has just drive 0's bytes.
+fn uneven_mirror() -> Mirror {
+  Mirror.new(Layout.simplex(2), 4, ["new release, out", "docs"].map(text => copy text.bytes))
+}
+
+test "a failed drive isn't needed for the rows past its end" {
+  var mirror = uneven_mirror()
+  for drive in [0, 1] { mirror.fail_drive(drive) }
+  (lost, kept) = (Block { drive: 0, row: 0 }, Block { drive: 0, row: 2 })
+  for block in [lost, kept] { _ = mirror.request(block) }
+  expect not mirror.can_recover(lost) and mirror.can_recover(kept) and mirror.has_work()
+
+  [reply] = mirror.serve_round().replies else panic("there's one reply")
+  expect reply.bytes.utf8_lossy() == "ase," and reply.group() == [2]
+  expect not mirror.has_work() and mirror.waiting() == 1
+}
+
+test "a busy drive isn't needed for the rows past its end" {
+  var mirror = uneven_mirror()
+  for (drive, row) in [(1, 0), (0, 1), (0, 2)] { _ = mirror.request(Block { drive, row }) }
+  texts = mirror.serve_round().replies.map(reply => reply.bytes.utf8_lossy())
+  expect texts == ["docs", "rele", "ase,"]
+}
