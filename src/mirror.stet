@@ -294,7 +294,7 @@ pub spec fn Mirror.is_waiting(self, ticket: Int) -> Bool { @scheduler.backlog.is
 
 // Whether any XOR at all of the working drives gives a block.
 pub spec fn Mirror.is_recoverable(self, block: Block) -> Bool {
-  recovery.can_recover(@layout.mixes, @scheduler.working, block.drive)
+  recovery.can_give(@layout.mixes, @row_counts, @scheduler.working, block)
 }
 
 pub spec fn Mirror.is_recoverable_request(self, ticket: Int) -> Bool {
@@ -309,7 +309,7 @@ pub spec fn Mirror.is_oldest_recoverable(self, ticket: Int) -> Bool {
 // Whether some group gives a block, and has no drive that has failed or that reads another row.
 pub spec fn Mirror.could_add(self, block: Block, reads: [Read]) -> Bool {
   any group: DriveSet {
-    recovery.recovers(@layout.mixes, group, block.drive)
+    recovery.gives(@layout.mixes, @row_counts, group, block)
       and group & ~@scheduler.working == 0
       and plan.fits_beside(reads, group, block.row)
   }

@@ -3,7 +3,40 @@
 //
 // A drive's *mix* is the set of data drives whose blocks are XORed together on it. A *group*
 // recovers a data drive if the XOR of its members' mixes is that drive alone.
+//
+// Data drives may differ in length, and one that has *ended* adds only zeros to the rows after
+// that. So a group *gives* a block if that XOR has the block's drive, and no other that has its
+// row.
+import ./demand { Block }
 import ./drive_set { Drive, DriveSet, max_drives }
+
+// Whether any XOR at all of some drives gives a block. There's an item of rows for each data drive,
+// which says how many blocks it has.
+pub spec fn can_give(mixes: [DriveSet], rows: [Size], drives: DriveSet, block: Block) -> Bool {
+  any group: DriveSet { group & ~drives == 0 and gives(mixes, rows, group, block) }
+}
+
+pub spec fn gives(mixes: [DriveSet], rows: [Size], group: DriveSet, block: Block) -> Bool {
+  0 <= block.drive < max_drives
+    and mix_of(mixes, group) & ~ended_by(rows, block.row) == u64(1) << block.drive
+}
+
+// The data drives that are too short to have a row.
+pub spec fn ended_by(rows: [Size], row: Int) -> DriveSet {
+  opaque
+
+  claim every drive in 0..max_drives {
+    has_bit(result, drive) == (drive < rows.size and rows[drive] <= row)
+  }
+
+  last = rows.last() else return 0
+  others = ended_by(rows[..rows.size - 1], row)
+  if last <= row and rows.size <= max_drives {
+    others | (u64(1) << (rows.size - 1))
+  } else {
+    others
+  }
+}
 
 // Whether any XOR at all of some drives gives a data drive.
 pub spec fn can_recover(mixes: [DriveSet], drives: DriveSet, target: Int) -> Bool {

@@ -8,7 +8,7 @@ import /src/samples
 data Waiting { ticket: Int, block: Block, rounds_seen: Int = 0 }
 
 type Model {
-  mixes: List<u64>,
+  sources: List<List<Int>>,
   blocks: List<List<List<u8>>>,
   failed: Set<Int> = Set(),
   waiting: List<Waiting> = [],  // Oldest first.
@@ -16,18 +16,21 @@ type Model {
 
 fn Model.new(layout: Layout, block_size: Int, data: [List<u8>]) -> Model {
   Model {
-    mixes: List.filled_by(layout.drives(), drive => {
-      layout.sources(drive).sum(source => u64(1) << source)
-    }),
+    sources: List.filled_by(layout.drives(), drive => layout.sources(drive)),
     blocks: data.map(bytes => bytes.chunks(block_size).map(block => block.list())),
   }
+}
+
+// Returns the data drives whose blocks are in a drive's piece of a row.
+fn Model.piece(self, drive: Int, row: Int) -> u64 {
+  @sources[drive].sum(source => if row < @blocks[source].size { u64(1) << source } else { 0 })
 }
 
 // Whether the working drives that pass a test can recover a block.
 fn Model.can_recover(self, block: Block, is_usable: fn(Int) -> Bool) -> Bool {
   var usable = List<u64>()
-  for drive, mix in @mixes {
-    if not @failed.has(drive) and is_usable(drive) { usable.push(mix) }
+  for drive in 0..@sources.size {
+    if not @failed.has(drive) and is_usable(drive) { usable.push(@piece(drive, block.row)) }
   }
 
   plain.can_recover(usable, block.drive)
@@ -42,6 +45,7 @@ fn Model.check_round(edit self, round: Round) {
   for read in round.reads {
     expect not row_read_by.has(read.drive)
     expect not @failed.has(read.drive)
+    expect @piece(read.drive, read.row) != 0
     expect round.replies.any(reply => reply.group().has(read.drive))
     row_read_by[read.drive] = read.row
   }
@@ -148,4 +152,41 @@ test "a crowd that never lets up can't starve a request that needs every working
     is_served = mirror.serve_round().replies.any(reply => reply.ticket == ticket)
     expect is_served == (row == 6)
   }
+}
+
+// This knows nothing of mixes or groups. It works out the bytes on each drive, and XORs them.
+test "a block can be recovered exactly if some XOR of the working drives' bytes gives it" (
+  seed: u32,
+) {
+  var rng = random.new(seed)
+  layout = samples.random_layout(edit rng)
+  block_size = 1 + rng.below(4)
+
+  // Each data drive's bytes have a bit of their own, so no XOR gives a block by luck.
+  data = List.filled_by(layout.data_drives, drive => List.filled(rng.below(20), u8(1) << drive))
+  var mirror = Mirror.new(layout, block_size, data), working = List<Int>()
+  failure_rate = rng.float()
+  for drive in 0..layout.drives() {
+    if rng.chance(failure_rate) { mirror.fail_drive(drive) } else { working.push(drive) }
+  }
+
+  for drive, bytes in data {
+    for row in 0..mirror.rows(drive) {
+      // A piece of up to 4 bytes fits in one number.
+      (start, end) = (row * block_size, min((row + 1) * block_size, bytes.size))
+      pieces = working.map(each => {
+        plain.xor_all(layout.sources(each).map(source => packed(data[source], start, end)))
+      })
+
+      is_possible = plain.every_xor(pieces).has(packed(bytes, start, end))
+      expect mirror.can_recover(Block { drive, row }) == is_possible
+    }
+  }
+}
+
+// Bytes past the drive's end count as zeros.
+fn packed(bytes: [u8], start: Int, end: Int) -> u64 {
+  var number: u64 = 0
+  for at in start..end { number = number * 256 + (bytes.get(at) else 0) }
+  number
 }
