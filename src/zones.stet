@@ -1,0 +1,90 @@
+// Cuts the rows into zones, with a cut wherever a data drive ends. The same groups give each of a
+// drive's blocks in one zone, and they all still work in later ones, where more drives have ended.
+// If the drives have equally many rows, those are all in zone 0.
+import ./demand { Block }
+import ./drive_set { DriveSet, max_drives, only }
+import ./recovery { ended_by }
+
+// The last zone starts where the longest drive ends, so it has no blocks.
+pub type Zones {
+  pub readonly starts: List<Size>,     // Each zone's first row.
+  pub readonly ended: List<DriveSet>,  // The data drives that have no blocks in each zone.
+  pub readonly rows: ProofOnly<List<Size>>,
+}
+  claim are_starts(@starts) and @ended.size == @starts.size and @rows.size <= max_drives
+  claim every count in @rows { count <= @starts[@starts.size - 1] }
+  claim every zone, ended in @ended { ended == ended_by(@rows, @starts[zone]) }
+  claim every zone in 0..@starts.size - 1 {
+    every count in @rows { count <= @starts[zone] or count >= @starts[zone + 1] }
+  }
+
+pub spec fn are_starts(starts: [Size]) -> Bool {
+  starts.size > 0 and starts[0] == 0 and every j in 0..starts.size {
+    every i in 0..j { starts[i] < starts[j] }
+  }
+}
+
+pub spec fn is_in_zone(starts: [Size], zone: Int, row: Int) -> Bool {
+  0 <= zone < starts.size - 1 and starts[zone] <= row < starts[zone + 1]
+}
+
+// There's an item of rows for each data drive, which says how many blocks it has.
+pub fn Zones.new(rows: [Size]) -> Zones {
+  require rows.size <= max_drives
+  claim result.rows == rows
+
+  var starts: List<Size> = [0]
+  for count in rows.sorted() {
+    if count > starts[starts.size - 1] { starts.push(count) }
+  }
+
+  Zones { ended: starts.map(start => drives_ended_by(rows, start)), starts, rows: proof_only(rows) }
+}
+
+fn drives_ended_by(rows: [Size], row: Int) -> DriveSet {
+  require rows.size <= max_drives
+  claim result == ended_by(rows, row)
+
+  var ended: DriveSet = 0
+  for drive, count in rows {
+    if count <= row { ended |= only(drive) }
+  }
+
+  ended
+}
+
+// Returns the zone that a block is in.
+pub inline fn Zones.of(self, block: Block) -> Size {
+  proved require block.is_in(@rows)
+  claim never panics
+  claim is_in_zone(@starts, result, block.row) and @ended[result] == ended_by(@rows, block.row)
+
+  @starts.partition_point(start => start <= block.row) - 1
+}
+
+// The blocks of some data drives, each from one zone on. What any drives can give is such a set.
+pub data BlockSet { drives: DriveSet, first_zones: [Size; max_drives] = [0; max_drives] }
+
+pub spec fn BlockSet.covers(self, starts: [Size], block: Block) -> Bool {
+  has_bit(@drives, block.drive) and starts[@first_zones[block.drive]] <= block.row
+}
+
+pub spec fn BlockSet.fits(self, starts: [Size]) -> Bool {
+  every zone in @first_zones { zone < starts.size }
+}
+
+pub fn BlockSet.has(self, zones: Zones, block: Block) -> Bool {
+  proved require @fits(zones.starts) and block.is_in(zones.rows)
+  claim result == @covers(zones.starts, block)
+
+  drive_set.has(@drives, block.drive) and zones.starts[@first_zones[block.drive]] <= block.row
+}
+
+// Leaves a block's drive with just its blocks in later zones.
+pub inline fn BlockSet.pass_over(edit self, zones: Zones, block: Block) {
+  proved require @fits(zones.starts) and block.is_in(zones.rows)
+
+  next = zones.of(block) + 1
+  @first_zones[block.drive] = next
+  @drives &= ~(only(block.drive) & zones.ended[next])
+}
