@@ -3,14 +3,17 @@
 import ./demand { Asked, Block, Demand, Request }
 import ./drive_set { Drive, DriveSet, is_below, max_drives, members, only }
 import ./plan { Pick }
-import ./queue { Oldest, Queue }
+import ./zoned_queue { ZonedQueue }
+import ./zones { BlockSet, Zones }
 
 part proofs/backlog
 
+const no_ticket = Int.max_value()  // Every ticket is lower.
+
 pub type Backlog {
-  queues: List<Queue>,
+  pub readonly zones: Zones,
+  queues: List<ZonedQueue>,
   wanted_by_row: List<DriveSet>,
-  oldest: [Oldest; max_drives] = [Oldest { ticket: 0, row: 0 }; max_drives],  // Of wanted drives.
   pub readonly wanted_drives: DriveSet = 0,
   pub readonly size: Size = 0,
   next_ticket: Int = 0,
@@ -18,13 +21,14 @@ pub type Backlog {
   pub readonly asked: ProofOnly<List<Asked>> = proof_only([]),
 }
   claim @queues.size == @rows.size <= max_drives and @asked.size == @next_ticket
+  claim @zones.rows == @rows and every queue in @queues { queue.starts == @zones.starts }
   claim every drive, queue in @queues { queue.by_row.size == @rows[drive] <= @wanted_by_row.size }
   claim every drive, queue in @queues {
     every row, slot in queue.by_row {
       if slot is some(demand) { demand.is_for(Block { drive, row }, @asked) }
     }
   }
-  claim @size <= @next_ticket and every queue in @queues { queue.end() <= @next_ticket }
+  claim @size <= @next_ticket and every queue in @queues { queue.ends_by(@next_ticket) }
   // The other fields only sum up the queues.
   claim @size == @queues.sum(queue => queue.requests())
   claim every row, wanted in @wanted_by_row {
@@ -33,21 +37,17 @@ pub type Backlog {
     }
   }
   claim is_below(@wanted_drives, @queues.size)
-  claim every drive, queue in @queues {
-    if has_bit(@wanted_drives, drive) {
-      queue.starts_with(@oldest[drive])
-    } else {
-      queue.has_nothing()
-    }
-  }
+  claim every drive, queue in @queues { has_bit(@wanted_drives, drive) != queue.has_nothing() }
 
 // There's an item of rows for each data drive, which says how many blocks it has.
 pub fn Backlog.new(rows: [Size]) -> Backlog {
   require rows.size <= max_drives
   claim result.rows == rows and result.asked.is_empty() and result.size == 0
 
+  zones = Zones.new(rows)
   Backlog {
-    queues: rows.map(count => Queue.new(count)),
+    queues: rows.map(count => ZonedQueue.new(zones.starts, count)),
+    zones,
     wanted_by_row: List.filled(rows.max() else 0, DriveSet(0)),
     rows: proof_only(rows),
   }
@@ -66,15 +66,12 @@ pub inline fn Backlog.add(edit self, block: Block, first_round: Int) -> Int {
   claim @size == old @size + 1
 
   request = Request { ticket: @next_ticket, first_round }
+  zone = @zones.of(block)
   edit queue = @queues[block.drive]
   if drive_set.has(@wanted_by_row[block.row], block.drive) {
-    queue.join(block.row, request)
+    queue.join(zone, block.row, request)
   } else {
-    if queue.is_empty() {
-      @oldest[block.drive] = Oldest { ticket: request.ticket, row: block.row }
-    }
-
-    queue.push(block.row, request)
+    queue.push(zone, block.row, request)
     proof drive_set.with_drive(@wanted_by_row[block.row], block.drive)
     proof drive_set.with_drive(@wanted_drives, block.drive)
     @wanted_by_row[block.row] |= only(block.drive)
@@ -101,21 +98,10 @@ pub inline fn Backlog.remove(edit self, block: Block) -> Demand {
   claim never panics
 
   proof drive_set.without_drive(@wanted_drives, block.drive)
+  zone = @zones.of(block)
   edit queue = @queues[block.drive]
-  oldest = @oldest[block.drive]
-  demand = if oldest.row != block.row {
-    queue.remove_later(block.row, proof_only(oldest))
-  } else {
-    (served, next) = queue.remove_oldest(@wanted_by_row, proof_only(oldest))
-    if next is some(request) {
-      @oldest[block.drive] = request
-    } else {
-      @wanted_drives &= ~only(block.drive)
-    }
-
-    served
-  }
-
+  demand = queue.remove(zone, block.row, @wanted_by_row)
+  if queue.oldest_from(0) is none { @wanted_drives &= ~only(block.drive) }
   @wanted_by_row[block.row] &= ~only(block.drive)
   @size -= 1 + demand.later.size
   demand
@@ -132,47 +118,38 @@ pub fn Backlog.wanted_in(self, row: Int) -> DriveSet {
 
 // Returns the block of the oldest request for a drive that's wanted.
 pub fn Backlog.oldest_on(self, drive: Drive) -> Block {
-  claim result.drive == drive and if has_bit(@wanted_drives, drive) { @is_wanted(result) }
+  proved require has_bit(@wanted_drives, drive)
+  claim never panics
+  claim result.drive == drive and @is_wanted(result)
 
-  Block { drive, row: @oldest[drive].row }
+  oldest = @queues[drive].oldest_from(0) else panic("a wanted drive has a request")
+  Block { drive, row: oldest.row }
 }
 
-// Returns the block of the oldest request for any of these data drives.
-pub inline fn Backlog.oldest_among(self, drives: DriveSet) -> Block? {
-  claim (result is none) == (drives & @wanted_drives == 0)
-  claim if result is some(block) { has_bit(drives, block.drive) and @is_wanted(block) }
+// Returns the block of the oldest request for any of these blocks.
+pub inline fn Backlog.oldest_among(self, blocks: BlockSet) -> Block? {
+  proved require blocks.fits(@zones.starts)
+  claim never panics
+  claim if result is some(block) {
+    blocks.covers(@zones.starts, block) and @is_wanted(block)
+  } else {
+    every block: Block {
+      not (blocks.covers(@zones.starts, block) and @is_wanted(block))
+    }
+  }
+
   claim every ticket: Int {
-    if @is_oldest_among(ticket, drives) { result == @asked[ticket].block }
+    if @is_oldest_among(ticket, blocks) { result == @asked[ticket].block }
   }
 
-  candidates = drives & @wanted_drives
-  if candidates == 0 { return none }
-
-  var oldest = drive_set.lowest(candidates), lowest_ticket = @oldest[oldest].ticket
-  for drive in members(candidates ^ only(oldest)) {
-    invariant _rest.remaining & ~candidates == 0
-    invariant has_bit(candidates, oldest) and lowest_ticket == @oldest[oldest].ticket
-    invariant every done in 0..max_drives {
-      if has_bit(candidates, done) and not has_bit(_rest.remaining, done) {
-        lowest_ticket <= @oldest[done].ticket
-      }
-    }
-
-    ticket = @oldest[drive].ticket
-    oldest = if ticket < lowest_ticket { drive } else { oldest }
-    lowest_ticket = min(lowest_ticket, ticket)
+  var found = Block { drive: 0, row: 0 }, lowest_ticket = no_ticket
+  for drive in members(blocks.drives & @wanted_drives) {
+    oldest = @queues[drive].oldest_from(blocks.first_zones[drive]) else continue
+    found = if oldest.ticket < lowest_ticket { Block { drive, row: oldest.row } } else { found }
+    lowest_ticket = min(lowest_ticket, oldest.ticket)
   }
 
-  proof oldest_is_waiting(self, oldest)
-  prove every ticket: Int {
-    if @is_waiting(ticket) and has_bit(drives, @asked[ticket].block.drive) {
-      lowest_ticket <= ticket
-    }
-  } by {
-    none_is_older(self, ticket)
-  }
-
-  @oldest_on(oldest)
+  if lowest_ticket == no_ticket { none } else { found }
 }
 
 pub spec fn has_row(rows: [Size], row: Int) -> Bool {
@@ -191,10 +168,13 @@ pub spec fn Backlog.is_waiting(self, ticket: Int) -> Bool {
     and demand.has(ticket)
 }
 
-pub spec fn Backlog.is_oldest_among(self, ticket: Int, drives: DriveSet) -> Bool {
-  @is_waiting(ticket) and has_bit(drives, @asked[ticket].block.drive) and every older in 0..ticket {
-    not (@is_waiting(older) and has_bit(drives, @asked[older].block.drive))
-  }
+pub spec fn Backlog.is_waiting_for(self, ticket: Int, blocks: BlockSet) -> Bool {
+  @is_waiting(ticket) and blocks.covers(@zones.starts, @asked[ticket].block)
+}
+
+pub spec fn Backlog.is_oldest_among(self, ticket: Int, blocks: BlockSet) -> Bool {
+  @is_waiting_for(ticket, blocks)
+    and every older in 0..ticket { not @is_waiting_for(older, blocks) }
 }
 
 // Whether each pick has the whole demand for its block, and no two have the same block.

@@ -5,7 +5,9 @@ type Step = add(Small, Small) | remove(Small, Small)
 data Waiting { block: Block, request: Request }
 
 test "a backlog agrees with a plain list" (steps: List<Step>) {
-  var backlog = Backlog.new([3, 3, 3]), model = List<Waiting>(), added = 0
+  // The drives that get no requests put each row in a zone of its own, or two rows in one.
+  rows: List<Size> = each([3, 3, 3], [3, 3, 3, 1], [3, 3, 3, 1, 2])
+  var backlog = Backlog.new(rows), model = List<Waiting>(), added = 0
   for round, step in steps {
     match step {
       :add(drive, row) => {
@@ -30,8 +32,12 @@ test "a backlog agrees with a plain list" (steps: List<Step>) {
 fn expect_same(backlog: Backlog, model: [Waiting]) {
   expect backlog.size == model.size
   for drives in 0..8 {
-    oldest = model.first_where(each => (drives >> each.block.drive) & 1 == 1)
-    expect backlog.oldest_among(u64(drives)) == oldest?.block
+    var blocks = BlockSet { drives: u64(drives) }
+    loop {
+      oldest = model.first_where(each => blocks.has(backlog.zones, each.block))?.block
+      expect backlog.oldest_among(blocks) == oldest
+      blocks.pass_over(backlog.zones, oldest else break)
+    }
   }
 
   for drive in 0..3 {

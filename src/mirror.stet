@@ -10,6 +10,7 @@ import ./plan { Read, reads_each_drive_once, reads_group }
 import ./recovery
 import ./reply { Reply, answers_each_once, has_ticket }
 import ./scheduler { Scheduler }
+import ./zones { BlockSet }
 
 // A set of simulated drives that holds some data and its parity, and serves it in rounds.
 pub type Mirror {
@@ -162,7 +163,7 @@ pub fn Mirror.serve_round(edit self) -> Round {
 
   prove every ticket: Int {
     if @is_oldest_recoverable(ticket) {
-      @scheduler.backlog.is_oldest_among(ticket, @scheduler.recoverable)
+      @scheduler.backlog.is_oldest_among(ticket, BlockSet { drives: @scheduler.recoverable })
     }
   }
 

@@ -1,40 +1,45 @@
-// One data drive's demands, oldest first. One that's served leaves a gap, so that the others keep
-// their positions. The gaps before the front are cut off now and then, which keeps a short queue in
-// the same few cache lines, where a ring would go round all the memory that a rush has left it.
+// One data drive's demands in one zone, oldest first. One that's served leaves a gap, so that the
+// others keep their positions. The gaps before the front are cut off now and then, which keeps a
+// short queue in the same few cache lines, where a ring would go round all the memory that a rush
+// has left it.
 import ./demand { Demand, Request }
 import ./drive_set { DriveSet }
 
 const prefetch_distance = 4
 const fewest_gaps_to_cut = 64
 
-// The oldest request for a data drive.
+// The oldest of some requests for a data drive.
 pub data Oldest { ticket: Int, row: Int }
 
 pub type Queue {
   demands: List<Demand?> = [],
   front: Size = 0,       // The index of the first demand that isn't a gap.
   cut_off: Int = 0,      // A demand's index is its position less this.
-  positions: List<Int>,  // Where each row's demand is, if it has one.
+  positions: List<Int>,  // Where each row's demand is, if it has one, starting with first_row's.
+  pub readonly first_row: Size,
+  pub readonly oldest: Oldest? = none,
   pub readonly by_row: ProofOnly<List<Demand?>>,
 }
-  claim @by_row.size == @positions.size and @cut_off >= 0
+  claim @by_row.size == @first_row + @positions.size and @cut_off >= 0
   claim every pub method except [push] { @end() <= (old self).end() }
   claim if @demands.is_empty() {
-    @front == 0
+    @front == 0 and @oldest is none
   } else {
-    @front < @demands.size and @demands[@front] is not none
+    @front < @demands.size
+      and @demands[@front] is some(demand)
+      and @oldest == Oldest { ticket: demand.first.ticket, row: demand.row }
   }
   claim every at, slot in @demands {
     if slot is some(demand) {
       at >= @front
-        and 0 <= demand.row < @positions.size
-        and @positions[demand.row] == @cut_off + at
+        and @first_row <= demand.row < @by_row.size
+        and @positions[demand.row - @first_row] == @cut_off + at
         and identical(@by_row[demand.row], slot)
     }
   }
   claim every row, slot in @by_row {
-    at = @positions[row] - @cut_off
     if slot is some(demand) {
+      at = (@positions.get(row - @first_row) else -1) - @cut_off
       demand.row == row and 0 <= at < @demands.size and identical(@demands[at], slot)
     }
   }
@@ -46,26 +51,26 @@ pub type Queue {
     }
   }
 
-pub fn Queue.new(rows: Size) -> Queue {
-  claim result.by_row.size == rows and result.has_nothing()
+// It's for the rows from first_row up to, but not including, end_row.
+pub fn Queue.new(first_row: Size, end_row: Size) -> Queue {
+  require first_row <= end_row
+  claim result.first_row == first_row and result.by_row.size == end_row
+  claim result.oldest is none and result.end() == 0 and every slot in result.by_row { slot is none }
 
   Queue {
-    positions: List.filled(rows, 0),
-    by_row: proof_only(range_list(0, rows).map(_ => no_demand())),
+    positions: List.filled(end_row - first_row, 0),
+    first_row,
+    by_row: proof_only(no_demands(end_row)),
   }
 }
 
+pub spec fn no_demands(rows: Size) -> [Demand?] { range_list(0, rows).map(_ => no_demand()) }
+
 spec fn no_demand() -> Demand? { none }
-
-pub inline fn Queue.is_empty(self) -> Bool {
-  claim result == @has_nothing()
-
-  @demands.is_empty()
-}
 
 // Adds a request for a row that has no demand.
 pub inline fn Queue.push(edit self, row: Int, request: Request) {
-  proved require 0 <= row < @by_row.size and @by_row[row] is none
+  proved require @first_row <= row < @by_row.size and @by_row[row] is none
   proved require every slot in @by_row {
     if slot is some(older) { older.first.ticket < request.ticket }
   }
@@ -73,7 +78,8 @@ pub inline fn Queue.push(edit self, row: Int, request: Request) {
   claim identical(@by_row, (old @by_row).with_item_at(row, Demand { row, first: request }))
   claim @end() == (old self).end() + 1
 
-  @positions[row] = @cut_off + @demands.size
+  if @demands.is_empty() { @oldest = Oldest { ticket: request.ticket, row } }
+  @positions[row - @first_row] = @cut_off + @demands.size
   @demands.push(Demand { row, first: request })
   @by_row = proof_only(@by_row.with_item_at(row, Demand { row, first: request }))
 }
@@ -87,49 +93,41 @@ pub inline fn Queue.join(edit self, row: Int, request: Request) {
     and after.first == before.first
     and after.later == before.later + [request]
 
-  at = @positions[row] - @cut_off
+  at = @positions[row - @first_row] - @cut_off
   edit demand = @demands[at] else panic("a wanted block has a demand")
   demand.later.push(request)
   @by_row = proof_only(@by_row.with_item_at(row, @demands[at]))
 }
 
-// Removes a demand that isn't the oldest.
-pub inline fn Queue.remove_later(edit self, row: Int, oldest: ProofOnly<Oldest>) -> Demand {
-  proved require @has_demand(row) and @starts_with(oldest) and row != oldest.row
+// Removes a row's demand.
+pub inline fn Queue.remove(edit self, row: Int, wanted_by_row: [DriveSet]) -> Demand {
+  proved require @has_demand(row)
   claim identical((old @by_row)[row], some(result))
   claim identical(@by_row, (old @by_row).with_item_at(row, none))
+  claim never panics
 
   @by_row = proof_only(@by_row.with_item_at(row, none))
-  @demands[@positions[row] - @cut_off].take() else panic("a wanted block has a demand")
-}
-
-// Removes the oldest demand, and returns it with the request that's oldest after it.
-pub inline fn Queue.remove_oldest(
-  edit self,
-  wanted_by_row: [DriveSet],
-  oldest: ProofOnly<Oldest>,
-) -> (Demand, Oldest?) {
-  proved require @starts_with(oldest)
-  claim identical((old @by_row)[oldest.row], some(result.0))
-  claim identical(@by_row, (old @by_row).with_item_at(oldest.row, none))
-  claim if result.1 is some(next) { @starts_with(next) } else { @has_nothing() }
+  if @oldest?.row != row {
+    at = @positions[row - @first_row] - @cut_off
+    return @demands[at].take() else panic("a wanted block has a demand")
+  }
 
   served = @demands[@front].take() else panic("a wanted block has a demand")
-  @by_row = proof_only(@by_row.with_item_at(oldest.row, none))
   for at in @front + 1..@demands.size {
     demand = @demands[at] else continue
-    next = Oldest { ticket: demand.first.ticket, row: demand.row }
+    @oldest = Oldest { ticket: demand.first.ticket, row: demand.row }
 
     // Rows are wanted in no order, so the table that they index misses the cache.
     if @demands.get(at + prefetch_distance) is some(some(soon)) { wanted_by_row.prefetch(soon.row) }
     @front = at
     if at >= fewest_gaps_to_cut and 2 * at >= @demands.size { @cut_gaps() }
-    return (served, next)
+    return served
   }
 
   @demands.clear()
   @front = 0
-  (served, none)
+  @oldest = none
+  served
 }
 
 fn Queue.cut_gaps(edit self) {
@@ -142,24 +140,15 @@ pub spec fn Queue.has_demand(self, row: Int) -> Bool {
   0 <= row < @by_row.size and @by_row[row] is not none
 }
 
-pub spec fn Queue.has_nothing(self) -> Bool {
-  every slot in @by_row { slot is none }
-}
-
-pub spec fn Queue.starts_with(self, oldest: Oldest) -> Bool {
-  0 <= oldest.row < @by_row.size
-    and @by_row[oldest.row] is some(demand)
-    and demand.first.ticket == oldest.ticket
-    and every slot in @by_row {
-      if slot is some(other) { oldest.ticket <= other.first.ticket }
+// Whether it's the oldest request in the rows from first_row on, or none if they have none.
+pub spec fn is_oldest(oldest: Oldest?, by_row: [Demand?], first_row: Int) -> Bool {
+  found = oldest else return every row, slot in by_row { row < first_row or slot is none }
+  0 <= first_row <= found.row < by_row.size
+    and by_row[found.row] is some(demand)
+    and demand.first.ticket == found.ticket
+    and every row, slot in by_row {
+      if row >= first_row and slot is some(other) { found.ticket <= other.first.ticket }
     }
-}
-
-// How many requests it has.
-pub spec fn Queue.requests(self) -> Int {
-  claim result >= 0
-
-  @by_row.sum(slot => slot?.size() else 0)
 }
 
 // The position that its next demand would have.

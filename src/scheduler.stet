@@ -7,6 +7,7 @@ import ./groups { Groups }
 import ./layout { Layout }
 import ./plan { Pick, Plan }
 import ./recovery { can_recover, recovers }
+import ./zones { BlockSet }
 
 part proofs/scheduler
 
@@ -83,7 +84,9 @@ pub fn Scheduler.next_round(edit self) {
   claim @working == old @working and @round == old @round + 1
   claim @has_planned_from(old @backlog)
   claim every ticket: Int {
-    if (old @backlog).is_oldest_among(ticket, @recoverable) { not @backlog.is_waiting(ticket) }
+    if (old @backlog).is_oldest_among(ticket, BlockSet { drives: @recoverable }) {
+      not @backlog.is_waiting(ticket)
+    }
   }
 
   claim (@backlog.size < old @backlog.size) == (old self).has_work()
@@ -97,7 +100,7 @@ pub fn Scheduler.next_round(edit self) {
   @plan.reset(@working)
 
   // The order matters. The oldest request chooses first, so nothing can be in its way.
-  oldest = @backlog.oldest_among(@recoverable) else return
+  oldest = @backlog.oldest_among(BlockSet { drives: @recoverable }) else return
   prove @plan.idle() | plan.readers_of(@plan.picks, oldest.row) == @working
   if not @try_serve(oldest, before) {
     panic("a recoverable block has a group when every drive is idle")
@@ -139,7 +142,8 @@ fn Scheduler.serve_by_age(edit self, before: ProofOnly<Backlog>) {
 
   var candidates = @recoverable
   proof recovery.fewer_recover_less(@groups.layout.mixes, @plan.idle(), @working)
-  while @plan.idle() != 0 and @backlog.oldest_among(candidates) is some(block) {
+  while @plan.idle() != 0
+      and @backlog.oldest_among(BlockSet { drives: candidates }) is some(block) {
     invariant every drive in 0..@backlog.rows.size {
       has_bit(candidates, drive) or not can_recover(@groups.layout.mixes, @plan.idle(), drive)
     }

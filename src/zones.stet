@@ -66,7 +66,9 @@ pub inline fn Zones.of(self, block: Block) -> Size {
 pub data BlockSet { drives: DriveSet, first_zones: [Size; max_drives] = [0; max_drives] }
 
 pub spec fn BlockSet.covers(self, starts: [Size], block: Block) -> Bool {
-  has_bit(@drives, block.drive) and starts[@first_zones[block.drive]] <= block.row
+  has_bit(@drives, block.drive)
+    and starts.get(@first_zones[block.drive]) is some(start)
+    and start <= block.row
 }
 
 pub spec fn BlockSet.fits(self, starts: [Size]) -> Bool {
