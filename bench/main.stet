@@ -11,6 +11,7 @@ data Case {
   requests: Int,  // They're all made before the first round.
   share_for_drive_0: F64,
   failed: List<Int> = [],
+  shortfall: Int = 0,  // Each data drive has this many rows fewer than the one before it.
 }
 
 data WrongRound { number: Int }
@@ -42,6 +43,19 @@ fn main() {
       layout: Layout.grid(12, 4),
       failed: [0, 1, 12],
     },
+    Case { ..queue, name: "simplex(4), release day, 4 lengths", shortfall: 200_000 },
+    Case {
+      ..wide,
+      name: "simplex(6), even load, 6 lengths",
+      layout: Layout.simplex(6),
+      shortfall: 30_000,
+    },
+    Case {
+      ..wide,
+      name: "grid(12, 4), even load, 48 lengths",
+      layout: Layout.grid(12, 4),
+      shortfall: 4000,
+    },
   ] {
     run(case)
   }
@@ -49,7 +63,10 @@ fn main() {
 
 fn run(case: Case) {
   var rng = random.new(1)
-  data = List.filled_by(case.layout.data_drives, _ => rng.bytes(case.rows * case.block_size))
+  data = List.filled_by(
+    case.layout.data_drives,
+    drive => rng.bytes(case.rows_of(drive) * case.block_size),
+  )
   blocks = List.filled_by(case.requests, _ => random_block(case, edit rng))
   var mirror = Mirror.new(case.layout, case.block_size, data)
   for drive in case.failed { mirror.fail_drive(drive) }
@@ -81,9 +98,11 @@ fn run(case: Case) {
   )
 }
 
+fn Case.rows_of(self, drive: Int) -> Int { @rows - drive * @shortfall }
+
 fn random_block(case: Case, edit rng: Rng) -> Block {
   drive = if rng.chance(case.share_for_drive_0) { 0 } else { rng.below(case.layout.data_drives) }
-  Block { drive, row: rng.below(case.rows) }
+  Block { drive, row: rng.below(case.rows_of(drive)) }
 }
 
 fn reads_are_allowed(case: Case, round: Round) -> Bool {

@@ -6,8 +6,6 @@ import ./plan { Pick }
 import ./zoned_queue { ZonedQueue }
 import ./zones { BlockSet, Zones }
 
-part proofs/backlog
-
 const no_ticket = Int.max_value()  // Every ticket is lower.
 
 pub type Backlog {

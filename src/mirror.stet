@@ -10,7 +10,6 @@ import ./plan { Read, reads_each_drive_once, reads_group }
 import ./recovery
 import ./reply { Reply, answers_each_once, has_ticket }
 import ./scheduler { Scheduler }
-import ./zones { BlockSet }
 
 // A set of simulated drives that holds some data and its parity, and serves it in rounds.
 pub type Mirror {
@@ -163,7 +162,7 @@ pub fn Mirror.serve_round(edit self) -> Round {
 
   prove every ticket: Int {
     if @is_oldest_recoverable(ticket) {
-      @scheduler.backlog.is_oldest_among(ticket, BlockSet { drives: @scheduler.recoverable })
+      @scheduler.backlog.is_oldest_among(ticket, @scheduler.recoverable)
     }
   }
 
@@ -190,7 +189,6 @@ pub fn Mirror.serve_round(edit self) -> Round {
 pub fn Mirror.has_work(self) -> Bool {
   claim result == any ticket: Int { @is_recoverable_request(ticket) }
 
-  proof backlog.wanted_drives_have_requests(@scheduler.backlog, @scheduler.recoverable)
   @scheduler.has_work()
 }
 
@@ -222,7 +220,7 @@ pub fn Mirror.can_recover(self, block: Block) -> Bool fails MirrorError {
   claim if succeeds { result == @is_recoverable(block) }
 
   @check_block(block)
-  drive_set.has(@scheduler.recoverable, block.drive)
+  @scheduler.recoverable.has(@scheduler.backlog.zones, block)
 }
 
 // Works out how long requests would wait with this mirror's layout, and with plain copies on as

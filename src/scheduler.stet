@@ -6,8 +6,8 @@ import ./drive_set { Drive, DriveSet, first_drives, is_below, max_drives, member
 import ./groups { Groups }
 import ./layout { Layout }
 import ./plan { Pick, Plan }
-import ./recovery { can_recover, recovers }
-import ./zones { BlockSet }
+import ./recovery { can_give, gives }
+import ./zones { BlockSet, Zones }
 
 part proofs/scheduler
 
@@ -15,15 +15,17 @@ pub type Scheduler {
   pub readonly groups: Groups,
   pub readonly backlog: Backlog,
   pub readonly working: DriveSet,
-  pub readonly recoverable: DriveSet,  // The data drives that the working ones can recover.
+  pub readonly recoverable: BlockSet,  // The blocks that the working ones can recover.
   pub readonly round: Int = 0,         // The latest round's number. The first is 1.
   pub readonly plan: Plan,             // What the latest round served.
 }
   claim is_below(@working, @groups.layout.mixes.size) and @round >= 0
   claim @backlog.rows.size == @groups.layout.data_drives
-  claim every drive in 0..max_drives {
-    has_bit(@recoverable, drive)
-      == (drive < @groups.layout.data_drives and can_recover(@groups.layout.mixes, @working, drive))
+  claim @recoverable.fits(@backlog.zones.starts)
+  claim every block: Block {
+    if block.is_in(@backlog.rows) {
+      @recoverable.covers(@backlog.zones.starts, block) == @can_give(@working, block)
+    }
   }
   claim every asked in @backlog.asked { 1 <= asked.first_round <= @round + 1 }
 
@@ -35,17 +37,10 @@ pub fn Scheduler.new(layout: Layout, rows: [Size]) -> Scheduler {
   claim every drive: Drive { has_bit(result.working, drive) == (drive < layout.drives()) }
 
   working = first_drives(layout.drives())
-  prove every drive in 0..layout.data_drives { can_recover(layout.mixes, working, drive) } by {
-    recovery.recovers_itself(layout.mixes, working, drive)
-  }
-
-  Scheduler {
-    groups: Groups.new(layout),
-    backlog: Backlog.new(rows),
-    working,
-    recoverable: first_drives(layout.data_drives),
-    plan: Plan.new(working),
-  }
+  backlog = Backlog.new(rows)
+  var groups = Groups.new(layout)
+  recoverable = recoverable_blocks(edit groups, backlog.zones, working)
+  Scheduler { groups, backlog, working, recoverable, plan: Plan.new(working) }
 }
 
 // Adds a request, and returns its ticket.
@@ -68,13 +63,35 @@ pub fn Scheduler.set_working(edit self, drive: Drive, is_working: Bool) {
   }
 
   @working = if is_working { @working | only(drive) } else { @working & ~only(drive) }
-  @recoverable = @groups.recoverable(@working)
+  @recoverable = recoverable_blocks(edit @groups, @backlog.zones, @working)
+}
+
+fn recoverable_blocks(edit groups: Groups, zones: Zones, working: DriveSet) -> BlockSet {
+  spec mixes = (old groups).layout.mixes
+  proved require is_below(working, mixes.size) and zones.rows.size == groups.layout.data_drives
+  claim result.fits(zones.starts)
+  claim every block: Block {
+    if block.is_in(zones.rows) {
+      result.covers(zones.starts, block) == can_give(mixes, zones.rows, working, block)
+    }
+  }
+
+  var found = BlockSet { drives: 0 }
+  for zone, ended in zones.ended {
+    missing = first_drives(groups.layout.data_drives) & ~ended & ~found.drives
+    if missing == 0 { break }
+    regained = missing & groups.recoverable(working | ended)
+    for drive in members(regained) { found.first_zones[drive] = zone }
+    found.drives |= regained
+  }
+
+  found
 }
 
 pub fn Scheduler.waiting(self) -> Size { @backlog.size }
 
 // Whether the next round would serve anything.
-pub fn Scheduler.has_work(self) -> Bool { @backlog.wanted_drives & @recoverable != 0 }
+pub fn Scheduler.has_work(self) -> Bool { @backlog.oldest_among(@recoverable) is not none }
 
 // Returns how many drives the latest round read.
 pub fn Scheduler.read_count(self) -> Int { @plan.busy.count_ones() }
@@ -84,9 +101,7 @@ pub fn Scheduler.next_round(edit self) {
   claim @working == old @working and @round == old @round + 1
   claim @has_planned_from(old @backlog)
   claim every ticket: Int {
-    if (old @backlog).is_oldest_among(ticket, BlockSet { drives: @recoverable }) {
-      not @backlog.is_waiting(ticket)
-    }
+    if (old @backlog).is_oldest_among(ticket, @recoverable) { not @backlog.is_waiting(ticket) }
   }
 
   claim (@backlog.size < old @backlog.size) == (old self).has_work()
@@ -100,7 +115,7 @@ pub fn Scheduler.next_round(edit self) {
   @plan.reset(@working)
 
   // The order matters. The oldest request chooses first, so nothing can be in its way.
-  oldest = @backlog.oldest_among(BlockSet { drives: @recoverable }) else return
+  oldest = @backlog.oldest_among(@recoverable) else return
   prove @plan.idle() | plan.readers_of(@plan.picks, oldest.row) == @working
   if not @try_serve(oldest, before) {
     panic("a recoverable block has a group when every drive is idle")
@@ -132,7 +147,8 @@ fn Scheduler.serve_from_own_drives(edit self, before: ProofOnly<Backlog>) {
 }
 
 // Gives the remaining drives to the oldest requests. Once they can't serve one block of a drive,
-// they can't serve any other without a fetched piece, so the rest of its queue is passed over.
+// they can't serve another in that zone or an earlier one without a fetched piece, so those are
+// passed over.
 fn Scheduler.serve_by_age(edit self, before: ProofOnly<Backlog>) {
   proved require @has_planned_from(before)
   claim never panics
@@ -140,26 +156,9 @@ fn Scheduler.serve_by_age(edit self, before: ProofOnly<Backlog>) {
   claim @has_no_use_for_idle_drives()
   claim terminates
 
-  var candidates = @recoverable
-  proof recovery.fewer_recover_less(@groups.layout.mixes, @plan.idle(), @working)
-  while @plan.idle() != 0
-      and @backlog.oldest_among(BlockSet { drives: candidates }) is some(block) {
-    invariant every drive in 0..@backlog.rows.size {
-      has_bit(candidates, drive) or not can_recover(@groups.layout.mixes, @plan.idle(), drive)
-    }
-
-    decreases (candidates, @backlog.size)
-
-    spec idle = @plan.idle()
-    proof recovery.fewer_recover_less(@groups.layout.mixes, idle, @plan.usable_for(block.row))
-    proof drive_set.without_drive(candidates, block.drive)
-    if not @try_serve(block, before) { candidates &= ~only(block.drive) }
-    proof recovery.fewer_recover_less(@groups.layout.mixes, @plan.idle(), idle)
-  }
-
-  proof recovery.none_recover_nothing(@groups.layout.mixes)
-  prove every block: Block {
-    if @backlog.is_wanted(block) { has_bit(@backlog.wanted_drives, block.drive) }
+  var candidates = copy @recoverable
+  while @plan.idle() != 0 and @backlog.oldest_among(candidates) is some(block) {
+    if not @try_serve(block, before) { candidates.pass_over(@backlog.zones, block) }
   }
 }
 
@@ -179,8 +178,7 @@ inline fn Scheduler.serve_row(edit self, row: Int, before: ProofOnly<Backlog>) {
   claim never panics
   claim @has_planned_from(before) and @follows(old self)
 
-  proof recovery.fewer_recover_less(@groups.layout.mixes, @plan.usable_for(row), @working)
-  for drive in members(@backlog.wanted_in(row) & @recoverable) {
+  for drive in members(@backlog.wanted_in(row) & @recoverable.drives) {
     invariant every later in 0..max_drives {
       if has_bit(_rest.remaining, later) { @backlog.is_wanted(Block { drive: later, row }) }
     }
@@ -208,7 +206,11 @@ inline fn Scheduler.try_serve(edit self, block: Block, before: ProofOnly<Backlog
   claim @backlog.wanted_drives | (u64(1) << block.drive)
     == old @backlog.wanted_drives | (u64(1) << block.drive)
 
-  group = @groups.choose(block.drive, @plan.idle(), @plan.fetched_in(block.row)) else return false
+  // A data drive that has ended has only zeros here, so its piece is as good as fetched.
+  ended = @backlog.zones.ended[@backlog.zones.of(block)]
+  found =
+    @groups.choose(block.drive, @plan.idle(), @plan.fetched_in(block.row) | ended) else return false
+  group = found & ~ended
   spec backlog = @backlog
   spec earlier = @plan
   pick = Pick { block, group, demand: @backlog.remove(block) }
@@ -217,9 +219,9 @@ inline fn Scheduler.try_serve(edit self, block: Block, before: ProofOnly<Backlog
 
   // allow(slow-guard): It only searches the open rows for a group that reuses a piece.
   @plan.add(pick, is_row_wanted)
-  proof fewer_are_usable(@groups.layout.mixes, earlier, block.row, group, @plan)
+  proof fewer_are_usable(@groups.layout.mixes, @backlog.rows, earlier, block.row, group, @plan)
   prove are_moved(before, @plan.picks, @backlog)
-  prove are_sound(@plan.picks, @groups.layout.mixes)
+  prove are_sound(@plan.picks, @groups.layout.mixes, @backlog.rows)
   prove tracks_wanted_rows(@plan, @backlog) by {
     still_tracks(earlier, backlog, block.row, @plan, @backlog, is_row_wanted)
   }
@@ -231,13 +233,13 @@ inline fn Scheduler.try_serve(edit self, block: Block, before: ProofOnly<Backlog
 pub spec fn Scheduler.has_planned_from(self, before: Backlog) -> Bool {
   @plan.working == @working
     and are_moved(before, @plan.picks, @backlog)
-    and are_sound(@plan.picks, @groups.layout.mixes)
+    and are_sound(@plan.picks, @groups.layout.mixes, @backlog.rows)
     and tracks_wanted_rows(@plan, @backlog)
     and every open in @plan.open_rows { has_row(@backlog.rows, open.row) }
 }
 
-pub spec fn are_sound(picks: [Pick], mixes: [DriveSet]) -> Bool {
-  every pick in picks { recovers(mixes, pick.group, pick.block.drive) }
+pub spec fn are_sound(picks: [Pick], mixes: [DriveSet], rows: [Size]) -> Bool {
+  every pick in picks { gives(mixes, rows, pick.group, pick.block) }
 }
 
 // Whether the picks hold exactly the demands that have left a backlog, each once.
@@ -252,9 +254,13 @@ pub spec fn are_moved(before: Backlog, picks: [Pick], after: Backlog) -> Bool {
     }
 }
 
+pub spec fn Scheduler.can_give(self, drives: DriveSet, block: Block) -> Bool {
+  can_give(@groups.layout.mixes, @backlog.rows, drives, block)
+}
+
 // Whether the idle drives and the pieces that are fetched can recover a block.
 pub spec fn Scheduler.can_still_serve(self, block: Block) -> Bool {
-  can_recover(@groups.layout.mixes, @plan.usable_for(block.row), block.drive)
+  @can_give(@plan.usable_for(block.row), block)
 }
 
 pub spec fn Scheduler.is_done_with(self, block: Block) -> Bool {

@@ -59,6 +59,7 @@ pub inline fn Zones.of(self, block: Block) -> Size {
   claim never panics
   claim is_in_zone(@starts, result, block.row) and @ended[result] == ended_by(@rows, block.row)
 
+  if block.row < @starts[1] { return 0 }
   @starts.partition_point(start => start <= block.row) - 1
 }
 

@@ -7,13 +7,22 @@ fn small_mirror() -> Mirror {
 }
 
 test "four blocks of one drive come back in one round, from separate groups" {
-  var mirror = small_mirror()
+  data = ["release-day", "the manual", "access logs"].map(text => copy text.bytes)
+  var mirror = Mirror.new(Layout.simplex(3), 3, data)
   for row in 0..4 { expect mirror.request(Block { drive: 0, row }) == row }
   round = mirror.serve_round()
   expect round.number == 1 and round.reads.size == 7
   expect round.replies.map(reply => reply.bytes.utf8_lossy()) == ["rel", "eas", "e-d", "ay"]
   expect round.replies.map(reply => reply.group()) == mirror.layout.separate_groups(0)
   expect round.replies.all(reply => reply.waited == 1)
+}
+
+test "a group leaves out the drives that have nothing in its row" {
+  var mirror = small_mirror()
+  for row in 0..4 { _ = mirror.request(Block { drive: 0, row }) }
+  round = mirror.serve_round()
+  expect round.replies.map(reply => reply.bytes.utf8_lossy()) == ["rel", "eas", "e-d", "ay"]
+  expect round.replies.map(reply => reply.group()) == [[0], [4], [3], [6]]
 }
 
 test "a request waits for a drive to be restored if nothing can recover it" {

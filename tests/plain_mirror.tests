@@ -40,21 +40,22 @@ pub fn PlainMirror.restore_drive(edit self, drive: Int) { @working |= bit(drive)
 
 pub fn PlainMirror.unanswered(self) -> Int { @waiting.size }
 
-pub fn PlainMirror.has_work(self) -> Bool { @oldest_among(@recoverable()) is not none }
+pub fn PlainMirror.has_work(self) -> Bool { @oldest_recoverable() is not none }
 
 // Follows the four steps in README.md.
 pub fn PlainMirror.serve_round(edit self) -> PlainRound {
   @round = PlainRound { number: @round.number + 1 }
-  var candidates = @recoverable()
-  oldest = @oldest_among(candidates) else return @round
+  oldest = @oldest_recoverable() else return @round
   expect @try_serve(oldest)
 
   for drive in drives_of(@idle()) {
-    if @oldest_among(bit(drive)) is some(block) { _ = @try_serve(block) }
+    if @oldest_where(block => block.drive == drive) is some(block) { _ = @try_serve(block) }
   }
 
-  while @idle() != 0 and @oldest_among(candidates) is some(block) {
-    if not @try_serve(block) { candidates &= ~bit(block.drive) }
+  // Once a block is refused, so is each of its drive's that has no more ended drives to help it.
+  var refused = List<Block>()
+  while @idle() != 0 and @oldest_where(block => not @is_passed_over(block, refused)) is some(next) {
+    if not @try_serve(next) { refused.push(next) }
   }
 
   for row in Set.of(@round.reads.map(read => read.row)) {
@@ -65,25 +66,36 @@ pub fn PlainMirror.serve_round(edit self) -> PlainRound {
   @round
 }
 
-fn PlainMirror.recoverable(self) -> u64 {
-  recipes = eliminate(@mixes, drives_of(@working))
-  var found: u64 = 0
-  for target in 0..@blocks.size {
-    if group_for(recipes, target) is not none { found |= bit(target) }
-  }
-
-  found
+fn PlainMirror.is_passed_over(self, block: Block, refused: [Block]) -> Bool {
+  refused.any(each => each.drive == block.drive and @ended(block.row) & ~@ended(each.row) == 0)
 }
 
-fn PlainMirror.oldest_among(self, drives: u64) -> Block? {
-  @waiting.first_where(each => drives & bit(each.block.drive) != 0)?.block
+// Returns the data drives that are too short to have a row. Their pieces of it need no read.
+fn PlainMirror.ended(self, row: Int) -> u64 {
+  var drives: u64 = 0
+  for drive, blocks in @blocks {
+    if row >= blocks.size { drives |= bit(drive) }
+  }
+
+  drives
+}
+
+fn PlainMirror.oldest_recoverable(self) -> Block? {
+  @oldest_where(block => {
+    group_for(eliminate(@mixes, drives_of(@working | @ended(block.row))), block.drive) is not none
+  })
+}
+
+fn PlainMirror.oldest_where(self, is_wanted: fn(Block) -> Bool) -> Block? {
+  @waiting.first_where(each => is_wanted(each.block))?.block
 }
 
 fn PlainMirror.idle(self) -> u64 { @working & ~@round.reads.sum(read => bit(read.drive)) }
 
 fn PlainMirror.try_serve(edit self, block: Block) -> Bool {
   fetched = @round.reads.sum(read => if read.row == block.row { bit(read.drive) } else { 0 })
-  group = @choose(block.drive, @idle(), fetched) else return false
+  ended = @ended(block.row)
+  group = (@choose(block.drive, @idle(), fetched | ended) else return false) & ~ended
   for drive in drives_of(group & ~fetched) { @round.reads.push(Read { drive, row: block.row }) }
   for request in @waiting.filter(each => each.block == block) {
     @round.replies.push(PlainReply {

@@ -15,9 +15,7 @@ spec fn Scheduler.is_done_with_row(self, row: Int) -> Bool {
 
 spec fn Scheduler.has_no_use_for_idle_drives(self) -> Bool {
   every block: Block {
-    if @backlog.is_wanted(block) {
-      not can_recover(@groups.layout.mixes, @plan.idle(), block.drive)
-    }
+    if @backlog.is_wanted(block) { not @can_give(@plan.idle(), block) }
   }
 }
 
@@ -79,6 +77,7 @@ proof fn still_tracks(
 
 proof fn fewer_are_usable(
   mixes: [DriveSet],
+  rows: [Size],
   earlier: Plan,
   picked_row: Int,
   group: DriveSet,
@@ -91,8 +90,8 @@ proof fn fewer_are_usable(
   }
 
   claim every block: Block {
-    if can_recover(mixes, later.usable_for(block.row), block.drive) {
-      can_recover(mixes, earlier.usable_for(block.row), block.drive)
+    if can_give(mixes, rows, later.usable_for(block.row), block) {
+      can_give(mixes, rows, earlier.usable_for(block.row), block)
     }
   } by {
     added = if block.row == picked_row { group } else { 0 }
