@@ -142,6 +142,15 @@ pub inline fn Backlog.oldest_among(self, blocks: BlockSet) -> Block? {
 
   var found = Block { drive: 0, row: 0 }, lowest_ticket = no_ticket
   for drive in members(blocks.drives & @wanted_drives) {
+    invariant _rest.remaining & ~(blocks.drives & @wanted_drives) == 0
+    invariant lowest_ticket == no_ticket
+      or (blocks.covers(@zones.starts, found) and @demand_for(found)?.first.ticket == lowest_ticket)
+    invariant every block: Block {
+      if blocks.covers(@zones.starts, block) and @demand_for(block) is some(demand) {
+        has_bit(_rest.remaining, block.drive) or lowest_ticket <= demand.first.ticket
+      }
+    }
+
     oldest = @queues[drive].oldest_from(blocks.first_zones[drive]) else continue
     found = if oldest.ticket < lowest_ticket { Block { drive, row: oldest.row } } else { found }
     lowest_ticket = min(lowest_ticket, oldest.ticket)

@@ -142,6 +142,11 @@ pub inline fn Drives.read(self, drive: Int, row: Int) -> [u8] {
   @contents[drive][start..].first_items(@block_size)
 }
 
+// How many blocks each data drive has.
+pub spec fn Drives.row_counts(self) -> [Size] {
+  @data_sizes.map(size => Size(size.ceil_div(@block_size)))
+}
+
 pub spec fn Drives.can_read(self, drive: Int, row: Int) -> Bool {
   0 <= drive < @layout.mixes.size and 0 <= row * @block_size <= Int.max_value()
 }

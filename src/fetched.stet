@@ -4,7 +4,7 @@ import ./drive_set { Drive, DriveSet, max_drives }
 import ./drives { BlockSize, Drives, is_block }
 import ./mixing { byte_at, mixed_byte }
 import ./plan { Pick, Read, has_read, reads_each_drive_once, reads_group }
-import ./recovery { mix_of, recovers }
+import ./recovery { ended_by, gives, mix_of }
 import ./xor { xor_at }
 
 // This has no way back to the drives, so a block can only be made from what was read.
@@ -112,12 +112,13 @@ inline fn Fetched.gather(self, pick: Pick, edit pieces: List<[u8]>) {
   }
 
   proof recovery.mix_of_nothing(mixes)
+  proof drop_ended(@drives, mix, pick.block.row)
 }
 
-// Whether a pick's block exists, its group recovers it, and all of that group's pieces were read.
+// Whether a pick's block exists, its group gives it, and all of that group's pieces were read.
 pub spec fn Fetched.can_rebuild(self, pick: Pick) -> Bool {
   @drives.has_block(pick.block)
-    and recovers(@drives.layout.mixes, pick.group, pick.block.drive)
+    and gives(@drives.layout.mixes, @drives.row_counts(), pick.group, pick.block)
     and reads_group(@reads, pick.group, pick.block.row)
 }
 
@@ -161,4 +162,18 @@ proof fn add_piece(
   )
 
   mixing.mixing_is_linear(drives.stored, mix, drives.layout.mixes[drive])
+}
+
+// From a row on, the data drives that have ended make no difference to a mix's bytes.
+proof fn drop_ended(drives: Drives, mix: DriveSet, row: Int) {
+  spec ended = ended_by(drives.row_counts(), row)
+  spec start = row * drives.block_size
+
+  claim every at: Int {
+    if at >= start {
+      mixed_byte(drives.stored, mix, at) == mixed_byte(drives.stored, mix & ~ended, at)
+    }
+  }
+
+  mixing.ended_add_nothing(drives.stored, mix, ended, start)
 }

@@ -20,7 +20,7 @@ pub type Mirror {
   buffers: List<Frozen<List<u8>>> = [],  // The latest round's blocks come first.
 }
   claim identical(@scheduler.groups.layout, @layout) and @scheduler.backlog.rows == @row_counts
-  claim identical(@drives.layout, @layout)
+  claim identical(@drives.layout, @layout) and @row_counts == @drives.row_counts()
   claim every block: Block { block.is_in(@row_counts) == @drives.has_block(block) }
   claim every pub method { identical(@drives, old @drives) }
   // A ticket keeps its block for good, and one that has been answered never waits again.

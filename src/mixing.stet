@@ -48,6 +48,34 @@ pub proof fn add_drive(data: [List<u8>], mix: DriveSet, drive: Drive) {
   mixing_is_linear(data, mix, u64(1) << drive)
 }
 
+// Drives that end before a position add nothing to a mix there.
+pub proof fn ended_add_nothing(data: [List<u8>], mix: DriveSet, ended: DriveSet, start: Int) {
+  require every drive, bytes in data {
+    if has_bit(ended, drive) { bytes.size <= start }
+  }
+
+  claim every at: Int {
+    if at >= start {
+      mixed_byte(data, mix, at) == mixed_byte(data, mix & ~ended, at)
+    }
+  } by {
+    ended_below(data, mix, ended, at, max_drives)
+  }
+}
+
+proof fn ended_below(data: [List<u8>], mix: DriveSet, ended: DriveSet, at: Int, end: Int) {
+  require every drive, bytes in data {
+    if has_bit(ended, drive) { bytes.size <= at }
+  }
+
+  claim mixed_below(data, mix, at, end) == mixed_below(data, mix & ~ended, at, end)
+
+  if end > 0 {
+    ended_below(data, mix, ended, at, end - 1)
+    prove has_bit(mix & ~ended, end - 1) == (has_bit(mix, end - 1) and not has_bit(ended, end - 1))
+  }
+}
+
 proof fn lone_below(data: [List<u8>], drive: Drive, at: Int, end: Int) {
   require drive < data.size
   claim mixed_below(data, u64(1) << drive, at, end)

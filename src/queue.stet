@@ -153,3 +153,7 @@ pub spec fn is_oldest(oldest: Oldest?, by_row: [Demand?], first_row: Int) -> Boo
 
 // The position that its next demand would have.
 pub spec fn Queue.end(self) -> Int { @cut_off + @demands.size }
+
+pub proof fn oldest_is_first(queue: Queue) {
+  claim is_oldest(queue.oldest, queue.by_row, queue.first_row)
+}

@@ -110,24 +110,84 @@ pub proof fn mix_of_data_drives(mixes: [DriveSet], group: DriveSet) {
   }
 }
 
-pub proof fn fewer_recover_less(mixes: [DriveSet], fewer: DriveSet, more: DriveSet) {
+pub proof fn fewer_give_less(mixes: [DriveSet], rows: [Size], fewer: DriveSet, more: DriveSet) {
   require fewer & ~more == 0
-  claim every target: Int {
-    if can_recover(mixes, fewer, target) { can_recover(mixes, more, target) }
+  claim every block: Block {
+    if can_give(mixes, rows, fewer, block) { can_give(mixes, rows, more, block) }
   }
 }
 
-pub proof fn none_recover_nothing(mixes: [DriveSet]) {
-  claim every target: Int { not can_recover(mixes, 0, target) }
+pub proof fn none_give_nothing(mixes: [DriveSet], rows: [Size]) {
+  claim every block: Block { not can_give(mixes, rows, 0, block) }
 
   mix_of_nothing(mixes)
 }
 
-pub proof fn recovers_itself(mixes: [DriveSet], drives: DriveSet, drive: Drive) {
-  require drive < mixes.size, mixes[drive] == u64(1) << drive, has_bit(drives, drive)
-  claim can_recover(mixes, drives, drive)
+// A group that gives a block also gives one of its drive's where at least the same have ended.
+pub proof fn later_is_easier(
+  mixes: [DriveSet],
+  rows: [Size],
+  drives: DriveSet,
+  block: Block,
+  later: Block,
+) {
+  require later.is_in(rows), later.drive == block.drive
+  require ended_by(rows, block.row) & ~ended_by(rows, later.row) == 0
+  claim if can_give(mixes, rows, drives, block) { can_give(mixes, rows, drives, later) }
 
-  mix_of_one(mixes, drive)
+  prove every group: DriveSet {
+    if gives(mixes, rows, group, block) { gives(mixes, rows, group, later) }
+  } by {
+    prove not has_bit(ended_by(rows, later.row), later.drive)
+    more_ended(
+      mix_of(mixes, group),
+      ended_by(rows, block.row),
+      ended_by(rows, later.row),
+      later.drive,
+    )
+  }
+}
+
+// Giving a block is the same as recovering its drive with the help of those that have ended.
+pub proof fn ended_are_free(mixes: [DriveSet], rows: [Size], drives: DriveSet, block: Block) {
+  spec ended = ended_by(rows, block.row)
+
+  require block.is_in(rows), are_data_drives(mixes, ended)
+
+  claim can_give(mixes, rows, drives, block) == can_recover(mixes, drives | ended, block.drive)
+
+  prove every group: DriveSet {
+    if group & ~drives == 0 and gives(mixes, rows, group, block) {
+      can_recover(mixes, drives | ended, block.drive)
+    }
+  } by {
+    extra = mix_of(mixes, group) & ended
+    mix_of_data_drives(mixes, extra)
+    mix_of_xor(mixes, group, extra)
+    prove recovers(mixes, group ^ extra, block.drive) and (group ^ extra) & ~(drives | ended) == 0
+  }
+
+  prove every group: DriveSet {
+    if group & ~(drives | ended) == 0 and recovers(mixes, group, block.drive) {
+      can_give(mixes, rows, drives, block)
+    }
+  } by {
+    without_ended(mixes, rows, group, block)
+    prove (group & ~ended) & ~drives == 0
+  }
+}
+
+pub proof fn without_ended(mixes: [DriveSet], rows: [Size], group: DriveSet, block: Block) {
+  spec ended = ended_by(rows, block.row)
+
+  require block.is_in(rows), are_data_drives(mixes, ended), recovers(mixes, group, block.drive)
+
+  claim gives(mixes, rows, group & ~ended, block)
+
+  mix_of_data_drives(mixes, group & ended)
+  mix_of_xor(mixes, group, group & ended)
+  prove group ^ (group & ended) == group & ~ended
+  prove not has_bit(ended, block.drive)
 }
 
 // A drive that holds the target recovers it, along with a group that gives the rest of its mix.
@@ -150,6 +210,11 @@ pub proof fn needs_a_holder(mixes: [DriveSet], holders: DriveSet, drives: DriveS
   } by {
     absent_below(mixes, holders, group, target, max_drives)
   }
+}
+
+proof fn more_ended(mix: DriveSet, ended: DriveSet, more: DriveSet, target: Drive) {
+  require mix & ~ended == u64(1) << target, ended & ~more == 0, not has_bit(more, target)
+  claim mix & ~more == u64(1) << target by bits
 }
 
 proof fn absent_below(

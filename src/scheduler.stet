@@ -6,7 +6,7 @@ import ./drive_set { Drive, DriveSet, first_drives, is_below, max_drives, member
 import ./groups { Groups }
 import ./layout { Layout }
 import ./plan { Pick, Plan }
-import ./recovery { can_give, gives }
+import ./recovery { can_give, ended_by, gives }
 import ./zones { BlockSet, Zones }
 
 part proofs/scheduler
@@ -78,10 +78,34 @@ fn recoverable_blocks(edit groups: Groups, zones: Zones, working: DriveSet) -> B
 
   var found = BlockSet { drives: 0 }
   for zone, ended in zones.ended {
+    invariant found.fits(zones.starts)
+    invariant every block: Block {
+      if block.is_in(zones.rows)
+          and (has_bit(found.drives, block.drive)
+            or (zones.starts.get(zone) else Int.max_value()) > block.row) {
+        found.covers(zones.starts, block) == can_give(mixes, zones.rows, working, block)
+      }
+    }
+
     missing = first_drives(groups.layout.data_drives) & ~ended & ~found.drives
     if missing == 0 { break }
     regained = missing & groups.recoverable(working | ended)
-    for drive in members(regained) { found.first_zones[drive] = zone }
+    proof zone_is_recovered(mixes, zones, working, zone)
+    spec earlier = found
+    for drive in members(regained) {
+      invariant found.drives == earlier.drives and _rest.remaining & ~regained == 0
+      invariant every each, first in found.first_zones {
+        first
+          == if has_bit(regained, each) and not has_bit(_rest.remaining, each) {
+            zone
+          } else {
+            earlier.first_zones[each]
+          }
+      }
+
+      found.first_zones[drive] = zone
+    }
+
     found.drives |= regained
   }
 
@@ -91,7 +115,15 @@ fn recoverable_blocks(edit groups: Groups, zones: Zones, working: DriveSet) -> B
 pub fn Scheduler.waiting(self) -> Size { @backlog.size }
 
 // Whether the next round would serve anything.
-pub fn Scheduler.has_work(self) -> Bool { @backlog.oldest_among(@recoverable) is not none }
+pub fn Scheduler.has_work(self) -> Bool {
+  claim result == any ticket: Int { @backlog.is_waiting_for(ticket, @recoverable) }
+  claim never panics
+
+  oldest = @backlog.oldest_among(@recoverable) else return false
+  prove @backlog.demand_for(oldest) is some(demand)
+    and @backlog.is_waiting_for(demand.first.ticket, @recoverable)
+  true
+}
 
 // Returns how many drives the latest round read.
 pub fn Scheduler.read_count(self) -> Int { @plan.busy.count_ones() }
@@ -157,9 +189,30 @@ fn Scheduler.serve_by_age(edit self, before: ProofOnly<Backlog>) {
   claim terminates
 
   var candidates = copy @recoverable
+  proof recovery.fewer_give_less(@groups.layout.mixes, @backlog.rows, @plan.idle(), @working)
   while @plan.idle() != 0 and @backlog.oldest_among(candidates) is some(block) {
+    invariant candidates.fits(@backlog.zones.starts)
+    invariant every other: Block {
+      if other.is_in(@backlog.rows) and @can_give(@plan.idle(), other) {
+        candidates.covers(@backlog.zones.starts, other)
+      }
+    }
+
+    decreases (candidates.zones_left(@backlog.zones.starts), @backlog.size)
+
+    spec idle = @plan.idle()
+    proof recovery.fewer_give_less(
+      @groups.layout.mixes,
+      @backlog.rows,
+      idle,
+      @plan.usable_for(block.row),
+    )
+    proof earlier_zones_are_harder(@groups.layout.mixes, @backlog.zones, idle, block)
     if not @try_serve(block, before) { candidates.pass_over(@backlog.zones, block) }
+    proof recovery.fewer_give_less(@groups.layout.mixes, @backlog.rows, @plan.idle(), idle)
   }
+
+  proof recovery.none_give_nothing(@groups.layout.mixes, @backlog.rows)
 }
 
 // Serves what was passed over, wherever the pieces that are already fetched make that possible.
@@ -178,6 +231,12 @@ inline fn Scheduler.serve_row(edit self, row: Int, before: ProofOnly<Backlog>) {
   claim never panics
   claim @has_planned_from(before) and @follows(old self)
 
+  proof recovery.fewer_give_less(
+    @groups.layout.mixes,
+    @backlog.rows,
+    @plan.usable_for(row),
+    @working,
+  )
   for drive in members(@backlog.wanted_in(row) & @recoverable.drives) {
     invariant every later in 0..max_drives {
       if has_bit(_rest.remaining, later) { @backlog.is_wanted(Block { drive: later, row }) }
@@ -206,16 +265,14 @@ inline fn Scheduler.try_serve(edit self, block: Block, before: ProofOnly<Backlog
   claim @backlog.wanted_drives | (u64(1) << block.drive)
     == old @backlog.wanted_drives | (u64(1) << block.drive)
 
-  // A data drive that has ended has only zeros here, so its piece is as good as fetched.
-  ended = @backlog.zones.ended[@backlog.zones.of(block)]
-  found =
-    @groups.choose(block.drive, @plan.idle(), @plan.fetched_in(block.row) | ended) else return false
-  group = found & ~ended
+  group = @choose_group(block) else return false
   spec backlog = @backlog
   spec earlier = @plan
   pick = Pick { block, group, demand: @backlog.remove(block) }
   proof one_more_moved(before, @plan.picks, backlog, pick, @backlog)
   is_row_wanted = @backlog.wanted_in(block.row) != 0
+
+  prove group & ~(@plan.idle() | @plan.fetched_in(block.row)) == 0
 
   // allow(slow-guard): It only searches the open rows for a group that reuses a piece.
   @plan.add(pick, is_row_wanted)
@@ -227,6 +284,27 @@ inline fn Scheduler.try_serve(edit self, block: Block, before: ProofOnly<Backlog
   }
 
   true
+}
+
+// Returns a group that gives a block, from the idle drives and the fetched pieces of its row.
+inline fn Scheduler.choose_group(edit self, block: Block) -> DriveSet? {
+  spec mixes = (old @groups).layout.mixes
+  proved require block.is_in(@backlog.rows)
+  proved require @plan.working == @working and @plan.is_tracking(block.row)
+  claim never panics
+  claim (result is not none) == @can_still_serve(block)
+  claim if result is some(group) {
+    group & ~@plan.usable_for(block.row) == 0 and gives(mixes, @backlog.rows, group, block)
+  }
+
+  // A data drive that has ended has only zeros here, so its piece is as good as fetched.
+  ended = @backlog.zones.ended[@backlog.zones.of(block)]
+  proof recovery.ended_are_free(mixes, @backlog.rows, @plan.usable_for(block.row), block)
+  fetched = @plan.fetched_in(block.row)
+  prove @plan.idle() | (fetched | ended) == @plan.usable_for(block.row) | ended
+  found = try @groups.choose(block.drive, @plan.idle(), fetched | ended)
+  proof recovery.without_ended(mixes, @backlog.rows, found, block)
+  found & ~ended
 }
 
 // Whether the round so far is sound, if it started with this backlog.

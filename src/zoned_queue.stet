@@ -5,6 +5,8 @@ import ./drive_set { DriveSet }
 import ./queue { Oldest, Queue, is_oldest, no_demands }
 import ./zones { are_starts, is_in_zone }
 
+part proofs/zoned_queue
+
 pub type ZonedQueue {
   queues: List<Queue>,    // For each zone but the last, which has no blocks.
   oldest: List<Oldest?>,  // For each zone, the oldest request in it or in a later one.
@@ -44,6 +46,7 @@ pub inline fn ZonedQueue.oldest_from(self, zone: Size) -> Oldest? {
   proved require zone < @starts.size
   claim is_oldest(result, @by_row, @starts[zone])
 
+  proof oldest_is_right(self, zone)
   @oldest[zone]
 }
 
@@ -93,7 +96,14 @@ pub inline fn ZonedQueue.remove(
 
 // Carries a change in one zone's queue back through the earlier zones, for as far as it matters.
 inline fn update_oldest(edit oldest: [Oldest?], queues: [Queue], changed: Size) {
+  proved require changed < queues.size and oldest.size == queues.size + 1
+  proved require is_up_to_date_but_for(oldest, queues, changed)
+  claim never panics
+  claim is_up_to_date_but_for(oldest, queues, -1)
+
   for zone in reverse 0..changed + 1 {
+    invariant is_up_to_date_but_for(oldest, queues, zone - 1)
+
     found = older_of(queues[zone].oldest, oldest[zone + 1])
     if found == oldest[zone] { return }
     oldest[zone] = found

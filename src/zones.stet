@@ -76,6 +76,12 @@ pub spec fn BlockSet.fits(self, starts: [Size]) -> Bool {
   every zone in @first_zones { zone < starts.size }
 }
 
+pub spec fn BlockSet.zones_left(self, starts: [Size]) -> Int {
+  claim result >= 0
+
+  @first_zones.sum(zone => max(0, starts.size - zone))
+}
+
 pub fn BlockSet.has(self, zones: Zones, block: Block) -> Bool {
   proved require @fits(zones.starts) and block.is_in(zones.rows)
   claim result == @covers(zones.starts, block)
@@ -86,6 +92,16 @@ pub fn BlockSet.has(self, zones: Zones, block: Block) -> Bool {
 // Leaves a block's drive with just its blocks in later zones.
 pub inline fn BlockSet.pass_over(edit self, zones: Zones, block: Block) {
   proved require @fits(zones.starts) and block.is_in(zones.rows)
+  proved require @covers(zones.starts, block)
+  claim never panics
+  claim @fits(zones.starts) and @zones_left(zones.starts) < (old self).zones_left(zones.starts)
+  claim every other: Block {
+    if other.is_in(zones.rows) and (old self).covers(zones.starts, other) {
+      @covers(zones.starts, other)
+        or (other.drive == block.drive
+          and ended_by(zones.rows, other.row) & ~ended_by(zones.rows, block.row) == 0)
+    }
+  }
 
   next = zones.of(block) + 1
   @first_zones[block.drive] = next

@@ -101,3 +101,39 @@ proof fn fewer_are_usable(
     prove later.usable_for(block.row) & ~earlier.usable_for(block.row) == 0 by bits
   }
 }
+
+proof fn earlier_zones_are_harder(mixes: [DriveSet], zones: Zones, drives: DriveSet, block: Block) {
+  require block.is_in(zones.rows)
+  claim every other: Block {
+    if other.drive == block.drive
+        and ended_by(zones.rows, other.row) & ~ended_by(zones.rows, block.row) == 0
+        and can_give(mixes, zones.rows, drives, other) {
+      can_give(mixes, zones.rows, drives, block)
+    }
+  } by {
+    recovery.later_is_easier(mixes, zones.rows, drives, other, block)
+  }
+}
+
+// What the drives recover with the help of those that have ended, they give from that zone on.
+proof fn zone_is_recovered(mixes: [DriveSet], zones: Zones, working: DriveSet, zone: Size) {
+  require zone < zones.starts.size, recovery.are_data_drives(mixes, zones.ended[zone])
+  claim every block: Block {
+    if block.is_in(zones.rows) and block.row >= zones.starts[zone] {
+      if recovery.can_recover(mixes, working | zones.ended[zone], block.drive) {
+        can_give(mixes, zones.rows, working, block)
+      } else {
+        not (block.row < zones.starts[zone + 1] and can_give(mixes, zones.rows, working, block))
+      }
+    }
+  } by {
+    if block.is_in(zones.rows) and block.row >= zones.starts[zone] {
+      first = Block { drive: block.drive, row: zones.starts[zone] }
+      recovery.ended_are_free(mixes, zones.rows, working, first)
+      recovery.later_is_easier(mixes, zones.rows, working, first, block)
+      if block.row < zones.starts[zone + 1] {
+        recovery.later_is_easier(mixes, zones.rows, working, block, first)
+      }
+    }
+  }
+}
