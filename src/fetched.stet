@@ -92,7 +92,7 @@ inline fn Fetched.gather(self, pick: Pick, edit pieces: List<[u8]>) {
   spec var mix: DriveSet = 0
   var rest = pick.group
   pieces.clear()
-  prove 0 <= start and start + @block_size <= Int.max_value() by { cases pick.block.row == 0 }
+  prove 0 <= start and start + @block_size <= Int.max_value()
   proof mixing.empty_mix_is_zeros(@drives.stored)
   while rest != 0 {
     // The pieces so far XOR to the bytes of their drives' combined mix.
@@ -101,7 +101,6 @@ inline fn Fetched.gather(self, pick: Pick, edit pieces: List<[u8]>) {
     decreases rest
 
     drive = drive_set.lowest(rest)
-    proof drive_set.without_lowest(rest)
     prove has_bit(pick.group, drive)
     prove @drives.is_piece(drive, pick.block.row, @pieces[drive])
     proof recovery.mix_of_lowest_and_rest(mixes, rest)

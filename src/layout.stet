@@ -37,8 +37,6 @@ pub fn Layout.simplex(data_drives: Int) -> Layout fails LayoutError {
 
   var parities = List<DriveSet>()
   for mix in 1..=first_drives(data_drives) {
-    invariant every parity in parities { is_below(parity, data_drives) }
-
     if not mix.is_power_of_two() { parities.push(mix) }
   }
 

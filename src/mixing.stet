@@ -70,10 +70,7 @@ proof fn ended_below(data: [List<u8>], mix: DriveSet, ended: DriveSet, at: Int, 
 
   claim mixed_below(data, mix, at, end) == mixed_below(data, mix & ~ended, at, end)
 
-  if end > 0 {
-    ended_below(data, mix, ended, at, end - 1)
-    prove has_bit(mix & ~ended, end - 1) == (has_bit(mix, end - 1) and not has_bit(ended, end - 1))
-  }
+  if end > 0 { ended_below(data, mix, ended, at, end - 1) }
 }
 
 proof fn lone_below(data: [List<u8>], drive: Drive, at: Int, end: Int) {

@@ -138,7 +138,6 @@ pub proof fn later_is_easier(
   prove every group: DriveSet {
     if gives(mixes, rows, group, block) { gives(mixes, rows, group, later) }
   } by {
-    prove not has_bit(ended_by(rows, later.row), later.drive)
     more_ended(
       mix_of(mixes, group),
       ended_by(rows, block.row),
@@ -187,7 +186,6 @@ pub proof fn without_ended(mixes: [DriveSet], rows: [Size], group: DriveSet, blo
   mix_of_data_drives(mixes, group & ended)
   mix_of_xor(mixes, group, group & ended)
   prove group ^ (group & ended) == group & ~ended
-  prove not has_bit(ended, block.drive)
 }
 
 // A drive that holds the target recovers it, along with a group that gives the rest of its mix.

@@ -46,8 +46,6 @@ pub fn replies_to(
       reply.answers(before, round) and reply.is_from(picks[..at], blocks)
     }
 
-    invariant every done in picks[..at] { answers_all_of(replies, done) }
-
     add_replies(edit replies, pick, blocks[at], round, before)
   }
 

@@ -78,7 +78,6 @@ fn recoverable_blocks(edit groups: Groups, zones: Zones, working: DriveSet) -> B
 
   var found = BlockSet { drives: 0 }
   for zone, ended in zones.ended {
-    invariant found.fits(zones.starts)
     invariant every block: Block {
       if block.is_in(zones.rows)
           and (has_bit(found.drives, block.drive)
@@ -189,9 +188,7 @@ fn Scheduler.serve_by_age(edit self, before: ProofOnly<Backlog>) {
   claim terminates
 
   var candidates = copy @recoverable
-  proof recovery.fewer_give_less(@groups.layout.mixes, @backlog.rows, @plan.idle(), @working)
   while @plan.idle() != 0 and @backlog.oldest_among(candidates) is some(block) {
-    invariant candidates.fits(@backlog.zones.starts)
     invariant every other: Block {
       if other.is_in(@backlog.rows) and @can_give(@plan.idle(), other) {
         candidates.covers(@backlog.zones.starts, other)

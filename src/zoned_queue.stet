@@ -102,6 +102,7 @@ inline fn update_oldest(edit oldest: [Oldest?], queues: [Queue], changed: Size) 
   claim is_up_to_date_but_for(oldest, queues, -1)
 
   for zone in reverse 0..changed + 1 {
+    // Only the next zone to be visited can be out of date, which is why it may stop early.
     invariant is_up_to_date_but_for(oldest, queues, zone - 1)
 
     found = older_of(queues[zone].oldest, oldest[zone + 1])

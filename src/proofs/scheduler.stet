@@ -95,10 +95,7 @@ proof fn fewer_are_usable(
     }
   } by {
     added = if block.row == picked_row { group } else { 0 }
-    prove plan.readers_of(later.picks, block.row)
-      == plan.readers_of(earlier.picks, block.row) | added
     prove added & ~earlier.usable_for(block.row) == 0
-    prove later.usable_for(block.row) & ~earlier.usable_for(block.row) == 0 by bits
   }
 }
 
