@@ -70,6 +70,19 @@ test "a request that can't be recovered holds nobody up, and keeps its place" {
   expect scheduler.served() == [(0, 0)]
 }
 
+test "a request that can't be recovered doesn't hide one for a later row of its drive that can" {
+  var scheduler = Scheduler.new(Layout.simplex(3), [30, 10, 20])
+  for drive in 0..6 { scheduler.set_working(drive, false) }
+  scheduler.request_all([(0, 9), (0, 19), (0, 21), (0, 20)])
+  expect scheduler.served() == [(0, 21)]
+  expect scheduler.served() == [(0, 20)]
+  expect not scheduler.has_work()
+
+  scheduler.set_working(2, true)
+  expect scheduler.served() == [(0, 19)]
+  expect not scheduler.has_work() and scheduler.waiting() == 1
+}
+
 // Tries every order of `count` requests for different rows, and returns how many of those orders
 // had each number of requests served in one round.
 fn served_counts(layout: Layout, count: Int) -> Map<Int, Int> {
@@ -90,6 +103,20 @@ fn served_counts(layout: Layout, count: Int) -> Map<Int, Int> {
 
 test "seven drives serve any four requests in one round" {
   expect served_counts(Layout.simplex(3), 4) == Map.of_pairs([(4, 81)])
+}
+
+test "seven drives serve any four requests in one round, however long they are" {
+  rows: List<Size> = [each(4, 8, 12), each(4, 8, 12), each(4, 8, 12)]
+  starts = [0, 1, 2].flat_map(drive => List.filled_by(rows[drive] / 4, at => (drive, 4 * at)))
+  var scheduler = Scheduler.new(Layout.simplex(3), rows)
+  for order in 0..starts.size.pow(4) {
+    for at in 0..4 {
+      (drive, start) = starts[order / starts.size.pow(at) % starts.size]
+      _ = scheduler.request(Block { drive, row: start + at })
+    }
+
+    expect scheduler.served().size == 4
+  }
 }
 
 test "fifteen drives serve at least six of any eight requests, and nearly always all" {

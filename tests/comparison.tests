@@ -79,9 +79,18 @@ fn copies_for(layout: Layout, events: [Event]) -> Layout {
 }
 
 test "the waits are those of real mirrors, one with parity and one with copies" (seed: u32) {
+  expect_real_waits(seed, event_count: 150)
+}
+
+test "so are the waits of a comparison that's long enough for two threads" {
+  set_time_limit(120s)
+  expect_real_waits(u32(each(0..8)), event_count: 10_000)
+}
+
+fn expect_real_waits(seed: u32, event_count: Int) {
   var rng = random.new(seed)
   layout = samples.random_layout(edit rng)
-  events = List.filled_by(150, _ => match rng.below(20) {
+  events = List.filled_by(event_count, _ => match rng.below(20) {
     0 => Event.fail_drive(rng.below(layout.drives()))
     1 => :restore_drive(rng.below(layout.drives()))
     2 => :serve_round
