@@ -9,7 +9,13 @@
   holds nobody up, and can be served once enough drives are restored.
 - **Which plain copies use "the same space"?** Here it's the same number of drives, each a whole
   copy of one data drive. Where they don't divide evenly, the most requested drives get the extra
-  copies. Copies that are striped over the spare drives aren't compared.
+  copies. Copies that are striped over the spare drives aren't compared. This can favor parity:
+  - **Should copies follow demand?** On the demo's release day, the evenly dealt copies wait 43.9
+    rounds. With 8 of the 11 on the popular drive they would wait 1.0, as parity does.
+  - **Is space counted in drives or in bytes?** A short or empty drive gets its share of the copies.
+    So `simplex(3)` with one full drive and two empty ones stores it four times, against three.
+  - **Should repeats of one block make a drive "most requested"?** They do here, though one read
+    answers them all, so an extra copy can go where it's no help.
 
 ## Rules that must always hold
 1. No drive is read more than once in a round.
@@ -24,6 +30,8 @@
 ## Other rules
 - A mirror's data can't be changed once it's stored.
 - A drive's last block may be short, and comes back at its own length.
+- Only a drive's length tells the mirror that it has nothing in a row. A block that happens to be
+  all zeros is read, and needed, like any other.
 - A failed drive keeps its bytes, so it needs no rebuilding when it's restored. Failing a failed
   drive, or restoring a working one, changes nothing.
 - A request can't be withdrawn.

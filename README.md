@@ -4,7 +4,8 @@ several of them in one round, by XORing pieces from drives that would otherwise 
 
 With data drives `a`, `b` and `c`, four more simulated drives hold `a^b`, `a^c`, `b^c` and `a^b^c`.
 A block of `a` can then come from any of four separate groups: `a` itself, `b` with `a^b`, `c` with
-`a^c`, or `b^c` with `a^b^c`. Plain copies on the same seven drives give it three at most.
+`a^c`, or `b^c` with `a^b^c`. Plain copies, spread evenly over the same seven drives, give it three
+at most.
 
 ## Using it
 Add this folder to your project with `stet add path/to/batchcode mirror/batchcode`.
@@ -14,7 +15,7 @@ import mirror/batchcode { Block, Event, Layout, Mirror }
 
 fn main() {
   // The bytes of three data drives, which are cut into blocks of 4.
-  data = ["new release, out", "old docs", "logs"].map(text => copy text.bytes)
+  data = ["new release, out", "the old handbook", "last week's logs"].map(text => copy text.bytes)
   var mirror = Mirror.new(Layout.simplex(3), 4, data)
 
   mirror.fail_drive(0)
@@ -58,6 +59,9 @@ copies       4         0        1.3     2        2            4
 A layout has at most 64 drives, because a set of drives is one machine word. For more, use several
 mirrors.
 
+Past its end, a short drive counts as zeros, so no group needs it there, even if it has failed. Once
+`b` has ended, `a^b` is as good as a copy of `a`.
+
 ## How a round is chosen
 1. The oldest request that can be recovered takes whichever drives it needs.
 2. Each data drive that's still idle serves its own oldest request.
@@ -66,7 +70,9 @@ mirrors.
 
 One fetch answers everyone who waits for the same block. The choice is greedy, so it doesn't always
 serve the most that it could: `simplex(3)` serves any 4 requests in one round, and `simplex(4)`
-serves 8 for one drive, all of 8 mixed ones in 97% of orders, and never fewer than 6 of them.
+serves 8 for one drive, all of 8 mixed ones in 97% of orders, and never fewer than 6 of them. On
+a custom layout whose drives differ in length, it may now and then serve fewer of one drive's blocks
+than `separate_groups` lists.
 
 ## When parity pays
 `stet build demo/main.stet -o tmp/demo && tmp/demo` plays three days on 15 drives, 4 of them data.
@@ -79,6 +85,10 @@ serves 8 for one drive, all of 8 mixed ones in 97% of orders, and never fewer th
 
 A group takes two drives where a copy takes one, so copies win under a heavy, even load.
 
+The copies are dealt out evenly, as if nobody knew which drive would be popular. If you do know,
+copies can do as well: with 8 of the 11 spare drives copying the release, the first day's mean wait
+is 1.0. To try such a plan, give `Layout.custom` one data drive in each list.
+
 ## Speed and memory
 bench/release_day.stet serves 2 million requests for 4 KiB blocks from each of three mirrors, with
 rushes and failed drives, to a caller who reads every byte. These times are from four cores of
@@ -86,13 +96,13 @@ a shared EPYC server, and are about a third longer when it's busy.
 
 | Mirror | Drives | Store | Serve | Compare |
 |-|-:|-:|-:|-:|
-| `simplex(4)` | 15 of 64 MiB | 30 ms | 0.7 s | 60 ms |
-| `simplex(6)` | 63 of 16 MiB | 30 ms | 0.7 s | 60 ms |
-| `grid(12, 4)` | 64 of 16 MiB | 25 ms | 1.0 s | 70 ms |
+| `simplex(4)` | 15 of 64 MiB | 30 ms | 0.8 s | 80 ms |
+| `simplex(6)` | 63 of 16 MiB | 30 ms | 0.8 s | 75 ms |
+| `grid(12, 4)` | 64 of 16 MiB | 35 ms | 1.1 s | 95 ms |
 
 - Most of serving is spent waiting for the pieces to come from memory. A round's cost doesn't grow
-  with the queue: with 8-byte blocks and a million requests waiting, bench/main.stet measures 0.15
-  to 0.3 µs a request.
+  with the queue: with 8-byte blocks and a million requests waiting, bench/main.stet measures 0.2
+  to 0.3 µs a request, or 0.8 µs if 48 data drives all differ in length.
 - `Mirror.new` and a long `compare` use several cores, and a round uses one.
 - The peak is about 1,100 MiB, of which 1,024 are the drives and 55 are the caller's events.
 - A mirror keeps a buffer for each block of its busiest round, and fills them again in later rounds.
@@ -100,8 +110,8 @@ a shared EPYC server, and are about a third longer when it's busy.
   an extra copy.
 
 ## What's proved
-These hold for every layout, and whatever has been requested or has failed. The claims are in
-src/mirror.stet, and `stet prove --list-claims` lists them.
+These hold for every layout, for drives of any lengths, and whatever has been requested or has
+failed. The claims are in src/mirror.stet, and `stet prove --list-claims` lists them.
 
 **Reads**
 - A round reads no drive twice, and never reads a failed one. The reads that it reports are the ones
@@ -135,6 +145,7 @@ src/mirror.stet, and `stet prove --list-claims` lists them.
 ### What's only tested
 - `simplex`, `grid` and `custom` store the combinations that they say, `separate_groups` lists as
   many groups as the table gives, and a round serves as many requests as this page says.
+- No drive is read for a row that it has no bytes in.
 - The two sides of a comparison get the same drives, requests and failures, and the most requested
   drives get the spare copies. Their waits are those of real mirrors with the two layouts.
 - The means, the percentiles and the printed table.

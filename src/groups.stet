@@ -69,7 +69,8 @@ fn tabulate(layout: Layout, target: Drive) -> Target {
 }
 
 // Returns a group for a data drive's block, or none if there isn't one. It may use the idle drives,
-// and the drives whose pieces of that block's row have been fetched, which cost nothing more.
+// and the drives whose pieces of that block's row have been fetched or are empty, which cost
+// nothing more.
 pub inline fn Groups.choose(
   edit self,
   target: Drive,
@@ -163,7 +164,8 @@ pub fn Groups.recoverable(edit self, working: DriveSet) -> DriveSet {
   found
 }
 
-// Returns the groups that a round uses if all of its requests are for different rows of one drive.
+// Returns the groups that a round uses if all of its requests are for different rows of one drive,
+// and no drive has ended.
 pub fn Groups.separate(edit self, target: Drive) -> List<DriveSet> {
   var idle = first_drives(@layout.mixes.size), found = List<DriveSet>()
   while @choose(target, idle, 0) is some(group) {

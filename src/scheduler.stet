@@ -66,6 +66,8 @@ pub fn Scheduler.set_working(edit self, drive: Drive, is_working: Bool) {
   @recoverable = recoverable_blocks(edit @groups, @backlog.zones, @working)
 }
 
+// Finds the first zone in which each data drive can be recovered. Unless too many drives have
+// failed, that's zone 0 for all of them.
 fn recoverable_blocks(edit groups: Groups, zones: Zones, working: DriveSet) -> BlockSet {
   spec mixes = (old groups).layout.mixes
   proved require is_below(working, mixes.size) and zones.rows.size == groups.layout.data_drives
