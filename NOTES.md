@@ -1,21 +1,7 @@
 # Notes
 
 ## Open questions about the spec
-- **Do several reads of the very same block each need a group of their own?** The spec speaks of
-  "simultaneous reads of one popular block", but also of "reusing pieces already fetched". Here one
-  fetch answers everyone who waits for that block, and the separate groups go to different blocks
-  of the same drive. Plain copies get the same reuse, so it doesn't tilt the comparison.
-- **What becomes of a request that the working drives can't recover?** Here it keeps its place,
-  holds nobody up, and can be served once enough drives are restored.
-- **Which plain copies use "the same space"?** Here it's the same number of drives, each a whole
-  copy of one data drive. Where they don't divide evenly, the most requested drives get the extra
-  copies. Copies that are striped over the spare drives aren't compared. This can favor parity:
-  - **Should copies follow demand?** On the demo's release day, the evenly dealt copies wait 43.9
-    rounds. With 8 of the 11 on the popular drive they would wait 1.0, as parity does.
-  - **Is space counted in drives or in bytes?** A short or empty drive gets its share of the copies.
-    So `simplex(3)` with one full drive and two empty ones stores it four times, against three.
-  - **Should repeats of one block make a drive "most requested"?** They do here, though one read
-    answers them all, so an extra copy can go where it's no help.
+None.
 
 ## Rules that must always hold
 1. No drive is read more than once in a round.
@@ -25,7 +11,10 @@
    round, however popular the others are.
 5. My request is never lost, and never answered twice.
 6. My request doesn't wait while idle drives and the pieces already fetched could serve it.
-7. The comparison gives parity and plain copies the same space, requests, failures and scheduler.
+7. A comparison's three lines get the same number of drives, the same requests and failures, and the
+   same scheduler.
+8. If I set up a real mirror with a deal that the comparison gave me, and play the same events on
+   it, I get that line's waits, reads and unserved requests.
 
 ## Other rules
 - A mirror's data can't be changed once it's stored.
@@ -34,10 +23,27 @@
   all zeros is read, and needed, like any other.
 - A failed drive keeps its bytes, so it needs no rebuilding when it's restored. Failing a failed
   drive, or restoring a working one, changes nothing.
+- One fetch answers everyone who waits for a block, with parity or with copies.
+- A request that can't be recovered keeps its place and holds nobody up. It can be served once
+  enough drives are restored.
 - A request can't be withdrawn.
 - A request's wait counts the round that serves it, so the shortest is 1. A round that serves
   nothing still counts.
 - A request for a block that isn't stored is refused, and takes no ticket.
-- A comparison starts with every drive working and nothing waiting, and fails the same drive numbers
-  on both sides. Requests that can't be recovered by its end are counted as unserved, and are left
-  out of the waits.
+
+### In a comparison
+- Each line starts with every drive working and nothing waiting, and fails the same drive numbers.
+  Requests that can't be recovered by the end are counted as unserved, and are left out of the waits.
+- "The same space" means the same number of drives, and a copy is of a whole data drive.
+- The events are cut at each round, into stretches that include those before the first round and
+  after the last. A data drive's *demand* is the number of its different blocks that are asked for
+  in each stretch, added up. So repeats count once within a stretch, and again in a later one.
+- The *candidates* for a copy are the data drives that have any bytes, or all of them if none has.
+- `copies` lists the candidates by demand, highest first, with ties to the lower drive number. It
+  deals the spare drives, in order of their numbers, round and round that list.
+- `planned` first gives each candidate one spare drive, just as `copies` does, but only if there are
+  enough for all of them. Each spare drive that's left then goes, in order, to the candidate with
+  the highest demand per drive that holds it so far, counting the data drive itself. Those shares
+  are compared exactly, and a tie goes to the lower drive number.
+- A *deal* says which data drive each spare drive copies, in order. With no spare drives, both deals
+  are empty. The table doesn't show them.
