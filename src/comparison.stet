@@ -2,6 +2,7 @@
 // layout in which nothing is mixed, so both go through the same scheduler.
 import parallel
 import unicode
+import ./deals
 import ./demand { Block, Demand }
 import ./drive_set
 import ./layout { Layout }
@@ -28,7 +29,9 @@ pub data Outcome {
   reads: Int = 0,
 }
 
-pub data Comparison { parity: Outcome, copies: Outcome }
+// A deal says which data drive each spare drive copies, in order. To set that mirror up, use
+// `Layout.custom(data_drives, deal.map(drive => [drive]))`.
+pub data Comparison { parity: Outcome, copies: Outcome, copies_deal: List<Int> }
 
 // Below this many events, starting a second thread takes longer than it saves.
 const fewest_events_for_threads = 10_000
@@ -42,14 +45,15 @@ pub fn compare(layout: Layout, rows: [Size], events: [Event], requests: [Int]) -
   proved require every event in events { event.is_valid(layout.drives(), rows) }
   claim result.parity.accounts_for(events) and result.copies.accounts_for(events)
 
-  plain = layout.plain_copies(requests.sorted_indexes((a, b) => a > b))
-  if events.size < fewest_events_for_threads {
-    return Comparison { parity: play(layout, rows, events), copies: play(plain, rows, events) }
+  copies_deal = deals.even_deal(requests, layout.spare_drives())
+  plain = layout.plain_copies(copies_deal)
+  (parity, copies) = if events.size < fewest_events_for_threads {
+    (play(layout, rows, events), play(plain, rows, events))
+  } else {
+    parallel.both_complete(() => play(layout, rows, events), () => play(plain, rows, events))
   }
 
-  (parity, copies) =
-    parallel.both_complete(() => play(layout, rows, events), () => play(plain, rows, events))
-  Comparison { parity, copies }
+  Comparison { parity, copies, copies_deal }
 }
 
 fn play(layout: Layout, rows: [Size], events: [Event]) -> Outcome {

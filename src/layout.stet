@@ -77,18 +77,17 @@ pub fn Layout.custom(data_drives: Int, parities: [List<Int>]) -> Layout fails La
   Layout.of_mixes(data_drives, mixes)
 }
 
-// Returns a layout with as many drives, in which each spare one is a copy of a data drive. They're
-// dealt out in the given order, so those that come first get any that are left over.
-internal fn Layout.plain_copies(self, order: [Int]) -> Layout {
-  require order.size == @data_drives
-  proved require every drive in order { 0 <= drive < @data_drives }
+// Returns a layout with as many drives, in which each spare one is a copy of the data drive that
+// the deal gives for it.
+internal fn Layout.plain_copies(self, deal: [Int]) -> Layout {
+  proved require deal.size == @spare_drives()
+  proved require every drive in deal { 0 <= drive < @data_drives }
   claim result.drives() == @drives() and result.data_drives == @data_drives
   claim every mix in result.mixes {
     any drive in 0..@data_drives { mix == u64(1) << drive }
   }
 
-  copies = List.filled_by(@drives() - @data_drives, spare => only(order[spare % order.size]))
-  Layout.of_mixes(@data_drives, copies)
+  Layout.of_mixes(@data_drives, deal.map(drive => only(drive)))
 }
 
 fn Layout.of_mixes(data_drives: Size, parities: [DriveSet]) -> Layout {
@@ -101,6 +100,8 @@ fn Layout.of_mixes(data_drives: Size, parities: [DriveSet]) -> Layout {
 
 // Returns the number of drives, both data and parity.
 pub fn Layout.drives(self) -> Size { @mixes.size }
+
+internal fn Layout.spare_drives(self) -> Size { @mixes.size - @data_drives }
 
 // Returns the data drives whose XOR a drive stores.
 pub fn Layout.sources(self, drive: Int) -> List<Int> {

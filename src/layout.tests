@@ -36,7 +36,7 @@ test "a parity lists some data drives, each once" {
   expect Layout.custom(2, [[1, 0, 1]]) fails :repeated_data_drive(1)
 }
 
-test "plain copies have as many drives, and the first in order get those left over" {
-  expect all_sources(Layout.simplex(3).plain_copies([2, 0, 1]))
+test "plain copies have as many drives, and each spare one copies what the deal says" {
+  expect all_sources(Layout.simplex(3).plain_copies([2, 0, 1, 2]))
     == [[0], [1], [2], [2], [0], [1], [2]]
 }

@@ -1,4 +1,4 @@
-import batchcode { Block, Event, Layout, Mirror }
+import batchcode { Block, Event, Layout, Mirror, Outcome, Round }
 import random
 import /src/samples
 
@@ -50,32 +50,46 @@ test "an event that names a missing block or drive is refused" {
   expect mirror.compare([:restore_drive(-1)]) fails :no_such_drive(-1)
 }
 
-// Makes the calls that the events stand for, and returns each reply's wait.
-fn real_waits(edit mirror: Mirror, events: [Event]) -> List<Int> {
-  var waits = List<Int>()
+test "with no spare drives, there's nothing to deal" {
+  result = mirror_for(Layout.custom(each(1, 2, 64), [])).compare(every_block_of(0))
+  expect result.copies_deal == []
+}
+
+// Makes the calls that the events stand for, and returns the rounds.
+fn real_rounds(edit mirror: Mirror, events: [Event]) -> List<Round> {
+  var rounds = List<Round>()
   for event in events {
     match event {
       :request(block) => _ = mirror.request(block)
       :fail_drive(drive) => mirror.fail_drive(drive)
       :restore_drive(drive) => mirror.restore_drive(drive)
-      :serve_round => waits.append(mirror.serve_round().replies.map(reply => reply.waited))
+      :serve_round => rounds.push(mirror.serve_round())
     }
   }
 
-  while mirror.has_work() {
-    waits.append(mirror.serve_round().replies.map(reply => reply.waited))
-  }
-
-  waits
+  while mirror.has_work() { rounds.push(mirror.serve_round()) }
+  rounds
 }
 
-fn copies_for(layout: Layout, events: [Event]) -> Layout {
+fn expect_outcome(take mirror: Mirror, events: [Event], outcome: Outcome) {
+  rounds = real_rounds(edit mirror, events)
+  waits = rounds.flat_map(round => round.replies.map(reply => reply.waited)).sorted()
+  expect outcome.waits.served() == waits.size and outcome.unserved == mirror.waiting()
+  expect outcome.rounds == rounds.size and outcome.reads == rounds.sum(round => round.reads.size)
+  expect outcome.waits.longest() == waits.max()
+  if outcome.waits.mean() is some(mean) { expect mean == F64(waits.sum()) / F64(waits.size) }
+  for percent in 1..=100 {
+    expect outcome.waits.percentile(percent) == waits.get((waits.size * percent).ceil_div(100) - 1)
+  }
+}
+
+fn copies_deal_for(layout: Layout, events: [Event]) -> List<Int> {
   count = layout.data_drives
   order = List.filled_by(count, drive => drive).sorted_by(drive => {
     -events.count(event => event is :request(block) and block.drive == drive)
   })
 
-  Layout.custom(count, List.filled_by(layout.drives() - count, spare => [order[spare % count]]))
+  List.filled_by(layout.drives() - count, spare => order[spare % count])
 }
 
 test "the waits are those of real mirrors, one with parity and one with copies" (seed: u32) {
@@ -98,14 +112,9 @@ fn expect_real_waits(seed: u32, event_count: Int) {
   })
 
   result = mirror_for(layout).compare(events)
-  for (real_layout, outcome) in [
-    (layout, result.parity),
-    (copies_for(layout, events), result.copies),
-  ] {
-    var mirror = mirror_for(real_layout)
-    waits = real_waits(edit mirror, events)
-    expect outcome.waits.served() == waits.size and outcome.unserved == mirror.waiting()
-    expect outcome.waits.longest() == waits.max()
-    if outcome.waits.mean() is some(mean) { expect mean == F64(waits.sum()) / F64(waits.size) }
-  }
+  expect result.copies_deal == copies_deal_for(layout, events)
+
+  expect_outcome(mirror_for(layout), events, result.parity)
+  copies = Layout.custom(layout.data_drives, result.copies_deal.map(drive => [drive]))
+  expect_outcome(mirror_for(copies), events, result.copies)
 }
