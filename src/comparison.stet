@@ -45,7 +45,7 @@ pub fn compare(layout: Layout, rows: [Size], events: [Event], requests: [Int]) -
   proved require every event in events { event.is_valid(layout.drives(), rows) }
   claim result.parity.accounts_for(events) and result.copies.accounts_for(events)
 
-  copies_deal = deals.even_deal(requests, layout.spare_drives())
+  copies_deal = deals.even_deal(rows, requests, layout.spare_drives())
   plain = layout.plain_copies(copies_deal)
   (parity, copies) = if events.size < fewest_events_for_threads {
     (play(layout, rows, events), play(plain, rows, events))

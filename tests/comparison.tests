@@ -1,11 +1,16 @@
 import batchcode { Block, Event, Layout, Mirror, Outcome, Round }
-import random
+import random { Rng }
 import /src/samples
+import ./plain_deals
 
 const rows = 24
 
 fn mirror_for(layout: Layout) -> Mirror {
-  Mirror.new(layout, 1, List.filled(layout.data_drives, List.filled(rows, u8(0))))
+  mirror_with(layout, List.filled(layout.data_drives, rows))
+}
+
+fn mirror_with(layout: Layout, lengths: [Int]) -> Mirror {
+  Mirror.new(layout, 1, lengths.map(length => List.filled(length, u8(0))))
 }
 
 fn every_block_of(drive: Int) -> List<Event> {
@@ -83,15 +88,6 @@ fn expect_outcome(take mirror: Mirror, events: [Event], outcome: Outcome) {
   }
 }
 
-fn copies_deal_for(layout: Layout, events: [Event]) -> List<Int> {
-  count = layout.data_drives
-  order = List.filled_by(count, drive => drive).sorted_by(drive => {
-    -events.count(event => event is :request(block) and block.drive == drive)
-  })
-
-  List.filled_by(layout.drives() - count, spare => order[spare % count])
-}
-
 test "the waits are those of real mirrors, one with parity and one with copies" (seed: u32) {
   expect_real_waits(seed, event_count: 150)
 }
@@ -104,17 +100,26 @@ test "so are the waits of a comparison that's long enough for two threads" {
 fn expect_real_waits(seed: u32, event_count: Int) {
   var rng = random.new(seed)
   layout = samples.random_layout(edit rng)
-  events = List.filled_by(event_count, _ => match rng.below(20) {
-    0 => Event.fail_drive(rng.below(layout.drives()))
+  full = List.filled(layout.data_drives, rows)
+  uneven = full.map(_ => if rng.chance(0.3) { 0 } else { 1 + rng.below(rows) })
+  for lengths in [full, uneven] {
+    events = List.filled_by(event_count, _ => random_event(layout, lengths, edit rng))
+    result = mirror_with(layout, lengths).compare(events)
+    spares = layout.drives() - layout.data_drives
+    expect result.copies_deal == plain_deals.copies(lengths, events, spares)
+
+    expect_outcome(mirror_with(layout, lengths), events, result.parity)
+    copies = Layout.custom(layout.data_drives, result.copies_deal.map(drive => [drive]))
+    expect_outcome(mirror_with(copies, lengths), events, result.copies)
+  }
+}
+
+fn random_event(layout: Layout, lengths: [Int], edit rng: Rng) -> Event {
+  drive = rng.below(layout.data_drives)
+  match rng.below(20) {
+    0 => :fail_drive(rng.below(layout.drives()))
     1 => :restore_drive(rng.below(layout.drives()))
-    2 => :serve_round
-    else => :request(Block { drive: rng.below(layout.data_drives), row: rng.below(rows) })
-  })
-
-  result = mirror_for(layout).compare(events)
-  expect result.copies_deal == copies_deal_for(layout, events)
-
-  expect_outcome(mirror_for(layout), events, result.parity)
-  copies = Layout.custom(layout.data_drives, result.copies_deal.map(drive => [drive]))
-  expect_outcome(mirror_for(copies), events, result.copies)
+    3..=19 if lengths[drive] > 0 => :request(Block { drive, row: rng.below(lengths[drive]) })
+    else => :serve_round
+  }
 }
