@@ -39,13 +39,14 @@ const fewest_events_for_threads = 10_000
 // A list's size limits the events, and each round after the last event serves one of them.
 const most_rounds = 2 * Size.max_items()
 
-// There's an item of requests for each data drive, which says how many of the events ask for it.
-pub fn compare(layout: Layout, rows: [Size], events: [Event], requests: [Int]) -> Comparison {
-  require requests.size == rows.size == layout.data_drives
+// There's an item of rows for each data drive, which says how many blocks it has.
+pub fn compare(layout: Layout, rows: [Size], events: [Event]) -> Comparison {
+  require rows.size == layout.data_drives
   proved require every event in events { event.is_valid(layout.drives(), rows) }
   claim result.parity.accounts_for(events) and result.copies.accounts_for(events)
 
-  copies_deal = deals.even_deal(rows, requests, layout.spare_drives())
+  demands = drive_demands(rows, events)
+  copies_deal = deals.even_deal(rows, demands, layout.spare_drives())
   plain = layout.plain_copies(copies_deal)
   (parity, copies) = if events.size < fewest_events_for_threads {
     (play(layout, rows, events), play(plain, rows, events))
@@ -54,6 +55,25 @@ pub fn compare(layout: Layout, rows: [Size], events: [Event], requests: [Int]) -
   }
 
   Comparison { parity, copies, copies_deal }
+}
+
+// Counts each data drive's blocks that are asked for. One fetch answers everyone who waits for
+// a block, so it only counts once in each stretch of events between two rounds.
+fn drive_demands(rows: [Size], events: [Event]) -> List<Int> {
+  var demands = List.filled(rows.size, 0), stretch_start = 0
+  var last_asked_at = rows.map(count => List.filled(count, -1))
+  for at, event in events {
+    match event {
+      :request(Block { drive, row }) => {
+        if last_asked_at[drive][row] < stretch_start { demands[drive] += 1 }
+        last_asked_at[drive][row] = at
+      }
+      :fail_drive(_) | :restore_drive(_) => {}
+      :serve_round => stretch_start = at + 1
+    }
+  }
+
+  demands
 }
 
 fn play(layout: Layout, rows: [Size], events: [Event]) -> Outcome {

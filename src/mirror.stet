@@ -234,19 +234,15 @@ pub fn Mirror.compare(self, events: [Event]) -> Comparison fails MirrorError {
     result.parity.accounts_for(events) and result.copies.accounts_for(events)
   }
 
-  var requests = List.filled(@layout.data_drives, 0)
   for event in events {
     match event {
-      :request(block) => {
-        @check_block(block)
-        requests[block.drive] += 1
-      }
+      :request(block) => @check_block(block)
       :fail_drive(drive) | :restore_drive(drive) => _ = @check_drive(drive)
       :serve_round => {}
     }
   }
 
-  comparison.compare(@layout, @row_counts, events, requests)
+  comparison.compare(@layout, @row_counts, events)
 }
 
 fn Mirror.check_block(self, block: Block) fails MirrorError {

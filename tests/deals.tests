@@ -23,6 +23,24 @@ test "an empty drive gets no copy" {
   expect_all_served(result, [1.8, 1.5])
 }
 
+test "repeats of a block count once between two rounds" {
+  result = compare(Layout.simplex(2), [4, 4], ask(0, rows: 1).repeat(5) + ask(1, rows: 2))
+  expect result.copies_deal == [1]
+  expect_all_served(result, [8.0 / 7.0, 1.0])
+}
+
+test "a block counts again after a round" {
+  events = (ask(0, rows: 2) + [Event.serve_round]).repeat(3) + ask(1, rows: 3)
+  result = compare(Layout.simplex(2), [4, 4], events)
+  expect result.copies_deal == [0]
+  expect_all_served(result, [10.0 / 9.0, 12.0 / 9.0])
+}
+
+test "failing or restoring a drive doesn't make a block count again" {
+  repeats = (ask(0, rows: 1) + [each(Event.fail_drive(0), Event.restore_drive(0))]).repeat(3)
+  expect compare(Layout.simplex(2), [4, 4], repeats + ask(1, rows: 2)).copies_deal == [1]
+}
+
 test "with no events, every tie goes to the lower drive that isn't empty" {
   result = compare(Layout.simplex(3), [0, 4, 4], [])
   expect result.copies_deal == [1, 2, 1, 2]

@@ -13,5 +13,14 @@ fn candidates(lengths: [Int]) -> List<Int> {
 }
 
 fn demand(drive: Int, events: [Event]) -> Int {
-  events.count(event => event is :request(block) and block.drive == drive)
+  var total = 0, stretch = Set<Int>()
+  for event in events + [Event.serve_round] {
+    if event is :request(block) and block.drive == drive { stretch.add(block.row) }
+    if event is :serve_round {
+      total += stretch.size
+      stretch.clear()
+    }
+  }
+
+  total
 }
