@@ -1,5 +1,5 @@
-// Plays the same events on a layout and on plain copies with as many drives. Copies are just a
-// layout in which nothing is mixed, so both go through the same scheduler.
+// Plays the same events on a layout and on two deals of plain copies with as many drives. Copies
+// are just a layout in which nothing is mixed, so all three go through the same scheduler.
 import parallel
 import unicode
 import ./deals
@@ -31,9 +31,15 @@ pub data Outcome {
 
 // A deal says which data drive each spare drive copies, in order. To set that mirror up, use
 // `Layout.custom(data_drives, deal.map(drive => [drive]))`.
-pub data Comparison { parity: Outcome, copies: Outcome, copies_deal: List<Int> }
+pub data Comparison {
+  parity: Outcome,
+  copies: Outcome,   // Dealt evenly, for an operator who doesn't know what will be popular.
+  planned: Outcome,  // Dealt by demand, for one who does.
+  copies_deal: List<Int>,
+  planned_deal: List<Int>,
+}
 
-// Below this many events, starting a second thread takes longer than it saves.
+// Below this many events, starting more threads takes longer than it saves.
 const fewest_events_for_threads = 10_000
 
 // A list's size limits the events, and each round after the last event serves one of them.
@@ -44,17 +50,25 @@ pub fn compare(layout: Layout, rows: [Size], events: [Event]) -> Comparison {
   require rows.size == layout.data_drives
   proved require every event in events { event.is_valid(layout.drives(), rows) }
   claim result.parity.accounts_for(events) and result.copies.accounts_for(events)
+  claim result.planned.accounts_for(events)
 
   demands = drive_demands(rows, events)
   copies_deal = deals.even_deal(rows, demands, layout.spare_drives())
-  plain = layout.plain_copies(copies_deal)
-  (parity, copies) = if events.size < fewest_events_for_threads {
-    (play(layout, rows, events), play(plain, rows, events))
+  planned_deal = deals.planned_deal(rows, demands, layout.spare_drives())
+  layouts = [layout, layout.plain_copies(copies_deal), layout.plain_copies(planned_deal)]
+  outcomes = if events.size < fewest_events_for_threads {
+    layouts.map(each => play(each, rows, events))
   } else {
-    parallel.both_complete(() => play(layout, rows, events), () => play(plain, rows, events))
+    parallel.map(layouts, each => play(each, rows, events))
   }
 
-  Comparison { parity, copies, copies_deal }
+  Comparison {
+    parity: outcomes[0],
+    copies: outcomes[1],
+    planned: outcomes[2],
+    copies_deal,
+    planned_deal,
+  }
 }
 
 // Counts each data drive's blocks that are asked for. One fetch answers everyone who waits for
@@ -156,11 +170,11 @@ internal spec fn Outcome.accounts_for(self, events: [Event]) -> Bool {
 
 spec fn requests_in(events: [Event]) -> Int { events.count(event => event is :request(_)) }
 
-// Returns a table with a line for parity and one for copies. Its waits are in rounds.
+// Returns a table with a line for each outcome. Its waits are in rounds.
 pub fn Comparison.table(self) -> Text {
   headings: List<Text> = ["", "served", "unserved", "mean wait", "99th", "longest", "drive reads"]
   unicode.format_table(
-    [headings, @parity.cells("parity"), @copies.cells("copies")],
+    [headings, @parity.cells("parity"), @copies.cells("copies"), @planned.cells("planned")],
     [:left, :right, :right, :right, :right, :right, :right],
   )
 }

@@ -223,15 +223,17 @@ pub fn Mirror.can_recover(self, block: Block) -> Bool fails MirrorError {
   @scheduler.recoverable.has(@scheduler.backlog.zones, block)
 }
 
-// Works out how long requests would wait with this mirror's layout, and with plain copies on as
-// many drives. Both start with every drive working and nothing waiting, whatever state the mirror
-// is in. After the last event, rounds go on until nothing more can be served.
+// Works out how long requests would wait with this mirror's layout, and with two deals of plain
+// copies on as many drives. All three start with every drive working and nothing waiting, whatever
+// state the mirror is in. After the last event, rounds go on until nothing more can be served.
 pub fn Mirror.compare(self, events: [Event]) -> Comparison fails MirrorError {
   claim terminates
   claim succeeds == every event in events { event.is_valid(@layout.drives(), @row_counts) }
   claim never panics
   claim if succeeds {
-    result.parity.accounts_for(events) and result.copies.accounts_for(events)
+    result.parity.accounts_for(events)
+      and result.copies.accounts_for(events)
+      and result.planned.accounts_for(events)
   }
 
   for event in events {

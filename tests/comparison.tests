@@ -21,18 +21,25 @@ test "on seven drives, a popular drive gets four reads a round from parity and t
   result = mirror_for(Layout.simplex(3)).compare(every_block_of(each(0..3)))
   expect result.parity.rounds == 6 and result.copies.rounds == 8
   expect result.table() == """
-            served  unserved  mean wait  99th  longest  drive reads
-    parity      24         0        3.5     6        6           42
-    copies      24         0        4.5     8        8           24
+             served  unserved  mean wait  99th  longest  drive reads
+    parity       24         0        3.5     6        6           42
+    copies       24         0        4.5     8        8           24
+    planned      24         0        4.5     8        8           24
 
     """
 }
 
-test "a comparison that's long enough for two threads keeps its sides apart" {
+test "a comparison that's long enough for threads keeps its lines apart" {
   day = every_block_of(0) + List.filled(8, Event.serve_round)
   result = mirror_for(Layout.simplex(3)).compare(day.repeat(400))
   expect result.parity.waits.mean() == 3.5 and result.parity.reads == 42 * 400
   expect result.copies.waits.mean() == 4.5 and result.copies.reads == 24 * 400
+
+  // With six spare drives, the plan differs from the even deal.
+  wider = mirror_for(Layout.custom(3, [[0, 1], [1, 2], [1, 2], [1, 2], [1, 2], [1, 2]]))
+  lines = wider.compare((every_block_of(0) + List.filled(12, Event.serve_round)).repeat(400))
+  expect lines.parity.waits.longest() == 12 and lines.copies.waits.longest() == 8
+  expect lines.planned.waits.longest() == 5
 }
 
 test "requests that can't be recovered are counted apart" {
@@ -41,6 +48,7 @@ test "requests that can't be recovered are counted apart" {
   result = mirror_for(Layout.simplex(3)).compare(failures + every_block_of(0) + every_block_of(1))
   expect result.parity.unserved == 0 and result.parity.waits.served() == 48
   expect result.copies.unserved == 24 and result.copies.waits.served() == 24
+  expect result.planned.unserved == 24 and result.planned.waits.served() == 24
 }
 
 test "with nothing served, there are no waits to report" {
@@ -57,7 +65,7 @@ test "an event that names a missing block or drive is refused" {
 
 test "with no spare drives, there's nothing to deal" {
   result = mirror_for(Layout.custom(each(1, 2, 64), [])).compare(every_block_of(0))
-  expect result.copies_deal == []
+  expect result.copies_deal == [] and result.planned_deal == []
 }
 
 // Makes the calls that the events stand for, and returns the rounds.
@@ -88,11 +96,11 @@ fn expect_outcome(take mirror: Mirror, events: [Event], outcome: Outcome) {
   }
 }
 
-test "the waits are those of real mirrors, one with parity and one with copies" (seed: u32) {
+test "the waits are those of real mirrors, one with parity and one for each deal" (seed: u32) {
   expect_real_waits(seed, event_count: 150)
 }
 
-test "so are the waits of a comparison that's long enough for two threads" {
+test "so are the waits of a comparison that's long enough for threads" {
   set_time_limit(120s)
   expect_real_waits(u32(each(0..8)), event_count: 10_000)
 }
@@ -107,10 +115,16 @@ fn expect_real_waits(seed: u32, event_count: Int) {
     result = mirror_with(layout, lengths).compare(events)
     spares = layout.drives() - layout.data_drives
     expect result.copies_deal == plain_deals.copies(lengths, events, spares)
+    expect result.planned_deal == plain_deals.planned(lengths, events, spares)
 
     expect_outcome(mirror_with(layout, lengths), events, result.parity)
-    copies = Layout.custom(layout.data_drives, result.copies_deal.map(drive => [drive]))
-    expect_outcome(mirror_with(copies, lengths), events, result.copies)
+    for (deal, outcome) in [
+      (result.copies_deal, result.copies),
+      (result.planned_deal, result.planned),
+    ] {
+      copies = Layout.custom(layout.data_drives, deal.map(drive => [drive]))
+      expect_outcome(mirror_with(copies, lengths), events, outcome)
+    }
   }
 }
 

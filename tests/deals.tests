@@ -12,28 +12,73 @@ fn ask(drive: Int, rows: Int) -> List<Event> {
 }
 
 fn expect_all_served(result: Comparison, means: [F64]) {
-  for at, outcome in [result.parity, result.copies] {
+  for at, outcome in [result.parity, result.copies, result.planned] {
     expect outcome.unserved == 0 and outcome.waits.mean() == means[at]
   }
 }
 
+test "a plan copies each drive once, and gives the rest to the popular one" {
+  result = compare(Layout.simplex(4), [8, 8, 8, 8], ask(0, rows: 8))
+  expect result.copies_deal == [0, 1, 2, 3, 0, 1, 2, 3, 0, 1, 2]
+  expect result.planned_deal == [0, 1, 2, 3, 0, 0, 0, 0, 0, 0, 0]
+  expect_all_served(result, [1.0, 1.5, 1.0])
+  expect (result.parity.reads, result.copies.reads, result.planned.reads) == (15, 8, 8)
+}
+
+test "a plan follows the demand per drive that holds the data" {
+  events = ask(0, rows: 2) + ask(1, rows: 9) + ask(2, rows: 6)
+  result = compare(Layout.simplex(4), [9, 9, 9, 9], events)
+  expect result.copies_deal == [1, 2, 0, 3, 1, 2, 0, 3, 1, 2, 0]
+  expect result.planned_deal == [1, 2, 0, 3, 1, 1, 2, 1, 2, 1, 1]
+  expect_all_served(result, [24.0 / 17.0, 25.0 / 17.0, 21.0 / 17.0])
+}
+
+test "equal shares go to the lower drive, even if the other is in more demand" {
+  // The last spare drive finds shares of 2 / 2 and 3 / 3.
+  layout = Layout.custom(2, List.filled(4, [0, 1]))
+  expect compare(layout, [3, 3], ask(0, rows: 2) + ask(1, rows: 3)).planned_deal == [1, 0, 1, 0]
+}
+
+test "with too few spare drives for all, a plan may leave a drive without a copy" {
+  events = [Event.fail_drive(1)] + ask(0, rows: 6) + ask(1, rows: 1)
+  result = compare(Layout.grid(3, 2), List.filled(6, 6), events)
+  expect result.copies_deal == [0, 1, 2, 3, 4] and result.planned_deal == [0, 0, 0, 0, 0]
+  expect result.parity.waits.mean() == 12.0 / 7.0 and result.parity.unserved == 0
+  expect result.copies.waits.mean() == 13.0 / 7.0 and result.copies.unserved == 0
+  expect result.planned.waits.mean() == 1.0
+  expect result.planned.waits.served() == 6 and result.planned.unserved == 1
+}
+
+test "with just enough spare drives for those that aren't empty, a plan copies each" {
+  layout = Layout.custom(3, [[0, 1], [1, 2]])
+  expect compare(layout, [1, 0, 9], ask(2, rows: 9)).planned_deal == [2, 0]
+}
+
+test "no plan helps if the favorite keeps changing" {
+  events = [0, 0, 1, 1, 2, 2, 3, 3].flat_map(drive => ask(drive, rows: 8) + [Event.serve_round])
+  result = compare(Layout.simplex(4), [8, 8, 8, 8], events)
+  expect result.copies_deal == [0, 1, 2, 3, 0, 1, 2, 3, 0, 1, 2]
+  expect result.planned_deal == result.copies_deal
+  expect_all_served(result, [1.0, 102.0 / 64.0, 102.0 / 64.0])
+}
+
 test "an empty drive gets no copy" {
   result = compare(Layout.simplex(3), [10, 0, 0], ask(0, rows: 10))
-  expect result.copies_deal == [0, 0, 0, 0]
-  expect_all_served(result, [1.8, 1.5])
+  expect result.copies_deal == [0, 0, 0, 0] and result.planned_deal == [0, 0, 0, 0]
+  expect_all_served(result, [1.8, 1.5, 1.5])
 }
 
 test "repeats of a block count once between two rounds" {
   result = compare(Layout.simplex(2), [4, 4], ask(0, rows: 1).repeat(5) + ask(1, rows: 2))
-  expect result.copies_deal == [1]
-  expect_all_served(result, [8.0 / 7.0, 1.0])
+  expect result.copies_deal == [1] and result.planned_deal == [1]
+  expect_all_served(result, [8.0 / 7.0, 1.0, 1.0])
 }
 
 test "a block counts again after a round" {
   events = (ask(0, rows: 2) + [Event.serve_round]).repeat(3) + ask(1, rows: 3)
   result = compare(Layout.simplex(2), [4, 4], events)
-  expect result.copies_deal == [0]
-  expect_all_served(result, [10.0 / 9.0, 12.0 / 9.0])
+  expect result.copies_deal == [0] and result.planned_deal == [0]
+  expect_all_served(result, [10.0 / 9.0, 12.0 / 9.0, 12.0 / 9.0])
 }
 
 test "failing or restoring a drive doesn't make a block count again" {
@@ -43,18 +88,18 @@ test "failing or restoring a drive doesn't make a block count again" {
 
 test "with no events, every tie goes to the lower drive that isn't empty" {
   result = compare(Layout.simplex(3), [0, 4, 4], [])
-  expect result.copies_deal == [1, 2, 1, 2]
-  for outcome in [result.parity, result.copies] {
+  expect result.copies_deal == [1, 2, 1, 2] and result.planned_deal == [1, 2, 1, 1]
+  for outcome in [result.parity, result.copies, result.planned] {
     expect outcome.waits.served() == 0 and outcome.unserved == 0 and outcome.waits.mean() is none
   }
 }
 
 test "a drive with less than a block isn't empty" {
   result = Mirror.new(Layout.simplex(2), 4, [[], [7]]).compare([])
-  expect result.copies_deal == [1]
+  expect result.copies_deal == [1] and result.planned_deal == [1]
 }
 
 test "if every data drive is empty, they're all copied" {
   result = compare(Layout.simplex(3), [0, 0, 0], [:serve_round])
-  expect result.copies_deal == [0, 1, 2, 0]
+  expect result.copies_deal == [0, 1, 2, 0] and result.planned_deal == [0, 1, 2, 0]
 }
