@@ -5,6 +5,7 @@ import random { Rng }
 
 const block_size = 512
 const rows = 4096
+const rounds = 300
 
 fn main() {
   var rng = random.new(2027)
@@ -17,7 +18,12 @@ fn main() {
   for row in [10, 11, 12, 13, 14, 15, 16, 17, 10] { _ = mirror.request(Block { drive: 0, row }) }
   while mirror.has_work() { print_round(edit mirror, data) }
 
-  release_day = traffic(edit rng, per_round: 7, share_for_release: 0.75)
+  Console.print("\nEach day is played three ways, with the eleven spare drives holding:")
+  Console.print("  parity   XORs of the data drives")
+  Console.print("  copies   copies, dealt evenly by someone who doesn't know what will be popular")
+  Console.print("  planned  copies, dealt by someone who does")
+
+  release_day = traffic(edit rng, per_round: 7, share_for_favorite: 0.75)
   Console.print("\nRelease day: 7 requests a round, most of them for drive 0.")
   Console.print(mirror.compare(release_day).table())
 
@@ -26,7 +32,18 @@ fn main() {
 
   // A group takes two drives where a copy takes one, so parity doesn't always win.
   Console.print("A busy day with no favorite: 11 requests a round, spread evenly.")
-  Console.print(mirror.compare(traffic(edit rng, per_round: 11, share_for_release: 0.0)).table())
+  Console.print(mirror.compare(traffic(edit rng, per_round: 11, share_for_favorite: 0.0)).table())
+
+  shifting_day = traffic(edit rng, per_round: 7, share_for_favorite: 0.75, favorite_lasts: 75)
+  Console.print("A shifting day: 7 requests a round, and a new favorite every 75 rounds.")
+  Console.print(mirror.compare(shifting_day).table())
+
+  Console.print("""
+    Parity wins when the favorite changes, or you can't tell which drive it will be.
+    Planned copies win when you know the favorite, and it lasts.
+    Evenly dealt copies win under a heavy load with no favorite, where a plan does no better.
+    Copies whose rows are striped over the spare drives aren't compared, and may beat all three.
+    """)
 }
 
 fn print_round(edit mirror: Mirror, data: [List<u8>]) {
@@ -40,12 +57,18 @@ fn print_round(edit mirror: Mirror, data: [List<u8>]) {
   }
 }
 
-// Returns 300 rounds of requests. Those that aren't for the release are for any of the drives.
-fn traffic(edit rng: Rng, per_round: Int, share_for_release: F64) -> List<Event> {
+// Returns a day's requests. The favorite starts as drive 0, and moves to the next drive when it has
+// lasted so many rounds. Requests that aren't for the favorite are for any of the drives.
+fn traffic(
+  edit rng: Rng,
+  per_round: Int,
+  share_for_favorite: F64,
+  favorite_lasts: Int = rounds,
+) -> List<Event> {
   var events = List<Event>()
-  for _ in 0..300 {
+  for round in 0..rounds {
     for _ in 0..per_round {
-      drive = if rng.chance(share_for_release) { 0 } else { rng.below(4) }
+      drive = if rng.chance(share_for_favorite) { round / favorite_lasts } else { rng.below(4) }
       events.push(:request(Block { drive, row: rng.below(rows) }))
     }
 

@@ -62,6 +62,16 @@ test "no plan helps if the favorite keeps changing" {
   expect_all_served(result, [1.0, 102.0 / 64.0, 102.0 / 64.0])
 }
 
+test "even copies beat a plan when the rush is for the drives with the least demand overall" {
+  steady = (ask(0, rows: 3) + [Event.serve_round]).repeat(100)
+  rush = [1, 2, 3].flat_map(drive => ask(drive, rows: 24))
+  result = compare(Layout.simplex(4), [24, 24, 24, 24], steady + rush)
+  expect result.planned_deal == [0, 1, 2, 3, 0, 0, 0, 0, 0, 0, 0]
+  expect result.copies.waits.longest() == 8 and result.planned.waits.longest() == 12
+  expect (result.copies.waits.mean() else panic("none served"))
+    < (result.planned.waits.mean() else panic("none served"))
+}
+
 test "an empty drive gets no copy" {
   result = compare(Layout.simplex(3), [10, 0, 0], ask(0, rows: 10))
   expect result.copies_deal == [0, 0, 0, 0] and result.planned_deal == [0, 0, 0, 0]
