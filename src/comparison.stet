@@ -53,8 +53,9 @@ pub fn compare(layout: Layout, rows: [Size], events: [Event]) -> Comparison {
   claim result.planned.accounts_for(events)
 
   demands = drive_demands(rows, events)
-  copies_deal = deals.even_deal(rows, demands, layout.spare_drives())
-  planned_deal = deals.planned_deal(rows, demands, layout.spare_drives())
+  candidates = deals.candidates_by_demand(rows, demands)
+  copies_deal = deals.even_deal(candidates, layout.spare_drives())
+  planned_deal = deals.planned_deal(candidates, demands, layout.spare_drives())
   layouts = [layout, layout.plain_copies(copies_deal), layout.plain_copies(planned_deal)]
   outcomes = if events.size < fewest_events_for_threads {
     layouts.map(each => play(each, rows, events))
@@ -73,8 +74,8 @@ pub fn compare(layout: Layout, rows: [Size], events: [Event]) -> Comparison {
 
 // Counts each data drive's blocks that are asked for. One fetch answers everyone who waits for
 // a block, so it only counts once in each stretch of events between two rounds.
-fn drive_demands(rows: [Size], events: [Event]) -> List<Int> {
-  var demands = List.filled(rows.size, 0), stretch_start = 0
+fn drive_demands(rows: [Size], events: [Event]) -> List<Size> {
+  var demands = List.filled(rows.size, Size(0)), stretch_start = 0
   var last_asked_at = rows.map(count => List.filled(count, -1))
   for at, event in events {
     match event {
