@@ -75,9 +75,29 @@ pub fn compare(layout: Layout, rows: [Size], events: [Event]) -> Comparison {
 // Counts each data drive's blocks that are asked for. One fetch answers everyone who waits for
 // a block, so it only counts once in each stretch of events between two rounds.
 fn drive_demands(rows: [Size], events: [Event]) -> List<Size> {
+  proved require every event in events {
+    if event is :request(block) { block.is_in(rows) }
+  }
+
+  claim are_demands(result, rows, events)
+
   var demands = List.filled(rows.size, Size(0)), stretch_start = 0
   var last_asked_at = rows.map(count => List.filled(count, -1))
   for at, event in events {
+    invariant every drive, demand in demands { demand == demand_before(events, at, drive) }
+    invariant 0 <= stretch_start <= at
+      and (stretch_start == 0 or events[stretch_start - 1] is :serve_round)
+    invariant every i in stretch_start..at { events[i] is not :serve_round }
+    invariant every drive, positions in last_asked_at {
+      positions.size == rows[drive] and every row, last in positions {
+        last < at and (last == -1 or (last >= 0 and events[last] == :request(Block { drive, row })))
+      }
+    }
+
+    invariant every i in 0..at {
+      if events[i] is :request(block) { last_asked_at[block.drive][block.row] >= i }
+    }
+
     match event {
       :request(Block { drive, row }) => {
         if last_asked_at[drive][row] < stretch_start { demands[drive] += 1 }
@@ -89,6 +109,27 @@ fn drive_demands(rows: [Size], events: [Event]) -> List<Size> {
   }
 
   demands
+}
+
+spec fn are_demands(demands: [Size], rows: [Size], events: [Event]) -> Bool {
+  demands.size == rows.size
+    and every drive, demand in demands { demand == demand_before(events, events.size, drive) }
+}
+
+// Counts the requests for a drive before some position, leaving out the repeats.
+spec fn demand_before(events: [Event], end: Int, drive: Int) -> Int {
+  claim 0 <= result <= max(end, 0)
+
+  if end <= 0 { return 0 }
+  is_for_drive = events.get(end - 1) is some(:request(block)) and block.drive == drive
+  demand_before(events, end - 1, drive) + Int(is_for_drive and not is_repeat(events, end - 1))
+}
+
+// Whether the same event came earlier, with no round since.
+spec fn is_repeat(events: [Event], at: Int) -> Bool {
+  0 <= at < events.size and any earlier in 0..at {
+    events[earlier] == events[at] and every i in earlier..at { events[i] is not :serve_round }
+  }
 }
 
 fn play(layout: Layout, rows: [Size], events: [Event]) -> Outcome {
