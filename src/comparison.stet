@@ -51,6 +51,24 @@ pub fn compare(layout: Layout, rows: [Size], events: [Event]) -> Comparison {
   proved require every event in events { event.is_valid(layout.drives(), rows) }
   claim result.parity.accounts_for(events) and result.copies.accounts_for(events)
   claim result.planned.accounts_for(events)
+  claim never panics
+  claim terminates
+
+  spec ranking = deals.candidates_by_demand(rows, drive_demands(rows, events))
+  claim result.copies_deal.size == result.planned_deal.size == layout.drives() - layout.data_drives
+  claim deals.is_even_deal(result.copies_deal, ranking)
+  claim deals.is_planned_deal(result.planned_deal, ranking, drive_demands(rows, events))
+  claim deals.wastes_no_copy(result.copies_deal, rows)
+    and deals.wastes_no_copy(result.planned_deal, rows)
+  claim if layout.drives() - layout.data_drives >= rows.count(count => count > 0) {
+    deals.copies_all_data(result.copies_deal, rows)
+      and deals.copies_all_data(result.planned_deal, rows)
+  }
+
+  // The lines differ only in their layouts, and the deals that it reports are the ones it played.
+  claim identical(result.parity, play(layout, rows, events))
+  claim identical(result.copies, play(layout.plain_copies(result.copies_deal), rows, events))
+  claim identical(result.planned, play(layout.plain_copies(result.planned_deal), rows, events))
 
   demands = drive_demands(rows, events)
   candidates = deals.candidates_by_demand(rows, demands)

@@ -4,10 +4,15 @@
 // There's an item of rows and of demands for each data drive. Rows says how many blocks it has.
 import ./drive_set { max_drives }
 
+part proofs/deals
+
 // Lists the data drives that may be copied, with the highest demand first.
 pub fn candidates_by_demand(rows: [Size], demands: [Size]) -> List<Int> {
   proved require rows.size == demands.size > 0
   claim not result.is_empty() and is_ranking(result, rows, demands)
+  claim (every count in rows { count == 0 }) or result.size <= rows.count(count => count > 0) by {
+    if any count in rows { count > 0 } { no_more_than_are_filled(result, rows) }
+  }
 
   are_all_empty = rows.all(count => count == 0)
   demands.sorted_indexes((a, b) => a > b).filter(drive => rows[drive] > 0 or are_all_empty)
@@ -17,6 +22,7 @@ pub fn candidates_by_demand(rows: [Size], demands: [Size]) -> List<Int> {
 pub fn even_deal(candidates: [Int], spares: Size) -> List<Int> {
   proved require not candidates.is_empty()
   claim result.size == spares and is_even_deal(result, candidates)
+  claim if spares >= candidates.size { result[..candidates.size] == candidates }
 
   List.filled_by(spares, spare => candidates[spare % candidates.size])
 }
@@ -93,4 +99,14 @@ spec fn outranks(a: Int, b: Int, demands: [Size], dealt: [Int]) -> Bool {
   a_side = (demands.get(a) else 0) * (1 + dealt.count(drive => drive == b))
   b_side = (demands.get(b) else 0) * (1 + dealt.count(drive => drive == a))
   a_side > b_side or (a_side == b_side and a <= b)
+}
+
+// Whether it only copies drives that have something on them, unless none has.
+pub spec fn wastes_no_copy(deal: [Int], rows: [Size]) -> Bool {
+  (every count in rows { count == 0 }) or every drive in deal { (rows.get(drive) else 0) > 0 }
+}
+
+// Whether each block is on a second drive, so that no single failure loses it.
+pub spec fn copies_all_data(deal: [Int], rows: [Size]) -> Bool {
+  every drive, count in rows { count == 0 or deal.has(drive) }
 }

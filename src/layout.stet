@@ -87,6 +87,8 @@ internal fn Layout.plain_copies(self, deal: [Int]) -> Layout {
     any drive in 0..@data_drives { mix == u64(1) << drive }
   }
 
+  claim every spare, drive in deal { result.mixes[@data_drives + spare] == u64(1) << drive }
+
   Layout.of_mixes(@data_drives, deal.map(drive => only(drive)))
 }
 

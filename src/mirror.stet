@@ -236,6 +236,11 @@ pub fn Mirror.compare(self, events: [Event]) -> Comparison fails MirrorError {
       and result.planned.accounts_for(events)
   }
 
+  // That function's claims give the rules for the deals, and say that the three lines are fair.
+  claim if succeeds {
+    identical(result, comparison.compare(@layout, @row_counts, events))
+  }
+
   for event in events {
     match event {
       :request(block) => @check_block(block)
