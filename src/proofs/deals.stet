@@ -12,7 +12,6 @@ proof fn no_more_than_are_filled(drives: [Int], rows: [Size]) {
   decreases drives.size
 
   if drives.last() is some(last) {
-    count_with(rows, last, 0, count => count > 0)
     no_more_than_are_filled(drives[..drives.size - 1], rows.with_item_at(last, 0))
   }
 }
