@@ -37,9 +37,10 @@ fn main() {
 'rele' from drives [2, 4], waited 1
 'ase,' from drives [5, 6], waited 1
 ' out' from drives [1, 3], waited 2
-        served  unserved  mean wait  99th  longest  drive reads
-parity       4         0        1.0     1        1            7
-copies       4         0        1.3     2        2            4
+         served  unserved  mean wait  99th  longest  drive reads
+parity        4         0        1.0     1        1            7
+copies        4         0        1.3     2        2            4
+planned       4         0        1.3     2        2            4
 ```
 
 | Call | What it does |
@@ -54,7 +55,7 @@ copies       4         0        1.3     2        2            4
 | `has_work()`, `waiting()` | Say whether a round would serve anything, and how many requests are unanswered. |
 | `fail_drive(n)`, `restore_drive(n)` | Take a drive out of use, and put it back. |
 | `can_recover(block)` | Says whether any XOR of the working drives gives the block. |
-| `compare(events)` | Plays requests, failures and rounds on this layout and on plain copies with as many drives, and returns the waits of each. |
+| `compare(events)` | Plays requests, failures and rounds on this layout and on two deals of plain copies with as many drives. Returns the waits of all three, and the two deals. |
 
 A layout has at most 64 drives, because a set of drives is one machine word. For more, use several
 mirrors.
@@ -74,20 +75,46 @@ serves 8 for one drive, all of 8 mixed ones in 97% of orders, and never fewer th
 a custom layout whose drives differ in length, it may now and then serve fewer of one drive's blocks
 than `separate_groups` lists.
 
-## When parity pays
-`stet build demo/main.stet -o tmp/demo && tmp/demo` plays three days on 15 drives, 4 of them data.
+## Parity or copies?
+A comparison fills the spare drives in three ways, and has an outcome for each.
 
-| Mean wait, in rounds | Parity | Copies |
-|-|-:|-:|
-| Release day: 7 requests a round, most for one drive | 1.0 | 43.9 |
-| The same, with that drive and one other failed | 12.4 | 181.8 |
-| No favorite: 11 requests a round, spread evenly | 45.1 | 1.2 |
+| Line | What the spare drives hold |
+|-|-|
+| `parity` | What this mirror's layout stores. |
+| `copies` | Copies of whole data drives, dealt evenly, for an operator who doesn't know what will be popular. Any left over go to the drives in most demand. |
+| `planned` | Copies for an operator who does know. Each data drive gets one, if there are enough for all, and the rest follow the demand. |
 
-A group takes two drives where a copy takes one, so copies win under a heavy, even load.
+NOTES.md has the exact rules, and says how demand is counted. A comparison's `copies_deal` and
+`planned_deal` list the data drive that each spare drive copies, so you can set either one up:
 
-The copies are dealt out evenly, as if nobody knew which drive would be popular. If you do know,
-copies can do as well: with 8 of the 11 spare drives copying the release, the first day's mean wait
-is 1.0. To try such a plan, give `Layout.custom` one data drive in each list.
+```stet
+deal = mirror.compare(rush).planned_deal
+layout = Layout.custom(mirror.layout.data_drives, deal.map(drive => [drive]))
+```
+
+`stet build demo/main.stet -o tmp/demo && tmp/demo` plays four days on 15 drives, 4 of them data.
+
+| Mean wait, in rounds | `parity` | `copies` | `planned` |
+|-|-:|-:|-:|
+| Release day: 7 requests a round, most for one drive | 1.0 | 43.9 | 1.0 |
+| The same, with that drive and one other failed | 12.4 | 181.8 | 1.0 |
+| No favorite: 11 requests a round, spread evenly | 45.1 | 1.2 | 1.2 |
+| 7 requests a round, and a new favorite every 75 rounds | 1.0 | 17.3 | 17.3 |
+
+- **Parity wins when the favorite changes,** or you can't tell which drive it will be. The same
+  spare drives help whichever one is busy.
+- **Planned copies win when you know the favorite, and it lasts.** On release day they match parity
+  with fewer reads, and they beat it once the two drives have failed.
+- **Evenly dealt copies win under a heavy load with no favorite,** where a plan does no better.
+  A group takes two drives where a copy takes one, so parity falls behind. They also beat a plan
+  when a sudden rush is for drives that are otherwise quiet.
+
+Read the unserved column too, since the waits leave those requests out. With too few spare drives to
+copy every data drive, a plan may give them all to the favorite. It can then have the lowest mean
+wait, and be the only line that loses a failed drive's blocks.
+
+Copies whose rows are striped over the spare drives aren't compared, and may do better than any of
+the three.
 
 ## Speed and memory
 bench/release_day.stet serves 2 million requests for 4 KiB blocks from each of three mirrors, with
@@ -96,9 +123,9 @@ a shared EPYC server, and are about a third longer when it's busy.
 
 | Mirror | Drives | Store | Serve | Compare |
 |-|-:|-:|-:|-:|
-| `simplex(4)` | 15 of 64 MiB | 30 ms | 0.8 s | 80 ms |
-| `simplex(6)` | 63 of 16 MiB | 30 ms | 0.8 s | 75 ms |
-| `grid(12, 4)` | 64 of 16 MiB | 35 ms | 1.1 s | 95 ms |
+| `simplex(4)` | 15 of 64 MiB | 30 ms | 0.8 s | 90 ms |
+| `simplex(6)` | 63 of 16 MiB | 30 ms | 0.8 s | 85 ms |
+| `grid(12, 4)` | 64 of 16 MiB | 35 ms | 1.1 s | 130 ms |
 
 - Most of serving is spent waiting for the pieces to come from memory. A round's cost doesn't grow
   with the queue: with 8-byte blocks and a million requests waiting, bench/main.stet measures 0.2
@@ -133,7 +160,14 @@ failed. The claims are in src/mirror.stet, and `stet prove --list-claims` lists 
 **Ending**
 - A round always ends. It can't panic, unless the number of rounds overflows an Int.
 - A comparison always ends, can't panic, and only refuses a block or a drive that doesn't exist. On
-  each side, the served and unserved requests add up to those that were made.
+  each line, the served and unserved requests add up to those that were made.
+
+**Comparing** (these claims are in src/comparison.stet and src/deals.stet)
+- The three lines come from playing the same events, in the same way, on the same number of drives.
+  The deals that you're given are the ones that were played.
+- The demands and both deals follow the rules in NOTES.md, ties included.
+- No copy is of an empty drive, unless every data drive is empty.
+- If there are as many spare drives as data drives that aren't empty, both deals copy each of those.
 
 ### Where the proofs stop
 - A read is a call of `Drives.read`, which is the only function that gives out a drive's bytes.
@@ -146,8 +180,8 @@ failed. The claims are in src/mirror.stet, and `stet prove --list-claims` lists 
 - `simplex`, `grid` and `custom` store the combinations that they say, `separate_groups` lists as
   many groups as the table gives, and a round serves as many requests as this page says.
 - No drive is read for a row that it has no bytes in.
-- The two sides of a comparison get the same drives, requests and failures, and the most requested
-  drives get the spare copies. Their waits are those of real mirrors with the two layouts.
+- Each line of a comparison has the waits, reads and unserved requests of a real mirror that's set
+  up with that layout or deal, and given the same events.
 - The means, the percentiles and the printed table.
 - Which groups a round picks, and the order of its reads and replies. These are compared with
   a plain version of the mirror, in tests/plain_mirror.tests.
