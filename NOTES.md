@@ -5,24 +5,28 @@ None.
 
 ## Rules that must always hold
 1. No drive is read more than once in a round.
-2. A failed drive is never read.
-3. Every block that I get back is byte for byte the one that was stored.
+2. A drive that has failed, or is catching up, is never read.
+3. Every block that I get back has exactly the bytes last stored or published there, whichever
+   drives missed a publish.
 4. The oldest request that the working drives can recover, by any XOR at all, is served in the next
    round, however popular the others are.
 5. My request is never lost, and never answered twice.
 6. My request doesn't wait while idle drives and the pieces already fetched could serve it.
-7. A comparison's three lines get the same number of drives, the same requests and failures, and the
-   same scheduler.
+7. A comparison's three lines get the same number of drives, the same events, and the same
+   scheduler.
 8. If I set up a real mirror with a deal that the comparison gave me, and play the same events on
    it, I get that line's waits, reads and unserved requests.
+9. Catching up never takes a drive from a request: a round's replies are what they'd be if the
+   drives that are catching up were still failed.
+10. If I restore every drive, and then only run rounds, the work ends, with every request answered
+    and no drive behind.
 
 ## Other rules
-- A mirror's data can't be changed once it's stored.
 - A drive's last block may be short, and comes back at its own length.
 - Only a drive's length tells the mirror that it has nothing in a row. A block that happens to be
   all zeros is read, and needed, like any other.
-- A failed drive keeps its bytes, so it needs no rebuilding when it's restored. Failing a failed
-  drive, or restoring a working one, changes nothing.
+- A failed drive keeps its bytes, so it only has to catch up on the rows that it missed. Failing a
+  failed drive, or restoring one that hasn't failed, changes nothing.
 - One fetch answers everyone who waits for a block, with parity or with copies.
 - A request that can't be recovered keeps its place and holds nobody up. It can be served once
   enough drives are restored.
@@ -31,14 +35,42 @@ None.
   nothing still counts.
 - A request for a block that isn't stored is refused, and takes no ticket.
 
+### Publishing
+- A publish is refused, and changes nothing, if its drive isn't a data drive, if that has failed, or
+  if its position is negative or past the drive's length. The reason is the first of those that
+  applies. Otherwise, publishing no bytes succeeds and changes nothing.
+- It takes no round, counts as no reads, and neither reads nor changes a drive that isn't working.
+- Waiting requests keep their tickets, places and waits. A reply has the block as it stands in the
+  round that serves it, and doesn't change afterward.
+- A parity drive that includes the data drive, and isn't working, misses each row that the bytes
+  fall in, even if they equal the old ones. A row that's missed twice counts once. A data drive is
+  never behind.
+
+### Catching up
+- A drive that's restored while it's behind is *catching up*. It doesn't count as working, so it
+  misses further publishes. Failing it again stops the catching up, and keeps its progress.
+- After a round has chosen its requests' groups, each drive that's catching up, lowest number first,
+  tries its lowest missed row and no other. It gets that row if any XOR of the idle working drives
+  and the pieces already fetched gives its piece. If not, nothing is read for it.
+- It uses the fetched pieces where it can, and then the idle drives with the lowest numbers, which
+  isn't always the fewest reads. What it reads counts as fetched for the next drive.
+- A round lists those reads after the ones for its requests.
+- After its last row, a drive works again as soon as the round ends.
+- A mirror has work if the next round would serve a request or catch up a row.
+
 ### In a comparison
-- Each line starts with every drive working and nothing waiting, and fails the same drive numbers.
-  Requests that can't be recovered by the end are counted as unserved, and are left out of the waits.
+- Each line starts from the mirror's present lengths, with no drive failed or behind and nothing
+  waiting, and fails the same drive numbers. After the last event, it runs until it has no work.
+- Requests that can't be recovered by the end are counted as unserved, and are left out of the waits.
+- Copies fall behind and catch up just as parity does, and a line's reads and rounds include that.
+- A comparison is refused if a real mirror would refuse any of its events at that point, with that
+  mirror's reason for the first. It never changes the mirror.
 - "The same space" means the same number of drives, and a copy is of a whole data drive.
 - The events are cut at each round, into stretches that include those before the first round and
   after the last. A data drive's *demand* is the number of its different blocks that are asked for
   in each stretch, added up. So repeats count once within a stretch, and again in a later one.
-- The *candidates* for a copy are the data drives that have any bytes, or all of them if none has.
+- The *candidates* for a copy are the data drives that have any bytes after the last event, or all
+  of them if none has.
 - `copies` lists the candidates by demand, highest first, with ties to the lower drive number. It
   deals the spare drives, in order of their numbers, round and round that list.
 - `planned` first gives each candidate one spare drive, just as `copies` does, but only if there are
