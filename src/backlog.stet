@@ -3,14 +3,14 @@
 import ./demand { Asked, Block, Demand, Request }
 import ./drive_set { Drive, DriveSet, is_below, max_drives, members, only }
 import ./plan { Pick }
-import ./zoned_queue { ZonedQueue }
+import ./queue { Queue }
 import ./zones { BlockSet, Zones }
 
 const no_ticket = Int.max_value()  // Every ticket is lower.
 
 pub type Backlog {
   pub readonly zones: Zones,
-  queues: List<ZonedQueue>,
+  queues: List<Queue>,
   wanted_by_row: List<DriveSet>,
   pub readonly wanted_drives: DriveSet = 0,
   pub readonly size: Size = 0,
@@ -26,7 +26,7 @@ pub type Backlog {
       if slot is some(demand) { demand.is_for(Block { drive, row }, @asked) }
     }
   }
-  claim @size <= @next_ticket and every queue in @queues { queue.ends_by(@next_ticket) }
+  claim @size <= @next_ticket
   // The other fields only sum up the queues.
   claim @size == @queues.sum(queue => queue.requests())
   claim every row, wanted in @wanted_by_row {
@@ -44,7 +44,7 @@ pub fn Backlog.new(rows: [Size]) -> Backlog {
 
   zones = Zones.new(rows)
   Backlog {
-    queues: rows.map(count => ZonedQueue.new(zones.starts, count)),
+    queues: rows.map(count => Queue.new(zones.starts, count)),
     zones,
     wanted_by_row: List.filled(rows.max() else 0, DriveSet(0)),
     rows: proof_only(rows),
@@ -67,7 +67,7 @@ pub inline fn Backlog.add(edit self, block: Block, first_round: Int) -> Int {
   zone = @zones.of(block)
   edit queue = @queues[block.drive]
   if drive_set.has(@wanted_by_row[block.row], block.drive) {
-    queue.join(zone, block.row, request)
+    queue.join(block.row, request)
   } else {
     queue.push(zone, block.row, request)
     proof drive_set.with_drive(@wanted_by_row[block.row], block.drive)
@@ -98,7 +98,7 @@ pub inline fn Backlog.remove(edit self, block: Block) -> Demand {
   proof drive_set.without_drive(@wanted_drives, block.drive)
   zone = @zones.of(block)
   edit queue = @queues[block.drive]
-  demand = queue.remove(zone, block.row, @wanted_by_row)
+  demand = queue.remove(@zones.starts, zone, block.row, @wanted_by_row)
   if queue.oldest_from(0) is none { @wanted_drives &= ~only(block.drive) }
   @wanted_by_row[block.row] &= ~only(block.drive)
   @size -= 1 + demand.later.size

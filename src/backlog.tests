@@ -57,7 +57,7 @@ test "a block that's served out of turn goes to the back when it's wanted again"
   expect backlog.oldest_on(0).row == 2
 }
 
-test "demands are still found after the gaps before them are cut off" {
+test "demands are still found after the gaps before them are closed" {
   var backlog = Backlog.new([400])
   for row in 0..400 { _ = backlog.add(Block { drive: 0, row }, 0) }
   for row in 0..200 {
@@ -69,6 +69,10 @@ test "demands are still found after the gaps before them are cut off" {
     first = Request { ticket: back.row, first_round: 0 }
     later: List<Request> = [Request { ticket, first_round: 1 }]
     expect backlog.remove(back) == Demand { row: back.row, first, later }
+
+    // Gaps are only closed to make room for a new demand.
+    _ = backlog.add(back, 2)
+    _ = backlog.remove(back)
   }
 
   expect backlog.size == 0 and backlog.wanted_drives == 0

@@ -1,87 +1,84 @@
-// One data drive's demands in one zone, oldest first. One that's served leaves a gap, so that the
-// others keep their positions. The gaps before the front are cut off now and then, which keeps a
-// short queue in the same few cache lines, where a ring would go round all the memory that a rush
-// has left it.
+// One data drive's demands, oldest first. One that's served leaves a gap, so that the others keep
+// their places. The gaps are closed now and then, which keeps a short queue in the same few cache
+// lines, where a ring would go round all the memory that a rush has left it.
+//
+// Each zone has a bookmark, so that a request that can't be served never hides one in a later zone
+// that can. A bookmark only moves toward the back, so it passes each demand once.
 import ./demand { Demand, Request }
 import ./drive_set { DriveSet }
+import ./zones { are_starts, is_in_zone }
 
 const prefetch_distance = 4
-const fewest_gaps_to_cut = 64
+const fewest_gaps_to_close = 64
 
-// The oldest of some requests for a data drive.
-pub data Oldest { ticket: Int, row: Int }
+// The oldest of some requests for a data drive, and the index of its demand.
+pub data Oldest { ticket: Int, row: Int, at: Size }
 
 pub type Queue {
   demands: List<Demand?> = [],
-  front: Size = 0,       // The index of the first demand that isn't a gap.
-  cut_off: Int = 0,      // A demand's index is its position less this.
-  positions: List<Int>,  // Where each row's demand is, if it has one, starting with first_row's.
-  pub readonly first_row: Size,
-  pub readonly oldest: Oldest? = none,
+  gaps: Size = 0,
+  positions: List<Size>,  // The index of each row's demand, if it has one.
+  oldest: List<Oldest?>,  // For each zone, the oldest request in it or in a later one.
+  pub readonly starts: ProofOnly<List<Size>>,
   pub readonly by_row: ProofOnly<List<Demand?>>,
 }
-  claim @by_row.size == @first_row + @positions.size and @cut_off >= 0
-  claim every pub method except [push] { @end() <= (old self).end() }
-  claim if @demands.is_empty() {
-    @front == 0 and @oldest is none
-  } else {
-    @front < @demands.size
-      and @demands[@front] is some(demand)
-      and @oldest == Oldest { ticket: demand.first.ticket, row: demand.row }
-  }
+  claim @by_row.size == @positions.size and @oldest.size == @starts.size and are_starts(@starts)
+  claim @gaps == @demands.count(slot => slot is none)
   claim every at, slot in @demands {
     if slot is some(demand) {
-      at >= @front
-        and @first_row <= demand.row < @by_row.size
-        and @positions[demand.row - @first_row] == @cut_off + at
+      0 <= demand.row < @by_row.size
+        and @positions[demand.row] == at
         and identical(@by_row[demand.row], slot)
     }
   }
   claim every row, slot in @by_row {
     if slot is some(demand) {
-      at = (@positions.get(row - @first_row) else -1) - @cut_off
-      demand.row == row and 0 <= at < @demands.size and identical(@demands[at], slot)
+      at = @positions[row]
+      demand.row == row and at < @demands.size and identical(@demands[at], slot)
     }
   }
-  claim every j in 0..@demands.size {
-    every i in 0..j {
-      if @demands[i] is some(older) and @demands[j] is some(newer) {
-        older.first.ticket < newer.first.ticket
-      }
-    }
-  }
+  claim are_in_order(@demands)
+  claim every zone, found in @oldest { is_first(found, @demands, @starts[zone]) }
 
-// It's for the rows from first_row up to, but not including, end_row.
-pub fn Queue.new(first_row: Size, end_row: Size) -> Queue {
-  require first_row <= end_row
-  claim result.first_row == first_row and result.by_row.size == end_row
-  claim result.oldest is none and result.end() == 0 and every slot in result.by_row { slot is none }
+// It's for a drive with this many rows, whose zones begin at starts.
+pub fn Queue.new(starts: [Size], rows: Size) -> Queue {
+  proved require are_starts(starts)
+  claim result.starts == starts and result.by_row.size == rows and result.has_nothing()
 
   Queue {
-    positions: List.filled(end_row - first_row, 0),
-    first_row,
-    by_row: proof_only(no_demands(end_row)),
+    positions: List.filled(rows, Size(0)),
+    oldest: List<Oldest?>.filled(starts.size, none),
+    starts: proof_only(starts),
+    by_row: proof_only(no_demands(rows)),
   }
 }
 
-pub spec fn no_demands(rows: Size) -> [Demand?] { range_list(0, rows).map(_ => no_demand()) }
+// Returns the oldest request in a zone or in a later one.
+pub inline fn Queue.oldest_from(self, zone: Size) -> Oldest? {
+  proved require zone < @starts.size
+  claim is_oldest(result, @by_row, @starts[zone])
 
-spec fn no_demand() -> Demand? { none }
+  @oldest[zone]
+}
 
 // Adds a request for a row that has no demand.
-pub inline fn Queue.push(edit self, row: Int, request: Request) {
-  proved require @first_row <= row < @by_row.size and @by_row[row] is none
+pub inline fn Queue.push(edit self, zone: Size, row: Int, request: Request) {
+  proved require is_in_zone(@starts, zone, row) and row < @by_row.size and @by_row[row] is none
   proved require every slot in @by_row {
     if slot is some(older) { older.first.ticket < request.ticket }
   }
 
   claim identical(@by_row, (old @by_row).with_item_at(row, Demand { row, first: request }))
-  claim @end() == (old self).end() + 1
 
-  if @demands.is_empty() { @oldest = Oldest { ticket: request.ticket, row } }
-  @positions[row - @first_row] = @cut_off + @demands.size
+  if @gaps >= fewest_gaps_to_close and 2 * @gaps >= @demands.size { @close_gaps() }
+  at = @demands.size
+  @positions[row] = at
   @demands.push(Demand { row, first: request })
   @by_row = proof_only(@by_row.with_item_at(row, Demand { row, first: request }))
+  for earlier in reverse 0..zone + 1 {
+    if @oldest[earlier] is not none { break }
+    @oldest[earlier] = Oldest { ticket: request.ticket, row, at }
+  }
 }
 
 // Adds a request to a row's demand.
@@ -93,51 +90,101 @@ pub inline fn Queue.join(edit self, row: Int, request: Request) {
     and after.first == before.first
     and after.later == before.later + [request]
 
-  at = @positions[row - @first_row] - @cut_off
+  at = @positions[row]
   edit demand = @demands[at] else panic("a wanted block has a demand")
   demand.later.push(request)
   @by_row = proof_only(@by_row.with_item_at(row, @demands[at]))
 }
 
 // Removes a row's demand.
-pub inline fn Queue.remove(edit self, row: Int, wanted_by_row: [DriveSet]) -> Demand {
-  proved require @has_demand(row)
+pub inline fn Queue.remove(
+  edit self,
+  starts: [Size],
+  zone: Size,
+  row: Int,
+  wanted_by_row: [DriveSet],
+) -> Demand {
+  proved require starts == @starts and is_in_zone(starts, zone, row) and @has_demand(row)
   claim identical((old @by_row)[row], some(result))
   claim identical(@by_row, (old @by_row).with_item_at(row, none))
   claim never panics
 
+  // Rows are wanted in no order, so the tables that they index miss the cache.
+  at = if @oldest[zone] is some(first) and first.row == row { first.at } else { @positions[row] }
+  if @demands.get(at + 1 + prefetch_distance) is some(some(soon)) {
+    wanted_by_row.prefetch(soon.row)
+  }
+
+  served = @demands[at].take() else panic("a wanted block has a demand")
+  @gaps += 1
   @by_row = proof_only(@by_row.with_item_at(row, none))
-  if @oldest?.row != row {
-    at = @positions[row - @first_row] - @cut_off
-    return @demands[at].take() else panic("a wanted block has a demand")
+  for earlier in reverse 0..zone + 1 {
+    if @oldest[earlier]?.row != row { break }
+    @oldest[earlier] = first_from(@demands, at + 1, starts[earlier])
   }
 
-  served = @demands[@front].take() else panic("a wanted block has a demand")
-  for at in @front + 1..@demands.size {
-    demand = @demands[at] else continue
-    @oldest = Oldest { ticket: demand.first.ticket, row: demand.row }
-
-    // Rows are wanted in no order, so the table that they index misses the cache.
-    if @demands.get(at + prefetch_distance) is some(some(soon)) { wanted_by_row.prefetch(soon.row) }
-    @front = at
-    if at >= fewest_gaps_to_cut and 2 * at >= @demands.size { @cut_gaps() }
-    return served
+  if @gaps == @demands.size {
+    @demands.clear()
+    @gaps = 0
   }
 
-  @demands.clear()
-  @front = 0
-  @oldest = none
   served
 }
 
-fn Queue.cut_gaps(edit self) {
-  @demands.remove_range(0, @front)
-  @cut_off += @front
-  @front = 0
+// Finds the first demand for first_row or a later one. There's none before the index start.
+inline fn first_from(demands: [Demand?], start: Size, first_row: Size) -> Oldest? {
+  proved require has_none_before(demands, start, first_row)
+  claim is_first(result, demands, first_row)
+
+  for at in start..demands.size {
+    if demands[at] is some(demand) and demand.row >= first_row {
+      return Oldest { ticket: demand.first.ticket, row: demand.row, at }
+    }
+  }
+
+  none
 }
 
-pub spec fn Queue.has_demand(self, row: Int) -> Bool {
-  0 <= row < @by_row.size and @by_row[row] is not none
+fn Queue.close_gaps(edit self) {
+  @demands.retain(slot => slot is not none)
+  @gaps = 0
+  for at, slot in @demands {
+    if slot is some(demand) { @positions[demand.row] = at }
+  }
+
+  for edit slot in @oldest {
+    if edit slot is some(found) { found.at = @positions[found.row] }
+  }
+}
+
+spec fn no_demands(rows: Size) -> [Demand?] { range_list(0, rows).map(_ => no_demand()) }
+
+spec fn no_demand() -> Demand? { none }
+
+spec fn are_in_order(demands: [Demand?]) -> Bool {
+  every j in 0..demands.size {
+    every i in 0..j {
+      if demands[i] is some(older) and demands[j] is some(newer) {
+        older.first.ticket < newer.first.ticket
+      }
+    }
+  }
+}
+
+// Whether it's the first demand for the rows from first_row on, or none if they have none.
+spec fn is_first(oldest: Oldest?, demands: [Demand?], first_row: Int) -> Bool {
+  found = oldest else return has_none_before(demands, demands.size, first_row)
+  found.at < demands.size
+    and demands[found.at] is some(demand)
+    and demand.row == found.row >= first_row
+    and demand.first.ticket == found.ticket
+    and has_none_before(demands, found.at, first_row)
+}
+
+spec fn has_none_before(demands: [Demand?], end: Int, first_row: Int) -> Bool {
+  every at, slot in demands {
+    if at < end and slot is some(demand) { demand.row < first_row }
+  }
 }
 
 // Whether it's the oldest request in the rows from first_row on, or none if they have none.
@@ -151,9 +198,17 @@ pub spec fn is_oldest(oldest: Oldest?, by_row: [Demand?], first_row: Int) -> Boo
     }
 }
 
-// The position that its next demand would have.
-pub spec fn Queue.end(self) -> Int { @cut_off + @demands.size }
+pub spec fn Queue.has_demand(self, row: Int) -> Bool {
+  0 <= row < @by_row.size and @by_row[row] is not none
+}
 
-pub proof fn oldest_is_first(queue: Queue) {
-  claim is_oldest(queue.oldest, queue.by_row, queue.first_row)
+pub spec fn Queue.has_nothing(self) -> Bool {
+  every slot in @by_row { slot is none }
+}
+
+// How many requests it has.
+pub spec fn Queue.requests(self) -> Int {
+  claim result >= 0
+
+  @by_row.sum(slot => slot?.size() else 0)
 }
