@@ -15,7 +15,7 @@ pub type Backlog {
   pub readonly wanted_drives: DriveSet = 0,
   pub readonly size: Size = 0,
   next_ticket: Int = 0,
-  pub readonly rows: ProofOnly<List<Size>>,
+  pub readonly rows: List<Size>,  // How many blocks each data drive has.
   pub readonly asked: ProofOnly<List<Asked>> = proof_only([]),
 }
   claim @queues.size == @rows.size <= max_drives and @asked.size == @next_ticket
@@ -47,8 +47,22 @@ pub fn Backlog.new(rows: [Size]) -> Backlog {
     queues: rows.map(count => Queue.new(zones.starts, count)),
     zones,
     wanted_by_row: List.filled(rows.max() else 0, DriveSet(0)),
-    rows: proof_only(rows),
+    rows,
   }
+}
+
+// Gives a data drive more rows. Every request keeps its place.
+pub fn Backlog.grow(edit self, drive: Drive, rows: Size) {
+  proved require drive < @rows.size and rows > @rows[drive]
+  claim @rows == (old @rows).with_item_at(drive, rows)
+  claim every block: Block { identical(@demand_for(block), (old self).demand_for(block)) }
+  claim never panics
+
+  @rows[drive] = rows
+  zones = Zones.new(@rows)
+  for each, edit queue in @queues { queue.rezone(@zones.starts, zones.starts, @rows[each]) }
+  @zones = zones
+  @wanted_by_row.grow_to(rows, 0)
 }
 
 // Adds a request that could first be served in the given round, and returns its ticket.

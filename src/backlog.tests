@@ -1,17 +1,18 @@
 // With so few blocks, steps often name the same one.
 type Small = Int where 0 <= it < 3
-type Step = add(Small, Small) | remove(Small, Small)
+type Step = add(Small, Small) | remove(Small, Small) | grow(Small)
 
 data Waiting { block: Block, request: Request }
 
 test "a backlog agrees with a plain list" (steps: List<Step>) {
   // The drives that get no requests put each row in a zone of its own, or two rows in one.
-  rows: List<Size> = each([3, 3, 3], [3, 3, 3, 1], [3, 3, 3, 1, 2])
+  rows: List<Size> = each([3, 3, 3], [3, 3, 3, 1], [3, 3, 3, 1, 2], [3, 0, 0], [0, 1, 2])
   var backlog = Backlog.new(rows), model = List<Waiting>(), added = 0
   for round, step in steps {
     match step {
       :add(drive, row) => {
         block = Block { drive, row }
+        if row >= backlog.rows[drive] { backlog.grow(drive, row + 1) }
         expect backlog.add(block, round) == added
         model.push(Waiting { block, request: Request { ticket: added, first_round: round } })
         added += 1
@@ -23,6 +24,7 @@ test "a backlog agrees with a plain list" (steps: List<Step>) {
         expect backlog.remove(block) == Demand { row, first: expected[0], later: expected[1..] }
         model.retain(each => each.block != block)
       }
+      :grow(drive) => backlog.grow(drive, backlog.rows[drive] + 1)
     }
 
     expect_same(backlog, model)
@@ -41,7 +43,7 @@ fn expect_same(backlog: Backlog, model: [Waiting]) {
   }
 
   for drive in 0..3 {
-    for row in 0..3 {
+    for row in 0..min(3, backlog.rows.max() else 0) {
       is_wanted = model.any(each => each.block == Block { drive, row })
       expect drive_set.has(backlog.wanted_in(row), drive) == is_wanted
     }
@@ -76,4 +78,18 @@ test "demands are still found after the gaps before them are closed" {
   }
 
   expect backlog.size == 0 and backlog.wanted_drives == 0
+}
+
+test "requests keep their order when a drive grows past their rows" {
+  var backlog = Backlog.new([1, 6])
+  for row in [0, 2, 5, 1, 4, 3] { _ = backlog.add(Block { drive: 1, row }, 0) }
+  for (rows, oldest_past_its_end) in [(2, 2), (3, 5), (5, 5)] {
+    backlog.grow(0, rows)
+    var blocks = BlockSet { drives: 0b10 }
+    blocks.pass_over(backlog.zones, Block { drive: 1, row: 0 })
+    expect backlog.oldest_among(blocks)?.row == oldest_past_its_end
+  }
+
+  backlog.grow(0, 9)
+  for row in [0, 2, 5, 1, 4, 3] { expect backlog.remove(backlog.oldest_on(1)).row == row }
 }

@@ -131,6 +131,24 @@ pub inline fn Queue.remove(
   served
 }
 
+// Makes room for more rows, and moves the bookmarks to zones with other starts. A drive's end only
+// moves up, so each search goes on from where the one for that drive's old end stopped.
+pub fn Queue.rezone(edit self, old_starts: [Size], starts: [Size], rows: Size) {
+  proved require old_starts == @starts and are_starts(starts) and rows >= @by_row.size
+  claim @starts == starts and @by_row.size == rows
+  claim identical(@by_row, old @by_row + no_demands(rows - old @by_row.size))
+  claim never panics
+
+  @oldest = starts.map(start => {
+    earlier = try @oldest[old_starts.partition_point(each => each <= start) - 1]
+    first_from(@demands, earlier.at, start)
+  })
+
+  @starts = proof_only(starts)
+  @by_row = proof_only(@by_row + no_demands(rows - @by_row.size))
+  @positions.grow_to(rows, 0)
+}
+
 // Finds the first demand for first_row or a later one. There's none before the index start.
 inline fn first_from(demands: [Demand?], start: Size, first_row: Size) -> Oldest? {
   proved require has_none_before(demands, start, first_row)
