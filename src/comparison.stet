@@ -165,8 +165,8 @@ fn play(layout: Layout, rows: [Size], events: [Event]) -> Outcome {
     prove scheduler.backlog.size <= scheduler.backlog.asked.size < Size.max_items()
     match event {
       :request(block) => _ = scheduler.request(block)
-      :fail_drive(drive) => scheduler.set_working(drive, false)
-      :restore_drive(drive) => scheduler.set_working(drive, true)
+      :fail_drive(drive) => scheduler.fail_drive(drive)
+      :restore_drive(drive) => scheduler.restore_drive(drive)
       :serve_round => outcome.add_round(edit scheduler)
     }
   }

@@ -1,9 +1,10 @@
 // The simulated drives, which hold the data and its parity.
 //
 // Drives may differ in length. Bytes past a drive's end count as zeros, so nothing is padded, and a
-// parity drive is as long as the longest of its data drives.
+// parity drive that's up to date is as long as the longest of its data drives. This module doesn't
+// know which are up to date, so its callers have to prove that of each drive that they read.
 import ./demand { Block }
-import ./drive_set { DriveSet, only }
+import ./drive_set { Drive, DriveSet, only }
 import ./layout { Layout }
 import ./mixing { byte_at, mixed_byte }
 import ./xor { xor_at }
@@ -17,12 +18,13 @@ pub type Drives {
   pub readonly block_size: BlockSize,
   pub readonly data_sizes: List<Size>,  // How many bytes each data drive has.
   contents: List<List<u8>>,
-  pub readonly stored: ProofOnly<List<List<u8>>>,  // The data that the caller gave.
+  pub readonly stored: ProofOnly<List<List<u8>>>,  // The data as last stored or published.
 }
   claim @stored.size == @data_sizes.size == @layout.data_drives
     and @contents.size == @layout.mixes.size
-  claim every drive, bytes in @stored { @contents[drive].size == bytes.size == @data_sizes[drive] }
-  claim every drive, bytes in @contents { holds_mix(bytes, @stored, @layout.mixes[drive]) }
+  claim every drive, bytes in @stored {
+    @contents[drive] == bytes and bytes.size == @data_sizes[drive]
+  }
 
 spec fn holds_mix(bytes: [u8], data: [List<u8>], mix: DriveSet) -> Bool {
   every at: Int { byte_at(bytes, at) == mixed_byte(data, mix, at) }
@@ -42,6 +44,7 @@ pub fn Drives.new(layout: Layout, block_size: BlockSize, take data: List<List<u8
   require data.size == layout.data_drives
   claim result.stored == old data and result.block_size == block_size
   claim identical(result.layout, layout)
+  claim every drive in 0..layout.drives() { result.is_up_to_date(drive) }
 
   parities = parities_of(data, layout.mixes[layout.data_drives..], huge_page_size)
   prove every drive, bytes in data { holds_mix(bytes, data, layout.mixes[drive]) } by {
@@ -124,6 +127,36 @@ fn mix_into(edit out: [u8], data: [List<u8>], mix: DriveSet, start: Size) {
   xor.combine(edit out, pieces, [])
 }
 
+// Overwrites a data drive's bytes from a position on, and updates the working drives that include
+// it. Those are changed by just the bits that differ, so no other data drive is needed.
+pub fn Drives.publish(edit self, drive: Drive, position: Size, bytes: [u8], working: DriveSet) {
+  proved require drive < @stored.size and position <= @data_sizes[drive]
+  claim @stored
+    == (old @stored).with_item_at(drive, overwritten((old @stored)[drive], position, bytes))
+
+  end = position + bytes.size
+  @contents[drive].grow_to(end, 0)
+  var change = copy bytes
+  xor.add_into(edit change, @contents[drive][position..end])
+  @contents[drive][position..end].copy_from(bytes)
+  for parity in @layout.data_drives..@contents.size {
+    if drive_set.has(working, parity) and drive_set.has(@layout.mixes[parity], drive) {
+      @contents[parity].grow_to(end, 0)
+      xor.add_into(edit @contents[parity][position..end], change)
+    }
+  }
+
+  @data_sizes[drive] = @contents[drive].size
+  @stored = proof_only(@stored.with_item_at(drive, @contents[drive]))
+}
+
+// What a drive has once some bytes are published at a position.
+pub spec fn overwritten(before: [u8], position: Int, bytes: [u8]) -> List<u8> {
+  require 0 <= position <= before.size
+
+  before[..position] + bytes + before[min(position + bytes.size, before.size)..]
+}
+
 // Returns how many blocks a data drive has. Its last may be short.
 pub fn Drives.rows(self, drive: Int) -> Size {
   claim every row: Int { @has_block(Block { drive, row }) == (0 <= row < result) }
@@ -148,7 +181,17 @@ pub spec fn Drives.row_counts(self) -> [Size] {
 }
 
 pub spec fn Drives.can_read(self, drive: Int, row: Int) -> Bool {
-  0 <= drive < @layout.mixes.size and 0 <= row * @block_size <= Int.max_value()
+  @is_up_to_date(drive) and 0 <= row * @block_size <= Int.max_value()
+}
+
+pub spec fn Drives.is_up_to_date(self, drive: Int) -> Bool {
+  every at: Int { @is_right_at(drive, at) }
+}
+
+// Whether a drive's byte is the XOR of its data drives' latest bytes there.
+pub spec fn Drives.is_right_at(self, drive: Int, at: Int) -> Bool {
+  0 <= drive < @layout.mixes.size
+    and byte_at(@contents[drive], at) == mixed_byte(@stored, @layout.mixes[drive], at)
 }
 
 pub spec fn Drives.has_block(self, block: Block) -> Bool {

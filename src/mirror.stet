@@ -3,7 +3,7 @@ import ./backlog { Backlog }
 import ./comparison { Comparison, Event }
 import ./demand { Block }
 import ./drive_set { Drive, DriveSet }
-import ./drives { Drives, is_block }
+import ./drives { Drives, is_block, overwritten }
 import ./fetched { Fetched }
 import ./layout { Layout }
 import ./plan { Read, reads_each_drive_once, reads_group }
@@ -22,7 +22,14 @@ pub type Mirror {
   claim identical(@scheduler.groups.layout, @layout) and @scheduler.backlog.rows == @row_counts
   claim identical(@drives.layout, @layout) and @row_counts == @drives.row_counts()
   claim every block: Block { block.is_in(@row_counts) == @drives.has_block(block) }
-  claim every pub method { identical(@drives, old @drives) }
+  claim every pub method { @drives.block_size == old @drives.block_size }
+  claim every pub method except [publish] { @data() == (old self).data() }
+  // A drive can only have a wrong byte in a row that it's known to have missed.
+  claim every drive in 0..@layout.drives() {
+    every at: Int {
+      @drives.is_right_at(drive, at) or (at >= 0 and @has_missed(drive, at / @drives.block_size))
+    }
+  }
   // A ticket keeps its block for good, and one that has been answered never waits again.
   claim every pub method {
     every ticket in 0..(old self).tickets() {
@@ -45,6 +52,9 @@ pub type MirrorError =
   | wrong_data_drive_count(Int)
   | no_such_block(Block)
   | no_such_drive(Int)
+  | not_a_data_drive(Int)
+  | drive_has_failed(Int)
+  | bad_position(Int)
 
 MirrorError is Shown {
   fn text(self) -> Text {
@@ -53,6 +63,9 @@ MirrorError is Shown {
       :wrong_data_drive_count(count) => "the layout doesn't have {count} data drives"
       :no_such_block(block) => "there's no block of data at row {block.row} of drive {block.drive}"
       :no_such_drive(drive) => "there's no drive {drive}"
+      :not_a_data_drive(drive) => "drive {drive} isn't a data drive"
+      :drive_has_failed(drive) => "drive {drive} has failed"
+      :bad_position(position) => "position {position} isn't between 0 and the drive's length"
     }
   }
 }
@@ -71,7 +84,7 @@ pub fn Mirror.new(layout: Layout, block_size: Int, take data: List<List<u8>>) ->
 
   claim if succeeds { result.was_given(data, block_size) }
   claim if succeeds {
-    every drive in 0..layout.drives() { not result.has_failed(drive) }
+    every drive in 0..layout.drives() { result.is_working(drive) }
   }
 
   if block_size < 1 { fail :bad_block_size(block_size) }
@@ -108,18 +121,44 @@ pub fn Mirror.request(edit self, block: Block) -> Int fails MirrorError {
   @scheduler.request(block)
 }
 
+// Overwrites a data drive's bytes from a position on, and grows it if they run past its end.
+// Working parity drives are updated at once, and any other that includes it misses those rows.
+pub fn Mirror.publish(edit self, drive: Int, position: Int, bytes: [u8]) fails MirrorError {
+  spec data = (old self).data()
+  claim succeeds
+    == (0 <= drive < data.size
+      and not (old self).has_failed(drive)
+      and 0 <= position <= data[drive].size)
+  claim if fails { identical(self, old self) }
+  claim if succeeds {
+    @data() == data.with_item_at(drive, overwritten(data[drive], position, bytes))
+  }
+
+  check_publish(@drives.data_sizes, @scheduler.failed(), drive, position)
+  @drives.publish(drive, position, bytes, @scheduler.working)
+  @scheduler.publish(drive, position, position + bytes.size, @drives.block_size)
+  @row_counts[drive] = @drives.rows(drive)
+}
+
+// Returns how many different rows a drive has missed, and not yet caught up.
+pub fn Mirror.rows_behind(self, drive: Int) -> Size fails MirrorError {
+  claim succeeds == (0 <= drive < @layout.drives())
+
+  @scheduler.lag.rows_behind(@check_drive(drive))
+}
+
 // Runs one round, in which each working drive reads at most one piece. It serves the oldest request
 // that can be recovered, and then others until the idle drives can serve no more.
 pub fn Mirror.serve_round(edit self) -> Round {
   claim reads_each_drive_once(result.reads)
   claim every reply in result.replies { (old self).stores(reply.block, reply.bytes) }
-  claim every read in result.reads { not (old self).has_failed(read.drive) }
+  claim every read in result.reads { (old self).is_working(read.drive) }
   claim every drive: Drive { @has_failed(drive) == (old self).has_failed(drive) }
 
   // The reads that it reports are all that it makes, and each reply's group is among them.
   claim Drives.read.calls.size == result.reads.size
   claim every Drives.read(_, drive, row) returned _ { plan.has_read(result.reads, drive, row) }
-  claim before Drives.read(_, drive, _) { not (old self).has_failed(drive) }
+  claim before Drives.read(_, drive, _) { (old self).is_working(drive) }
   claim before Drives.read(_, again, _) { Drives.read(drive: again) never called }
   claim every reply in result.replies { reads_group(result.reads, reply.members, reply.block.row) }
 
@@ -202,16 +241,17 @@ pub fn Mirror.fail_drive(edit self, drive: Int) fails MirrorError {
     @has_failed(each) == ((old self).has_failed(each) or (succeeds and each == drive))
   }
 
-  @scheduler.set_working(@check_drive(drive), false)
+  @scheduler.fail_drive(@check_drive(drive))
 }
 
+// Puts a drive back. If it has missed any rows, it has to catch up before it works again.
 pub fn Mirror.restore_drive(edit self, drive: Int) fails MirrorError {
   claim succeeds == (0 <= drive < @layout.drives())
   claim every each: Drive {
     @has_failed(each) == ((old self).has_failed(each) and not (succeeds and each == drive))
   }
 
-  @scheduler.set_working(@check_drive(drive), true)
+  @scheduler.restore_drive(@check_drive(drive))
 }
 
 // Whether some XOR of the working drives gives the block.
@@ -262,15 +302,37 @@ fn Mirror.check_drive(self, drive: Int) -> Drive fails MirrorError {
   drive
 }
 
+// There's an item of sizes for each data drive, which says how many bytes it has.
+fn check_publish(sizes: [Size], failed: DriveSet, drive: Int, position: Int) fails MirrorError {
+  if not 0 <= drive < sizes.size { fail :not_a_data_drive(drive) }
+  if drive_set.has(failed, drive) { fail :drive_has_failed(drive) }
+  if not 0 <= position <= sizes[drive] { fail :bad_position(position) }
+}
+
 // The claims above are written in terms of these definitions, which are never compiled.
 
-// Whether some bytes are exactly a block of the data that Mirror.new was given.
+// Each data drive's bytes, as last stored or published.
+pub spec fn Mirror.data(self) -> [List<u8>] { @drives.stored }
+
+// Whether some bytes are exactly a block of that data.
 pub spec fn Mirror.stores(self, block: Block, bytes: [u8]) -> Bool {
   is_block(bytes, @drives.stored, @drives.block_size, block)
 }
 
 // A drive that the layout doesn't have counts as failed.
-pub spec fn Mirror.has_failed(self, drive: Int) -> Bool { not has_bit(@scheduler.working, drive) }
+pub spec fn Mirror.has_failed(self, drive: Int) -> Bool {
+  not (@is_working(drive) or @is_catching_up(drive))
+}
+
+pub spec fn Mirror.is_working(self, drive: Int) -> Bool { has_bit(@scheduler.working, drive) }
+
+pub spec fn Mirror.is_catching_up(self, drive: Int) -> Bool {
+  has_bit(@scheduler.catching_up, drive)
+}
+
+pub spec fn Mirror.has_missed(self, drive: Int, row: Int) -> Bool {
+  @scheduler.lag.has_missed(drive, row)
+}
 
 pub spec fn Mirror.was_given(self, data: [List<u8>], block_size: Int) -> Bool {
   @drives.stored == data and @drives.block_size == block_size

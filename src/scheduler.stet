@@ -3,7 +3,9 @@
 import ./backlog { Backlog, has_row }
 import ./demand { Asked, Block }
 import ./drive_set { Drive, DriveSet, first_drives, is_below, max_drives, members, only }
+import ./drives { BlockSize }
 import ./groups { Groups }
+import ./lag { Lag }
 import ./layout { Layout }
 import ./plan { Pick, Plan }
 import ./recovery { can_give, ended_by, gives }
@@ -14,10 +16,12 @@ part proofs/scheduler
 pub type Scheduler {
   pub readonly groups: Groups,
   pub readonly backlog: Backlog,
+  pub readonly lag: Lag,
   pub readonly working: DriveSet,
-  pub readonly recoverable: BlockSet,  // The blocks that the working ones can recover.
-  pub readonly round: Int = 0,         // The latest round's number. The first is 1.
-  pub readonly plan: Plan,             // What the latest round served.
+  pub readonly catching_up: DriveSet = 0,  // A drive that's in neither set has failed.
+  pub readonly recoverable: BlockSet,      // The blocks that the working ones can recover.
+  pub readonly round: Int = 0,             // The latest round's number. The first is 1.
+  pub readonly plan: Plan,                 // What the latest round served.
 }
   claim is_below(@working, @groups.layout.mixes.size) and @round >= 0
   claim @backlog.rows.size == @groups.layout.data_drives
@@ -27,6 +31,8 @@ pub type Scheduler {
       @recoverable.covers(@backlog.zones.starts, block) == @can_give(@working, block)
     }
   }
+  claim @lag.drives() == @groups.layout.mixes.size
+  claim @working & @lag.behind == 0 and @catching_up & ~@lag.behind == 0
   claim every asked in @backlog.asked { 1 <= asked.first_round <= @round + 1 }
 
 // There's an item of rows for each data drive, which says how many blocks it has.
@@ -40,7 +46,8 @@ pub fn Scheduler.new(layout: Layout, rows: [Size]) -> Scheduler {
   backlog = Backlog.new(rows)
   var groups = Groups.new(layout)
   recoverable = recoverable_blocks(edit groups, backlog.zones, working)
-  Scheduler { groups, backlog, working, recoverable, plan: Plan.new(working) }
+  lag = Lag.new(layout.drives())
+  Scheduler { groups, backlog, lag, working, recoverable, plan: Plan.new(working) }
 }
 
 // Adds a request, and returns its ticket.
@@ -55,8 +62,47 @@ pub inline fn Scheduler.request(edit self, block: Block) -> Int {
   @backlog.add(block, round_after(@round))
 }
 
-pub fn Scheduler.set_working(edit self, drive: Drive, is_working: Bool) {
+// Notes a publish of a data drive's bytes from start up to, but not including, end.
+pub fn Scheduler.publish(edit self, drive: Drive, start: Size, end: Size, block_size: BlockSize) {
+  proved require drive < @backlog.rows.size and start <= end
+
+  if start == end { return }
+  (first_row, end_row) = (start / block_size, end.ceil_div(block_size))
+  if end_row > @backlog.rows[drive] {
+    @backlog.grow(drive, end_row)
+    @recoverable = recoverable_blocks(edit @groups, @backlog.zones, @working)
+  }
+
+  mixes = @groups.layout.mixes
+  for parity in @groups.layout.data_drives..mixes.size {
+    if drive_set.has(mixes[parity], drive) and not drive_set.has(@working, parity) {
+      @lag.miss(parity, first_row, end_row)
+    }
+  }
+}
+
+pub fn Scheduler.fail_drive(edit self, drive: Drive) {
   proved require drive < @groups.layout.mixes.size
+
+  @catching_up &= ~only(drive)
+  @set_working(drive, false)
+}
+
+pub fn Scheduler.restore_drive(edit self, drive: Drive) {
+  proved require drive < @groups.layout.mixes.size
+
+  if drive_set.has(@lag.behind, drive) {
+    @catching_up |= only(drive)
+  } else {
+    @set_working(drive, true)
+  }
+}
+
+pub fn Scheduler.failed(self) -> DriveSet { ~(@working | @catching_up) }
+
+fn Scheduler.set_working(edit self, drive: Drive, is_working: Bool) {
+  proved require drive < @groups.layout.mixes.size
+  proved require not (is_working and has_bit(@lag.behind, drive))
   claim every other: Drive {
     has_bit(@working, other)
       == if other == drive { is_working } else { has_bit(old @working, other) }

@@ -38,7 +38,7 @@ test "one read answers everyone who wants the same block" {
 
 test "a fetched piece serves a request from far back in its queue" {
   var scheduler = scheduler_for(Layout.simplex(2))
-  scheduler.set_working(0, false)
+  scheduler.fail_drive(0)
   scheduler.request_all([(0, 9), (1, 0), (1, 1), (1, 9)])
   expect scheduler.served() == [(0, 9), (1, 9)]
   expect scheduler.read_count() == 2
@@ -52,33 +52,33 @@ test "a group doesn't take a drive that has a request of its own" {
 
 test "the oldest request takes a popular drive if it needs to" {
   var scheduler = scheduler_for(Layout.simplex(2))
-  scheduler.set_working(1, false)
+  scheduler.fail_drive(1)
   scheduler.request_all([(1, 9), (0, 0), (0, 1), (0, 2)])
   expect scheduler.served() == [(1, 9)]
 }
 
 test "a request that can't be recovered holds nobody up, and keeps its place" {
   var scheduler = scheduler_for(Layout.simplex(2))
-  scheduler.set_working(0, false)
-  scheduler.set_working(2, false)
+  scheduler.fail_drive(0)
+  scheduler.fail_drive(2)
   scheduler.request_all([(0, 0), (1, 1)])
   expect scheduler.served() == [(1, 1)]
   expect not scheduler.has_work() and scheduler.waiting() == 1
 
   scheduler.request_all([(1, 2)])
-  scheduler.set_working(2, true)
+  scheduler.restore_drive(2)
   expect scheduler.served() == [(0, 0)]
 }
 
 test "a request that can't be recovered doesn't hide one for a later row of its drive that can" {
   var scheduler = Scheduler.new(Layout.simplex(3), [30, 10, 20])
-  for drive in 0..6 { scheduler.set_working(drive, false) }
+  for drive in 0..6 { scheduler.fail_drive(drive) }
   scheduler.request_all([(0, 9), (0, 19), (0, 21), (0, 20)])
   expect scheduler.served() == [(0, 21)]
   expect scheduler.served() == [(0, 20)]
   expect not scheduler.has_work()
 
-  scheduler.set_working(2, true)
+  scheduler.restore_drive(2)
   expect scheduler.served() == [(0, 19)]
   expect not scheduler.has_work() and scheduler.waiting() == 1
 }

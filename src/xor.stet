@@ -41,6 +41,14 @@ pub fn combine(edit out: [u8], pieces: [[u8]], upcoming: [[u8]]) {
   }
 }
 
+// XORs a piece into as many bytes.
+pub simd fn add_into(edit out: [u8], piece: [u8]) {
+  require piece.size == out.size
+  claim every at, byte in out { byte == (old out)[at] ^ piece[at] }
+
+  for at in 0..out.size { out[at] ^= piece[at] }
+}
+
 pub spec fn xor_at(pieces: [[u8]], at: Int) -> u8 {
   last = pieces.last() else return 0
   xor_at(pieces[..pieces.size - 1], at) ^ byte_at(last, at)

@@ -1,0 +1,52 @@
+// The rows that each drive has missed, because they were published while it wasn't working.
+import ./drive_set { Drive, DriveSet, max_drives, only }
+import ./row_set { RowSet }
+
+pub type Lag {
+  missed: List<RowSet>,
+  pub readonly behind: DriveSet = 0,  // The drives that have missed any.
+}
+  claim @missed.size <= max_drives
+  claim every drive in 0..max_drives { has_bit(@behind, drive) == (@count(drive) > 0) }
+
+pub fn Lag.new(drives: Size) -> Lag {
+  proved require drives <= max_drives
+  claim result.drives() == drives and result.behind == 0
+
+  Lag { missed: List.filled(drives, RowSet.new()) }
+}
+
+pub fn Lag.rows_behind(self, drive: Drive) -> Size {
+  proved require drive < @drives()
+  claim result == @count(drive)
+
+  @missed[drive].size()
+}
+
+// Notes that a drive missed the rows from first up to, but not including, end.
+pub fn Lag.miss(edit self, drive: Drive, first: Size, end: Size) {
+  proved require drive < @drives() and first < end
+  claim @drives() == (old self).drives() and @behind == old @behind | (u64(1) << drive)
+  claim every each: Int {
+    every row: Int {
+      @has_missed(each, row)
+        == ((old self).has_missed(each, row) or (each == drive and first <= row < end))
+    }
+  }
+
+  claim never panics
+
+  @missed[drive].add_range(first, end)
+  @behind |= only(drive)
+}
+
+pub spec fn Lag.drives(self) -> Int { @missed.size }
+
+pub spec fn Lag.has_missed(self, drive: Int, row: Int) -> Bool {
+  0 <= drive < @missed.size and @missed[drive].has(row)
+}
+
+// How many rows a drive has missed.
+pub spec fn Lag.count(self, drive: Int) -> Int {
+  if 0 <= drive < @missed.size { @missed[drive].size() } else { 0 }
+}
