@@ -5,6 +5,7 @@
 
 pub module
 
+import ./src/catch_up
 import ./src/comparison
 import ./src/demand
 import ./src/drive_set
@@ -24,6 +25,7 @@ pub type Block = demand.Block
 pub type Round = mirror.Round
 pub type Reply = reply.Reply
 pub type Read = plan.Read
+pub type CaughtUp = catch_up.CaughtUp
 
 pub type Event = comparison.Event
 pub type Comparison = comparison.Comparison

@@ -1,8 +1,9 @@
 // The simulated drives, which hold the data and its parity.
 //
 // Drives may differ in length. Bytes past a drive's end count as zeros, so nothing is padded, and a
-// parity drive that's up to date is as long as the longest of its data drives. This module doesn't
-// know which are up to date, so its callers have to prove that of each drive that they read.
+// parity drive that's up to date is at least as long as each of its data drives. This module
+// doesn't know which are up to date, so its callers have to prove that of each drive that they
+// read.
 import ./demand { Block }
 import ./drive_set { Drive, DriveSet, only }
 import ./layout { Layout }
@@ -150,6 +151,17 @@ pub fn Drives.publish(edit self, drive: Drive, position: Size, bytes: [u8], work
   @stored = proof_only(@stored.with_item_at(drive, @contents[drive]))
 }
 
+// Overwrites a parity drive's piece of a row.
+pub fn Drives.repair(edit self, drive: Drive, row: Int, piece: [u8]) {
+  proved require drive >= @stored.size and @has_row(row) and @is_piece(drive, row, piece)
+
+  start = row * @block_size
+  edit bytes = @contents[drive]
+  bytes.grow_to(start + piece.size, 0)
+  size = min(@block_size, bytes.size - start)
+  xor.combine(edit bytes[start..start + size], [piece], [])
+}
+
 // What a drive has once some bytes are published at a position.
 pub spec fn overwritten(before: [u8], position: Int, bytes: [u8]) -> List<u8> {
   require 0 <= position <= before.size
@@ -198,6 +210,10 @@ pub spec fn Drives.has_block(self, block: Block) -> Bool {
   0 <= block.drive < @stored.size
     and block.row >= 0
     and block.row * @block_size < @stored[block.drive].size
+}
+
+pub spec fn Drives.has_row(self, row: Int) -> Bool {
+  any drive in 0..@stored.size { @has_block(Block { drive, row }) }
 }
 
 pub spec fn Drives.is_piece(self, drive: Int, row: Int, bytes: [u8]) -> Bool {

@@ -1,10 +1,11 @@
 // The pieces that one round reads, and the XOR that puts its blocks back together from them.
+import ./catch_up { Repair }
 import ./demand { Block }
 import ./drive_set { Drive, DriveSet, max_drives }
 import ./drives { BlockSize, Drives, is_block }
 import ./mixing { byte_at, mixed_byte }
 import ./plan { Pick, Read, has_read, reads_each_drive_once, reads_group }
-import ./recovery { ended_by, gives, mix_of }
+import ./recovery { ended_by, gives, gives_piece, mix_of }
 import ./xor { xor_at }
 
 // This has no way back to the drives, so a block can only be made from what was read.
@@ -65,12 +66,17 @@ pub fn Fetched.rebuild(self, picks: [Pick], edit buffers: List<Frozen<List<u8>>>
   if picks.is_empty() { return }
   while buffers.size < picks.size { buffers.push(Frozen.of([])) }
   var pieces = List<[u8]>(), upcoming = List<[u8]>()
-  @gather(picks[0], edit upcoming)
+  @gather(picks[0].group, picks[0].block.row, edit upcoming)
   for at, Pick { block, .. } in picks {
     invariant at == picks.size or @add_up_to(upcoming, picks[at].block)
 
     swap(edit pieces, edit upcoming)
-    if at + 1 < picks.size { @gather(picks[at + 1], edit upcoming) } else { upcoming.clear() }
+    if picks.get(at + 1) is some(next) {
+      @gather(next.group, next.block.row, edit upcoming)
+    } else {
+      upcoming.clear()
+    }
+
     size = min(@block_size, @data_sizes[block.drive] - block.row * @block_size)
     proof mixing.lone_drive_is_itself(@drives.stored, block.drive)
     buffers[at].edit_value(bytes => {
@@ -80,38 +86,56 @@ pub fn Fetched.rebuild(self, picks: [Pick], edit buffers: List<Frozen<List<u8>>>
   }
 }
 
-// Replaces pieces with those of a pick's group.
-inline fn Fetched.gather(self, pick: Pick, edit pieces: List<[u8]>) {
+// Returns the piece that a drive has missed.
+pub fn Fetched.piece_for(self, repair: Repair) -> List<u8> {
+  proved require @can_repair(repair)
+  claim @drives.is_piece(repair.drive, repair.row, result)
+
+  var pieces = List<[u8]>()
+  @gather(repair.group, repair.row, edit pieces)
+  var bytes = List.filled(pieces.map(piece => piece.size).max() else 0, u8(0))
+  xor.combine(edit bytes, pieces, [])
+  bytes
+}
+
+// Replaces pieces with a group's pieces of a row.
+inline fn Fetched.gather(self, group: DriveSet, row: Int, edit pieces: List<[u8]>) {
   from self
-  proved require @can_rebuild(pick)
-  claim @add_up_to(pieces, pick.block)
+  proved require @drives.has_row(row) and reads_group(@reads, group, row)
+  claim gives_mix(
+    pieces,
+    @drives.stored,
+    mix_of(@drives.layout.mixes, group) & ~ended_by(@drives.row_counts(), row),
+    row * @block_size,
+    @block_size,
+  )
   claim terminates
 
-  spec start = pick.block.row * @block_size
+  spec start = row * @block_size
   spec mixes = @drives.layout.mixes
   spec var mix: DriveSet = 0
-  var rest = pick.group
+  var rest = group
   pieces.clear()
   prove 0 <= start and start + @block_size <= Int.max_value()
   proof mixing.empty_mix_is_zeros(@drives.stored)
   while rest != 0 {
     // The pieces so far XOR to the bytes of their drives' combined mix.
     invariant gives_mix(pieces, @drives.stored, mix, start, @block_size)
-    invariant rest & ~pick.group == 0 and mix ^ mix_of(mixes, rest) == mix_of(mixes, pick.group)
+    invariant rest & ~group == 0 and mix ^ mix_of(mixes, rest) == mix_of(mixes, group)
     decreases rest
 
     drive = drive_set.lowest(rest)
-    prove has_bit(pick.group, drive)
-    prove @drives.is_piece(drive, pick.block.row, @pieces[drive])
+    prove has_bit(group, drive)
+    prove @drives.is_piece(drive, row, @pieces[drive])
     proof recovery.mix_of_lowest_and_rest(mixes, rest)
-    proof add_piece(@drives, pieces, mix, pick.block.row, drive, @pieces[drive])
+    proof add_piece(@drives, pieces, mix, row, drive, @pieces[drive])
     pieces.push(@pieces[drive])
     spec mix ^= mixes[drive]
     rest &= rest - 1
   }
 
   proof recovery.mix_of_nothing(mixes)
-  proof drop_ended(@drives, mix, pick.block.row)
+  proof drop_ended(@drives, mix, row)
 }
 
 // Whether a pick's block exists, its group gives it, and all of that group's pieces were read.
@@ -119,6 +143,19 @@ pub spec fn Fetched.can_rebuild(self, pick: Pick) -> Bool {
   @drives.has_block(pick.block)
     and gives(@drives.layout.mixes, @drives.row_counts(), pick.group, pick.block)
     and reads_group(@reads, pick.group, pick.block.row)
+}
+
+// The same, for a row that a drive catches up.
+pub spec fn Fetched.can_repair(self, repair: Repair) -> Bool {
+  @drives.has_row(repair.row)
+    and gives_piece(
+      @drives.layout.mixes,
+      @drives.row_counts(),
+      repair.group,
+      repair.drive,
+      repair.row,
+    )
+    and reads_group(@reads, repair.group, repair.row)
 }
 
 // Whether the XOR of some pieces is a block of the data.

@@ -23,6 +23,14 @@ pub fn Lag.rows_behind(self, drive: Drive) -> Size {
   @missed[drive].size()
 }
 
+pub fn Lag.lowest_missed(self, drive: Drive) -> Size {
+  proved require has_bit(@behind, drive)
+  claim @is_lowest_missed(drive, result)
+  claim never panics
+
+  @missed[drive].lowest() else panic("a drive that's behind has missed a row")
+}
+
 // Notes that a drive missed the rows from first up to, but not including, end.
 pub fn Lag.miss(edit self, drive: Drive, first: Size, end: Size) {
   proved require drive < @drives() and first < end
@@ -38,6 +46,19 @@ pub fn Lag.miss(edit self, drive: Drive, first: Size, end: Size) {
 
   @missed[drive].add_range(first, end)
   @behind |= only(drive)
+}
+
+// Notes that a drive got its lowest missed row.
+pub fn Lag.catch_up(edit self, drive: Drive) {
+  proved require has_bit(@behind, drive)
+  claim never panics
+
+  @missed[drive].remove_lowest()
+  if @missed[drive].size() == 0 { @behind &= ~only(drive) }
+}
+
+pub spec fn Lag.is_lowest_missed(self, drive: Int, row: Int) -> Bool {
+  @has_missed(drive, row) and every other: Int { other >= row or not @has_missed(drive, other) }
 }
 
 pub spec fn Lag.drives(self) -> Int { @missed.size }

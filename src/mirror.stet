@@ -1,12 +1,13 @@
 // Joins the scheduler to the drives, and checks what callers pass in.
 import ./backlog { Backlog }
+import ./catch_up { CaughtUp, Repair }
 import ./comparison { Comparison, Event }
 import ./demand { Block }
 import ./drive_set { Drive, DriveSet }
 import ./drives { Drives, is_block, overwritten }
 import ./fetched { Fetched }
 import ./layout { Layout }
-import ./plan { Read, reads_each_drive_once, reads_group }
+import ./plan { Pick, Read, reads_each_drive_once, reads_group }
 import ./recovery
 import ./reply { Reply, answers_each_once, has_ticket }
 import ./scheduler { Scheduler }
@@ -70,8 +71,13 @@ MirrorError is Shown {
   }
 }
 
-// What one round read and served. The first round's number is 1.
-pub data Round { number: Int, reads: List<Read>, replies: List<Reply> }
+// What one round read, served and caught up. The first round's number is 1.
+pub data Round {
+  number: Int,
+  reads: List<Read>,
+  replies: List<Reply>,
+  caught_up: List<CaughtUp> = [],
+}
 
 // Stores data, which has the bytes of each of the layout's data drives. Those may differ in length.
 // Each is cut into blocks, of which the last may be short.
@@ -148,7 +154,8 @@ pub fn Mirror.rows_behind(self, drive: Int) -> Size fails MirrorError {
 }
 
 // Runs one round, in which each working drive reads at most one piece. It serves the oldest request
-// that can be recovered, and then others until the idle drives can serve no more.
+// that can be recovered, and then others until the idle drives can serve no more. What's left
+// goes to the drives that are catching up.
 pub fn Mirror.serve_round(edit self) -> Round {
   claim reads_each_drive_once(result.reads)
   claim every reply in result.replies { (old self).stores(reply.block, reply.bytes) }
@@ -209,10 +216,11 @@ pub fn Mirror.serve_round(edit self) -> Round {
   @scheduler.next_round()
   proof scheduler.unserved_still_wait(before, @scheduler.plan.picks, @scheduler.backlog)
   number = @scheduler.round
+  var reads = @scheduler.plan.reads()
+  repairs = @scheduler.end_round(edit reads)
   picks = @scheduler.plan.picks
-  reads = @scheduler.plan.reads()
   prove every pick in picks { @drives.has_block(pick.block) }
-  Fetched.new(@drives, reads).rebuild(picks, edit @buffers)
+  carry_out(edit @drives, reads, picks, repairs, edit @buffers)
   replies = reply.replies_to(picks, @buffers, number, before)
   prove every block: Block {
     if @could_add(block, reads) { @scheduler.can_still_serve(block) }
@@ -220,11 +228,26 @@ pub fn Mirror.serve_round(edit self) -> Round {
     plan.spare_drives_are_usable(@scheduler.plan, reads, block.row)
   }
 
-  Round { number, reads, replies }
+  caught_up = repairs.map(repair => CaughtUp { drive: repair.drive, row: repair.row })
+  Round { number, reads, replies, caught_up }
 }
 
-// Whether the next round would serve anything. Loop on this and not on waiting(), which also counts
-// the requests that have to wait for a drive to be restored.
+// Makes a round's reads, puts each pick's block in a buffer, and writes the rows that catch up.
+inline fn carry_out(
+  edit drives: Drives,
+  reads: [Read],
+  picks: [Pick],
+  repairs: [Repair],
+  edit buffers: List<Frozen<List<u8>>>,
+) {
+  fetched = Fetched.new(drives, reads)
+  fetched.rebuild(picks, edit buffers)
+  pieces = repairs.map(repair => fetched.piece_for(repair))
+  for at, repair in repairs { drives.repair(repair.drive, repair.row, pieces[at]) }
+}
+
+// Whether the next round would serve a request or catch up a row. Loop on this and not on
+// waiting(), which also counts the requests that have to wait for a drive to be restored.
 pub fn Mirror.has_work(self) -> Bool {
   claim result == any ticket: Int { @is_recoverable_request(ticket) }
 

@@ -21,6 +21,29 @@ pub spec fn gives(mixes: [DriveSet], rows: [Size], group: DriveSet, block: Block
     and mix_of(mixes, group) & ~ended_by(rows, block.row) == u64(1) << block.drive
 }
 
+// Whether any XOR at all of some drives gives another's piece of a row.
+pub spec fn can_give_piece(
+  mixes: [DriveSet],
+  rows: [Size],
+  drives: DriveSet,
+  target: Int,
+  row: Int,
+) -> Bool {
+  any group: DriveSet {
+    group & ~drives == 0 and gives_piece(mixes, rows, group, target, row)
+  }
+}
+
+pub spec fn gives_piece(
+  mixes: [DriveSet],
+  rows: [Size],
+  group: DriveSet,
+  target: Int,
+  row: Int,
+) -> Bool {
+  0 <= target < mixes.size and (mix_of(mixes, group) ^ mixes[target]) & ~ended_by(rows, row) == 0
+}
+
 // The data drives that are too short to have a row.
 pub spec fn ended_by(rows: [Size], row: Int) -> DriveSet {
   opaque
@@ -41,6 +64,11 @@ pub spec fn ended_by(rows: [Size], row: Int) -> DriveSet {
 // Whether any XOR at all of some drives gives a data drive.
 pub spec fn can_recover(mixes: [DriveSet], drives: DriveSet, target: Int) -> Bool {
   any group: DriveSet { group & ~drives == 0 and recovers(mixes, group, target) }
+}
+
+// Whether any XOR at all of some drives has this mix.
+pub spec fn can_mix(mixes: [DriveSet], drives: DriveSet, mix: DriveSet) -> Bool {
+  any group: DriveSet { group & ~drives == 0 and mix_of(mixes, group) == mix }
 }
 
 pub spec fn recovers(mixes: [DriveSet], group: DriveSet, target: Int) -> Bool {

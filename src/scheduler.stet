@@ -1,13 +1,14 @@
 // Decides which requests each round serves, and from which drives. It never touches a block's
 // bytes.
 import ./backlog { Backlog, has_row }
+import ./catch_up { Repair }
 import ./demand { Asked, Block }
 import ./drive_set { Drive, DriveSet, first_drives, is_below, max_drives, members, only }
 import ./drives { BlockSize }
 import ./groups { Groups }
 import ./lag { Lag }
 import ./layout { Layout }
-import ./plan { Pick, Plan }
+import ./plan { Pick, Plan, Read }
 import ./recovery { can_give, ended_by, gives }
 import ./zones { BlockSet, Zones }
 
@@ -161,8 +162,14 @@ fn recoverable_blocks(edit groups: Groups, zones: Zones, working: DriveSet) -> B
 
 pub fn Scheduler.waiting(self) -> Size { @backlog.size }
 
-// Whether the next round would serve anything.
+// Whether the next round would serve a request or catch up a row.
 pub fn Scheduler.has_work(self) -> Bool {
+  @can_serve()
+    or catch_up.can_repair_any(@groups.layout, @backlog.rows, @lag, @catching_up, @working)
+}
+
+// Whether the next round would serve a request.
+pub fn Scheduler.can_serve(self) -> Bool {
   claim result == any ticket: Int { @backlog.is_waiting_for(ticket, @recoverable) }
   claim never panics
 
@@ -175,7 +182,7 @@ pub fn Scheduler.has_work(self) -> Bool {
 // Returns how many drives the latest round read.
 pub fn Scheduler.read_count(self) -> Int { @plan.busy.count_ones() }
 
-// Plans the next round, and takes what it serves out of the backlog.
+// Plans the next round's requests, and takes them out of the backlog. end_round has to follow.
 pub fn Scheduler.next_round(edit self) {
   claim @working == old @working and @round == old @round + 1
   claim @has_planned_from(old @backlog)
@@ -183,7 +190,7 @@ pub fn Scheduler.next_round(edit self) {
     if (old @backlog).is_oldest_among(ticket, @recoverable) { not @backlog.is_waiting(ticket) }
   }
 
-  claim (@backlog.size < old @backlog.size) == (old self).has_work()
+  claim (@backlog.size < old @backlog.size) == (old self).can_serve()
   claim every block: Block { @is_done_with(block) }
   claim never panics except [round_after]
   claim terminates
@@ -204,6 +211,22 @@ pub fn Scheduler.next_round(edit self) {
   @serve_by_age(before)
   prove every block: Block { @plan.is_open(block.row) or @is_done_with(block) }
   @serve_open_rows(before)
+}
+
+// Gives what the round's requests have left to the drives that are catching up, and puts those that
+// finish back to work. It's given the plan's reads, and adds its own.
+pub fn Scheduler.end_round(edit self, edit reads: List<Read>) -> List<Repair> {
+  repairs =
+    catch_up.choose_repairs(@groups.layout, @backlog.rows, @lag, @catching_up, @working, edit reads)
+  for Repair { drive, .. } in repairs {
+    @lag.catch_up(drive)
+    if not drive_set.has(@lag.behind, drive) {
+      @catching_up &= ~only(drive)
+      @set_working(drive, true)
+    }
+  }
+
+  repairs
 }
 
 // This panics if an Int can't count the rounds, which would take centuries.

@@ -1,6 +1,6 @@
 // Works out what a set of drives can recover, by Gaussian elimination with XOR as addition.
 import ./drive_set { Drive, DriveSet, is_below, lowest, max_drives, members, only }
-import ./recovery { are_data_drives, can_recover, mix_of, recovers }
+import ./recovery { are_data_drives, can_mix, can_recover, mix_of, recovers }
 
 part proofs/span
 
@@ -100,7 +100,15 @@ pub fn Span.group_for(self, target: Drive) -> DriveSet? {
   claim if result is some(group) { group & ~@added == 0 and recovers(@mixes, group, target) }
   claim (result is not none) == can_recover(@mixes, @added, target)
 
-  rest = @reduce(Recipe { mix: only(target), group: 0 })
+  @group_for_mix(only(target))
+}
+
+// Returns a group of the added drives whose XOR has this mix, if there is one.
+pub inline fn Span.group_for_mix(self, mix: DriveSet) -> DriveSet? {
+  claim if result is some(group) { group & ~@added == 0 and mix_of(@mixes, group) == mix }
+  claim (result is not none) == can_mix(@mixes, @added, mix)
+
+  rest = @reduce(Recipe { mix, group: 0 })
   prove every group: DriveSet {
     if group & ~@added == 0 { residue(@basis, mix_of(@mixes, group) & ~@known) == 0 }
   } by {
@@ -108,7 +116,7 @@ pub fn Span.group_for(self, target: Drive) -> DriveSet? {
   }
 
   prove if rest.mix == 0 {
-    rest.group & ~@added == 0 and recovers(@mixes, rest.group, target)
+    rest.group & ~@added == 0 and mix_of(@mixes, rest.group) == mix
   }
 
   if rest.mix == 0 { rest.group } else { none }

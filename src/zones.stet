@@ -41,7 +41,7 @@ pub fn Zones.new(rows: [Size]) -> Zones {
   Zones { ended: starts.map(start => drives_ended_by(rows, start)), starts, rows: proof_only(rows) }
 }
 
-fn drives_ended_by(rows: [Size], row: Int) -> DriveSet {
+pub fn drives_ended_by(rows: [Size], row: Int) -> DriveSet {
   require rows.size <= max_drives
   claim result == ended_by(rows, row)
 

@@ -16,6 +16,12 @@ fn texts(round: Round) -> List<Text> { round.replies.map(reply => reply.bytes.ut
 
 fn groups(round: Round) -> List<List<Int>> { round.replies.map(reply => reply.group()) }
 
+fn reads(round: Round) -> List<(Int, Int)> { round.reads.map(read => (Int(read.drive), read.row)) }
+
+fn caught_up(round: Round) -> List<(Int, Int)> {
+  round.caught_up.map(each => (Int(each.drive), each.row))
+}
+
 test "a publish overwrites and grows a drive, for requests that wait but not replies that are held" {
   var mirror = mirror_of("aaaabb", "cccc")
   ask(edit mirror, 0, 0)
@@ -90,8 +96,118 @@ test "a drive that's restored while it's behind isn't read, even for a row that 
 test "a block may be larger than any drive" {
   var mirror = Mirror.new(Layout.simplex(2), Int.max_value(), [[], []])
   mirror.publish(0, 0, "ab")
+  mirror.fail_drive(2)
   mirror.publish(0, 2, "c")
+  mirror.restore_drive(2)
+  expect caught_up(mirror.serve_round()) == [(2, 0)]
   mirror.fail_drive(0)
   ask(edit mirror, 0, 0)
   expect texts(mirror.serve_round()) == ["abc"]
+}
+
+test "a drive catches up from idle drives and fetched pieces, a row at a time" {
+  var mirror = mirror_of("aaaabbbbcccc", "ddddeeeeffff")
+  mirror.fail_drive(2)
+  mirror.publish(0, 3, "XY")
+  mirror.publish(1, 4, "Z")
+  expect mirror.rows_behind(2) == 2
+
+  mirror.restore_drive(2)
+  ask(edit mirror, 0, 2)
+  first = mirror.serve_round()
+  expect reads(first) == [(0, 2)] and caught_up(first) == []
+
+  ask(edit mirror, 0, 0)
+  second = mirror.serve_round()
+  expect reads(second) == [(0, 0), (1, 0)] and texts(second) == ["aaaX"]
+  expect caught_up(second) == [(2, 0)] and mirror.has_work()
+
+  third = mirror.serve_round()
+  expect third.reads.size == 2 and texts(third) == [] and caught_up(third) == [(2, 1)]
+  expect not mirror.has_work()
+
+  mirror.fail_drive(1)
+  ask(edit mirror, 1, 1)
+  expect texts(mirror.serve_round()) == ["Zeee"]
+}
+
+test "there's no work while a missed row can't be made" {
+  var mirror = mirror_of("aaaabbbbcccc", "ddddeeeeffff")
+  mirror.fail_drive(2)
+  mirror.publish(0, 0, "X")
+  mirror.fail_drive(0)
+  mirror.restore_drive(2)
+  for row in [0, 2] {
+    ask(edit mirror, 0, row)
+    expect not mirror.can_recover(Block { drive: 0, row })
+  }
+
+  expect not mirror.has_work() and reads(mirror.serve_round()) == []
+
+  mirror.restore_drive(0)
+  (second, third) = (mirror.serve_round(), mirror.serve_round())
+  expect texts(second) == ["Xaaa"] and caught_up(second) == [(2, 0)]
+  expect texts(third) == ["cccc"] and third.replies[0].waited == 3
+}
+
+test "a failed drive isn't needed to catch up a row past its end" {
+  var mirror = mirror_of("aaaa", "bbbb")
+  mirror.fail_drive(2)
+  mirror.publish(0, 4, "cc")
+  mirror.fail_drive(1)
+  mirror.restore_drive(2)
+  ask(edit mirror, 1, 0)
+  expect not mirror.can_recover(Block { drive: 1, row: 0 }) and mirror.has_work()
+
+  (first, second) = (mirror.serve_round(), mirror.serve_round())
+  expect reads(first) == [(0, 1)] and texts(first) == [] and caught_up(first) == [(2, 1)]
+  expect texts(second) == ["bbbb"] and groups(second) == [[0, 2]]
+}
+
+test "several drives catch up in one round, and miss publishes while they do" {
+  var mirror = Mirror.new(Layout.simplex(3), 4, List.filled(3, copy "12345678".bytes))
+  for drive in [3, 5, 6] { mirror.fail_drive(drive) }
+  mirror.publish(0, 0, "abcdefgh")
+  expect behind(mirror, [3, 5, 6]) == [2, 0, 2]
+
+  for drive in [3, 5, 6] { mirror.restore_drive(drive) }
+  expect caught_up(mirror.serve_round()) == [(3, 0), (6, 0)]
+  mirror.publish(2, 0, "x")
+  expect behind(mirror, [3, 5, 6]) == [1, 0, 2]
+  expect caught_up(mirror.serve_round()) == [(3, 1), (6, 0)]
+  expect caught_up(mirror.serve_round()) == [(6, 1)]
+  expect not mirror.has_work()
+}
+
+test "failing a drive again stops its catching up, and keeps its progress" {
+  var mirror = mirror_of("aaaabbbb", "ccccdddd")
+  mirror.fail_drive(2)
+  mirror.publish(0, 0, "AAAABBBB")
+  mirror.restore_drive(2)
+  expect caught_up(mirror.serve_round()) == [(2, 0)]
+  mirror.fail_drive(2)
+  expect not mirror.has_work() and reads(mirror.serve_round()) == [] and mirror.rows_behind(2) == 1
+  mirror.restore_drive(2)
+  expect caught_up(mirror.serve_round()) == [(2, 1)]
+}
+
+test "a drive only tries its lowest missed row, even if a later one could be made" {
+  var mirror = mirror_of("aaaabbbb", "cccc")
+  mirror.fail_drive(2)
+  mirror.publish(0, 0, "AAAABBBB")
+  mirror.fail_drive(1)
+  mirror.restore_drive(2)
+  expect not mirror.has_work()
+  ask(edit mirror, 0, 1)
+  expect caught_up(mirror.serve_round()) == [] and mirror.rows_behind(2) == 2
+}
+
+test "a drive that has just caught up isn't read for another in the same round" {
+  var mirror = Mirror.new(Layout.custom(1, [[0], [0]]), 4, [copy "aaaabbbb".bytes])
+  mirror.fail_drive(2)
+  mirror.publish(0, 0, "A")
+  mirror.fail_drive(1)
+  mirror.publish(0, 4, "B")
+  for drive in [1, 2] { mirror.restore_drive(drive) }
+  expect caught_up(mirror.serve_round()) == [(1, 1)]
 }
