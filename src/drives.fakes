@@ -9,3 +9,6 @@ pub fn spoil(edit drives: Drives, edit rng: Rng, is_spoiled: fn(Int, Int) -> Boo
     }
   }
 }
+
+// Lets a test look at a drive that no round would read.
+pub fn contents_of(drives: Drives, drive: Int) -> [u8] { drives.contents[drive] }

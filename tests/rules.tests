@@ -9,7 +9,9 @@ data Waiting { ticket: Int, block: Block, rounds_seen: Int = 0 }
 
 type Model {
   sources: List<List<Int>>,
-  blocks: List<List<List<u8>>>,
+  block_size: Int,
+  data: List<List<u8>>,
+  missed: List<Set<Int>>,  // By drive.
   failed: Set<Int> = Set(),
   waiting: List<Waiting> = [],  // Oldest first.
 }
@@ -17,36 +19,72 @@ type Model {
 fn Model.new(layout: Layout, block_size: Int, data: [List<u8>]) -> Model {
   Model {
     sources: List.filled_by(layout.drives(), drive => layout.sources(drive)),
-    blocks: data.map(bytes => bytes.chunks(block_size).map(block => block.list())),
+    block_size,
+    data,
+    missed: List.filled(layout.drives(), Set<Int>()),
+  }
+}
+
+fn Model.rows(self, drive: Int) -> Int { @data[drive].size.ceil_div(@block_size) }
+
+fn Model.is_working(self, drive: Int) -> Bool {
+  not @failed.has(drive) and @missed[drive].is_empty()
+}
+
+// Returns each drive that's catching up, with its lowest missed row.
+fn Model.catching_up(self) -> List<(Int, Int)> {
+  var found = List<(Int, Int)>()
+  for drive, rows in @missed {
+    if not @failed.has(drive) and rows.keys().min() is some(row) { found.push((drive, row)) }
+  }
+
+  found
+}
+
+fn Model.publish(edit self, drive: Int, position: Int, bytes: [u8]) {
+  for offset, byte in bytes {
+    at = position + offset
+    if at == @data[drive].size { @data[drive].push(byte) } else { @data[drive][at] = byte }
+    for other in 0..@sources.size {
+      if @sources[other].has(drive) and not @is_working(other) {
+        @missed[other].add(at / @block_size)
+      }
+    }
   }
 }
 
 // Returns the data drives whose blocks are in a drive's piece of a row.
 fn Model.piece(self, drive: Int, row: Int) -> u64 {
-  @sources[drive].sum(source => if row < @blocks[source].size { u64(1) << source } else { 0 })
+  @sources[drive].sum(source => if row < @rows(source) { u64(1) << source } else { 0 })
 }
 
-// Whether the working drives that pass a test can recover a block.
-fn Model.can_recover(self, block: Block, is_usable: fn(Int) -> Bool) -> Bool {
+// Whether the working drives that pass a test can give a drive's piece of a row.
+fn Model.can_give(self, target: Int, row: Int, is_usable: fn(Int) -> Bool) -> Bool {
   var usable = List<u64>()
   for drive in 0..@sources.size {
-    if not @failed.has(drive) and is_usable(drive) { usable.push(@piece(drive, block.row)) }
+    if @is_working(drive) and is_usable(drive) { usable.push(@piece(drive, row)) }
   }
 
-  plain.can_recover(usable, block.drive)
+  plain.every_xor(usable).has(@piece(target, row))
+}
+
+fn Model.has_work(self) -> Bool {
+  @oldest_recoverable() is not none
+    or @catching_up().any(((drive, row)) => @can_give(drive, row, _ => true))
 }
 
 fn Model.oldest_recoverable(self) -> Int? {
-  @waiting.first_where(request => @can_recover(request.block, _ => true))?.ticket
+  @waiting.first_where(each => @can_give(each.block.drive, each.block.row, _ => true))?.ticket
 }
 
 fn Model.check_round(edit self, round: Round) {
   var row_read_by = Map<Int, Int>()
   for read in round.reads {
     expect not row_read_by.has(read.drive)
-    expect not @failed.has(read.drive)
+    expect @is_working(read.drive)
     expect @piece(read.drive, read.row) != 0
     expect round.replies.any(reply => reply.group().has(read.drive))
+      or round.caught_up.any(each => each.row == read.row)
     row_read_by[read.drive] = read.row
   }
 
@@ -59,8 +97,29 @@ fn Model.check_round(edit self, round: Round) {
 
   // Whoever still waits couldn't have been served from idle drives and fetched pieces.
   for Waiting { block, .. } in @waiting {
-    expect not @can_recover(block, drive => (row_read_by.get(drive) else block.row) == block.row)
+    expect not @can_give(
+      block.drive,
+      block.row,
+      drive => (row_read_by.get(drive) else block.row) == block.row,
+    )
   }
+
+  @check_catching_up(round, row_read_by)
+}
+
+// A row that caught up could be made from what was read. No other could, even with the idle drives.
+fn Model.check_catching_up(edit self, round: Round, row_read_by: Map<Int, Int>) {
+  caught_up = round.caught_up.map(each => (Int(each.drive), each.row))
+  expect caught_up == @catching_up().filter(each => caught_up.has(each))
+  for (target, row) in @catching_up() {
+    if caught_up.has((target, row)) {
+      expect @can_give(target, row, drive => row_read_by.get(drive) == row)
+    } else {
+      expect not @can_give(target, row, drive => (row_read_by.get(drive) else row) == row)
+    }
+  }
+
+  for (drive, row) in caught_up { @missed[drive].swap_remove(row) }
 }
 
 fn Model.check_reply(edit self, reply: Reply, row_read_by: Map<Int, Int>) {
@@ -68,19 +127,41 @@ fn Model.check_reply(edit self, reply: Reply, row_read_by: Map<Int, Int>) {
     else panic("ticket {reply.ticket} was answered, but wasn't waiting")
   request = @waiting.remove(at)
   expect reply.block == request.block and reply.waited == request.rounds_seen
-  expect reply.bytes.value == @blocks[request.block.drive][request.block.row]
+  expect reply.bytes.value == @data[request.block.drive].chunk_up_to(request.block.row, @block_size)
   expect reply.group().all(drive => row_read_by.get(drive) == request.block.row)
 }
 
 fn serve_and_check(edit mirror: Mirror, edit model: Model) {
-  expect mirror.has_work() == (model.oldest_recoverable() is not none)
-  model.check_round(mirror.serve_round())
+  expect mirror.has_work() == model.has_work()
+  var still_failed = copy mirror
+  for (drive, _) in model.catching_up() { still_failed.fail_drive(drive) }
+  round = mirror.serve_round()
+  expect round.replies == still_failed.serve_round().replies
+
+  model.check_round(round)
   expect mirror.waiting() == model.waiting.size
+  for drive, rows in model.missed { expect mirror.rows_behind(drive) == rows.size }
+}
+
+// Half of these run past the drive's end.
+fn publish_at_random(edit mirror: Mirror, edit model: Model, edit rng: Rng) {
+  drive = rng.below(model.data.size)
+  size = model.data[drive].size
+  position = size - rng.below(1 + if rng.chance(0.5) { size } else { min(size, 2) })
+  bytes = rng.bytes(rng.below(3 * model.block_size))
+  if model.failed.has(drive) {
+    expect mirror.publish(drive, position, bytes) fails :drive_has_failed(_)
+  } else {
+    mirror.publish(drive, position, bytes)
+    model.publish(drive, position, bytes)
+  }
+
+  expect mirror.rows(drive) == model.rows(drive)
 }
 
 // Makes requests in bursts that favor one drive, while drives fail and come back. At the end every
-// drive is restored, and every request has to be answered.
-fn run(layout: Layout, edit rng: Rng) {
+// drive is restored, and then every request has to be answered, and no drive left behind.
+fn run(layout: Layout, edit rng: Rng, publishes_per_round: Int) {
   block_size = 1 + rng.below(40)
   most_bytes = block_size * (1 + rng.below(40))
   data = List.filled_by(layout.data_drives, _ => rng.bytes(1 + rng.below(most_bytes)))
@@ -91,10 +172,11 @@ fn run(layout: Layout, edit rng: Rng) {
   for _ in 0..12 {
     for _ in 0..rng.below(2 * layout.drives()) {
       drive = if rng.chance(0.5) { popular } else { rng.below(layout.data_drives) }
-      block = Block { drive, row: rng.below(model.blocks[drive].size) }
+      block = Block { drive, row: rng.below(model.rows(drive)) }
       model.waiting.push(Waiting { ticket: mirror.request(block), block })
     }
 
+    for _ in 0..publishes_per_round { publish_at_random(edit mirror, edit model, edit rng) }
     for drive in 0..layout.drives() {
       if rng.chance(0.5) { continue }
       if rng.chance(failure_rate) {
@@ -111,13 +193,40 @@ fn run(layout: Layout, edit rng: Rng) {
 
   for drive in 0..layout.drives() { mirror.restore_drive(drive) }
   model.failed.clear()
-  while not model.waiting.is_empty() { serve_and_check(edit mirror, edit model) }
+  while mirror.has_work() { serve_and_check(edit mirror, edit model) }
+  expect model.waiting.is_empty() and model.missed.all(rows => rows.is_empty())
+  if publishes_per_round > 0 { check_every_parity(edit mirror, model) }
+}
+
+// Reads a block through each parity drive in turn, in every row, to show that it's right again.
+fn check_every_parity(edit mirror: Mirror, model: Model) {
+  spares = List.filled_by(model.sources.size - model.data.size, spare => model.data.size + spare)
+  for spare in spares { mirror.fail_drive(spare) }
+  for spare in spares {
+    drive = model.sources[spare].max_by(source => model.data[source].size) else panic("no source")
+    mirror.fail_drive(drive)
+    mirror.restore_drive(spare)
+    for row in 0..model.rows(drive) {
+      _ = mirror.request(Block { drive, row })
+      expect mirror.serve_round().replies[0].bytes.value
+        == model.data[drive].chunk_up_to(row, model.block_size)
+    }
+
+    mirror.fail_drive(spare)
+    mirror.restore_drive(drive)
+  }
 }
 
 test "every round keeps the rules, on any layout" (seed: u32) {
   set_time_limit(120s)
   var rng = random.new(seed)
-  run(samples.random_layout(edit rng), edit rng)
+  run(samples.random_layout(edit rng), edit rng, publishes_per_round: 0)
+}
+
+test "every round keeps the rules, while drives miss publishes and catch up" (seed: u32) {
+  set_time_limit(120s)
+  var rng = random.new(seed)
+  run(samples.random_layout(edit rng), edit rng, publishes_per_round: 1 + Int(seed % 3))
 }
 
 test "every round keeps the rules, whichever of seven drives have failed" {
