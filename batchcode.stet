@@ -9,6 +9,7 @@ import ./src/catch_up
 import ./src/comparison
 import ./src/demand
 import ./src/drive_set
+import ./src/event
 import ./src/layout
 import ./src/mirror
 import ./src/plan
@@ -27,7 +28,7 @@ pub type Reply = reply.Reply
 pub type Read = plan.Read
 pub type CaughtUp = catch_up.CaughtUp
 
-pub type Event = comparison.Event
+pub type Event = event.Event
 pub type Comparison = comparison.Comparison
 pub type Outcome = comparison.Outcome
 pub type Waits = waits.Waits

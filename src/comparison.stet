@@ -5,28 +5,17 @@ import unicode
 import ./deals
 import ./demand { Block, Demand }
 import ./drive_set
+import ./event { Event, Lengths, end_of_publish }
 import ./layout { Layout }
 import ./scheduler { Scheduler }
 import ./waits { Waits }
-
-// Each case stands for a call of the Mirror method that has its name.
-pub type Event = request(Block) | fail_drive(Int) | restore_drive(Int) | serve_round
-
-// Whether it only names a block or a drive that exists.
-internal spec fn Event.is_valid(self, drives: Int, rows: [Size]) -> Bool {
-  match self {
-    :request(block) => block.is_in(rows)
-    :fail_drive(drive) | :restore_drive(drive) => 0 <= drive < drives
-    :serve_round => true
-  }
-}
 
 // How one layout fared.
 pub data Outcome {
   waits: Waits = Waits.new(),
   unserved: Int = 0,  // Requests that couldn't be recovered by the end. They aren't in waits.
   rounds: Int = 0,
-  reads: Int = 0,
+  reads: Int = 0,  // For requests, and for catching up.
 }
 
 // A deal says which data drive each spare drive copies, in order. To set that mirror up, use
@@ -42,13 +31,16 @@ pub data Comparison {
 // Below this many events, starting more threads takes longer than it saves.
 const fewest_events_for_threads = 10_000
 
-// A list's size limits the events, and each round after the last event serves one of them.
-const most_rounds = 2 * Size.max_items()
+// A list's size limits the events, and the rows that each drive is behind. Each round after the
+// last event serves a request, or catches up a row.
+const most_rounds = (2 + drive_set.max_drives) * Size.max_items()
 
-// There's an item of rows for each data drive, which says how many blocks it has.
-pub fn compare(layout: Layout, rows: [Size], events: [Event]) -> Comparison {
+// There's an item of rows for each data drive, which says how many blocks it has after the last
+// event.
+pub fn compare(layout: Layout, start: Lengths, rows: [Size], events: [Event]) -> Comparison {
   require rows.size == layout.data_drives
-  proved require every event in events { event.is_valid(layout.drives(), rows) }
+  proved require start.accepts_all(layout.drives(), events)
+  proved require start.are_rows_after(rows, events, events.size)
   claim result.parity.accounts_for(events) and result.copies.accounts_for(events)
   claim result.planned.accounts_for(events)
   claim never panics
@@ -66,9 +58,9 @@ pub fn compare(layout: Layout, rows: [Size], events: [Event]) -> Comparison {
   }
 
   // The lines differ only in their layouts, and the deals that it reports are the ones it played.
-  claim identical(result.parity, play(layout, rows, events))
-  claim identical(result.copies, play(layout.plain_copies(result.copies_deal), rows, events))
-  claim identical(result.planned, play(layout.plain_copies(result.planned_deal), rows, events))
+  claim identical(result.parity, play(layout, start, events))
+  claim identical(result.copies, play(layout.plain_copies(result.copies_deal), start, events))
+  claim identical(result.planned, play(layout.plain_copies(result.planned_deal), start, events))
 
   demands = drive_demands(rows, events)
   candidates = deals.candidates_by_demand(rows, demands)
@@ -76,9 +68,9 @@ pub fn compare(layout: Layout, rows: [Size], events: [Event]) -> Comparison {
   planned_deal = deals.planned_deal(candidates, demands, layout.spare_drives())
   layouts = [layout, layout.plain_copies(copies_deal), layout.plain_copies(planned_deal)]
   outcomes = if events.size < fewest_events_for_threads {
-    layouts.map(each => play(each, rows, events))
+    layouts.map(each => play(each, start, events))
   } else {
-    parallel.map(layouts, each => play(each, rows, events))
+    parallel.map(layouts, each => play(each, start, events))
   }
 
   Comparison {
@@ -121,7 +113,7 @@ fn drive_demands(rows: [Size], events: [Event]) -> List<Size> {
         if last_asked_at[drive][row] < stretch_start { demands[drive] += 1 }
         last_asked_at[drive][row] = at
       }
-      :fail_drive(_) | :restore_drive(_) => {}
+      :publish(_, _, _) | :fail_drive(_) | :restore_drive(_) => {}
       :serve_round => stretch_start = at + 1
     }
   }
@@ -150,14 +142,14 @@ spec fn is_repeat(events: [Event], at: Int) -> Bool {
   }
 }
 
-fn play(layout: Layout, rows: [Size], events: [Event]) -> Outcome {
-  require rows.size == layout.data_drives
-  proved require every event in events { event.is_valid(layout.drives(), rows) }
+fn play(layout: Layout, start: Lengths, events: [Event]) -> Outcome {
+  proved require start.sizes.size == layout.data_drives
+  proved require start.accepts_all(layout.drives(), events)
   claim result.accounts_for(events)
   claim never panics
   claim terminates
 
-  var scheduler = Scheduler.new(layout, rows), outcome = Outcome {}
+  var scheduler = Scheduler.new(layout, start.row_counts()), outcome = Outcome {}
   for done, event in events {
     invariant outcome.is_level_with(scheduler) and scheduler.round <= done
     invariant scheduler.backlog.asked.size == requests_in(events[..done]) <= done
@@ -165,6 +157,9 @@ fn play(layout: Layout, rows: [Size], events: [Event]) -> Outcome {
     prove scheduler.backlog.size <= scheduler.backlog.asked.size < Size.max_items()
     match event {
       :request(block) => _ = scheduler.request(block)
+      :publish(drive, position, bytes) => {
+        scheduler.publish(drive, position, end_of_publish(position, bytes.size), start.block_size)
+      }
       :fail_drive(drive) => scheduler.fail_drive(drive)
       :restore_drive(drive) => scheduler.restore_drive(drive)
       :serve_round => outcome.add_round(edit scheduler)
@@ -192,7 +187,7 @@ inline fn Outcome.add_round(edit self, edit scheduler: Scheduler) {
   spec before = scheduler.backlog
   scheduler.next_round()
   @rounds += 1
-  @reads += scheduler.read_count()
+  @reads += scheduler.end_round_and_count_reads()
   picks = scheduler.plan.picks
   prove before.has_demands_of(picks)
   prove before.size == scheduler.backlog.size + picks.sum(pick => pick.demand.size())

@@ -1,10 +1,11 @@
 // Joins the scheduler to the drives, and checks what callers pass in.
 import ./backlog { Backlog }
 import ./catch_up { CaughtUp, Repair }
-import ./comparison { Comparison, Event }
+import ./comparison { Comparison }
 import ./demand { Block }
-import ./drive_set { Drive, DriveSet }
+import ./drive_set { Drive, DriveSet, only }
 import ./drives { Drives, is_block, overwritten }
+import ./event { Event, Lengths, end_of_publish }
 import ./fetched { Fetched }
 import ./layout { Layout }
 import ./plan { Pick, Read, reads_each_drive_once, reads_group }
@@ -123,7 +124,7 @@ pub fn Mirror.request(edit self, block: Block) -> Int fails MirrorError {
     @is_waiting(result) and @block_for(result) == block and @rounds_since(result) == 0
   }
 
-  @check_block(block)
+  check_block(@row_counts, block)
   @scheduler.request(block)
 }
 
@@ -282,16 +283,16 @@ pub fn Mirror.can_recover(self, block: Block) -> Bool fails MirrorError {
   claim succeeds == @has_block(block)
   claim if succeeds { result == @is_recoverable(block) }
 
-  @check_block(block)
+  check_block(@row_counts, block)
   @scheduler.recoverable.has(@scheduler.backlog.zones, block)
 }
 
 // Works out how long requests would wait with this mirror's layout, and with two deals of plain
-// copies on as many drives. All three start with every drive working and nothing waiting, whatever
-// state the mirror is in. After the last event, rounds go on until nothing more can be served.
+// copies on as many drives. All three start from the mirror's lengths, with every drive working
+// and nothing waiting. After the last event, rounds go on until there's no work.
 pub fn Mirror.compare(self, events: [Event]) -> Comparison fails MirrorError {
   claim terminates
-  claim succeeds == every event in events { event.is_valid(@layout.drives(), @row_counts) }
+  claim succeeds == @lengths().accepts_all(@layout.drives(), events)
   claim never panics
   claim if succeeds {
     result.parity.accounts_for(events)
@@ -301,22 +302,42 @@ pub fn Mirror.compare(self, events: [Event]) -> Comparison fails MirrorError {
 
   // That function's claims give the rules for the deals, and say that the three lines are fair.
   claim if succeeds {
-    identical(result, comparison.compare(@layout, @row_counts, events))
+    identical(result, comparison.compare(@layout, @lengths(), @check_events(events), events))
   }
 
+  comparison.compare(@layout, @lengths(), @check_events(events), events)
+}
+
+fn Mirror.lengths(self) -> Lengths {
+  Lengths { block_size: @drives.block_size, sizes: @drives.data_sizes }
+}
+
+// Refuses the first event that a real mirror would, if it started with every drive working. Returns
+// how many blocks each data drive has after the last.
+fn Mirror.check_events(self, events: [Event]) -> List<Size> fails MirrorError {
+  claim succeeds == @lengths().accepts_all(@layout.drives(), events)
+  claim if succeeds { @lengths().are_rows_after(result, events, events.size) }
+
+  var sizes = copy @drives.data_sizes, rows = copy @row_counts, failed: DriveSet = 0
   for event in events {
     match event {
-      :request(block) => @check_block(block)
-      :fail_drive(drive) | :restore_drive(drive) => _ = @check_drive(drive)
+      :request(block) => check_block(rows, block)
+      :publish(drive, position, bytes) => {
+        check_publish(sizes, failed, drive, position)
+        sizes[drive] = max(sizes[drive], end_of_publish(position, bytes.size))
+        rows[drive] = sizes[drive].ceil_div(@drives.block_size)
+      }
+      :fail_drive(drive) => failed |= only(@check_drive(drive))
+      :restore_drive(drive) => failed &= ~only(@check_drive(drive))
       :serve_round => {}
     }
   }
 
-  comparison.compare(@layout, @row_counts, events)
+  rows
 }
 
-fn Mirror.check_block(self, block: Block) fails MirrorError {
-  is_stored = 0 <= block.drive < @row_counts.size and 0 <= block.row < @row_counts[block.drive]
+fn check_block(rows: [Size], block: Block) fails MirrorError {
+  is_stored = 0 <= block.drive < rows.size and 0 <= block.row < rows[block.drive]
   if not is_stored { fail :no_such_block(block) }
 }
 

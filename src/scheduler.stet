@@ -179,7 +179,7 @@ pub fn Scheduler.can_serve(self) -> Bool {
   true
 }
 
-// Returns how many drives the latest round read.
+// Returns how many drives the latest round read for its requests.
 pub fn Scheduler.read_count(self) -> Int { @plan.busy.count_ones() }
 
 // Plans the next round's requests, and takes them out of the backlog. end_round has to follow.
@@ -227,6 +227,15 @@ pub fn Scheduler.end_round(edit self, edit reads: List<Read>) -> List<Repair> {
   }
 
   repairs
+}
+
+// Ends a round, for a caller that only needs to know how many drives it read. Most rounds have
+// nothing to catch up, and then the reads needn't be listed.
+pub inline fn Scheduler.end_round_and_count_reads(edit self) -> Int {
+  if @catching_up == 0 { return @read_count() }
+  var reads = @plan.reads()
+  _ = @end_round(edit reads)
+  reads.size
 }
 
 // This panics if an Int can't count the rounds, which would take centuries.

@@ -1,4 +1,4 @@
-import batchcode { Block, Event, Layout, Mirror, Outcome, Round }
+import batchcode { Block, Event, Layout, Mirror, MirrorError, Outcome, Round }
 import random { Rng }
 import /src/samples
 import ./plain_deals
@@ -69,23 +69,24 @@ test "with no spare drives, there's nothing to deal" {
 }
 
 // Makes the calls that the events stand for, and returns the rounds.
-fn real_rounds(edit mirror: Mirror, events: [Event]) -> List<Round> {
+fn play(edit mirror: Mirror, events: [Event]) -> List<Round> {
   var rounds = List<Round>()
   for event in events {
     match event {
       :request(block) => _ = mirror.request(block)
+      :publish(drive, position, bytes) => mirror.publish(drive, position, bytes.value)
       :fail_drive(drive) => mirror.fail_drive(drive)
       :restore_drive(drive) => mirror.restore_drive(drive)
       :serve_round => rounds.push(mirror.serve_round())
     }
   }
 
-  while mirror.has_work() { rounds.push(mirror.serve_round()) }
   rounds
 }
 
 fn expect_outcome(take mirror: Mirror, events: [Event], outcome: Outcome) {
-  rounds = real_rounds(edit mirror, events)
+  var rounds = play(edit mirror, events)
+  while mirror.has_work() { rounds.push(mirror.serve_round()) }
   waits = rounds.flat_map(round => round.replies.map(reply => reply.waited)).sorted()
   expect outcome.waits.served() == waits.size and outcome.unserved == mirror.waiting()
   expect outcome.rounds == rounds.size and outcome.reads == rounds.sum(round => round.reads.size)
@@ -110,12 +111,21 @@ fn expect_real_waits(seed: u32, event_count: Int) {
   layout = samples.random_layout(edit rng)
   full = List.filled(layout.data_drives, rows)
   uneven = full.map(_ => if rng.chance(0.3) { 0 } else { 1 + rng.below(rows) })
-  for lengths in [full, uneven] {
-    events = List.filled_by(event_count, _ => random_event(layout, lengths, edit rng))
+  for (lengths, publish_rate) in [(full, 0.0), (uneven, 0.0), (uneven, 0.05)] {
+    var real = mirror_with(layout, lengths)
+    events = List.filled_by(event_count, _ => {
+      if rng.chance(publish_rate) {
+        accepted_publish(edit real, edit rng)
+      } else {
+        accepted_event(edit real, edit rng)
+      }
+    })
+
+    last_lengths = List.filled_by(layout.data_drives, drive => Int(real.rows(drive)))
     result = mirror_with(layout, lengths).compare(events)
     spares = layout.drives() - layout.data_drives
-    expect result.copies_deal == plain_deals.copies(lengths, events, spares)
-    expect result.planned_deal == plain_deals.planned(lengths, events, spares)
+    expect result.copies_deal == plain_deals.copies(last_lengths, events, spares)
+    expect result.planned_deal == plain_deals.planned(last_lengths, events, spares)
 
     expect_outcome(mirror_with(layout, lengths), events, result.parity)
     for (deal, outcome) in [
@@ -128,12 +138,55 @@ fn expect_real_waits(seed: u32, event_count: Int) {
   }
 }
 
-fn random_event(layout: Layout, lengths: [Int], edit rng: Rng) -> Event {
-  drive = rng.below(layout.data_drives)
-  match rng.below(20) {
-    0 => :fail_drive(rng.below(layout.drives()))
-    1 => :restore_drive(rng.below(layout.drives()))
-    3..=19 if lengths[drive] > 0 => :request(Block { drive, row: rng.below(lengths[drive]) })
-    else => :serve_round
+// These two keep the mirror's lengths and failures in step with the events that they return.
+fn accepted_event(edit mirror: Mirror, edit rng: Rng) -> Event {
+  drive = rng.below(mirror.layout.data_drives)
+  event: Event = match rng.below(20) {
+    0 => :fail_drive(rng.below(mirror.layout.drives()))
+    1 => :restore_drive(rng.below(mirror.layout.drives()))
+    3..=19 if mirror.rows(drive) > 0 =>
+      return :request(Block { drive, row: rng.below(mirror.rows(drive)) })
+    else => return :serve_round
+  }
+
+  _ = play(edit mirror, [event])
+  event
+}
+
+fn accepted_publish(edit mirror: Mirror, edit rng: Rng) -> Event {
+  drive = rng.below(mirror.layout.data_drives)
+  event =
+    Event.publish(drive, rng.below(mirror.rows(drive) + 1), Frozen.of(rng.bytes(rng.below(9))))
+  _ = play(edit mirror, [event]) catch :drive_has_failed(_) {
+    return accepted_event(edit mirror, edit rng)
+  }
+
+  event
+}
+
+// Returns why a call was refused, if it was.
+fn refusal(call: fn() fails MirrorError) -> MirrorError? {
+  call() catch e { return e }
+  none
+}
+
+test "a comparison is refused just when a real mirror refuses an event, and for its reason" (
+  seed: u32,
+) {
+  var rng = random.new(seed)
+  fresh = Mirror.new(Layout.simplex(2), 3, [rng.bytes(rng.below(8)), rng.bytes(rng.below(8))])
+  var events = List<Event>(), real = copy fresh
+  for _ in 0..40 {
+    drive = rng.below(5) - 1
+    event: Event = match rng.below(5) {
+      0 => :fail_drive(drive)
+      1 => :restore_drive(drive)
+      2 => :request(Block { drive, row: rng.below(6) - 1 })
+      else => :publish(drive, rng.below(14) - 1, Frozen.of(rng.bytes(rng.below(6))))
+    }
+
+    expected = refusal(() => { _ = play(edit real, [event]) })
+    expect refusal(() => { _ = fresh.compare(events + [event]) }) == expected
+    if expected is none { events.push(event) }
   }
 }

@@ -1,18 +1,26 @@
 // The plain version of a mirror, which fixes every answer that the tuned one may give: which
 // requests a round serves, from which groups, and in what order. It calls none of the package's
 // code, apart from asking a layout what its drives store.
-import batchcode { Block, Layout, Read }
+import batchcode { Block, CaughtUp, Layout, Read }
 
 pub data PlainReply { ticket: Int, block: Block, bytes: List<u8>, waited: Int, group: List<Int> }
-pub data PlainRound { number: Int, reads: List<Read> = [], replies: List<PlainReply> = [] }
+
+pub data PlainRound {
+  number: Int,
+  reads: List<Read> = [],
+  replies: List<PlainReply> = [],
+  caught_up: List<CaughtUp> = [],
+}
 
 data Waiting { ticket: Int, block: Block, rounds_before: Int }
 
 pub type PlainMirror {
   mixes: List<u64>,
   small_groups: List<List<u64>>,
-  blocks: List<List<List<u8>>>,
-  working: u64,
+  block_size: Int,
+  data: List<List<u8>>,
+  missed: List<Set<Int>>,  // By drive.
+  failed: u64 = 0,
   waiting: List<Waiting> = [],  // Oldest first.
   tickets: Int = 0,
   round: PlainRound = PlainRound { number: 0 },
@@ -22,8 +30,9 @@ pub fn PlainMirror.new(layout: Layout, block_size: Int, data: [List<u8>]) -> Pla
   mixes = List.filled_by(layout.drives(), drive => layout.sources(drive).sum(bit))
   PlainMirror {
     small_groups: List.filled_by(data.size, target => small_groups(mixes, target)),
-    blocks: data.map(bytes => bytes.chunks(block_size).map(block => block.list())),
-    working: u64.max_value() >> (64 - mixes.size),
+    block_size,
+    data,
+    missed: List.filled(mixes.size, Set<Int>()),
     mixes,
   }
 }
@@ -34,18 +43,63 @@ pub fn PlainMirror.request(edit self, block: Block) -> Int {
   @tickets - 1
 }
 
-pub fn PlainMirror.fail_drive(edit self, drive: Int) { @working &= ~bit(drive) }
+pub fn PlainMirror.publish(edit self, drive: Int, position: Int, bytes: [u8]) {
+  missing = drives_of(@all() & ~@working()).filter(other => @mixes[other] & bit(drive) != 0)
+  for offset, byte in bytes {
+    at = position + offset
+    if at == @data[drive].size { @data[drive].push(byte) } else { @data[drive][at] = byte }
+    for other in missing { @missed[other].add(at / @block_size) }
+  }
+}
 
-pub fn PlainMirror.restore_drive(edit self, drive: Int) { @working |= bit(drive) }
+pub fn PlainMirror.rows_behind(self, drive: Int) -> Int { @missed[drive].size }
+
+pub fn PlainMirror.fail_drive(edit self, drive: Int) { @failed |= bit(drive) }
+
+pub fn PlainMirror.restore_drive(edit self, drive: Int) { @failed &= ~bit(drive) }
+
+fn PlainMirror.all(self) -> u64 { u64.max_value() >> (64 - @mixes.size) }
+
+fn PlainMirror.working(self) -> u64 {
+  var drives = @all() & ~@failed
+  for drive, rows in @missed {
+    if not rows.is_empty() { drives &= ~bit(drive) }
+  }
+
+  drives
+}
 
 pub fn PlainMirror.unanswered(self) -> Int { @waiting.size }
 
-pub fn PlainMirror.has_work(self) -> Bool { @oldest_recoverable() is not none }
+pub fn PlainMirror.has_work(self) -> Bool {
+  var later = copy self
+  round = later.serve_round()
+  not round.replies.is_empty() or not round.caught_up.is_empty()
+}
 
-// Follows the four steps in README.md.
 pub fn PlainMirror.serve_round(edit self) -> PlainRound {
   @round = PlainRound { number: @round.number + 1 }
-  oldest = @oldest_recoverable() else return @round
+  @serve_requests()
+  for drive in drives_of(@all() & ~@failed) {
+    if @missed[drive].keys().min() is some(row) { @try_catch_up(drive, row) }
+  }
+
+  for CaughtUp { drive, row } in @round.caught_up { @missed[drive].swap_remove(row) }
+  @round
+}
+
+fn PlainMirror.try_catch_up(edit self, drive: Int, row: Int) {
+  free = @fetched(row) | @ended(row)
+  recipes = eliminate(@mixes, drives_of(free) + drives_of(@idle()))
+  rest = reduce(recipes, Recipe { mix: @mixes[drive], group: 0 })
+  if rest.mix != 0 { return }
+  for reader in drives_of(rest.group & ~free) { @round.reads.push(Read { drive: reader, row }) }
+  @round.caught_up.push(CaughtUp { drive, row })
+}
+
+// Follows the first four steps in README.md.
+fn PlainMirror.serve_requests(edit self) {
+  oldest = @oldest_recoverable() else return
   expect @try_serve(oldest)
 
   for drive in drives_of(@idle()) {
@@ -62,8 +116,6 @@ pub fn PlainMirror.serve_round(edit self) -> PlainRound {
     wanted = @waiting.filter(each => each.block.row == row).map(each => each.block.drive)
     for drive in Set.of(wanted.sorted()) { _ = @try_serve(Block { drive, row }) }
   }
-
-  @round
 }
 
 fn PlainMirror.is_passed_over(self, block: Block, refused: [Block]) -> Bool {
@@ -73,8 +125,8 @@ fn PlainMirror.is_passed_over(self, block: Block, refused: [Block]) -> Bool {
 // Returns the data drives that are too short to have a row. Their pieces of it need no read.
 fn PlainMirror.ended(self, row: Int) -> u64 {
   var drives: u64 = 0
-  for drive, blocks in @blocks {
-    if row >= blocks.size { drives |= bit(drive) }
+  for drive, bytes in @data {
+    if row * @block_size >= bytes.size { drives |= bit(drive) }
   }
 
   drives
@@ -82,7 +134,7 @@ fn PlainMirror.ended(self, row: Int) -> u64 {
 
 fn PlainMirror.oldest_recoverable(self) -> Block? {
   @oldest_where(block => {
-    group_for(eliminate(@mixes, drives_of(@working | @ended(block.row))), block.drive) is not none
+    group_for(eliminate(@mixes, drives_of(@working() | @ended(block.row))), block.drive) is not none
   })
 }
 
@@ -90,10 +142,14 @@ fn PlainMirror.oldest_where(self, is_wanted: fn(Block) -> Bool) -> Block? {
   @waiting.first_where(each => is_wanted(each.block))?.block
 }
 
-fn PlainMirror.idle(self) -> u64 { @working & ~@round.reads.sum(read => bit(read.drive)) }
+fn PlainMirror.idle(self) -> u64 { @working() & ~@round.reads.sum(read => bit(read.drive)) }
+
+fn PlainMirror.fetched(self, row: Int) -> u64 {
+  @round.reads.sum(read => if read.row == row { bit(read.drive) } else { 0 })
+}
 
 fn PlainMirror.try_serve(edit self, block: Block) -> Bool {
-  fetched = @round.reads.sum(read => if read.row == block.row { bit(read.drive) } else { 0 })
+  fetched = @fetched(block.row)
   ended = @ended(block.row)
   group = (@choose(block.drive, @idle(), fetched | ended) else return false) & ~ended
   for drive in drives_of(group & ~fetched) { @round.reads.push(Read { drive, row: block.row }) }
@@ -101,7 +157,7 @@ fn PlainMirror.try_serve(edit self, block: Block) -> Bool {
     @round.replies.push(PlainReply {
       ticket: request.ticket,
       block,
-      bytes: @blocks[block.drive][block.row],
+      bytes: @data[block.drive].chunk_up_to(block.row, @block_size),
       waited: @round.number - request.rounds_before,
       group: drives_of(group),
     })

@@ -1,5 +1,5 @@
 // Publishing on a running mirror, and catching up afterward. Blocks are 4 bytes.
-import batchcode { Block, Layout, Mirror, Round }
+import batchcode { Block, Comparison, Event, Layout, Mirror, Round }
 
 // The parity is on drive 2.
 fn mirror_of(first: Str, second: Str) -> Mirror {
@@ -210,4 +210,40 @@ test "a drive that has just caught up isn't read for another in the same round" 
   mirror.publish(0, 4, "B")
   for drive in [1, 2] { mirror.restore_drive(drive) }
   expect caught_up(mirror.serve_round()) == [(1, 1)]
+}
+
+fn lines(result: Comparison) -> List<(Int, F64?, Int)> {
+  [result.parity, result.copies, result.planned].map(
+    line => (line.waits.served(), line.waits.mean(), line.reads)
+  )
+}
+
+test "a comparison counts the reads for catching up, and copies the drive that's published" {
+  mirror = mirror_of("", "bbbb")
+  release = Event.publish(0, 0, Frozen.of(copy "new release, out".bytes))
+  rush = List.filled_by(4, row => Event.request(Block { drive: 0, row }))
+  result = mirror.compare([Event.fail_drive(2), release, :restore_drive(2)] + rush)
+  expect result.copies_deal == [0] and result.planned_deal == [0]
+  expect lines(result) == [(4, 2.5, 5), (4, 2.5, 4), (4, 2.5, 4)]
+  expect lines(mirror.compare([release] + rush)) == [(4, 1.5, 4), (4, 1.5, 4), (4, 1.5, 4)]
+  expect mirror.compare(rush + [release]) fails :no_such_block(_)
+  expect mirror.rows(0) == 0
+}
+
+test "a comparison starts from the present lengths, with no drive failed or behind" {
+  var mirror = mirror_of("", "bbbb")
+  mirror.fail_drive(2)
+  mirror.publish(0, 0, "new release, o")
+  mirror.fail_drive(0)
+  rush = List.filled_by(4, row => Event.request(Block { drive: 0, row }))
+  result = mirror.compare([Event.publish(0, 14, Frozen.of(copy "ut".bytes))] + rush)
+  expect lines(result) == [(4, 1.5, 4), (4, 1.5, 4), (4, 1.5, 4)]
+  expect mirror.rows_behind(2) == 4
+  expect mirror.compare([:publish(0, 15, Frozen.of([]))]) fails :bad_position(15)
+}
+
+test "a line goes on after the last event until its drives have caught up" {
+  events = [Event.fail_drive(2), :publish(0, 2, Frozen.of(copy "XYZ".bytes)), :restore_drive(2)]
+  result = mirror_of("aaaabbbb", "cccc").compare(events)
+  expect result.parity.rounds == 2 and lines(result) == [(0, none, 3), (0, none, 2), (0, none, 2)]
 }

@@ -13,7 +13,7 @@ fn plain_form(round: Round) -> PlainRound {
     group: reply.group(),
   })
 
-  PlainRound { number: round.number, reads: round.reads, replies }
+  PlainRound { number: round.number, reads: round.reads, replies, caught_up: round.caught_up }
 }
 
 // The rounds are kept until the end, so a later one mustn't disturb an earlier one's bytes.
@@ -23,6 +23,13 @@ fn expect_same(layout: Layout, block_size: Int, data: [List<u8>], events: [Event
   for event in events {
     match event {
       :request(block) => expect mirror.request(block) == plain.request(block)
+      :publish(drive, position, bytes) => {
+        mirror.publish(drive, position, bytes.value)
+        plain.publish(drive, position, bytes.value)
+        for each in 0..layout.drives() {
+          expect mirror.rows_behind(each) == plain.rows_behind(each)
+        }
+      }
       :fail_drive(drive) => {
         mirror.fail_drive(drive)
         plain.fail_drive(drive)
@@ -49,7 +56,7 @@ fn expect_same(layout: Layout, block_size: Int, data: [List<u8>], events: [Event
   expect not mirror.has_work()
   for at, round in rounds { expect plain_form(round) == expected[at] }
 
-  outcome = mirror.compare(events).parity
+  outcome = Mirror.new(layout, block_size, data).compare(events).parity
   waits = expected.flat_map(round => round.replies.map(reply => reply.waited)).sorted()
   expect outcome.rounds == expected.size and outcome.unserved == plain.unanswered()
   expect outcome.reads == expected.sum(round => round.reads.size)
@@ -111,6 +118,43 @@ test "any layout, drive lengths and events have the plain version's answers" (se
       :request(Block { drive, row: rng.below(data[drive].size.ceil_div(block_size)) })
     }
   })
+
+  expect_same(layout, block_size, data, events)
+}
+
+test "so do publishes that grow the drives past each other, while spare drives come and go" (
+  seed: u32,
+) {
+  set_time_limit(120s)
+  var rng = random.new(seed)
+  layout = if rng.chance(0.1) { Layout.grid(5, 4) } else { samples.random_layout(edit rng) }
+  block_size = 1 + rng.below(if rng.chance(0.8) { 8 } else { 300 })
+  data = List.filled_by(layout.data_drives, _ => rng.bytes(rng.below(6 * block_size)))
+  var sizes = data.map(bytes => Int(bytes.size)), failed = List<Int>(), events = List<Event>()
+  spacing = 10 + rng.below(60)
+  for _ in 0..300 {
+    drive = rng.below(layout.data_drives)
+    match rng.below(spacing) {
+      0 | 1 => {
+        failed.push(rng.below(layout.drives()))
+        events.push(:fail_drive(failed[failed.size - 1]))
+      }
+      2 | 3 if rng.choice(failed) is some(restored) => {
+        events.push(:restore_drive(restored))
+        failed.retain(each => each != restored)
+      }
+      4..=6 if not failed.has(drive) => {
+        position = if rng.chance(0.5) { sizes[drive] } else { rng.below(sizes[drive] + 1) }
+        bytes = rng.bytes(rng.below(4 * block_size))
+        sizes[drive] = max(sizes[drive], position + bytes.size)
+        events.push(:publish(drive, position, Frozen.of(bytes)))
+      }
+      9.. if sizes[drive] > 0 => {
+        events.push(:request(Block { drive, row: rng.below(sizes[drive].ceil_div(block_size)) }))
+      }
+      else => events.push(:serve_round)
+    }
+  }
 
   expect_same(layout, block_size, data, events)
 }

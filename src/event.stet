@@ -1,0 +1,78 @@
+// The events that a comparison plays, and which of them a real mirror would accept.
+import ./demand { Block }
+import ./drives { BlockSize }
+
+// Each case stands for a call of the Mirror method that has its name, with the same arguments.
+// A publish's bytes are frozen, since a list there would make every event larger.
+pub type Event =
+  | request(Block)
+  | publish(Int, Int, Frozen<List<u8>>)
+  | fail_drive(Int)
+  | restore_drive(Int)
+  | serve_round
+
+// How many bytes each data drive has before the first event.
+pub data Lengths { block_size: BlockSize, sizes: List<Size> }
+
+pub fn Lengths.row_counts(self) -> List<Size> {
+  claim @are_rows_after(result, [], 0)
+
+  @sizes.map(size => Size(size.ceil_div(@block_size)))
+}
+
+// This panics if a drive would grow past 2^56 bytes, which is far more than a real mirror can hold.
+pub inline fn end_of_publish(position: Int, count: Size) -> Size { position + count }
+
+// The claims are written in terms of these definitions, which are never compiled.
+
+// Whether a mirror with this many drives, all working at first, would accept each of the events.
+pub spec fn Lengths.accepts_all(self, drives: Int, events: [Event]) -> Bool {
+  every at in 0..events.size { @accepts(drives, events, at) }
+}
+
+pub spec fn Lengths.accepts(self, drives: Int, events: [Event], at: Int) -> Bool {
+  0 <= at < events.size and match events[at] {
+    :request(Block { drive, row }) => {
+      0 <= drive < @sizes.size and 0 <= row < @rows_after(events, at, drive)
+    }
+    :publish(drive, position, _) => {
+      0 <= drive < @sizes.size
+        and not has_failed_after(events, at, drive)
+        and 0 <= position <= @size_after(events, at, drive)
+    }
+    :fail_drive(drive) | :restore_drive(drive) => 0 <= drive < drives
+    :serve_round => true
+  }
+}
+
+// Whether rows says how many blocks each data drive has after the first few events.
+pub spec fn Lengths.are_rows_after(self, rows: [Size], events: [Event], count: Int) -> Bool {
+  rows.size == @sizes.size
+    and every drive, each in rows { each == @rows_after(events, count, drive) }
+}
+
+pub spec fn Lengths.rows_after(self, events: [Event], count: Int, drive: Int) -> Int {
+  @size_after(events, count, drive).ceil_div(@block_size)
+}
+
+// How many bytes a data drive has after the first few events.
+pub spec fn Lengths.size_after(self, events: [Event], count: Int, drive: Int) -> Int {
+  claim result >= 0
+
+  if count <= 0 { return @sizes.get(drive) else 0 }
+  before = @size_after(events, count - 1, drive)
+  match events.get(count - 1) {
+    some(:publish(target, position, bytes)) if target == drive => max(before, position + bytes.size)
+    else => before
+  }
+}
+
+// Whether the first few events fail a drive, and don't restore it afterward.
+pub spec fn has_failed_after(events: [Event], count: Int, drive: Int) -> Bool {
+  if count <= 0 { return false }
+  match events.get(count - 1) {
+    some(:fail_drive(target)) if target == drive => true
+    some(:restore_drive(target)) if target == drive => false
+    else => has_failed_after(events, count - 1, drive)
+  }
+}
