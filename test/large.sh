@@ -5,3 +5,5 @@ stet build bench/main.stet -o tmp/bench
 tmp/bench
 stet build bench/release_day.stet -o tmp/release_day
 tmp/release_day
+stet build bench/publish.stet -o tmp/publish
+tmp/publish
