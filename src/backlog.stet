@@ -60,7 +60,8 @@ pub fn Backlog.grow(edit self, drive: Drive, rows: Size) {
 
   @rows[drive] = rows
   zones = Zones.new(@rows)
-  for each, edit queue in @queues { queue.rezone(@zones.starts, zones.starts, @rows[each]) }
+  old_zones = zones.starts.map(start => @zones.of_row(start))
+  for each, edit queue in @queues { queue.rezone(zones.starts, old_zones, @rows[each]) }
   @zones = zones
   @wanted_by_row.grow_to(rows, 0)
 }

@@ -131,17 +131,21 @@ pub inline fn Queue.remove(
   served
 }
 
-// Makes room for more rows, and moves the bookmarks to zones with other starts. A drive's end only
-// moves up, so each search goes on from where the one for that drive's old end stopped.
-pub fn Queue.rezone(edit self, old_starts: [Size], starts: [Size], rows: Size) {
-  proved require old_starts == @starts and are_starts(starts) and rows >= @by_row.size
+// Makes room for more rows, and moves the bookmarks to zones with other starts. Each new zone's
+// search goes on from the bookmark of its item in old_zones, which is the zone that it starts in.
+pub fn Queue.rezone(edit self, starts: [Size], old_zones: [Size], rows: Size) {
+  proved require are_starts(starts) and old_zones.size == starts.size and rows >= @by_row.size
+  proved require every zone, within in old_zones {
+    within < @starts.size and @starts[within] <= starts[zone]
+  }
+
   claim @starts == starts and @by_row.size == rows
   claim identical(@by_row, old @by_row + no_demands(rows - old @by_row.size))
   claim never panics
 
-  @oldest = starts.map(start => {
-    earlier = try @oldest[old_starts.partition_point(each => each <= start) - 1]
-    first_from(@demands, earlier.at, start)
+  @oldest = List.filled_by(starts.size, zone => {
+    found = try @oldest[old_zones[zone]]
+    if found.row >= starts[zone] { found } else { first_from(@demands, found.at, starts[zone]) }
   })
 
   @starts = proof_only(starts)

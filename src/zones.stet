@@ -60,7 +60,12 @@ pub inline fn Zones.of(self, block: Block) -> Size {
   claim is_in_zone(@starts, result, block.row) and @ended[result] == ended_by(@rows, block.row)
 
   if block.row < @starts[1] { return 0 }
-  @starts.partition_point(start => start <= block.row) - 1
+  @of_row(block.row)
+}
+
+// Returns the zone that a row is in, which is the last if no drive has that row.
+pub inline fn Zones.of_row(self, row: Size) -> Size {
+  @starts.partition_point(start => start <= row) - 1
 }
 
 // The blocks of some data drives, each from one zone on. What any drives can give is such a set.
