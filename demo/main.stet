@@ -5,6 +5,7 @@ import random { Rng }
 
 const block_size = 512
 const rows = 4096
+const release_rows = 256
 const rounds = 300
 
 fn main() {
@@ -37,6 +38,12 @@ fn main() {
   shifting_day = traffic(edit rng, per_round: 7, share_for_favorite: 0.75, favorite_lasts: 75)
   Console.print("A shifting day: 7 requests a round, and a new favorite every 75 rounds.")
   Console.print(mirror.compare(shifting_day).table())
+
+  // Drive 4 includes drive 0 on all three lines, so it has to catch up on each.
+  Console.print("Release day again, but the release is published while spare drive 4 is down.")
+  release = Event.publish(0, 0, Frozen.of(rng.bytes(release_rows * block_size)))
+  outage = [Event.fail_drive(4), release, :restore_drive(4)]
+  Console.print(mirror.compare(outage + release_day).table())
 
   Console.print("""
     Parity wins when the favorite changes, or you can't tell which drive it will be.

@@ -30,5 +30,11 @@ test "the demo's blocks are intact, and its days have the winners that it says" 
     parity     2100         0        1.0     1        2         3575
     copies     2100         0       17.3    63       66         2066
     planned    2100         0       17.3    63       66         2066
+
+    Release day again, but the release is published while spare drive 4 is down.
+             served  unserved  mean wait  99th  longest  drive reads
+    parity     2100         0        1.0     1        1         4100
+    copies     2100         0       89.8   217      220         2212
+    planned    2100         0        1.0     1        2         2355
     """)
 }

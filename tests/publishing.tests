@@ -212,6 +212,19 @@ test "a drive that has just caught up isn't read for another in the same round" 
   expect caught_up(mirror.serve_round()) == [(1, 1)]
 }
 
+test "a mirror with no idle drives puts off catching up for as long as that lasts" {
+  var mirror = mirror_of("aaaabbbb", "ccccdddd")
+  mirror.fail_drive(2)
+  mirror.publish(0, 0, "X")
+  mirror.restore_drive(2)
+  for _ in 0..100 {
+    for drive in [0, 1] { ask(edit mirror, drive, 1) }
+    expect texts(mirror.serve_round()) == ["bbbb", "dddd"] and mirror.rows_behind(2) == 1
+  }
+
+  expect caught_up(mirror.serve_round()) == [(2, 0)]
+}
+
 fn lines(result: Comparison) -> List<(Int, F64?, Int)> {
   [result.parity, result.copies, result.planned].map(
     line => (line.waits.served(), line.waits.mean(), line.reads)
