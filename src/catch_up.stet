@@ -1,8 +1,9 @@
 // Decides which missed rows a round catches up, with what its requests have left over.
-import ./drive_set { Drive, DriveSet, first_drives, is_below, members, only }
+import ./backlog { has_row }
+import ./drive_set { Drive, DriveSet, first_drives, is_below, max_drives, members, only }
 import ./lag { Lag }
 import ./layout { Layout }
-import ./plan { Read }
+import ./plan { Read, extends, fits_beside, has_read, reads_each_drive_once, reads_group }
 import ./recovery { can_give_piece, gives_piece }
 import ./span { Span }
 import ./zones { drives_ended_by }
@@ -24,16 +25,108 @@ pub fn choose_repairs(
   working: DriveSet,
   edit reads: List<Read>,
 ) -> List<Repair> {
+  proved require is_consistent(layout, rows, lag, catching_up, working)
+  proved require are_allowed(reads, rows, working)
+  claim are_allowed(reads, rows, working) and extends(reads, old reads)
+  claim if result.is_empty() { reads == old reads }
+  claim are_in_order(result)
+  claim every repair in result {
+    has_bit(catching_up, repair.drive)
+      and lag.is_lowest_missed(repair.drive, repair.row)
+      and repair.row == lag.next_row(repair.drive)
+      and repair.is_made_from(reads, layout.mixes, rows, working)
+  }
+
+  claim every drive in 0..max_drives {
+    if has_bit(catching_up, drive) and not repairs_drive(result, drive) {
+      not could_repair(layout.mixes, rows, working, reads, drive, lag.next_row(drive))
+    }
+  }
+
+  claim never panics
+  claim terminates
+
   var repairs = List<Repair>()
   for drive in members(catching_up) {
+    invariant _rest.remaining & ~catching_up == 0
+    invariant are_allowed(reads, rows, working) and extends(reads, old reads)
+    invariant if repairs.is_empty() { reads == old reads }
+    invariant are_in_order(repairs)
+    invariant every repair in repairs {
+      every later in 0..max_drives { later > repair.drive or not has_bit(_rest.remaining, later) }
+    }
+
+    invariant every repair in repairs {
+      has_bit(catching_up, repair.drive)
+        and lag.is_lowest_missed(repair.drive, repair.row)
+        and repair.row == lag.next_row(repair.drive)
+        and repair.is_made_from(reads, layout.mixes, rows, working)
+    }
+
+    invariant every done in 0..max_drives {
+      if has_bit(catching_up, done)
+          and not has_bit(_rest.remaining, done)
+          and not repairs_drive(repairs, done) {
+        not could_repair(layout.mixes, rows, working, reads, done, lag.next_row(done))
+      }
+    }
+
+    spec earlier = reads
     row = lag.lowest_missed(drive)
-    (idle, fetched) = idle_and_fetched(reads, working, row)
-    group = group_for_piece(layout, rows, drive, row, idle, fetched) else continue
-    for reader in members(group & ~fetched) { reads.push(Read { drive: reader, row }) }
+    group = fetch_piece(layout, rows, working, drive, row, edit reads) else continue
+    proof plan.more_reads_keep_groups(earlier, reads)
     repairs.push(Repair { drive, row, group })
   }
 
   repairs
+}
+
+// Returns a group that gives a drive's piece of a row, and adds the reads that it still needs.
+fn fetch_piece(
+  layout: Layout,
+  rows: [Size],
+  working: DriveSet,
+  drive: Drive,
+  row: Int,
+  edit reads: List<Read>,
+) -> DriveSet? {
+  proved require rows.size == layout.data_drives and drive < layout.drives()
+  proved require is_below(working, layout.drives())
+  proved require are_allowed(reads, rows, working) and has_row(rows, row)
+  claim are_allowed(reads, rows, working) and extends(reads, old reads)
+  claim if result is some(group) {
+    (Repair { drive, row, group }).is_made_from(reads, layout.mixes, rows, working)
+  } else {
+    reads == old reads and not could_repair(layout.mixes, rows, working, reads, drive, row)
+  }
+
+  claim never panics
+
+  (idle, fetched) = idle_and_fetched(reads, working, row)
+  prove every group: DriveSet {
+    if group & ~working == 0 and fits_beside(reads, group, row) { group & ~(idle | fetched) == 0 }
+  } by {
+    unusable = group & ~(idle | fetched)
+    if unusable != 0 {
+      prove has_bit(group, unusable.trailing_zeros())
+        and not has_bit(idle, unusable.trailing_zeros())
+        and not has_bit(fetched, unusable.trailing_zeros())
+    }
+  }
+
+  group = try group_for_piece(layout, rows, drive, row, idle, fetched)
+  for reader in members(group & ~fetched) {
+    invariant _rest.remaining & ~idle == 0
+    invariant are_allowed(reads, rows, working) and extends(reads, old reads)
+    invariant every read in reads { not has_bit(_rest.remaining, read.drive) }
+    invariant every each in 0..max_drives {
+      if has_bit(group, each) { has_bit(_rest.remaining, each) or has_read(reads, each, row) }
+    }
+
+    reads.push(Read { drive: reader, row })
+  }
+
+  group
 }
 
 // Whether a round that serves no request would catch up a row.
@@ -44,7 +137,23 @@ pub fn can_repair_any(
   catching_up: DriveSet,
   working: DriveSet,
 ) -> Bool {
+  proved require is_consistent(layout, rows, lag, catching_up, working)
+  claim result == any drive in 0..max_drives {
+    has_bit(catching_up, drive)
+      and can_give_piece(layout.mixes, rows, working, drive, lag.next_row(drive))
+  }
+
+  claim never panics
+  claim terminates
+
   for drive in members(catching_up) {
+    invariant _rest.remaining & ~catching_up == 0
+    invariant every done in 0..max_drives {
+      if has_bit(catching_up, done) and not has_bit(_rest.remaining, done) {
+        not can_give_piece(layout.mixes, rows, working, done, lag.next_row(done))
+      }
+    }
+
     row = lag.lowest_missed(drive)
     if group_for_piece(layout, rows, drive, row, working, 0) is not none { return true }
   }
@@ -54,8 +163,27 @@ pub fn can_repair_any(
 
 // Returns the working drives that read nothing, and the drives that read this row.
 fn idle_and_fetched(reads: [Read], working: DriveSet, row: Int) -> (DriveSet, DriveSet) {
+  proved require every read in reads { has_bit(working, read.drive) }
+  claim (result.0 | result.1) & ~working == 0
+  claim every drive in 0..max_drives {
+    has_bit(result.0, drive)
+      == (has_bit(working, drive) and every read in reads { read.drive != drive })
+  }
+
+  claim every drive in 0..max_drives { has_bit(result.1, drive) == has_read(reads, drive, row) }
+
   var idle = working, fetched: DriveSet = 0
-  for read in reads {
+  for done, read in reads {
+    invariant (idle | fetched) & ~working == 0
+    invariant every drive in 0..max_drives {
+      has_bit(idle, drive)
+        == (has_bit(working, drive) and every at in 0..done { reads[at].drive != drive })
+    }
+
+    invariant every drive in 0..max_drives {
+      has_bit(fetched, drive) == has_read(reads[..done], drive, row)
+    }
+
     idle &= ~only(read.drive)
     if read.row == row { fetched |= only(read.drive) }
   }
@@ -79,11 +207,87 @@ fn group_for_piece(
     group & ~(idle | fetched) == 0 and gives_piece(layout.mixes, rows, group, drive, row)
   }
 
+  claim never panics
+
   // A data drive that has ended has only zeros here, so its piece is as good as fetched.
   ended = drives_ended_by(rows, row)
   var span = Span.new(layout.mixes, first_drives(layout.data_drives))
   span.add(layout.mixes, fetched | ended)
   span.add(layout.mixes, idle)
+  prove span.added == (idle | fetched) | ended
+  proof recovery.ended_are_free_for_piece(layout.mixes, rows, idle | fetched, drive, row)
   found = try span.group_for_mix(layout.mixes[drive])
+  proof recovery.piece_without_ended(layout.mixes, rows, found, drive, row)
+  prove (found & ~ended) & ~(idle | fetched) == 0
   found & ~ended
+}
+
+// The claims are written in terms of these definitions, which are never compiled.
+
+pub spec fn is_consistent(
+  layout: Layout,
+  rows: [Size],
+  lag: Lag,
+  catching_up: DriveSet,
+  working: DriveSet,
+) -> Bool {
+  rows.size == layout.data_drives
+    and lag.drives() == layout.drives()
+    and is_below(working, layout.drives())
+    and catching_up & ~lag.behind == 0
+    and misses_only_parity(lag, rows)
+}
+
+// Whether no data drive is behind, and each missed row is one that some data drive has.
+pub spec fn misses_only_parity(lag: Lag, rows: [Size]) -> Bool {
+  opaque
+  every drive: Int {
+    every row: Int {
+      if lag.has_missed(drive, row) { drive >= rows.size and has_row(rows, row) }
+    }
+  }
+}
+
+// Whether they only read working drives, each once, in rows that some data drive has.
+pub spec fn are_allowed(reads: [Read], rows: [Size], working: DriveSet) -> Bool {
+  reads_each_drive_once(reads)
+    and every read in reads { has_bit(working, read.drive) and has_row(rows, read.row) }
+}
+
+pub spec fn are_in_order(repairs: [Repair]) -> Bool {
+  every j in 0..repairs.size {
+    every i in 0..j { repairs[i].drive < repairs[j].drive }
+  }
+}
+
+pub spec fn repairs_drive(repairs: [Repair], drive: Int) -> Bool {
+  any repair in repairs { repair.drive == drive }
+}
+
+internal spec fn Repair.is_made_from(
+  self,
+  reads: [Read],
+  mixes: [DriveSet],
+  rows: [Size],
+  working: DriveSet,
+) -> Bool {
+  @group & ~working == 0
+    and gives_piece(mixes, rows, @group, @drive, @row)
+    and reads_group(reads, @group, @row)
+}
+
+// Whether some group gives a drive's piece, and only has working drives that read no other row.
+pub spec fn could_repair(
+  mixes: [DriveSet],
+  rows: [Size],
+  working: DriveSet,
+  reads: [Read],
+  drive: Int,
+  row: Int,
+) -> Bool {
+  any group: DriveSet {
+    gives_piece(mixes, rows, group, drive, row)
+      and group & ~working == 0
+      and fits_beside(reads, group, row)
+  }
 }

@@ -38,6 +38,7 @@ pub Members is Iterator {
     claim (result is none) == (old @remaining == 0)
     claim if result is some(drive) {
       has_bit(old @remaining, drive)
+        and drive == (old @remaining).trailing_zeros()
         and @remaining < old @remaining
         and every other in 0..max_drives {
           has_bit(@remaining, other) == (has_bit(old @remaining, other) and other != drive)

@@ -45,7 +45,9 @@ pub fn Drives.new(layout: Layout, block_size: BlockSize, take data: List<List<u8
   require data.size == layout.data_drives
   claim result.stored == old data and result.block_size == block_size
   claim identical(result.layout, layout)
-  claim every drive in 0..layout.drives() { result.is_up_to_date(drive) }
+  claim every drive in 0..layout.drives() {
+    every row: Int { result.is_right_in(drive, row) }
+  }
 
   parities = parities_of(data, layout.mixes[layout.data_drives..], huge_page_size)
   prove every drive, bytes in data { holds_mix(bytes, data, layout.mixes[drive]) } by {
@@ -134,32 +136,123 @@ pub fn Drives.publish(edit self, drive: Drive, position: Size, bytes: [u8], work
   proved require drive < @stored.size and position <= @data_sizes[drive]
   claim @stored
     == (old @stored).with_item_at(drive, overwritten((old @stored)[drive], position, bytes))
-
-  end = position + bytes.size
-  @contents[drive].grow_to(end, 0)
-  var change = copy bytes
-  xor.add_into(edit change, @contents[drive][position..end])
-  @contents[drive][position..end].copy_from(bytes)
-  for parity in @layout.data_drives..@contents.size {
-    if drive_set.has(working, parity) and drive_set.has(@layout.mixes[parity], drive) {
-      @contents[parity].grow_to(end, 0)
-      xor.add_into(edit @contents[parity][position..end], change)
+  claim every other: Drive {
+    if other != drive and not has_bit(working, other) {
+      @bytes_on(other) == (old self).bytes_on(other)
     }
   }
 
+  claim every other: Drive {
+    every row: Int {
+      is_missed = other >= @stored.size
+        and not has_bit(working, other)
+        and @layout.includes(other, drive)
+        and falls_in(position, position + bytes.size, row, @block_size)
+      if (old self).is_right_in(other, row) and not is_missed { @is_right_in(other, row) }
+    }
+  }
+
+  change = overwrite(edit @contents[drive], position, bytes)
+  for parity in @layout.data_drives..@contents.size {
+    invariant @contents.size == old @contents.size
+    invariant @contents[drive] == overwritten((old @stored)[drive], position, bytes)
+    invariant every other, each in @contents {
+      if @stored.size <= other < parity
+          and has_bit(working, other)
+          and @layout.includes(other, drive) {
+        is_changed_by(each, (old @contents)[other], position, change)
+      } else {
+        other == drive or each == (old @contents)[other]
+      }
+    }
+
+    if drive_set.has(working, parity) and drive_set.has(@layout.mixes[parity], drive) {
+      apply_change(edit @contents[parity], position, change)
+    }
+  }
+
+  proof mixing.change_drive(@stored, drive, @contents[drive])
   @data_sizes[drive] = @contents[drive].size
   @stored = proof_only(@stored.with_item_at(drive, @contents[drive]))
+  prove every other: Drive {
+    every at: Int {
+      is_missed = other >= @stored.size
+        and not has_bit(working, other)
+        and @layout.includes(other, drive)
+        and position <= at < position + bytes.size
+      if (old self).is_right_at(other, at) and not is_missed { @is_right_at(other, at) }
+    }
+  }
+}
+
+// Returns the XOR of the new bytes and the ones that they replace.
+fn overwrite(edit contents: List<u8>, position: Size, bytes: [u8]) -> List<u8> {
+  proved require position <= contents.size
+  claim contents == overwritten(old contents, position, bytes)
+  claim result.size == bytes.size and is_changed_by(contents, old contents, position, result)
+
+  end = position + bytes.size
+  contents.grow_to(end, 0)
+  var change = copy bytes
+  xor.add_into(edit change, contents[position..end])
+  contents[position..end].copy_from(bytes)
+  change
+}
+
+fn apply_change(edit contents: List<u8>, position: Size, change: [u8]) {
+  claim is_changed_by(contents, old contents, position, change)
+
+  end = position + change.size
+  contents.grow_to(end, 0)
+  xor.add_into(edit contents[position..end], change)
+}
+
+spec fn is_changed_by(after: [u8], before: [u8], position: Int, change: [u8]) -> Bool {
+  every at: Int {
+    byte_at(after, at) == byte_at(before, at) ^ byte_at(change, at - position)
+  }
 }
 
 // Overwrites a parity drive's piece of a row.
 pub fn Drives.repair(edit self, drive: Drive, row: Int, piece: [u8]) {
   proved require drive >= @stored.size and @has_row(row) and @is_piece(drive, row, piece)
+  claim @is_right_in(drive, row)
+  claim every each: Int {
+    every other: Int {
+      if (old self).is_right_in(each, other) { @is_right_in(each, other) }
+    }
+  }
+
+  claim never panics
 
   start = row * @block_size
   edit bytes = @contents[drive]
   bytes.grow_to(start + piece.size, 0)
   size = min(@block_size, bytes.size - start)
   xor.combine(edit bytes[start..start + size], [piece], [])
+  prove every at: Int {
+    byte_at(@contents[drive], at)
+      == if start <= at < start + @block_size {
+        byte_at(piece, at - start)
+      } else {
+        byte_at((old @contents)[drive], at)
+      }
+  }
+
+  prove every at: Int {
+    if start <= at < start + @block_size { @is_right_at(drive, at) }
+  }
+
+  prove every each: Int {
+    every at: Int {
+      if (old self).is_right_at(each, at) { @is_right_at(each, at) }
+    }
+  }
+}
+
+// Whether any of the bytes from start up to, but not including, end is in a row.
+pub spec fn falls_in(start: Int, end: Int, row: Int, block_size: Int) -> Bool {
+  max(start, row * block_size) < min(end, row * block_size + block_size)
 }
 
 // What a drive has once some bytes are published at a position.
@@ -193,15 +286,20 @@ pub spec fn Drives.row_counts(self) -> [Size] {
 }
 
 pub spec fn Drives.can_read(self, drive: Int, row: Int) -> Bool {
-  @is_up_to_date(drive) and 0 <= row * @block_size <= Int.max_value()
+  @is_right_in(drive, row) and 0 <= row * @block_size <= Int.max_value()
 }
 
-pub spec fn Drives.is_up_to_date(self, drive: Int) -> Bool {
-  every at: Int { @is_right_at(drive, at) }
+pub spec fn Drives.bytes_on(self, drive: Int) -> [u8] { @contents.get(drive) else [] }
+
+// Whether a drive's piece of a row is up to date.
+pub spec fn Drives.is_right_in(self, drive: Int, row: Int) -> Bool {
+  0 <= drive < @layout.mixes.size and every at: Int {
+    if row * @block_size <= at < row * @block_size + @block_size { @is_right_at(drive, at) }
+  }
 }
 
 // Whether a drive's byte is the XOR of its data drives' latest bytes there.
-pub spec fn Drives.is_right_at(self, drive: Int, at: Int) -> Bool {
+spec fn Drives.is_right_at(self, drive: Int, at: Int) -> Bool {
   0 <= drive < @layout.mixes.size
     and byte_at(@contents[drive], at) == mixed_byte(@stored, @layout.mixes[drive], at)
 }

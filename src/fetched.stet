@@ -95,6 +95,13 @@ pub fn Fetched.piece_for(self, repair: Repair) -> List<u8> {
   @gather(repair.group, repair.row, edit pieces)
   var bytes = List.filled(pieces.map(piece => piece.size).max() else 0, u8(0))
   xor.combine(edit bytes, pieces, [])
+  spec mixes = @drives.layout.mixes
+  spec ended = ended_by(@drives.row_counts(), repair.row)
+  proof xor.ends_with_longest(pieces, bytes.size)
+  proof drop_ended(@drives, mixes[repair.drive], repair.row)
+  prove mix_of(mixes, repair.group) & ~ended == mixes[repair.drive] & ~ended
+  prove repair.row * @block_size + @block_size <= Int.max_value()
+  prove every at in 0..@block_size { byte_at(bytes, at) == xor_at(pieces, at) }
   bytes
 }
 

@@ -7,6 +7,9 @@ pub type Lag {
   pub readonly behind: DriveSet = 0,  // The drives that have missed any.
 }
   claim @missed.size <= max_drives
+  claim every drive in 0..max_drives {
+    has_bit(@behind, drive) == any row: Int { @has_missed(drive, row) }
+  }
   claim every drive in 0..max_drives { has_bit(@behind, drive) == (@count(drive) > 0) }
 
 pub fn Lag.new(drives: Size) -> Lag {
@@ -25,7 +28,7 @@ pub fn Lag.rows_behind(self, drive: Drive) -> Size {
 
 pub fn Lag.lowest_missed(self, drive: Drive) -> Size {
   proved require has_bit(@behind, drive)
-  claim @is_lowest_missed(drive, result)
+  claim result == @next_row(drive) and @is_lowest_missed(drive, result)
   claim never panics
 
   @missed[drive].lowest() else panic("a drive that's behind has missed a row")
@@ -51,10 +54,29 @@ pub fn Lag.miss(edit self, drive: Drive, first: Size, end: Size) {
 // Notes that a drive got its lowest missed row.
 pub fn Lag.catch_up(edit self, drive: Drive) {
   proved require has_bit(@behind, drive)
+  claim @drives() == (old self).drives() and @total() == (old self).total() - 1
+  claim @behind | (u64(1) << drive) == old @behind
+  claim every each: Int {
+    each == drive or @next_row(each) == (old self).next_row(each)
+  }
+
+  claim every each: Int {
+    every row: Int {
+      @has_missed(each, row)
+        == ((old self).has_missed(each, row)
+          and not (each == drive and row == (old self).next_row(drive)))
+    }
+  }
+
   claim never panics
 
   @missed[drive].remove_lowest()
   if @missed[drive].size() == 0 { @behind &= ~only(drive) }
+}
+
+// The row that a drive would catch up next, or -1 if it isn't behind.
+pub spec fn Lag.next_row(self, drive: Int) -> Int {
+  if 0 <= drive < @missed.size and @missed[drive].lowest() is some(row) { row } else { -1 }
 }
 
 pub spec fn Lag.is_lowest_missed(self, drive: Int, row: Int) -> Bool {
@@ -71,3 +93,8 @@ pub spec fn Lag.has_missed(self, drive: Int, row: Int) -> Bool {
 pub spec fn Lag.count(self, drive: Int) -> Int {
   if 0 <= drive < @missed.size { @missed[drive].size() } else { 0 }
 }
+
+// How many rows all the drives have missed.
+pub spec fn Lag.total(self) -> Int { @missed.sum(rows => rows.size()) }
+
+pub proof fn total_is_bounded(lag: Lag) { claim 0 <= lag.total() <= max_drives * Size.max_items() }

@@ -105,6 +105,11 @@ pub fn Layout.drives(self) -> Size { @mixes.size }
 
 internal fn Layout.spare_drives(self) -> Size { @mixes.size - @data_drives }
 
+// Whether a drive's XOR includes a data drive.
+internal spec fn Layout.includes(self, drive: Int, data_drive: Int) -> Bool {
+  0 <= drive < @mixes.size and has_bit(@mixes[drive], data_drive)
+}
+
 // Returns the data drives whose XOR a drive stores.
 pub fn Layout.sources(self, drive: Int) -> List<Int> {
   require 0 <= drive < @drives()

@@ -26,11 +26,9 @@ pub type Mirror {
   claim every block: Block { block.is_in(@row_counts) == @drives.has_block(block) }
   claim every pub method { @drives.block_size == old @drives.block_size }
   claim every pub method except [publish] { @data() == (old self).data() }
-  // A drive can only have a wrong byte in a row that it's known to have missed.
+  // A drive can only be out of date in a row that it's known to have missed.
   claim every drive in 0..@layout.drives() {
-    every at: Int {
-      @drives.is_right_at(drive, at) or (at >= 0 and @has_missed(drive, at / @drives.block_size))
-    }
+    every row: Int { @drives.is_right_in(drive, row) or @has_missed(drive, row) }
   }
   // A ticket keeps its block for good, and one that has been answered never waits again.
   claim every pub method {

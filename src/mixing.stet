@@ -63,6 +63,62 @@ pub proof fn ended_add_nothing(data: [List<u8>], mix: DriveSet, ended: DriveSet,
   }
 }
 
+// A change to one data drive changes the same bits of each mix that includes it.
+pub proof fn change_drive(data: [List<u8>], drive: Drive, bytes: List<u8>) {
+  require drive < data.size
+  claim every mix: DriveSet {
+    every at: Int {
+      change = if has_bit(mix, drive) {
+        byte_at(data[drive], at) ^ byte_at(bytes, at)
+      } else {
+        u8(0)
+      }
+
+      mixed_byte(data.with_item_at(drive, bytes), mix, at) == mixed_byte(data, mix, at) ^ change
+    }
+  } by {
+    change_byte(data, drive, bytes, mix, at)
+  }
+}
+
+proof fn change_byte(data: [List<u8>], drive: Drive, bytes: List<u8>, mix: DriveSet, at: Int) {
+  require drive < data.size
+
+  spec changed = data.with_item_at(drive, bytes)
+  claim if has_bit(mix, drive) {
+    mixed_byte(changed, mix, at)
+      == mixed_byte(data, mix, at) ^ (byte_at(data[drive], at) ^ byte_at(bytes, at))
+  } else {
+    mixed_byte(changed, mix, at) == mixed_byte(data, mix, at)
+  }
+
+  if has_bit(mix, drive) {
+    others = mix ^ (u64(1) << drive)
+    unchanged_below(data, drive, bytes, others, at, max_drives)
+    add_drive(data, mix, drive)
+    add_drive(changed, mix, drive)
+    prove mixed_byte(changed, mix, at) ^ byte_at(bytes, at)
+      == mixed_byte(data, mix, at) ^ byte_at(data[drive], at)
+  } else {
+    unchanged_below(data, drive, bytes, mix, at, max_drives)
+  }
+}
+
+proof fn unchanged_below(
+  data: [List<u8>],
+  drive: Drive,
+  bytes: List<u8>,
+  mix: DriveSet,
+  at: Int,
+  end: Int,
+) {
+  require drive < data.size, not has_bit(mix, drive)
+  claim mixed_below(data.with_item_at(drive, bytes), mix, at, end)
+    == mixed_below(data, mix, at, end)
+
+  if end > 0 { unchanged_below(data, drive, bytes, mix, at, end - 1) }
+}
+
 proof fn ended_below(data: [List<u8>], mix: DriveSet, ended: DriveSet, at: Int, end: Int) {
   require every drive, bytes in data {
     if has_bit(ended, drive) { bytes.size <= at }

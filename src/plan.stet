@@ -73,6 +73,11 @@ pub spec fn fits_beside(reads: [Read], group: DriveSet, row: Int) -> Bool {
   }
 }
 
+// Whether a list of reads starts with an earlier one.
+pub spec fn extends(reads: [Read], earlier: [Read]) -> Bool {
+  earlier.size <= reads.size and every at, read in earlier { reads[at] == read }
+}
+
 pub spec fn Plan.is_open(self, row: Int) -> Bool {
   any open in @open_rows { open.row == row }
 }

@@ -216,6 +216,53 @@ pub proof fn without_ended(mixes: [DriveSet], rows: [Size], group: DriveSet, blo
   prove group ^ (group & ended) == group & ~ended
 }
 
+// Giving a drive's piece is the same as making its mix with the help of the drives that have ended.
+pub proof fn ended_are_free_for_piece(
+  mixes: [DriveSet],
+  rows: [Size],
+  drives: DriveSet,
+  target: Drive,
+  row: Int,
+) {
+  spec ended = ended_by(rows, row)
+
+  require target < mixes.size, are_data_drives(mixes, ended)
+
+  claim if can_give_piece(mixes, rows, drives, target, row) {
+    can_mix(mixes, drives | ended, mixes[target])
+  }
+
+  prove every group: DriveSet {
+    if group & ~drives == 0 and gives_piece(mixes, rows, group, target, row) {
+      can_mix(mixes, drives | ended, mixes[target])
+    }
+  } by {
+    extra = mix_of(mixes, group) ^ mixes[target]
+    prove extra & ~ended == 0
+    mix_of_data_drives(mixes, extra)
+    mix_of_xor(mixes, group, extra)
+    prove mix_of(mixes, group ^ extra) == mixes[target] and (group ^ extra) & ~(drives | ended) == 0
+  }
+}
+
+pub proof fn piece_without_ended(
+  mixes: [DriveSet],
+  rows: [Size],
+  group: DriveSet,
+  target: Drive,
+  row: Int,
+) {
+  spec ended = ended_by(rows, row)
+
+  require target < mixes.size, are_data_drives(mixes, ended), mix_of(mixes, group) == mixes[target]
+
+  claim gives_piece(mixes, rows, group & ~ended, target, row)
+
+  mix_of_data_drives(mixes, group & ended)
+  mix_of_xor(mixes, group, group & ended)
+  prove group ^ (group & ended) == group & ~ended
+}
+
 // A drive that holds the target recovers it, along with a group that gives the rest of its mix.
 pub proof fn holder_completes(mixes: [DriveSet], holder: Drive, rest: DriveSet, target: Drive) {
   require holder < mixes.size, not has_bit(rest, holder)

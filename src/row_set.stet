@@ -5,6 +5,7 @@ pub type RowSet { heap: Heap<Size>, is_member: List<Bool> }
   claim every row: Size {
     @heap.items().count_of(row) == Int(@is_member.get(row) == true)
   }
+  claim every is_member in @is_member { @heap.size > 0 or not is_member }
 
 fn is_lower(a: Size, b: Size) -> Bool { a < b }
 

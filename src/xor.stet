@@ -62,6 +62,14 @@ spec fn xor_of_few(pieces: [[u8]], count: Int, at: Int) -> u8 {
     ^ (if count > 3 { byte_at(pieces[3], at) } else { u8(0) })
 }
 
+// Past the end of every piece, their XOR is zeros.
+pub proof fn ends_with_longest(pieces: [[u8]], end: Int) {
+  require every piece in pieces { piece.size <= end }
+  claim every at: Int { at < end or xor_at(pieces, at) == 0 }
+
+  if pieces.size > 0 { ends_with_longest(pieces[..pieces.size - 1], end) }
+}
+
 proof fn few_more(pieces: [[u8]], done: Size, count: Size) {
   require count <= most_at_once, done + count <= pieces.size
   claim every at: Int {

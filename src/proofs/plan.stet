@@ -57,3 +57,20 @@ pub proof fn spare_drives_are_usable(plan: Plan, reads: [Read], row: Int) {
     }
   }
 }
+
+pub proof fn more_reads_keep_groups(earlier: [Read], reads: [Read]) {
+  require extends(reads, earlier)
+  claim every group: DriveSet {
+    every row: Int {
+      (if reads_group(earlier, group, row) { reads_group(reads, group, row) })
+        and (if fits_beside(reads, group, row) { fits_beside(earlier, group, row) })
+    }
+  }
+}
+
+pub proof fn no_more_reads_than_drives(reads: [Read]) {
+  require reads_each_drive_once(reads)
+  claim reads.size <= max_drives
+
+  pigeonhole_in_range(reads, read => read.drive, 0, max_drives)
+}
