@@ -5,7 +5,8 @@ import unicode
 import ./deals
 import ./demand { Block, Demand }
 import ./drive_set
-import ./event { Event, Lengths, end_of_publish }
+import ./event { Event, Lengths, rows_after_publish, sizes_fit }
+import ./lag
 import ./layout { Layout }
 import ./scheduler { Scheduler }
 import ./waits { Waits }
@@ -39,7 +40,7 @@ const most_rounds = (2 + drive_set.max_drives) * Size.max_items()
 // event.
 pub fn compare(layout: Layout, start: Lengths, rows: [Size], events: [Event]) -> Comparison {
   require rows.size == layout.data_drives
-  proved require start.accepts_all(layout.drives(), events)
+  proved require start.accepts_all(layout.drives(), events) and sizes_fit(events)
   proved require start.are_rows_after(rows, events, events.size)
   claim result.parity.accounts_for(events) and result.copies.accounts_for(events)
   claim result.planned.accounts_for(events)
@@ -61,6 +62,15 @@ pub fn compare(layout: Layout, start: Lengths, rows: [Size], events: [Event]) ->
   claim identical(result.parity, play(layout, start, events))
   claim identical(result.copies, play(layout.plain_copies(result.copies_deal), start, events))
   claim identical(result.planned, play(layout.plain_copies(result.planned_deal), start, events))
+
+  prove every at, event in events {
+    if event is :request(block) { block.is_in(rows) }
+  } by {
+    if event is :request(block) {
+      prove start.accepts(layout.drives(), events, at)
+      start.only_grow(events, at, block.drive)
+    }
+  }
 
   demands = drive_demands(rows, events)
   candidates = deals.candidates_by_demand(rows, demands)
@@ -144,21 +154,30 @@ spec fn is_repeat(events: [Event], at: Int) -> Bool {
 
 fn play(layout: Layout, start: Lengths, events: [Event]) -> Outcome {
   proved require start.sizes.size == layout.data_drives
-  proved require start.accepts_all(layout.drives(), events)
+  proved require start.accepts_all(layout.drives(), events) and sizes_fit(events)
   claim result.accounts_for(events)
   claim never panics
   claim terminates
 
   var scheduler = Scheduler.new(layout, start.row_counts()), outcome = Outcome {}
   for done, event in events {
-    invariant outcome.is_level_with(scheduler) and scheduler.round <= done
+    invariant outcome.is_level_with(scheduler)
+      and scheduler.round + scheduler.backlog.asked.size <= done
     invariant scheduler.backlog.asked.size == requests_in(events[..done]) <= done
+    invariant start.are_rows_after(scheduler.backlog.rows, events, done)
 
+    prove start.accepts(layout.drives(), events, done)
     prove scheduler.backlog.size <= scheduler.backlog.asked.size < Size.max_items()
     match event {
       :request(block) => _ = scheduler.request(block)
       :publish(drive, position, bytes) => {
-        scheduler.publish(drive, position, end_of_publish(position, bytes.size), start.block_size)
+        proof rows_after_publish(
+          start.size_after(events, done, drive),
+          position,
+          bytes.size,
+          start.block_size,
+        )
+        scheduler.publish(drive, position, position + bytes.size, start.block_size)
       }
       :fail_drive(drive) => scheduler.fail_drive(drive)
       :restore_drive(drive) => scheduler.restore_drive(drive)
@@ -166,10 +185,11 @@ fn play(layout: Layout, start: Lengths, events: [Event]) -> Outcome {
     }
   }
 
+  proof lag.total_is_bounded(scheduler.lag)
   while scheduler.has_work() {
-    // Each of these rounds serves someone, so they end, and there are too few to overflow a count.
-    invariant scheduler.round + scheduler.waiting() <= 2 * events.size
-    decreases scheduler.waiting()
+    // Each of these rounds does some of the work, so they end, and are too few to overflow a count.
+    invariant scheduler.round + scheduler.work_left() < most_rounds
+    decreases scheduler.work_left()
 
     outcome.add_round(edit scheduler)
   }
@@ -182,12 +202,11 @@ inline fn Outcome.add_round(edit self, edit scheduler: Scheduler) {
   proved require @is_level_with(scheduler) and scheduler.round < most_rounds
   claim never panics
   claim @is_level_with(scheduler) and scheduler.round == old scheduler.round + 1
-  claim scheduler.waiting() <= (old scheduler).waiting() - Int((old scheduler).has_work())
+  claim scheduler.work_left() <= (old scheduler).work_left() - Int((old scheduler).has_work())
 
   spec before = scheduler.backlog
   scheduler.next_round()
   @rounds += 1
-  @reads += scheduler.end_round_and_count_reads()
   picks = scheduler.plan.picks
   prove before.has_demands_of(picks)
   prove before.size == scheduler.backlog.size + picks.sum(pick => pick.demand.size())
@@ -198,6 +217,8 @@ inline fn Outcome.add_round(edit self, edit scheduler: Scheduler) {
     prove picks[..done + 1].sum(each => each.demand.size()) <= picks.sum(each => each.demand.size())
     add_waits(edit @waits, pick.demand, scheduler.round)
   }
+
+  @reads += scheduler.end_round_and_count_reads()
 }
 
 inline fn add_waits(edit waits: Waits, demand: Demand, round: Int) {

@@ -174,13 +174,24 @@ pub fn Drives.publish(edit self, drive: Drive, position: Size, bytes: [u8], work
   proof mixing.change_drive(@stored, drive, @contents[drive])
   @data_sizes[drive] = @contents[drive].size
   @stored = proof_only(@stored.with_item_at(drive, @contents[drive]))
-  prove every other: Drive {
+
+  // A drive stays right wherever its bytes changed as the XOR of its data drives did.
+  prove every mix in @layout.mixes {
+    every at: Int {
+      mixed_byte(@stored, mix, at)
+        == mixed_byte(old @stored, mix, at) ^ change_to(mix, drive, change, at - position)
+    }
+  }
+
+  prove every other, mix in @layout.mixes {
     every at: Int {
       is_missed = other >= @stored.size
         and not has_bit(working, other)
-        and @layout.includes(other, drive)
+        and has_bit(mix, drive)
         and position <= at < position + bytes.size
-      if (old self).is_right_at(other, at) and not is_missed { @is_right_at(other, at) }
+      is_missed
+        or byte_at(@contents[other], at)
+          == byte_at((old @contents)[other], at) ^ change_to(mix, drive, change, at - position)
     }
   }
 }
@@ -205,6 +216,10 @@ fn apply_change(edit contents: List<u8>, position: Size, change: [u8]) {
   end = position + change.size
   contents.grow_to(end, 0)
   xor.add_into(edit contents[position..end], change)
+}
+
+spec fn change_to(mix: DriveSet, drive: Int, change: [u8], offset: Int) -> u8 {
+  if has_bit(mix, drive) { byte_at(change, offset) } else { 0 }
 }
 
 spec fn is_changed_by(after: [u8], before: [u8], position: Int, change: [u8]) -> Bool {

@@ -20,9 +20,6 @@ pub fn Lengths.row_counts(self) -> List<Size> {
   @sizes.map(size => Size(size.ceil_div(@block_size)))
 }
 
-// This panics if a drive would grow past 2^56 bytes, which is far more than a real mirror can hold.
-pub inline fn end_of_publish(position: Int, count: Size) -> Size { position + count }
-
 // The claims are written in terms of these definitions, which are never compiled.
 
 // Whether a mirror with this many drives, all working at first, would accept each of the events.
@@ -42,6 +39,13 @@ pub spec fn Lengths.accepts(self, drives: Int, events: [Event], at: Int) -> Bool
     }
     :fail_drive(drive) | :restore_drive(drive) => 0 <= drive < drives
     :serve_round => true
+  }
+}
+
+// Whether a Size can hold each drive's length, after every publish.
+pub spec fn sizes_fit(events: [Event]) -> Bool {
+  every event in events {
+    if event is :publish(_, position, bytes) { position + bytes.size <= 1 << 56 }
   }
 }
 
@@ -75,4 +79,24 @@ pub spec fn has_failed_after(events: [Event], count: Int, drive: Int) -> Bool {
     some(:restore_drive(target)) if target == drive => false
     else => has_failed_after(events, count - 1, drive)
   }
+}
+
+// A drive never gets shorter, so a block that was asked for is still there after the last event.
+pub proof fn Lengths.only_grow(self, events: [Event], count: Int, drive: Int) {
+  require 0 <= count <= events.size
+  decreases events.size - count
+  claim @size_after(events, count, drive) <= @size_after(events, events.size, drive)
+
+  if count < events.size { @only_grow(events, count + 1, drive) }
+}
+
+// A publish leaves a drive with the rows that it had, and those that its bytes fall in.
+pub proof fn rows_after_publish(size: Int, position: Int, count: Int, block_size: Int) {
+  require 0 <= position <= size, count >= 0, block_size >= 1
+  claim max(size, position + count).ceil_div(block_size)
+    == if count == 0 {
+      size.ceil_div(block_size)
+    } else {
+      max(size.ceil_div(block_size), (position + count).ceil_div(block_size))
+    }
 }

@@ -28,6 +28,9 @@ pub inline fn Fetched.new(drives: Drives, reads: [Read]) -> Fetched {
   proved require reads_each_drive_once(reads)
   proved require every read in reads { drives.can_read(read.drive, read.row) }
   claim identical(result.drives, drives) and result.reads == reads
+  claim Drives.read.calls.size == reads.size
+  claim before Drives.read(_, drive, row) { has_read(reads, drive, row) }
+  claim before Drives.read(_, again, _) { Drives.read(drive: again) never called }
 
   nothing: [u8] = []
   var pieces = [nothing; max_drives]
@@ -57,7 +60,7 @@ pub inline fn Fetched.new(drives: Drives, reads: [Read]) -> Fetched {
 // round to the next, since allocating one costs as much as filling it. One that a caller still
 // holds is left to the caller, and replaced.
 pub fn Fetched.rebuild(self, picks: [Pick], edit buffers: List<Frozen<List<u8>>>) {
-  proved require every pick in picks { @can_rebuild(pick) }
+  proved require every pick in picks { can_rebuild(@drives, @reads, pick) }
   claim buffers.size >= picks.size
   claim every at, pick in picks {
     is_block(buffers[at].value, @drives.stored, @block_size, pick.block)
@@ -88,7 +91,7 @@ pub fn Fetched.rebuild(self, picks: [Pick], edit buffers: List<Frozen<List<u8>>>
 
 // Returns the piece that a drive has missed.
 pub fn Fetched.piece_for(self, repair: Repair) -> List<u8> {
-  proved require @can_repair(repair)
+  proved require can_repair(@drives, @reads, repair)
   claim @drives.is_piece(repair.drive, repair.row, result)
 
   var pieces = List<[u8]>()
@@ -146,23 +149,23 @@ inline fn Fetched.gather(self, group: DriveSet, row: Int, edit pieces: List<[u8]
 }
 
 // Whether a pick's block exists, its group gives it, and all of that group's pieces were read.
-pub spec fn Fetched.can_rebuild(self, pick: Pick) -> Bool {
-  @drives.has_block(pick.block)
-    and gives(@drives.layout.mixes, @drives.row_counts(), pick.group, pick.block)
-    and reads_group(@reads, pick.group, pick.block.row)
+pub spec fn can_rebuild(drives: Drives, reads: [Read], pick: Pick) -> Bool {
+  drives.has_block(pick.block)
+    and gives(drives.layout.mixes, drives.row_counts(), pick.group, pick.block)
+    and reads_group(reads, pick.group, pick.block.row)
 }
 
 // The same, for a row that a drive catches up.
-pub spec fn Fetched.can_repair(self, repair: Repair) -> Bool {
-  @drives.has_row(repair.row)
+pub spec fn can_repair(drives: Drives, reads: [Read], repair: Repair) -> Bool {
+  drives.has_row(repair.row)
     and gives_piece(
-      @drives.layout.mixes,
-      @drives.row_counts(),
+      drives.layout.mixes,
+      drives.row_counts(),
       repair.group,
       repair.drive,
       repair.row,
     )
-    and reads_group(@reads, repair.group, repair.row)
+    and reads_group(reads, repair.group, repair.row)
 }
 
 // Whether the XOR of some pieces is a block of the data.

@@ -4,9 +4,9 @@ import ./catch_up { CaughtUp, Repair }
 import ./comparison { Comparison }
 import ./demand { Block }
 import ./drive_set { Drive, DriveSet, only }
-import ./drives { Drives, is_block, overwritten }
-import ./event { Event, Lengths, end_of_publish }
-import ./fetched { Fetched }
+import ./drives { Drives, falls_in, is_block, overwritten }
+import ./event { Event, Lengths, has_failed_after, rows_after_publish, sizes_fit }
+import ./fetched { Fetched, can_rebuild, can_repair }
 import ./layout { Layout }
 import ./plan { Pick, Read, reads_each_drive_once, reads_group }
 import ./recovery
@@ -29,6 +29,16 @@ pub type Mirror {
   // A drive can only be out of date in a row that it's known to have missed.
   claim every drive in 0..@layout.drives() {
     every row: Int { @drives.is_right_in(drive, row) or @has_missed(drive, row) }
+  }
+  claim every pub method except [publish, serve_round] {
+    identical(@drives, old @drives) and identical(@scheduler.lag, old @scheduler.lag)
+  }
+  claim every pub method except [fail_drive, restore_drive] {
+    every drive: Drive { @has_failed(drive) == (old self).has_failed(drive) }
+  }
+  // Unless it has failed, a drive works exactly if it has no missed rows.
+  claim every drive: Drive {
+    @is_working(drive) == not (@has_failed(drive) or @is_behind(drive))
   }
   // A ticket keeps its block for good, and one that has been answered never waits again.
   claim every pub method {
@@ -109,7 +119,6 @@ pub fn Mirror.rows(self, data_drive: Int) -> Size {
 
 // Asks for a block, and returns the ticket that its reply will have. Tickets count up from 0.
 pub fn Mirror.request(edit self, block: Block) -> Int fails MirrorError {
-  claim every drive: Drive { @has_failed(drive) == (old self).has_failed(drive) }
   claim succeeds == @has_block(block)
   claim if fails { identical(self, old self) }
   claim if succeeds {
@@ -139,7 +148,26 @@ pub fn Mirror.publish(edit self, drive: Int, position: Int, bytes: [u8]) fails M
     @data() == data.with_item_at(drive, overwritten(data[drive], position, bytes))
   }
 
+  // A drive that isn't working is left as it is, and misses just the rows that the bytes fall in.
+  claim every other: Drive {
+    (old self).is_working(other) or @drives.bytes_on(other) == (old @drives).bytes_on(other)
+  }
+
+  claim every other: Drive {
+    every row: Int {
+      is_missed = succeeds
+        and @layout.includes(other, drive)
+        and not (old self).is_working(other)
+        and falls_in(position, position + bytes.size, row, @drives.block_size)
+      @has_missed(other, row) == ((old self).has_missed(other, row) or is_missed)
+    }
+  }
+
+  claim Drives.read never called
+
   check_publish(@drives.data_sizes, @scheduler.failed(), drive, position)
+  prove @is_working(drive)
+  proof rows_after_publish(@drives.data_sizes[drive], position, bytes.size, @drives.block_size)
   @drives.publish(drive, position, bytes, @scheduler.working)
   @scheduler.publish(drive, position, position + bytes.size, @drives.block_size)
   @row_counts[drive] = @drives.rows(drive)
@@ -148,6 +176,7 @@ pub fn Mirror.publish(edit self, drive: Int, position: Int, bytes: [u8]) fails M
 // Returns how many different rows a drive has missed, and not yet caught up.
 pub fn Mirror.rows_behind(self, drive: Int) -> Size fails MirrorError {
   claim succeeds == (0 <= drive < @layout.drives())
+  claim if succeeds { (result > 0) == @is_behind(drive) }
 
   @scheduler.lag.rows_behind(@check_drive(drive))
 }
@@ -159,7 +188,6 @@ pub fn Mirror.serve_round(edit self) -> Round {
   claim reads_each_drive_once(result.reads)
   claim every reply in result.replies { (old self).stores(reply.block, reply.bytes) }
   claim every read in result.reads { (old self).is_working(read.drive) }
-  claim every drive: Drive { @has_failed(drive) == (old self).has_failed(drive) }
 
   // The reads that it reports are all that it makes, and each reply's group is among them.
   claim Drives.read.calls.size == result.reads.size
@@ -193,14 +221,43 @@ pub fn Mirror.serve_round(edit self) -> Round {
     if (old self).is_oldest_recoverable(ticket) { has_ticket(result.replies, ticket) }
   }
 
-  claim result.replies.is_empty() == not (old self).has_work()
+  claim result.replies.is_empty() == not (old self).can_serve_any()
+  claim (result.replies.is_empty() and result.caught_up.is_empty()) == not (old self).has_work()
 
   // No request is left waiting that the idle drives and the fetched pieces could have served.
   claim every ticket: Int {
     if @is_waiting(ticket) and @block_for(ticket) is some(block) {
-      not @could_add(block, result.reads)
+      not (old self).could_add(block, result.reads)
     }
   }
+
+  // That's so even if the drives that were only read for catching up count as idle.
+  claim every ticket: Int {
+    if @is_waiting(ticket) and @block_for(ticket) is some(block) {
+      not (old self).could_add_beside(block, result.replies)
+    }
+  }
+
+  // A drive that's catching up gets its lowest missed row, or else the idle drives and the fetched
+  // pieces couldn't give that. The round reports just the rows that are no longer missed.
+  claim every each in result.caught_up {
+    (old self).is_catching_up(each.drive)
+      and (old @scheduler.lag).is_lowest_missed(each.drive, each.row)
+  }
+
+  claim every drive: Drive {
+    result.caught_up.any(each => each.drive == drive)
+      or not (old @scheduler).could_repair(drive, result.reads)
+  }
+
+  claim every drive: Drive {
+    every row: Int {
+      @has_missed(drive, row)
+        == ((old self).has_missed(drive, row) and not result.caught_up.has(CaughtUp { drive, row }))
+    }
+  }
+
+  claim @work_left() == (old self).work_left() - result.replies.size - result.caught_up.size
 
   claim never panics except [scheduler.round_after]
   claim terminates
@@ -212,22 +269,50 @@ pub fn Mirror.serve_round(edit self) -> Round {
   }
 
   before: ProofOnly<Backlog> = proof_only(@scheduler.backlog)
+  prove @scheduler.can_serve() == @can_serve_any()
   @scheduler.next_round()
   proof scheduler.unserved_still_wait(before, @scheduler.plan.picks, @scheduler.backlog)
   number = @scheduler.round
   var reads = @scheduler.plan.reads()
+  spec planned = @scheduler
+  spec request_reads = reads
+  prove (old self).can_serve_any() or reads.is_empty()
+  prove scheduler.are_stored(@scheduler.plan.picks, @row_counts)
   repairs = @scheduler.end_round(edit reads)
+  proof plan.more_reads_keep_groups(request_reads, reads)
   picks = @scheduler.plan.picks
   prove every pick in picks { @drives.has_block(pick.block) }
+  prove every row: Int {
+    if backlog.has_row(@row_counts, row) { @drives.has_row(row) }
+  } by {
+    if @row_counts.find_where(count => 0 <= row < count) is some(drive) {
+      prove @drives.has_block(Block { drive, row })
+    }
+  }
+
+  prove every read in reads {
+    @drives.has_row(read.row) and not (old self).has_missed(read.drive, read.row)
+  }
+
+  prove every read in reads { @drives.can_read(read.drive, read.row) }
+  prove every repair in repairs {
+    repair.drive >= @layout.data_drives and @drives.has_row(repair.row)
+  }
+
   carry_out(edit @drives, reads, picks, repairs, edit @buffers)
   replies = reply.replies_to(picks, @buffers, number, before)
   prove every block: Block {
-    if @could_add(block, reads) { @scheduler.can_still_serve(block) }
+    if (old self).could_add(block, request_reads) { planned.can_still_serve(block) }
   } by {
-    plan.spare_drives_are_usable(@scheduler.plan, reads, block.row)
+    plan.spare_drives_are_usable(planned.plan, request_reads, block.row)
   }
 
+  proof reply.fits_beside_requests(picks, @buffers, before, replies, request_reads)
   caught_up = repairs.map(repair => CaughtUp { drive: repair.drive, row: repair.row })
+  prove every at, repair in repairs {
+    caught_up[at] == CaughtUp { drive: repair.drive, row: repair.row }
+  }
+
   Round { number, reads, replies, caught_up }
 }
 
@@ -239,16 +324,57 @@ inline fn carry_out(
   repairs: [Repair],
   edit buffers: List<Frozen<List<u8>>>,
 ) {
+  proved require reads_each_drive_once(reads)
+    and every read in reads { drives.can_read(read.drive, read.row) }
+  proved require every pick in picks { can_rebuild(drives, reads, pick) }
+  proved require every repair in repairs {
+    can_repair(drives, reads, repair) and repair.drive >= drives.stored.size
+  }
+
+  claim buffers.size >= picks.size
+  claim every at, pick in picks {
+    is_block(buffers[at].value, drives.stored, drives.block_size, pick.block)
+  }
+
+  claim every repair in repairs { drives.is_right_in(repair.drive, repair.row) }
+  claim every drive: Int {
+    every row: Int {
+      if (old drives).is_right_in(drive, row) { drives.is_right_in(drive, row) }
+    }
+  }
+
+  claim never panics
+
   fetched = Fetched.new(drives, reads)
   fetched.rebuild(picks, edit buffers)
   pieces = repairs.map(repair => fetched.piece_for(repair))
-  for at, repair in repairs { drives.repair(repair.drive, repair.row, pieces[at]) }
+  for at, repair in repairs {
+    invariant every done in 0..at { drives.is_right_in(repairs[done].drive, repairs[done].row) }
+    invariant every drive: Int {
+      every row: Int {
+        if (old drives).is_right_in(drive, row) { drives.is_right_in(drive, row) }
+      }
+    }
+
+    drives.repair(repair.drive, repair.row, pieces[at])
+  }
 }
 
 // Whether the next round would serve a request or catch up a row. Loop on this and not on
 // waiting(), which also counts the requests that have to wait for a drive to be restored.
 pub fn Mirror.has_work(self) -> Bool {
-  claim result == any ticket: Int { @is_recoverable_request(ticket) }
+  claim result == (@can_serve_any() or @scheduler.can_catch_up_any())
+
+  // Only a failed drive can leave a request waiting, or a drive behind, when there's no work.
+  claim if @has_no_failed_drive() and not result {
+    (every ticket: Int { not @is_waiting(ticket) })
+      and every drive in 0..@layout.drives() { @is_working(drive) and not @is_behind(drive) }
+  } by {
+    scheduler.data_drives_give_all(@scheduler)
+    prove every ticket: Int {
+      if @is_waiting(ticket) { @is_recoverable_request(ticket) }
+    }
+  }
 
   @scheduler.has_work()
 }
@@ -291,7 +417,7 @@ pub fn Mirror.can_recover(self, block: Block) -> Bool fails MirrorError {
 pub fn Mirror.compare(self, events: [Event]) -> Comparison fails MirrorError {
   claim terminates
   claim succeeds == @lengths().accepts_all(@layout.drives(), events)
-  claim never panics
+  claim never panics except [end_of_publish]
   claim if succeeds {
     result.parity.accounts_for(events)
       and result.copies.accounts_for(events)
@@ -314,10 +440,22 @@ fn Mirror.lengths(self) -> Lengths {
 // how many blocks each data drive has after the last.
 fn Mirror.check_events(self, events: [Event]) -> List<Size> fails MirrorError {
   claim succeeds == @lengths().accepts_all(@layout.drives(), events)
-  claim if succeeds { @lengths().are_rows_after(result, events, events.size) }
+  claim if succeeds {
+    @lengths().are_rows_after(result, events, events.size) and sizes_fit(events)
+  }
 
   var sizes = copy @drives.data_sizes, rows = copy @row_counts, failed: DriveSet = 0
-  for event in events {
+  for done, event in events {
+    invariant every at in 0..done { @lengths().accepts(@layout.drives(), events, at) }
+    invariant sizes_fit(events[..done])
+    invariant sizes.size == rows.size and @lengths().are_rows_after(rows, events, done)
+    invariant every drive, size in sizes { size == @lengths().size_after(events, done, drive) }
+    invariant every drive: Drive {
+      has_bit(failed, drive) == has_failed_after(events, done, drive)
+    }
+
+    spec is_accepted = @lengths().accepts(@layout.drives(), events, done)
+    prove is_accepted or not @lengths().accepts_all(@layout.drives(), events)
     match event {
       :request(block) => check_block(rows, block)
       :publish(drive, position, bytes) => {
@@ -333,6 +471,9 @@ fn Mirror.check_events(self, events: [Event]) -> List<Size> fails MirrorError {
 
   rows
 }
+
+// This panics if a drive would grow past 2^56 bytes, which is far more than a real mirror can hold.
+inline fn end_of_publish(position: Int, count: Size) -> Size { position + count }
 
 fn check_block(rows: [Size], block: Block) fails MirrorError {
   is_stored = 0 <= block.drive < rows.size and 0 <= block.row < rows[block.drive]
@@ -366,6 +507,10 @@ pub spec fn Mirror.has_failed(self, drive: Int) -> Bool {
   not (@is_working(drive) or @is_catching_up(drive))
 }
 
+pub spec fn Mirror.has_no_failed_drive(self) -> Bool {
+  every drive in 0..@layout.drives() { not @has_failed(drive) }
+}
+
 pub spec fn Mirror.is_working(self, drive: Int) -> Bool { has_bit(@scheduler.working, drive) }
 
 pub spec fn Mirror.is_catching_up(self, drive: Int) -> Bool {
@@ -375,6 +520,13 @@ pub spec fn Mirror.is_catching_up(self, drive: Int) -> Bool {
 pub spec fn Mirror.has_missed(self, drive: Int, row: Int) -> Bool {
   @scheduler.lag.has_missed(drive, row)
 }
+
+pub spec fn Mirror.is_behind(self, drive: Int) -> Bool {
+  any row: Int { @has_missed(drive, row) }
+}
+
+// How many requests wait, plus how many rows each drive is behind.
+pub spec fn Mirror.work_left(self) -> Int { @scheduler.work_left() }
 
 pub spec fn Mirror.was_given(self, data: [List<u8>], block_size: Int) -> Bool {
   @drives.stored == data and @drives.block_size == block_size
@@ -407,16 +559,29 @@ pub spec fn Mirror.is_recoverable_request(self, ticket: Int) -> Bool {
   @is_waiting(ticket) and @block_for(ticket) is some(block) and @is_recoverable(block)
 }
 
+pub spec fn Mirror.can_serve_any(self) -> Bool {
+  any ticket: Int { @is_recoverable_request(ticket) }
+}
+
 pub spec fn Mirror.is_oldest_recoverable(self, ticket: Int) -> Bool {
   @is_recoverable_request(ticket)
     and every older in 0..ticket { not @is_recoverable_request(older) }
 }
 
-// Whether some group gives a block, and has no drive that has failed or that reads another row.
+// Whether some group gives a block, and only has working drives that read no other row.
 pub spec fn Mirror.could_add(self, block: Block, reads: [Read]) -> Bool {
   any group: DriveSet {
     recovery.gives(@layout.mixes, @row_counts, group, block)
       and group & ~@scheduler.working == 0
       and plan.fits_beside(reads, group, block.row)
+  }
+}
+
+// The same, but it only has to keep clear of the groups for these replies.
+pub spec fn Mirror.could_add_beside(self, block: Block, replies: [Reply]) -> Bool {
+  any group: DriveSet {
+    recovery.gives(@layout.mixes, @row_counts, group, block)
+      and group & ~@scheduler.working == 0
+      and reply.keeps_clear_of(replies, group, block.row)
   }
 }

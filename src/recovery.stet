@@ -263,6 +263,30 @@ pub proof fn piece_without_ended(
   prove group ^ (group & ended) == group & ~ended
 }
 
+// The data drives in a drive's mix give its piece of any row.
+pub proof fn sources_give_piece(
+  mixes: [DriveSet],
+  rows: [Size],
+  drives: DriveSet,
+  target: Drive,
+  row: Int,
+) {
+  require target < mixes.size, are_data_drives(mixes, mixes[target]), mixes[target] & ~drives == 0
+  claim can_give_piece(mixes, rows, drives, target, row)
+
+  mix_of_data_drives(mixes, mixes[target])
+  prove gives_piece(mixes, rows, mixes[target], target, row)
+}
+
+pub proof fn own_drive_gives(mixes: [DriveSet], rows: [Size], drives: DriveSet, block: Block) {
+  require block.is_in(rows), has_bit(drives, block.drive)
+  require block.drive < mixes.size, mixes[block.drive] == u64(1) << block.drive
+  claim can_give(mixes, rows, drives, block)
+
+  mix_of_one(mixes, block.drive)
+  prove gives(mixes, rows, u64(1) << block.drive, block)
+}
+
 // A drive that holds the target recovers it, along with a group that gives the rest of its mix.
 pub proof fn holder_completes(mixes: [DriveSet], holder: Drive, rest: DriveSet, target: Drive) {
   require holder < mixes.size, not has_bit(rest, holder)

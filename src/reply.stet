@@ -2,7 +2,7 @@
 import ./backlog { Backlog }
 import ./demand { Block, Request }
 import ./drive_set { DriveSet }
-import ./plan { Pick }
+import ./plan { Pick, Read, fits_beside }
 
 // The answer to one request.
 pub type Reply {
@@ -98,6 +98,42 @@ pub spec fn answers_each_once(replies: [Reply]) -> Bool {
 
 pub spec fn has_ticket(replies: [Reply], ticket: Int) -> Bool {
   any reply in replies { reply.ticket == ticket }
+}
+
+// Whether a group for one row has none of the drives of the replies for other rows.
+pub spec fn keeps_clear_of(replies: [Reply], group: DriveSet, row: Int) -> Bool {
+  every reply in replies { reply.block.row == row or reply.members & group == 0 }
+}
+
+// Each pick has a reply, so a group that keeps clear of the replies fits beside the picks' reads.
+pub proof fn fits_beside_requests(
+  picks: [Pick],
+  blocks: [Frozen<List<u8>>],
+  before: Backlog,
+  replies: [Reply],
+  reads: [Read],
+) {
+  require before.has_demands_of(picks), every read in reads { read.is_for(picks) }
+  require every reply in replies {
+    reply.is_from(picks, blocks) and before.asked.get(reply.ticket)?.block == reply.block
+  }
+
+  require every ticket: Int {
+    has_ticket(replies, ticket) == before.is_served_by(picks, ticket)
+  }
+
+  claim every group: DriveSet {
+    every row: Int {
+      if keeps_clear_of(replies, group, row) { fits_beside(reads, group, row) }
+    }
+  }
+
+  prove every pick in picks {
+    any reply in replies { reply.block == pick.block and reply.members == pick.group }
+  } by {
+    prove before.is_served_by(picks, pick.demand.first.ticket)
+    prove has_ticket(replies, pick.demand.first.ticket)
+  }
 }
 
 spec fn answers_all_of(replies: [Reply], pick: Pick) -> Bool {

@@ -1,15 +1,15 @@
 // Decides which requests each round serves, and from which drives. It never touches a block's
 // bytes.
 import ./backlog { Backlog, has_row }
-import ./catch_up { Repair }
+import ./catch_up { Repair, are_allowed, could_repair, misses_only_parity, repairs_drive }
 import ./demand { Asked, Block }
 import ./drive_set { Drive, DriveSet, first_drives, is_below, max_drives, members, only }
-import ./drives { BlockSize }
+import ./drives { BlockSize, falls_in }
 import ./groups { Groups }
 import ./lag { Lag }
 import ./layout { Layout }
 import ./plan { Pick, Plan, Read }
-import ./recovery { can_give, ended_by, gives }
+import ./recovery { can_give, can_give_piece, ended_by, gives }
 import ./zones { BlockSet, Zones }
 
 part proofs/scheduler
@@ -32,7 +32,7 @@ pub type Scheduler {
       @recoverable.covers(@backlog.zones.starts, block) == @can_give(@working, block)
     }
   }
-  claim @lag.drives() == @groups.layout.mixes.size
+  claim @lag.drives() == @groups.layout.mixes.size and misses_only_parity(@lag, @backlog.rows)
   claim @working & @lag.behind == 0 and @catching_up & ~@lag.behind == 0
   claim every asked in @backlog.asked { 1 <= asked.first_round <= @round + 1 }
 
@@ -42,6 +42,7 @@ pub fn Scheduler.new(layout: Layout, rows: [Size]) -> Scheduler {
   claim identical(result.groups.layout, layout) and result.backlog.rows == rows
   claim result.backlog.asked.is_empty() and result.backlog.size == 0 and result.round == 0
   claim every drive: Drive { has_bit(result.working, drive) == (drive < layout.drives()) }
+  claim result.lag.behind == 0
 
   working = first_drives(layout.drives())
   backlog = Backlog.new(rows)
@@ -66,6 +67,29 @@ pub inline fn Scheduler.request(edit self, block: Block) -> Int {
 // Notes a publish of a data drive's bytes from start up to, but not including, end.
 pub fn Scheduler.publish(edit self, drive: Drive, start: Size, end: Size, block_size: BlockSize) {
   proved require drive < @backlog.rows.size and start <= end
+  claim @backlog.rows
+    == if start == end {
+      old @backlog.rows
+    } else {
+      (old @backlog.rows).with_item_at(
+        drive,
+        max((old @backlog.rows)[drive], end.ceil_div(block_size)),
+      )
+    }
+
+  claim every block: Block {
+    identical(@backlog.demand_for(block), (old @backlog).demand_for(block))
+  }
+
+  claim every other: Int {
+    every row: Int {
+      @lag.has_missed(other, row)
+        == ((old @lag).has_missed(other, row)
+          or (@would_miss(other, drive) and falls_in(start, end, row, block_size)))
+    }
+  }
+
+  claim never panics
 
   if start == end { return }
   (first_row, end_row) = (start / block_size, end.ceil_div(block_size))
@@ -74,8 +98,24 @@ pub fn Scheduler.publish(edit self, drive: Drive, start: Size, end: Size, block_
     @recoverable = recoverable_blocks(edit @groups, @backlog.zones, @working)
   }
 
+  prove every row: Int {
+    falls_in(start, end, row, block_size) == (first_row <= row < end_row)
+  }
+
+  prove every row in first_row..end_row { has_row(@backlog.rows, row) }
   mixes = @groups.layout.mixes
   for parity in @groups.layout.data_drives..mixes.size {
+    invariant @lag.drives() == mixes.size
+      and @working & @lag.behind == 0
+      and @catching_up & ~@lag.behind == 0
+    invariant every other: Int {
+      every row: Int {
+        @lag.has_missed(other, row)
+          == ((old @lag).has_missed(other, row)
+            or (other < parity and @would_miss(other, drive) and first_row <= row < end_row))
+      }
+    }
+
     if drive_set.has(mixes[parity], drive) and not drive_set.has(@working, parity) {
       @lag.miss(parity, first_row, end_row)
     }
@@ -84,6 +124,8 @@ pub fn Scheduler.publish(edit self, drive: Drive, start: Size, end: Size, block_
 
 pub fn Scheduler.fail_drive(edit self, drive: Drive) {
   proved require drive < @groups.layout.mixes.size
+  claim @working == old @working & ~(u64(1) << drive)
+  claim @catching_up == old @catching_up & ~(u64(1) << drive)
 
   @catching_up &= ~only(drive)
   @set_working(drive, false)
@@ -91,6 +133,8 @@ pub fn Scheduler.fail_drive(edit self, drive: Drive) {
 
 pub fn Scheduler.restore_drive(edit self, drive: Drive) {
   proved require drive < @groups.layout.mixes.size
+  claim @working == old @working | ((u64(1) << drive) & ~@lag.behind)
+  claim @catching_up == old @catching_up | ((u64(1) << drive) & @lag.behind)
 
   if drive_set.has(@lag.behind, drive) {
     @catching_up |= only(drive)
@@ -104,10 +148,8 @@ pub fn Scheduler.failed(self) -> DriveSet { ~(@working | @catching_up) }
 fn Scheduler.set_working(edit self, drive: Drive, is_working: Bool) {
   proved require drive < @groups.layout.mixes.size
   proved require not (is_working and has_bit(@lag.behind, drive))
-  claim every other: Drive {
-    has_bit(@working, other)
-      == if other == drive { is_working } else { has_bit(old @working, other) }
-  }
+  claim @working
+    == if is_working { old @working | (u64(1) << drive) } else { old @working & ~(u64(1) << drive) }
 
   @working = if is_working { @working | only(drive) } else { @working & ~only(drive) }
   @recoverable = recoverable_blocks(edit @groups, @backlog.zones, @working)
@@ -164,6 +206,9 @@ pub fn Scheduler.waiting(self) -> Size { @backlog.size }
 
 // Whether the next round would serve a request or catch up a row.
 pub fn Scheduler.has_work(self) -> Bool {
+  claim result == (@can_serve() or @can_catch_up_any())
+  claim never panics
+
   @can_serve()
     or catch_up.can_repair_any(@groups.layout, @backlog.rows, @lag, @catching_up, @working)
 }
@@ -191,6 +236,7 @@ pub fn Scheduler.next_round(edit self) {
   }
 
   claim (@backlog.size < old @backlog.size) == (old self).can_serve()
+  claim (old self).can_serve() or @plan.picks.is_empty()
   claim every block: Block { @is_done_with(block) }
   claim never panics except [round_after]
   claim terminates
@@ -216,25 +262,85 @@ pub fn Scheduler.next_round(edit self) {
 // Gives what the round's requests have left to the drives that are catching up, and puts those that
 // finish back to work. It's given the plan's reads, and adds its own.
 pub fn Scheduler.end_round(edit self, edit reads: List<Read>) -> List<Repair> {
+  spec before = old self
+  proved require are_allowed(reads, @backlog.rows, @working)
+  claim are_allowed(reads, @backlog.rows, before.working) and plan.extends(reads, old reads)
+  claim catch_up.are_in_order(result) and every repair in result { before.allows(repair, reads) }
+  claim if result.is_empty() { reads == old reads }
+  claim if (old reads).is_empty() { result.is_empty() == not before.can_catch_up_any() }
+  claim every drive in 0..max_drives {
+    repairs_drive(result, drive) or not before.could_repair(drive, reads)
+  }
+
+  claim @has_caught_up(before, result)
+  claim never panics
+  claim terminates
+
   repairs =
     catch_up.choose_repairs(@groups.layout, @backlog.rows, @lag, @catching_up, @working, edit reads)
-  for Repair { drive, .. } in repairs {
-    @lag.catch_up(drive)
-    if not drive_set.has(@lag.behind, drive) {
-      @catching_up &= ~only(drive)
-      @set_working(drive, true)
+  prove every repair in repairs {
+    before.allows(repair, reads) and before.can_catch_up(repair.drive)
+  }
+
+  prove repairs.is_empty() or before.can_catch_up(repairs[0].drive)
+  prove every drive in 0..max_drives {
+    if reads.is_empty() and before.can_catch_up(drive) { before.could_repair(drive, reads) }
+  }
+
+  for done, Repair { drive, .. } in repairs {
+    invariant @has_caught_up(before, repairs[..done])
+    invariant every later in done..repairs.size {
+      has_bit(@catching_up, repairs[later].drive)
+        and @lag.next_row(repairs[later].drive) == repairs[later].row
     }
+
+    @mark_caught_up(drive)
   }
 
   repairs
 }
 
+fn Scheduler.mark_caught_up(edit self, drive: Drive) {
+  proved require has_bit(@catching_up, drive)
+  claim @failed() == (old self).failed() and @lag.total() == (old @lag).total() - 1
+  claim every other: Drive {
+    other == drive
+      or (has_bit(@catching_up, other) == has_bit(old @catching_up, other)
+        and @lag.next_row(other) == (old @lag).next_row(other))
+  }
+
+  claim every other: Int {
+    every row: Int {
+      @lag.has_missed(other, row)
+        == ((old @lag).has_missed(other, row)
+          and not (other == drive and row == (old @lag).next_row(drive)))
+    }
+  }
+
+  claim never panics
+
+  @lag.catch_up(drive)
+  if not drive_set.has(@lag.behind, drive) {
+    @catching_up &= ~only(drive)
+    @set_working(drive, true)
+  }
+}
+
 // Ends a round, for a caller that only needs to know how many drives it read. Most rounds have
 // nothing to catch up, and then the reads needn't be listed.
 pub inline fn Scheduler.end_round_and_count_reads(edit self) -> Int {
+  proved require @plan.working == @working and are_stored(@plan.picks, @backlog.rows)
+  claim 0 <= result <= max_drives
+  claim @lag.total()
+    <= (old @lag).total() - Int(@plan.picks.is_empty() and (old self).can_catch_up_any())
+  claim never panics
+  claim terminates
+
   if @catching_up == 0 { return @read_count() }
   var reads = @plan.reads()
+  prove reads.is_empty() or reads[0].is_for(@plan.picks)
   _ = @end_round(edit reads)
+  proof plan.no_more_reads_than_drives(reads)
   reads.size
 }
 
@@ -420,4 +526,66 @@ pub spec fn Scheduler.can_still_serve(self, block: Block) -> Bool {
 
 pub spec fn Scheduler.is_done_with(self, block: Block) -> Bool {
   not (@backlog.is_wanted(block) and @can_still_serve(block))
+}
+
+pub spec fn are_stored(picks: [Pick], rows: [Size]) -> Bool {
+  every pick in picks { has_row(rows, pick.block.row) }
+}
+
+// The requests that wait, and the rows that are missed.
+pub spec fn Scheduler.work_left(self) -> Int {
+  claim result >= @backlog.size
+
+  @backlog.size + @lag.total()
+}
+
+// Whether a drive would miss a publish to a data drive.
+pub spec fn Scheduler.would_miss(self, drive: Int, data_drive: Int) -> Bool {
+  drive >= @groups.layout.data_drives
+    and @groups.layout.includes(drive, data_drive)
+    and not has_bit(@working, drive)
+}
+
+// Whether a drive is catching up, and any XOR of the working drives gives its lowest missed row.
+pub spec fn Scheduler.can_catch_up(self, drive: Int) -> Bool {
+  has_bit(@catching_up, drive)
+    and can_give_piece(@groups.layout.mixes, @backlog.rows, @working, drive, @lag.next_row(drive))
+}
+
+pub spec fn Scheduler.can_catch_up_any(self) -> Bool {
+  any drive in 0..max_drives { @can_catch_up(drive) }
+}
+
+// The same, but without the drives that read another row.
+pub spec fn Scheduler.could_repair(self, drive: Int, reads: [Read]) -> Bool {
+  has_bit(@catching_up, drive)
+    and could_repair(
+      @groups.layout.mixes,
+      @backlog.rows,
+      @working,
+      reads,
+      drive,
+      @lag.next_row(drive),
+    )
+}
+
+pub spec fn Scheduler.allows(self, repair: Repair, reads: [Read]) -> Bool {
+  has_bit(@catching_up, repair.drive)
+    and @lag.is_lowest_missed(repair.drive, repair.row)
+    and repair.drive >= @backlog.rows.size
+    and has_row(@backlog.rows, repair.row)
+    and repair.is_made_from(reads, @groups.layout.mixes, @backlog.rows, @working)
+}
+
+// Whether just these rows have stopped being missed, and no drive has failed or been restored.
+pub spec fn Scheduler.has_caught_up(self, before: Scheduler, repairs: [Repair]) -> Bool {
+  @failed() == before.failed()
+    and @lag.total() == before.lag.total() - repairs.size
+    and every drive: Int {
+      every row: Int {
+        @lag.has_missed(drive, row)
+          == (before.lag.has_missed(drive, row)
+            and not any repair in repairs { repair.drive == drive and repair.row == row })
+      }
+    }
 }

@@ -134,3 +134,41 @@ proof fn zone_is_recovered(mixes: [DriveSet], zones: Zones, working: DriveSet, z
     }
   }
 }
+
+// Data drives are never behind, so if none has failed, they can make every block and every piece.
+pub proof fn data_drives_give_all(scheduler: Scheduler) {
+  spec layout = scheduler.groups.layout
+  spec rows = scheduler.backlog.rows
+
+  require every drive in 0..layout.data_drives { not has_bit(scheduler.failed(), drive) }
+
+  claim every block: Block {
+    if block.is_in(rows) { scheduler.can_give(scheduler.working, block) }
+  }
+
+  claim every drive: Drive {
+    if has_bit(scheduler.catching_up, drive) { scheduler.can_catch_up(drive) }
+  }
+
+  prove every drive in 0..layout.data_drives {
+    not has_bit(scheduler.lag.behind, drive) and has_bit(scheduler.working, drive)
+  }
+
+  prove every block: Block {
+    if block.is_in(rows) { scheduler.can_give(scheduler.working, block) }
+  } by {
+    recovery.own_drive_gives(layout.mixes, rows, scheduler.working, block)
+  }
+
+  prove every drive: Drive {
+    if has_bit(scheduler.catching_up, drive) { scheduler.can_catch_up(drive) }
+  } by {
+    recovery.sources_give_piece(
+      layout.mixes,
+      rows,
+      scheduler.working,
+      drive,
+      scheduler.lag.next_row(drive),
+    )
+  }
+}
