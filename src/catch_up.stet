@@ -49,18 +49,8 @@ pub fn choose_repairs(
   var repairs = List<Repair>()
   for drive in members(catching_up) {
     invariant _rest.remaining & ~catching_up == 0
-    invariant are_allowed(reads, rows, working) and extends(reads, old reads)
-    invariant if repairs.is_empty() { reads == old reads }
-    invariant are_in_order(repairs)
     invariant every repair in repairs {
       every later in 0..max_drives { later > repair.drive or not has_bit(_rest.remaining, later) }
-    }
-
-    invariant every repair in repairs {
-      has_bit(catching_up, repair.drive)
-        and lag.is_lowest_missed(repair.drive, repair.row)
-        and repair.row == lag.next_row(repair.drive)
-        and repair.is_made_from(reads, layout.mixes, rows, working)
     }
 
     invariant every done in 0..max_drives {
@@ -105,19 +95,11 @@ fn fetch_piece(
   (idle, fetched) = idle_and_fetched(reads, working, row)
   prove every group: DriveSet {
     if group & ~working == 0 and fits_beside(reads, group, row) { group & ~(idle | fetched) == 0 }
-  } by {
-    unusable = group & ~(idle | fetched)
-    if unusable != 0 {
-      prove has_bit(group, unusable.trailing_zeros())
-        and not has_bit(idle, unusable.trailing_zeros())
-        and not has_bit(fetched, unusable.trailing_zeros())
-    }
   }
 
   group = try group_for_piece(layout, rows, drive, row, idle, fetched)
   for reader in members(group & ~fetched) {
     invariant _rest.remaining & ~idle == 0
-    invariant are_allowed(reads, rows, working) and extends(reads, old reads)
     invariant every read in reads { not has_bit(_rest.remaining, read.drive) }
     invariant every each in 0..max_drives {
       if has_bit(group, each) { has_bit(_rest.remaining, each) or has_read(reads, each, row) }
@@ -173,17 +155,7 @@ fn idle_and_fetched(reads: [Read], working: DriveSet, row: Int) -> (DriveSet, Dr
   claim every drive in 0..max_drives { has_bit(result.1, drive) == has_read(reads, drive, row) }
 
   var idle = working, fetched: DriveSet = 0
-  for done, read in reads {
-    invariant (idle | fetched) & ~working == 0
-    invariant every drive in 0..max_drives {
-      has_bit(idle, drive)
-        == (has_bit(working, drive) and every at in 0..done { reads[at].drive != drive })
-    }
-
-    invariant every drive in 0..max_drives {
-      has_bit(fetched, drive) == has_read(reads[..done], drive, row)
-    }
-
+  for read in reads {
     idle &= ~only(read.drive)
     if read.row == row { fetched |= only(read.drive) }
   }
@@ -214,11 +186,9 @@ fn group_for_piece(
   var span = Span.new(layout.mixes, first_drives(layout.data_drives))
   span.add(layout.mixes, fetched | ended)
   span.add(layout.mixes, idle)
-  prove span.added == (idle | fetched) | ended
   proof recovery.ended_are_free_for_piece(layout.mixes, rows, idle | fetched, drive, row)
   found = try span.group_for_mix(layout.mixes[drive])
   proof recovery.piece_without_ended(layout.mixes, rows, found, drive, row)
-  prove (found & ~ended) & ~(idle | fetched) == 0
   found & ~ended
 }
 

@@ -6,7 +6,6 @@ import ./deals
 import ./demand { Block, Demand }
 import ./drive_set
 import ./event { Event, Lengths, rows_after_publish, sizes_fit }
-import ./lag
 import ./layout { Layout }
 import ./scheduler { Scheduler }
 import ./waits { Waits }
@@ -66,10 +65,7 @@ pub fn compare(layout: Layout, start: Lengths, rows: [Size], events: [Event]) ->
   prove every at, event in events {
     if event is :request(block) { block.is_in(rows) }
   } by {
-    if event is :request(block) {
-      prove start.accepts(layout.drives(), events, at)
-      start.only_grow(events, at, block.drive)
-    }
+    if event is :request(block) { start.only_grow(events, at, block.drive) }
   }
 
   demands = drive_demands(rows, events)
@@ -166,8 +162,6 @@ fn play(layout: Layout, start: Lengths, events: [Event]) -> Outcome {
     invariant scheduler.backlog.asked.size == requests_in(events[..done]) <= done
     invariant start.are_rows_after(scheduler.backlog.rows, events, done)
 
-    prove start.accepts(layout.drives(), events, done)
-    prove scheduler.backlog.size <= scheduler.backlog.asked.size < Size.max_items()
     match event {
       :request(block) => _ = scheduler.request(block)
       :publish(drive, position, bytes) => {
@@ -185,7 +179,6 @@ fn play(layout: Layout, start: Lengths, events: [Event]) -> Outcome {
     }
   }
 
-  proof lag.total_is_bounded(scheduler.lag)
   while scheduler.has_work() {
     // Each of these rounds does some of the work, so they end, and are too few to overflow a count.
     invariant scheduler.round + scheduler.work_left() < most_rounds

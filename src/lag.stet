@@ -96,5 +96,3 @@ pub spec fn Lag.count(self, drive: Int) -> Int {
 
 // How many rows all the drives have missed.
 pub spec fn Lag.total(self) -> Int { @missed.sum(rows => rows.size()) }
-
-pub proof fn total_is_bounded(lag: Lag) { claim 0 <= lag.total() <= max_drives * Size.max_items() }

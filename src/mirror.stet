@@ -166,7 +166,6 @@ pub fn Mirror.publish(edit self, drive: Int, position: Int, bytes: [u8]) fails M
   claim Drives.read never called
 
   check_publish(@drives.data_sizes, @scheduler.failed(), drive, position)
-  prove @is_working(drive)
   proof rows_after_publish(@drives.data_sizes[drive], position, bytes.size, @drives.block_size)
   @drives.publish(drive, position, bytes, @scheduler.working)
   @scheduler.publish(drive, position, position + bytes.size, @drives.block_size)
@@ -371,9 +370,6 @@ pub fn Mirror.has_work(self) -> Bool {
       and every drive in 0..@layout.drives() { @is_working(drive) and not @is_behind(drive) }
   } by {
     scheduler.data_drives_give_all(@scheduler)
-    prove every ticket: Int {
-      if @is_waiting(ticket) { @is_recoverable_request(ticket) }
-    }
   }
 
   @scheduler.has_work()
@@ -447,15 +443,12 @@ fn Mirror.check_events(self, events: [Event]) -> List<Size> fails MirrorError {
   var sizes = copy @drives.data_sizes, rows = copy @row_counts, failed: DriveSet = 0
   for done, event in events {
     invariant every at in 0..done { @lengths().accepts(@layout.drives(), events, at) }
-    invariant sizes_fit(events[..done])
     invariant sizes.size == rows.size and @lengths().are_rows_after(rows, events, done)
     invariant every drive, size in sizes { size == @lengths().size_after(events, done, drive) }
     invariant every drive: Drive {
       has_bit(failed, drive) == has_failed_after(events, done, drive)
     }
 
-    spec is_accepted = @lengths().accepts(@layout.drives(), events, done)
-    prove is_accepted or not @lengths().accepts_all(@layout.drives(), events)
     match event {
       :request(block) => check_block(rows, block)
       :publish(drive, position, bytes) => {

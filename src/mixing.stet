@@ -99,8 +99,6 @@ proof fn change_byte(data: [List<u8>], drive: Drive, bytes: List<u8>, mix: Drive
     add_drive(changed, mix, drive)
     prove mixed_byte(changed, mix, at) ^ byte_at(bytes, at)
       == mixed_byte(data, mix, at) ^ byte_at(data[drive], at)
-  } else {
-    unchanged_below(data, drive, bytes, mix, at, max_drives)
   }
 }
 

@@ -275,7 +275,6 @@ pub proof fn sources_give_piece(
   claim can_give_piece(mixes, rows, drives, target, row)
 
   mix_of_data_drives(mixes, mixes[target])
-  prove gives_piece(mixes, rows, mixes[target], target, row)
 }
 
 pub proof fn own_drive_gives(mixes: [DriveSet], rows: [Size], drives: DriveSet, block: Block) {

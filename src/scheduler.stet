@@ -288,7 +288,6 @@ pub fn Scheduler.end_round(edit self, edit reads: List<Read>) -> List<Repair> {
   }
 
   for done, Repair { drive, .. } in repairs {
-    invariant @has_caught_up(before, repairs[..done])
     invariant every later in done..repairs.size {
       has_bit(@catching_up, repairs[later].drive)
         and @lag.next_row(repairs[later].drive) == repairs[later].row
