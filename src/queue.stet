@@ -118,9 +118,13 @@ pub inline fn Queue.remove(
   served = @demands[at].take() else panic("a wanted block has a demand")
   @gaps += 1
   @by_row = proof_only(@by_row.with_item_at(row, none))
-  for earlier in reverse 0..zone + 1 {
-    if @oldest[earlier]?.row != row { break }
-    @oldest[earlier] = first_from(@demands, at + 1, starts[earlier])
+
+  // The bookmarks that were on it move on in one pass, since each stops no later than the next.
+  var lowest = zone + 1, start = at + 1
+  while lowest > 0 and @oldest[lowest - 1]?.row == row { lowest -= 1 }
+  for moved in lowest..zone + 1 {
+    @oldest[moved] = first_from(@demands, start, starts[moved])
+    start = @oldest[moved]?.at else @demands.size
   }
 
   if @gaps == @demands.size {
