@@ -51,11 +51,13 @@ planned       4         0        1.3     2        2            4
 | `layout.separate_groups(drive)` | Lists a data drive's separate groups. |
 | `Mirror.new(layout, block_size, data)` | Stores the data and its parity. The drives may differ in length. |
 | `request(block)` | Queues a request, and returns the ticket that its reply will have. |
-| `serve_round()` | Runs a round, and returns its `reads` and `replies`. |
-| `has_work()`, `waiting()` | Say whether a round would serve anything, and how many requests are unanswered. |
+| `publish(drive, position, bytes)` | Overwrites a data drive from a byte position on, and grows it if the bytes run past its end. |
+| `serve_round()` | Runs a round, and returns its `reads`, its `replies` and the rows that `caught_up`. |
+| `has_work()`, `waiting()` | Say whether a round would serve a request or catch up a row, and how many requests are unanswered. |
 | `fail_drive(n)`, `restore_drive(n)` | Take a drive out of use, and put it back. |
+| `rows_behind(n)` | Says how many different rows a drive has missed. |
 | `can_recover(block)` | Says whether any XOR of the working drives gives the block. |
-| `compare(events)` | Plays requests, failures and rounds on this layout and on two deals of plain copies with as many drives. Returns the waits of all three, and the two deals. |
+| `compare(events)` | Plays requests, publishes, failures and rounds on this layout and on two deals of plain copies with as many drives. Returns the waits of all three, and the two deals. |
 
 A layout has at most 64 drives, because a set of drives is one machine word. For more, use several
 mirrors.
@@ -63,11 +65,53 @@ mirrors.
 Past its end, a short drive counts as zeros, so no group needs it there, even if it has failed. Once
 `b` has ended, `a^b` is as good as a copy of `a`.
 
+## Publishing
+You can publish while the mirror serves. Waiting requests keep their tickets and places, and get each
+block as it stands in the round that serves them. Working parity drives are updated at once. One
+that isn't working misses those rows, and once it's restored, it catches up a row at a time.
+
+```stet
+// Drive 2 holds the XOR of drives 0 and 1.
+data = ["release 1.0", "the handbook"].map(text => copy text.bytes)
+var mirror = Mirror.new(Layout.simplex(2), 4, data)
+_ = mirror.request(Block { drive: 0, row: 2 })
+
+mirror.fail_drive(2)
+mirror.publish(0, 8, "2.0, out")
+Console.print("drive 2 is {mirror.rows_behind(2)} rows behind")
+
+mirror.restore_drive(2)
+while mirror.has_work() {
+  round = mirror.serve_round()
+  for reply in round.replies {
+    Console.print("round {round.number} served '{reply.bytes.utf8_lossy()}'")
+  }
+
+  for each in round.caught_up {
+    Console.print("round {round.number} caught up row {each.row} of drive {each.drive}")
+  }
+}
+```
+```text
+drive 2 is 2 rows behind
+round 1 served '2.0,'
+round 1 caught up row 2 of drive 2
+round 2 caught up row 3 of drive 2
+```
+
+A drive that's catching up isn't read, and misses further publishes too. It never takes a drive from
+a request, so **a mirror with no idle drives may put off catching up indefinitely.**
+
+A publish is refused if its drive isn't a data drive or has failed, or if its position is negative
+or past the drive's length. In a comparison, it's `Event.publish(drive, position, Frozen.of(bytes))`.
+
 ## How a round is chosen
 1. The oldest request that can be recovered takes whichever drives it needs.
 2. Each data drive that's still idle serves its own oldest request.
 3. The remaining drives go to the remaining requests, oldest first.
 4. Requests that were passed over are served if the pieces already fetched make that possible.
+5. Each drive that's catching up, lowest number first, gets its lowest missed row if the idle drives
+   and the fetched pieces can give it.
 
 One fetch answers everyone who waits for the same block. The choice is greedy, so it doesn't always
 serve the most that it could: `simplex(3)` serves any 4 requests in one round, and `simplex(4)`
@@ -92,7 +136,7 @@ deal = mirror.compare(rush).planned_deal
 layout = Layout.custom(mirror.layout.data_drives, deal.map(drive => [drive]))
 ```
 
-`stet build demo/main.stet -o tmp/demo && tmp/demo` plays four days on 15 drives, 4 of them data.
+`stet build demo/main.stet -o tmp/demo && tmp/demo` plays five days on 15 drives, 4 of them data.
 
 | Mean wait, in rounds | `parity` | `copies` | `planned` |
 |-|-:|-:|-:|
@@ -100,6 +144,7 @@ layout = Layout.custom(mirror.layout.data_drives, deal.map(drive => [drive]))
 | The same, with that drive and one other failed | 12.4 | 181.8 | 1.0 |
 | No favorite: 11 requests a round, spread evenly | 45.1 | 1.2 | 1.2 |
 | 7 requests a round, and a new favorite every 75 rounds | 1.0 | 17.3 | 17.3 |
+| Release day, published while a spare drive is down | 1.0 | 89.8 | 1.0 |
 
 - **Parity wins when the favorite changes,** or you can't tell which drive it will be. The same
   spare drives help whichever one is busy.
@@ -108,6 +153,9 @@ layout = Layout.custom(mirror.layout.data_drives, deal.map(drive => [drive]))
 - **Evenly dealt copies win under a heavy load with no favorite,** where a plan does no better.
   A group takes two drives where a copy takes one, so parity falls behind. They also beat a plan
   when a sudden rush is for drives that are otherwise quiet.
+
+On the last day, the even deal leaves the favorite's drives no idle round, so the copy that missed the
+release is of no use until the rush is over.
 
 Read the unserved column too, since the waits leave those requests out. With too few spare drives to
 copy every data drive, a plan may give them all to the favorite. It can then have the lowest mean
@@ -130,56 +178,80 @@ a shared EPYC server, and are about a third longer when it's busy.
 - Most of serving is spent waiting for the pieces to come from memory. A round's cost doesn't grow
   with the queue: with 8-byte blocks and a million requests waiting, bench/main.stet measures 0.2
   to 0.3 µs a request, or 0.8 µs if 48 data drives all differ in length.
+- On average, a publish's cost doesn't grow with the stored data or the queue. On `simplex(4)`,
+  bench/publish.stet appends a 4 KiB block in 7 µs, and an 8-byte one in 0.4 µs with a million
+  requests waiting. That takes 7 µs if 48 data drives all differ in length. A 4 KiB row catches up
+  in 2 µs. While it runs, a publish holds one more copy of its bytes.
 - `Mirror.new` and a long `compare` use several cores, and a round uses one.
-- The peak is about 1,100 MiB, of which 1,024 are the drives and 55 are the caller's events.
+- The peak is about 1,100 MiB, of which 1,024 are the drives and 70 are the caller's events.
 - A mirror keeps a buffer for each block of its busiest round, and fills them again in later rounds.
   You can keep a reply for as long as you like, but one that you still hold at the next round costs
   an extra copy.
 
 ## What's proved
-These hold for every layout, for drives of any lengths, and whatever has been requested or has
-failed. The claims are in src/mirror.stet, and `stet prove --list-claims` lists them.
+These hold for every layout, for drives of any lengths, and whatever has been requested or
+published, or has failed. The claims are in src/mirror.stet and proved.stet, and
+`stet prove --list-claims` lists them.
 
 **Reads**
-- A round reads no drive twice, and never reads a failed one. The reads that it reports are the ones
-  that it makes, and they include every piece of each reply's group.
-- No group has a failed drive, and two groups only share a drive if they need the same piece. That's
-  a claim on `Plan`, in src/plan.stet, so it covers a comparison's rounds too.
+- A round reads no drive twice, and never reads one that has failed or is catching up. The reads that
+  it reports are the ones that it makes, and they include every piece of each reply's group.
+- A request's group only has working drives, and two only share a drive if they need the same piece.
+  That's a claim on `Plan`, in src/plan.stet, so it covers a comparison's rounds too.
 
 **Replies**
 - A request is accepted exactly if its block is stored, and it gets a new ticket.
-- A reply has the block that its ticket asked for, with exactly the bytes that `Mirror.new` was
-  given, and the number of rounds that it waited.
+- A reply has the block that its ticket asked for, with exactly the bytes last stored or published
+  there, whichever drives missed a publish, and the number of rounds that it waited.
 - A request waits until it gets one reply, and never gets another.
 
 **Who is served**
 - The oldest request that any XOR of the working drives can recover is served in the next round.
-- A round leaves no request waiting that its idle drives and fetched pieces could have served.
-- `can_recover` and `has_work` are true exactly if some XOR gives the block, or one that's waiting.
+- A round leaves no request waiting that its idle drives and fetched pieces could have served, even
+  counting as idle the drives that were only read for catching up.
+- `can_recover` is true exactly if some XOR of the working drives gives the block, and `has_work`
+  exactly if the next round serves a request or catches up a row.
+
+**Publishing and catching up**
+- A publish is refused in just the cases above, and then changes nothing. Otherwise it changes just
+  the bytes that it's given. Waiting requests keep their tickets and waits.
+- It leaves a drive that isn't working as it is. If that includes the data drive, it misses just the
+  rows that the bytes fall in.
+- A drive works exactly if it hasn't failed and has no missed rows.
+- A round only catches up the lowest missed row of a drive that's catching up, and reports just the
+  rows that are no longer missed. It leaves no such row that its idle drives and fetched pieces
+  could still give.
 
 **Ending**
 - A round always ends. It can't panic, unless the number of rounds overflows an Int.
-- A comparison always ends, can't panic, and only refuses a block or a drive that doesn't exist. On
-  each line, the served and unserved requests add up to those that were made.
+- If you restore every drive, and then run rounds while there's work, that ends, with no request
+  waiting and no drive behind.
+- A comparison always ends, and can't panic, unless its events grow a drive past 2^56 bytes. It's
+  refused exactly if an event names a block or a drive that doesn't exist at that point, or is
+  a publish to a failed drive or a bad position. On each line, the served and unserved requests add
+  up to those that were made.
 
 **Comparing** (these claims are in src/comparison.stet and src/deals.stet)
 - The three lines come from playing the same events, in the same way, on the same number of drives.
   The deals that you're given are the ones that were played.
 - The demands and both deals follow the rules in NOTES.md, ties included.
-- No copy is of an empty drive, unless every data drive is empty.
+- No copy is of a drive that's empty after the last event, unless every data drive is.
 - If there are as many spare drives as data drives that aren't empty, both deals copy each of those.
 
 ### Where the proofs stop
 - A read is a call of `Drives.read`, which is the only function that gives out a drive's bytes.
-  Blocks are rebuilt by `Fetched`, which holds only the round's pieces. No claim would see a second
-  way to get those bytes, so src/mirror.tests spoils every piece that a round didn't read, and
-  expects the same replies.
+  Blocks and missed rows are rebuilt by `Fetched`, which holds only the round's pieces. No claim
+  would see a second way to get those bytes, so src/mirror.tests spoils every piece that a round
+  didn't read, and expects the same results. It does the same to the drives that miss a publish.
 - Running out of memory isn't covered.
 
 ### What's only tested
 - `simplex`, `grid` and `custom` store the combinations that they say, `separate_groups` lists as
   many groups as the table gives, and a round serves as many requests as this page says.
-- No drive is read for a row that it has no bytes in.
+- No drive is read for a row that it has no bytes in, or for a row that doesn't catch up.
+- A round's replies are exactly those of a mirror whose catching-up drives are still failed.
+- Lower drives catch up first, and `rows_behind` counts each missed row once.
+- Which reason a refusal gives.
 - Each line of a comparison has the waits, reads and unserved requests of a real mirror that's set
   up with that layout or deal, and given the same events.
 - The means, the percentiles and the printed table.
@@ -187,4 +259,4 @@ failed. The claims are in src/mirror.stet, and `stet prove --list-claims` lists 
   a plain version of the mirror, in tests/plain_mirror.tests.
 
 tests/rules.tests also tries the rules of a round against a plain list of requests and a search of
-every XOR, on random layouts with failing drives.
+every XOR, on random layouts with failing drives and publishes.
