@@ -61,7 +61,8 @@ None.
 ### In a comparison
 - Each line starts from the mirror's present lengths, with no drive failed or behind and nothing
   waiting, and fails the same drive numbers. After the last event, it runs until it has no work.
-- Requests that can't be recovered by the end are counted as unserved, and are left out of the waits.
+- Requests that can't be recovered by the end are counted as unserved, and are left out of the
+  waits.
 - Copies fall behind and catch up just as parity does, and a line's reads and rounds include that.
 - A comparison is refused if a real mirror would refuse any of its events at that point, with that
   mirror's reason for the first. It never changes the mirror.

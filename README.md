@@ -66,9 +66,9 @@ Past its end, a short drive counts as zeros, so no group needs it there, even if
 `b` has ended, `a^b` is as good as a copy of `a`.
 
 ## Publishing
-You can publish while the mirror serves. Waiting requests keep their tickets and places, and get each
-block as it stands in the round that serves them. Working parity drives are updated at once. One
-that isn't working misses those rows, and once it's restored, it catches up a row at a time.
+You can publish while the mirror serves. Waiting requests keep their tickets and places, and get
+each block as it stands in the round that serves them. Working parity drives are updated at once.
+One that isn't working misses those rows, and once it's restored, it catches up a row at a time.
 
 ```stet
 // Drive 2 holds the XOR of drives 0 and 1.
@@ -103,7 +103,8 @@ A drive that's catching up isn't read, and misses further publishes too. It neve
 a request, so **a mirror with no idle drives may put off catching up indefinitely.**
 
 A publish is refused if its drive isn't a data drive or has failed, or if its position is negative
-or past the drive's length. In a comparison, it's `Event.publish(drive, position, Frozen.of(bytes))`.
+or past the drive's length. In a comparison, it's
+`Event.publish(drive, position, Frozen.of(bytes))`.
 
 ## How a round is chosen
 1. The oldest request that can be recovered takes whichever drives it needs.
@@ -154,8 +155,8 @@ layout = Layout.custom(mirror.layout.data_drives, deal.map(drive => [drive]))
   A group takes two drives where a copy takes one, so parity falls behind. They also beat a plan
   when a sudden rush is for drives that are otherwise quiet.
 
-On the last day, the even deal leaves the favorite's drives no idle round, so the copy that missed the
-release is of no use until the rush is over.
+On the last day, the even deal leaves the favorite's drives no idle round, so the copy that missed
+the release is of no use until the rush is over.
 
 Read the unserved column too, since the waits leave those requests out. With too few spare drives to
 copy every data drive, a plan may give them all to the favorite. It can then have the lowest mean
@@ -194,8 +195,8 @@ published, or has failed. The claims are in src/mirror.stet and proved.stet, and
 `stet prove --list-claims` lists them.
 
 **Reads**
-- A round reads no drive twice, and never reads one that has failed or is catching up. The reads that
-  it reports are the ones that it makes, and they include every piece of each reply's group.
+- A round reads no drive twice, and never reads one that has failed or is catching up. The reads
+  that it reports are the ones that it makes, and they include every piece of each reply's group.
 - A request's group only has working drives, and two only share a drive if they need the same piece.
   That's a claim on `Plan`, in src/plan.stet, so it covers a comparison's rounds too.
 
