@@ -1,7 +1,12 @@
 # Notes
 
 ## Open questions about the spec
-None.
+**Should urgent requests be able to hold up the oldest request?** The ticket for them says that a
+round serves them ahead of ordinary ones. SPEC.md says that the oldest recoverable request is always
+served in the next round (rule 4). Those clash when the oldest is ordinary, and the urgent ones
+would leave it no group. On a simplex of 2, ask for row 0 of drive 0, and then urgently for its rows
+1 and 2: only two can be served. Rule 4 wins, on just those rounds, so row 2 waits. Otherwise a
+steady stream of urgent requests could keep an ordinary one waiting forever.
 
 ## Rules that must always hold
 1. No drive is read more than once in a round.
@@ -9,8 +14,8 @@ None.
 3. Every block that I get back has exactly the bytes last stored or published there, whichever
    drives missed a publish.
 4. The oldest request that the working drives can recover, by any XOR at all, is served in the next
-   round, however popular the others are.
-5. My request is never lost, and never answered twice.
+   round, however popular or urgent the others are.
+5. My request, urgent or not, is never lost, and never answered twice.
 6. My request doesn't wait while idle drives and the pieces already fetched could serve it.
 7. A comparison's three lines get the same number of drives, the same events, and the same
    scheduler.
@@ -20,6 +25,8 @@ None.
    drives that are catching up were still failed.
 10. If I restore every drive, and then only run rounds, the work ends, with every request answered
     and no drive behind.
+11. If none of my requests is urgent, or all of them are, a round has the same replies and reads:
+    those of a mirror that knows nothing of urgency.
 
 ## Other rules
 - A drive's last block may be short, and comes back at its own length.
@@ -34,6 +41,20 @@ None.
 - A request's wait counts the round that serves it, so the shortest is 1. A round that serves
   nothing still counts.
 - A request for a block that isn't stored is refused, and takes no ticket.
+
+### Urgent requests
+- A request is ordinary unless I mark it urgent as I make it. Both kinds take their tickets from one
+  series, are refused in the same cases, and have their waits counted in the same way.
+- A round chooses among the urgent requests, and then in the same way among the ordinary ones, which
+  get the drives and fetched pieces that are left over.
+- If the group that an urgent request chooses would leave the oldest recoverable request with none,
+  that one chooses first, from what's left at that point. The urgent request then tries again, and
+  those that chose earlier keep their groups. No other ordinary request ever goes ahead.
+- Among the urgent requests, a block's place is that of its oldest urgent ticket, and among the
+  ordinary ones, that of its oldest ordinary ticket. One fetch answers both kinds, in ticket order.
+- A request stays urgent until it's answered, through any failures and publishes. Once a block has
+  been served, a later request for it is ordinary unless I mark that one too.
+- A round's cost doesn't grow with the number of requests that wait, of either kind.
 
 ### Publishing
 - A publish is refused, and changes nothing, if its drive isn't a data drive, if that has failed, or
@@ -61,6 +82,7 @@ None.
 ### In a comparison
 - Each line starts from the mirror's present lengths, with no drive failed or behind and nothing
   waiting, and fails the same drive numbers. After the last event, it runs until it has no work.
+- An urgent request is urgent on all three lines, and counts like any other in the waits.
 - Requests that can't be recovered by the end are counted as unserved, and are left out of the
   waits.
 - Copies fall behind and catch up just as parity does, and a line's reads and rounds include that.
@@ -69,7 +91,8 @@ None.
 - "The same space" means the same number of drives, and a copy is of a whole data drive.
 - The events are cut at each round, into stretches that include those before the first round and
   after the last. A data drive's *demand* is the number of its different blocks that are asked for
-  in each stretch, added up. So repeats count once within a stretch, and again in a later one.
+  in each stretch, added up. So repeats, urgent or not, count once within a stretch, and again in a
+  later one.
 - The *candidates* for a copy are the data drives that have any bytes after the last event, or all
   of them if none has.
 - `copies` lists the candidates by demand, highest first, with ties to the lower drive number. It
