@@ -1,41 +1,24 @@
-// The requests that are waiting. A round asks only for the oldest on each data drive, and for those
-// in the rows that it reads, so its cost doesn't depend on how many are waiting.
+// The requests that are waiting, and the tickets that they're given.
 import ./demand { Asked, Block, Demand, Request }
-import ./drive_set { Drive, DriveSet, is_below, max_drives, members, only }
+import ./drive_set { Drive, max_drives }
+import ./lane { Lane }
 import ./plan { Pick }
-import ./queue { Queue }
 import ./zones { BlockSet, Zones }
-
-const no_ticket = Int.max_value()  // Every ticket is lower.
 
 pub type Backlog {
   pub readonly zones: Zones,
-  queues: List<Queue>,
-  wanted_by_row: List<DriveSet>,
-  pub readonly wanted_drives: DriveSet = 0,
+  pub readonly lane: Lane,
   pub readonly size: Size = 0,
   next_ticket: Int = 0,
   pub readonly rows: List<Size>,  // How many blocks each data drive has.
   pub readonly asked: ProofOnly<List<Asked>> = proof_only([]),
 }
-  claim @queues.size == @rows.size <= max_drives and @asked.size == @next_ticket
-  claim @zones.rows == @rows and every queue in @queues { queue.starts == @zones.starts }
-  claim every drive, queue in @queues { queue.by_row.size == @rows[drive] <= @wanted_by_row.size }
-  claim every drive, queue in @queues {
-    every row, slot in queue.by_row {
-      if slot is some(demand) { demand.is_for(Block { drive, row }, @asked) }
-    }
+  claim @rows.size <= max_drives and @asked.size == @next_ticket and @size <= @next_ticket
+  claim @zones.rows == @rows and @lane.rows == @rows and @lane.starts == @zones.starts
+  claim every block: Block {
+    if @demand_for(block) is some(demand) { demand.is_for(block, @asked) }
   }
-  claim @size <= @next_ticket
-  // The other fields only sum up the queues.
-  claim @size == @queues.sum(queue => queue.requests())
-  claim every row, wanted in @wanted_by_row {
-    every drive in 0..max_drives {
-      has_bit(wanted, drive) == (drive < @queues.size and @queues[drive].has_demand(row))
-    }
-  }
-  claim is_below(@wanted_drives, @queues.size)
-  claim every drive, queue in @queues { has_bit(@wanted_drives, drive) != queue.has_nothing() }
+  claim @size == @lane.requests()
 
 // There's an item of rows for each data drive, which says how many blocks it has.
 pub fn Backlog.new(rows: [Size]) -> Backlog {
@@ -43,12 +26,7 @@ pub fn Backlog.new(rows: [Size]) -> Backlog {
   claim result.rows == rows and result.asked.is_empty() and result.size == 0
 
   zones = Zones.new(rows)
-  Backlog {
-    queues: rows.map(count => Queue.new(zones.starts, count)),
-    zones,
-    wanted_by_row: List.filled(rows.max() else 0, DriveSet(0)),
-    rows,
-  }
+  Backlog { lane: Lane.new(zones.starts, rows), zones, rows }
 }
 
 // Gives a data drive more rows. Every request keeps its place.
@@ -61,9 +39,8 @@ pub fn Backlog.grow(edit self, drive: Drive, rows: Size) {
   @rows[drive] = rows
   zones = Zones.new(@rows)
   old_zones = zones.starts.map(start => @zones.of_row(start))
-  for each, edit queue in @queues { queue.rezone(zones.starts, old_zones, @rows[each]) }
+  @lane.grow(drive, @rows, zones.starts, old_zones)
   @zones = zones
-  @wanted_by_row.grow_to(rows, 0)
 }
 
 // Adds a request that could first be served in the given round, and returns its ticket.
@@ -79,18 +56,7 @@ pub inline fn Backlog.add(edit self, block: Block, first_round: Int) -> Int {
   claim @size == old @size + 1
 
   request = Request { ticket: @next_ticket, first_round }
-  zone = @zones.of(block)
-  edit queue = @queues[block.drive]
-  if drive_set.has(@wanted_by_row[block.row], block.drive) {
-    queue.join(block.row, request)
-  } else {
-    queue.push(zone, block.row, request)
-    proof drive_set.with_drive(@wanted_by_row[block.row], block.drive)
-    proof drive_set.with_drive(@wanted_drives, block.drive)
-    @wanted_by_row[block.row] |= only(block.drive)
-    @wanted_drives |= only(block.drive)
-  }
-
+  @lane.add(@zones.of(block), block, request)
   @size += 1
   @next_ticket += 1
   @asked = proof_only(@asked + [Asked { block, first_round }])
@@ -99,7 +65,6 @@ pub inline fn Backlog.add(edit self, block: Block, first_round: Int) -> Int {
 
 // Removes all the requests for a block that's wanted.
 pub inline fn Backlog.remove(edit self, block: Block) -> Demand {
-  require drive_set.has(@wanted_by_row[block.row], block.drive)
   proved require @is_wanted(block)
   claim identical((old self).demand_for(block), some(result))
   claim every other: Block {
@@ -107,36 +72,12 @@ pub inline fn Backlog.remove(edit self, block: Block) -> Demand {
   }
 
   claim @size == old @size - result.size()
-  claim @wanted_drives | (u64(1) << block.drive) == old @wanted_drives
+  claim @lane.wanted_drives | (u64(1) << block.drive) == old @lane.wanted_drives
   claim never panics
 
-  proof drive_set.without_drive(@wanted_drives, block.drive)
-  zone = @zones.of(block)
-  edit queue = @queues[block.drive]
-  demand = queue.remove(@zones.starts, zone, block.row, @wanted_by_row)
-  if queue.oldest_from(0) is none { @wanted_drives &= ~only(block.drive) }
-  @wanted_by_row[block.row] &= ~only(block.drive)
+  demand = @lane.remove(@zones.starts, @zones.of(block), block)
   @size -= 1 + demand.later.size
   demand
-}
-
-// Returns the data drives whose blocks in this row are wanted.
-pub fn Backlog.wanted_in(self, row: Int) -> DriveSet {
-  proved require has_row(@rows, row)
-  claim never panics
-  claim every drive in 0..max_drives { has_bit(result, drive) == @is_wanted(Block { drive, row }) }
-
-  @wanted_by_row[row]
-}
-
-// Returns the block of the oldest request for a drive that's wanted.
-pub fn Backlog.oldest_on(self, drive: Drive) -> Block {
-  proved require has_bit(@wanted_drives, drive)
-  claim never panics
-  claim result.drive == drive and @is_wanted(result)
-
-  oldest = @queues[drive].oldest_from(0) else panic("a wanted drive has a request")
-  Block { drive, row: oldest.row }
 }
 
 // Returns the block of the oldest request for any of these blocks.
@@ -155,32 +96,10 @@ pub inline fn Backlog.oldest_among(self, blocks: BlockSet) -> Block? {
     if @is_oldest_among(ticket, blocks) { result == @asked[ticket].block }
   }
 
-  var found = Block { drive: 0, row: 0 }, lowest_ticket = no_ticket
-  for drive in members(blocks.drives & @wanted_drives) {
-    invariant _rest.remaining & ~(blocks.drives & @wanted_drives) == 0
-    invariant lowest_ticket == no_ticket
-      or (blocks.covers(@zones.starts, found) and @demand_for(found)?.first.ticket == lowest_ticket)
-    invariant every block: Block {
-      if blocks.covers(@zones.starts, block) and @demand_for(block) is some(demand) {
-        has_bit(_rest.remaining, block.drive) or lowest_ticket <= demand.first.ticket
-      }
-    }
-
-    oldest = @queues[drive].oldest_from(blocks.first_zones[drive]) else continue
-    found = if oldest.ticket < lowest_ticket { Block { drive, row: oldest.row } } else { found }
-    lowest_ticket = min(lowest_ticket, oldest.ticket)
-  }
-
-  if lowest_ticket == no_ticket { none } else { found }
+  @lane.oldest_among(blocks)?.block
 }
 
-pub spec fn has_row(rows: [Size], row: Int) -> Bool {
-  any count in rows { 0 <= row < count }
-}
-
-pub spec fn Backlog.demand_for(self, block: Block) -> Demand? {
-  if block.is_in(@rows) { @queues[block.drive].by_row[block.row] } else { none }
-}
+pub spec fn Backlog.demand_for(self, block: Block) -> Demand? { @lane.demand_for(block) }
 
 pub spec fn Backlog.is_wanted(self, block: Block) -> Bool { @demand_for(block) is not none }
 

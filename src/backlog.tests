@@ -45,7 +45,7 @@ fn expect_same(backlog: Backlog, model: [Waiting]) {
   for drive in 0..3 {
     for row in 0..min(3, backlog.rows.max() else 0) {
       is_wanted = model.any(each => each.block == Block { drive, row })
-      expect drive_set.has(backlog.wanted_in(row), drive) == is_wanted
+      expect drive_set.has(backlog.lane.wanted_in(row), drive) == is_wanted
     }
   }
 }
@@ -56,7 +56,7 @@ test "a block that's served out of turn goes to the back when it's wanted again"
   _ = backlog.remove(Block { drive: 0, row: 1 })
   _ = backlog.add(Block { drive: 0, row: 1 }, 0)
   _ = backlog.remove(Block { drive: 0, row: 0 })
-  expect backlog.oldest_on(0).row == 2
+  expect backlog.lane.oldest_on(0).row == 2
 }
 
 test "demands are still found after the gaps before them are closed" {
@@ -66,7 +66,7 @@ test "demands are still found after the gaps before them are closed" {
     // The front is served in turn, and the back out of turn, after a second request for it.
     back = Block { drive: 0, row: 399 - row }
     ticket = backlog.add(back, 1)
-    expect backlog.oldest_on(0).row == row
+    expect backlog.lane.oldest_on(0).row == row
     expect backlog.remove(Block { drive: 0, row }).first.ticket == row
     first = Request { ticket: back.row, first_round: 0 }
     later: List<Request> = [Request { ticket, first_round: 1 }]
@@ -77,7 +77,7 @@ test "demands are still found after the gaps before them are closed" {
     _ = backlog.remove(back)
   }
 
-  expect backlog.size == 0 and backlog.wanted_drives == 0
+  expect backlog.size == 0 and backlog.lane.wanted_drives == 0
 }
 
 test "requests keep their order when a drive grows past their rows" {
@@ -91,5 +91,5 @@ test "requests keep their order when a drive grows past their rows" {
   }
 
   backlog.grow(0, 9)
-  for row in [0, 2, 5, 1, 4, 3] { expect backlog.remove(backlog.oldest_on(1)).row == row }
+  for row in [0, 2, 5, 1, 4, 3] { expect backlog.remove(backlog.lane.oldest_on(1)).row == row }
 }

@@ -20,6 +20,10 @@ internal spec fn Block.is_in(self, rows: [Size]) -> Bool {
   0 <= @drive < rows.size and 0 <= @row < rows[@drive]
 }
 
+pub spec fn has_row(rows: [Size], row: Int) -> Bool {
+  any count in rows { 0 <= row < count }
+}
+
 pub spec fn Request.is_for(self, block: Block, asked: [Asked]) -> Bool {
   0 <= @ticket < asked.size
     and asked[@ticket].block == block
@@ -39,6 +43,12 @@ pub spec fn Demand.is_for(self, block: Block, asked: [Asked]) -> Bool {
 
 pub spec fn Demand.has(self, ticket: Int) -> Bool {
   @first.ticket == ticket or any request in @later { request.ticket == ticket }
+}
+
+// Whether it has just the requests of an earlier demand, if there was one, and then one more.
+pub spec fn Demand.adds(self, before: Demand?, request: Request) -> Bool {
+  earlier = before else return @first == request and @later.is_empty()
+  @first == earlier.first and @later == earlier.later + [request]
 }
 
 pub spec fn Demand.size(self) -> Int { 1 + @later.size }

@@ -282,7 +282,7 @@ pub fn Mirror.serve_round(edit self) -> Round {
   picks = @scheduler.plan.picks
   prove every pick in picks { @drives.has_block(pick.block) }
   prove every row: Int {
-    if backlog.has_row(@row_counts, row) { @drives.has_row(row) }
+    if demand.has_row(@row_counts, row) { @drives.has_row(row) }
   } by {
     if @row_counts.find_where(count => 0 <= row < count) is some(drive) {
       prove @drives.has_block(Block { drive, row })

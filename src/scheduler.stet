@@ -1,8 +1,8 @@
 // Decides which requests each round serves, and from which drives. It never touches a block's
 // bytes.
-import ./backlog { Backlog, has_row }
+import ./backlog { Backlog }
 import ./catch_up { Repair, are_allowed, could_repair, misses_only_parity, repairs_drive }
-import ./demand { Asked, Block }
+import ./demand { Asked, Block, has_row }
 import ./drive_set { Drive, DriveSet, first_drives, is_below, max_drives, members, only }
 import ./drives { BlockSize, falls_in }
 import ./groups { Groups }
@@ -353,12 +353,12 @@ fn Scheduler.serve_from_own_drives(edit self, before: ProofOnly<Backlog>) {
   claim never panics
   claim @has_planned_from(before) and @follows(old self)
 
-  for drive in members(@backlog.wanted_drives & @plan.idle()) {
+  for drive in members(@backlog.lane.wanted_drives & @plan.idle()) {
     invariant every later in 0..max_drives {
-      if has_bit(_rest.remaining, later) { has_bit(@backlog.wanted_drives, later) }
+      if has_bit(_rest.remaining, later) { has_bit(@backlog.lane.wanted_drives, later) }
     }
 
-    _ = @try_serve(@backlog.oldest_on(drive), before)
+    _ = @try_serve(@backlog.lane.oldest_on(drive), before)
   }
 }
 
@@ -419,7 +419,7 @@ inline fn Scheduler.serve_row(edit self, row: Int, before: ProofOnly<Backlog>) {
     @plan.usable_for(row),
     @working,
   )
-  for drive in members(@backlog.wanted_in(row) & @recoverable.drives) {
+  for drive in members(@backlog.lane.wanted_in(row) & @recoverable.drives) {
     invariant every later in 0..max_drives {
       if has_bit(_rest.remaining, later) { @backlog.is_wanted(Block { drive: later, row }) }
     }
@@ -444,15 +444,15 @@ inline fn Scheduler.try_serve(edit self, block: Block, before: ProofOnly<Backlog
       == ((old @backlog).is_wanted(other) and not (result and other == block))
   }
 
-  claim @backlog.wanted_drives | (u64(1) << block.drive)
-    == old @backlog.wanted_drives | (u64(1) << block.drive)
+  claim @backlog.lane.wanted_drives | (u64(1) << block.drive)
+    == old @backlog.lane.wanted_drives | (u64(1) << block.drive)
 
   group = @choose_group(block) else return false
   spec backlog = @backlog
   spec earlier = @plan
   pick = Pick { block, group, demand: @backlog.remove(block) }
   proof one_more_moved(before, @plan.picks, backlog, pick, @backlog)
-  is_row_wanted = @backlog.wanted_in(block.row) != 0
+  is_row_wanted = @backlog.lane.wanted_in(block.row) != 0
 
   prove group & ~(@plan.idle() | @plan.fetched_in(block.row)) == 0
 

@@ -1,0 +1,172 @@
+// The order in which blocks are wanted. A round asks only for the oldest on each data drive, and
+// for those in the rows that it reads, so its cost doesn't depend on how many are waiting.
+import ./demand { Block, Demand, Request, has_row }
+import ./drive_set { Drive, DriveSet, is_below, max_drives, members, only }
+import ./queue { Queue }
+import ./zones { BlockSet, are_starts, is_in_zone }
+
+const no_ticket = Int.max_value()  // Every ticket is lower.
+
+// A block that's wanted, and the ticket that gives it its place.
+pub data Place { block: Block, ticket: Int }
+
+pub type Lane {
+  queues: List<Queue>,
+  wanted_by_row: List<DriveSet>,
+  pub readonly wanted_drives: DriveSet = 0,
+  pub readonly starts: ProofOnly<List<Size>>,
+  pub readonly rows: ProofOnly<List<Size>>,
+}
+  claim @queues.size == @rows.size <= max_drives
+  claim every queue in @queues { queue.starts == @starts }
+  claim every drive, queue in @queues { queue.by_row.size == @rows[drive] <= @wanted_by_row.size }
+  claim every block: Block {
+    if @demand_for(block) is some(demand) { demand.first.ticket < no_ticket }
+  }
+  // The other fields only sum up the queues.
+  claim every row, wanted in @wanted_by_row {
+    every drive in 0..max_drives {
+      has_bit(wanted, drive) == (drive < @queues.size and @queues[drive].has_demand(row))
+    }
+  }
+  claim is_below(@wanted_drives, @queues.size)
+  claim every drive, queue in @queues { has_bit(@wanted_drives, drive) != queue.has_nothing() }
+
+// It's for data drives with this many rows each, whose zones begin at starts.
+pub fn Lane.new(starts: [Size], rows: [Size]) -> Lane {
+  proved require are_starts(starts) and rows.size <= max_drives
+  claim result.starts == starts and result.rows == rows
+  claim every block: Block { not result.is_wanted(block) }
+
+  Lane {
+    queues: rows.map(count => Queue.new(starts, count)),
+    wanted_by_row: List.filled(rows.max() else 0, DriveSet(0)),
+    starts: proof_only(starts),
+    rows: proof_only(rows),
+  }
+}
+
+// Gives a data drive more rows, and moves to zones with other starts, as Queue.rezone does.
+pub fn Lane.grow(edit self, drive: Drive, rows: [Size], starts: [Size], old_zones: [Size]) {
+  proved require drive < @rows.size == rows.size and rows[drive] > @rows[drive]
+  proved require rows == @rows.with_item_at(drive, rows[drive])
+  proved require are_starts(starts) and old_zones.size == starts.size
+  proved require every zone, within in old_zones {
+    within < @starts.size and @starts[within] <= starts[zone]
+  }
+
+  claim @starts == starts and @rows == rows
+  claim every block: Block { identical(@demand_for(block), (old self).demand_for(block)) }
+  claim never panics
+
+  for each, edit queue in @queues { queue.rezone(starts, old_zones, rows[each]) }
+  @wanted_by_row.grow_to(rows[drive], 0)
+  @starts = proof_only(starts)
+  @rows = proof_only(rows)
+}
+
+// Adds a request to its block's demand. A block that has none goes to the back.
+pub inline fn Lane.add(edit self, zone: Size, block: Block, request: Request) {
+  proved require block.is_in(@rows) and is_in_zone(@starts, zone, block.row)
+  proved require request.ticket < no_ticket and every other: Block {
+    if @demand_for(other) is some(older) { older.first.ticket < request.ticket }
+  }
+
+  claim @demand_for(block) is some(after) and after.adds((old self).demand_for(block), request)
+  claim every other: Block {
+    other == block or identical(@demand_for(other), (old self).demand_for(other))
+  }
+
+  claim never panics
+
+  edit queue = @queues[block.drive]
+  if drive_set.has(@wanted_by_row[block.row], block.drive) {
+    queue.join(block.row, request)
+  } else {
+    queue.push(zone, block.row, request)
+    proof drive_set.with_drive(@wanted_by_row[block.row], block.drive)
+    proof drive_set.with_drive(@wanted_drives, block.drive)
+    @wanted_by_row[block.row] |= only(block.drive)
+    @wanted_drives |= only(block.drive)
+  }
+}
+
+// Removes the demand for a block that's wanted.
+pub inline fn Lane.remove(edit self, starts: [Size], zone: Size, block: Block) -> Demand {
+  require drive_set.has(@wanted_by_row[block.row], block.drive)
+  proved require starts == @starts and is_in_zone(starts, zone, block.row) and @is_wanted(block)
+  claim identical((old self).demand_for(block), some(result))
+  claim every other: Block {
+    identical(@demand_for(other), if other == block { none } else { (old self).demand_for(other) })
+  }
+
+  claim @wanted_drives | (u64(1) << block.drive) == old @wanted_drives
+  claim never panics
+
+  proof drive_set.without_drive(@wanted_drives, block.drive)
+  edit queue = @queues[block.drive]
+  demand = queue.remove(starts, zone, block.row, @wanted_by_row)
+  if queue.oldest_from(0) is none { @wanted_drives &= ~only(block.drive) }
+  @wanted_by_row[block.row] &= ~only(block.drive)
+  demand
+}
+
+// Returns the data drives whose blocks in this row are wanted.
+pub inline fn Lane.wanted_in(self, row: Int) -> DriveSet {
+  proved require has_row(@rows, row)
+  claim never panics
+  claim every drive in 0..max_drives { has_bit(result, drive) == @is_wanted(Block { drive, row }) }
+
+  @wanted_by_row[row]
+}
+
+// Returns the block of the oldest request for a drive that's wanted.
+pub fn Lane.oldest_on(self, drive: Drive) -> Block {
+  proved require has_bit(@wanted_drives, drive)
+  claim never panics
+  claim result.drive == drive and @is_wanted(result)
+
+  oldest = @queues[drive].oldest_from(0) else panic("a wanted drive has a request")
+  Block { drive, row: oldest.row }
+}
+
+// Returns the first place that any of these blocks has.
+pub inline fn Lane.oldest_among(self, blocks: BlockSet) -> Place? {
+  proved require blocks.fits(@starts)
+  claim never panics
+  claim if result is some(Place { block, ticket }) {
+    blocks.covers(@starts, block) and @demand_for(block)?.first.ticket == ticket
+  }
+
+  claim every block: Block {
+    if blocks.covers(@starts, block) and @demand_for(block) is some(demand) {
+      result is some(first) and first.ticket <= demand.first.ticket
+    }
+  }
+
+  var found = Block { drive: 0, row: 0 }, lowest_ticket = no_ticket
+  for drive in members(blocks.drives & @wanted_drives) {
+    invariant _rest.remaining & ~(blocks.drives & @wanted_drives) == 0
+    invariant lowest_ticket == no_ticket
+      or (blocks.covers(@starts, found) and @demand_for(found)?.first.ticket == lowest_ticket)
+    invariant every block: Block {
+      if blocks.covers(@starts, block) and @demand_for(block) is some(demand) {
+        has_bit(_rest.remaining, block.drive) or lowest_ticket <= demand.first.ticket
+      }
+    }
+
+    oldest = @queues[drive].oldest_from(blocks.first_zones[drive]) else continue
+    found = if oldest.ticket < lowest_ticket { Block { drive, row: oldest.row } } else { found }
+    lowest_ticket = min(lowest_ticket, oldest.ticket)
+  }
+
+  if lowest_ticket == no_ticket { none } else { Place { block: found, ticket: lowest_ticket } }
+}
+
+pub spec fn Lane.demand_for(self, block: Block) -> Demand? {
+  if block.is_in(@rows) { @queues[block.drive].by_row[block.row] } else { none }
+}
+
+pub spec fn Lane.is_wanted(self, block: Block) -> Bool { @demand_for(block) is not none }
+
+pub spec fn Lane.requests(self) -> Int { @queues.sum(queue => queue.requests()) }
