@@ -1,24 +1,33 @@
 // The requests that are waiting, and the tickets that they're given.
-import ./demand { Asked, Block, Demand, Request }
-import ./drive_set { Drive, max_drives }
+//
+// Each kind of request has a lane, in which a block's place is that of its oldest request of that
+// kind. Later requests of either kind join it there. So if a block is in both lanes, the one that
+// it entered first has all of its requests, in order, and nothing has to be merged.
+import ./demand { Asked, Block, Demand, Request, Urgency, has_row }
+import ./drive_set { Drive, DriveSet, max_drives }
 import ./lane { Lane }
 import ./plan { Pick }
-import ./zones { BlockSet, Zones }
+import ./zones { BlockSet, Zones, is_in_zone }
 
 pub type Backlog {
   pub readonly zones: Zones,
-  pub readonly lane: Lane,
+  pub readonly ordinary: Lane,
+  pub readonly urgent: Lane,  // It's closed until it's needed, so that it costs nothing till then.
   pub readonly size: Size = 0,
   next_ticket: Int = 0,
   pub readonly rows: List<Size>,  // How many blocks each data drive has.
   pub readonly asked: ProofOnly<List<Asked>> = proof_only([]),
 }
   claim @rows.size <= max_drives and @asked.size == @next_ticket and @size <= @next_ticket
-  claim @zones.rows == @rows and @lane.rows == @rows and @lane.starts == @zones.starts
+  claim @zones.rows == @rows and @ordinary.rows == @rows and @ordinary.starts == @zones.starts
+  claim @urgent.rows.is_empty() or (@urgent.rows == @rows and @urgent.starts == @zones.starts)
   claim every block: Block {
-    if @demand_for(block) is some(demand) { demand.is_for(block, @asked) }
+    if @ordinary.demand_for(block) is some(demand) { demand.is_for(block, @asked) }
   }
-  claim @size == @lane.requests()
+  claim every block: Block {
+    if @urgent.demand_for(block) is some(demand) { demand.is_for(block, @asked) }
+  }
+  claim @size == requests_in(@ordinary, @urgent, @rows)
 
 // There's an item of rows for each data drive, which says how many blocks it has.
 pub fn Backlog.new(rows: [Size]) -> Backlog {
@@ -26,7 +35,12 @@ pub fn Backlog.new(rows: [Size]) -> Backlog {
   claim result.rows == rows and result.asked.is_empty() and result.size == 0
 
   zones = Zones.new(rows)
-  Backlog { lane: Lane.new(zones.starts, rows), zones, rows }
+  Backlog {
+    ordinary: Lane.new(zones.starts, rows),
+    urgent: Lane.new(zones.starts, []),
+    zones,
+    rows,
+  }
 }
 
 // Gives a data drive more rows. Every request keeps its place.
@@ -39,16 +53,22 @@ pub fn Backlog.grow(edit self, drive: Drive, rows: Size) {
   @rows[drive] = rows
   zones = Zones.new(@rows)
   old_zones = zones.starts.map(start => @zones.of_row(start))
-  @lane.grow(drive, @rows, zones.starts, old_zones)
+  @ordinary.grow(drive, @rows, zones.starts, old_zones)
+  if @urgent.is_open() { @urgent.grow(drive, @rows, zones.starts, old_zones) }
   @zones = zones
 }
 
 // Adds a request that could first be served in the given round, and returns its ticket.
-pub inline fn Backlog.add(edit self, block: Block, first_round: Int) -> Int {
+pub inline fn Backlog.add(
+  edit self,
+  block: Block,
+  first_round: Int,
+  urgency: Urgency = :ordinary,
+) -> Int {
   require @size < 1 << 56, @next_ticket < Int.max_value()  // These are their types' limits.
   proved require block.is_in(@rows)
   claim never panics
-  claim result == old @asked.size and @asked == old @asked + [Asked { block, first_round }]
+  claim result == old @asked.size and @asked == old @asked + [Asked { block, first_round, urgency }]
   claim every ticket: Int {
     @is_waiting(ticket) == ((old self).is_waiting(ticket) or ticket == result)
   }
@@ -56,14 +76,17 @@ pub inline fn Backlog.add(edit self, block: Block, first_round: Int) -> Int {
   claim @size == old @size + 1
 
   request = Request { ticket: @next_ticket, first_round }
-  @lane.add(@zones.of(block), block, request)
+  zone = @zones.of(block)
+  if urgency is :urgent and not @urgent.is_open() { @urgent = Lane.new(@zones.starts, @rows) }
+  if urgency is :urgent or @urgent.wants(block) { @urgent.add(zone, block, request) }
+  if urgency is :ordinary or @ordinary.wants(block) { @ordinary.add(zone, block, request) }
   @size += 1
   @next_ticket += 1
-  @asked = proof_only(@asked + [Asked { block, first_round }])
+  @asked = proof_only(@asked + [Asked { block, first_round, urgency }])
   request.ticket
 }
 
-// Removes all the requests for a block that's wanted.
+// Removes all the requests for a block that's wanted, of both kinds.
 pub inline fn Backlog.remove(edit self, block: Block) -> Demand {
   proved require @is_wanted(block)
   claim identical((old self).demand_for(block), some(result))
@@ -72,15 +95,50 @@ pub inline fn Backlog.remove(edit self, block: Block) -> Demand {
   }
 
   claim @size == old @size - result.size()
-  claim @lane.wanted_drives | (u64(1) << block.drive) == old @lane.wanted_drives
   claim never panics
 
-  demand = @lane.remove(@zones.starts, @zones.of(block), block)
+  zone = @zones.of(block)
+  demand = if @urgent.wants(block) {
+    remove_urgent(edit @ordinary, edit @urgent, @zones.starts, zone, block)
+  } else {
+    @ordinary.remove(@zones.starts, zone, block)
+  }
+
   @size -= 1 + demand.later.size
   demand
 }
 
-// Returns the block of the oldest request for any of these blocks.
+fn remove_urgent(
+  edit ordinary: Lane,
+  edit urgent: Lane,
+  starts: [Size],
+  zone: Size,
+  block: Block,
+) -> Demand {
+  proved require ordinary.starts == starts and urgent.starts == starts
+  proved require ordinary.rows == urgent.rows
+  proved require is_in_zone(starts, zone, block.row) and urgent.is_wanted(block)
+
+  demand = urgent.remove(starts, zone, block)
+  if not ordinary.wants(block) { return demand }
+  other = ordinary.remove(starts, zone, block)
+  if demand.first.ticket < other.first.ticket { demand } else { other }
+}
+
+pub inline fn Backlog.lane(self, urgency: Urgency) -> read Lane {
+  if urgency is :urgent { @urgent } else { @ordinary }
+}
+
+// Returns the data drives whose blocks in this row are wanted, by either kind of request.
+pub inline fn Backlog.wanted_in(self, row: Int) -> DriveSet {
+  proved require has_row(@rows, row)
+  claim never panics
+  claim every drive in 0..max_drives { has_bit(result, drive) == @is_wanted(Block { drive, row }) }
+
+  @ordinary.wanted_in(row) | @urgent.wanted_in(row)
+}
+
+// Returns the block of the oldest request, of either kind, for any of these blocks.
 pub inline fn Backlog.oldest_among(self, blocks: BlockSet) -> Block? {
   proved require blocks.fits(@zones.starts)
   claim never panics
@@ -96,10 +154,27 @@ pub inline fn Backlog.oldest_among(self, blocks: BlockSet) -> Block? {
     if @is_oldest_among(ticket, blocks) { result == @asked[ticket].block }
   }
 
-  @lane.oldest_among(blocks)?.block
+  ordinary = @ordinary.oldest_among(blocks)
+  urgent = @urgent.oldest_among(blocks) else return ordinary?.block
+  if ordinary is some(place) and place.ticket < urgent.ticket { place.block } else { urgent.block }
 }
 
-pub spec fn Backlog.demand_for(self, block: Block) -> Demand? { @lane.demand_for(block) }
+pub spec fn Backlog.demand_for(self, block: Block) -> Demand? {
+  whole_demand(@ordinary, @urgent, block)
+}
+
+spec fn whole_demand(ordinary: Lane, urgent: Lane, block: Block) -> Demand? {
+  demand = urgent.demand_for(block) else return ordinary.demand_for(block)
+  other = ordinary.demand_for(block) else return demand
+  if demand.first.ticket < other.first.ticket { demand } else { other }
+}
+
+spec fn requests_in(ordinary: Lane, urgent: Lane, rows: [Size]) -> Int {
+  range_list(0, rows.size).sum(drive => {
+    range_list(0, rows[drive])
+      .sum(row => whole_demand(ordinary, urgent, Block { drive, row })?.size() else 0)
+  })
+}
 
 pub spec fn Backlog.is_wanted(self, block: Block) -> Bool { @demand_for(block) is not none }
 

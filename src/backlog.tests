@@ -1,8 +1,8 @@
 // With so few blocks, steps often name the same one.
 type Small = Int where 0 <= it < 3
-type Step = add(Small, Small) | remove(Small, Small) | grow(Small)
+type Step = add(Small, Small, Urgency) | remove(Small, Small) | grow(Small)
 
-data Waiting { block: Block, request: Request }
+data Waiting { block: Block, request: Request, urgency: Urgency }
 
 test "a backlog agrees with a plain list" (steps: List<Step>) {
   // The drives that get no requests put each row in a zone of its own, or two rows in one.
@@ -10,11 +10,16 @@ test "a backlog agrees with a plain list" (steps: List<Step>) {
   var backlog = Backlog.new(rows), model = List<Waiting>(), added = 0
   for round, step in steps {
     match step {
-      :add(drive, row) => {
+      :add(drive, row, urgency) => {
         block = Block { drive, row }
         if row >= backlog.rows[drive] { backlog.grow(drive, row + 1) }
-        expect backlog.add(block, round) == added
-        model.push(Waiting { block, request: Request { ticket: added, first_round: round } })
+        expect backlog.add(block, round, urgency) == added
+        model.push(Waiting {
+          block,
+          request: Request { ticket: added, first_round: round },
+          urgency,
+        })
+
         added += 1
       }
       :remove(drive, row) => {
@@ -38,14 +43,25 @@ fn expect_same(backlog: Backlog, model: [Waiting]) {
     loop {
       oldest = model.first_where(each => blocks.has(backlog.zones, each.block))?.block
       expect backlog.oldest_among(blocks) == oldest
+      for urgency in Urgency.all {
+        first = model.first_where(
+          each => each.urgency == urgency and blocks.has(backlog.zones, each.block)
+        )
+        expect backlog.lane(urgency).oldest_among(blocks)
+          == first.map(each => lane.Place { block: each.block, ticket: each.request.ticket })
+      }
+
       blocks.pass_over(backlog.zones, oldest else break)
     }
   }
 
   for drive in 0..3 {
     for row in 0..min(3, backlog.rows.max() else 0) {
-      is_wanted = model.any(each => each.block == Block { drive, row })
-      expect drive_set.has(backlog.lane.wanted_in(row), drive) == is_wanted
+      kinds = model.filter(each => each.block == Block { drive, row }).map(each => each.urgency)
+      expect drive_set.has(backlog.wanted_in(row), drive) == not kinds.is_empty()
+      for urgency in Urgency.all {
+        expect drive_set.has(backlog.lane(urgency).wanted_in(row), drive) == kinds.has(urgency)
+      }
     }
   }
 }
@@ -56,7 +72,7 @@ test "a block that's served out of turn goes to the back when it's wanted again"
   _ = backlog.remove(Block { drive: 0, row: 1 })
   _ = backlog.add(Block { drive: 0, row: 1 }, 0)
   _ = backlog.remove(Block { drive: 0, row: 0 })
-  expect backlog.lane.oldest_on(0).row == 2
+  expect backlog.ordinary.oldest_on(0).row == 2
 }
 
 test "demands are still found after the gaps before them are closed" {
@@ -66,7 +82,7 @@ test "demands are still found after the gaps before them are closed" {
     // The front is served in turn, and the back out of turn, after a second request for it.
     back = Block { drive: 0, row: 399 - row }
     ticket = backlog.add(back, 1)
-    expect backlog.lane.oldest_on(0).row == row
+    expect backlog.ordinary.oldest_on(0).row == row
     expect backlog.remove(Block { drive: 0, row }).first.ticket == row
     first = Request { ticket: back.row, first_round: 0 }
     later: List<Request> = [Request { ticket, first_round: 1 }]
@@ -77,7 +93,7 @@ test "demands are still found after the gaps before them are closed" {
     _ = backlog.remove(back)
   }
 
-  expect backlog.size == 0 and backlog.lane.wanted_drives == 0
+  expect backlog.size == 0 and backlog.ordinary.wanted_drives == 0
 }
 
 test "requests keep their order when a drive grows past their rows" {
@@ -91,5 +107,7 @@ test "requests keep their order when a drive grows past their rows" {
   }
 
   backlog.grow(0, 9)
-  for row in [0, 2, 5, 1, 4, 3] { expect backlog.remove(backlog.lane.oldest_on(1)).row == row }
+  for row in [0, 2, 5, 1, 4, 3] {
+    expect backlog.remove(backlog.ordinary.oldest_on(1)).row == row
+  }
 }

@@ -3,6 +3,8 @@
 // A block's address: the data drive that holds it, and its position there, both from 0.
 pub data Block { drive: Int, row: Int }
 
+pub type Urgency = ordinary | urgent
+
 // Tickets rise, so the oldest request has the lowest.
 pub data Request { ticket: Int, first_round: Int }
 
@@ -13,7 +15,7 @@ pub fn Request.wait_until(self, round: Int) -> Int { round - @first_round + 1 }
 pub data Demand { row: Int, first: Request, later: List<Request> = [] }
 
 // What a ticket was given for. Proofs keep a list of these, by ticket, which the code never stores.
-pub data Asked { block: Block, first_round: Int }
+pub data Asked { block: Block, first_round: Int, urgency: Urgency }
 
 // There's an item of rows for each data drive, which says how many blocks it has.
 internal spec fn Block.is_in(self, rows: [Size]) -> Bool {

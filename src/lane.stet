@@ -1,5 +1,6 @@
-// The order in which blocks are wanted. A round asks only for the oldest on each data drive, and
-// for those in the rows that it reads, so its cost doesn't depend on how many are waiting.
+// The order in which one kind of request, urgent or ordinary, wants its blocks. A round asks only
+// for the oldest on each data drive, and for those in the rows that it reads, so its cost doesn't
+// depend on how many are waiting.
 import ./demand { Block, Demand, Request, has_row }
 import ./drive_set { Drive, DriveSet, is_below, max_drives, members, only }
 import ./queue { Queue }
@@ -44,6 +45,13 @@ pub fn Lane.new(starts: [Size], rows: [Size]) -> Lane {
     starts: proof_only(starts),
     rows: proof_only(rows),
   }
+}
+
+// A lane that was made for no drives is closed, and wants nothing.
+pub inline fn Lane.is_open(self) -> Bool {
+  claim result == not @rows.is_empty()
+
+  not @queues.is_empty()
 }
 
 // Gives a data drive more rows, and moves to zones with other starts, as Queue.rezone does.
@@ -111,13 +119,21 @@ pub inline fn Lane.remove(edit self, starts: [Size], zone: Size, block: Block) -
   demand
 }
 
+pub inline fn Lane.wants(self, block: Block) -> Bool {
+  proved require 0 <= block.drive < max_drives and (@rows.is_empty() or block.is_in(@rows))
+  claim never panics
+  claim result == @is_wanted(block)
+
+  drive_set.has(@wanted_in(block.row), block.drive)
+}
+
 // Returns the data drives whose blocks in this row are wanted.
 pub inline fn Lane.wanted_in(self, row: Int) -> DriveSet {
-  proved require has_row(@rows, row)
+  proved require @rows.is_empty() or has_row(@rows, row)
   claim never panics
   claim every drive in 0..max_drives { has_bit(result, drive) == @is_wanted(Block { drive, row }) }
 
-  @wanted_by_row[row]
+  if @wanted_drives == 0 { 0 } else { @wanted_by_row[row] }
 }
 
 // Returns the block of the oldest request for a drive that's wanted.
@@ -132,7 +148,7 @@ pub fn Lane.oldest_on(self, drive: Drive) -> Block {
 
 // Returns the first place that any of these blocks has.
 pub inline fn Lane.oldest_among(self, blocks: BlockSet) -> Place? {
-  proved require blocks.fits(@starts)
+  proved require @rows.is_empty() or blocks.fits(@starts)
   claim never panics
   claim if result is some(Place { block, ticket }) {
     blocks.covers(@starts, block) and @demand_for(block)?.first.ticket == ticket
@@ -168,5 +184,3 @@ pub spec fn Lane.demand_for(self, block: Block) -> Demand? {
 }
 
 pub spec fn Lane.is_wanted(self, block: Block) -> Bool { @demand_for(block) is not none }
-
-pub spec fn Lane.requests(self) -> Int { @queues.sum(queue => queue.requests()) }

@@ -231,10 +231,3 @@ pub spec fn Queue.has_demand(self, row: Int) -> Bool {
 pub spec fn Queue.has_nothing(self) -> Bool {
   every slot in @by_row { slot is none }
 }
-
-// How many requests it has.
-pub spec fn Queue.requests(self) -> Int {
-  claim result >= 0
-
-  @by_row.sum(slot => slot?.size() else 0)
-}

@@ -56,7 +56,8 @@ pub fn Scheduler.new(layout: Layout, rows: [Size]) -> Scheduler {
 pub inline fn Scheduler.request(edit self, block: Block) -> Int {
   proved require block.is_in(@backlog.rows)
   claim result == old @backlog.asked.size and @backlog.size == old @backlog.size + 1
-  claim @backlog.asked == old @backlog.asked + [Asked { block, first_round: @round + 1 }]
+  claim @backlog.asked
+    == old @backlog.asked + [Asked { block, first_round: @round + 1, urgency: :ordinary }]
   claim every ticket: Int {
     @backlog.is_waiting(ticket) == ((old @backlog).is_waiting(ticket) or ticket == result)
   }
@@ -353,12 +354,12 @@ fn Scheduler.serve_from_own_drives(edit self, before: ProofOnly<Backlog>) {
   claim never panics
   claim @has_planned_from(before) and @follows(old self)
 
-  for drive in members(@backlog.lane.wanted_drives & @plan.idle()) {
+  for drive in members(@backlog.ordinary.wanted_drives & @plan.idle()) {
     invariant every later in 0..max_drives {
-      if has_bit(_rest.remaining, later) { has_bit(@backlog.lane.wanted_drives, later) }
+      if has_bit(_rest.remaining, later) { has_bit(@backlog.ordinary.wanted_drives, later) }
     }
 
-    _ = @try_serve(@backlog.lane.oldest_on(drive), before)
+    _ = @try_serve(@backlog.ordinary.oldest_on(drive), before)
   }
 }
 
@@ -419,7 +420,7 @@ inline fn Scheduler.serve_row(edit self, row: Int, before: ProofOnly<Backlog>) {
     @plan.usable_for(row),
     @working,
   )
-  for drive in members(@backlog.lane.wanted_in(row) & @recoverable.drives) {
+  for drive in members(@backlog.ordinary.wanted_in(row) & @recoverable.drives) {
     invariant every later in 0..max_drives {
       if has_bit(_rest.remaining, later) { @backlog.is_wanted(Block { drive: later, row }) }
     }
@@ -444,15 +445,15 @@ inline fn Scheduler.try_serve(edit self, block: Block, before: ProofOnly<Backlog
       == ((old @backlog).is_wanted(other) and not (result and other == block))
   }
 
-  claim @backlog.lane.wanted_drives | (u64(1) << block.drive)
-    == old @backlog.lane.wanted_drives | (u64(1) << block.drive)
+  claim @backlog.ordinary.wanted_drives | (u64(1) << block.drive)
+    == old @backlog.ordinary.wanted_drives | (u64(1) << block.drive)
 
   group = @choose_group(block) else return false
   spec backlog = @backlog
   spec earlier = @plan
   pick = Pick { block, group, demand: @backlog.remove(block) }
   proof one_more_moved(before, @plan.picks, backlog, pick, @backlog)
-  is_row_wanted = @backlog.lane.wanted_in(block.row) != 0
+  is_row_wanted = @backlog.wanted_in(block.row) != 0
 
   prove group & ~(@plan.idle() | @plan.fetched_in(block.row)) == 0
 
