@@ -23,6 +23,7 @@ pub type LayoutError = layout.LayoutError
 pub type Mirror = mirror.Mirror
 pub type MirrorError = mirror.MirrorError
 pub type Block = demand.Block
+pub type Urgency = demand.Urgency
 pub type Round = mirror.Round
 pub type Reply = reply.Reply
 pub type Read = plan.Read

@@ -129,6 +129,14 @@ pub inline fn Backlog.lane(self, urgency: Urgency) -> read Lane {
   if urgency is :urgent { @urgent } else { @ordinary }
 }
 
+pub inline fn Backlog.wants(self, block: Block) -> Bool {
+  proved require block.is_in(@rows)
+  claim never panics
+  claim result == @is_wanted(block)
+
+  @ordinary.wants(block) or @urgent.wants(block)
+}
+
 // Returns the data drives whose blocks in this row are wanted, by either kind of request.
 pub inline fn Backlog.wanted_in(self, row: Int) -> DriveSet {
   proved require has_row(@rows, row)
@@ -177,6 +185,10 @@ spec fn requests_in(ordinary: Lane, urgent: Lane, rows: [Size]) -> Int {
 }
 
 pub spec fn Backlog.is_wanted(self, block: Block) -> Bool { @demand_for(block) is not none }
+
+pub spec fn Backlog.is_wanted_as(self, urgency: Urgency, block: Block) -> Bool {
+  if urgency is :urgent { @urgent.is_wanted(block) } else { @ordinary.is_wanted(block) }
+}
 
 pub spec fn Backlog.is_waiting(self, ticket: Int) -> Bool {
   0 <= ticket < @asked.size

@@ -2,7 +2,7 @@
 import ./backlog { Backlog }
 import ./catch_up { CaughtUp, Repair }
 import ./comparison { Comparison }
-import ./demand { Block }
+import ./demand { Block, Urgency }
 import ./drive_set { Drive, DriveSet, only }
 import ./drives { Drives, falls_in, is_block, overwritten }
 import ./event { Event, Lengths, has_failed_after, rows_after_publish, sizes_fit }
@@ -118,7 +118,9 @@ pub fn Mirror.rows(self, data_drive: Int) -> Size {
 }
 
 // Asks for a block, and returns the ticket that its reply will have. Tickets count up from 0.
-pub fn Mirror.request(edit self, block: Block) -> Int fails MirrorError {
+// An urgent request goes ahead of the ordinary ones, but can't hold up the oldest request of all.
+pub fn Mirror.request(edit self, block: Block, urgency: Urgency = :ordinary) -> Int
+    fails MirrorError {
   claim succeeds == @has_block(block)
   claim if fails { identical(self, old self) }
   claim if succeeds {
@@ -132,7 +134,7 @@ pub fn Mirror.request(edit self, block: Block) -> Int fails MirrorError {
   }
 
   check_block(@row_counts, block)
-  @scheduler.request(block)
+  @scheduler.request(block, urgency)
 }
 
 // Overwrites a data drive's bytes from a position on, and grows it if they run past its end.
@@ -181,8 +183,8 @@ pub fn Mirror.rows_behind(self, drive: Int) -> Size fails MirrorError {
 }
 
 // Runs one round, in which each working drive reads at most one piece. It serves the oldest request
-// that can be recovered, and then others until the idle drives can serve no more. What's left
-// goes to the drives that are catching up.
+// that can be recovered, and others, urgent ones first, until the idle drives can serve no more.
+// What's left goes to the drives that are catching up.
 pub fn Mirror.serve_round(edit self) -> Round {
   claim reads_each_drive_once(result.reads)
   claim every reply in result.replies { (old self).stores(reply.block, reply.bytes) }

@@ -2,11 +2,12 @@
 // bytes.
 import ./backlog { Backlog }
 import ./catch_up { Repair, are_allowed, could_repair, misses_only_parity, repairs_drive }
-import ./demand { Asked, Block, has_row }
+import ./demand { Asked, Block, Urgency, has_row }
 import ./drive_set { Drive, DriveSet, first_drives, is_below, max_drives, members, only }
 import ./drives { BlockSize, falls_in }
 import ./groups { Groups }
 import ./lag { Lag }
+import ./lane { Place }
 import ./layout { Layout }
 import ./plan { Pick, Plan, Read }
 import ./recovery { can_give, can_give_piece, ended_by, gives }
@@ -20,9 +21,10 @@ pub type Scheduler {
   pub readonly lag: Lag,
   pub readonly working: DriveSet,
   pub readonly catching_up: DriveSet = 0,  // A drive that's in neither set has failed.
-  pub readonly recoverable: BlockSet,      // The blocks that the working ones can recover.
-  pub readonly round: Int = 0,             // The latest round's number. The first is 1.
-  pub readonly plan: Plan,                 // What the latest round served.
+  pub readonly recoverable: BlockSet,  // The blocks that the working ones can recover.
+  pub readonly round: Int = 0,  // The latest round's number. The first is 1.
+  pub readonly plan: Plan,  // What the latest round served.
+  oldest: Block? = none,  // The oldest recoverable request's, which that round had to serve.
 }
   claim is_below(@working, @groups.layout.mixes.size) and @round >= 0
   claim @backlog.rows.size == @groups.layout.data_drives
@@ -53,16 +55,15 @@ pub fn Scheduler.new(layout: Layout, rows: [Size]) -> Scheduler {
 }
 
 // Adds a request, and returns its ticket.
-pub inline fn Scheduler.request(edit self, block: Block) -> Int {
+pub inline fn Scheduler.request(edit self, block: Block, urgency: Urgency = :ordinary) -> Int {
   proved require block.is_in(@backlog.rows)
   claim result == old @backlog.asked.size and @backlog.size == old @backlog.size + 1
-  claim @backlog.asked
-    == old @backlog.asked + [Asked { block, first_round: @round + 1, urgency: :ordinary }]
+  claim @backlog.asked == old @backlog.asked + [Asked { block, first_round: @round + 1, urgency }]
   claim every ticket: Int {
     @backlog.is_waiting(ticket) == ((old @backlog).is_waiting(ticket) or ticket == result)
   }
 
-  @backlog.add(block, round_after(@round))
+  @backlog.add(block, round_after(@round), urgency)
 }
 
 // Notes a publish of a data drive's bytes from start up to, but not including, end.
@@ -247,17 +248,11 @@ pub fn Scheduler.next_round(edit self) {
   @round = round_after(@round)
   @plan.reset(@working)
 
-  // The order matters. The oldest request chooses first, so nothing can be in its way.
-  oldest = @backlog.oldest_among(@recoverable) else return
+  @oldest = @backlog.oldest_among(@recoverable)
+  oldest = @oldest else return
   prove @plan.idle() | plan.readers_of(@plan.picks, oldest.row) == @working
-  if not @try_serve(oldest, before) {
-    panic("a recoverable block has a group when every drive is idle")
-  }
-
-  @serve_from_own_drives(before)
-  @serve_by_age(before)
-  prove every block: Block { @plan.is_open(block.row) or @is_done_with(block) }
-  @serve_open_rows(before)
+  if @backlog.urgent.wanted_drives != 0 { @serve_lane(:urgent, before) }
+  @serve_lane(:ordinary, before)
 }
 
 // Gives what the round's requests have left to the drives that are catching up, and puts those that
@@ -347,34 +342,51 @@ pub inline fn Scheduler.end_round_and_count_reads(edit self) -> Int {
 // This panics if an Int can't count the rounds, which would take centuries.
 inline fn round_after(round: Int) -> Int { round + 1 }
 
+// Serves one kind of request from the drives and the fetched pieces that are left.
+fn Scheduler.serve_lane(edit self, urgency: Urgency, before: ProofOnly<Backlog>) {
+  proved require @has_planned_from(before)
+  claim never panics
+  claim @has_planned_from(before) and @follows(old self)
+  claim every block: Block { @is_done_in(urgency, block) }
+  claim terminates
+
+  // The order matters. The lane's oldest request chooses first, so none of the rest is in its way.
+  first = @backlog.lane(urgency).oldest_among(@recoverable) else return
+  @serve_block(first.block, before)
+  @serve_from_own_drives(urgency, before)
+  @serve_by_age(urgency, before)
+  prove every block: Block { @plan.is_open(block.row) or @is_done_in(urgency, block) }
+  @serve_open_rows(urgency, before)
+}
+
 // Lets each idle data drive serve its own oldest request, so that other requests' groups only get
 // drives that would otherwise sit idle.
-fn Scheduler.serve_from_own_drives(edit self, before: ProofOnly<Backlog>) {
+fn Scheduler.serve_from_own_drives(edit self, urgency: Urgency, before: ProofOnly<Backlog>) {
   proved require @has_planned_from(before)
   claim never panics
   claim @has_planned_from(before) and @follows(old self)
 
-  for drive in members(@backlog.ordinary.wanted_drives & @plan.idle()) {
-    invariant every later in 0..max_drives {
-      if has_bit(_rest.remaining, later) { has_bit(@backlog.ordinary.wanted_drives, later) }
+  for drive in members(@backlog.lane(urgency).wanted_drives & @plan.idle()) {
+    // If the oldest request had to go ahead, it may have taken this drive, or its last request.
+    if drive_set.has(@backlog.lane(urgency).wanted_drives & @plan.idle(), drive) {
+      _ = @try_serve(@backlog.lane(urgency).oldest_on(drive), before)
     }
-
-    _ = @try_serve(@backlog.ordinary.oldest_on(drive), before)
   }
 }
 
 // Gives the remaining drives to the oldest requests. Once they can't serve one block of a drive,
 // they can't serve another in that zone or an earlier one without a fetched piece, so those are
 // passed over.
-fn Scheduler.serve_by_age(edit self, before: ProofOnly<Backlog>) {
+fn Scheduler.serve_by_age(edit self, urgency: Urgency, before: ProofOnly<Backlog>) {
   proved require @has_planned_from(before)
   claim never panics
   claim @has_planned_from(before) and @follows(old self)
-  claim @has_no_use_for_idle_drives()
+  claim @has_no_use_for_idle_drives(urgency)
   claim terminates
 
   var candidates = copy @recoverable
-  while @plan.idle() != 0 and @backlog.oldest_among(candidates) is some(block) {
+  while @plan.idle() != 0
+      and @backlog.lane(urgency).oldest_among(candidates) is some(Place { block, .. }) {
     invariant every other: Block {
       if other.is_in(@backlog.rows) and @can_give(@plan.idle(), other) {
         candidates.covers(@backlog.zones.starts, other)
@@ -399,18 +411,18 @@ fn Scheduler.serve_by_age(edit self, before: ProofOnly<Backlog>) {
 }
 
 // Serves what was passed over, wherever the pieces that are already fetched make that possible.
-fn Scheduler.serve_open_rows(edit self, before: ProofOnly<Backlog>) {
+fn Scheduler.serve_open_rows(edit self, urgency: Urgency, before: ProofOnly<Backlog>) {
   proved require @has_planned_from(before)
   claim never panics
   claim @has_planned_from(before) and @follows(old self)
-  claim every open in (old @plan).open_rows { @is_done_with_row(open.row) }
+  claim every open in (old @plan).open_rows { @is_done_with_row(urgency, open.row) }
 
-  for at in 0..@plan.open_rows.size { @serve_row(@plan.open_rows[at].row, before) }
+  for at in 0..@plan.open_rows.size { @serve_row(@plan.open_rows[at].row, urgency, before) }
 }
 
-inline fn Scheduler.serve_row(edit self, row: Int, before: ProofOnly<Backlog>) {
+inline fn Scheduler.serve_row(edit self, row: Int, urgency: Urgency, before: ProofOnly<Backlog>) {
   proved require @has_planned_from(before) and has_row(@backlog.rows, row)
-  claim @is_done_with_row(row)
+  claim @is_done_with_row(urgency, row)
   claim never panics
   claim @has_planned_from(before) and @follows(old self)
 
@@ -420,35 +432,77 @@ inline fn Scheduler.serve_row(edit self, row: Int, before: ProofOnly<Backlog>) {
     @plan.usable_for(row),
     @working,
   )
-  for drive in members(@backlog.ordinary.wanted_in(row) & @recoverable.drives) {
-    invariant every later in 0..max_drives {
-      if has_bit(_rest.remaining, later) { @backlog.is_wanted(Block { drive: later, row }) }
-    }
-
+  for drive in members(@backlog.lane(urgency).wanted_in(row) & @recoverable.drives) {
     invariant every done in 0..max_drives {
-      has_bit(_rest.remaining, done) or @is_done_with(Block { drive: done, row })
+      has_bit(_rest.remaining, done) or @is_done_in(urgency, Block { drive: done, row })
     }
 
-    _ = @try_serve(Block { drive, row }, before)
+    @serve_block(Block { drive, row }, before)
   }
 }
 
-// Returns false, and changes nothing, if this round has no group left for the block.
+// Serves a block if it can. That takes a second try if the oldest request goes ahead of it.
+inline fn Scheduler.serve_block(edit self, block: Block, before: ProofOnly<Backlog>) {
+  proved require @has_planned_from(before) and block.is_in(@backlog.rows)
+  claim never panics
+  claim @has_planned_from(before) and @follows(old self)
+  claim @is_done_with(block)
+
+  while @backlog.wants(block) {
+    decreases @backlog.size
+
+    if not @try_serve(block, before) { break }
+  }
+}
+
+// Serves a block, unless its group would leave the oldest request with none, and then it serves
+// that one instead. Returns false, and changes nothing, if this round has no group left for the
+// block.
 inline fn Scheduler.try_serve(edit self, block: Block, before: ProofOnly<Backlog>) -> Bool {
   proved require @has_planned_from(before) and @backlog.is_wanted(block)
   claim never panics
   claim @has_planned_from(before) and @follows(old self)
   claim result == (old self).can_still_serve(block)
   claim if result { @backlog.size < old @backlog.size }
-  claim every other: Block {
-    @backlog.is_wanted(other)
-      == ((old @backlog).is_wanted(other) and not (result and other == block))
+
+  group = @choose_group(block, @plan.idle()) else return false
+  if @shuts_out_oldest(group, block.row) {
+    @serve_oldest(before)
+  } else {
+    @serve(block, group, before)
   }
 
-  claim @backlog.ordinary.wanted_drives | (u64(1) << block.drive)
-    == old @backlog.ordinary.wanted_drives | (u64(1) << block.drive)
+  true
+}
 
-  group = @choose_group(block) else return false
+// Whether reading a row from a group would leave the oldest request waiting, with no group left.
+inline fn Scheduler.shuts_out_oldest(edit self, group: DriveSet, row: Int) -> Bool {
+  oldest = @oldest else return false
+  row != oldest.row
+    and @backlog.wants(oldest)
+    and @choose_group(oldest, @plan.idle() & ~group) is none
+}
+
+fn Scheduler.serve_oldest(edit self, before: ProofOnly<Backlog>) {
+  proved require @has_planned_from(before) and @oldest is some(block) and @backlog.is_wanted(block)
+  claim never panics
+  claim @has_planned_from(before) and @follows(old self) and @backlog.size < old @backlog.size
+
+  oldest = @oldest else panic("a round that serves anything has an oldest request")
+  group =
+    @choose_group(oldest, @plan.idle()) else panic("the oldest request is always left a group")
+  @serve(oldest, group, before)
+}
+
+// Moves a block's requests from the backlog to the plan.
+inline fn Scheduler.serve(edit self, block: Block, group: DriveSet, before: ProofOnly<Backlog>) {
+  proved require @has_planned_from(before) and @backlog.is_wanted(block)
+  proved require group & ~@plan.usable_for(block.row) == 0
+  proved require gives(@groups.layout.mixes, @backlog.rows, group, block)
+  claim never panics
+  claim @has_planned_from(before) and @follows(old self)
+  claim @backlog.size < old @backlog.size and not @backlog.is_wanted(block)
+
   spec backlog = @backlog
   spec earlier = @plan
   pick = Pick { block, group, demand: @backlog.remove(block) }
@@ -465,27 +519,26 @@ inline fn Scheduler.try_serve(edit self, block: Block, before: ProofOnly<Backlog
   prove tracks_wanted_rows(@plan, @backlog) by {
     still_tracks(earlier, backlog, block.row, @plan, @backlog, is_row_wanted)
   }
-
-  true
 }
 
-// Returns a group that gives a block, from the idle drives and the fetched pieces of its row.
-inline fn Scheduler.choose_group(edit self, block: Block) -> DriveSet? {
+// Returns a group that gives a block, from some idle drives and the fetched pieces of its row.
+inline fn Scheduler.choose_group(edit self, block: Block, idle: DriveSet) -> DriveSet? {
   spec mixes = (old @groups).layout.mixes
-  proved require block.is_in(@backlog.rows)
+  spec usable = idle | plan.readers_of(old @plan.picks, block.row)
+  proved require block.is_in(@backlog.rows) and idle & ~@plan.idle() == 0
   proved require @plan.working == @working and @plan.is_tracking(block.row)
   claim never panics
-  claim (result is not none) == @can_still_serve(block)
+  claim (result is not none) == @can_give(usable, block)
   claim if result is some(group) {
-    group & ~@plan.usable_for(block.row) == 0 and gives(mixes, @backlog.rows, group, block)
+    group & ~usable == 0 and gives(mixes, @backlog.rows, group, block)
   }
 
   // A data drive that has ended has only zeros here, so its piece is as good as fetched.
   ended = @backlog.zones.ended[@backlog.zones.of(block)]
-  proof recovery.ended_are_free(mixes, @backlog.rows, @plan.usable_for(block.row), block)
+  proof recovery.ended_are_free(mixes, @backlog.rows, usable, block)
   fetched = @plan.fetched_in(block.row)
-  prove @plan.idle() | (fetched | ended) == @plan.usable_for(block.row) | ended
-  found = try @groups.choose(block.drive, @plan.idle(), fetched | ended)
+  prove idle | (fetched | ended) == usable | ended
+  found = try @groups.choose(block.drive, idle, fetched | ended)
   proof recovery.without_ended(mixes, @backlog.rows, found, block)
   found & ~ended
 }
@@ -496,6 +549,7 @@ pub spec fn Scheduler.has_planned_from(self, before: Backlog) -> Bool {
     and are_moved(before, @plan.picks, @backlog)
     and are_sound(@plan.picks, @groups.layout.mixes, @backlog.rows)
     and tracks_wanted_rows(@plan, @backlog)
+    and @has_room_for_oldest()
     and every open in @plan.open_rows { has_row(@backlog.rows, open.row) }
 }
 

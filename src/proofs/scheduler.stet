@@ -7,15 +7,25 @@ spec fn tracks_wanted_rows(round: Plan, backlog: Backlog) -> Bool {
   }
 }
 
-spec fn Scheduler.is_done_with_row(self, row: Int) -> Bool {
+// Whether the oldest request has been served, or still can be.
+spec fn Scheduler.has_room_for_oldest(self) -> Bool {
+  block = @oldest else return true
+  block.is_in(@backlog.rows) and (not @backlog.is_wanted(block) or @can_still_serve(block))
+}
+
+spec fn Scheduler.is_done_in(self, urgency: Urgency, block: Block) -> Bool {
+  not (@backlog.is_wanted_as(urgency, block) and @can_still_serve(block))
+}
+
+spec fn Scheduler.is_done_with_row(self, urgency: Urgency, row: Int) -> Bool {
   every block: Block {
-    if block.row == row { @is_done_with(block) }
+    if block.row == row { @is_done_in(urgency, block) }
   }
 }
 
-spec fn Scheduler.has_no_use_for_idle_drives(self) -> Bool {
+spec fn Scheduler.has_no_use_for_idle_drives(self, urgency: Urgency) -> Bool {
   every block: Block {
-    if @backlog.is_wanted(block) { not @can_give(@plan.idle(), block) }
+    if @backlog.is_wanted_as(urgency, block) { not @can_give(@plan.idle(), block) }
   }
 }
 

@@ -1,0 +1,152 @@
+// Urgent requests. Blocks are 4 bytes.
+import batchcode { Block, Layout, Mirror, Round, Urgency }
+
+// The parity is on drive 2.
+fn small_mirror() -> Mirror {
+  Mirror.new(Layout.simplex(2), 4, [copy "aaaabbbbccccdddd".bytes, copy "eeeeffffgggghhhh".bytes])
+}
+
+fn mirror_for(layout: Layout, rows: Int) -> Mirror {
+  Mirror.new(layout, 4, List.filled(layout.data_drives, List.filled(4 * rows, u8(0))))
+}
+
+fn ask(edit mirror: Mirror, drive: Int, rows: [Int], urgency: Urgency = :ordinary) {
+  for row in rows { _ = mirror.request(Block { drive, row }, urgency) }
+}
+
+fn tickets(round: Round) -> List<Int> { round.replies.map(reply => reply.ticket).sorted() }
+
+// Returns each reply's ticket, bytes and wait, by ticket.
+fn answers(round: Round) -> List<(Int, Text, Int)> {
+  round.replies.map(reply => (reply.ticket, reply.bytes.utf8_lossy(), reply.waited)).sorted()
+}
+
+test "a security fix doesn't wait for the release" {
+  (urgency, expected_wait) = each((Urgency.ordinary, 501), (Urgency.urgent, 1))
+  var mirror = mirror_for(Layout.simplex(4), 4001), waits = List<Int>()
+  for row in 0..4000 { ask(edit mirror, 0, [row]) }
+  fix = mirror.request(Block { drive: 0, row: 4000 }, urgency)
+  while mirror.has_work() {
+    for reply in mirror.serve_round().replies {
+      if reply.ticket == fix { waits.push(reply.waited) }
+    }
+  }
+
+  expect waits == [expected_wait]
+}
+
+test "an urgent request goes ahead, and gets the bytes last published" {
+  var mirror = small_mirror()
+  ask(edit mirror, 0, [0, 1, 2])
+  ask(edit mirror, 0, [3], :urgent)
+  is_published = each(false, true)
+  if is_published { mirror.publish(0, 12, "WXYZVU") }
+  expect answers(mirror.serve_round())
+    == [(0, "aaaa", 1), (3, if is_published { "WXYZ" } else { "dddd" }, 1)]
+  expect tickets(mirror.serve_round()) == [1, 2]
+}
+
+test "an urgent request's group takes a drive from an ordinary request of its own" {
+  var mirror = small_mirror()
+  ask(edit mirror, 0, [0], :urgent)
+  ask(edit mirror, 1, [2])
+  ask(edit mirror, 0, [1], :urgent)
+  expect tickets(mirror.serve_round()) == [0, 2]
+  expect answers(mirror.serve_round()) == [(1, "gggg", 2)]
+}
+
+test "it doesn't if they're all urgent, or none is" {
+  var mirror = small_mirror()
+  urgency = each(Urgency.all)
+  for (drive, row) in [(0, 0), (1, 2), (0, 1)] { ask(edit mirror, drive, [row], urgency) }
+  expect tickets(mirror.serve_round()) == [0, 1]
+  expect tickets(mirror.serve_round()) == [2]
+}
+
+test "one fetch answers both kinds, and the block isn't urgent afterward" {
+  var mirror = small_mirror()
+  ask(edit mirror, 0, [0, 1, 2, 3])
+  ask(edit mirror, 0, [3], :urgent)
+  ask(edit mirror, 0, [3])
+  first = mirror.serve_round()
+  expect first.reads.size == 3 and tickets(first) == [0, 3, 4, 5]
+
+  ask(edit mirror, 0, [3])
+  expect tickets(mirror.serve_round()) == [1, 2]
+  expect answers(mirror.serve_round()) == [(6, "dddd", 2)]
+}
+
+test "among the urgent requests, a block's place is that of its oldest urgent ticket" {
+  var mirror = small_mirror()
+  ask(edit mirror, 0, [0], :urgent)
+  ask(edit mirror, 0, [1])
+  ask(edit mirror, 0, [2, 1], :urgent)
+  expect tickets(mirror.serve_round()) == [0, 2]
+  second = mirror.serve_round()
+  expect second.reads.size == 1 and answers(second) == [(1, "bbbb", 2), (3, "bbbb", 2)]
+}
+
+test "an ordinary request reuses the pieces that were fetched for urgent ones" {
+  var mirror = small_mirror()
+  ask(edit mirror, 0, [0, 1], :urgent)
+  ask(edit mirror, 1, [0, 1])
+  first = mirror.serve_round()
+  expect first.reads.size == 3
+  expect answers(first) == [(0, "aaaa", 1), (1, "bbbb", 1), (3, "ffff", 1)]
+  expect tickets(mirror.serve_round()) == [2]
+}
+
+test "an urgent request that can't be recovered keeps its place, and holds nobody up" {
+  var mirror = small_mirror()
+  expect mirror.request(Block { drive: 0, row: 4 }, :urgent) fails :no_such_block(_)
+  for drive in [0, 2] { mirror.fail_drive(drive) }
+  expect mirror.request(Block { drive: 0, row: 0 }, :urgent) == 0
+  ask(edit mirror, 1, [1])
+  expect tickets(mirror.serve_round()) == [1]
+  expect mirror.waiting() == 1 and not mirror.has_work()
+
+  mirror.restore_drive(0)
+  expect answers(mirror.serve_round()) == [(0, "aaaa", 2)]
+}
+
+test "a request stays urgent through a failure and a publish, and a new row can be urgent too" {
+  var mirror = small_mirror()
+  ask(edit mirror, 0, [0, 1, 2])
+  ask(edit mirror, 0, [3], :urgent)
+  for drive in [0, 2] { mirror.fail_drive(drive) }
+  expect mirror.serve_round().replies.is_empty()
+
+  for drive in [0, 2] { mirror.restore_drive(drive) }
+  mirror.publish(0, 16, "new!")
+  ask(edit mirror, 0, [4], :urgent)
+  expect tickets(mirror.serve_round()) == [0, 3]
+  expect answers(mirror.serve_round()) == [(1, "bbbb", 3), (4, "new!", 2)]
+}
+
+test "urgent requests that never let up can't starve the oldest request" {
+  var mirror = mirror_for(Layout.simplex(2), 100)
+  ask(edit mirror, 0, [0, 1, 2])
+  for round in 0..3 {
+    ask(edit mirror, 0, [10 + 2 * round, 11 + 2 * round], :urgent)
+    expect tickets(mirror.serve_round()) == [round, 3 + round]
+  }
+}
+
+test "the oldest request goes ahead of an urgent one for the last working drive" {
+  var mirror = small_mirror()
+  for drive in [1, 2] { mirror.fail_drive(drive) }
+  ask(edit mirror, 0, [0])
+  ask(edit mirror, 0, [1], :urgent)
+  expect tickets(mirror.serve_round()) == [0]
+  expect tickets(mirror.serve_round()) == [1]
+}
+
+test "the oldest request doesn't go ahead if the urgent ones leave it a group" {
+  // Drive 2 is a ^ b, and drive 3 is a copy of a. If the oldest chose first, it would take drive 0.
+  var mirror = mirror_for(Layout.custom(2, [[0, 1], [0]]), 4)
+  mirror.fail_drive(1)
+  ask(edit mirror, 0, [0])
+  ask(edit mirror, 1, [1], :urgent)
+  expect mirror.serve_round().replies.map(reply => (reply.ticket, reply.group()))
+    == [(1, [0, 2]), (0, [3])]
+}
