@@ -76,14 +76,24 @@ pub inline fn Backlog.add(
   claim @size == old @size + 1
 
   request = Request { ticket: @next_ticket, first_round }
-  zone = @zones.of(block)
-  if urgency is :urgent and not @urgent.is_open() { @urgent = Lane.new(@zones.starts, @rows) }
-  if urgency is :urgent or @urgent.wants(block) { @urgent.add(zone, block, request) }
-  if urgency is :ordinary or @ordinary.wants(block) { @ordinary.add(zone, block, request) }
+  if urgency is :urgent or @urgent.wants(block) {
+    add_urgent(edit @urgent, @zones, @rows, block, request)
+  }
+
+  if urgency is :ordinary or @ordinary.wants(block) {
+    @ordinary.add(@zones.of(block), block, request)
+  }
+
   @size += 1
   @next_ticket += 1
   @asked = proof_only(@asked + [Asked { block, first_round, urgency }])
   request.ticket
+}
+
+// This and remove_urgent aren't inline, which keeps them out of the ordinary requests' loops.
+fn add_urgent(edit urgent: Lane, zones: Zones, rows: [Size], block: Block, request: Request) {
+  if not urgent.is_open() { urgent = Lane.new(zones.starts, rows) }
+  urgent.add(zones.of(block), block, request)
 }
 
 // Removes all the requests for a block that's wanted, of both kinds.

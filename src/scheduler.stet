@@ -21,10 +21,12 @@ pub type Scheduler {
   pub readonly lag: Lag,
   pub readonly working: DriveSet,
   pub readonly catching_up: DriveSet = 0,  // A drive that's in neither set has failed.
-  pub readonly recoverable: BlockSet,  // The blocks that the working ones can recover.
-  pub readonly round: Int = 0,  // The latest round's number. The first is 1.
-  pub readonly plan: Plan,  // What the latest round served.
-  oldest: Block? = none,  // The oldest recoverable request's, which that round had to serve.
+  pub readonly recoverable: BlockSet,      // The blocks that the working ones can recover.
+  pub readonly round: Int = 0,             // The latest round's number. The first is 1.
+  pub readonly plan: Plan,                 // What the latest round served.
+
+  // The block of the round's oldest recoverable request, until that has been served.
+  oldest: Block? = none,
 }
   claim is_below(@working, @groups.layout.mixes.size) and @round >= 0
   claim @backlog.rows.size == @groups.layout.data_drives
@@ -251,8 +253,13 @@ pub fn Scheduler.next_round(edit self) {
   @oldest = @backlog.oldest_among(@recoverable)
   oldest = @oldest else return
   prove @plan.idle() | plan.readers_of(@plan.picks, oldest.row) == @working
-  if @backlog.urgent.wanted_drives != 0 { @serve_lane(:urgent, before) }
-  @serve_lane(:ordinary, before)
+
+  // Most rounds have nothing urgent, and then there's no need to look for the oldest again.
+  if @backlog.urgent.wanted_drives == 0 { return @serve_lane(:ordinary, oldest, before) }
+  for urgency in [Urgency.urgent, :ordinary] {
+    first = @backlog.lane(urgency).oldest_among(@recoverable) else continue
+    @serve_lane(urgency, first.block, before)
+  }
 }
 
 // Gives what the round's requests have left to the drives that are catching up, and puts those that
@@ -342,8 +349,9 @@ pub inline fn Scheduler.end_round_and_count_reads(edit self) -> Int {
 // This panics if an Int can't count the rounds, which would take centuries.
 inline fn round_after(round: Int) -> Int { round + 1 }
 
-// Serves one kind of request from the drives and the fetched pieces that are left.
-fn Scheduler.serve_lane(edit self, urgency: Urgency, before: ProofOnly<Backlog>) {
+// Serves one kind of request from the drives and the fetched pieces that are left. It's given the
+// block of the oldest recoverable request of that kind.
+fn Scheduler.serve_lane(edit self, urgency: Urgency, first: Block, before: ProofOnly<Backlog>) {
   proved require @has_planned_from(before)
   claim never panics
   claim @has_planned_from(before) and @follows(old self)
@@ -351,8 +359,7 @@ fn Scheduler.serve_lane(edit self, urgency: Urgency, before: ProofOnly<Backlog>)
   claim terminates
 
   // The order matters. The lane's oldest request chooses first, so none of the rest is in its way.
-  first = @backlog.lane(urgency).oldest_among(@recoverable) else return
-  @serve_block(first.block, before)
+  @serve_block(first, before)
   @serve_from_own_drives(urgency, before)
   @serve_by_age(urgency, before)
   prove every block: Block { @plan.is_open(block.row) or @is_done_in(urgency, block) }
@@ -478,13 +485,11 @@ inline fn Scheduler.try_serve(edit self, block: Block, before: ProofOnly<Backlog
 // Whether reading a row from a group would leave the oldest request waiting, with no group left.
 inline fn Scheduler.shuts_out_oldest(edit self, group: DriveSet, row: Int) -> Bool {
   oldest = @oldest else return false
-  row != oldest.row
-    and @backlog.wants(oldest)
-    and @choose_group(oldest, @plan.idle() & ~group) is none
+  row != oldest.row and @choose_group(oldest, @plan.idle() & ~group) is none
 }
 
 fn Scheduler.serve_oldest(edit self, before: ProofOnly<Backlog>) {
-  proved require @has_planned_from(before) and @oldest is some(block) and @backlog.is_wanted(block)
+  proved require @has_planned_from(before) and @oldest is not none
   claim never panics
   claim @has_planned_from(before) and @follows(old self) and @backlog.size < old @backlog.size
 
@@ -507,6 +512,7 @@ inline fn Scheduler.serve(edit self, block: Block, group: DriveSet, before: Proo
   spec earlier = @plan
   pick = Pick { block, group, demand: @backlog.remove(block) }
   proof one_more_moved(before, @plan.picks, backlog, pick, @backlog)
+  if @oldest == block { @oldest = none }
   is_row_wanted = @backlog.wanted_in(block.row) != 0
 
   prove group & ~(@plan.idle() | @plan.fetched_in(block.row)) == 0

@@ -10,7 +10,7 @@ spec fn tracks_wanted_rows(round: Plan, backlog: Backlog) -> Bool {
 // Whether the oldest request has been served, or still can be.
 spec fn Scheduler.has_room_for_oldest(self) -> Bool {
   block = @oldest else return true
-  block.is_in(@backlog.rows) and (not @backlog.is_wanted(block) or @can_still_serve(block))
+  @backlog.is_wanted(block) and @can_still_serve(block)
 }
 
 spec fn Scheduler.is_done_in(self, urgency: Urgency, block: Block) -> Bool {
