@@ -84,6 +84,7 @@ fn serve(edit mirror: Mirror, events: [Event]) -> u64 {
   for event in events {
     match event {
       :request(block) => _ = mirror.request(block)
+      :urgent_request(block) => _ = mirror.request(block, :urgent)
       :publish(drive, position, bytes) => mirror.publish(drive, position, bytes.value)
       :fail_drive(drive) => mirror.fail_drive(drive)
       :restore_drive(drive) => mirror.restore_drive(drive)

@@ -63,9 +63,9 @@ pub fn compare(layout: Layout, start: Lengths, rows: [Size], events: [Event]) ->
   claim identical(result.planned, play(layout.plain_copies(result.planned_deal), start, events))
 
   prove every at, event in events {
-    if event is :request(block) { block.is_in(rows) }
+    if event.block() is some(block) { block.is_in(rows) }
   } by {
-    if event is :request(block) { start.only_grow(events, at, block.drive) }
+    if event.block() is some(block) { start.only_grow(events, at, block.drive) }
   }
 
   demands = drive_demands(rows, events)
@@ -92,7 +92,7 @@ pub fn compare(layout: Layout, start: Lengths, rows: [Size], events: [Event]) ->
 // a block, so it only counts once in each stretch of events between two rounds.
 fn drive_demands(rows: [Size], events: [Event]) -> List<Size> {
   proved require every event in events {
-    if event is :request(block) { block.is_in(rows) }
+    if event.block() is some(block) { block.is_in(rows) }
   }
 
   claim are_demands(result, rows, events)
@@ -106,16 +106,16 @@ fn drive_demands(rows: [Size], events: [Event]) -> List<Size> {
     invariant every i in stretch_start..at { events[i] is not :serve_round }
     invariant every drive, positions in last_asked_at {
       positions.size == rows[drive] and every row, last in positions {
-        last < at and (last == -1 or (last >= 0 and events[last] == :request(Block { drive, row })))
+        last < at and (last == -1 or (last >= 0 and events[last].block() == Block { drive, row }))
       }
     }
 
     invariant every i in 0..at {
-      if events[i] is :request(block) { last_asked_at[block.drive][block.row] >= i }
+      if events[i].block() is some(block) { last_asked_at[block.drive][block.row] >= i }
     }
 
     match event {
-      :request(Block { drive, row }) => {
+      :request(Block { drive, row }) | :urgent_request(Block { drive, row }) => {
         if last_asked_at[drive][row] < stretch_start { demands[drive] += 1 }
         last_asked_at[drive][row] = at
       }
@@ -137,14 +137,15 @@ spec fn demand_before(events: [Event], end: Int, drive: Int) -> Int {
   claim 0 <= result <= max(end, 0)
 
   if end <= 0 { return 0 }
-  is_for_drive = events.get(end - 1) is some(:request(block)) and block.drive == drive
+  is_for_drive = events.get(end - 1)?.block() is some(block) and block.drive == drive
   demand_before(events, end - 1, drive) + Int(is_for_drive and not is_repeat(events, end - 1))
 }
 
-// Whether the same event came earlier, with no round since.
+// Whether an earlier event asked for the same block, with no round since.
 spec fn is_repeat(events: [Event], at: Int) -> Bool {
   0 <= at < events.size and any earlier in 0..at {
-    events[earlier] == events[at] and every i in earlier..at { events[i] is not :serve_round }
+    events[earlier].block() == events[at].block()
+      and every i in earlier..at { events[i] is not :serve_round }
   }
 }
 
@@ -164,6 +165,7 @@ fn play(layout: Layout, start: Lengths, events: [Event]) -> Outcome {
 
     match event {
       :request(block) => _ = scheduler.request(block)
+      :urgent_request(block) => _ = scheduler.request(block, :urgent)
       :publish(drive, position, bytes) => {
         proof rows_after_publish(
           start.size_after(events, done, drive),
@@ -237,7 +239,7 @@ internal spec fn Outcome.accounts_for(self, events: [Event]) -> Bool {
   @waits.total() + @unserved == requests_in(events)
 }
 
-spec fn requests_in(events: [Event]) -> Int { events.count(event => event is :request(_)) }
+spec fn requests_in(events: [Event]) -> Int { events.count(event => event.block() is not none) }
 
 // Returns a table with a line for each outcome. Its waits are in rounds.
 pub fn Comparison.table(self) -> Text {

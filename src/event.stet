@@ -2,10 +2,12 @@
 import ./demand { Block }
 import ./drives { BlockSize }
 
-// Each case stands for a call of the Mirror method that has its name, with the same arguments.
+// Each case stands for a call of the Mirror method that has its name, with the same arguments,
+// and urgent_request for `request(block, :urgent)`.
 // A publish's bytes are frozen, since a list there would make every event larger.
 pub type Event =
   | request(Block)
+  | urgent_request(Block)
   | publish(Int, Int, Frozen<List<u8>>)
   | fail_drive(Int)
   | restore_drive(Int)
@@ -22,6 +24,11 @@ pub fn Lengths.row_counts(self) -> List<Size> {
 
 // The claims are written in terms of these definitions, which are never compiled.
 
+// The block that an event asks for, urgently or not.
+internal spec fn Event.block(self) -> Block? {
+  if self is :request(block) | :urgent_request(block) { block } else { none }
+}
+
 // Whether a mirror with this many drives, all working at first, would accept each of the events.
 pub spec fn Lengths.accepts_all(self, drives: Int, events: [Event]) -> Bool {
   every at in 0..events.size { @accepts(drives, events, at) }
@@ -29,7 +36,7 @@ pub spec fn Lengths.accepts_all(self, drives: Int, events: [Event]) -> Bool {
 
 pub spec fn Lengths.accepts(self, drives: Int, events: [Event], at: Int) -> Bool {
   0 <= at < events.size and match events[at] {
-    :request(Block { drive, row }) => {
+    :request(Block { drive, row }) | :urgent_request(Block { drive, row }) => {
       0 <= drive < @sizes.size and 0 <= row < @rows_after(events, at, drive)
     }
     :publish(drive, position, _) => {

@@ -452,7 +452,7 @@ fn Mirror.check_events(self, events: [Event]) -> List<Size> fails MirrorError {
     }
 
     match event {
-      :request(block) => check_block(rows, block)
+      :request(block) | :urgent_request(block) => check_block(rows, block)
       :publish(drive, position, bytes) => {
         check_publish(sizes, failed, drive, position)
         sizes[drive] = max(sizes[drive], end_of_publish(position, bytes.size))

@@ -1,5 +1,6 @@
 // Inputs that several modules' tests share.
 import random { Rng }
+import ./event { Event }
 import ./layout { Layout }
 
 // Returns a layout of any kind. It may have up to 64 drives, but has few enough data drives for a
@@ -17,4 +18,11 @@ fn random_custom_layout(edit rng: Rng) -> Layout {
   all = List.filled_by(data_drives, drive => drive)
   count = if rng.chance(0.1) { 64 - data_drives } else { rng.below(10) }
   Layout.custom(data_drives, List.filled_by(count, _ => rng.sample(all, 1 + rng.below(all.size))))
+}
+
+// Makes about this share of the requests urgent.
+pub fn make_urgent(edit events: List<Event>, share: F64, edit rng: Rng) {
+  for edit event in events {
+    if event is :request(block) and rng.chance(share) { event = :urgent_request(block) }
+  }
 }

@@ -59,6 +59,7 @@ test "with nothing served, there are no waits to report" {
 test "an event that names a missing block or drive is refused" {
   mirror = mirror_for(Layout.simplex(2))
   expect mirror.compare([:request(Block { drive: 0, row: rows })]) fails :no_such_block(_)
+  expect mirror.compare([:urgent_request(Block { drive: 0, row: rows })]) fails :no_such_block(_)
   expect mirror.compare([:fail_drive(3)]) fails :no_such_drive(3)
   expect mirror.compare([:restore_drive(-1)]) fails :no_such_drive(-1)
 }
@@ -74,6 +75,7 @@ fn play(edit mirror: Mirror, events: [Event]) -> List<Round> {
   for event in events {
     match event {
       :request(block) => _ = mirror.request(block)
+      :urgent_request(block) => _ = mirror.request(block, :urgent)
       :publish(drive, position, bytes) => mirror.publish(drive, position, bytes.value)
       :fail_drive(drive) => mirror.fail_drive(drive)
       :restore_drive(drive) => mirror.restore_drive(drive)
@@ -111,9 +113,14 @@ fn expect_real_waits(seed: u32, event_count: Int) {
   layout = samples.random_layout(edit rng)
   full = List.filled(layout.data_drives, rows)
   uneven = full.map(_ => if rng.chance(0.3) { 0 } else { 1 + rng.below(rows) })
-  for (lengths, publish_rate) in [(full, 0.0), (uneven, 0.0), (uneven, 0.05)] {
+  for (lengths, publish_rate, urgent_rate) in [
+    (full, 0.0, 0.0),
+    (uneven, 0.0, 0.0),
+    (uneven, 0.05, 0.0),
+    (uneven, 0.05, 0.3),
+  ] {
     var real = mirror_with(layout, lengths)
-    events = List.filled_by(event_count, _ => {
+    var events = List.filled_by(event_count, _ => {
       if rng.chance(publish_rate) {
         accepted_publish(edit real, edit rng)
       } else {
@@ -121,6 +128,7 @@ fn expect_real_waits(seed: u32, event_count: Int) {
       }
     })
 
+    samples.make_urgent(edit events, urgent_rate, edit rng)
     last_lengths = List.filled_by(layout.data_drives, drive => Int(real.rows(drive)))
     result = mirror_with(layout, lengths).compare(events)
     spares = layout.drives() - layout.data_drives

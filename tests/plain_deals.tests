@@ -32,7 +32,10 @@ fn candidates(lengths: [Int]) -> List<Int> {
 fn demand(drive: Int, events: [Event]) -> Int {
   var total = 0, stretch = Set<Int>()
   for event in events + [Event.serve_round] {
-    if event is :request(block) and block.drive == drive { stretch.add(block.row) }
+    if event is :request(block) | :urgent_request(block) and block.drive == drive {
+      stretch.add(block.row)
+    }
+
     if event is :serve_round {
       total += stretch.size
       stretch.clear()

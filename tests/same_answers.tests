@@ -23,6 +23,7 @@ fn expect_same(layout: Layout, block_size: Int, data: [List<u8>], events: [Event
   for event in events {
     match event {
       :request(block) => expect mirror.request(block) == plain.request(block)
+      :urgent_request(_) => panic("the plain mirror has no urgent requests yet")
       :publish(drive, position, bytes) => {
         mirror.publish(drive, position, bytes.value)
         plain.publish(drive, position, bytes.value)

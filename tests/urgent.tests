@@ -1,5 +1,5 @@
 // Urgent requests. Blocks are 4 bytes.
-import batchcode { Block, Layout, Mirror, Round, Urgency }
+import batchcode { Block, Event, Layout, Mirror, Round, Urgency }
 
 // The parity is on drive 2.
 fn small_mirror() -> Mirror {
@@ -149,4 +149,29 @@ test "the oldest request doesn't go ahead if the urgent ones leave it a group" {
   ask(edit mirror, 1, [1], :urgent)
   expect mirror.serve_round().replies.map(reply => (reply.ticket, reply.group()))
     == [(1, [0, 2]), (0, [3])]
+}
+
+test "an urgent request is urgent on all three lines of a comparison" {
+  rush = List.filled_by(4, row => Event.request(Block { drive: 0, row }))
+  fix = Block { drive: 0, row: 3 }
+  (fifth, total_wait) = each((Event.urgent_request(fix), 8.0), (Event.request(fix), 10.0))
+  result = small_mirror().compare(rush + [fifth, :request(fix)])
+  for outcome in [result.parity, result.copies, result.planned] {
+    expect outcome.waits.served() == 6 and outcome.waits.mean() == total_wait / 6.0
+  }
+
+  expect (result.parity.reads, result.copies.reads, result.planned.reads) == (6, 4, 4)
+}
+
+test "an urgent and an ordinary request for one block count once in the demand" {
+  result = small_mirror().compare([
+    :request(Block { drive: 0, row: 0 }),
+    :urgent_request(Block { drive: 0, row: 0 }),
+    :urgent_request(Block { drive: 1, row: 0 }),
+    :request(Block { drive: 1, row: 1 }),
+  ])
+
+  expect result.copies_deal == [1] and result.planned_deal == [1]
+  expect result.parity.waits.mean() == 1.25
+  expect result.copies.waits.mean() == 1.0 and result.planned.waits.mean() == 1.0
 }
