@@ -1,7 +1,7 @@
 // The plain version of a mirror, which fixes every answer that the tuned one may give: which
 // requests a round serves, from which groups, and in what order. It calls none of the package's
 // code, apart from asking a layout what its drives store.
-import batchcode { Block, CaughtUp, Layout, Read }
+import batchcode { Block, CaughtUp, Layout, Read, Urgency }
 
 pub data PlainReply { ticket: Int, block: Block, bytes: List<u8>, waited: Int, group: List<Int> }
 
@@ -12,7 +12,7 @@ pub data PlainRound {
   caught_up: List<CaughtUp> = [],
 }
 
-data Waiting { ticket: Int, block: Block, rounds_before: Int }
+data Waiting { ticket: Int, block: Block, rounds_before: Int, urgency: Urgency }
 
 pub type PlainMirror {
   mixes: List<u64>,
@@ -37,8 +37,8 @@ pub fn PlainMirror.new(layout: Layout, block_size: Int, data: [List<u8>]) -> Pla
   }
 }
 
-pub fn PlainMirror.request(edit self, block: Block) -> Int {
-  @waiting.push(Waiting { ticket: @tickets, block, rounds_before: @round.number })
+pub fn PlainMirror.request(edit self, block: Block, urgency: Urgency = :ordinary) -> Int {
+  @waiting.push(Waiting { ticket: @tickets, block, rounds_before: @round.number, urgency })
   @tickets += 1
   @tickets - 1
 }
@@ -97,25 +97,54 @@ fn PlainMirror.try_catch_up(edit self, drive: Int, row: Int) {
   @round.caught_up.push(CaughtUp { drive, row })
 }
 
-// Follows the first four steps in README.md.
+// The urgent requests go first. Only if that leaves the oldest waiting is the round chosen again,
+// with the oldest spared.
 fn PlainMirror.serve_requests(edit self) {
-  oldest = @oldest_recoverable() else return
-  expect @try_serve(oldest)
+  oldest = @oldest_recoverable(Urgency.all) else return
+  (waiting, round) = (@waiting, @round)
+  for kind in [Urgency.urgent, :ordinary] { @serve_kind(kind, spared: none) }
+  if not @is_wanted(oldest) { return }
+
+  (@waiting, @round) = (waiting, round)
+  for kind in [Urgency.urgent, :ordinary] { @serve_kind(kind, spared: oldest) }
+  expect not @is_wanted(oldest)
+}
+
+// Follows the first four steps in README.md.
+fn PlainMirror.serve_kind(edit self, kind: Urgency, spared: Block?) {
+  first = @oldest_recoverable([kind]) else return
+  @make_way(first, spared)
+  _ = @try_serve(first)
 
   for drive in drives_of(@idle()) {
-    if @oldest_where(block => block.drive == drive) is some(block) { _ = @try_serve(block) }
+    own = @oldest_where([kind], block => block.drive == drive) else continue
+    if @idle() & bit(drive) != 0 { @make_way(own, spared) }
+    if @idle() & bit(drive) != 0 { _ = @try_serve(own) }
   }
 
   // Once a block is refused, so is each of its drive's that has no more ended drives to help it.
   var refused = List<Block>()
-  while @idle() != 0 and @oldest_where(block => not @is_passed_over(block, refused)) is some(next) {
-    if not @try_serve(next) { refused.push(next) }
+  while @idle() != 0
+      and @oldest_where([kind], block => not @is_passed_over(block, refused)) is some(next) {
+    @make_way(next, spared)
+    if @idle() != 0 and not @try_serve(next) { refused.push(next) }
   }
 
   for row in Set.of(@round.reads.map(read => read.row)) {
-    wanted = @waiting.filter(each => each.block.row == row).map(each => each.block.drive)
-    for drive in Set.of(wanted.sorted()) { _ = @try_serve(Block { drive, row }) }
+    wanted = @waiting.filter(each => each.urgency == kind and each.block.row == row)
+    for drive in Set.of(wanted.map(each => each.block.drive).sorted()) {
+      @make_way(Block { drive, row }, spared)
+      _ = @try_serve(Block { drive, row })
+    }
   }
+}
+
+// Serves the spared block now, if it would have no group once this one had been served.
+fn PlainMirror.make_way(edit self, block: Block, spared: Block?) {
+  oldest = spared else return
+  var later = copy self
+  _ = later.try_serve(block)
+  if not later.try_serve(oldest) { expect @try_serve(oldest) }
 }
 
 fn PlainMirror.is_passed_over(self, block: Block, refused: [Block]) -> Bool {
@@ -132,14 +161,14 @@ fn PlainMirror.ended(self, row: Int) -> u64 {
   drives
 }
 
-fn PlainMirror.oldest_recoverable(self) -> Block? {
-  @oldest_where(block => {
+fn PlainMirror.oldest_recoverable(self, kinds: [Urgency]) -> Block? {
+  @oldest_where(kinds, block => {
     group_for(eliminate(@mixes, drives_of(@working() | @ended(block.row))), block.drive) is not none
   })
 }
 
-fn PlainMirror.oldest_where(self, is_wanted: fn(Block) -> Bool) -> Block? {
-  @waiting.first_where(each => is_wanted(each.block))?.block
+fn PlainMirror.oldest_where(self, kinds: [Urgency], is_wanted: fn(Block) -> Bool) -> Block? {
+  @waiting.first_where(each => kinds.has(each.urgency) and is_wanted(each.block))?.block
 }
 
 fn PlainMirror.idle(self) -> u64 { @working() & ~@round.reads.sum(read => bit(read.drive)) }
@@ -148,7 +177,10 @@ fn PlainMirror.fetched(self, row: Int) -> u64 {
   @round.reads.sum(read => if read.row == row { bit(read.drive) } else { 0 })
 }
 
+fn PlainMirror.is_wanted(self, block: Block) -> Bool { @waiting.any(each => each.block == block) }
+
 fn PlainMirror.try_serve(edit self, block: Block) -> Bool {
+  if not @is_wanted(block) { return true }
   fetched = @fetched(block.row)
   ended = @ended(block.row)
   group = (@choose(block.drive, @idle(), fetched | ended) else return false) & ~ended

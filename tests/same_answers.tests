@@ -23,7 +23,8 @@ fn expect_same(layout: Layout, block_size: Int, data: [List<u8>], events: [Event
   for event in events {
     match event {
       :request(block) => expect mirror.request(block) == plain.request(block)
-      :urgent_request(_) => panic("the plain mirror has no urgent requests yet")
+      :urgent_request(block) =>
+        expect mirror.request(block, :urgent) == plain.request(block, :urgent)
       :publish(drive, position, bytes) => {
         mirror.publish(drive, position, bytes.value)
         plain.publish(drive, position, bytes.value)
@@ -67,6 +68,19 @@ fn expect_same(layout: Layout, block_size: Int, data: [List<u8>], events: [Event
   }
 }
 
+// Plays the events as they are, and then with a few, half or most of the requests urgent.
+fn expect_same_with_urgency(
+  layout: Layout,
+  block_size: Int,
+  data: [List<u8>],
+  take events: List<Event>,
+  edit rng: Rng,
+) {
+  expect_same(layout, block_size, data, events)
+  samples.make_urgent(edit events, [0.1, 0.5, 0.9][rng.below(3)], edit rng)
+  expect_same(layout, block_size, data, events)
+}
+
 // Returns a small release day, with rushes, and outages of drive 0 and two others.
 fn release_day(layout: Layout, rows: Int, per_round: Int, edit rng: Rng) -> List<Event> {
   var events = List<Event>(), failed = List<Int>()
@@ -96,7 +110,8 @@ test "release day has the plain version's answers" {
   (rows, block_size) = each((12, 320), (300, 8))
   var rng = random.new(2027)
   data = List.filled_by(layout.data_drives, _ => rng.bytes(rows * block_size))
-  expect_same(layout, block_size, data, release_day(layout, rows, per_round, edit rng))
+  events = release_day(layout, rows, per_round, edit rng)
+  expect_same_with_urgency(layout, block_size, data, events, edit rng)
 }
 
 test "any layout, drive lengths and events have the plain version's answers" (seed: u32) {
@@ -120,7 +135,7 @@ test "any layout, drive lengths and events have the plain version's answers" (se
     }
   })
 
-  expect_same(layout, block_size, data, events)
+  expect_same_with_urgency(layout, block_size, data, events, edit rng)
 }
 
 test "so do publishes that grow the drives past each other, while spare drives come and go" (
@@ -157,5 +172,5 @@ test "so do publishes that grow the drives past each other, while spare drives c
     }
   }
 
-  expect_same(layout, block_size, data, events)
+  expect_same_with_urgency(layout, block_size, data, events, edit rng)
 }
