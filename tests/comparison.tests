@@ -146,6 +146,26 @@ fn expect_real_waits(seed: u32, event_count: Int) {
   }
 }
 
+test "if every request is urgent, the rounds and the comparison are as if none were" (seed: u32) {
+  var rng = random.new(seed)
+  layout = samples.random_layout(edit rng)
+  fresh = mirror_with(layout, List.filled_by(layout.data_drives, _ => 1 + rng.below(rows)))
+  var real = copy fresh
+  events = List.filled_by(300, _ => {
+    if rng.chance(0.05) {
+      accepted_publish(edit real, edit rng)
+    } else {
+      accepted_event(edit real, edit rng)
+    }
+  })
+
+  var urgent_events = copy events, ordinary = copy fresh, urgent = copy fresh
+  samples.make_urgent(edit urgent_events, 1.0, edit rng)
+  expect play(edit urgent, urgent_events) == play(edit ordinary, events)
+  while ordinary.has_work() { expect urgent.serve_round() == ordinary.serve_round() }
+  expect not urgent.has_work() and fresh.compare(urgent_events) == fresh.compare(events)
+}
+
 // These two keep the mirror's lengths and failures in step with the events that they return.
 fn accepted_event(edit mirror: Mirror, edit rng: Rng) -> Event {
   drive = rng.below(mirror.layout.data_drives)
@@ -189,6 +209,7 @@ test "a comparison is refused just when a real mirror refuses an event, and for 
     event: Event = match rng.below(5) {
       0 => :fail_drive(drive)
       1 => :restore_drive(drive)
+      2 if rng.chance(0.5) => :urgent_request(Block { drive, row: rng.below(6) - 1 })
       2 => :request(Block { drive, row: rng.below(6) - 1 })
       else => :publish(drive, rng.below(14) - 1, Frozen.of(rng.bytes(rng.below(6))))
     }

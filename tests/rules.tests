@@ -1,11 +1,11 @@
 // Checks each round against the rules in NOTES.md. The model is a plain list of requests, and it
 // finds what can be recovered by trying every XOR.
-import batchcode { Block, Layout, Mirror, Reply, Round }
+import batchcode { Block, Layout, Mirror, Reply, Round, Urgency }
 import random { Rng }
 import /src/plain
 import /src/samples
 
-data Waiting { ticket: Int, block: Block, rounds_seen: Int = 0 }
+data Waiting { ticket: Int, block: Block, urgency: Urgency = :ordinary, rounds_seen: Int = 0 }
 
 type Model {
   sources: List<List<Int>>,
@@ -92,6 +92,7 @@ fn Model.check_round(edit self, round: Round) {
     expect round.replies.any(reply => reply.ticket == oldest)
   }
 
+  @check_urgent(round)
   for edit request in @waiting { request.rounds_seen += 1 }
   for reply in round.replies { @check_reply(reply, row_read_by) }
 
@@ -105,6 +106,20 @@ fn Model.check_round(edit self, round: Round) {
   }
 
   @check_catching_up(round, row_read_by)
+}
+
+// An urgent request that's left waiting couldn't have been served even with the drives that went to
+// ordinary requests, apart from the oldest's.
+fn Model.check_urgent(self, round: Round) {
+  oldest = @oldest_recoverable()
+  ahead = @waiting.filter(each => each.urgency is :urgent or each.ticket == oldest)
+  replies = round.replies.filter(reply => ahead.any(each => each.ticket == reply.ticket))
+  for Waiting { ticket, block, .. } in ahead {
+    expect replies.any(reply => reply.ticket == ticket)
+      or not @can_give(block.drive, block.row, drive => {
+        replies.all(reply => reply.block.row == block.row or not reply.group().has(drive))
+      })
+  }
 }
 
 // A row that caught up could be made from what was read. No other could, even with the idle drives.
@@ -161,7 +176,7 @@ fn publish_at_random(edit mirror: Mirror, edit model: Model, edit rng: Rng) {
 
 // Makes requests in bursts that favor one drive, while drives fail and come back. At the end every
 // drive is restored, and then every request has to be answered, and no drive left behind.
-fn run(layout: Layout, edit rng: Rng, publishes_per_round: Int) {
+fn run(layout: Layout, edit rng: Rng, publishes_per_round: Int, urgent_share: F64 = 0.0) {
   block_size = 1 + rng.below(40)
   most_bytes = block_size * (1 + rng.below(40))
   data = List.filled_by(layout.data_drives, _ => rng.bytes(1 + rng.below(most_bytes)))
@@ -173,7 +188,8 @@ fn run(layout: Layout, edit rng: Rng, publishes_per_round: Int) {
     for _ in 0..rng.below(2 * layout.drives()) {
       drive = if rng.chance(0.5) { popular } else { rng.below(layout.data_drives) }
       block = Block { drive, row: rng.below(model.rows(drive)) }
-      model.waiting.push(Waiting { ticket: mirror.request(block), block })
+      urgency: Urgency = if rng.chance(urgent_share) { :urgent } else { :ordinary }
+      model.waiting.push(Waiting { ticket: mirror.request(block, urgency), block, urgency })
     }
 
     for _ in 0..publishes_per_round { publish_at_random(edit mirror, edit model, edit rng) }
@@ -227,6 +243,13 @@ test "every round keeps the rules, while drives miss publishes and catch up" (se
   set_time_limit(120s)
   var rng = random.new(seed)
   run(samples.random_layout(edit rng), edit rng, publishes_per_round: 1 + Int(seed % 3))
+}
+
+test "every round keeps the rules, when some requests are urgent" (seed: u32) {
+  set_time_limit(120s)
+  var rng = random.new(seed)
+  (layout, urgent_share) = (samples.random_layout(edit rng), rng.float())
+  run(layout, edit rng, publishes_per_round: Int(seed % 3), urgent_share: urgent_share)
 }
 
 test "every round keeps the rules, whichever of seven drives have failed" {
