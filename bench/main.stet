@@ -1,6 +1,6 @@
 // Times the package on large mirrors and long queues, and checks every reply while the clock is
 // stopped. It exits with 1 if one is wrong or missing.
-import batchcode { Block, Layout, Mirror, Round }
+import batchcode { Block, Layout, Mirror, Round, Urgency }
 import random { Rng }
 
 data Case {
@@ -10,6 +10,7 @@ data Case {
   rows: Int,
   requests: Int,  // They're all made before the first round.
   share_for_drive_0: F64,
+  urgent_share: F64 = 0.0,
   failed: List<Int> = [],
   shortfall: Int = 0,  // Each data drive has this many rows fewer than the one before it.
 }
@@ -56,6 +57,23 @@ fn main() {
       layout: Layout.grid(12, 4),
       shortfall: 4000,
     },
+    Case { ..queue, name: "simplex(4), release day, 1% urgent", urgent_share: 0.01 },
+    Case { ..queue, name: "the same, half urgent", urgent_share: 0.5 },
+    Case { ..queue, name: "the same, all urgent", urgent_share: 1.0 },
+    Case {
+      ..queue,
+      name: "half urgent, all for one block",
+      urgent_share: 0.5,
+      rows: 1,
+      share_for_drive_0: 1.0,
+    },
+    Case {
+      ..wide,
+      name: "grid(12, 4), 48 lengths, half urgent",
+      layout: Layout.grid(12, 4),
+      shortfall: 4000,
+      urgent_share: 0.5,
+    },
   ] {
     run(case)
   }
@@ -68,11 +86,13 @@ fn run(case: Case) {
     drive => rng.bytes(case.rows_of(drive) * case.block_size),
   )
   blocks = List.filled_by(case.requests, _ => random_block(case, edit rng))
+  urgencies =
+    blocks.map(_ => if rng.chance(case.urgent_share) { Urgency.urgent } else { :ordinary })
   var mirror = Mirror.new(case.layout, case.block_size, data)
   for drive in case.failed { mirror.fail_drive(drive) }
 
   start = Clock.monotonic()
-  for block in blocks { _ = mirror.request(block) }
+  for at, block in blocks { _ = mirror.request(block, urgencies[at]) }
   var spent = Clock.monotonic() - start, rounds = 0, is_answered = List.filled(blocks.size, false)
   while mirror.has_work() {
     before = Clock.monotonic()
