@@ -9,6 +9,8 @@ import ./lane { Lane }
 import ./plan { Pick }
 import ./zones { BlockSet, Zones, is_in_zone }
 
+part proofs/backlog
+
 pub type Backlog {
   pub readonly zones: Zones,
   pub readonly ordinary: Lane,
@@ -27,7 +29,14 @@ pub type Backlog {
   claim every block: Block {
     if @urgent.demand_for(block) is some(demand) { demand.is_for(block, @asked) }
   }
-  claim @size == requests_in(@ordinary, @urgent, @rows)
+  claim @size == requests_in(@ordinary, @urgent, @rows, @rows.size)
+  // The urgent lane has just the blocks that an urgent request waits for.
+  claim every block: Block {
+    if @urgent.demand_for(block) is some(demand) { @is_urgent(demand.first.ticket) }
+  }
+  claim every ticket: Int {
+    if @is_urgent(ticket) { @urgent.is_wanted(@asked[ticket].block) }
+  }
 
 // There's an item of rows for each data drive, which says how many blocks it has.
 pub fn Backlog.new(rows: [Size]) -> Backlog {
@@ -56,6 +65,7 @@ pub fn Backlog.grow(edit self, drive: Drive, rows: Size) {
   @ordinary.grow(drive, @rows, zones.starts, old_zones)
   if @urgent.is_open() { @urgent.grow(drive, @rows, zones.starts, old_zones) }
   @zones = zones
+  proof one_block_changed(old self, @ordinary, @urgent, @rows, @rows.size, Block { drive, row: 0 })
 }
 
 // Adds a request that could first be served in the given round, and returns its ticket.
@@ -84,6 +94,7 @@ pub inline fn Backlog.add(
     @ordinary.add(@zones.of(block), block, request)
   }
 
+  proof one_block_changed(old self, @ordinary, @urgent, @rows, @rows.size, block)
   @size += 1
   @next_ticket += 1
   @asked = proof_only(@asked + [Asked { block, first_round, urgency }])
@@ -92,6 +103,13 @@ pub inline fn Backlog.add(
 
 // This and remove_urgent aren't inline, which keeps them out of the ordinary requests' loops.
 fn add_urgent(edit urgent: Lane, zones: Zones, rows: [Size], block: Block, request: Request) {
+  proved require zones.rows == rows and block.is_in(rows)
+  proved require urgent.rows.is_empty() or (urgent.rows == rows and urgent.starts == zones.starts)
+  proved require urgent.can_take(request)
+  claim urgent.rows == rows and urgent.starts == zones.starts
+  claim urgent.has_added(old urgent, block, request)
+  claim never panics
+
   if not urgent.is_open() { urgent = Lane.new(zones.starts, rows) }
   urgent.add(zones.of(block), block, request)
 }
@@ -104,6 +122,7 @@ pub inline fn Backlog.remove(edit self, block: Block) -> Demand {
     identical(@demand_for(other), if other == block { none } else { (old self).demand_for(other) })
   }
 
+  claim @ordinary.has_removed(old @ordinary, block) and @urgent.has_removed(old @urgent, block)
   claim @size == old @size - result.size()
   claim never panics
 
@@ -114,6 +133,7 @@ pub inline fn Backlog.remove(edit self, block: Block) -> Demand {
     @ordinary.remove(@zones.starts, zone, block)
   }
 
+  proof one_block_changed(old self, @ordinary, @urgent, @rows, @rows.size, block)
   @size -= 1 + demand.later.size
   demand
 }
@@ -128,6 +148,9 @@ fn remove_urgent(
   proved require ordinary.starts == starts and urgent.starts == starts
   proved require ordinary.rows == urgent.rows
   proved require is_in_zone(starts, zone, block.row) and urgent.is_wanted(block)
+  claim identical(whole_demand(old ordinary, old urgent, block), some(result))
+  claim ordinary.has_removed(old ordinary, block) and urgent.has_removed(old urgent, block)
+  claim never panics
 
   demand = urgent.remove(starts, zone, block)
   if not ordinary.wants(block) { return demand }
@@ -172,6 +195,8 @@ pub inline fn Backlog.oldest_among(self, blocks: BlockSet) -> Block? {
     if @is_oldest_among(ticket, blocks) { result == @asked[ticket].block }
   }
 
+  claim if result is some(block) { @has_oldest_among(block, blocks) }
+
   ordinary = @ordinary.oldest_among(blocks)
   urgent = @urgent.oldest_among(blocks) else return ordinary?.block
   if ordinary is some(place) and place.ticket < urgent.ticket { place.block } else { urgent.block }
@@ -187,13 +212,6 @@ spec fn whole_demand(ordinary: Lane, urgent: Lane, block: Block) -> Demand? {
   if demand.first.ticket < other.first.ticket { demand } else { other }
 }
 
-spec fn requests_in(ordinary: Lane, urgent: Lane, rows: [Size]) -> Int {
-  range_list(0, rows.size).sum(drive => {
-    range_list(0, rows[drive])
-      .sum(row => whole_demand(ordinary, urgent, Block { drive, row })?.size() else 0)
-  })
-}
-
 pub spec fn Backlog.is_wanted(self, block: Block) -> Bool { @demand_for(block) is not none }
 
 pub spec fn Backlog.is_wanted_as(self, urgency: Urgency, block: Block) -> Bool {
@@ -206,6 +224,11 @@ pub spec fn Backlog.is_waiting(self, ticket: Int) -> Bool {
     and demand.has(ticket)
 }
 
+// Whether a request waits, and was marked urgent.
+pub spec fn Backlog.is_urgent(self, ticket: Int) -> Bool {
+  @is_waiting(ticket) and @asked[ticket].urgency is :urgent
+}
+
 pub spec fn Backlog.is_waiting_for(self, ticket: Int, blocks: BlockSet) -> Bool {
   @is_waiting(ticket) and blocks.covers(@zones.starts, @asked[ticket].block)
 }
@@ -213,6 +236,15 @@ pub spec fn Backlog.is_waiting_for(self, ticket: Int, blocks: BlockSet) -> Bool 
 pub spec fn Backlog.is_oldest_among(self, ticket: Int, blocks: BlockSet) -> Bool {
   @is_waiting_for(ticket, blocks)
     and every older in 0..ticket { not @is_waiting_for(older, blocks) }
+}
+
+pub spec fn Backlog.has_oldest_among(self, block: Block, blocks: BlockSet) -> Bool {
+  @demand_for(block) is some(demand) and @is_oldest_among(demand.first.ticket, blocks)
+}
+
+// Whether a block has an urgent request, or the oldest request for any of some blocks.
+pub spec fn Backlog.goes_ahead(self, block: Block, blocks: BlockSet) -> Bool {
+  @urgent.is_wanted(block) or @has_oldest_among(block, blocks)
 }
 
 // Whether each pick has the whole demand for its block, and no two have the same block.

@@ -76,21 +76,18 @@ pub fn Lane.grow(edit self, drive: Drive, rows: [Size], starts: [Size], old_zone
 // Adds a request to its block's demand. A block that has none goes to the back.
 pub inline fn Lane.add(edit self, zone: Size, block: Block, request: Request) {
   proved require block.is_in(@rows) and is_in_zone(@starts, zone, block.row)
-  proved require request.ticket < no_ticket and every other: Block {
-    if @demand_for(other) is some(older) { older.first.ticket < request.ticket }
-  }
-
-  claim @demand_for(block) is some(after) and after.adds((old self).demand_for(block), request)
-  claim every other: Block {
-    other == block or identical(@demand_for(other), (old self).demand_for(other))
-  }
-
+  proved require @can_take(request)
+  claim @has_added(old self, block, request)
   claim never panics
 
   edit queue = @queues[block.drive]
   if drive_set.has(@wanted_by_row[block.row], block.drive) {
     queue.join(block.row, request)
   } else {
+    prove every row, slot in queue.by_row {
+      identical((old self).demand_for(Block { drive: block.drive, row }), slot)
+    }
+
     queue.push(zone, block.row, request)
     proof drive_set.with_drive(@wanted_by_row[block.row], block.drive)
     proof drive_set.with_drive(@wanted_drives, block.drive)
@@ -104,10 +101,7 @@ pub inline fn Lane.remove(edit self, starts: [Size], zone: Size, block: Block) -
   require drive_set.has(@wanted_by_row[block.row], block.drive)
   proved require starts == @starts and is_in_zone(starts, zone, block.row) and @is_wanted(block)
   claim identical((old self).demand_for(block), some(result))
-  claim every other: Block {
-    identical(@demand_for(other), if other == block { none } else { (old self).demand_for(other) })
-  }
-
+  claim @has_removed(old self, block)
   claim @wanted_drives | (u64(1) << block.drive) == old @wanted_drives
   claim never panics
 
@@ -184,3 +178,24 @@ pub spec fn Lane.demand_for(self, block: Block) -> Demand? {
 }
 
 pub spec fn Lane.is_wanted(self, block: Block) -> Bool { @demand_for(block) is not none }
+
+// Whether a request is newer than each that has a place.
+pub spec fn Lane.can_take(self, request: Request) -> Bool {
+  request.ticket < no_ticket and every block: Block {
+    if @demand_for(block) is some(older) { older.first.ticket < request.ticket }
+  }
+}
+
+pub spec fn Lane.has_added(self, before: Lane, block: Block, request: Request) -> Bool {
+  @demand_for(block) is some(after)
+    and after.adds(before.demand_for(block), request)
+    and every other: Block {
+      other == block or identical(@demand_for(other), before.demand_for(other))
+    }
+}
+
+pub spec fn Lane.has_removed(self, before: Lane, block: Block) -> Bool {
+  every other: Block {
+    identical(@demand_for(other), if other == block { none } else { before.demand_for(other) })
+  }
+}

@@ -92,6 +92,12 @@ pub spec fn Plan.keeps_open_rows_of(self, earlier: Plan) -> Bool {
     and every at, open in earlier.open_rows { @open_rows[at].row == open.row }
 }
 
+pub spec fn Plan.keeps_picks_of(self, earlier: Plan) -> Bool {
+  earlier.picks.size <= @picks.size and every at, pick in earlier.picks {
+    @picks[at].block == pick.block and @picks[at].group == pick.group
+  }
+}
+
 // The drives that are idle, or that read this row.
 pub spec fn Plan.usable_for(self, row: Int) -> DriveSet {
   (@working & ~@busy) | readers_of(@picks, row)

@@ -232,8 +232,15 @@ pub fn Scheduler.can_serve(self) -> Bool {
 pub fn Scheduler.read_count(self) -> Int { @plan.busy.count_ones() }
 
 // Plans the next round's requests, and takes them out of the backlog. end_round has to follow.
-pub fn Scheduler.next_round(edit self) {
+pub inline fn Scheduler.next_round(edit self) {
   claim @working == old @working and @round == old @round + 1
+
+  @round = round_after(@round)
+  @plan_round()
+}
+
+// This is apart from counting the round, so that it can claim never to panic.
+fn Scheduler.plan_round(edit self) {
   claim @has_planned_from(old @backlog)
   claim every ticket: Int {
     if (old @backlog).is_oldest_among(ticket, @recoverable) { not @backlog.is_waiting(ticket) }
@@ -242,24 +249,18 @@ pub fn Scheduler.next_round(edit self) {
   claim (@backlog.size < old @backlog.size) == (old self).can_serve()
   claim (old self).can_serve() or @plan.picks.is_empty()
   claim every block: Block { @is_done_with(block) }
-  claim never panics except [round_after]
+  claim @puts_urgent_first(old @backlog)
+  claim never panics
   claim terminates
 
   // Only proofs have this copy, which the steps' claims compare the backlog with.
   before: ProofOnly<Backlog> = proof_only(@backlog)
-  @round = round_after(@round)
   @plan.reset(@working)
 
   @oldest = @backlog.oldest_among(@recoverable)
   oldest = @oldest else return
   prove @plan.idle() | plan.readers_of(@plan.picks, oldest.row) == @working
-
-  // Most rounds have nothing urgent, and then there's no need to look for the oldest again.
-  if @backlog.urgent.wanted_drives == 0 { return @serve_lane(:ordinary, oldest, before) }
-  for urgency in [Urgency.urgent, :ordinary] {
-    first = @backlog.lane(urgency).oldest_among(@recoverable) else continue
-    @serve_lane(urgency, first.block, before)
-  }
+  @serve_both_kinds(oldest, before)
 }
 
 // Gives what the round's requests have left to the drives that are catching up, and puts those that
@@ -349,12 +350,61 @@ pub inline fn Scheduler.end_round_and_count_reads(edit self) -> Int {
 // This panics if an Int can't count the rounds, which would take centuries.
 inline fn round_after(round: Int) -> Int { round + 1 }
 
-// Serves one kind of request from the drives and the fetched pieces that are left. It's given the
-// block of the oldest recoverable request of that kind.
-fn Scheduler.serve_lane(edit self, urgency: Urgency, first: Block, before: ProofOnly<Backlog>) {
+fn Scheduler.serve_both_kinds(edit self, oldest: Block, before: ProofOnly<Backlog>) {
+  proved require @has_planned_from(before)
+    and identical(@backlog, before)
+    and @plan.picks.is_empty()
+  proved require @oldest == oldest and before.has_oldest_among(oldest, @recoverable)
+  claim never panics
+  claim @has_planned_from(before) and not @backlog.is_wanted(oldest) and @backlog.size < before.size
+  claim every block: Block { @is_done_with(block) }
+  claim @puts_urgent_first(before)
+  claim terminates
+
+  // Most rounds have nothing urgent, and then there's no need to look for the oldest again.
+  if @backlog.urgent.wanted_drives == 0 {
+    prove every block: Block { not @backlog.urgent.is_wanted(block) }
+    @serve_lane(:ordinary, oldest, before)
+    prove @is_done_with(oldest)
+  } else {
+    @serve_kind(:urgent, before)
+    spec halfway = self
+    prove every pick in @plan.picks { before.goes_ahead(pick.block, @recoverable) }
+    @serve_kind(:ordinary, before)
+    prove every block: Block { @is_done_with(block) }
+    prove @is_done_with(oldest)
+    proof urgent_went_first(before, halfway, self)
+  }
+}
+
+// Serves one kind of request from the drives and the fetched pieces that are left.
+fn Scheduler.serve_kind(edit self, urgency: Urgency, before: ProofOnly<Backlog>) {
   proved require @has_planned_from(before)
   claim never panics
-  claim @has_planned_from(before) and @follows(old self)
+  claim @has_planned_from(before) and @follows_in(urgency, old self)
+  claim every block: Block { @is_done_in(urgency, block) }
+  claim terminates
+
+  prove every block: Block {
+    if @can_still_serve(block) { @can_give(@working, block) }
+  } by {
+    recovery.fewer_give_less(
+      @groups.layout.mixes,
+      @backlog.rows,
+      @plan.usable_for(block.row),
+      @working,
+    )
+  }
+
+  first = @backlog.lane(urgency).oldest_among(@recoverable) else return
+  @serve_lane(urgency, first.block, before)
+}
+
+// The same, given the block of the oldest recoverable request of that kind.
+fn Scheduler.serve_lane(edit self, urgency: Urgency, first: Block, before: ProofOnly<Backlog>) {
+  proved require @has_planned_from(before) and @backlog.is_wanted_as(urgency, first)
+  claim never panics
+  claim @has_planned_from(before) and @follows_in(urgency, old self)
   claim every block: Block { @is_done_in(urgency, block) }
   claim terminates
 
@@ -371,7 +421,7 @@ fn Scheduler.serve_lane(edit self, urgency: Urgency, first: Block, before: Proof
 fn Scheduler.serve_from_own_drives(edit self, urgency: Urgency, before: ProofOnly<Backlog>) {
   proved require @has_planned_from(before)
   claim never panics
-  claim @has_planned_from(before) and @follows(old self)
+  claim @has_planned_from(before) and @follows_in(urgency, old self)
 
   for drive in members(@backlog.lane(urgency).wanted_drives & @plan.idle()) {
     // If the oldest request had to go ahead, it may have taken this drive, or its last request.
@@ -387,7 +437,7 @@ fn Scheduler.serve_from_own_drives(edit self, urgency: Urgency, before: ProofOnl
 fn Scheduler.serve_by_age(edit self, urgency: Urgency, before: ProofOnly<Backlog>) {
   proved require @has_planned_from(before)
   claim never panics
-  claim @has_planned_from(before) and @follows(old self)
+  claim @has_planned_from(before) and @follows_in(urgency, old self)
   claim @has_no_use_for_idle_drives(urgency)
   claim terminates
 
@@ -421,7 +471,7 @@ fn Scheduler.serve_by_age(edit self, urgency: Urgency, before: ProofOnly<Backlog
 fn Scheduler.serve_open_rows(edit self, urgency: Urgency, before: ProofOnly<Backlog>) {
   proved require @has_planned_from(before)
   claim never panics
-  claim @has_planned_from(before) and @follows(old self)
+  claim @has_planned_from(before) and @follows_in(urgency, old self)
   claim every open in (old @plan).open_rows { @is_done_with_row(urgency, open.row) }
 
   for at in 0..@plan.open_rows.size { @serve_row(@plan.open_rows[at].row, urgency, before) }
@@ -431,7 +481,7 @@ inline fn Scheduler.serve_row(edit self, row: Int, urgency: Urgency, before: Pro
   proved require @has_planned_from(before) and has_row(@backlog.rows, row)
   claim @is_done_with_row(urgency, row)
   claim never panics
-  claim @has_planned_from(before) and @follows(old self)
+  claim @has_planned_from(before) and @follows_in(urgency, old self)
 
   proof recovery.fewer_give_less(
     @groups.layout.mixes,
@@ -440,6 +490,12 @@ inline fn Scheduler.serve_row(edit self, row: Int, urgency: Urgency, before: Pro
     @working,
   )
   for drive in members(@backlog.lane(urgency).wanted_in(row) & @recoverable.drives) {
+    invariant every later in 0..max_drives {
+      if has_bit(_rest.remaining, later) {
+        (old @backlog).is_wanted_as(urgency, Block { drive: later, row })
+      }
+    }
+
     invariant every done in 0..max_drives {
       has_bit(_rest.remaining, done) or @is_done_in(urgency, Block { drive: done, row })
     }
@@ -452,8 +508,9 @@ inline fn Scheduler.serve_row(edit self, row: Int, urgency: Urgency, before: Pro
 inline fn Scheduler.serve_block(edit self, block: Block, before: ProofOnly<Backlog>) {
   proved require @has_planned_from(before) and block.is_in(@backlog.rows)
   claim never panics
-  claim @has_planned_from(before) and @follows(old self)
+  claim @has_planned_from(before) and @follows(old self) and @has_only_served(block, old self)
   claim @is_done_with(block)
+  claim terminates
 
   while @backlog.wants(block) {
     decreases @backlog.size
@@ -468,7 +525,7 @@ inline fn Scheduler.serve_block(edit self, block: Block, before: ProofOnly<Backl
 inline fn Scheduler.try_serve(edit self, block: Block, before: ProofOnly<Backlog>) -> Bool {
   proved require @has_planned_from(before) and @backlog.is_wanted(block)
   claim never panics
-  claim @has_planned_from(before) and @follows(old self)
+  claim @has_planned_from(before) and @follows(old self) and @has_only_served(block, old self)
   claim result == (old self).can_still_serve(block)
   claim if result { @backlog.size < old @backlog.size }
 
@@ -484,6 +541,11 @@ inline fn Scheduler.try_serve(edit self, block: Block, before: ProofOnly<Backlog
 
 // Whether reading a row from a group would leave the oldest request waiting, with no group left.
 inline fn Scheduler.shuts_out_oldest(edit self, group: DriveSet, row: Int) -> Bool {
+  proved require @plan.working == @working and tracks_wanted_rows(@plan, @backlog)
+  proved require @has_room_for_oldest()
+  claim never panics
+  claim result == (@oldest is some(block) and not @can_serve_after(block, group, row))
+
   oldest = @oldest else return false
   row != oldest.row and @choose_group(oldest, @plan.idle() & ~group) is none
 }
@@ -492,6 +554,7 @@ fn Scheduler.serve_oldest(edit self, before: ProofOnly<Backlog>) {
   proved require @has_planned_from(before) and @oldest is not none
   claim never panics
   claim @has_planned_from(before) and @follows(old self) and @backlog.size < old @backlog.size
+  claim old @oldest is some(block) and @has_only_served(block, old self)
 
   oldest = @oldest else panic("a round that serves anything has an oldest request")
   group =
@@ -504,8 +567,9 @@ inline fn Scheduler.serve(edit self, block: Block, group: DriveSet, before: Proo
   proved require @has_planned_from(before) and @backlog.is_wanted(block)
   proved require group & ~@plan.usable_for(block.row) == 0
   proved require gives(@groups.layout.mixes, @backlog.rows, group, block)
+  proved require if @oldest is some(oldest) { @can_serve_after(oldest, group, block.row) }
   claim never panics
-  claim @has_planned_from(before) and @follows(old self)
+  claim @has_planned_from(before) and @follows(old self) and @has_only_served(block, old self)
   claim @backlog.size < old @backlog.size and not @backlog.is_wanted(block)
 
   spec backlog = @backlog
@@ -525,6 +589,15 @@ inline fn Scheduler.serve(edit self, block: Block, group: DriveSet, before: Proo
   prove tracks_wanted_rows(@plan, @backlog) by {
     still_tracks(earlier, backlog, block.row, @plan, @backlog, is_row_wanted)
   }
+
+  prove @has_room_for_oldest() by {
+    if @oldest is some(oldest) {
+      still_usable(@groups.layout.mixes, @backlog.rows, earlier, block.row, group, @plan, oldest)
+    }
+  }
+
+  prove has_row(@backlog.rows, block.row)
+  prove every open in @plan.open_rows { has_row(@backlog.rows, open.row) }
 }
 
 // Returns a group that gives a block, from some idle drives and the fetched pieces of its row.
@@ -586,6 +659,24 @@ pub spec fn Scheduler.can_still_serve(self, block: Block) -> Bool {
 
 pub spec fn Scheduler.is_done_with(self, block: Block) -> Bool {
   not (@backlog.is_wanted(block) and @can_still_serve(block))
+}
+
+// Whether each group for an urgent block that still waits collides with a pick that goes ahead.
+pub spec fn Scheduler.puts_urgent_first(self, before: Backlog) -> Bool {
+  opaque
+  every block: Block {
+    every group: DriveSet {
+      if @backlog.urgent.is_wanted(block)
+          and gives(@groups.layout.mixes, @backlog.rows, group, block)
+          and group & ~@working == 0 {
+        any pick in @plan.picks {
+          pick.block.row != block.row
+            and pick.group & group != 0
+            and before.goes_ahead(pick.block, @recoverable)
+        }
+      }
+    }
+  }
 }
 
 pub spec fn are_stored(picks: [Pick], rows: [Size]) -> Bool {

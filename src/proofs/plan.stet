@@ -58,6 +58,14 @@ pub proof fn spare_drives_are_usable(plan: Plan, reads: [Read], row: Int) {
   }
 }
 
+// A group collides with a pick for another row, or else its busy drives all read its own row.
+pub proof fn collides_or_fits(picks: [Pick], group: DriveSet, row: Int) {
+  claim group & drives_of(picks) & ~readers_of(picks, row) == 0
+    or any pick in picks { pick.block.row != row and pick.group & group != 0 }
+
+  if not picks.is_empty() { collides_or_fits(picks[..picks.size - 1], group, row) }
+}
+
 pub proof fn more_reads_keep_groups(earlier: [Read], reads: [Read]) {
   require extends(reads, earlier)
   claim every group: DriveSet {

@@ -13,6 +13,12 @@ spec fn Scheduler.has_room_for_oldest(self) -> Bool {
   @backlog.is_wanted(block) and @can_still_serve(block)
 }
 
+// Whether a block could still be served once a group had read a row.
+spec fn Scheduler.can_serve_after(self, block: Block, group: DriveSet, row: Int) -> Bool {
+  row == block.row
+    or @can_give((@plan.idle() & ~group) | plan.readers_of(@plan.picks, block.row), block)
+}
+
 spec fn Scheduler.is_done_in(self, urgency: Urgency, block: Block) -> Bool {
   not (@backlog.is_wanted_as(urgency, block) and @can_still_serve(block))
 }
@@ -33,13 +39,63 @@ spec fn Scheduler.has_no_use_for_idle_drives(self, urgency: Urgency) -> Bool {
 spec fn Scheduler.follows(self, earlier: Scheduler) -> Bool {
   @backlog.size <= earlier.backlog.size
     and @plan.keeps_open_rows_of(earlier.plan)
+    and @plan.keeps_picks_of(earlier.plan)
     and @plan.idle() & ~earlier.plan.idle() == 0
     and (every block: Block {
       if @can_still_serve(block) { earlier.can_still_serve(block) }
     })
-    and every block: Block {
-      if @backlog.is_wanted(block) { earlier.backlog.is_wanted(block) }
+    and (every block: Block {
+      if @backlog.ordinary.is_wanted(block) { earlier.backlog.ordinary.is_wanted(block) }
+    })
+    and (every block: Block {
+      if @backlog.urgent.is_wanted(block) { earlier.backlog.urgent.is_wanted(block) }
+    })
+    and (@oldest == earlier.oldest
+      or (@oldest is none
+        and earlier.oldest is some(block)
+        and not @backlog.is_wanted(block)
+        and @backlog.size < earlier.backlog.size))
+}
+
+// The same, if it has since served only the oldest request's block, and those in one lane.
+spec fn Scheduler.follows_in(self, urgency: Urgency, earlier: Scheduler) -> Bool {
+  @follows(earlier) and every block: Block {
+    @backlog.is_wanted(block) == earlier.backlog.is_wanted(block)
+      or earlier.oldest == block
+      or earlier.backlog.is_wanted_as(urgency, block)
+  }
+}
+
+// Whether it has since served only this block, or the oldest request's.
+spec fn Scheduler.has_only_served(self, served: Block, earlier: Scheduler) -> Bool {
+  every block: Block {
+    @backlog.is_wanted(block) == earlier.backlog.is_wanted(block)
+      or earlier.oldest == block
+      or block == served
+  }
+}
+
+// The urgent blocks that were left halfway through a round were left by the picks made till then.
+proof fn urgent_went_first(before: Backlog, halfway: Scheduler, after: Scheduler) {
+  require every pick in halfway.plan.picks { before.goes_ahead(pick.block, after.recoverable) }
+  require every block: Block { halfway.is_done_in(:urgent, block) }
+  require after.follows(halfway), halfway.plan.working == after.working
+  require halfway.groups.layout.mixes == after.groups.layout.mixes,
+    halfway.backlog.rows == after.backlog.rows
+  claim after.puts_urgent_first(before)
+
+  prove every block: Block {
+    every group: DriveSet {
+      if after.backlog.urgent.is_wanted(block)
+          and gives(after.groups.layout.mixes, after.backlog.rows, group, block)
+          and group & ~after.working == 0 {
+        any pick in halfway.plan.picks { pick.block.row != block.row and pick.group & group != 0 }
+      }
     }
+  } by {
+    plan.collides_or_fits(halfway.plan.picks, group, block.row)
+    prove halfway.is_done_in(:urgent, block)
+  }
 }
 
 proof fn one_more_moved(before: Backlog, picks: [Pick], now: Backlog, pick: Pick, after: Backlog) {
@@ -107,6 +163,31 @@ proof fn fewer_are_usable(
     added = if block.row == picked_row { group } else { 0 }
     prove added & ~earlier.usable_for(block.row) == 0
   }
+}
+
+proof fn still_usable(
+  mixes: [DriveSet],
+  rows: [Size],
+  earlier: Plan,
+  picked_row: Int,
+  group: DriveSet,
+  later: Plan,
+  block: Block,
+) {
+  spec fetched = plan.readers_of(earlier.picks, block.row)
+  spec usable = if block.row == picked_row {
+    earlier.usable_for(block.row)
+  } else {
+    (earlier.idle() & ~group) | fetched
+  }
+
+  require later.idle() == earlier.idle() & ~group, can_give(mixes, rows, usable, block)
+  require plan.readers_of(later.picks, block.row)
+    == fetched | if block.row == picked_row { group } else { 0 }
+
+  claim can_give(mixes, rows, later.usable_for(block.row), block)
+
+  recovery.fewer_give_less(mixes, rows, usable, later.usable_for(block.row))
 }
 
 proof fn earlier_zones_are_harder(mixes: [DriveSet], zones: Zones, drives: DriveSet, block: Block) {
