@@ -13,6 +13,8 @@ import ./recovery
 import ./reply { Reply, answers_each_once, has_ticket }
 import ./scheduler { Scheduler }
 
+part proofs/mirror
+
 // A set of simulated drives that holds some data and its parity, and serves it in rounds.
 pub type Mirror {
   pub readonly layout: Layout,
@@ -40,10 +42,12 @@ pub type Mirror {
   claim every drive: Drive {
     @is_working(drive) == not (@has_failed(drive) or @is_behind(drive))
   }
-  // A ticket keeps its block for good, and one that has been answered never waits again.
+  // A ticket keeps its block and urgency for good, and one that has been answered never waits
+  // again.
   claim every pub method {
     every ticket in 0..(old self).tickets() {
       @block_for(ticket) == (old self).block_for(ticket)
+        and @urgency_of(ticket) == (old self).urgency_of(ticket)
         and ((old self).is_waiting(ticket) or not @is_waiting(ticket))
     }
   }
@@ -132,6 +136,8 @@ pub fn Mirror.request(edit self, block: Block, urgency: Urgency = :ordinary) -> 
   claim if succeeds {
     @is_waiting(result) and @block_for(result) == block and @rounds_since(result) == 0
   }
+
+  claim if succeeds { @urgency_of(result) == urgency }
 
   check_block(@row_counts, block)
   @scheduler.request(block, urgency)
@@ -239,6 +245,16 @@ pub fn Mirror.serve_round(edit self) -> Round {
     }
   }
 
+  // An urgent request is only left waiting for other urgent ones, or for the oldest of all. The
+  // drives that went to any other request count as idle.
+  claim every ticket: Int {
+    if @is_waiting(ticket)
+        and @urgency_of(ticket) == :urgent
+        and @block_for(ticket) is some(block) {
+      not (old self).could_add_ahead(block, result.replies)
+    }
+  }
+
   // A drive that's catching up gets its lowest missed row, or else the idle drives and the fetched
   // pieces couldn't give that. The round reports just the rows that are no longer missed.
   claim every each in result.caught_up {
@@ -309,6 +325,7 @@ pub fn Mirror.serve_round(edit self) -> Round {
   }
 
   proof reply.fits_beside_requests(picks, @buffers, before, replies, request_reads)
+  proof urgent_only_wait_for_those_ahead(old self, planned, replies)
   caught_up = repairs.map(repair => CaughtUp { drive: repair.drive, row: repair.row })
   prove every at, repair in repairs {
     caught_up[at] == CaughtUp { drive: repair.drive, row: repair.row }
@@ -537,6 +554,10 @@ pub spec fn Mirror.block_for(self, ticket: Int) -> Block? {
   @scheduler.backlog.asked.get(ticket)?.block
 }
 
+pub spec fn Mirror.urgency_of(self, ticket: Int) -> Urgency? {
+  @scheduler.backlog.asked.get(ticket)?.urgency
+}
+
 // How many rounds have run since a ticket was given out.
 pub spec fn Mirror.rounds_since(self, ticket: Int) -> Int {
   asked = @scheduler.backlog.asked.get(ticket) else return 0
@@ -578,5 +599,26 @@ pub spec fn Mirror.could_add_beside(self, block: Block, replies: [Reply]) -> Boo
     recovery.gives(@layout.mixes, @row_counts, group, block)
       and group & ~@scheduler.working == 0
       and reply.keeps_clear_of(replies, group, block.row)
+  }
+}
+
+// The same, but only of those for a block that has an urgent request, or the oldest recoverable
+// one.
+pub spec fn Mirror.could_add_ahead(self, block: Block, replies: [Reply]) -> Bool {
+  opaque
+  any group: DriveSet {
+    recovery.gives(@layout.mixes, @row_counts, group, block)
+      and group & ~@scheduler.working == 0
+      and every reply in replies {
+        reply.block.row == block.row or reply.members & group == 0 or not @goes_ahead(reply.block)
+      }
+  }
+}
+
+pub spec fn Mirror.goes_ahead(self, block: Block) -> Bool {
+  any ticket: Int {
+    @is_waiting(ticket)
+      and @block_for(ticket) == block
+      and (@urgency_of(ticket) == :urgent or @is_oldest_recoverable(ticket))
   }
 }

@@ -105,6 +105,12 @@ pub spec fn keeps_clear_of(replies: [Reply], group: DriveSet, row: Int) -> Bool 
   every reply in replies { reply.block.row == row or reply.members & group == 0 }
 }
 
+pub spec fn answers_each_pick(replies: [Reply], picks: [Pick]) -> Bool {
+  every pick in picks {
+    any reply in replies { reply.block == pick.block and reply.members == pick.group }
+  }
+}
+
 // Each pick has a reply, so a group that keeps clear of the replies fits beside the picks' reads.
 pub proof fn fits_beside_requests(
   picks: [Pick],
@@ -122,6 +128,7 @@ pub proof fn fits_beside_requests(
     has_ticket(replies, ticket) == before.is_served_by(picks, ticket)
   }
 
+  claim answers_each_pick(replies, picks)
   claim every group: DriveSet {
     every row: Int {
       if keeps_clear_of(replies, group, row) { fits_beside(reads, group, row) }
