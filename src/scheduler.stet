@@ -372,7 +372,6 @@ fn Scheduler.serve_both_kinds(edit self, oldest: Block, before: ProofOnly<Backlo
     prove every pick in @plan.picks { before.goes_ahead(pick.block, @recoverable) }
     @serve_kind(:ordinary, before)
     prove every block: Block { @is_done_with(block) }
-    prove @is_done_with(oldest)
     proof urgent_went_first(before, halfway, self)
   }
 }
@@ -384,17 +383,6 @@ fn Scheduler.serve_kind(edit self, urgency: Urgency, before: ProofOnly<Backlog>)
   claim @has_planned_from(before) and @follows_in(urgency, old self)
   claim every block: Block { @is_done_in(urgency, block) }
   claim terminates
-
-  prove every block: Block {
-    if @can_still_serve(block) { @can_give(@working, block) }
-  } by {
-    recovery.fewer_give_less(
-      @groups.layout.mixes,
-      @backlog.rows,
-      @plan.usable_for(block.row),
-      @working,
-    )
-  }
 
   first = @backlog.lane(urgency).oldest_among(@recoverable) else return
   @serve_lane(urgency, first.block, before)
@@ -596,7 +584,6 @@ inline fn Scheduler.serve(edit self, block: Block, group: DriveSet, before: Proo
     }
   }
 
-  prove has_row(@backlog.rows, block.row)
   prove every open in @plan.open_rows { has_row(@backlog.rows, open.row) }
 }
 

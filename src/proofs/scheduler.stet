@@ -186,8 +186,6 @@ proof fn still_usable(
     == fetched | if block.row == picked_row { group } else { 0 }
 
   claim can_give(mixes, rows, later.usable_for(block.row), block)
-
-  recovery.fewer_give_less(mixes, rows, usable, later.usable_for(block.row))
 }
 
 proof fn earlier_zones_are_harder(mixes: [DriveSet], zones: Zones, drives: DriveSet, block: Block) {
