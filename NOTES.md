@@ -6,7 +6,8 @@ round serves them ahead of ordinary ones. SPEC.md says that the oldest recoverab
 served in the next round (rule 4). Those clash when the oldest is ordinary, and the urgent ones
 would leave it no group. On a simplex of 2, ask for row 0 of drive 0, and then urgently for its rows
 1 and 2: only two can be served. Rule 4 wins, on just those rounds, so row 2 waits. Otherwise a
-steady stream of urgent requests could keep an ordinary one waiting forever.
+steady stream of urgent requests could keep an ordinary one waiting forever. The price is that where
+a round can serve only one block, urgency makes no difference.
 
 ## Rules that must always hold
 1. No drive is read more than once in a round.

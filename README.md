@@ -51,6 +51,7 @@ planned       4         0        1.3     2        2            4
 | `layout.separate_groups(drive)` | Lists a data drive's separate groups. |
 | `Mirror.new(layout, block_size, data)` | Stores the data and its parity. The drives may differ in length. |
 | `request(block)` | Queues a request, and returns the ticket that its reply will have. |
+| `request(block, :urgent)` | Does the same, for a request that goes ahead of the ordinary ones. |
 | `publish(drive, position, bytes)` | Overwrites a data drive from a byte position on, and grows it if the bytes run past its end. |
 | `serve_round()` | Runs a round, and returns its `reads`, its `replies` and the rows that `caught_up`. |
 | `has_work()`, `waiting()` | Say whether a round would serve a request or catch up a row, and how many requests are unanswered. |
@@ -64,6 +65,39 @@ mirrors.
 
 Past its end, a short drive counts as zeros, so no group needs it there, even if it has failed. Once
 `b` has ended, `a^b` is as good as a copy of `a`.
+
+## Urgent requests
+A round serves urgent requests first, and the ordinary ones share what's left.
+
+```stet
+// Drive 2 holds the XOR of drives 0 and 1, so a round can serve two blocks of drive 0.
+data = ["the big release fix!", "the handbook, vol. 1"].map(text => copy text.bytes)
+var mirror = Mirror.new(Layout.simplex(2), 4, data)
+for row in 0..4 { _ = mirror.request(Block { drive: 0, row }) }
+_ = mirror.request(Block { drive: 0, row: 4 }, :urgent)
+
+while mirror.has_work() {
+  for reply in mirror.serve_round().replies {
+    Console.print("ticket {reply.ticket}: '{reply.bytes.utf8_lossy()}', waited {reply.waited}")
+  }
+}
+```
+```text
+ticket 4: 'fix!', waited 1
+ticket 0: 'the ', waited 1
+ticket 1: 'big ', waited 2
+ticket 2: 'rele', waited 2
+ticket 3: 'ase ', waited 3
+```
+
+**The oldest request that can be recovered is still served in every round, even if it's ordinary.**
+It only goes ahead of an urgent request whose group would leave it with none. So a stream of urgent
+requests can slow the ordinary ones to one block a round, but can't stop them. And where a round can
+serve just one block, as with a single working drive, an urgent request waits for all the older
+ones.
+
+One fetch answers everyone who waits for a block, urgent or not. In a comparison, an urgent request
+is `Event.urgent_request(block)`.
 
 ## Publishing
 You can publish while the mirror serves. Waiting requests keep their tickets and places, and get
@@ -107,7 +141,11 @@ or past the drive's length. In a comparison, it's
 `Event.publish(drive, position, Frozen.of(bytes))`.
 
 ## How a round is chosen
-1. The oldest request that can be recovered takes whichever drives it needs.
+A round takes steps 1 to 4 for the urgent requests, and then again for the ordinary ones, with the
+drives and fetched pieces that are left. If a choice would leave the oldest recoverable request of
+all with no group, that request chooses just before it.
+
+1. The oldest request that can be recovered takes whichever of those drives it needs.
 2. Each data drive that's still idle serves its own oldest request.
 3. The remaining drives go to the remaining requests, oldest first.
 4. Requests that were passed over are served if the pieces already fetched make that possible.
@@ -178,7 +216,10 @@ a shared EPYC server, and are about a third longer when it's busy.
 
 - Most of serving is spent waiting for the pieces to come from memory. A round's cost doesn't grow
   with the queue: with 8-byte blocks and a million requests waiting, bench/main.stet measures 0.2
-  to 0.3 µs a request, or 0.8 µs if 48 data drives all differ in length.
+  to 0.3 µs a request, or 0.8 µs if 48 data drives all differ in length. With half of them urgent,
+  those are 0.3 and 1.1 µs.
+- A mirror's first urgent request sets up a second index, of up to 16 bytes for each stored block.
+  From then on, a publish that grows a drive has to update both.
 - On average, a publish's cost doesn't grow with the stored data or the queue. On `simplex(4)`,
   bench/publish.stet appends a 4 KiB block in 7 µs, and an 8-byte one in 0.4 µs with a million
   requests waiting. That takes 7 µs if 48 data drives all differ in length. A 4 KiB row catches up
@@ -207,7 +248,11 @@ published, or has failed. The claims are in src/mirror.stet and proved.stet, and
 - A request waits until it gets one reply, and never gets another.
 
 **Who is served**
-- The oldest request that any XOR of the working drives can recover is served in the next round.
+- The oldest request that any XOR of the working drives can recover is served in the next round,
+  whichever requests are urgent.
+- A request keeps the urgency that it was made with. An urgent one is only left waiting if each of
+  its groups needs a drive that isn't working, or that the round gave to another urgent request or
+  to that oldest one.
 - A round leaves no request waiting that its idle drives and fetched pieces could have served, even
   counting as idle the drives that were only read for catching up.
 - `can_recover` is true exactly if some XOR of the working drives gives the block, and `has_work`
@@ -251,13 +296,15 @@ published, or has failed. The claims are in src/mirror.stet and proved.stet, and
   many groups as the table gives, and a round serves as many requests as this page says.
 - No drive is read for a row that it has no bytes in, or for a row that doesn't catch up.
 - A round's replies are exactly those of a mirror whose catching-up drives are still failed.
+- The oldest request only goes ahead of an urgent one in a round that would otherwise leave it
+  waiting. If every request is urgent, the rounds are the same as if none were.
 - Lower drives catch up first, and `rows_behind` counts each missed row once.
 - Which reason a refusal gives.
 - Each line of a comparison has the waits, reads and unserved requests of a real mirror that's set
   up with that layout or deal, and given the same events.
 - The means, the percentiles and the printed table.
-- Which groups a round picks, and the order of its reads and replies. These are compared with
-  a plain version of the mirror, in tests/plain_mirror.tests.
+- Which groups a round picks, the order in which urgent requests choose, and the order of its reads
+  and replies. These are compared with a plain version of the mirror, in tests/plain_mirror.tests.
 
 tests/rules.tests also tries the rules of a round against a plain list of requests and a search of
-every XOR, on random layouts with failing drives and publishes.
+every XOR, on random layouts with failing drives, publishes and urgent requests.
