@@ -238,8 +238,8 @@ published, or has failed. The claims are in src/mirror.stet and proved.stet, and
 **Reads**
 - A round reads no drive twice, and never reads one that has failed or is catching up. The reads
   that it reports are the ones that it makes, and they include every piece of each reply's group.
-- A request's group only has working drives, and two only share a drive if they need the same piece.
-  That's a claim on `Plan`, in src/plan.stet, so it covers a comparison's rounds too.
+- A request's group only has working drives, and two groups only share a drive if they need the same
+  piece from it. That holds in a comparison's rounds too (the claim is in src/plan.stet).
 
 **Replies**
 - A request is accepted exactly if its block is stored, and it gets a new ticket.
@@ -250,51 +250,58 @@ published, or has failed. The claims are in src/mirror.stet and proved.stet, and
 **Who is served**
 - The oldest request that any XOR of the working drives can recover is served in the next round,
   whichever requests are urgent.
-- A request keeps the urgency that it was made with. An urgent one is only left waiting if each of
-  its groups needs a drive that isn't working, or that the round gave to another urgent request or
-  to that oldest one.
-- A round leaves no request waiting that its idle drives and fetched pieces could have served, even
-  counting as idle the drives that were only read for catching up.
-- `can_recover` is true exactly if some XOR of the working drives gives the block, and `has_work`
-  exactly if the next round serves a request or catches up a row.
+- A request keeps the urgency that it was made with.
+- An urgent request is only left waiting if each of its groups needs a drive that isn't working, or
+  one that the round gave to another urgent request or to the oldest request.
+- A round leaves no request waiting that its idle drives and fetched pieces could have served. Here,
+  a drive that was only read for catching up counts as idle.
+- `can_recover` is true exactly if some XOR of the working drives gives the block.
+- `has_work` is true exactly if the next round serves a request or catches up a row.
 
 **Publishing and catching up**
-- A publish is refused in just the cases above, and then changes nothing. Otherwise it changes just
-  the bytes that it's given. Waiting requests keep their tickets and waits.
-- It leaves a drive that isn't working as it is. If that includes the data drive, it misses just the
-  rows that the bytes fall in.
+- A publish is refused in just the cases under "Publishing", and then changes nothing. Otherwise it
+  changes just the bytes that it's given. Waiting requests keep their tickets and waits.
+- A publish doesn't change a drive that isn't working. If that drive's XOR includes the one that you
+  publish to, it misses just the rows that the bytes fall in.
 - A drive works exactly if it hasn't failed and has no missed rows.
-- A round only catches up the lowest missed row of a drive that's catching up, and reports just the
-  rows that are no longer missed. It leaves no such row that its idle drives and fetched pieces
-  could still give.
+- In a round, a drive that's catching up gets its lowest missed row, unless the drives left idle and
+  the fetched pieces can't give it. No other row catches up, and `caught_up` lists just those that
+  did.
 
 **Ending**
 - A round always ends. It can't panic, unless the number of rounds overflows an Int.
 - If you restore every drive, and then run rounds while there's work, that ends, with no request
   waiting and no drive behind.
-- A comparison always ends, and can't panic, unless its events grow a drive past 2^56 bytes. It's
-  refused exactly if an event names a block or a drive that doesn't exist at that point, or is
-  a publish to a failed drive or a bad position. On each line, the served and unserved requests add
-  up to those that were made.
+- A comparison always ends. It can't panic, unless its events grow a drive past 2^56 bytes.
 
-**Comparing** (these claims are in src/comparison.stet and src/deals.stet)
+**Comparing** (most of these claims are in src/comparison.stet and src/deals.stet)
+- A comparison is refused exactly if an event names a block or a drive that doesn't exist at that
+  point, or is a publish that a real mirror would refuse.
+- On each line, the served and unserved requests add up to those that were made.
 - The three lines come from playing the same events, in the same way, on the same number of drives.
   The deals that you're given are the ones that were played.
 - The demands and both deals follow the rules in NOTES.md, ties included.
 - No copy is of a drive that's empty after the last event, unless every data drive is.
-- If there are as many spare drives as data drives that aren't empty, both deals copy each of those.
+- If there are enough spare drives, both deals copy every data drive that isn't empty.
 
 ### Where the proofs stop
-- A read is a call of `Drives.read`, which is the only function that gives out a drive's bytes.
-  Blocks and missed rows are rebuilt by `Fetched`, which holds only the round's pieces. No claim
-  would see a second way to get those bytes, so src/mirror.tests spoils every piece that a round
-  didn't read, and expects the same results. It does the same to the drives that miss a publish.
-- Running out of memory isn't covered.
+- Nothing limits how many drives a group takes, even one for the oldest request. So it isn't proved
+  how many requests a round serves, or that urgency shortens a wait. It can lengthen one, as
+  REVIEWS.md shows.
+- Of a mirror's calls, only `serve_round` and `compare` are proved not to panic. The rules for the
+  others, such as `request` and `publish`, hold whenever they return. Running out of memory isn't
+  covered.
+- The rules for reads are about calls of `Drives.read`, the only function that gives out a drive's
+  bytes. No claim would notice a second way to get them. So src/mirror.tests spoils every piece that
+  a round didn't read, and the drives that miss a publish, and expects the same results.
 
 ### What's only tested
-- `simplex`, `grid` and `custom` store the combinations that they say, `separate_groups` lists as
-  many groups as the table gives, and a round serves as many requests as this page says.
-- No drive is read for a row that it has no bytes in, or for a row that doesn't catch up.
+- `simplex`, `grid` and `custom` store the combinations that they say, and `separate_groups` lists
+  as many groups as the table gives.
+- With no request urgent, a round serves as many as this page says. With some urgent, it can serve
+  fewer.
+- No drive is read for a row that it has no bytes in, and nothing is read for a missed row that the
+  round can't catch up.
 - A round's replies are exactly those of a mirror whose catching-up drives are still failed.
 - The oldest request only goes ahead of an urgent one in a round that would otherwise leave it
   waiting. If every request is urgent, the rounds are the same as if none were.
