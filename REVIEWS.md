@@ -67,3 +67,66 @@ All of it was from a separate project, which added the package as README.md says
   catching up at once. The average round cost no more with the longer queue, though single rounds
   took up to 10 ms with it. The slowest load was whole drives asked for in row order, on 48 or 63
   data drives of different lengths with a few failed, at about 7 µs a request.
+
+## 2027-01-09, at 3f427b3
+This second review is of the same code, and looks where the first didn't. I found two more bugs, and
+again no wrong byte.
+
+### Bugs
+**1. A program that uses a `Mirror` can't be released.**
+- *Input:* make a project with `stet new . tool`, and empty its src/ and test/. Add the package with
+  `stet add path/to/batchcode mirror/batchcode`, save README.md's first example unchanged as
+  src/main.stet, and run `stet release`. This was with stet 20270105-b000e3838.
+- *Right answer:* it's released. SPEC.md asks for "a package that other programs import", these are
+  README.md's steps, and the example has no claims of its own. `stet build` works and prints what
+  README.md shows, but a build isn't for shipping.
+- *What it did:* after about a minute, it printed "release: FAILED: 4 claims aren't proved", and
+  built nothing. All four are the package's: src/recovery.stet:331 and 340, src/mixing.stet:142 and
+  src/proofs/scheduler.stet:85. For each, the search reached its limit. The caller's `stet prove`
+  fails on the same four, and so does the release of a program that just makes one request and runs
+  one round. One that only uses `Layout.simplex` is released.
+- *What didn't help:* an empty cache, `--thorough`, copying this project's proofs/found/ to the
+  caller, or first running `stet prove deps`, which passes. In this project, `stet prove`,
+  `stet release` and a release of the demo all pass. I don't know whether the package or the
+  toolchain is at fault.
+
+**2. Urgent requests can slow the ordinary ones far more than README.md says.**
+- *Input:* `simplex(4)`, with drives of one length and none failed. Before each of 1,000 rounds,
+  make 16 urgent requests for drive 0, and then an ordinary one for drive 1, each for a row that
+  nobody has asked for.
+- *Right answer:* README.md says that "a stream of urgent requests can slow the ordinary ones to one
+  block a round, but can't stop them", which would serve all 1,000. The ticket and NOTES.md seem to
+  call for what the program does here, so it may be the sentence that's wrong.
+- *What it did:* it served 470 of them in those rounds, and none at all in 765 of the rounds. With
+  79 urgent requests a round, it served 100. After a burst of 4,000 urgent requests for drive 0, an
+  ordinary one for drive 1 waited 501 rounds. Without the marks, each of these waits 1.
+
+### For the owner to decide
+These follow README.md and NOTES.md, but could hurt a user.
+- **Copies can get far more space than parity, or less, if the drives differ in length.** SPEC.md
+  compares "the same space", which NOTES.md takes to mean the same number of drives. On
+  `grid(12, 4)`, give drive 0 4,000 blocks and the others 10 each, and compare a request for each of
+  drive 0's. The spare drives hold 8,140 blocks for `parity`, 4,150 for `copies` and 64,000 for
+  `planned`. The mean waits are 667.2, 1,000.5 and 118.1, and the table says nothing of the space.
+- **A custom layout's shortfall "now and then" can be in every round.** Take
+  `Layout.custom(6, [[0, 1, 3, 4], [0, 1, 2, 3, 5], [0, 2, 4, 5], [4, 5]])`, which lists 3 separate
+  groups for drive 0, and ask for 3 new rows of that drive before each of 1,000 rounds. With drives
+  of one length, each waits 1. With drive 2 empty, which should only help, rounds serve 2, and the
+  mean wait is 251. Such cases are rare: 28 of 400,000 random layouts with some drives empty.
+
+### What I tried
+The callers were separate projects, which added the package as README.md says.
+- Releasing and proving callers, as in bug 1, and streams and bursts of urgent requests.
+- Blocks from 255 bytes to just over 2 MiB, on uneven drives, with failures and publishes. Four
+  copies of each mirror ran on threads at once, kept replies, edited copies of them, and published
+  their bytes back. All 681,457 replies had the right bytes, and no kept one changed.
+- README.md's numbers, with nothing urgent, which held. That was every 4 requests on `simplex(3)`
+  with up to 6 rows a drive, 177 million sets of 8 on `simplex(4)` with shared rows, longer queues,
+  and a rush for one drive on 100,000 uneven simplexes and grids.
+- Every steady load of 8 ordinary requests a round on `simplex(4)`, and samples of 16 and 32 on
+  `simplex(5)` and `simplex(6)`. None fell behind. On small layouts, no brief outage left a lasting
+  queue, and no load that fell behind kept up once a drive had failed.
+- The benchmarks, whose times for serving and whose peak memory are close to README.md's. Appending
+  a byte to a 256 MiB drive took up to 10 ms the first time, and added little to the peak.
+- Dense custom parities with every data drive failed. The slowest, with 31 lengths, took 18 µs a
+  request.
