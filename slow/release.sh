@@ -1,0 +1,48 @@
+#!/bin/sh
+# Adds the package to new projects as README.md says, and releases them with nothing proved
+# beforehand. Run it from the package's folder, after any change to src/.
+#
+# An importer's release proves the package's claims again, and can give up on one that `stet prove`
+# passes here. That takes minutes, so the gate doesn't run this.
+set -eu
+package=$PWD
+work=$(mktemp -d)
+trap 'rm -rf "$work"' EXIT
+
+# readme_block LANGUAGE N prints README.md's Nth block of code in that language.
+readme_block() {
+  awk -v start="\`\`\`$1" -v wanted="$2" '
+    /^```/ { is_inside = $0 == start && ++seen == wanted; next }
+    is_inside
+  ' "$package/README.md"
+}
+
+# release NAME releases $work/NAME.stet, and expects it to print $work/NAME.txt.
+release() (
+  echo "Releasing $1"
+  mkdir "$work/$1"
+  cd "$work/$1"
+  stet new . tool
+  rm -rf src/* test/*
+  stet add "$package" mirror/batchcode
+  cp "../$1.stet" src/main.stet
+  stet release --fresh -o out/caller
+  out/caller > printed.txt
+  diff "../$1.txt" printed.txt
+)
+
+readme_block stet 1 > "$work/first_example.stet"
+# The table ends its last line, and then so does print.
+{ readme_block text 1; echo; } > "$work/first_example.txt"
+release first_example
+
+{
+  echo 'import mirror/batchcode { Block, Layout, Mirror }'
+  printf '\nfn main() {\n  urgent_requests()\n  publishing()\n}\n'
+  printf '\nfn urgent_requests() {\n%s\n}\n' "$(readme_block stet 2 | sed 's/^./  &/')"
+  printf '\nfn publishing() {\n%s\n}\n' "$(readme_block stet 3 | sed 's/^./  &/')"
+} > "$work/other_examples.stet"
+{ readme_block text 2; readme_block text 3; } > "$work/other_examples.txt"
+release other_examples
+
+echo "Each program was released, and printed what it should."
