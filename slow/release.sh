@@ -45,4 +45,14 @@ release first_example
 { readme_block text 2; readme_block text 3; } > "$work/other_examples.txt"
 release other_examples
 
+# A call that's added to the package has to be added to this caller too.
+calls=$(sed -En 's/^pub (inline )?fn (Layout|Mirror|Reply|Comparison|Outcome|Waits)\.([a-z_]+).*/\3/p' src/*.stet)
+for call in $calls; do
+  grep -q "\.$call(" slow/every_call.stet || { echo "every_call.stet lacks $call"; exit 1; }
+done
+
+sed 's|^import batchcode|import mirror/batchcode|' slow/every_call.stet > "$work/every_call.stet"
+: > "$work/every_call.txt"
+release every_call
+
 echo "Each program was released, and printed what it should."
