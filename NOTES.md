@@ -28,6 +28,7 @@ a round can serve only one block, urgency makes no difference.
     and no drive behind.
 11. If none of my requests is urgent, or all of them are, a round has the same replies and reads:
     those of a mirror that knows nothing of urgency.
+12. If I add the package as README.md says, I can release my program, with no extra steps.
 
 ## Other rules
 - A drive's last block may be short, and comes back at its own length.

@@ -8,7 +8,8 @@ A block of `a` can then come from any of four separate groups: `a` itself, `b` w
 at most.
 
 ## Using it
-Add this folder to your project with `stet add path/to/batchcode mirror/batchcode`.
+Add this folder to your project with `stet add path/to/batchcode mirror/batchcode`. Your first
+`stet release` takes a few minutes, since it proves the package's claims that your program needs.
 
 ```stet
 import mirror/batchcode { Block, Event, Layout, Mirror }
@@ -296,6 +297,8 @@ published, or has failed. The claims are in src/mirror.stet and proved.stet, and
   a round didn't read, and the drives that miss a publish, and expects the same results.
 
 ### What's only tested
+- A program that uses the package can be released. slow/release.sh releases this page's examples,
+  and a program that makes every call. The gate doesn't run it, since it takes several minutes.
 - `simplex`, `grid` and `custom` store the combinations that they say, and `separate_groups` lists
   as many groups as the table gives.
 - With no request urgent, a round serves as many as this page says. With some urgent, it can serve

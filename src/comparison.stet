@@ -76,7 +76,8 @@ pub fn compare(layout: Layout, start: Lengths, rows: [Size], events: [Event]) ->
   outcomes = if events.size < fewest_events_for_threads {
     layouts.map(each => play(each, start, events))
   } else {
-    parallel.map(layouts, each => play(each, start, events))
+    // With parallel.map, an importer's release fails to prove the `proved require`s below compare.
+    parallel.filled_by(layouts.size, line => play(layouts[line], start, events))
   }
 
   Comparison {

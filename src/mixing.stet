@@ -11,8 +11,12 @@ pub spec fn mixed_byte(data: [List<u8>], mix: DriveSet, at: Int) -> u8 {
 
 spec fn mixed_below(data: [List<u8>], mix: DriveSet, at: Int, end: Int) -> u8 {
   if end <= 0 { return 0 }
-  own = if has_bit(mix, end - 1) and end <= data.size { byte_at(data[end - 1], at) } else { 0 }
-  mixed_below(data, mix, at, end - 1) ^ own
+  mixed_below(data, mix, at, end - 1) ^ byte_from(data, mix, at, end - 1)
+}
+
+// What one data drive adds to a mix's byte.
+spec fn byte_from(data: [List<u8>], mix: DriveSet, at: Int, drive: Int) -> u8 {
+  if has_bit(mix, drive) and drive < data.size { byte_at(data[drive], at) } else { 0 }
 }
 
 pub proof fn empty_mix_is_zeros(data: [List<u8>]) {
@@ -95,11 +99,27 @@ proof fn change_byte(data: [List<u8>], drive: Drive, bytes: List<u8>, mix: Drive
   if has_bit(mix, drive) {
     others = mix ^ (u64(1) << drive)
     unchanged_below(data, drive, bytes, others, at, max_drives)
-    add_drive(data, mix, drive)
-    add_drive(changed, mix, drive)
-    prove mixed_byte(changed, mix, at) ^ byte_at(bytes, at)
-      == mixed_byte(data, mix, at) ^ byte_at(data[drive], at)
+    one_drive_apart(data, mix, drive, at)
+    one_drive_apart(changed, mix, drive, at)
+    prove changed[drive] == bytes
+    cancel_out(mixed_byte(data, others, at), byte_at(data[drive], at), byte_at(bytes, at))
   }
+}
+
+proof fn one_drive_apart(data: [List<u8>], mix: DriveSet, drive: Drive, at: Int) {
+  spec others = mix ^ (u64(1) << drive)
+
+  require drive < data.size
+
+  claim mixed_byte(data, mix, at) == mixed_byte(data, others, at) ^ byte_at(data[drive], at)
+
+  prove others ^ (u64(1) << drive) == mix
+  lone_below(data, drive, at, max_drives)
+  linear_below(data, others, u64(1) << drive, at, max_drives)
+}
+
+proof fn cancel_out(rest: u8, before: u8, after: u8) {
+  claim rest ^ after == (rest ^ before) ^ (before ^ after) by bits
 }
 
 proof fn unchanged_below(
@@ -144,6 +164,23 @@ proof fn linear_below(data: [List<u8>], a: DriveSet, b: DriveSet, at: Int, end: 
 
   if end > 0 {
     linear_below(data, a, b, at, end - 1)
-    prove has_bit(a ^ b, end - 1) == (has_bit(a, end - 1) != has_bit(b, end - 1))
+    linear_from(data, a, b, at, end - 1)
+    regroup(
+      mixed_below(data, a, at, end - 1),
+      mixed_below(data, b, at, end - 1),
+      byte_from(data, a, at, end - 1),
+      byte_from(data, b, at, end - 1),
+    )
   }
+}
+
+proof fn linear_from(data: [List<u8>], a: DriveSet, b: DriveSet, at: Int, drive: Int) {
+  claim byte_from(data, a ^ b, at, drive)
+    == byte_from(data, a, at, drive) ^ byte_from(data, b, at, drive)
+
+  prove has_bit(a ^ b, drive) == (has_bit(a, drive) != has_bit(b, drive))
+}
+
+proof fn regroup(a: u8, b: u8, c: u8, d: u8) {
+  claim (a ^ b) ^ (c ^ d) == (a ^ c) ^ (b ^ d) by bits
 }

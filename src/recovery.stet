@@ -83,8 +83,12 @@ pub spec fn mix_of(mixes: [DriveSet], group: DriveSet) -> DriveSet {
 
 spec fn mix_below(mixes: [DriveSet], group: DriveSet, end: Int) -> DriveSet {
   if end <= 0 { return 0 }
-  own = if has_bit(group, end - 1) and end <= mixes.size { mixes[end - 1] } else { 0 }
-  mix_below(mixes, group, end - 1) ^ own
+  mix_below(mixes, group, end - 1) ^ mix_from(mixes, group, end - 1)
+}
+
+// What one drive adds to a group's mix.
+spec fn mix_from(mixes: [DriveSet], group: DriveSet, drive: Int) -> DriveSet {
+  if has_bit(group, drive) and drive < mixes.size { mixes[drive] } else { 0 }
 }
 
 // Whether each of some drives stores its own data, and nothing else.
@@ -332,8 +336,15 @@ proof fn one_below(mixes: [DriveSet], drive: Drive, end: Int) {
 
   if end > 0 {
     one_below(mixes, drive, end - 1)
-    prove has_bit(u64(1) << drive, end - 1) == (drive == end - 1)
+    one_from(mixes, drive, end - 1)
   }
+}
+
+proof fn one_from(mixes: [DriveSet], drive: Drive, other: Int) {
+  require drive < mixes.size
+  claim mix_from(mixes, u64(1) << drive, other) == if other == drive { mixes[drive] } else { 0 }
+
+  prove has_bit(u64(1) << drive, other) == (drive == other)
 }
 
 proof fn xor_below(mixes: [DriveSet], a: DriveSet, b: DriveSet, end: Int) {
@@ -341,6 +352,22 @@ proof fn xor_below(mixes: [DriveSet], a: DriveSet, b: DriveSet, end: Int) {
 
   if end > 0 {
     xor_below(mixes, a, b, end - 1)
-    prove has_bit(a ^ b, end - 1) == (has_bit(a, end - 1) != has_bit(b, end - 1))
+    xor_from(mixes, a, b, end - 1)
+    regroup(
+      mix_below(mixes, a, end - 1),
+      mix_below(mixes, b, end - 1),
+      mix_from(mixes, a, end - 1),
+      mix_from(mixes, b, end - 1),
+    )
   }
+}
+
+proof fn xor_from(mixes: [DriveSet], a: DriveSet, b: DriveSet, drive: Int) {
+  claim mix_from(mixes, a ^ b, drive) == mix_from(mixes, a, drive) ^ mix_from(mixes, b, drive)
+
+  prove has_bit(a ^ b, drive) == (has_bit(a, drive) != has_bit(b, drive))
+}
+
+proof fn regroup(a: DriveSet, b: DriveSet, c: DriveSet, d: DriveSet) {
+  claim (a ^ b) ^ (c ^ d) == (a ^ c) ^ (b ^ d) by bits
 }

@@ -85,17 +85,49 @@ proof fn urgent_went_first(before: Backlog, halfway: Scheduler, after: Scheduler
   claim after.puts_urgent_first(before)
 
   prove every block: Block {
-    every group: DriveSet {
-      if after.backlog.urgent.is_wanted(block)
-          and gives(after.groups.layout.mixes, after.backlog.rows, group, block)
-          and group & ~after.working == 0 {
-        any pick in halfway.plan.picks { pick.block.row != block.row and pick.group & group != 0 }
-      }
+    if after.backlog.urgent.is_wanted(block) { halfway.is_shut_out(block) }
+  } by {
+    prove halfway.is_done_in(:urgent, block)
+    unservable_is_shut_out(halfway, block)
+  }
+
+  earlier_picks_went_first(before, halfway, after)
+}
+
+// Whether each group of working drives that gives a block collides with a pick for another row.
+spec fn Scheduler.is_shut_out(self, block: Block) -> Bool {
+  opaque
+  every group: DriveSet {
+    if gives(@groups.layout.mixes, @backlog.rows, group, block) and group & ~@plan.working == 0 {
+      any pick in @plan.picks { pick.block.row != block.row and pick.group & group != 0 }
+    }
+  }
+}
+
+proof fn unservable_is_shut_out(scheduler: Scheduler, block: Block) {
+  spec round = scheduler.plan
+  claim scheduler.can_still_serve(block) or scheduler.is_shut_out(block)
+
+  prove every group: DriveSet {
+    if group & ~round.working == 0 {
+      group & ~round.usable_for(block.row) == 0
+        or any pick in round.picks { pick.block.row != block.row and pick.group & group != 0 }
     }
   } by {
-    plan.collides_or_fits(halfway.plan.picks, group, block.row)
-    prove halfway.is_done_in(:urgent, block)
+    plan.collides_or_fits(round.picks, group, block.row)
   }
+}
+
+proof fn earlier_picks_went_first(before: Backlog, halfway: Scheduler, after: Scheduler) {
+  require every pick in halfway.plan.picks { before.goes_ahead(pick.block, after.recoverable) }
+  require every block: Block {
+    if after.backlog.urgent.is_wanted(block) { halfway.is_shut_out(block) }
+  }
+
+  require after.plan.keeps_picks_of(halfway.plan), halfway.plan.working == after.working
+  require halfway.groups.layout.mixes == after.groups.layout.mixes,
+    halfway.backlog.rows == after.backlog.rows
+  claim after.puts_urgent_first(before) by { unfold after.puts_urgent_first(before) }
 }
 
 proof fn one_more_moved(before: Backlog, picks: [Pick], now: Backlog, pick: Pick, after: Backlog) {
