@@ -1,5 +1,5 @@
 // Urgent requests. Blocks are 4 bytes.
-import batchcode { Block, Event, Layout, Mirror, Round, Urgency }
+import batchcode { Block, Event, Layout, Mirror, Reply, Round, Urgency }
 
 // The parity is on drive 2.
 fn small_mirror() -> Mirror {
@@ -141,7 +141,7 @@ test "the oldest request goes ahead of an urgent one for the last working drive"
   expect tickets(mirror.serve_round()) == [1]
 }
 
-test "the oldest request doesn't go ahead if the urgent ones leave it a group" {
+test "the oldest request doesn't go ahead if the first urgent one leaves it a group" {
   // Drive 2 is a ^ b, and drive 3 is a copy of a. If the oldest chose first, it would take drive 0.
   var mirror = mirror_for(Layout.custom(2, [[0, 1], [0]]), 4)
   mirror.fail_drive(1)
@@ -149,6 +149,56 @@ test "the oldest request doesn't go ahead if the urgent ones leave it a group" {
   ask(edit mirror, 1, [1], :urgent)
   expect mirror.serve_round().replies.map(reply => (reply.ticket, reply.group()))
     == [(1, [0, 2]), (0, [3])]
+}
+
+test "a load that the mirror keeps up with doesn't fall behind once most of it is urgent" {
+  var mirror = mirror_for(Layout.grid(3, 3), 6000), replies = List<Reply>()
+  for round in 0..1000 {
+    for at, drive in [5, 6, 1, 5, 3, 1] {
+      ask(edit mirror, drive, [6 * round + at], if drive == 3 { :ordinary } else { :urgent })
+    }
+
+    replies.append(mirror.serve_round().replies)
+  }
+
+  while mirror.has_work() { replies.append(mirror.serve_round().replies) }
+  expect replies.size == 6000
+  for reply in replies {
+    expect reply.waited <= if reply.block.drive == 3 { 2 } else { 1 }
+  }
+}
+
+test "later urgent requests don't push the oldest off its own drive, and into a larger group" {
+  var mirror = mirror_for(Layout.simplex(3), 4)
+  ask(edit mirror, 1, [0])
+  ask(edit mirror, 0, [1, 2, 3], :urgent)
+  round = mirror.serve_round()
+  expect tickets(round) == [0, 1, 2, 3]
+  expect round.replies.first_where(reply => reply.ticket == 0)?.group() == [1]
+}
+
+test "on a wide grid, the oldest request only costs the urgent ones the drives of a small group" {
+  var mirror = mirror_for(Layout.grid(12, 4), 49)
+  ask(edit mirror, 0, [0])
+  for drive in 0..48 { ask(edit mirror, drive, [drive + 1], :urgent) }
+  expect mirror.serve_round().replies.size == 46
+  expect tickets(mirror.serve_round()) == [13, 25, 37]
+}
+
+test "the oldest urgent request keeps its own drive, if that leaves the oldest of all a group" {
+  var mirror = mirror_for(Layout.custom(3, [[0, 1], [0, 2]]), 11)
+  mirror.fail_drive(0)
+  for row in 0..10 { ask(edit mirror, 0, [row]) }
+  ask(edit mirror, 1, [10], :urgent)
+  expect tickets(mirror.serve_round()) == [0, 10]
+}
+
+test "the oldest request goes ahead of the second urgent one" {
+  var mirror = small_mirror()
+  ask(edit mirror, 0, [0])
+  ask(edit mirror, 0, [1, 2], :urgent)
+  expect tickets(mirror.serve_round()) == [0, 1]
+  expect tickets(mirror.serve_round()) == [2]
 }
 
 test "an urgent request is urgent on all three lines of a comparison" {
