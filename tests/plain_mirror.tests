@@ -97,28 +97,27 @@ fn PlainMirror.try_catch_up(edit self, drive: Int, row: Int) {
   @round.caught_up.push(CaughtUp { drive, row })
 }
 
-// The urgent requests go first. Only if that leaves the oldest waiting is the round chosen again,
-// with the oldest spared.
+// Follows the first four steps in README.md.
 fn PlainMirror.serve_requests(edit self) {
   oldest = @oldest_recoverable(Urgency.all) else return
-  (waiting, round) = (@waiting, @round)
-  for kind in [Urgency.urgent, :ordinary] { @serve_kind(kind, spared: none) }
-  if not @is_wanted(oldest) { return }
+  if @oldest_recoverable([:urgent]) is some(first) {
+    var later = copy self
+    expect later.try_serve(first)
+    if not later.try_serve(oldest) { expect @try_serve(oldest) }
+    _ = @try_serve(first)
+  }
 
-  (@waiting, @round) = (waiting, round)
-  for kind in [Urgency.urgent, :ordinary] { @serve_kind(kind, spared: oldest) }
-  expect not @is_wanted(oldest)
+  was_oldest_served = not @is_wanted(oldest)
+  expect @try_serve(oldest)
+  @serve_others(:urgent)
+
+  if was_oldest_served and @oldest_recoverable([:ordinary]) is some(next) { _ = @try_serve(next) }
+  @serve_others(:ordinary)
 }
 
-// Follows the first four steps in README.md.
-fn PlainMirror.serve_kind(edit self, kind: Urgency, spared: Block?) {
-  first = @oldest_recoverable([kind]) else return
-  @make_way(first, spared)
-  _ = @try_serve(first)
-
+fn PlainMirror.serve_others(edit self, kind: Urgency) {
   for drive in drives_of(@idle()) {
     own = @oldest_where([kind], block => block.drive == drive) else continue
-    if @idle() & bit(drive) != 0 { @make_way(own, spared) }
     if @idle() & bit(drive) != 0 { _ = @try_serve(own) }
   }
 
@@ -126,25 +125,15 @@ fn PlainMirror.serve_kind(edit self, kind: Urgency, spared: Block?) {
   var refused = List<Block>()
   while @idle() != 0
       and @oldest_where([kind], block => not @is_passed_over(block, refused)) is some(next) {
-    @make_way(next, spared)
-    if @idle() != 0 and not @try_serve(next) { refused.push(next) }
+    if not @try_serve(next) { refused.push(next) }
   }
 
   for row in Set.of(@round.reads.map(read => read.row)) {
     wanted = @waiting.filter(each => each.urgency == kind and each.block.row == row)
     for drive in Set.of(wanted.map(each => each.block.drive).sorted()) {
-      @make_way(Block { drive, row }, spared)
       _ = @try_serve(Block { drive, row })
     }
   }
-}
-
-// Serves the spared block now, if it would have no group once this one had been served.
-fn PlainMirror.make_way(edit self, block: Block, spared: Block?) {
-  oldest = spared else return
-  var later = copy self
-  _ = later.try_serve(block)
-  if not later.try_serve(oldest) { expect @try_serve(oldest) }
 }
 
 fn PlainMirror.is_passed_over(self, block: Block, refused: [Block]) -> Bool {

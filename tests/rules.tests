@@ -122,6 +122,26 @@ fn Model.check_urgent(self, round: Round) {
   }
 }
 
+// The oldest request and the oldest urgent one fare just as they would if nobody else were waiting.
+// So no later request can push either into a larger group, or make it wait.
+fn Model.check_first_two(self, layout: Layout, round: Round) {
+  recoverable = @waiting.filter(each => @can_give(each.block.drive, each.block.row, _ => true))
+  urgent = recoverable.first_where(each => each.urgency is :urgent) else return
+  var quiet = Mirror.new(layout, @block_size, @data)
+  for drive in 0..layout.drives() {
+    if not @is_working(drive) { quiet.fail_drive(drive) }
+  }
+
+  first_two = [recoverable[0], urgent]
+  for each in first_two { _ = quiet.request(each.block, each.urgency) }
+  alone = quiet.serve_round()
+  for at, each in first_two { expect group_of(round, each.ticket) == group_of(alone, at) }
+}
+
+fn group_of(round: Round, ticket: Int) -> List<Int>? {
+  round.replies.first_where(reply => reply.ticket == ticket)?.group()
+}
+
 // A row that caught up could be made from what was read. No other could, even with the idle drives.
 fn Model.check_catching_up(edit self, round: Round, row_read_by: Map<Int, Int>) {
   caught_up = round.caught_up.map(each => (Int(each.drive), each.row))
@@ -153,6 +173,7 @@ fn serve_and_check(edit mirror: Mirror, edit model: Model) {
   round = mirror.serve_round()
   expect round.replies == still_failed.serve_round().replies
 
+  model.check_first_two(mirror.layout, round)
   model.check_round(round)
   expect mirror.waiting() == model.waiting.size
   for drive, rows in model.missed { expect mirror.rows_behind(drive) == rows.size }
