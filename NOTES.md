@@ -1,21 +1,13 @@
 # Notes
 
-## Open questions about the spec
-**Should urgent requests be able to hold up the oldest request?** The ticket for them says that a
-round serves them ahead of ordinary ones. SPEC.md says that the oldest recoverable request is always
-served in the next round (rule 4). Those clash when the oldest is ordinary, and the urgent ones
-would leave it no group. On a simplex of 2, ask for row 0 of drive 0, and then urgently for its rows
-1 and 2: only two can be served. Rule 4 wins, on just those rounds, so row 2 waits. Otherwise a
-steady stream of urgent requests could keep an ordinary one waiting forever. The price is that where
-a round can serve only one block, urgency makes no difference.
-
 ## Rules that must always hold
 1. No drive is read more than once in a round.
 2. A drive that has failed, or is catching up, is never read.
 3. Every block that I get back has exactly the bytes last stored or published there, whichever
    drives missed a publish.
 4. The oldest request that the working drives can recover, by any XOR at all, is served in the next
-   round, however popular or urgent the others are.
+   round, however popular or urgent the others are. The oldest recoverable urgent one is too, unless
+   that would shut the first out.
 5. My request, urgent or not, is never lost, and never answered twice.
 6. My request doesn't wait while idle drives and the pieces already fetched could serve it.
 7. A comparison's three lines get the same number of drives, the same events, and the same
@@ -47,11 +39,11 @@ a round can serve only one block, urgency makes no difference.
 ### Urgent requests
 - A request is ordinary unless I mark it urgent as I make it. Both kinds take their tickets from one
   series, are refused in the same cases, and have their waits counted in the same way.
-- A round chooses among the urgent requests, and then in the same way among the ordinary ones, which
-  get the drives and fetched pieces that are left over.
-- If the group that an urgent request chooses would leave the oldest recoverable request with none,
-  that one chooses first, from what's left at that point. The urgent request then tries again, and
-  those that chose earlier keep their groups. No other ordinary request ever goes ahead.
+- The oldest request and the oldest urgent one get the groups that they'd get if nobody else were
+  waiting. No other ordinary request goes ahead of an urgent one.
+- One ordinary request a round chooses ahead of the other ordinary ones. That's the oldest of all,
+  if it chooses after the oldest urgent one, or nothing urgent can be recovered. Otherwise it's the
+  oldest recoverable one that's left once the urgent ones have chosen.
 - Among the urgent requests, a block's place is that of its oldest urgent ticket, and among the
   ordinary ones, that of its oldest ordinary ticket. One fetch answers both kinds, in ticket order.
 - A request stays urgent until it's answered, through any failures and publishes. Once a block has

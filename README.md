@@ -68,7 +68,7 @@ Past its end, a short drive counts as zeros, so no group needs it there, even if
 `b` has ended, `a^b` is as good as a copy of `a`.
 
 ## Urgent requests
-A round serves urgent requests first, and the ordinary ones share what's left.
+A round serves urgent requests ahead of the ordinary ones, apart from the oldest request of all.
 
 ```stet
 // Drive 2 holds the XOR of drives 0 and 1, so a round can serve two blocks of drive 0.
@@ -92,10 +92,19 @@ ticket 3: 'ase ', waited 3
 ```
 
 **The oldest request that can be recovered is still served in every round, even if it's ordinary.**
-It only goes ahead of an urgent request whose group would leave it with none. So a stream of urgent
-requests can slow the ordinary ones to one block a round, but can't stop them. And where a round can
-serve just one block, as with a single working drive, an urgent request waits for all the older
-ones.
+It chooses just after the oldest urgent request, or just before, if that one's group would leave it
+with none. So a stream of urgent requests can slow the ordinary ones to one block a round, but can't
+stop them.
+
+**An urgent request can therefore wait out a whole rush,** even where rounds serve several blocks.
+That happens if each round's oldest request takes a drive that it can't do without. On `simplex(2)`
+with drive 2 failed, ask for 4,000 blocks of each data drive in turn. Every round serves two, and an
+urgent request for drive 0 that's made after them still waits 4,001 rounds.
+
+**Marks can lower how many requests a round serves,** since an urgent request's group may take
+drives that have requests of their own. On `grid(12, 4)`, ask for a block of drive 0, and then for
+one of each data drive, all in different rows. The next round serves 48 of those 49, but 46 if all
+but the first are urgent.
 
 One fetch answers everyone who waits for a block, urgent or not. In a comparison, an urgent request
 is `Event.urgent_request(block)`.
@@ -142,14 +151,18 @@ or past the drive's length. In a comparison, it's
 `Event.publish(drive, position, Frozen.of(bytes))`.
 
 ## How a round is chosen
-A round takes steps 1 to 4 for the urgent requests, and then again for the ordinary ones, with the
-drives and fetched pieces that are left. If a choice would leave the oldest recoverable request of
-all with no group, that request chooses just before it.
+Each step gets the drives and fetched pieces that are left, and leaves out the requests that can't
+be recovered.
 
-1. The oldest request that can be recovered takes whichever of those drives it needs.
-2. Each data drive that's still idle serves its own oldest request.
-3. The remaining drives go to the remaining requests, oldest first.
-4. Requests that were passed over are served if the pieces already fetched make that possible.
+1. The oldest urgent request takes whichever drives it needs. But if its group would leave the
+   oldest request of all with none, those two go the other way round.
+2. The oldest request of all chooses next, if it hasn't been served yet, even if it's ordinary.
+3. The other urgent requests follow:
+   - Each data drive that's still idle serves its own oldest one.
+   - The remaining drives go to the remaining ones, oldest first.
+   - Those that were passed over are served if the pieces already fetched make that possible.
+4. The other ordinary requests follow in the same way. If none chose in step 2, the oldest of them
+   chooses first.
 5. Each drive that's catching up, lowest number first, gets its lowest missed row if the idle drives
    and the fetched pieces can give it.
 
@@ -287,8 +300,7 @@ published, or has failed. The claims are in src/mirror.stet and proved.stet, and
 
 ### Where the proofs stop
 - Nothing limits how many drives a group takes, even one for the oldest request. So it isn't proved
-  how many requests a round serves, or that urgency shortens a wait. It can lengthen one, as
-  REVIEWS.md shows.
+  how many requests a round serves, or that urgency shortens a wait. It can lengthen one.
 - Of a mirror's calls, only `serve_round` and `compare` are proved not to panic. The rules for the
   others, such as `request` and `publish`, hold whenever they return. Running out of memory isn't
   covered.
@@ -306,7 +318,7 @@ published, or has failed. The claims are in src/mirror.stet and proved.stet, and
 - No drive is read for a row that it has no bytes in, and nothing is read for a missed row that the
   round can't catch up.
 - A round's replies are exactly those of a mirror whose catching-up drives are still failed.
-- The oldest request only goes ahead of an urgent one in a round that would otherwise leave it
+- The oldest request and the oldest urgent one get the groups that they'd get if nobody else were
   waiting. If every request is urgent, the rounds are the same as if none were.
 - Lower drives catch up first, and `rows_behind` counts each missed row once.
 - Which reason a refusal gives.

@@ -123,7 +123,7 @@ pub inline fn Backlog.remove(edit self, block: Block) -> Demand {
   }
 
   claim @ordinary.has_removed(old @ordinary, block) and @urgent.has_removed(old @urgent, block)
-  claim @size == old @size - result.size()
+  claim @size == old @size - result.size() and @keeps_other_drives_of(old self, block.drive)
   claim never panics
 
   zone = @zones.of(block)
@@ -150,6 +150,8 @@ fn remove_urgent(
   proved require is_in_zone(starts, zone, block.row) and urgent.is_wanted(block)
   claim identical(whole_demand(old ordinary, old urgent, block), some(result))
   claim ordinary.has_removed(old ordinary, block) and urgent.has_removed(old urgent, block)
+  claim ordinary.keeps_other_drives_of(old ordinary, block.drive)
+    and urgent.keeps_other_drives_of(old urgent, block.drive)
   claim never panics
 
   demand = urgent.remove(starts, zone, block)
@@ -240,6 +242,12 @@ pub spec fn Backlog.is_oldest_among(self, ticket: Int, blocks: BlockSet) -> Bool
 
 pub spec fn Backlog.has_oldest_among(self, block: Block, blocks: BlockSet) -> Bool {
   @demand_for(block) is some(demand) and @is_oldest_among(demand.first.ticket, blocks)
+}
+
+// Whether each lane still wants the drives that it did earlier, apart from one.
+pub spec fn Backlog.keeps_other_drives_of(self, earlier: Backlog, drive: Int) -> Bool {
+  @ordinary.keeps_other_drives_of(earlier.ordinary, drive)
+    and @urgent.keeps_other_drives_of(earlier.urgent, drive)
 }
 
 // Whether a block has an urgent request, or the oldest request for any of some blocks.

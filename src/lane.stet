@@ -199,3 +199,10 @@ pub spec fn Lane.has_removed(self, before: Lane, block: Block) -> Bool {
     identical(@demand_for(other), if other == block { none } else { before.demand_for(other) })
   }
 }
+
+// Whether it still wants the drives that it did before, apart from one.
+pub spec fn Lane.keeps_other_drives_of(self, before: Lane, drive: Int) -> Bool {
+  every other in 0..max_drives {
+    if other != drive and has_bit(before.wanted_drives, other) { has_bit(@wanted_drives, other) }
+  }
+}

@@ -98,6 +98,14 @@ pub spec fn Plan.keeps_picks_of(self, earlier: Plan) -> Bool {
   }
 }
 
+// Whether one more group reads a row than in an earlier plan.
+pub spec fn Plan.adds_group(self, earlier: Plan, row: Int, group: DriveSet) -> Bool {
+  @working == earlier.working and @busy == earlier.busy | group and every each: Int {
+    readers_of(@picks, each)
+      == readers_of(earlier.picks, each) | if each == row { group } else { 0 }
+  }
+}
+
 // The drives that are idle, or that read this row.
 pub spec fn Plan.usable_for(self, row: Int) -> DriveSet {
   (@working & ~@busy) | readers_of(@picks, row)

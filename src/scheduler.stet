@@ -24,9 +24,6 @@ pub type Scheduler {
   pub readonly recoverable: BlockSet,      // The blocks that the working ones can recover.
   pub readonly round: Int = 0,             // The latest round's number. The first is 1.
   pub readonly plan: Plan,                 // What the latest round served.
-
-  // The block of the round's oldest recoverable request, until that has been served.
-  oldest: Block? = none,
 }
   claim is_below(@working, @groups.layout.mixes.size) and @round >= 0
   claim @backlog.rows.size == @groups.layout.data_drives
@@ -257,8 +254,7 @@ fn Scheduler.plan_round(edit self) {
   before: ProofOnly<Backlog> = proof_only(@backlog)
   @plan.reset(@working)
 
-  @oldest = @backlog.oldest_among(@recoverable)
-  oldest = @oldest else return
+  oldest = @backlog.oldest_among(@recoverable) else return
   prove @plan.idle() | plan.readers_of(@plan.picks, oldest.row) == @working
   @serve_both_kinds(oldest, before)
 }
@@ -350,54 +346,108 @@ pub inline fn Scheduler.end_round_and_count_reads(edit self) -> Int {
 // This panics if an Int can't count the rounds, which would take centuries.
 inline fn round_after(round: Int) -> Int { round + 1 }
 
+// Chooses a round's groups, given the block of the oldest recoverable request.
 fn Scheduler.serve_both_kinds(edit self, oldest: Block, before: ProofOnly<Backlog>) {
   proved require @has_planned_from(before)
     and identical(@backlog, before)
     and @plan.picks.is_empty()
-  proved require @oldest == oldest and before.has_oldest_among(oldest, @recoverable)
+  proved require before.has_oldest_among(oldest, @recoverable) and @can_still_serve(oldest)
   claim never panics
   claim @has_planned_from(before) and not @backlog.is_wanted(oldest) and @backlog.size < before.size
   claim every block: Block { @is_done_with(block) }
   claim @puts_urgent_first(before)
   claim terminates
 
-  // Most rounds have nothing urgent, and then there's no need to look for the oldest again.
-  if @backlog.urgent.wanted_drives == 0 {
-    prove every block: Block { not @backlog.urgent.is_wanted(block) }
-    @serve_lane(:ordinary, oldest, before)
-    prove @is_done_with(oldest)
+  if @backlog.urgent.oldest_among(@recoverable) is some(first) {
+    @serve_first_urgent(first.block, oldest, before)
+  }
+
+  // If the other urgent requests went first, they might leave the oldest only a large group.
+  is_oldest_next = @backlog.wants(oldest)
+  @serve_block(oldest, before)
+  prove not @backlog.is_wanted(oldest) and @backlog.size < before.size
+  prove @has_only_served_those_ahead(before)
+
+  @serve_urgent(before)
+  spec halfway = self
+  proof picks_went_ahead(before, halfway)
+
+  @serve_ordinary(is_oldest_next, before)
+  prove every block: Block { @is_done_with(block) }
+  proof urgent_went_first(before, halfway, self)
+}
+
+// Starts a round with the oldest urgent request, unless its group would leave the oldest of all
+// with none. Then those two go the other way round.
+fn Scheduler.serve_first_urgent(
+  edit self,
+  first: Block,
+  oldest: Block,
+  before: ProofOnly<Backlog>,
+) {
+  proved require @has_planned_from(before)
+  proved require @backlog.is_wanted(first) and @can_still_serve(first)
+  proved require @backlog.is_wanted(oldest) and @can_still_serve(oldest)
+  claim never panics
+  claim @has_planned_from(before) and @follows(old self) and @backlog.size < old @backlog.size
+  claim if @backlog.is_wanted(oldest) { @can_still_serve(oldest) }
+  claim every block: Block {
+    block == first
+      or block == oldest
+      or @backlog.is_wanted(block) == (old @backlog).is_wanted(block)
+  }
+
+  group = @choose_group(first, @plan.idle()) else panic("a recoverable block has a group")
+  if first.row == oldest.row or @choose_group(oldest, @plan.idle() & ~group) is not none {
+    spec earlier = @plan
+    @serve(first, group, before)
+    proof still_usable(
+      @groups.layout.mixes, @backlog.rows, earlier, first.row, group, @plan, oldest,
+    )
   } else {
-    @serve_kind(:urgent, before)
-    spec halfway = self
-    prove every pick in @plan.picks { before.goes_ahead(pick.block, @recoverable) }
-    @serve_kind(:ordinary, before)
-    prove every block: Block { @is_done_with(block) }
-    proof urgent_went_first(before, halfway, self)
+    @serve_block(oldest, before)
+    @serve_block(first, before)
   }
 }
 
+inline fn Scheduler.serve_urgent(edit self, before: ProofOnly<Backlog>) {
+  proved require @has_planned_from(before)
+  claim never panics
+  claim @has_planned_from(before) and @follows_in(:urgent, old self)
+  claim every block: Block { @is_done_in(:urgent, block) }
+  claim terminates
+
+  // Most rounds have nothing urgent.
+  if @backlog.urgent.wanted_drives == 0 {
+    prove every block: Block { not @backlog.urgent.is_wanted(block) }
+  } else {
+    @serve_others(:urgent, before)
+  }
+}
+
+// The oldest of the ordinary requests chooses first, unless one of them has had that turn already.
+inline fn Scheduler.serve_ordinary(edit self, has_one_chosen: Bool, before: ProofOnly<Backlog>) {
+  proved require @has_planned_from(before)
+  claim never panics
+  claim @has_planned_from(before) and @follows(old self)
+  claim every block: Block { @is_done_in(:ordinary, block) }
+  claim terminates
+
+  if not has_one_chosen and @backlog.ordinary.oldest_among(@recoverable) is some(first) {
+    @serve_block(first.block, before)
+  }
+
+  @serve_others(:ordinary, before)
+}
+
 // Serves one kind of request from the drives and the fetched pieces that are left.
-fn Scheduler.serve_kind(edit self, urgency: Urgency, before: ProofOnly<Backlog>) {
+fn Scheduler.serve_others(edit self, urgency: Urgency, before: ProofOnly<Backlog>) {
   proved require @has_planned_from(before)
   claim never panics
   claim @has_planned_from(before) and @follows_in(urgency, old self)
   claim every block: Block { @is_done_in(urgency, block) }
   claim terminates
 
-  first = @backlog.lane(urgency).oldest_among(@recoverable) else return
-  @serve_lane(urgency, first.block, before)
-}
-
-// The same, given the block of the oldest recoverable request of that kind.
-fn Scheduler.serve_lane(edit self, urgency: Urgency, first: Block, before: ProofOnly<Backlog>) {
-  proved require @has_planned_from(before) and @backlog.is_wanted_as(urgency, first)
-  claim never panics
-  claim @has_planned_from(before) and @follows_in(urgency, old self)
-  claim every block: Block { @is_done_in(urgency, block) }
-  claim terminates
-
-  // The order matters. The lane's oldest request chooses first, so none of the rest is in its way.
-  @serve_block(first, before)
   @serve_from_own_drives(urgency, before)
   @serve_by_age(urgency, before)
   prove every block: Block { @plan.is_open(block.row) or @is_done_in(urgency, block) }
@@ -412,10 +462,11 @@ fn Scheduler.serve_from_own_drives(edit self, urgency: Urgency, before: ProofOnl
   claim @has_planned_from(before) and @follows_in(urgency, old self)
 
   for drive in members(@backlog.lane(urgency).wanted_drives & @plan.idle()) {
-    // If the oldest request had to go ahead, it may have taken this drive, or its last request.
-    if drive_set.has(@backlog.lane(urgency).wanted_drives & @plan.idle(), drive) {
-      _ = @try_serve(@backlog.lane(urgency).oldest_on(drive), before)
+    invariant every later in 0..max_drives {
+      if has_bit(_rest.remaining, later) { has_bit(@backlog.lane(urgency).wanted_drives, later) }
     }
+
+    _ = @try_serve(@backlog.lane(urgency).oldest_on(drive), before)
   }
 }
 
@@ -480,7 +531,8 @@ inline fn Scheduler.serve_row(edit self, row: Int, urgency: Urgency, before: Pro
   for drive in members(@backlog.lane(urgency).wanted_in(row) & @recoverable.drives) {
     invariant every later in 0..max_drives {
       if has_bit(_rest.remaining, later) {
-        (old @backlog).is_wanted_as(urgency, Block { drive: later, row })
+        @backlog.is_wanted(Block { drive: later, row })
+          and (old @backlog).is_wanted_as(urgency, Block { drive: later, row })
       }
     }
 
@@ -488,66 +540,38 @@ inline fn Scheduler.serve_row(edit self, row: Int, urgency: Urgency, before: Pro
       has_bit(_rest.remaining, done) or @is_done_in(urgency, Block { drive: done, row })
     }
 
-    @serve_block(Block { drive, row }, before)
+    _ = @try_serve(Block { drive, row }, before)
   }
 }
 
-// Serves a block if it can. That takes a second try if the oldest request goes ahead of it.
-inline fn Scheduler.serve_block(edit self, block: Block, before: ProofOnly<Backlog>) {
+// Serves a block, if it's still wanted and this round has a group left for it.
+fn Scheduler.serve_block(edit self, block: Block, before: ProofOnly<Backlog>) {
   proved require @has_planned_from(before) and block.is_in(@backlog.rows)
   claim never panics
   claim @has_planned_from(before) and @follows(old self) and @has_only_served(block, old self)
   claim @is_done_with(block)
-  claim terminates
-
-  while @backlog.wants(block) {
-    decreases @backlog.size
-
-    if not @try_serve(block, before) { break }
+  claim if (old @backlog).is_wanted(block) and (old self).can_still_serve(block) {
+    not @backlog.is_wanted(block) and @backlog.size < old @backlog.size
   }
+
+  if @backlog.wants(block) { _ = @try_serve(block, before) }
 }
 
-// Serves a block, unless its group would leave the oldest request with none, and then it serves
-// that one instead. Returns false, and changes nothing, if this round has no group left for the
-// block.
+// Returns false, and changes nothing, if this round has no group left for the block.
 inline fn Scheduler.try_serve(edit self, block: Block, before: ProofOnly<Backlog>) -> Bool {
   proved require @has_planned_from(before) and @backlog.is_wanted(block)
   claim never panics
   claim @has_planned_from(before) and @follows(old self) and @has_only_served(block, old self)
   claim result == (old self).can_still_serve(block)
-  claim if result { @backlog.size < old @backlog.size }
-
-  group = @choose_group(block, @plan.idle()) else return false
-  if @shuts_out_oldest(group, block.row) {
-    @serve_oldest(before)
-  } else {
-    @serve(block, group, before)
+  claim if result {
+    @backlog.size < old @backlog.size and not @backlog.is_wanted(block)
   }
 
+  claim @backlog.keeps_other_drives_of(old @backlog, block.drive)
+
+  group = @choose_group(block, @plan.idle()) else return false
+  @serve(block, group, before)
   true
-}
-
-// Whether reading a row from a group would leave the oldest request waiting, with no group left.
-inline fn Scheduler.shuts_out_oldest(edit self, group: DriveSet, row: Int) -> Bool {
-  proved require @plan.working == @working and tracks_wanted_rows(@plan, @backlog)
-  proved require @has_room_for_oldest()
-  claim never panics
-  claim result == (@oldest is some(block) and not @can_serve_after(block, group, row))
-
-  oldest = @oldest else return false
-  row != oldest.row and @choose_group(oldest, @plan.idle() & ~group) is none
-}
-
-fn Scheduler.serve_oldest(edit self, before: ProofOnly<Backlog>) {
-  proved require @has_planned_from(before) and @oldest is not none
-  claim never panics
-  claim @has_planned_from(before) and @follows(old self) and @backlog.size < old @backlog.size
-  claim old @oldest is some(block) and @has_only_served(block, old self)
-
-  oldest = @oldest else panic("a round that serves anything has an oldest request")
-  group =
-    @choose_group(oldest, @plan.idle()) else panic("the oldest request is always left a group")
-  @serve(oldest, group, before)
 }
 
 // Moves a block's requests from the backlog to the plan.
@@ -555,16 +579,16 @@ inline fn Scheduler.serve(edit self, block: Block, group: DriveSet, before: Proo
   proved require @has_planned_from(before) and @backlog.is_wanted(block)
   proved require group & ~@plan.usable_for(block.row) == 0
   proved require gives(@groups.layout.mixes, @backlog.rows, group, block)
-  proved require if @oldest is some(oldest) { @can_serve_after(oldest, group, block.row) }
   claim never panics
   claim @has_planned_from(before) and @follows(old self) and @has_only_served(block, old self)
   claim @backlog.size < old @backlog.size and not @backlog.is_wanted(block)
+  claim @backlog.keeps_other_drives_of(old @backlog, block.drive)
+  claim @plan.adds_group(old @plan, block.row, group)
 
   spec backlog = @backlog
   spec earlier = @plan
   pick = Pick { block, group, demand: @backlog.remove(block) }
   proof one_more_moved(before, @plan.picks, backlog, pick, @backlog)
-  if @oldest == block { @oldest = none }
   is_row_wanted = @backlog.wanted_in(block.row) != 0
 
   prove group & ~(@plan.idle() | @plan.fetched_in(block.row)) == 0
@@ -576,12 +600,6 @@ inline fn Scheduler.serve(edit self, block: Block, group: DriveSet, before: Proo
   prove are_sound(@plan.picks, @groups.layout.mixes, @backlog.rows)
   prove tracks_wanted_rows(@plan, @backlog) by {
     still_tracks(earlier, backlog, block.row, @plan, @backlog, is_row_wanted)
-  }
-
-  prove @has_room_for_oldest() by {
-    if @oldest is some(oldest) {
-      still_usable(@groups.layout.mixes, @backlog.rows, earlier, block.row, group, @plan, oldest)
-    }
   }
 
   prove every open in @plan.open_rows { has_row(@backlog.rows, open.row) }
@@ -615,7 +633,6 @@ pub spec fn Scheduler.has_planned_from(self, before: Backlog) -> Bool {
     and are_moved(before, @plan.picks, @backlog)
     and are_sound(@plan.picks, @groups.layout.mixes, @backlog.rows)
     and tracks_wanted_rows(@plan, @backlog)
-    and @has_room_for_oldest()
     and every open in @plan.open_rows { has_row(@backlog.rows, open.row) }
 }
 

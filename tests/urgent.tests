@@ -178,11 +178,15 @@ test "later urgent requests don't push the oldest off its own drive, and into a 
 }
 
 test "on a wide grid, the oldest request only costs the urgent ones the drives of a small group" {
-  var mirror = mirror_for(Layout.grid(12, 4), 49)
+  var mirror = mirror_for(Layout.grid(12, 4), 49), unmarked = copy mirror
   ask(edit mirror, 0, [0])
   for drive in 0..48 { ask(edit mirror, drive, [drive + 1], :urgent) }
   expect mirror.serve_round().replies.size == 46
   expect tickets(mirror.serve_round()) == [13, 25, 37]
+
+  ask(edit unmarked, 0, [0])
+  for drive in 0..48 { ask(edit unmarked, drive, [drive + 1]) }
+  expect unmarked.serve_round().replies.size == 48
 }
 
 test "the oldest urgent request keeps its own drive, if that leaves the oldest of all a group" {
@@ -199,6 +203,21 @@ test "the oldest request goes ahead of the second urgent one" {
   ask(edit mirror, 0, [1, 2], :urgent)
   expect tickets(mirror.serve_round()) == [0, 1]
   expect tickets(mirror.serve_round()) == [2]
+}
+
+test "an urgent request can wait out a whole rush, though rounds serve two blocks" {
+  var mirror = mirror_for(Layout.simplex(2), 4001)
+  mirror.fail_drive(2)
+  for row in 0..4000 {
+    for drive in [0, 1] { ask(edit mirror, drive, [row]) }
+  }
+
+  ask(edit mirror, 0, [4000], :urgent)
+  for round in 0..4000 {
+    expect tickets(mirror.serve_round()) == [2 * round, 2 * round + 1]
+  }
+
+  expect mirror.serve_round().replies.map(reply => (reply.ticket, reply.waited)) == [(8000, 4001)]
 }
 
 test "an urgent request is urgent on all three lines of a comparison" {

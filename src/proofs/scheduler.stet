@@ -7,18 +7,6 @@ spec fn tracks_wanted_rows(round: Plan, backlog: Backlog) -> Bool {
   }
 }
 
-// Whether the oldest request has been served, or still can be.
-spec fn Scheduler.has_room_for_oldest(self) -> Bool {
-  block = @oldest else return true
-  @backlog.is_wanted(block) and @can_still_serve(block)
-}
-
-// Whether a block could still be served once a group had read a row.
-spec fn Scheduler.can_serve_after(self, block: Block, group: DriveSet, row: Int) -> Bool {
-  row == block.row
-    or @can_give((@plan.idle() & ~group) | plan.readers_of(@plan.picks, block.row), block)
-}
-
 spec fn Scheduler.is_done_in(self, urgency: Urgency, block: Block) -> Bool {
   not (@backlog.is_wanted_as(urgency, block) and @can_still_serve(block))
 }
@@ -50,28 +38,34 @@ spec fn Scheduler.follows(self, earlier: Scheduler) -> Bool {
     and (every block: Block {
       if @backlog.urgent.is_wanted(block) { earlier.backlog.urgent.is_wanted(block) }
     })
-    and (@oldest == earlier.oldest
-      or (@oldest is none
-        and earlier.oldest is some(block)
-        and not @backlog.is_wanted(block)
-        and @backlog.size < earlier.backlog.size))
 }
 
-// The same, if it has since served only the oldest request's block, and those in one lane.
+// The same, if it has since served only blocks in one lane.
 spec fn Scheduler.follows_in(self, urgency: Urgency, earlier: Scheduler) -> Bool {
   @follows(earlier) and every block: Block {
     @backlog.is_wanted(block) == earlier.backlog.is_wanted(block)
-      or earlier.oldest == block
       or earlier.backlog.is_wanted_as(urgency, block)
   }
 }
 
-// Whether it has since served only this block, or the oldest request's.
+// Whether it has since served only this block.
 spec fn Scheduler.has_only_served(self, served: Block, earlier: Scheduler) -> Bool {
   every block: Block {
-    @backlog.is_wanted(block) == earlier.backlog.is_wanted(block)
-      or earlier.oldest == block
-      or block == served
+    @backlog.is_wanted(block) == earlier.backlog.is_wanted(block) or block == served
+  }
+}
+
+// Whether each block that the round has served had an urgent request, or the oldest one.
+spec fn Scheduler.has_only_served_those_ahead(self, before: Backlog) -> Bool {
+  every block: Block {
+    @backlog.is_wanted(block) == before.is_wanted(block) or before.goes_ahead(block, @recoverable)
+  }
+}
+
+proof fn picks_went_ahead(before: Backlog, now: Scheduler) {
+  require are_moved(before, now.plan.picks, now.backlog), now.has_only_served_those_ahead(before)
+  claim every pick in now.plan.picks { before.goes_ahead(pick.block, now.recoverable) } by {
+    prove before.is_wanted(pick.block) and not now.backlog.is_wanted(pick.block)
   }
 }
 
@@ -206,16 +200,13 @@ proof fn still_usable(
   later: Plan,
   block: Block,
 ) {
-  spec fetched = plan.readers_of(earlier.picks, block.row)
   spec usable = if block.row == picked_row {
     earlier.usable_for(block.row)
   } else {
-    (earlier.idle() & ~group) | fetched
+    (earlier.idle() & ~group) | plan.readers_of(earlier.picks, block.row)
   }
 
-  require later.idle() == earlier.idle() & ~group, can_give(mixes, rows, usable, block)
-  require plan.readers_of(later.picks, block.row)
-    == fetched | if block.row == picked_row { group } else { 0 }
+  require later.adds_group(earlier, picked_row, group), can_give(mixes, rows, usable, block)
 
   claim can_give(mixes, rows, later.usable_for(block.row), block)
 }
