@@ -264,6 +264,9 @@ published, or has failed. The claims are in src/mirror.stet and proved.stet, and
 **Who is served**
 - The oldest request that any XOR of the working drives can recover is served in the next round,
   whichever requests are urgent.
+- So is the oldest urgent one that they can recover, unless each of its groups needs a drive that
+  isn't working, or one that the round gave to the oldest request. Which of those two chooses first
+  is only tested.
 - A request keeps the urgency that it was made with.
 - An urgent request is only left waiting if each of its groups needs a drive that isn't working, or
   one that the round gave to another urgent request or to the oldest request.

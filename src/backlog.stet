@@ -30,12 +30,15 @@ pub type Backlog {
     if @urgent.demand_for(block) is some(demand) { demand.is_for(block, @asked) }
   }
   claim @size == requests_in(@ordinary, @urgent, @rows, @rows.size)
-  // The urgent lane has just the blocks that an urgent request waits for.
+  // The urgent lane has just the blocks that an urgent request waits for, each in its oldest's
+  // place.
   claim every block: Block {
     if @urgent.demand_for(block) is some(demand) { @is_urgent(demand.first.ticket) }
   }
   claim every ticket: Int {
-    if @is_urgent(ticket) { @urgent.is_wanted(@asked[ticket].block) }
+    if @is_urgent(ticket) {
+      @urgent.demand_for(@asked[ticket].block) is some(demand) and demand.first.ticket <= ticket
+    }
   }
 
 // There's an item of rows for each data drive, which says how many blocks it has.
@@ -204,6 +207,21 @@ pub inline fn Backlog.oldest_among(self, blocks: BlockSet) -> Block? {
   if ordinary is some(place) and place.ticket < urgent.ticket { place.block } else { urgent.block }
 }
 
+// The same, but only of the urgent requests.
+pub inline fn Backlog.oldest_urgent_among(self, blocks: BlockSet) -> Block? {
+  proved require blocks.fits(@zones.starts)
+  claim never panics
+  claim if result is some(block) {
+    blocks.covers(@zones.starts, block) and @urgent.is_wanted(block)
+  }
+
+  claim every ticket: Int {
+    if @is_oldest_urgent_among(ticket, blocks) { result == @asked[ticket].block }
+  }
+
+  @urgent.oldest_among(blocks)?.block
+}
+
 pub spec fn Backlog.demand_for(self, block: Block) -> Demand? {
   whole_demand(@ordinary, @urgent, block)
 }
@@ -238,6 +256,12 @@ pub spec fn Backlog.is_waiting_for(self, ticket: Int, blocks: BlockSet) -> Bool 
 pub spec fn Backlog.is_oldest_among(self, ticket: Int, blocks: BlockSet) -> Bool {
   @is_waiting_for(ticket, blocks)
     and every older in 0..ticket { not @is_waiting_for(older, blocks) }
+}
+
+pub spec fn Backlog.is_oldest_urgent_among(self, ticket: Int, blocks: BlockSet) -> Bool {
+  @is_waiting_for(ticket, blocks)
+    and @is_urgent(ticket)
+    and every older in 0..ticket { not (@is_waiting_for(older, blocks) and @is_urgent(older)) }
 }
 
 pub spec fn Backlog.has_oldest_among(self, block: Block, blocks: BlockSet) -> Bool {

@@ -228,6 +228,13 @@ pub fn Mirror.serve_round(edit self) -> Round {
     if (old self).is_oldest_recoverable(ticket) { has_ticket(result.replies, ticket) }
   }
 
+  // So is the oldest urgent one, unless it can't do without a drive that went to the oldest of all.
+  claim every ticket: Int {
+    if (old self).is_oldest_recoverable_urgent(ticket) and @is_waiting(ticket) {
+      (old self).is_shut_out_by_oldest(ticket, result.replies)
+    }
+  }
+
   claim result.replies.is_empty() == not (old self).can_serve_any()
   claim (result.replies.is_empty() and result.caught_up.is_empty()) == not (old self).has_work()
 
@@ -326,6 +333,7 @@ pub fn Mirror.serve_round(edit self) -> Round {
 
   proof reply.fits_beside_requests(picks, @buffers, before, replies, request_reads)
   proof urgent_only_wait_for_those_ahead(old self, planned, replies)
+  proof oldest_urgent_only_waits_for_oldest(old self, planned, replies)
   caught_up = repairs.map(repair => CaughtUp { drive: repair.drive, row: repair.row })
   prove every at, repair in repairs {
     caught_up[at] == CaughtUp { drive: repair.drive, row: repair.row }
@@ -582,6 +590,29 @@ pub spec fn Mirror.can_serve_any(self) -> Bool {
 pub spec fn Mirror.is_oldest_recoverable(self, ticket: Int) -> Bool {
   @is_recoverable_request(ticket)
     and every older in 0..ticket { not @is_recoverable_request(older) }
+}
+
+pub spec fn Mirror.is_oldest_recoverable_urgent(self, ticket: Int) -> Bool {
+  opaque
+  @is_recoverable_request(ticket) and @urgency_of(ticket) == :urgent and every older in 0..ticket {
+    not (@is_recoverable_request(older) and @urgency_of(older) == :urgent)
+  }
+}
+
+// Whether no XOR gives a request's block without the group that served the oldest recoverable one.
+pub spec fn Mirror.is_shut_out_by_oldest(self, ticket: Int, replies: [Reply]) -> Bool {
+  opaque
+  @block_for(ticket) is some(block) and any reply in replies {
+    (any oldest: Int {
+      @is_oldest_recoverable(oldest) and @block_for(oldest) == reply.block
+    })
+      and not recovery.can_give(
+        @layout.mixes,
+        @row_counts,
+        @scheduler.working & ~reply.members,
+        block,
+      )
+  }
 }
 
 // Whether some group gives a block, and only has working drives that read no other row.

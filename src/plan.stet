@@ -106,6 +106,10 @@ pub spec fn Plan.adds_group(self, earlier: Plan, row: Int, group: DriveSet) -> B
   }
 }
 
+pub spec fn Plan.adds_pick_for(self, earlier: Plan, block: Block) -> Bool {
+  @picks.size == earlier.picks.size + 1 and @picks[earlier.picks.size].block == block
+}
+
 // The drives that are idle, or that read this row.
 pub spec fn Plan.usable_for(self, row: Int) -> DriveSet {
   (@working & ~@busy) | readers_of(@picks, row)

@@ -246,7 +246,7 @@ fn Scheduler.plan_round(edit self) {
   claim (@backlog.size < old @backlog.size) == (old self).can_serve()
   claim (old self).can_serve() or @plan.picks.is_empty()
   claim every block: Block { @is_done_with(block) }
-  claim @puts_urgent_first(old @backlog)
+  claim @puts_urgent_first(old @backlog) and @serves_oldest_urgent(old @backlog)
   claim never panics
   claim terminates
 
@@ -355,12 +355,15 @@ fn Scheduler.serve_both_kinds(edit self, oldest: Block, before: ProofOnly<Backlo
   claim never panics
   claim @has_planned_from(before) and not @backlog.is_wanted(oldest) and @backlog.size < before.size
   claim every block: Block { @is_done_with(block) }
-  claim @puts_urgent_first(before)
+  claim @puts_urgent_first(before) and @serves_oldest_urgent(before)
   claim terminates
 
-  if @backlog.urgent.oldest_among(@recoverable) is some(first) {
-    @serve_first_urgent(first.block, oldest, before)
+  if @backlog.oldest_urgent_among(@recoverable) is some(first) {
+    @serve_first_urgent(first, oldest, before)
   }
+
+  spec start = self
+  prove @serves_oldest_urgent(before) by { unfold @serves_oldest_urgent(before) }
 
   // If the other urgent requests went first, they might leave the oldest only a large group.
   is_oldest_next = @backlog.wants(oldest)
@@ -375,6 +378,7 @@ fn Scheduler.serve_both_kinds(edit self, oldest: Block, before: ProofOnly<Backlo
   @serve_ordinary(is_oldest_next, before)
   prove every block: Block { @is_done_with(block) }
   proof urgent_went_first(before, halfway, self)
+  proof oldest_urgent_stays_served(before, start, self)
 }
 
 // Starts a round with the oldest urgent request, unless its group would leave the oldest of all
@@ -385,12 +389,16 @@ fn Scheduler.serve_first_urgent(
   oldest: Block,
   before: ProofOnly<Backlog>,
 ) {
-  proved require @has_planned_from(before)
+  proved require @has_planned_from(before) and @plan.picks.is_empty()
   proved require @backlog.is_wanted(first) and @can_still_serve(first)
   proved require @backlog.is_wanted(oldest) and @can_still_serve(oldest)
   claim never panics
   claim @has_planned_from(before) and @follows(old self) and @backlog.size < old @backlog.size
   claim if @backlog.is_wanted(oldest) { @can_still_serve(oldest) }
+  claim if @backlog.is_wanted(first) {
+    @first_pick_shuts_out(first) and @plan.picks[0].block == oldest
+  }
+
   claim every block: Block {
     block == first
       or block == oldest
@@ -406,6 +414,13 @@ fn Scheduler.serve_first_urgent(
     )
   } else {
     @serve_block(oldest, before)
+    prove @plan.picks.size == 1 and @plan.busy == @plan.picks[0].group
+    proof recovery.fewer_give_less(
+      @groups.layout.mixes,
+      @backlog.rows,
+      @plan.idle(),
+      @plan.usable_for(first.row),
+    )
     @serve_block(first, before)
   }
 }
@@ -551,7 +566,9 @@ fn Scheduler.serve_block(edit self, block: Block, before: ProofOnly<Backlog>) {
   claim @has_planned_from(before) and @follows(old self) and @has_only_served(block, old self)
   claim @is_done_with(block)
   claim if (old @backlog).is_wanted(block) and (old self).can_still_serve(block) {
-    not @backlog.is_wanted(block) and @backlog.size < old @backlog.size
+    not @backlog.is_wanted(block)
+      and @backlog.size < old @backlog.size
+      and @plan.adds_pick_for(old @plan, block)
   }
 
   if @backlog.wants(block) { _ = @try_serve(block, before) }
@@ -564,7 +581,9 @@ inline fn Scheduler.try_serve(edit self, block: Block, before: ProofOnly<Backlog
   claim @has_planned_from(before) and @follows(old self) and @has_only_served(block, old self)
   claim result == (old self).can_still_serve(block)
   claim if result {
-    @backlog.size < old @backlog.size and not @backlog.is_wanted(block)
+    @backlog.size < old @backlog.size
+      and not @backlog.is_wanted(block)
+      and @plan.adds_pick_for(old @plan, block)
   }
 
   claim @backlog.keeps_other_drives_of(old @backlog, block.drive)
@@ -583,7 +602,7 @@ inline fn Scheduler.serve(edit self, block: Block, group: DriveSet, before: Proo
   claim @has_planned_from(before) and @follows(old self) and @has_only_served(block, old self)
   claim @backlog.size < old @backlog.size and not @backlog.is_wanted(block)
   claim @backlog.keeps_other_drives_of(old @backlog, block.drive)
-  claim @plan.adds_group(old @plan, block.row, group)
+  claim @plan.adds_group(old @plan, block.row, group) and @plan.adds_pick_for(old @plan, block)
 
   spec backlog = @backlog
   spec earlier = @plan
@@ -681,6 +700,22 @@ pub spec fn Scheduler.puts_urgent_first(self, before: Backlog) -> Bool {
       }
     }
   }
+}
+
+// Whether the oldest urgent request is served, unless the oldest request of all left it no group.
+pub spec fn Scheduler.serves_oldest_urgent(self, before: Backlog) -> Bool {
+  opaque
+  every ticket: Int {
+    if before.is_oldest_urgent_among(ticket, @recoverable)
+        and @backlog.is_wanted(before.asked[ticket].block) {
+      @first_pick_shuts_out(before.asked[ticket].block)
+        and before.has_oldest_among(@plan.picks[0].block, @recoverable)
+    }
+  }
+}
+
+pub spec fn Scheduler.first_pick_shuts_out(self, block: Block) -> Bool {
+  not @plan.picks.is_empty() and not @can_give(@working & ~@plan.picks[0].group, block)
 }
 
 pub spec fn are_stored(picks: [Pick], rows: [Size]) -> Bool {

@@ -124,6 +124,21 @@ proof fn earlier_picks_went_first(before: Backlog, halfway: Scheduler, after: Sc
   claim after.puts_urgent_first(before) by { unfold after.puts_urgent_first(before) }
 }
 
+proof fn oldest_urgent_stays_served(before: Backlog, start: Scheduler, after: Scheduler) {
+  require start.serves_oldest_urgent(before), after.plan.keeps_picks_of(start.plan)
+  require every block: Block {
+    if after.backlog.is_wanted(block) { start.backlog.is_wanted(block) }
+  }
+
+  require start.working == after.working, start.recoverable == after.recoverable
+  require start.groups.layout.mixes == after.groups.layout.mixes,
+    start.backlog.rows == after.backlog.rows
+  claim after.serves_oldest_urgent(before) by {
+    unfold start.serves_oldest_urgent(before)
+    unfold after.serves_oldest_urgent(before)
+  }
+}
+
 proof fn one_more_moved(before: Backlog, picks: [Pick], now: Backlog, pick: Pick, after: Backlog) {
   require are_moved(before, picks, now), identical(now.demand_for(pick.block), some(pick.demand))
   require after.size == now.size - pick.demand.size()
