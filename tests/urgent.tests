@@ -220,6 +220,14 @@ test "an urgent request can wait out a whole rush, though rounds serve two block
   expect mirror.serve_round().replies.map(reply => (reply.ticket, reply.waited)) == [(8000, 4001)]
 }
 
+test "an ordinary request can wait out all the urgent ones that are older" {
+  var mirror = mirror_for(Layout.simplex(4), 4001)
+  for row in 0..4000 { ask(edit mirror, 0, [row], :urgent) }
+  ask(edit mirror, 1, [4000])
+  for _ in 0..500 { expect not tickets(mirror.serve_round()).has(4000) }
+  expect mirror.serve_round().replies.map(reply => (reply.ticket, reply.waited)) == [(4000, 501)]
+}
+
 test "an urgent request is urgent on all three lines of a comparison" {
   rush = List.filled_by(4, row => Event.request(Block { drive: 0, row }))
   fix = Block { drive: 0, row: 3 }
