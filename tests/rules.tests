@@ -5,7 +5,13 @@ import random { Rng }
 import /src/plain
 import /src/samples
 
-data Waiting { ticket: Int, block: Block, urgency: Urgency = :ordinary, rounds_seen: Int = 0 }
+data Waiting {
+  ticket: Int,
+  block: Block,
+  urgency: Urgency,
+  rounds_allowed: Int,  // How many more it may wait, of those in which it can be recovered.
+  rounds_seen: Int = 0,
+}
 
 type Model {
   sources: List<List<Int>>,
@@ -41,6 +47,11 @@ fn Model.catching_up(self) -> List<(Int, Int)> {
   found
 }
 
+// A request waits one round at most for each that's waiting already, and one for itself.
+fn Model.request(edit self, ticket: Int, block: Block, urgency: Urgency = :ordinary) {
+  @waiting.push(Waiting { ticket, block, urgency, rounds_allowed: @waiting.size + 1 })
+}
+
 fn Model.publish(edit self, drive: Int, position: Int, bytes: [u8]) {
   for offset, byte in bytes {
     at = position + offset
@@ -68,13 +79,15 @@ fn Model.can_give(self, target: Int, row: Int, is_usable: fn(Int) -> Bool) -> Bo
   plain.every_xor(usable).has(@piece(target, row))
 }
 
+fn Model.is_recoverable(self, block: Block) -> Bool { @can_give(block.drive, block.row, _ => true) }
+
 fn Model.has_work(self) -> Bool {
   @oldest_recoverable() is not none
     or @catching_up().any(((drive, row)) => @can_give(drive, row, _ => true))
 }
 
 fn Model.oldest_recoverable(self) -> Int? {
-  @waiting.first_where(each => @can_give(each.block.drive, each.block.row, _ => true))?.ticket
+  @waiting.first_where(each => @is_recoverable(each.block))?.ticket
 }
 
 fn Model.check_round(edit self, round: Round) {
@@ -93,7 +106,7 @@ fn Model.check_round(edit self, round: Round) {
   }
 
   @check_urgent(round)
-  for edit request in @waiting { request.rounds_seen += 1 }
+  @count_round()
   for reply in round.replies { @check_reply(reply, row_read_by) }
 
   // Whoever still waits couldn't have been served from idle drives and fetched pieces.
@@ -106,6 +119,15 @@ fn Model.check_round(edit self, round: Round) {
   }
 
   @check_catching_up(round, row_read_by)
+}
+
+fn Model.count_round(edit self) {
+  are_recoverable = @waiting.map(each => @is_recoverable(each.block))
+  for at, edit request in @waiting {
+    request.rounds_seen += 1
+    if are_recoverable[at] { request.rounds_allowed -= 1 }
+    expect request.rounds_allowed >= 0
+  }
 }
 
 // An urgent request that's left waiting couldn't have been served even with the drives that went to
@@ -125,7 +147,7 @@ fn Model.check_urgent(self, round: Round) {
 // The oldest request and the oldest urgent one fare just as they would if nobody else were waiting.
 // So no later request can push either into a larger group, or make it wait.
 fn Model.check_first_two(self, layout: Layout, round: Round) {
-  recoverable = @waiting.filter(each => @can_give(each.block.drive, each.block.row, _ => true))
+  recoverable = @waiting.filter(each => @is_recoverable(each.block))
   urgent = recoverable.first_where(each => each.urgency is :urgent) else return
   var quiet = Mirror.new(layout, @block_size, @data)
   for drive in 0..layout.drives() {
@@ -210,7 +232,7 @@ fn run(layout: Layout, edit rng: Rng, publishes_per_round: Int, urgent_share: F6
       drive = if rng.chance(0.5) { popular } else { rng.below(layout.data_drives) }
       block = Block { drive, row: rng.below(model.rows(drive)) }
       urgency: Urgency = if rng.chance(urgent_share) { :urgent } else { :ordinary }
-      model.waiting.push(Waiting { ticket: mirror.request(block, urgency), block, urgency })
+      model.request(mirror.request(block, urgency), block, urgency)
     }
 
     for _ in 0..publishes_per_round { publish_at_random(edit mirror, edit model, edit rng) }
@@ -287,7 +309,7 @@ test "every round keeps the rules, whichever of seven drives have failed" {
 
   for _ in 0..20 {
     block = Block { drive: rng.below(3), row: rng.below(5) }
-    model.waiting.push(Waiting { ticket: mirror.request(block), block })
+    model.request(mirror.request(block), block)
   }
 
   while model.oldest_recoverable() is not none { serve_and_check(edit mirror, edit model) }
