@@ -93,13 +93,18 @@ ticket 3: 'ase ', waited 3
 
 **The oldest request that can be recovered is still served in every round, even if it's ordinary.**
 It chooses just after the oldest urgent request, or just before, if that one's group would leave it
-with none. So a stream of urgent requests can slow the ordinary ones to one block a round, but can't
-stop them.
+with none.
 
-**An urgent request can therefore wait out a whole rush,** even where rounds serve several blocks.
-That happens if each round's oldest request takes a drive that it can't do without. On `simplex(2)`
-with drive 2 failed, ask for 4,000 blocks of each data drive in turn. Every round serves two, and an
-urgent request for drive 0 that's made after them still waits 4,001 rounds.
+**That's all that an ordinary request is promised.** It can wait until every older request has been
+served, of either kind, and till then a round may serve no ordinary one at all. At worst, that's one
+round for each request that's waiting when you make it, and one for itself, not counting the rounds
+in which it can't be recovered. Later requests can't take it past that. On `simplex(4)`, an ordinary
+request for drive 1 waits 501 rounds behind 4,000 urgent ones for different blocks of drive 0.
+
+**An urgent request can wait out a whole rush too,** even where rounds serve several blocks, since
+each round's oldest request may take a drive that it can't do without. On `simplex(2)` with drive 2
+failed, ask for 4,000 blocks of each data drive in turn. Every round serves two, and an urgent
+request for drive 0 that's made after them still waits 4,001 rounds.
 
 **Marks can lower how many requests a round serves,** since an urgent request's group may take
 drives that have requests of their own. On `grid(12, 4)`, ask for a block of drive 0, and then for
@@ -318,6 +323,7 @@ published, or has failed. The claims are in src/mirror.stet and proved.stet, and
   as many groups as the table gives.
 - With no request urgent, a round serves as many as this page says. With some urgent, it can serve
   fewer.
+- The longest that a request can wait, though that follows from the oldest being served.
 - No drive is read for a row that it has no bytes in, and nothing is read for a missed row that the
   round can't catch up.
 - A round's replies are exactly those of a mirror whose catching-up drives are still failed.
