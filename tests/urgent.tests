@@ -228,6 +228,13 @@ test "an ordinary request can wait out all the urgent ones that are older" {
   expect mirror.serve_round().replies.map(reply => (reply.ticket, reply.waited)) == [(4000, 501)]
 }
 
+test "seven drives may serve only three of four requests, if just some are urgent" {
+  var mirror = mirror_for(Layout.simplex(3), 4)
+  ask(edit mirror, 0, [0, 1, 2], :urgent)
+  ask(edit mirror, 1, [3])
+  expect tickets(mirror.serve_round()) == [0, 1, 2]
+}
+
 test "an urgent request is urgent on all three lines of a comparison" {
   rush = List.filled_by(4, row => Event.request(Block { drive: 0, row }))
   fix = Block { drive: 0, row: 3 }
