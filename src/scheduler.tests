@@ -83,14 +83,22 @@ test "a request that can't be recovered doesn't hide one for a later row of its 
   expect not scheduler.has_work() and scheduler.waiting() == 1
 }
 
+// Request n is urgent if marks has bit n.
+fn urgency_in(marks: Int, request: Int) -> Urgency {
+  if (marks >> request) & 1 == 1 { :urgent } else { :ordinary }
+}
+
 // Tries every order of `count` requests for different rows, and returns how many of those orders
 // had each number of requests served in one round.
-fn served_counts(layout: Layout, count: Int) -> Map<Int, Int> {
+fn served_counts(layout: Layout, count: Int, marks: Int) -> Map<Int, Int> {
   var scheduler = scheduler_for(layout), counts = Map<Int, Int>()
   for order in 0..layout.data_drives.pow(count) {
     var digits = order
     for row in 0..count {
-      _ = scheduler.request(Block { drive: digits % layout.data_drives, row })
+      _ = scheduler.request(
+        Block { drive: digits % layout.data_drives, row },
+        urgency_in(marks, row),
+      )
       digits /= layout.data_drives
     }
 
@@ -101,8 +109,24 @@ fn served_counts(layout: Layout, count: Int) -> Map<Int, Int> {
   counts
 }
 
-test "seven drives serve any four requests in one round" {
-  expect served_counts(Layout.simplex(3), 4) == Map.of_pairs([(4, 81)])
+test "seven drives serve any four requests in one round, if none is urgent or all are" {
+  expect served_counts(Layout.simplex(3), 4, each(0, 0b1111)) == Map.of_pairs([(4, 81)])
+}
+
+test "seven drives serve at least three of any four requests, whichever are urgent" {
+  expect served_counts(Layout.simplex(3), 4, each(0..16)).all((served, _) => served >= 3)
+}
+
+test "fifteen drives serve eight blocks of one drive, whichever are urgent" {
+  var scheduler = scheduler_for(Layout.simplex(4))
+  drive = each(0..4)
+  for marks in 0..256 {
+    for row in 0..8 {
+      _ = scheduler.request(Block { drive, row }, urgency_in(marks, row))
+    }
+
+    expect scheduler.served().size == 8
+  }
 }
 
 test "seven drives serve any four requests in one round, however long they are" {
@@ -119,9 +143,9 @@ test "seven drives serve any four requests in one round, however long they are" 
   }
 }
 
-test "fifteen drives serve at least six of any eight requests, and nearly always all" {
+test "fifteen drives serve at least six of any eight of one kind, and nearly always all" {
   set_time_limit(120s)
-  counts = served_counts(Layout.simplex(4), 8)
+  counts = served_counts(Layout.simplex(4), 8, each(0, 0b1111_1111))
   expect counts.all((served, _) => served >= 6)
   expect counts[8] * 100 >= 97 * 65_536
 }
