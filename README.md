@@ -71,7 +71,8 @@ Past its end, a short drive counts as zeros, so no group needs it there, even if
 A round serves urgent requests ahead of the ordinary ones, apart from the oldest request of all.
 
 ```stet
-// Drive 2 holds the XOR of drives 0 and 1, so a round can serve two blocks of drive 0.
+// Drive 2 holds the XOR of drives 0 and 1. So while all three work, a round can serve two blocks
+// of drive 0, urgent or not.
 data = ["the big release fix!", "the handbook, vol. 1"].map(text => copy text.bytes)
 var mirror = Mirror.new(Layout.simplex(2), 4, data)
 for row in 0..4 { _ = mirror.request(Block { drive: 0, row }) }
@@ -172,10 +173,19 @@ be recovered.
    and the fetched pieces can give it.
 
 One fetch answers everyone who waits for the same block. The choice is greedy, so it doesn't always
-serve the most that it could: `simplex(3)` serves any 4 requests in one round, and `simplex(4)`
-serves 8 for one drive, all of 8 mixed ones in 97% of orders, and never fewer than 6 of them. On
-a custom layout whose drives differ in length, it may now and then serve fewer of one drive's blocks
-than `separate_groups` lists.
+serve the most that it could. These counts are for a mirror whose drives all work, with no other
+request waiting.
+
+- `simplex(3)` serves any 4 requests in one round, if none is urgent or all are. If just some are
+  urgent, it may serve only 3.
+- `simplex(4)` serves 8 requests for one drive, whichever are urgent, if the drives are of one
+  length.
+- If none is urgent or all are, `simplex(4)` serves all of 8 requests for a mix of drives in 97% of
+  orders, and never fewer than 6. That's for different rows, on drives of one length. If just some
+  are urgent, it serves all 8 less often.
+- If the drives are of one length, and every request is for a different block of one of them, a
+  round serves as many as `separate_groups` lists. On a custom layout whose drives differ in length,
+  it may now and then serve fewer.
 
 ## Parity or copies?
 A comparison fills the spare drives in three ways, and has an outcome for each.
@@ -195,6 +205,7 @@ layout = Layout.custom(mirror.layout.data_drives, deal.map(drive => [drive]))
 ```
 
 `stet build demo/main.stet -o tmp/demo && tmp/demo` plays five days on 15 drives, 4 of them data.
+No request is urgent.
 
 | Mean wait, in rounds | `parity` | `copies` | `planned` |
 |-|-:|-:|-:|
@@ -321,8 +332,7 @@ published, or has failed. The claims are in src/mirror.stet and proved.stet, and
   and a program that makes every call. The gate doesn't run it, since it takes several minutes.
 - `simplex`, `grid` and `custom` store the combinations that they say, and `separate_groups` lists
   as many groups as the table gives.
-- With no request urgent, a round serves as many as this page says. With some urgent, it can serve
-  fewer.
+- How many requests a round serves.
 - The longest that a request can wait, though that follows from the oldest being served.
 - No drive is read for a row that it has no bytes in, and nothing is read for a missed row that the
   round can't catch up.

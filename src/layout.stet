@@ -118,7 +118,8 @@ pub fn Layout.sources(self, drive: Int) -> List<Int> {
 }
 
 // Returns groups of drives that each recover a data drive's blocks, and have no drive in common. If
-// the drives are of one length, a round can serve one of its blocks from each.
+// the drives all work and are of one length, and nothing else is waiting, a round can serve one of
+// its blocks from each.
 pub fn Layout.separate_groups(self, data_drive: Int) -> List<List<Int>> {
   require 0 <= data_drive < @data_drives
 
