@@ -1,5 +1,5 @@
 // These see only what a user of the package would.
-import batchcode { Block, Layout, Mirror, Reply }
+import batchcode { Block, Layout, Mirror, MirrorError, Reply }
 
 fn small_mirror() -> Mirror {
   data = ["release-day", "docs", ""].map(text => copy text.bytes)
@@ -53,6 +53,27 @@ test "a drive that doesn't exist is refused" {
   drive = each(-1, 7, 64)
   expect mirror.fail_drive(drive) fails :no_such_drive(_)
   expect mirror.restore_drive(drive) fails :no_such_drive(_)
+}
+
+// Returns what a user is told when a call is refused, if it is.
+fn reason(call: fn() fails MirrorError) -> Text? {
+  call() catch e { return "{e}" }
+  none
+}
+
+test "only a data drive has rows to ask for, and it has them even if it has failed" {
+  var mirror =
+    Mirror.new(Layout.simplex(2), 4, [copy "aaaabbbbccccdddd".bytes, copy "eeeeffff".bytes])
+  expect mirror.rows(0) == 4 and mirror.rows(1) == 2
+  mirror.fail_drive(0)
+  expect mirror.rows(0) == 4 and mirror.rows(1) == 2
+
+  for drive in [2, 3, -1] {
+    expect reason(() => { _ = mirror.rows(drive) }) == "drive {drive} isn't a data drive"
+  }
+
+  _ = mirror.request(Block { drive: 0, row: 3 })
+  expect mirror.serve_round().replies.map(reply => reply.bytes.utf8_lossy()) == ["dddd"]
 }
 
 test "a mirror needs a block size, and the bytes of each data drive" {
