@@ -76,6 +76,51 @@ test "only a data drive has rows to ask for, and it has them even if it has fail
   expect mirror.serve_round().replies.map(reply => reply.bytes.utf8_lossy()) == ["dddd"]
 }
 
+// Each of the package's calls that's given a drive's number.
+type DriveCall =
+  | rows
+  | publish
+  | separate_groups
+  | rows_behind
+  | fail_drive
+  | restore_drive
+  | sources
+  | request
+  | can_recover
+  | compare
+
+test "a call refuses any number that isn't the right kind of drive, and never crashes" {
+  layout = each(Layout.simplex(1), Layout.simplex(3), Layout.grid(12, 4))
+  var mirror = Mirror.new(layout, 1, List.filled(layout.data_drives, List.filled(1, u8(7))))
+  call = each(DriveCall.all)
+  for drive in List.filled_by(68, at => at - 2) + [Int.min_value(), Int.max_value()] {
+    block = Block { drive, row: 0 }
+    refusal = reason(() => match call {
+      :rows => _ = mirror.rows(drive)
+      :publish => mirror.publish(drive, 0, "x")
+      :separate_groups => _ = layout.separate_groups(drive)
+      :rows_behind => _ = mirror.rows_behind(drive)
+      :fail_drive => mirror.fail_drive(drive)
+      :restore_drive => mirror.restore_drive(drive)
+      :sources => _ = layout.sources(drive)
+      :request => _ = mirror.request(block)
+      :can_recover => _ = mirror.can_recover(block)
+      :compare => _ = mirror.compare([:request(block)])
+    })
+
+    (count, expected) = match call {
+      :rows | :publish | :separate_groups =>
+        (layout.data_drives, "drive {drive} isn't a data drive")
+      :rows_behind | :fail_drive | :restore_drive | :sources =>
+        (layout.drives(), "there's no drive {drive}")
+      :request | :can_recover | :compare =>
+        (layout.data_drives, "there's no block of data at row 0 of drive {drive}")
+    }
+
+    expect refusal == if 0 <= drive < count { none } else { some(expected) }
+  }
+}
+
 test "a mirror needs a block size, and the bytes of each data drive" {
   expect Mirror.new(Layout.simplex(1), each(0, -1), [[1]]) fails :bad_block_size(_)
   expect Mirror.new(Layout.simplex(2), 8, [[1]]) fails :wrong_data_drive_count(1)
