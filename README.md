@@ -50,6 +50,7 @@ planned       4         0        1.3     2        2            4
 | `Layout.grid(width, height)` | Adds a parity drive for each line of a grid of data drives. Each block has 3 separate groups. |
 | `Layout.custom(k, parities)` | Adds a drive for each list of data drives to XOR. |
 | `layout.separate_groups(drive)` | Lists a data drive's separate groups. |
+| `layout.sources(drive)` | Lists the data drives whose XOR a drive stores. |
 | `Mirror.new(layout, block_size, data)` | Stores the data and its parity. The drives may differ in length. |
 | `request(block)` | Queues a request, and returns the ticket that its reply will have. |
 | `request(block, :urgent)` | Does the same, for a request that goes ahead of the ordinary ones. |
@@ -57,9 +58,13 @@ planned       4         0        1.3     2        2            4
 | `serve_round()` | Runs a round, and returns its `reads`, its `replies` and the rows that `caught_up`. |
 | `has_work()`, `waiting()` | Say whether a round would serve a request or catch up a row, and how many requests are unanswered. |
 | `fail_drive(n)`, `restore_drive(n)` | Take a drive out of use, and put it back. |
+| `rows(n)` | Says how many blocks a data drive has, even if it has failed. It refuses any other number, as `publish` does. |
 | `rows_behind(n)` | Says how many different rows a drive has missed. |
 | `can_recover(block)` | Says whether any XOR of the working drives gives the block. |
 | `compare(events)` | Plays requests, publishes, failures and rounds on this layout and on two deals of plain copies with as many drives. Returns the waits of all three, and the two deals. |
+
+Each of a mirror's calls refuses a wrong drive with a `MirrorError`, and so do `separate_groups` and
+`sources`.
 
 A layout has at most 64 drives, because a set of drives is one machine word. For more, use several
 mirrors.
@@ -273,6 +278,7 @@ published, or has failed. The claims are in src/mirror.stet and proved.stet, and
 
 **Replies**
 - A request is accepted exactly if its block is stored, and it gets a new ticket.
+- `rows` counts the blocks that a data drive stores, and refuses any other number. It can't panic.
 - A reply has the block that its ticket asked for, with exactly the bytes last stored or published
   there, whichever drives missed a publish, and the number of rounds that it waited.
 - A request waits until it gets one reply, and never gets another.
@@ -320,9 +326,9 @@ published, or has failed. The claims are in src/mirror.stet and proved.stet, and
 ### Where the proofs stop
 - Nothing limits how many drives a group takes, even one for the oldest request. So it isn't proved
   how many requests a round serves, or that urgency shortens a wait. It can lengthen one.
-- Of a mirror's calls, only `serve_round` and `compare` are proved not to panic. The rules for the
-  others, such as `request` and `publish`, hold whenever they return. Running out of memory isn't
-  covered.
+- Of a mirror's calls, only `serve_round`, `compare` and `rows` are proved not to panic. The rules
+  for the others, such as `request` and `publish`, hold whenever they return. Running out of memory
+  isn't covered.
 - The rules for reads are about calls of `Drives.read`, the only function that gives out a drive's
   bytes. No claim would notice a second way to get them. So src/mirror.tests spoils every piece that
   a round didn't read, and the drives that miss a publish, and expects the same results.

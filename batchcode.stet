@@ -12,6 +12,7 @@ import ./src/drive_set
 import ./src/event
 import ./src/layout
 import ./src/mirror
+import ./src/mirror_error
 import ./src/plan
 import ./src/reply
 import ./src/waits
@@ -21,7 +22,7 @@ pub type Layout = layout.Layout
 pub type LayoutError = layout.LayoutError
 
 pub type Mirror = mirror.Mirror
-pub type MirrorError = mirror.MirrorError
+pub type MirrorError = mirror_error.MirrorError
 pub type Block = demand.Block
 pub type Urgency = demand.Urgency
 pub type Round = mirror.Round

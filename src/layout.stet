@@ -2,8 +2,9 @@
 //
 // Drives are numbered from 0, with the data drives first. Row r of each other drive is the XOR of
 // row r of some of the data drives.
-import ./drive_set { DriveSet, first_drives, is_below, max_drives, members, only }
+import ./drive_set { Drive, DriveSet, first_drives, is_below, max_drives, members, only }
 import ./groups { Groups }
+import ./mirror_error { MirrorError }
 
 pub type Layout { pub readonly data_drives: Size, internal readonly mixes: List<DriveSet> }
   where 1 <= data_drives <= mixes.size <= max_drives
@@ -110,19 +111,26 @@ internal spec fn Layout.includes(self, drive: Int, data_drive: Int) -> Bool {
   0 <= drive < @mixes.size and has_bit(@mixes[drive], data_drive)
 }
 
-// Returns the data drives whose XOR a drive stores.
-pub fn Layout.sources(self, drive: Int) -> List<Int> {
-  require 0 <= drive < @drives()
+internal fn Layout.check_drive(self, drive: Int) -> Drive fails MirrorError {
+  if not 0 <= drive < @drives() { fail :no_such_drive(drive) }
+  drive
+}
 
-  drive_set.to_list(@mixes[drive])
+internal fn Layout.check_data_drive(self, drive: Int) -> Drive fails MirrorError {
+  if not 0 <= drive < @data_drives { fail :not_a_data_drive(drive) }
+  drive
+}
+
+// Returns the data drives whose XOR a drive stores.
+pub fn Layout.sources(self, drive: Int) -> List<Int> fails MirrorError {
+  drive_set.to_list(@mixes[@check_drive(drive)])
 }
 
 // Returns groups of drives that each recover a data drive's blocks, and have no drive in common. If
 // the drives all work and are of one length, and nothing else is waiting, a round can serve one of
 // its blocks from each.
-pub fn Layout.separate_groups(self, data_drive: Int) -> List<List<Int>> {
-  require 0 <= data_drive < @data_drives
-
+pub fn Layout.separate_groups(self, data_drive: Int) -> List<List<Int>> fails MirrorError {
+  target = @check_data_drive(data_drive)
   var groups = Groups.new(self)
-  groups.separate(data_drive).map(drive_set.to_list)
+  groups.separate(target).map(drive_set.to_list)
 }

@@ -8,6 +8,7 @@ import ./drives { Drives, falls_in, is_block, overwritten }
 import ./event { Event, Lengths, has_failed_after, rows_after_publish, sizes_fit }
 import ./fetched { Fetched, can_rebuild, can_repair }
 import ./layout { Layout }
+import ./mirror_error { MirrorError }
 import ./plan { Pick, Read, reads_each_drive_once, reads_group }
 import ./recovery
 import ./reply { Reply, answers_each_once, has_ticket }
@@ -61,29 +62,6 @@ pub type Mirror {
     }
   }
 
-pub type MirrorError =
-  | bad_block_size(Int)
-  | wrong_data_drive_count(Int)
-  | no_such_block(Block)
-  | no_such_drive(Int)
-  | not_a_data_drive(Int)
-  | drive_has_failed(Int)
-  | bad_position(Int)
-
-MirrorError is Shown {
-  fn text(self) -> Text {
-    match self {
-      :bad_block_size(size) => "a block size has to be at least 1, and not {size}"
-      :wrong_data_drive_count(count) => "the layout doesn't have {count} data drives"
-      :no_such_block(block) => "there's no block of data at row {block.row} of drive {block.drive}"
-      :no_such_drive(drive) => "there's no drive {drive}"
-      :not_a_data_drive(drive) => "drive {drive} isn't a data drive"
-      :drive_has_failed(drive) => "drive {drive} has failed"
-      :bad_position(position) => "position {position} isn't between 0 and the drive's length"
-    }
-  }
-}
-
 // What one round read, served and caught up. The first round's number is 1.
 pub data Round {
   number: Int,
@@ -114,11 +92,18 @@ pub fn Mirror.new(layout: Layout, block_size: Int, take data: List<List<u8>>) ->
   Mirror { layout, drives, row_counts, scheduler: Scheduler.new(layout, row_counts) }
 }
 
-// Returns how many blocks a data drive has.
-pub fn Mirror.rows(self, data_drive: Int) -> Size {
-  require 0 <= data_drive < @layout.data_drives
+// Returns how many blocks a data drive has, even if it has failed.
+pub fn Mirror.rows(self, data_drive: Int) -> Size fails MirrorError {
+  claim succeeds == (0 <= data_drive < @layout.data_drives)
+  claim if succeeds {
+    every row: Int {
+      @has_block(Block { drive: data_drive, row }) == (0 <= row < result)
+    }
+  }
 
-  @row_counts[data_drive]
+  claim never panics
+
+  @row_counts[@layout.check_data_drive(data_drive)]
 }
 
 // Asks for a block, and returns the ticket that its reply will have. Tickets count up from 0.
@@ -185,7 +170,7 @@ pub fn Mirror.rows_behind(self, drive: Int) -> Size fails MirrorError {
   claim succeeds == (0 <= drive < @layout.drives())
   claim if succeeds { (result > 0) == @is_behind(drive) }
 
-  @scheduler.lag.rows_behind(@check_drive(drive))
+  @scheduler.lag.rows_behind(@layout.check_drive(drive))
 }
 
 // Runs one round, in which each working drive reads at most one piece. It serves the oldest request
@@ -412,7 +397,7 @@ pub fn Mirror.fail_drive(edit self, drive: Int) fails MirrorError {
     @has_failed(each) == ((old self).has_failed(each) or (succeeds and each == drive))
   }
 
-  @scheduler.fail_drive(@check_drive(drive))
+  @scheduler.fail_drive(@layout.check_drive(drive))
 }
 
 // Puts a drive back. If it has missed any rows, it has to catch up before it works again.
@@ -422,7 +407,7 @@ pub fn Mirror.restore_drive(edit self, drive: Int) fails MirrorError {
     @has_failed(each) == ((old self).has_failed(each) and not (succeeds and each == drive))
   }
 
-  @scheduler.restore_drive(@check_drive(drive))
+  @scheduler.restore_drive(@layout.check_drive(drive))
 }
 
 // Whether some XOR of the working drives gives the block.
@@ -483,8 +468,8 @@ fn Mirror.check_events(self, events: [Event]) -> List<Size> fails MirrorError {
         sizes[drive] = max(sizes[drive], end_of_publish(position, bytes.size))
         rows[drive] = sizes[drive].ceil_div(@drives.block_size)
       }
-      :fail_drive(drive) => failed |= only(@check_drive(drive))
-      :restore_drive(drive) => failed &= ~only(@check_drive(drive))
+      :fail_drive(drive) => failed |= only(@layout.check_drive(drive))
+      :restore_drive(drive) => failed &= ~only(@layout.check_drive(drive))
       :serve_round => {}
     }
   }
@@ -498,11 +483,6 @@ inline fn end_of_publish(position: Int, count: Size) -> Size { position + count 
 fn check_block(rows: [Size], block: Block) fails MirrorError {
   is_stored = 0 <= block.drive < rows.size and 0 <= block.row < rows[block.drive]
   if not is_stored { fail :no_such_block(block) }
-}
-
-fn Mirror.check_drive(self, drive: Int) -> Drive fails MirrorError {
-  if not 0 <= drive < @layout.drives() { fail :no_such_drive(drive) }
-  drive
 }
 
 // There's an item of sizes for each data drive, which says how many bytes it has.
