@@ -285,6 +285,9 @@ pub fn Mirror.serve_round(edit self) -> Round {
   var reads = @scheduler.plan.reads()
   spec planned = @scheduler
   spec request_reads = reads
+
+  // An importer's release gives up on a long search, so this step keeps the next one short.
+  prove reads.is_empty() or reads[0].is_for(@scheduler.plan.picks)
   prove (old self).can_serve_any() or reads.is_empty()
   prove scheduler.are_stored(@scheduler.plan.picks, @row_counts)
   repairs = @scheduler.end_round(edit reads)
