@@ -101,7 +101,8 @@ proof fn change_byte(data: [List<u8>], drive: Drive, bytes: List<u8>, mix: Drive
     unchanged_below(data, drive, bytes, others, at, max_drives)
     one_drive_apart(data, mix, drive, at)
     one_drive_apart(changed, mix, drive, at)
-    prove changed[drive] == bytes
+
+    // The XOR for the other drives is the same before and after, so only this one's change is left.
     cancel_out(mixed_byte(data, others, at), byte_at(data[drive], at), byte_at(bytes, at))
   }
 }

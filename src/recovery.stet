@@ -343,8 +343,6 @@ proof fn one_below(mixes: [DriveSet], drive: Drive, end: Int) {
 proof fn one_from(mixes: [DriveSet], drive: Drive, other: Int) {
   require drive < mixes.size
   claim mix_from(mixes, u64(1) << drive, other) == if other == drive { mixes[drive] } else { 0 }
-
-  prove has_bit(u64(1) << drive, other) == (drive == other)
 }
 
 proof fn xor_below(mixes: [DriveSet], a: DriveSet, b: DriveSet, end: Int) {

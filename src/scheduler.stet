@@ -363,12 +363,10 @@ fn Scheduler.serve_both_kinds(edit self, oldest: Block, before: ProofOnly<Backlo
   }
 
   spec start = self
-  prove @serves_oldest_urgent(before) by { unfold @serves_oldest_urgent(before) }
 
   // If the other urgent requests went first, they might leave the oldest only a large group.
   is_oldest_next = @backlog.wants(oldest)
   @serve_block(oldest, before)
-  prove not @backlog.is_wanted(oldest) and @backlog.size < before.size
   prove @has_only_served_those_ahead(before)
 
   @serve_urgent(before)

@@ -64,9 +64,7 @@ spec fn Scheduler.has_only_served_those_ahead(self, before: Backlog) -> Bool {
 
 proof fn picks_went_ahead(before: Backlog, now: Scheduler) {
   require are_moved(before, now.plan.picks, now.backlog), now.has_only_served_those_ahead(before)
-  claim every pick in now.plan.picks { before.goes_ahead(pick.block, now.recoverable) } by {
-    prove before.is_wanted(pick.block) and not now.backlog.is_wanted(pick.block)
-  }
+  claim every pick in now.plan.picks { before.goes_ahead(pick.block, now.recoverable) }
 }
 
 // The urgent blocks that were left halfway through a round were left by the picks made till then.
@@ -81,7 +79,6 @@ proof fn urgent_went_first(before: Backlog, halfway: Scheduler, after: Scheduler
   prove every block: Block {
     if after.backlog.urgent.is_wanted(block) { halfway.is_shut_out(block) }
   } by {
-    prove halfway.is_done_in(:urgent, block)
     unservable_is_shut_out(halfway, block)
   }
 
@@ -121,7 +118,7 @@ proof fn earlier_picks_went_first(before: Backlog, halfway: Scheduler, after: Sc
   require after.plan.keeps_picks_of(halfway.plan), halfway.plan.working == after.working
   require halfway.groups.layout.mixes == after.groups.layout.mixes,
     halfway.backlog.rows == after.backlog.rows
-  claim after.puts_urgent_first(before) by { unfold after.puts_urgent_first(before) }
+  claim after.puts_urgent_first(before)
 }
 
 proof fn oldest_urgent_stays_served(before: Backlog, start: Scheduler, after: Scheduler) {
@@ -133,10 +130,7 @@ proof fn oldest_urgent_stays_served(before: Backlog, start: Scheduler, after: Sc
   require start.working == after.working, start.recoverable == after.recoverable
   require start.groups.layout.mixes == after.groups.layout.mixes,
     start.backlog.rows == after.backlog.rows
-  claim after.serves_oldest_urgent(before) by {
-    unfold start.serves_oldest_urgent(before)
-    unfold after.serves_oldest_urgent(before)
-  }
+  claim after.serves_oldest_urgent(before)
 }
 
 proof fn one_more_moved(before: Backlog, picks: [Pick], now: Backlog, pick: Pick, after: Backlog) {
