@@ -306,7 +306,8 @@ pub fn Mirror.serve_round(edit self) -> Round {
     @drives.has_row(read.row) and not (old self).has_missed(read.drive, read.row)
   }
 
-  prove every read in reads { @drives.can_read(read.drive, read.row) }
+  // This lemma is for an importer's release too.
+  proof stored_rows_can_be_read(@drives, reads)
   prove every repair in repairs {
     repair.drive >= @layout.data_drives and @drives.has_row(repair.row)
   }

@@ -1,4 +1,4 @@
-// Why the scheduler's rule for urgent blocks holds of a mirror's tickets and replies.
+// Why what the scheduler plans holds of a mirror's tickets, replies and reads.
 part of mirror
 
 proof fn urgent_only_wait_for_those_ahead(before: Mirror, planned: Scheduler, replies: [Reply]) {
@@ -75,4 +75,12 @@ proof fn oldest_urgent_only_waits_for_oldest(before: Mirror, planned: Scheduler,
       }
     }
   }
+}
+
+proof fn stored_rows_can_be_read(drives: Drives, reads: [Read]) {
+  require every read in reads {
+    drives.has_row(read.row) and drives.is_right_in(read.drive, read.row)
+  }
+
+  claim every read in reads { drives.can_read(read.drive, read.row) }
 }
