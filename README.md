@@ -188,9 +188,9 @@ request waiting.
 - If none is urgent or all are, `simplex(4)` serves all of 8 requests for a mix of drives in 97% of
   orders, and never fewer than 6. That's for different rows, on drives of one length. If just some
   are urgent, it serves all 8 less often.
-- If the drives are of one length, and every request is for a different block of one of them, a
-  round serves as many as `separate_groups` lists. On a custom layout whose drives differ in length,
-  it may now and then serve fewer.
+- If the drives are of one length, a rush for one of them gets as many blocks a round as
+  `separate_groups` lists. On a custom layout whose drives differ in length, it may now and then get
+  fewer.
 
 ## Parity or copies?
 A comparison fills the spare drives in three ways, and has an outcome for each.

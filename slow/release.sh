@@ -46,7 +46,8 @@ release first_example
 release other_examples
 
 # A call that's added to the package has to be added to this caller too.
-calls=$(sed -En 's/^pub (inline )?fn (Layout|Mirror|Reply|Comparison|Outcome|Waits)\.([a-z_]+).*/\3/p' src/*.stet)
+types='Layout|Mirror|Reply|Comparison|Outcome|Waits'
+calls=$(sed -En "s/^pub (inline )?fn ($types)\.([a-z_]+).*/\3/p" src/*.stet)
 for call in $calls; do
   grep -q "\.$call(" slow/every_call.stet || { echo "every_call.stet lacks $call"; exit 1; }
 done
