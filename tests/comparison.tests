@@ -1,24 +1,13 @@
-import batchcode { Block, Event, Layout, Mirror, MirrorError, Outcome, Round }
+import batchcode { Block, Event, Layout, Mirror, Outcome, Round }
 import random { Rng }
 import /src/samples
+import ./helpers { blank_mirror, even_mirror, expect_outcome, refusal, rush_for }
 import ./plain_deals
 
-const rows = 24
-
-fn mirror_for(layout: Layout) -> Mirror {
-  mirror_with(layout, List.filled(layout.data_drives, rows))
-}
-
-fn mirror_with(layout: Layout, lengths: [Int]) -> Mirror {
-  Mirror.new(layout, 1, lengths.map(length => List.filled(length, u8(0))))
-}
-
-fn every_block_of(drive: Int) -> List<Event> {
-  List.filled_by(rows, row => Event.request(Block { drive, row }))
-}
+const row_count = 24
 
 test "on seven drives, a popular drive gets four reads a round from parity and three from copies" {
-  result = mirror_for(Layout.simplex(3)).compare(every_block_of(each(0..3)))
+  result = even_mirror(Layout.simplex(3), row_count).compare(rush_for(each(0..3), row_count))
   expect result.parity.rounds == 6 and result.copies.rounds == 8
   expect result.table() == """
              served  unserved  mean wait  99th  longest  drive reads
@@ -30,14 +19,14 @@ test "on seven drives, a popular drive gets four reads a round from parity and t
 }
 
 test "a comparison that's long enough for threads keeps its lines apart" {
-  day = every_block_of(0) + List.filled(8, Event.serve_round)
-  result = mirror_for(Layout.simplex(3)).compare(day.repeat(400))
+  day = rush_for(0, row_count) + List.filled(8, Event.serve_round)
+  result = even_mirror(Layout.simplex(3), row_count).compare(day.repeat(400))
   expect result.parity.waits.mean() == 3.5 and result.parity.reads == 42 * 400
   expect result.copies.waits.mean() == 4.5 and result.copies.reads == 24 * 400
 
   // With six spare drives, the plan differs from the even deal.
-  wider = mirror_for(Layout.custom(3, [[0, 1], [1, 2], [1, 2], [1, 2], [1, 2], [1, 2]]))
-  lines = wider.compare((every_block_of(0) + List.filled(12, Event.serve_round)).repeat(400))
+  wider = even_mirror(Layout.custom(3, [[0, 1], [1, 2], [1, 2], [1, 2], [1, 2], [1, 2]]), row_count)
+  lines = wider.compare((rush_for(0, row_count) + List.filled(12, Event.serve_round)).repeat(400))
   expect lines.parity.waits.longest() == 12 and lines.copies.waits.longest() == 8
   expect lines.planned.waits.longest() == 5
 }
@@ -45,27 +34,31 @@ test "a comparison that's long enough for threads keeps its lines apart" {
 test "requests that can't be recovered are counted apart" {
   // The copies of drive 1 are on drives 1 and 4.
   failures = [Event.fail_drive(1), :fail_drive(4)]
-  result = mirror_for(Layout.simplex(3)).compare(failures + every_block_of(0) + every_block_of(1))
+  events = failures + rush_for(0, row_count) + rush_for(1, row_count)
+  result = even_mirror(Layout.simplex(3), row_count).compare(events)
   expect result.parity.unserved == 0 and result.parity.waits.served() == 48
   expect result.copies.unserved == 24 and result.copies.waits.served() == 24
   expect result.planned.unserved == 24 and result.planned.waits.served() == 24
 }
 
 test "with nothing served, there are no waits to report" {
-  result = mirror_for(Layout.simplex(1)).compare([:fail_drive(0)] + every_block_of(0))
+  result =
+    even_mirror(Layout.simplex(1), row_count).compare([:fail_drive(0)] + rush_for(0, row_count))
   expect result.table().lines()[1].words().list() == ["parity", "0", "24", "-", "-", "-", "0"]
 }
 
 test "an event that names a missing block or drive is refused" {
-  mirror = mirror_for(Layout.simplex(2))
-  expect mirror.compare([:request(Block { drive: 0, row: rows })]) fails :no_such_block(_)
-  expect mirror.compare([:urgent_request(Block { drive: 0, row: rows })]) fails :no_such_block(_)
+  mirror = even_mirror(Layout.simplex(2), row_count)
+  expect mirror.compare([:request(Block { drive: 0, row: row_count })]) fails :no_such_block(_)
+  expect mirror.compare([:urgent_request(Block { drive: 0, row: row_count })]) fails :no_such_block(
+    _
+  )
   expect mirror.compare([:fail_drive(3)]) fails :no_such_drive(3)
   expect mirror.compare([:restore_drive(-1)]) fails :no_such_drive(-1)
 }
 
 test "with no spare drives, there's nothing to deal" {
-  result = mirror_for(Layout.custom(each(1, 2, 64), [])).compare(every_block_of(0))
+  result = even_mirror(Layout.custom(each(1, 2, 64), []), row_count).compare(rush_for(0, row_count))
   expect result.copies_deal == [] and result.planned_deal == []
 }
 
@@ -86,24 +79,17 @@ fn play(edit mirror: Mirror, events: [Event]) -> List<Round> {
   rounds
 }
 
-fn expect_outcome(take mirror: Mirror, events: [Event], outcome: Outcome) {
+fn expect_real_outcome(take mirror: Mirror, events: [Event], outcome: Outcome) {
   var rounds = play(edit mirror, events)
   while mirror.has_work() { rounds.push(mirror.serve_round()) }
-  waits = rounds.flat_map(round => round.replies.map(reply => reply.waited)).sorted()
-  expect outcome.waits.served() == waits.size and outcome.unserved == mirror.waiting()
-  expect outcome.rounds == rounds.size and outcome.reads == rounds.sum(round => round.reads.size)
-  expect outcome.waits.longest() == waits.max()
-  if outcome.waits.mean() is some(mean) { expect mean == F64(waits.sum()) / F64(waits.size) }
-  for percent in 1..=100 {
-    expect outcome.waits.percentile(percent) == waits.get((waits.size * percent).ceil_div(100) - 1)
-  }
+  expect_outcome(outcome, rounds, unserved: mirror.waiting())
 }
 
 test "the waits are those of real mirrors, one with parity and one for each deal" (seed: u32) {
   expect_real_waits(seed, event_count: 150)
 }
 
-test "so are the waits of a comparison that's long enough for threads" {
+test "a comparison that's long enough for threads has the waits of real mirrors" {
   set_time_limit(120s)
   expect_real_waits(u32(each(0..8)), event_count: 10_000)
 }
@@ -111,15 +97,16 @@ test "so are the waits of a comparison that's long enough for threads" {
 fn expect_real_waits(seed: u32, event_count: Int) {
   var rng = random.new(seed)
   layout = samples.random_layout(edit rng)
-  full = List.filled(layout.data_drives, rows)
-  uneven = full.map(_ => if rng.chance(0.3) { 0 } else { 1 + rng.below(rows) })
+  full = List.filled(layout.data_drives, row_count)
+  uneven = full.map(_ => if rng.chance(0.3) { 0 } else { 1 + rng.below(row_count) })
   for (lengths, publish_rate, urgent_rate) in [
     (full, 0.0, 0.0),
     (uneven, 0.0, 0.0),
     (uneven, 0.05, 0.0),
     (uneven, 0.05, 0.3),
   ] {
-    var real = mirror_with(layout, lengths)
+    fresh = blank_mirror(layout, lengths, block_size: 1)
+    var real = copy fresh
     var events = List.filled_by(event_count, _ => {
       if rng.chance(publish_rate) {
         accepted_publish(edit real, edit rng)
@@ -130,18 +117,18 @@ fn expect_real_waits(seed: u32, event_count: Int) {
 
     samples.make_urgent(edit events, urgent_rate, edit rng)
     last_lengths = List.filled_by(layout.data_drives, drive => Int(real.rows(drive)))
-    result = mirror_with(layout, lengths).compare(events)
+    result = fresh.compare(events)
     spares = layout.drives() - layout.data_drives
     expect result.copies_deal == plain_deals.copies(last_lengths, events, spares)
     expect result.planned_deal == plain_deals.planned(last_lengths, events, spares)
 
-    expect_outcome(mirror_with(layout, lengths), events, result.parity)
+    expect_real_outcome(fresh, events, result.parity)
     for (deal, outcome) in [
       (result.copies_deal, result.copies),
       (result.planned_deal, result.planned),
     ] {
       copies = Layout.custom(layout.data_drives, deal.map(drive => [drive]))
-      expect_outcome(mirror_with(copies, lengths), events, outcome)
+      expect_real_outcome(blank_mirror(copies, lengths, block_size: 1), events, outcome)
     }
   }
 }
@@ -149,7 +136,8 @@ fn expect_real_waits(seed: u32, event_count: Int) {
 test "if every request is urgent, the rounds and the comparison are as if none were" (seed: u32) {
   var rng = random.new(seed)
   layout = samples.random_layout(edit rng)
-  fresh = mirror_with(layout, List.filled_by(layout.data_drives, _ => 1 + rng.below(rows)))
+  lengths = List.filled_by(layout.data_drives, _ => 1 + rng.below(row_count))
+  fresh = blank_mirror(layout, lengths, block_size: 1)
   var real = copy fresh
   events = List.filled_by(300, _ => {
     if rng.chance(0.05) {
@@ -190,12 +178,6 @@ fn accepted_publish(edit mirror: Mirror, edit rng: Rng) -> Event {
   }
 
   event
-}
-
-// Returns why a call was refused, if it was.
-fn refusal(call: fn() fails MirrorError) -> MirrorError? {
-  call() catch e { return e }
-  none
 }
 
 test "a comparison is refused just when a real mirror refuses an event, and for its reason" (

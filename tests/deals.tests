@@ -1,14 +1,9 @@
 // Which data drives a comparison copies, and the mean waits that come of it.
-import batchcode { Block, Comparison, Event, Layout, Mirror }
+import batchcode { Comparison, Event, Layout, Mirror }
+import ./helpers { blank_mirror, rush_for }
 
-// The lengths are in blocks.
-fn compare(layout: Layout, lengths: [Int], events: [Event]) -> Comparison {
-  Mirror.new(layout, 4, lengths.map(length => List.filled(4 * length, u8(0)))).compare(events)
-}
-
-// Asks for a drive's first few rows.
-fn ask(drive: Int, rows: Int) -> List<Event> {
-  List.filled_by(rows, row => Event.request(Block { drive, row }))
+fn compare(layout: Layout, row_counts: [Int], events: [Event]) -> Comparison {
+  blank_mirror(layout, row_counts).compare(events)
 }
 
 fn expect_all_served(result: Comparison, means: [F64]) {
@@ -18,7 +13,7 @@ fn expect_all_served(result: Comparison, means: [F64]) {
 }
 
 test "a plan copies each drive once, and gives the rest to the popular one" {
-  result = compare(Layout.simplex(4), [8, 8, 8, 8], ask(0, rows: 8))
+  result = compare(Layout.simplex(4), [8, 8, 8, 8], rush_for(0, row_count: 8))
   expect result.copies_deal == [0, 1, 2, 3, 0, 1, 2, 3, 0, 1, 2]
   expect result.planned_deal == [0, 1, 2, 3, 0, 0, 0, 0, 0, 0, 0]
   expect_all_served(result, [1.0, 1.5, 1.0])
@@ -26,7 +21,7 @@ test "a plan copies each drive once, and gives the rest to the popular one" {
 }
 
 test "a plan follows the demand per drive that holds the data" {
-  events = ask(0, rows: 2) + ask(1, rows: 9) + ask(2, rows: 6)
+  events = rush_for(0, row_count: 2) + rush_for(1, row_count: 9) + rush_for(2, row_count: 6)
   result = compare(Layout.simplex(4), [9, 9, 9, 9], events)
   expect result.copies_deal == [1, 2, 0, 3, 1, 2, 0, 3, 1, 2, 0]
   expect result.planned_deal == [1, 2, 0, 3, 1, 1, 2, 1, 2, 1, 1]
@@ -36,11 +31,12 @@ test "a plan follows the demand per drive that holds the data" {
 test "equal shares go to the lower drive, even if the other is in more demand" {
   // The last spare drive finds shares of 2 / 2 and 3 / 3.
   layout = Layout.custom(2, List.filled(4, [0, 1]))
-  expect compare(layout, [3, 3], ask(0, rows: 2) + ask(1, rows: 3)).planned_deal == [1, 0, 1, 0]
+  expect compare(layout, [3, 3], rush_for(0, row_count: 2) + rush_for(1, row_count: 3)).planned_deal
+    == [1, 0, 1, 0]
 }
 
 test "with too few spare drives for all, a plan may leave a drive without a copy" {
-  events = [Event.fail_drive(1)] + ask(0, rows: 6) + ask(1, rows: 1)
+  events = [Event.fail_drive(1)] + rush_for(0, row_count: 6) + rush_for(1, row_count: 1)
   result = compare(Layout.grid(3, 2), List.filled(6, 6), events)
   expect result.copies_deal == [0, 1, 2, 3, 4] and result.planned_deal == [0, 0, 0, 0, 0]
   expect result.parity.waits.mean() == 12.0 / 7.0 and result.parity.unserved == 0
@@ -51,11 +47,12 @@ test "with too few spare drives for all, a plan may leave a drive without a copy
 
 test "with just enough spare drives for those that aren't empty, a plan copies each" {
   layout = Layout.custom(3, [[0, 1], [1, 2]])
-  expect compare(layout, [1, 0, 9], ask(2, rows: 9)).planned_deal == [2, 0]
+  expect compare(layout, [1, 0, 9], rush_for(2, row_count: 9)).planned_deal == [2, 0]
 }
 
 test "no plan helps if the favorite keeps changing" {
-  events = [0, 0, 1, 1, 2, 2, 3, 3].flat_map(drive => ask(drive, rows: 8) + [Event.serve_round])
+  events =
+    [0, 0, 1, 1, 2, 2, 3, 3].flat_map(drive => rush_for(drive, row_count: 8) + [Event.serve_round])
   result = compare(Layout.simplex(4), [8, 8, 8, 8], events)
   expect result.copies_deal == [0, 1, 2, 3, 0, 1, 2, 3, 0, 1, 2]
   expect result.planned_deal == result.copies_deal
@@ -63,8 +60,8 @@ test "no plan helps if the favorite keeps changing" {
 }
 
 test "even copies beat a plan when the rush is for the drives with the least demand overall" {
-  steady = (ask(0, rows: 3) + [Event.serve_round]).repeat(100)
-  rush = [1, 2, 3].flat_map(drive => ask(drive, rows: 24))
+  steady = (rush_for(0, row_count: 3) + [Event.serve_round]).repeat(100)
+  rush = [1, 2, 3].flat_map(drive => rush_for(drive, row_count: 24))
   result = compare(Layout.simplex(4), [24, 24, 24, 24], steady + rush)
   expect result.planned_deal == [0, 1, 2, 3, 0, 0, 0, 0, 0, 0, 0]
   expect result.copies.waits.longest() == 8 and result.planned.waits.longest() == 12
@@ -73,27 +70,32 @@ test "even copies beat a plan when the rush is for the drives with the least dem
 }
 
 test "an empty drive gets no copy" {
-  result = compare(Layout.simplex(3), [10, 0, 0], ask(0, rows: 10))
+  result = compare(Layout.simplex(3), [10, 0, 0], rush_for(0, row_count: 10))
   expect result.copies_deal == [0, 0, 0, 0] and result.planned_deal == [0, 0, 0, 0]
   expect_all_served(result, [1.8, 1.5, 1.5])
 }
 
 test "repeats of a block count once between two rounds" {
-  result = compare(Layout.simplex(2), [4, 4], ask(0, rows: 1).repeat(5) + ask(1, rows: 2))
+  result = compare(
+    Layout.simplex(2),
+    [4, 4],
+    rush_for(0, row_count: 1).repeat(5) + rush_for(1, row_count: 2),
+  )
   expect result.copies_deal == [1] and result.planned_deal == [1]
   expect_all_served(result, [8.0 / 7.0, 1.0, 1.0])
 }
 
 test "a block counts again after a round" {
-  events = (ask(0, rows: 2) + [Event.serve_round]).repeat(3) + ask(1, rows: 3)
+  events = (rush_for(0, row_count: 2) + [Event.serve_round]).repeat(3) + rush_for(1, row_count: 3)
   result = compare(Layout.simplex(2), [4, 4], events)
   expect result.copies_deal == [0] and result.planned_deal == [0]
   expect_all_served(result, [10.0 / 9.0, 12.0 / 9.0, 12.0 / 9.0])
 }
 
 test "failing or restoring a drive doesn't make a block count again" {
-  repeats = (ask(0, rows: 1) + [each(Event.fail_drive(0), Event.restore_drive(0))]).repeat(3)
-  expect compare(Layout.simplex(2), [4, 4], repeats + ask(1, rows: 2)).copies_deal == [1]
+  repeats =
+    (rush_for(0, row_count: 1) + [each(Event.fail_drive(0), Event.restore_drive(0))]).repeat(3)
+  expect compare(Layout.simplex(2), [4, 4], repeats + rush_for(1, row_count: 2)).copies_deal == [1]
 }
 
 test "with no events, every tie goes to the lower drive that isn't empty" {

@@ -1,7 +1,8 @@
 // These see only what a user of the package would.
-import batchcode { Block, Layout, Mirror, MirrorError, Reply }
+import batchcode { Block, Layout, Mirror, Reply }
+import ./helpers { ask, groups, refusal, text_mirror, texts }
 
-fn small_mirror() -> Mirror {
+fn mirror_with_an_empty_drive() -> Mirror {
   data = ["release-day", "docs", ""].map(text => copy text.bytes)
   Mirror.new(Layout.simplex(3), 3, data)
 }
@@ -12,21 +13,21 @@ test "four blocks of one drive come back in one round, from separate groups" {
   for row in 0..4 { expect mirror.request(Block { drive: 0, row }) == row }
   round = mirror.serve_round()
   expect round.number == 1 and round.reads.size == 7
-  expect round.replies.map(reply => reply.bytes.utf8_lossy()) == ["rel", "eas", "e-d", "ay"]
-  expect round.replies.map(reply => reply.group()) == mirror.layout.separate_groups(0)
+  expect texts(round) == ["rel", "eas", "e-d", "ay"]
+  expect groups(round) == mirror.layout.separate_groups(0)
   expect round.replies.all(reply => reply.waited == 1)
 }
 
 test "a group leaves out the drives that have nothing in its row" {
-  var mirror = small_mirror()
-  for row in 0..4 { _ = mirror.request(Block { drive: 0, row }) }
+  var mirror = mirror_with_an_empty_drive()
+  ask(edit mirror, 0, [0, 1, 2, 3])
   round = mirror.serve_round()
-  expect round.replies.map(reply => reply.bytes.utf8_lossy()) == ["rel", "eas", "e-d", "ay"]
-  expect round.replies.map(reply => reply.group()) == [[0], [4], [3], [6]]
+  expect texts(round) == ["rel", "eas", "e-d", "ay"]
+  expect groups(round) == [[0], [4], [3], [6]]
 }
 
 test "a request waits for a drive to be restored if nothing can recover it" {
-  var mirror = small_mirror()
+  var mirror = mirror_with_an_empty_drive()
   block = Block { drive: 1, row: 1 }
   for drive in [1, 3, 5, 6] { mirror.fail_drive(drive) }
   _ = mirror.request(block)
@@ -40,7 +41,7 @@ test "a request waits for a drive to be restored if nothing can recover it" {
 }
 
 test "a block that isn't stored is refused, and takes no ticket" {
-  var mirror = small_mirror()
+  var mirror = mirror_with_an_empty_drive()
   (drive, row) = each((0, 4), (0, -1), (1, 2), (2, 0), (3, 0), (-1, 0), (0, Int.max_value()))
   block = Block { drive, row }
   expect mirror.request(block) fails :no_such_block(_)
@@ -49,31 +50,25 @@ test "a block that isn't stored is refused, and takes no ticket" {
 }
 
 test "a drive that doesn't exist is refused" {
-  var mirror = small_mirror()
+  var mirror = mirror_with_an_empty_drive()
   drive = each(-1, 7, 64)
   expect mirror.fail_drive(drive) fails :no_such_drive(_)
   expect mirror.restore_drive(drive) fails :no_such_drive(_)
 }
 
-// Returns what a user is told when a call is refused, if it is.
-fn reason(call: fn() fails MirrorError) -> Text? {
-  call() catch e { return "{e}" }
-  none
-}
-
 test "only a data drive has rows to ask for, and it has them even if it has failed" {
-  var mirror =
-    Mirror.new(Layout.simplex(2), 4, [copy "aaaabbbbccccdddd".bytes, copy "eeeeffff".bytes])
+  var mirror = text_mirror("aaaabbbbccccdddd", "eeeeffff")
   expect mirror.rows(0) == 4 and mirror.rows(1) == 2
   mirror.fail_drive(0)
   expect mirror.rows(0) == 4 and mirror.rows(1) == 2
 
   for drive in [2, 3, -1] {
-    expect reason(() => { _ = mirror.rows(drive) }) == "drive {drive} isn't a data drive"
+    reason = refusal(() => { _ = mirror.rows(drive) })
+    expect reason.map(e => "{e}") == "drive {drive} isn't a data drive"
   }
 
   _ = mirror.request(Block { drive: 0, row: 3 })
-  expect mirror.serve_round().replies.map(reply => reply.bytes.utf8_lossy()) == ["dddd"]
+  expect texts(mirror.serve_round()) == ["dddd"]
 }
 
 // Each of the package's calls that's given a drive's number.
@@ -95,7 +90,7 @@ test "a call refuses any number that isn't the right kind of drive, and never cr
   call = each(DriveCall.all)
   for drive in List.filled_by(68, at => at - 2) + [Int.min_value(), Int.max_value()] {
     block = Block { drive, row: 0 }
-    refusal = reason(() => match call {
+    reason = refusal(() => match call {
       :rows => _ = mirror.rows(drive)
       :publish => mirror.publish(drive, 0, "x")
       :separate_groups => _ = layout.separate_groups(drive)
@@ -117,7 +112,7 @@ test "a call refuses any number that isn't the right kind of drive, and never cr
         (layout.data_drives, "there's no block of data at row 0 of drive {drive}")
     }
 
-    expect refusal == if 0 <= drive < count { none } else { some(expected) }
+    expect reason.map(e => "{e}") == if 0 <= drive < count { none } else { some(expected) }
   }
 }
 
@@ -163,9 +158,7 @@ test "a reply that's kept has its bytes, whether or not the rounds around it are
 }
 
 // Drive 1 has only row 0, so from row 1 on, the parity on drive 2 has just drive 0's bytes.
-fn uneven_mirror() -> Mirror {
-  Mirror.new(Layout.simplex(2), 4, ["new release, out", "docs"].map(text => copy text.bytes))
-}
+fn uneven_mirror() -> Mirror { text_mirror("new release, out", "docs") }
 
 test "a failed drive isn't needed for the rows past its end" {
   var mirror = uneven_mirror()
@@ -182,6 +175,5 @@ test "a failed drive isn't needed for the rows past its end" {
 test "a busy drive isn't needed for the rows past its end" {
   var mirror = uneven_mirror()
   for (drive, row) in [(1, 0), (0, 1), (0, 2)] { _ = mirror.request(Block { drive, row }) }
-  texts = mirror.serve_round().replies.map(reply => reply.bytes.utf8_lossy())
-  expect texts == ["docs", "rele", "ase,"]
+  expect texts(mirror.serve_round()) == ["docs", "rele", "ase,"]
 }

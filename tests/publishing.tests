@@ -1,20 +1,10 @@
 // Publishing on a running mirror, and catching up afterward. Blocks are 4 bytes.
 import batchcode { Block, Comparison, Event, Layout, Mirror, Round }
-
-// The parity is on drive 2.
-fn mirror_of(first: Str, second: Str) -> Mirror {
-  Mirror.new(Layout.simplex(2), 4, [copy first.bytes, copy second.bytes])
-}
-
-fn ask(edit mirror: Mirror, drive: Int, row: Int) { _ = mirror.request(Block { drive, row }) }
+import ./helpers { ask, groups, rush_for, text_mirror, texts }
 
 fn behind(mirror: Mirror, drives: [Int]) -> List<Int> {
   drives.map(drive => Int(mirror.rows_behind(drive)))
 }
-
-fn texts(round: Round) -> List<Text> { round.replies.map(reply => reply.bytes.utf8_lossy()) }
-
-fn groups(round: Round) -> List<List<Int>> { round.replies.map(reply => reply.group()) }
 
 fn reads(round: Round) -> List<(Int, Int)> { round.reads.map(read => (Int(read.drive), read.row)) }
 
@@ -23,10 +13,10 @@ fn caught_up(round: Round) -> List<(Int, Int)> {
 }
 
 test "a publish overwrites and grows a drive, for requests that wait but not replies that are held" {
-  var mirror = mirror_of("aaaabb", "cccc")
-  ask(edit mirror, 0, 0)
+  var mirror = text_mirror("aaaabb", "cccc")
+  ask(edit mirror, 0, [0])
   kept = mirror.serve_round()
-  ask(edit mirror, 0, 1)
+  ask(edit mirror, 0, [1])
   mirror.publish(0, 3, "XYZWVUT")
   expect mirror.rows(0) == 3
 
@@ -35,7 +25,7 @@ test "a publish overwrites and grows a drive, for requests that wait but not rep
   expect next.replies[0].ticket == 1 and next.replies[0].waited == 1
 
   mirror.fail_drive(0)
-  for row in [0, 2] { ask(edit mirror, 0, row) }
+  ask(edit mirror, 0, [0, 2])
   (first, second) = (mirror.serve_round(), mirror.serve_round())
   expect texts(first) == ["aaaX"] and groups(first) == [[1, 2]]
   expect texts(second) == ["UT"] and groups(second) == [[2]]
@@ -43,7 +33,7 @@ test "a publish overwrites and grows a drive, for requests that wait but not rep
 }
 
 test "a publish is refused with its reason, and changes nothing" {
-  var mirror = mirror_of("aaaabb", "cccc")
+  var mirror = text_mirror("aaaabb", "cccc")
   mirror.fail_drive(2)
   bytes = each("x", "")
   for position in [7, -1, Int.max_value(), Int.min_value()] {
@@ -58,13 +48,13 @@ test "a publish is refused with its reason, and changes nothing" {
   expect mirror.publish(0, each(0, 7), bytes) fails :drive_has_failed(0)
 
   mirror.restore_drive(0)
-  ask(edit mirror, 0, 0)
+  ask(edit mirror, 0, [0])
   expect texts(mirror.serve_round()) == ["aaaa"] and mirror.rows(0) == 2
   expect behind(mirror, [0, 1, 2]) == [0, 0, 0]
 }
 
 test "no bytes miss no row, but bytes that equal the old ones do" {
-  var mirror = mirror_of("aaaabb", "cccc")
+  var mirror = text_mirror("aaaabb", "cccc")
   mirror.fail_drive(2)
   mirror.publish(0, 6, "")
   expect mirror.rows_behind(2) == 0 and mirror.rows(0) == 2
@@ -74,16 +64,16 @@ test "no bytes miss no row, but bytes that equal the old ones do" {
 }
 
 test "a drive that grows into a row is needed there, by a request that already waits" {
-  var mirror = mirror_of("aaaabbbb", "cccc")
+  var mirror = text_mirror("aaaabbbb", "cccc")
   mirror.fail_drive(0)
-  ask(edit mirror, 0, 1)
+  ask(edit mirror, 0, [1])
   mirror.publish(1, 4, "dddd")
   round = mirror.serve_round()
   expect texts(round) == ["bbbb"] and groups(round) == [[1, 2]]
 }
 
 test "a drive that's restored while it's behind isn't read, even for a row that it has" {
-  var mirror = mirror_of("aaaabbbb", "ccccdddd")
+  var mirror = text_mirror("aaaabbbb", "ccccdddd")
   mirror.fail_drive(2)
   mirror.publish(0, 0, "X")
   mirror.fail_drive(0)
@@ -101,23 +91,23 @@ test "a block may be larger than any drive" {
   mirror.restore_drive(2)
   expect caught_up(mirror.serve_round()) == [(2, 0)]
   mirror.fail_drive(0)
-  ask(edit mirror, 0, 0)
+  ask(edit mirror, 0, [0])
   expect texts(mirror.serve_round()) == ["abc"]
 }
 
 test "a drive catches up from idle drives and fetched pieces, a row at a time" {
-  var mirror = mirror_of("aaaabbbbcccc", "ddddeeeeffff")
+  var mirror = text_mirror("aaaabbbbcccc", "ddddeeeeffff")
   mirror.fail_drive(2)
   mirror.publish(0, 3, "XY")
   mirror.publish(1, 4, "Z")
   expect mirror.rows_behind(2) == 2
 
   mirror.restore_drive(2)
-  ask(edit mirror, 0, 2)
+  ask(edit mirror, 0, [2])
   first = mirror.serve_round()
   expect reads(first) == [(0, 2)] and caught_up(first) == []
 
-  ask(edit mirror, 0, 0)
+  ask(edit mirror, 0, [0])
   second = mirror.serve_round()
   expect reads(second) == [(0, 0), (1, 0)] and texts(second) == ["aaaX"]
   expect caught_up(second) == [(2, 0)] and mirror.has_work()
@@ -127,18 +117,18 @@ test "a drive catches up from idle drives and fetched pieces, a row at a time" {
   expect not mirror.has_work()
 
   mirror.fail_drive(1)
-  ask(edit mirror, 1, 1)
+  ask(edit mirror, 1, [1])
   expect texts(mirror.serve_round()) == ["Zeee"]
 }
 
 test "there's no work while a missed row can't be made" {
-  var mirror = mirror_of("aaaabbbbcccc", "ddddeeeeffff")
+  var mirror = text_mirror("aaaabbbbcccc", "ddddeeeeffff")
   mirror.fail_drive(2)
   mirror.publish(0, 0, "X")
   mirror.fail_drive(0)
   mirror.restore_drive(2)
   for row in [0, 2] {
-    ask(edit mirror, 0, row)
+    ask(edit mirror, 0, [row])
     expect not mirror.can_recover(Block { drive: 0, row })
   }
 
@@ -151,12 +141,12 @@ test "there's no work while a missed row can't be made" {
 }
 
 test "a failed drive isn't needed to catch up a row past its end" {
-  var mirror = mirror_of("aaaa", "bbbb")
+  var mirror = text_mirror("aaaa", "bbbb")
   mirror.fail_drive(2)
   mirror.publish(0, 4, "cc")
   mirror.fail_drive(1)
   mirror.restore_drive(2)
-  ask(edit mirror, 1, 0)
+  ask(edit mirror, 1, [0])
   expect not mirror.can_recover(Block { drive: 1, row: 0 }) and mirror.has_work()
 
   (first, second) = (mirror.serve_round(), mirror.serve_round())
@@ -180,7 +170,7 @@ test "several drives catch up in one round, and miss publishes while they do" {
 }
 
 test "failing a drive again stops its catching up, and keeps its progress" {
-  var mirror = mirror_of("aaaabbbb", "ccccdddd")
+  var mirror = text_mirror("aaaabbbb", "ccccdddd")
   mirror.fail_drive(2)
   mirror.publish(0, 0, "AAAABBBB")
   mirror.restore_drive(2)
@@ -192,13 +182,13 @@ test "failing a drive again stops its catching up, and keeps its progress" {
 }
 
 test "a drive only tries its lowest missed row, even if a later one could be made" {
-  var mirror = mirror_of("aaaabbbb", "cccc")
+  var mirror = text_mirror("aaaabbbb", "cccc")
   mirror.fail_drive(2)
   mirror.publish(0, 0, "AAAABBBB")
   mirror.fail_drive(1)
   mirror.restore_drive(2)
   expect not mirror.has_work()
-  ask(edit mirror, 0, 1)
+  ask(edit mirror, 0, [1])
   expect caught_up(mirror.serve_round()) == [] and mirror.rows_behind(2) == 2
 }
 
@@ -213,12 +203,12 @@ test "a drive that has just caught up isn't read for another in the same round" 
 }
 
 test "a mirror with no idle drives puts off catching up for as long as that lasts" {
-  var mirror = mirror_of("aaaabbbb", "ccccdddd")
+  var mirror = text_mirror("aaaabbbb", "ccccdddd")
   mirror.fail_drive(2)
   mirror.publish(0, 0, "X")
   mirror.restore_drive(2)
   for _ in 0..100 {
-    for drive in [0, 1] { ask(edit mirror, drive, 1) }
+    for drive in [0, 1] { ask(edit mirror, drive, [1]) }
     expect texts(mirror.serve_round()) == ["bbbb", "dddd"] and mirror.rows_behind(2) == 1
   }
 
@@ -232,9 +222,9 @@ fn lines(result: Comparison) -> List<(Int, F64?, Int)> {
 }
 
 test "a comparison counts the reads for catching up, and copies the drive that's published" {
-  mirror = mirror_of("", "bbbb")
+  mirror = text_mirror("", "bbbb")
   release = Event.publish(0, 0, Frozen.of(copy "new release, out".bytes))
-  rush = List.filled_by(4, row => Event.request(Block { drive: 0, row }))
+  rush = rush_for(0, row_count: 4)
   result = mirror.compare([Event.fail_drive(2), release, :restore_drive(2)] + rush)
   expect result.copies_deal == [0] and result.planned_deal == [0]
   expect lines(result) == [(4, 2.5, 5), (4, 2.5, 4), (4, 2.5, 4)]
@@ -244,11 +234,11 @@ test "a comparison counts the reads for catching up, and copies the drive that's
 }
 
 test "a comparison starts from the present lengths, with no drive failed or behind" {
-  var mirror = mirror_of("", "bbbb")
+  var mirror = text_mirror("", "bbbb")
   mirror.fail_drive(2)
   mirror.publish(0, 0, "new release, o")
   mirror.fail_drive(0)
-  rush = List.filled_by(4, row => Event.request(Block { drive: 0, row }))
+  rush = rush_for(0, row_count: 4)
   result = mirror.compare([Event.publish(0, 14, Frozen.of(copy "ut".bytes))] + rush)
   expect lines(result) == [(4, 1.5, 4), (4, 1.5, 4), (4, 1.5, 4)]
   expect mirror.rows_behind(2) == 4
@@ -257,6 +247,6 @@ test "a comparison starts from the present lengths, with no drive failed or behi
 
 test "a line goes on after the last event until its drives have caught up" {
   events = [Event.fail_drive(2), :publish(0, 2, Frozen.of(copy "XYZ".bytes)), :restore_drive(2)]
-  result = mirror_of("aaaabbbb", "cccc").compare(events)
+  result = text_mirror("aaaabbbb", "cccc").compare(events)
   expect result.parity.rounds == 2 and lines(result) == [(0, none, 3), (0, none, 2), (0, none, 2)]
 }

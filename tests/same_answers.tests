@@ -2,6 +2,7 @@
 import batchcode { Block, Event, Layout, Mirror, Round }
 import random { Rng }
 import /src/samples
+import ./helpers { expect_outcome }
 import ./plain_mirror { PlainMirror, PlainReply, PlainRound }
 
 fn plain_form(round: Round) -> PlainRound {
@@ -59,13 +60,7 @@ fn expect_same(layout: Layout, block_size: Int, data: [List<u8>], events: [Event
   for at, round in rounds { expect plain_form(round) == expected[at] }
 
   outcome = Mirror.new(layout, block_size, data).compare(events).parity
-  waits = expected.flat_map(round => round.replies.map(reply => reply.waited)).sorted()
-  expect outcome.rounds == expected.size and outcome.unserved == plain.unanswered()
-  expect outcome.reads == expected.sum(round => round.reads.size)
-  expect outcome.waits.served() == waits.size
-  for percent in 1..=100 {
-    expect outcome.waits.percentile(percent) == waits.get((waits.size * percent).ceil_div(100) - 1)
-  }
+  expect_outcome(outcome, rounds, unserved: plain.unanswered())
 }
 
 // Plays the events as they are, and then with a few, half or most of the requests urgent.
@@ -138,7 +133,7 @@ test "any layout, drive lengths and events have the plain version's answers" (se
   expect_same_with_urgency(layout, block_size, data, events, edit rng)
 }
 
-test "so do publishes that grow the drives past each other, while spare drives come and go" (
+test "drives that grow past each other, while others come and go, have the plain version's answers" (
   seed: u32,
 ) {
   set_time_limit(120s)

@@ -1,20 +1,8 @@
 // Urgent requests. Blocks are 4 bytes.
 import batchcode { Block, Event, Layout, Mirror, Reply, Round, Urgency }
+import ./helpers { ask, even_mirror, rush_for, text_mirror, tickets }
 
-// The parity is on drive 2.
-fn small_mirror() -> Mirror {
-  Mirror.new(Layout.simplex(2), 4, [copy "aaaabbbbccccdddd".bytes, copy "eeeeffffgggghhhh".bytes])
-}
-
-fn mirror_for(layout: Layout, rows: Int) -> Mirror {
-  Mirror.new(layout, 4, List.filled(layout.data_drives, List.filled(4 * rows, u8(0))))
-}
-
-fn ask(edit mirror: Mirror, drive: Int, rows: [Int], urgency: Urgency = :ordinary) {
-  for row in rows { _ = mirror.request(Block { drive, row }, urgency) }
-}
-
-fn tickets(round: Round) -> List<Int> { round.replies.map(reply => reply.ticket).sorted() }
+fn four_row_mirror() -> Mirror { text_mirror("aaaabbbbccccdddd", "eeeeffffgggghhhh") }
 
 // Returns each reply's ticket, bytes and wait, by ticket.
 fn answers(round: Round) -> List<(Int, Text, Int)> {
@@ -23,7 +11,7 @@ fn answers(round: Round) -> List<(Int, Text, Int)> {
 
 test "a security fix doesn't wait for the release" {
   (urgency, expected_wait) = each((Urgency.ordinary, 501), (Urgency.urgent, 1))
-  var mirror = mirror_for(Layout.simplex(4), 4001), waits = List<Int>()
+  var mirror = even_mirror(Layout.simplex(4), 4001), waits = List<Int>()
   for row in 0..4000 { ask(edit mirror, 0, [row]) }
   fix = mirror.request(Block { drive: 0, row: 4000 }, urgency)
   while mirror.has_work() {
@@ -36,7 +24,7 @@ test "a security fix doesn't wait for the release" {
 }
 
 test "an urgent request goes ahead, and gets the bytes last published" {
-  var mirror = small_mirror()
+  var mirror = four_row_mirror()
   ask(edit mirror, 0, [0, 1, 2])
   ask(edit mirror, 0, [3], :urgent)
   is_published = each(false, true)
@@ -47,7 +35,7 @@ test "an urgent request goes ahead, and gets the bytes last published" {
 }
 
 test "an urgent request's group takes a drive from an ordinary request of its own" {
-  var mirror = small_mirror()
+  var mirror = four_row_mirror()
   ask(edit mirror, 0, [0], :urgent)
   ask(edit mirror, 1, [2])
   ask(edit mirror, 0, [1], :urgent)
@@ -55,8 +43,8 @@ test "an urgent request's group takes a drive from an ordinary request of its ow
   expect answers(mirror.serve_round()) == [(1, "gggg", 2)]
 }
 
-test "it doesn't if they're all urgent, or none is" {
-  var mirror = small_mirror()
+test "a group doesn't take a drive from a request of its own, if all are urgent or none is" {
+  var mirror = four_row_mirror()
   urgency = each(Urgency.all)
   for (drive, row) in [(0, 0), (1, 2), (0, 1)] { ask(edit mirror, drive, [row], urgency) }
   expect tickets(mirror.serve_round()) == [0, 1]
@@ -64,7 +52,7 @@ test "it doesn't if they're all urgent, or none is" {
 }
 
 test "one fetch answers both kinds, and the block isn't urgent afterward" {
-  var mirror = small_mirror()
+  var mirror = four_row_mirror()
   ask(edit mirror, 0, [0, 1, 2, 3])
   ask(edit mirror, 0, [3], :urgent)
   ask(edit mirror, 0, [3])
@@ -77,7 +65,7 @@ test "one fetch answers both kinds, and the block isn't urgent afterward" {
 }
 
 test "among the urgent requests, a block's place is that of its oldest urgent ticket" {
-  var mirror = small_mirror()
+  var mirror = four_row_mirror()
   ask(edit mirror, 0, [0], :urgent)
   ask(edit mirror, 0, [1])
   ask(edit mirror, 0, [2, 1], :urgent)
@@ -87,7 +75,7 @@ test "among the urgent requests, a block's place is that of its oldest urgent ti
 }
 
 test "an ordinary request reuses the pieces that were fetched for urgent ones" {
-  var mirror = small_mirror()
+  var mirror = four_row_mirror()
   ask(edit mirror, 0, [0, 1], :urgent)
   ask(edit mirror, 1, [0, 1])
   first = mirror.serve_round()
@@ -97,7 +85,7 @@ test "an ordinary request reuses the pieces that were fetched for urgent ones" {
 }
 
 test "an urgent request that can't be recovered keeps its place, and holds nobody up" {
-  var mirror = small_mirror()
+  var mirror = four_row_mirror()
   expect mirror.request(Block { drive: 0, row: 4 }, :urgent) fails :no_such_block(_)
   for drive in [0, 2] { mirror.fail_drive(drive) }
   expect mirror.request(Block { drive: 0, row: 0 }, :urgent) == 0
@@ -110,7 +98,7 @@ test "an urgent request that can't be recovered keeps its place, and holds nobod
 }
 
 test "a request stays urgent through a failure and a publish, and a new row can be urgent too" {
-  var mirror = small_mirror()
+  var mirror = four_row_mirror()
   ask(edit mirror, 0, [0, 1, 2])
   ask(edit mirror, 0, [3], :urgent)
   for drive in [0, 2] { mirror.fail_drive(drive) }
@@ -124,7 +112,7 @@ test "a request stays urgent through a failure and a publish, and a new row can 
 }
 
 test "urgent requests that never let up can't starve the oldest request" {
-  var mirror = mirror_for(Layout.simplex(2), 100)
+  var mirror = even_mirror(Layout.simplex(2), 100)
   ask(edit mirror, 0, [0, 1, 2])
   for round in 0..3 {
     ask(edit mirror, 0, [10 + 2 * round, 11 + 2 * round], :urgent)
@@ -133,7 +121,7 @@ test "urgent requests that never let up can't starve the oldest request" {
 }
 
 test "the oldest request goes ahead of an urgent one for the last working drive" {
-  var mirror = small_mirror()
+  var mirror = four_row_mirror()
   for drive in [1, 2] { mirror.fail_drive(drive) }
   ask(edit mirror, 0, [0])
   ask(edit mirror, 0, [1], :urgent)
@@ -143,7 +131,7 @@ test "the oldest request goes ahead of an urgent one for the last working drive"
 
 test "the oldest request doesn't go ahead if the first urgent one leaves it a group" {
   // Drive 2 is a ^ b, and drive 3 is a copy of a. If the oldest chose first, it would take drive 0.
-  var mirror = mirror_for(Layout.custom(2, [[0, 1], [0]]), 4)
+  var mirror = even_mirror(Layout.custom(2, [[0, 1], [0]]), 4)
   mirror.fail_drive(1)
   ask(edit mirror, 0, [0])
   ask(edit mirror, 1, [1], :urgent)
@@ -152,7 +140,7 @@ test "the oldest request doesn't go ahead if the first urgent one leaves it a gr
 }
 
 test "a load that the mirror keeps up with doesn't fall behind once most of it is urgent" {
-  var mirror = mirror_for(Layout.grid(3, 3), 6000), replies = List<Reply>()
+  var mirror = even_mirror(Layout.grid(3, 3), 6000), replies = List<Reply>()
   for round in 0..1000 {
     for at, drive in [5, 6, 1, 5, 3, 1] {
       ask(edit mirror, drive, [6 * round + at], if drive == 3 { :ordinary } else { :urgent })
@@ -169,7 +157,7 @@ test "a load that the mirror keeps up with doesn't fall behind once most of it i
 }
 
 test "later urgent requests don't push the oldest off its own drive, and into a larger group" {
-  var mirror = mirror_for(Layout.simplex(3), 4)
+  var mirror = even_mirror(Layout.simplex(3), 4)
   ask(edit mirror, 1, [0])
   ask(edit mirror, 0, [1, 2, 3], :urgent)
   round = mirror.serve_round()
@@ -178,7 +166,7 @@ test "later urgent requests don't push the oldest off its own drive, and into a 
 }
 
 test "on a wide grid, the oldest request only costs the urgent ones the drives of a small group" {
-  var mirror = mirror_for(Layout.grid(12, 4), 49), unmarked = copy mirror
+  var mirror = even_mirror(Layout.grid(12, 4), 49), unmarked = copy mirror
   ask(edit mirror, 0, [0])
   for drive in 0..48 { ask(edit mirror, drive, [drive + 1], :urgent) }
   expect mirror.serve_round().replies.size == 46
@@ -190,7 +178,7 @@ test "on a wide grid, the oldest request only costs the urgent ones the drives o
 }
 
 test "the oldest urgent request keeps its own drive, if that leaves the oldest of all a group" {
-  var mirror = mirror_for(Layout.custom(3, [[0, 1], [0, 2]]), 11)
+  var mirror = even_mirror(Layout.custom(3, [[0, 1], [0, 2]]), 11)
   mirror.fail_drive(0)
   for row in 0..10 { ask(edit mirror, 0, [row]) }
   ask(edit mirror, 1, [10], :urgent)
@@ -198,7 +186,7 @@ test "the oldest urgent request keeps its own drive, if that leaves the oldest o
 }
 
 test "the oldest request goes ahead of the second urgent one" {
-  var mirror = small_mirror()
+  var mirror = four_row_mirror()
   ask(edit mirror, 0, [0])
   ask(edit mirror, 0, [1, 2], :urgent)
   expect tickets(mirror.serve_round()) == [0, 1]
@@ -206,7 +194,7 @@ test "the oldest request goes ahead of the second urgent one" {
 }
 
 test "an urgent request can wait out a whole rush, though rounds serve two blocks" {
-  var mirror = mirror_for(Layout.simplex(2), 4001)
+  var mirror = even_mirror(Layout.simplex(2), 4001)
   mirror.fail_drive(2)
   for row in 0..4000 {
     for drive in [0, 1] { ask(edit mirror, drive, [row]) }
@@ -221,7 +209,7 @@ test "an urgent request can wait out a whole rush, though rounds serve two block
 }
 
 test "an ordinary request can wait out all the urgent ones that are older" {
-  var mirror = mirror_for(Layout.simplex(4), 4001)
+  var mirror = even_mirror(Layout.simplex(4), 4001)
   for row in 0..4000 { ask(edit mirror, 0, [row], :urgent) }
   ask(edit mirror, 1, [4000])
   for _ in 0..500 { expect not tickets(mirror.serve_round()).has(4000) }
@@ -229,17 +217,17 @@ test "an ordinary request can wait out all the urgent ones that are older" {
 }
 
 test "seven drives may serve only three of four requests, if just some are urgent" {
-  var mirror = mirror_for(Layout.simplex(3), 4)
+  var mirror = even_mirror(Layout.simplex(3), 4)
   ask(edit mirror, 0, [0, 1, 2], :urgent)
   ask(edit mirror, 1, [3])
   expect tickets(mirror.serve_round()) == [0, 1, 2]
 }
 
 test "an urgent request is urgent on all three lines of a comparison" {
-  rush = List.filled_by(4, row => Event.request(Block { drive: 0, row }))
+  rush = rush_for(0, row_count: 4)
   fix = Block { drive: 0, row: 3 }
   (fifth, total_wait) = each((Event.urgent_request(fix), 8.0), (Event.request(fix), 10.0))
-  result = small_mirror().compare(rush + [fifth, :request(fix)])
+  result = four_row_mirror().compare(rush + [fifth, :request(fix)])
   for outcome in [result.parity, result.copies, result.planned] {
     expect outcome.waits.served() == 6 and outcome.waits.mean() == total_wait / 6.0
   }
@@ -248,7 +236,7 @@ test "an urgent request is urgent on all three lines of a comparison" {
 }
 
 test "an urgent and an ordinary request for one block count once in the demand" {
-  result = small_mirror().compare([
+  result = four_row_mirror().compare([
     :request(Block { drive: 0, row: 0 }),
     :urgent_request(Block { drive: 0, row: 0 }),
     :urgent_request(Block { drive: 1, row: 0 }),
