@@ -18,6 +18,18 @@ test "on seven drives, a popular drive gets four reads a round from parity and t
     """
 }
 
+test "an outcome has its line's rounds and reads, and sums up its waits" {
+  result = even_mirror(Layout.simplex(2), 5, block_size: 1).compare(rush_for(0, row_count: 5))
+  for outcome in [result.parity, result.copies, result.planned] {
+    waits = outcome.waits
+    expect waits.served() == 5 and outcome.unserved == 0 and outcome.rounds == 3
+    expect waits.mean() == 1.8 and waits.percentile(50) == 2
+    expect waits.percentile(99) == 3 and waits.longest() == 3
+  }
+
+  expect (result.parity.reads, result.copies.reads, result.planned.reads) == (7, 5, 5)
+}
+
 test "a comparison that's long enough for threads keeps its lines apart" {
   day = rush_for(0, row_count) + List.filled(8, Event.serve_round)
   result = even_mirror(Layout.simplex(3), row_count).compare(day.repeat(400))

@@ -69,6 +69,18 @@ test "even copies beat a plan when the rush is for the drives with the least dem
     < (result.planned.waits.mean() else panic("none served"))
 }
 
+test "the same number of spare drives can hold very different amounts" {
+  layout = Layout.grid(12, 4)
+  row_counts = List.filled_by(48, drive => if drive == 0 { 4000 } else { 10 })
+  result = compare(layout, row_counts, rush_for(0, row_count: 4000))
+
+  // A parity drive is as long as the longest of its data drives.
+  parities = List.filled_by(16, spare => layout.sources(48 + spare).map(drive => row_counts[drive]))
+  expect parities.sum(counts => counts.max() else 0) == 8140
+  expect result.copies_deal.sum(drive => row_counts[drive]) == 4150
+  expect result.planned_deal.sum(drive => row_counts[drive]) == 64_000
+}
+
 test "an empty drive gets no copy" {
   result = compare(Layout.simplex(3), [10, 0, 0], rush_for(0, row_count: 10))
   expect result.copies_deal == [0, 0, 0, 0] and result.planned_deal == [0, 0, 0, 0]

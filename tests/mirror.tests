@@ -1,6 +1,6 @@
 // These see only what a user of the package would.
 import batchcode { Block, Layout, Mirror, Reply }
-import ./helpers { ask, groups, refusal, text_mirror, texts }
+import ./helpers { ask, blank_mirror, even_mirror, groups, refusal, text_mirror, texts, tickets }
 
 fn mirror_with_an_empty_drive() -> Mirror {
   data = ["release-day", "docs", ""].map(text => copy text.bytes)
@@ -121,6 +121,35 @@ test "a mirror needs a block size, and the bytes of each data drive" {
   expect Mirror.new(Layout.simplex(2), 8, [[1]]) fails :wrong_data_drive_count(1)
 }
 
+test "a refused layout says why" {
+  (data_drives, expected) =
+    each((0, "a layout needs at least one data drive"), (7, "a layout can have at most 64 drives"))
+  expect refusal(() => { _ = Layout.simplex(data_drives) }).map(e => "{e}") == expected
+}
+
+fn reason_against(parities: [List<Int>]) -> Text? {
+  refusal(() => { _ = Layout.custom(2, parities) }).map(e => "{e}")
+}
+
+test "a refused parity says why" {
+  expect reason_against([[0], []]) == "parity 1 lists no data drives"
+  expect reason_against([[0, 2]]) == "a parity lists drive 2, which isn't a data drive"
+  expect reason_against([[1, 0, 1]]) == "a parity lists drive 1 twice, which would cancel it"
+}
+
+test "a refused block size says why" {
+  reason = refusal(() => { _ = Mirror.new(Layout.simplex(1), 0, [[1]]) })
+  expect reason.map(e => "{e}") == "a block size has to be at least 1, and not 0"
+}
+
+test "a refused publish says why" {
+  var mirror = even_mirror(Layout.simplex(2), 2, block_size: 1)
+  expect refusal(() => mirror.publish(0, 3, "x")).map(e => "{e}")
+    == "position 3 isn't between 0 and the drive's length"
+  mirror.fail_drive(0)
+  expect refusal(() => mirror.publish(0, 3, "x")).map(e => "{e}") == "drive 0 has failed"
+}
+
 test "a mirror may be empty" {
   var mirror = Mirror.new(Layout.simplex(2), 8, [[], []])
   expect mirror.rows(0) == 0 and mirror.serve_round().replies.is_empty()
@@ -176,4 +205,18 @@ test "a busy drive isn't needed for the rows past its end" {
   var mirror = uneven_mirror()
   for (drive, row) in [(1, 0), (0, 1), (0, 2)] { _ = mirror.request(Block { drive, row }) }
   expect texts(mirror.serve_round()) == ["docs", "rele", "ase,"]
+}
+
+test "an empty drive can cost a rush one of a custom layout's separate groups" {
+  layout = Layout.custom(6, [[0, 1, 3, 4], [0, 1, 2, 3, 5], [0, 2, 4, 5], [4, 5]])
+  expect layout.separate_groups(0).size == 3
+  var even = even_mirror(layout, 3, block_size: 1)
+  ask(edit even, 0, [0, 1, 2])
+  expect tickets(even.serve_round()) == [0, 1, 2]
+
+  var uneven = blank_mirror(layout, [3, 3, 0, 3, 3, 3], block_size: 1)
+  ask(edit uneven, 0, [0, 1, 2])
+  first = uneven.serve_round()
+  expect tickets(first) == [0, 1] and groups(first) == [[0], [4, 5, 8]]
+  expect uneven.serve_round().replies.map(reply => (reply.ticket, reply.waited)) == [(2, 2)]
 }

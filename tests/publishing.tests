@@ -1,6 +1,6 @@
-// Publishing on a running mirror, and catching up afterward. Blocks are 4 bytes.
+// Publishing on a running mirror, and catching up afterward. Most blocks are 4 bytes.
 import batchcode { Block, Comparison, Event, Layout, Mirror, Round }
-import ./helpers { ask, groups, rush_for, text_mirror, texts }
+import ./helpers { ask, even_mirror, groups, rush_for, text_mirror, texts }
 
 fn behind(mirror: Mirror, drives: [Int]) -> List<Int> {
   drives.map(drive => Int(mirror.rows_behind(drive)))
@@ -213,6 +213,51 @@ test "a mirror with no idle drives puts off catching up for as long as that last
   }
 
   expect caught_up(mirror.serve_round()) == [(2, 0)]
+}
+
+test "a lower drive catches up first, and may leave the next one nothing to do it with" {
+  // Drive 2 is a copy of drive 0, and drive 3 holds the XOR of drives 0 and 1.
+  var mirror = even_mirror(Layout.custom(2, [[0], [0, 1]]), 4, block_size: 1)
+  for drive in [2, 3] { mirror.fail_drive(drive) }
+  mirror.publish(0, 2, "X")
+  mirror.publish(1, 0, "Y")
+  for drive in [2, 3] { mirror.restore_drive(drive) }
+  expect behind(mirror, [2, 3]) == [1, 2]
+
+  first = mirror.serve_round()
+  expect caught_up(first) == [(2, 2)] and reads(first) == [(0, 2)]
+  expect caught_up(mirror.serve_round()) == [(3, 0)]
+  expect caught_up(mirror.serve_round()) == [(3, 2)]
+  expect not mirror.has_work()
+}
+
+test "a rush for one drive stalls catching up, though most drives are idle" {
+  var mirror = even_mirror(Layout.grid(3, 3), 21, block_size: 1)
+  mirror.fail_drive(9)
+  mirror.publish(0, 20, "X")
+  mirror.restore_drive(9)
+  for row in 0..20 { ask(edit mirror, 0, [row]) }
+  for _ in 1..=10 {
+    round = mirror.serve_round()
+    expect round.replies.size == 2 and round.reads.size == 4 and caught_up(round) == []
+  }
+
+  last = mirror.serve_round()
+  expect caught_up(last) == [(9, 20)] and reads(last) == [(0, 20), (1, 20), (2, 20)]
+}
+
+test "a publish before every round keeps a drive behind, though nothing is requested" {
+  var mirror = even_mirror(Layout.simplex(2), 8, block_size: 1)
+  mirror.fail_drive(2)
+  mirror.publish(0, 0, "X")
+  mirror.restore_drive(2)
+  for number in 1..=3 {
+    mirror.publish(0, number, "X")
+    expect caught_up(mirror.serve_round()) == [(2, number - 1)] and mirror.rows_behind(2) == 1
+  }
+
+  expect caught_up(mirror.serve_round()) == [(2, 3)]
+  expect not mirror.has_work()
 }
 
 fn lines(result: Comparison) -> List<(Int, F64?, Int)> {

@@ -1,6 +1,6 @@
-// Urgent requests. Blocks are 4 bytes.
+// Urgent requests. Most blocks are 4 bytes.
 import batchcode { Block, Event, Layout, Mirror, Reply, Round, Urgency }
-import ./helpers { ask, even_mirror, rush_for, text_mirror, tickets }
+import ./helpers { ask, even_mirror, groups, rush_for, text_mirror, tickets }
 
 fn four_row_mirror() -> Mirror { text_mirror("aaaabbbbccccdddd", "eeeeffffgggghhhh") }
 
@@ -191,6 +191,30 @@ test "the oldest request goes ahead of the second urgent one" {
   ask(edit mirror, 0, [1, 2], :urgent)
   expect tickets(mirror.serve_round()) == [0, 1]
   expect tickets(mirror.serve_round()) == [2]
+}
+
+// Drive 3 holds the XOR of drives 0 and 1. So tickets 2 and 3 both need drive 1, once the urgent
+// ticket 1 has taken drive 0.
+fn mirror_with_two_rivals(first: Urgency) -> Mirror {
+  var mirror = even_mirror(Layout.custom(3, [[0, 1]]), 4, block_size: 1)
+  ask(edit mirror, 2, [0], first)
+  ask(edit mirror, 0, [1], :urgent)
+  ask(edit mirror, 0, [2])
+  ask(edit mirror, 1, [3])
+  mirror
+}
+
+test "if the oldest request is ordinary, no second ordinary one chooses early" {
+  var mirror = mirror_with_two_rivals(first: :ordinary)
+  expect tickets(mirror.serve_round()) == [0, 1, 3]
+  expect tickets(mirror.serve_round()) == [2]
+}
+
+test "if the oldest request is urgent, the oldest ordinary one chooses early" {
+  var mirror = mirror_with_two_rivals(first: :urgent)
+  first = mirror.serve_round()
+  expect tickets(first) == [0, 1, 2] and groups(first) == [[2], [0], [1, 3]]
+  expect tickets(mirror.serve_round()) == [3]
 }
 
 test "an urgent request can wait out a whole rush, though rounds serve two blocks" {
