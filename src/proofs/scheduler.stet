@@ -1,66 +1,5 @@
-// Why a round keeps its rules: what holds partway through one, and how each pick keeps that true.
+// Why a round keeps its rules, and how each pick keeps them true partway through one.
 part of scheduler
-
-spec fn tracks_wanted_rows(round: Plan, backlog: Backlog) -> Bool {
-  every block: Block {
-    if backlog.is_wanted(block) { round.is_tracking(block.row) }
-  }
-}
-
-spec fn Scheduler.is_done_in(self, urgency: Urgency, block: Block) -> Bool {
-  not (@backlog.is_wanted_as(urgency, block) and @can_still_serve(block))
-}
-
-spec fn Scheduler.is_done_with_row(self, urgency: Urgency, row: Int) -> Bool {
-  every block: Block {
-    if block.row == row { @is_done_in(urgency, block) }
-  }
-}
-
-spec fn Scheduler.has_no_use_for_idle_drives(self, urgency: Urgency) -> Bool {
-  every block: Block {
-    if @backlog.is_wanted_as(urgency, block) { not @can_give(@plan.idle(), block) }
-  }
-}
-
-// What stays true as a round goes on.
-spec fn Scheduler.follows(self, earlier: Scheduler) -> Bool {
-  @backlog.size <= earlier.backlog.size
-    and @plan.keeps_open_rows_of(earlier.plan)
-    and @plan.keeps_picks_of(earlier.plan)
-    and @plan.idle() & ~earlier.plan.idle() == 0
-    and (every block: Block {
-      if @can_still_serve(block) { earlier.can_still_serve(block) }
-    })
-    and (every block: Block {
-      if @backlog.ordinary.is_wanted(block) { earlier.backlog.ordinary.is_wanted(block) }
-    })
-    and (every block: Block {
-      if @backlog.urgent.is_wanted(block) { earlier.backlog.urgent.is_wanted(block) }
-    })
-}
-
-// The same, if it has since served only blocks in one lane.
-spec fn Scheduler.follows_in(self, urgency: Urgency, earlier: Scheduler) -> Bool {
-  @follows(earlier) and every block: Block {
-    @backlog.is_wanted(block) == earlier.backlog.is_wanted(block)
-      or earlier.backlog.is_wanted_as(urgency, block)
-  }
-}
-
-// Whether it has since served only this block.
-spec fn Scheduler.has_only_served(self, served: Block, earlier: Scheduler) -> Bool {
-  every block: Block {
-    @backlog.is_wanted(block) == earlier.backlog.is_wanted(block) or block == served
-  }
-}
-
-// Whether each block that the round has served had an urgent request, or the oldest one.
-spec fn Scheduler.has_only_served_those_ahead(self, before: Backlog) -> Bool {
-  every block: Block {
-    @backlog.is_wanted(block) == before.is_wanted(block) or before.goes_ahead(block, @recoverable)
-  }
-}
 
 proof fn picks_went_ahead(before: Backlog, now: Scheduler) {
   require are_moved(before, now.plan.picks, now.backlog), now.has_only_served_those_ahead(before)
@@ -83,16 +22,6 @@ proof fn urgent_went_first(before: Backlog, halfway: Scheduler, after: Scheduler
   }
 
   earlier_picks_went_first(before, halfway, after)
-}
-
-// Whether each group of working drives that gives a block collides with a pick for another row.
-spec fn Scheduler.is_shut_out(self, block: Block) -> Bool {
-  opaque
-  every group: DriveSet {
-    if gives(@groups.layout.mixes, @backlog.rows, group, block) and group & ~@plan.working == 0 {
-      any pick in @plan.picks { pick.block.row != block.row and pick.group & group != 0 }
-    }
-  }
 }
 
 proof fn unservable_is_shut_out(scheduler: Scheduler, block: Block) {
