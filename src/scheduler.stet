@@ -233,6 +233,7 @@ pub fn Scheduler.can_serve(self) -> Bool {
 pub fn Scheduler.read_count(self) -> Int { @plan.busy.count_ones() }
 
 // Plans the next round's requests, and takes them out of the backlog. end_round has to follow.
+// Counting the round is left out of plan_round, so that it can claim never to panic.
 pub inline fn Scheduler.next_round(edit self) {
   claim @working == old @working and @round == old @round + 1
 

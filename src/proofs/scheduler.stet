@@ -6,24 +6,24 @@ proof fn picks_went_ahead(before: Backlog, now: Scheduler) {
   claim every pick in now.plan.picks { before.goes_ahead(pick.block, now.recoverable) }
 }
 
-// The urgent blocks that were left halfway through a round were left by the picks made till then.
-proof fn urgent_went_first(before: Backlog, halfway: Scheduler, after: Scheduler) {
-  require every pick in halfway.plan.picks { before.goes_ahead(pick.block, after.recoverable) }
-  require every block: Block { halfway.is_done_in(:urgent, block) }
-  require after.follows(halfway), halfway.plan.working == after.working
-  require halfway.groups.layout.mixes == after.groups.layout.mixes,
-    halfway.backlog.rows == after.backlog.rows
-  claim after.puts_urgent_first(before)
+// The urgent blocks that can't be served now were shut out by the picks made so far.
+proof fn urgent_went_first(before: Backlog, now: Scheduler) {
+  require every pick in now.plan.picks { before.goes_ahead(pick.block, now.recoverable) }
+  require every block: Block { now.is_done_in(:urgent, block) }
+  require now.plan.working == now.working
+  claim now.puts_urgent_first(before)
 
   prove every block: Block {
-    if after.backlog.urgent.is_wanted(block) { halfway.is_shut_out(block) }
+    if now.backlog.urgent.is_wanted(block) { now.is_shut_out(block) }
   } by {
-    unservable_is_shut_out(halfway, block)
+    unservable_is_shut_out(now, block)
   }
 
-  earlier_picks_went_first(before, halfway, after)
+  shut_out_by_those_ahead(before, now)
 }
 
+// This and the next are steps of urgent_went_first. An importer's release gives up on it if they're
+// folded in.
 proof fn unservable_is_shut_out(scheduler: Scheduler, block: Block) {
   spec round = scheduler.plan
   claim scheduler.can_still_serve(block) or scheduler.is_shut_out(block)
@@ -38,16 +38,29 @@ proof fn unservable_is_shut_out(scheduler: Scheduler, block: Block) {
   }
 }
 
-proof fn earlier_picks_went_first(before: Backlog, halfway: Scheduler, after: Scheduler) {
-  require every pick in halfway.plan.picks { before.goes_ahead(pick.block, after.recoverable) }
+proof fn shut_out_by_those_ahead(before: Backlog, now: Scheduler) {
+  require every pick in now.plan.picks { before.goes_ahead(pick.block, now.recoverable) }
   require every block: Block {
-    if after.backlog.urgent.is_wanted(block) { halfway.is_shut_out(block) }
+    if now.backlog.urgent.is_wanted(block) { now.is_shut_out(block) }
   }
 
-  require after.plan.keeps_picks_of(halfway.plan), halfway.plan.working == after.working
-  require halfway.groups.layout.mixes == after.groups.layout.mixes,
-    halfway.backlog.rows == after.backlog.rows
-  claim after.puts_urgent_first(before)
+  require now.plan.working == now.working
+  claim now.puts_urgent_first(before) by { unfold now.puts_urgent_first(before) }
+}
+
+proof fn urgent_stay_first(before: Backlog, earlier: Scheduler, after: Scheduler) {
+  require earlier.puts_urgent_first(before), after.plan.keeps_picks_of(earlier.plan)
+  require every block: Block {
+    if after.backlog.urgent.is_wanted(block) { earlier.backlog.urgent.is_wanted(block) }
+  }
+
+  require earlier.working == after.working, earlier.recoverable == after.recoverable
+  require earlier.groups.layout.mixes == after.groups.layout.mixes,
+    earlier.backlog.rows == after.backlog.rows
+  claim after.puts_urgent_first(before) by {
+    unfold earlier.puts_urgent_first(before)
+    unfold after.puts_urgent_first(before)
+  }
 }
 
 proof fn oldest_urgent_stays_served(before: Backlog, start: Scheduler, after: Scheduler) {

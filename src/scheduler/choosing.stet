@@ -1,8 +1,8 @@
 // Chooses which requests a round serves, and their groups. These are steps 1 to 4 of "How a round
-// is chosen" in README.md.
+// is chosen" in README.md. plan_round lists the steps, and each has a function below it, in order.
 part of scheduler
 
-// This is apart from counting the round, so that it can claim never to panic.
+// Takes the requests that a round serves out of the backlog, and puts them in the plan.
 fn Scheduler.plan_round(edit self) {
   claim @has_planned_from(old @backlog)
   claim every ticket: Int {
@@ -22,90 +22,92 @@ fn Scheduler.plan_round(edit self) {
 
   oldest = @backlog.oldest_among(@recoverable) else return
   prove @plan.idle() | plan.readers_of(@plan.picks, oldest.row) == @working
-  @serve_both_kinds(oldest, before)
-}
 
-// Chooses a round's groups, given the block of the oldest recoverable request.
-fn Scheduler.serve_both_kinds(edit self, oldest: Block, before: ProofOnly<Backlog>) {
-  proved require @has_planned_from(before)
-    and identical(@backlog, before)
-    and @plan.picks.is_empty()
-  proved require before.has_oldest_among(oldest, @recoverable) and @can_still_serve(oldest)
-  claim never panics
-  claim @has_planned_from(before) and not @backlog.is_wanted(oldest) and @backlog.size < before.size
-  claim every block: Block { @is_done_with(block) }
-  claim @puts_urgent_first(before) and @serves_oldest_urgent(before)
-  claim terminates
-
-  if @backlog.oldest_urgent_among(@recoverable) is some(first) {
-    @serve_first_urgent(first, oldest, before)
+  if @backlog.oldest_urgent_among(@recoverable) is some(urgent) {
+    @serve_oldest_urgent(urgent, oldest, before)
   }
 
   spec start = self
 
-  // If the other urgent requests went first, they might leave the oldest only a large group.
-  is_oldest_next = @backlog.wants(oldest)
-  @serve_block(oldest, before)
-  prove @has_only_served_those_ahead(before)
+  // One ordinary request chooses early. If the oldest of all still waits, it's that one, and it
+  // goes before the other urgent requests, which might leave it only a large group.
+  if @backlog.wants(oldest) {
+    @serve_oldest_of_all(oldest, before)
+    @serve_other_urgent(before)
+  } else {
+    @serve_other_urgent(before)
+    @serve_oldest_ordinary(before)
+  }
 
-  @serve_urgent(before)
-  spec halfway = self
-  proof picks_went_ahead(before, halfway)
-
-  @serve_ordinary(is_oldest_next, before)
-  prove every block: Block { @is_done_with(block) }
-  proof urgent_went_first(before, halfway, self)
+  @serve_other_ordinary(before)
   proof oldest_urgent_stays_served(before, start, self)
 }
 
-// Starts a round with the oldest urgent request, unless its group would leave the oldest of all
+// Step 1. The oldest urgent request chooses first, unless its group would leave the oldest of all
 // with none. Then those two go the other way round.
-fn Scheduler.serve_first_urgent(
+fn Scheduler.serve_oldest_urgent(
   edit self,
-  first: Block,
+  urgent: Block,
   oldest: Block,
   before: ProofOnly<Backlog>,
 ) {
   proved require @has_planned_from(before) and @plan.picks.is_empty()
-  proved require @backlog.is_wanted(first) and @can_still_serve(first)
+  proved require @backlog.is_wanted(urgent) and @can_still_serve(urgent)
   proved require @backlog.is_wanted(oldest) and @can_still_serve(oldest)
   claim never panics
   claim @has_planned_from(before) and @follows(old self) and @backlog.size < old @backlog.size
   claim if @backlog.is_wanted(oldest) { @can_still_serve(oldest) }
-  claim if @backlog.is_wanted(first) {
-    @first_pick_shuts_out(first) and @plan.picks[0].block == oldest
+  claim if @backlog.is_wanted(urgent) {
+    @first_pick_shuts_out(urgent) and @plan.picks[0].block == oldest
   }
 
   claim every block: Block {
-    block == first
+    block == urgent
       or block == oldest
       or @backlog.is_wanted(block) == (old @backlog).is_wanted(block)
   }
 
-  group = @choose_group(first, @plan.idle()) else panic("a recoverable block has a group")
-  if first.row == oldest.row or @choose_group(oldest, @plan.idle() & ~group) is not none {
+  group = @choose_group(urgent, @plan.idle()) else panic("a recoverable block has a group")
+  if urgent.row == oldest.row or @choose_group(oldest, @plan.idle() & ~group) is not none {
     spec earlier = @plan
-    @serve(first, group, before)
+    @pick(urgent, group, before)
     proof still_usable(
-      @groups.layout.mixes, @backlog.rows, earlier, first.row, group, @plan, oldest,
+      @groups.layout.mixes, @backlog.rows, earlier, urgent.row, group, @plan, oldest,
     )
   } else {
-    @serve_block(oldest, before)
+    @serve_oldest_of_all(oldest, before)
     prove @plan.picks.size == 1 and @plan.busy == @plan.picks[0].group
     proof recovery.fewer_give_less(
       @groups.layout.mixes,
       @backlog.rows,
       @plan.idle(),
-      @plan.usable_for(first.row),
+      @plan.usable_for(urgent.row),
     )
-    @serve_block(first, before)
+    _ = @try_pick(urgent, before)
   }
 }
 
-inline fn Scheduler.serve_urgent(edit self, before: ProofOnly<Backlog>) {
+// Step 2.
+fn Scheduler.serve_oldest_of_all(edit self, oldest: Block, before: ProofOnly<Backlog>) {
   proved require @has_planned_from(before)
+  proved require @backlog.is_wanted(oldest) and @can_still_serve(oldest)
   claim never panics
-  claim @has_planned_from(before) and @follows_in(:urgent, old self)
+  claim @has_planned_from(before) and @follows(old self) and @has_only_served(oldest, old self)
+  claim not @backlog.is_wanted(oldest) and @backlog.size < old @backlog.size
+  claim @plan.adds_pick_for(old @plan, oldest)
+
+  _ = @try_pick(oldest, before)
+}
+
+// Step 3.
+inline fn Scheduler.serve_other_urgent(edit self, before: ProofOnly<Backlog>) {
+  proved require @has_planned_from(before) and @has_only_served_those_ahead(before)
+  proved require every block: Block {
+    if @backlog.urgent.is_wanted(block) { before.urgent.is_wanted(block) }
+  }
+
+  claim never panics
+  claim @has_planned_from(before) and @follows(old self) and @puts_urgent_first(before)
   claim every block: Block { @is_done_in(:urgent, block) }
   claim terminates
 
@@ -113,27 +115,38 @@ inline fn Scheduler.serve_urgent(edit self, before: ProofOnly<Backlog>) {
   if @backlog.urgent.wanted_drives == 0 {
     prove every block: Block { not @backlog.urgent.is_wanted(block) }
   } else {
-    @serve_others(:urgent, before)
+    @serve_lane(:urgent, before)
   }
+
+  proof picks_went_ahead(before, self)
+  proof urgent_went_first(before, self)
 }
 
-// The oldest of the ordinary requests chooses first, unless one of them has had that turn already.
-inline fn Scheduler.serve_ordinary(edit self, has_one_chosen: Bool, before: ProofOnly<Backlog>) {
-  proved require @has_planned_from(before)
+// Step 4 starts with this, if no request chose in step 2.
+fn Scheduler.serve_oldest_ordinary(edit self, before: ProofOnly<Backlog>) {
+  proved require @has_planned_from(before) and @puts_urgent_first(before)
   claim never panics
-  claim @has_planned_from(before) and @follows(old self)
+  claim @has_planned_from(before) and @follows(old self) and @puts_urgent_first(before)
+
+  oldest = @backlog.ordinary.oldest_among(@recoverable) else return
+  _ = @try_pick(oldest.block, before)
+  proof urgent_stay_first(before, old self, self)
+}
+
+// Step 4.
+inline fn Scheduler.serve_other_ordinary(edit self, before: ProofOnly<Backlog>) {
+  proved require @has_planned_from(before) and @puts_urgent_first(before)
+  claim never panics
+  claim @has_planned_from(before) and @follows(old self) and @puts_urgent_first(before)
   claim every block: Block { @is_done_in(:ordinary, block) }
   claim terminates
 
-  if not has_one_chosen and @backlog.ordinary.oldest_among(@recoverable) is some(first) {
-    @serve_block(first.block, before)
-  }
-
-  @serve_others(:ordinary, before)
+  @serve_lane(:ordinary, before)
+  proof urgent_stay_first(before, old self, self)
 }
 
-// Serves one kind of request from the drives and the fetched pieces that are left.
-fn Scheduler.serve_others(edit self, urgency: Urgency, before: ProofOnly<Backlog>) {
+// Makes the three passes that steps 3 and 4 share, over one kind of request.
+fn Scheduler.serve_lane(edit self, urgency: Urgency, before: ProofOnly<Backlog>) {
   proved require @has_planned_from(before)
   claim never panics
   claim @has_planned_from(before) and @follows_in(urgency, old self)
@@ -158,7 +171,7 @@ fn Scheduler.serve_from_own_drives(edit self, urgency: Urgency, before: ProofOnl
       if has_bit(_rest.remaining, later) { has_bit(@backlog.lane(urgency).wanted_drives, later) }
     }
 
-    _ = @try_serve(@backlog.lane(urgency).oldest_on(drive), before)
+    _ = @try_pick(@backlog.lane(urgency).oldest_on(drive), before)
   }
 }
 
@@ -191,7 +204,7 @@ fn Scheduler.serve_by_age(edit self, urgency: Urgency, before: ProofOnly<Backlog
       @plan.usable_for(block.row),
     )
     proof earlier_zones_are_harder(@groups.layout.mixes, @backlog.zones, idle, block)
-    if not @try_serve(block, before) { candidates.pass_over(@backlog.zones, block) }
+    if not @try_pick(block, before) { candidates.pass_over(@backlog.zones, block) }
     proof recovery.fewer_give_less(@groups.layout.mixes, @backlog.rows, @plan.idle(), idle)
   }
 
@@ -232,27 +245,12 @@ inline fn Scheduler.serve_row(edit self, row: Int, urgency: Urgency, before: Pro
       has_bit(_rest.remaining, done) or @is_done_in(urgency, Block { drive: done, row })
     }
 
-    _ = @try_serve(Block { drive, row }, before)
+    _ = @try_pick(Block { drive, row }, before)
   }
 }
 
-// Serves a block, if it's still wanted and this round has a group left for it.
-fn Scheduler.serve_block(edit self, block: Block, before: ProofOnly<Backlog>) {
-  proved require @has_planned_from(before) and block.is_in(@backlog.rows)
-  claim never panics
-  claim @has_planned_from(before) and @follows(old self) and @has_only_served(block, old self)
-  claim @is_done_with(block)
-  claim if (old @backlog).is_wanted(block) and (old self).can_still_serve(block) {
-    not @backlog.is_wanted(block)
-      and @backlog.size < old @backlog.size
-      and @plan.adds_pick_for(old @plan, block)
-  }
-
-  if @backlog.wants(block) { _ = @try_serve(block, before) }
-}
-
-// Returns false, and changes nothing, if this round has no group left for the block.
-inline fn Scheduler.try_serve(edit self, block: Block, before: ProofOnly<Backlog>) -> Bool {
+// Adds a block to the plan. It returns false, and changes nothing, if no group is left for it.
+inline fn Scheduler.try_pick(edit self, block: Block, before: ProofOnly<Backlog>) -> Bool {
   proved require @has_planned_from(before) and @backlog.is_wanted(block)
   claim never panics
   claim @has_planned_from(before) and @follows(old self) and @has_only_served(block, old self)
@@ -266,12 +264,12 @@ inline fn Scheduler.try_serve(edit self, block: Block, before: ProofOnly<Backlog
   claim @backlog.keeps_other_drives_of(old @backlog, block.drive)
 
   group = @choose_group(block, @plan.idle()) else return false
-  @serve(block, group, before)
+  @pick(block, group, before)
   true
 }
 
 // Moves a block's requests from the backlog to the plan.
-inline fn Scheduler.serve(edit self, block: Block, group: DriveSet, before: ProofOnly<Backlog>) {
+inline fn Scheduler.pick(edit self, block: Block, group: DriveSet, before: ProofOnly<Backlog>) {
   proved require @has_planned_from(before) and @backlog.is_wanted(block)
   proved require group & ~@plan.usable_for(block.row) == 0
   proved require gives(@groups.layout.mixes, @backlog.rows, group, block)
