@@ -1,11 +1,12 @@
-// Joins the scheduler to the drives, and checks what callers pass in.
+// Joins the scheduler to the drives. It has the calls that users make, and what each one promises.
 import ./backlog { Backlog }
 import ./catch_up { CaughtUp, Repair }
+import ./checks { check_block, check_events, check_publish }
 import ./comparison { Comparison }
 import ./demand { Block, Urgency }
-import ./drive_set { Drive, DriveSet, only }
+import ./drive_set { Drive, DriveSet }
 import ./drives { Drives, falls_in, is_block, overwritten }
-import ./event { Event, Lengths, has_failed_after, rows_after_publish, sizes_fit }
+import ./event { Event, Lengths, rows_after_publish }
 import ./fetched { Fetched, can_rebuild, can_repair }
 import ./layout { Layout }
 import ./mirror_error { MirrorError }
@@ -158,7 +159,7 @@ pub fn Mirror.publish(edit self, drive: Int, position: Int, bytes: [u8]) fails M
 
   claim Drives.read never called
 
-  check_publish(@drives.data_sizes, @scheduler.failed(), drive, position)
+  check_publish(@layout, @drives.data_sizes, @scheduler.failed(), drive, position)
   proof rows_after_publish(@drives.data_sizes[drive], position, bytes.size, @drives.block_size)
   @drives.publish(drive, position, bytes, @scheduler.working)
   @scheduler.publish(drive, position, position + bytes.size, @drives.block_size)
@@ -429,7 +430,7 @@ pub fn Mirror.can_recover(self, block: Block) -> Bool fails MirrorError {
 pub fn Mirror.compare(self, events: [Event]) -> Comparison fails MirrorError {
   claim terminates
   claim succeeds == @lengths().accepts_all(@layout.drives(), events)
-  claim never panics except [end_of_publish]
+  claim never panics except [checks.end_of_publish]
   claim if succeeds {
     result.parity.accounts_for(events)
       and result.copies.accounts_for(events)
@@ -438,62 +439,16 @@ pub fn Mirror.compare(self, events: [Event]) -> Comparison fails MirrorError {
 
   // That function's claims give the rules for the deals, and say that the three lines are fair.
   claim if succeeds {
-    identical(result, comparison.compare(@layout, @lengths(), @check_events(events), events))
+    last_rows = check_events(@layout, @lengths(), events)
+    identical(result, comparison.compare(@layout, @lengths(), last_rows, events))
   }
 
-  comparison.compare(@layout, @lengths(), @check_events(events), events)
+  start = @lengths()
+  comparison.compare(@layout, start, check_events(@layout, start, events), events)
 }
 
 fn Mirror.lengths(self) -> Lengths {
   Lengths { block_size: @drives.block_size, sizes: @drives.data_sizes }
-}
-
-// Refuses the first event that a real mirror would, if it started with every drive working. Returns
-// how many blocks each data drive has after the last.
-fn Mirror.check_events(self, events: [Event]) -> List<Size> fails MirrorError {
-  claim succeeds == @lengths().accepts_all(@layout.drives(), events)
-  claim if succeeds {
-    @lengths().are_rows_after(result, events, events.size) and sizes_fit(events)
-  }
-
-  var sizes = copy @drives.data_sizes, rows = copy @row_counts, failed: DriveSet = 0
-  for done, event in events {
-    invariant every at in 0..done { @lengths().accepts(@layout.drives(), events, at) }
-    invariant sizes.size == rows.size and @lengths().are_rows_after(rows, events, done)
-    invariant every drive, size in sizes { size == @lengths().size_after(events, done, drive) }
-    invariant every drive: Drive {
-      has_bit(failed, drive) == has_failed_after(events, done, drive)
-    }
-
-    match event {
-      :request(block) | :urgent_request(block) => check_block(rows, block)
-      :publish(drive, position, bytes) => {
-        check_publish(sizes, failed, drive, position)
-        sizes[drive] = max(sizes[drive], end_of_publish(position, bytes.size))
-        rows[drive] = sizes[drive].ceil_div(@drives.block_size)
-      }
-      :fail_drive(drive) => failed |= only(@layout.check_drive(drive))
-      :restore_drive(drive) => failed &= ~only(@layout.check_drive(drive))
-      :serve_round => {}
-    }
-  }
-
-  rows
-}
-
-// This panics if a drive would grow past 2^56 bytes, which is far more than a real mirror can hold.
-inline fn end_of_publish(position: Int, count: Size) -> Size { position + count }
-
-fn check_block(rows: [Size], block: Block) fails MirrorError {
-  is_stored = 0 <= block.drive < rows.size and 0 <= block.row < rows[block.drive]
-  if not is_stored { fail :no_such_block(block) }
-}
-
-// There's an item of sizes for each data drive, which says how many bytes it has.
-fn check_publish(sizes: [Size], failed: DriveSet, drive: Int, position: Int) fails MirrorError {
-  if not 0 <= drive < sizes.size { fail :not_a_data_drive(drive) }
-  if drive_set.has(failed, drive) { fail :drive_has_failed(drive) }
-  if not 0 <= position <= sizes[drive] { fail :bad_position(position) }
 }
 
 // The claims above are written in terms of these definitions, which are never compiled.
