@@ -111,6 +111,15 @@ fn fetch_piece(
   group
 }
 
+// Returns what a user is told of them.
+pub inline fn report(repairs: [Repair]) -> List<CaughtUp> {
+  claim result.size == repairs.size and every at, repair in repairs {
+    result[at] == CaughtUp { drive: repair.drive, row: repair.row }
+  }
+
+  repairs.map(repair => CaughtUp { drive: repair.drive, row: repair.row })
+}
+
 // Whether a round that serves no request would catch up a row.
 pub fn can_repair_any(
   layout: Layout,

@@ -224,17 +224,11 @@ pub fn Mirror.serve_round(edit self) -> Round {
   claim result.replies.is_empty() == not (old self).can_serve_any()
   claim (result.replies.is_empty() and result.caught_up.is_empty()) == not (old self).has_work()
 
-  // No request is left waiting that the idle drives and the fetched pieces could have served.
+  // No request is left waiting that the idle drives and the fetched pieces could have served. The
+  // drives that were only read for catching up count as idle.
   claim every ticket: Int {
     if @is_waiting(ticket) and @block_for(ticket) is some(block) {
-      not (old self).could_add(block, result.reads)
-    }
-  }
-
-  // That's so even if the drives that were only read for catching up count as idle.
-  claim every ticket: Int {
-    if @is_waiting(ticket) and @block_for(ticket) is some(block) {
-      not (old self).could_add_beside(block, result.replies)
+      not (old self).has_group_clear_of_all(block, result.replies)
     }
   }
 
@@ -244,7 +238,7 @@ pub fn Mirror.serve_round(edit self) -> Round {
     if @is_waiting(ticket)
         and @urgency_of(ticket) == :urgent
         and @block_for(ticket) is some(block) {
-      not (old self).could_add_ahead(block, result.replies)
+      not (old self).has_group_clear_of_those_ahead(block, result.replies)
     }
   }
 
@@ -272,64 +266,22 @@ pub fn Mirror.serve_round(edit self) -> Round {
   claim never panics except [scheduler.round_after]
   claim terminates
 
-  prove every ticket: Int {
-    if @is_oldest_recoverable(ticket) {
-      @scheduler.backlog.is_oldest_among(ticket, @scheduler.recoverable)
-    }
-  }
-
+  proof scheduler_agrees(self)
   before: ProofOnly<Backlog> = proof_only(@scheduler.backlog)
-  prove @scheduler.can_serve() == @can_serve_any()
   @scheduler.next_round()
-  proof scheduler.unserved_still_wait(before, @scheduler.plan.picks, @scheduler.backlog)
-  number = @scheduler.round
   var reads = @scheduler.plan.reads()
   spec planned = @scheduler
   spec request_reads = reads
+  proof plan_touches_only_its_picks(old self, planned, request_reads)
 
-  // An importer's release gives up on a long search, so this step keeps the next one short.
-  prove reads.is_empty() or reads[0].is_for(@scheduler.plan.picks)
-  prove (old self).can_serve_any() or reads.is_empty()
-  prove scheduler.are_stored(@scheduler.plan.picks, @row_counts)
   repairs = @scheduler.end_round(edit reads)
-  proof plan.more_reads_keep_groups(request_reads, reads)
-  picks = @scheduler.plan.picks
-  prove every pick in picks { @drives.has_block(pick.block) }
-  prove every row: Int {
-    if demand.has_row(@row_counts, row) { @drives.has_row(row) }
-  } by {
-    if @row_counts.find_where(count => 0 <= row < count) is some(drive) {
-      prove @drives.has_block(Block { drive, row })
-    }
-  }
-
-  prove every read in reads {
-    @drives.has_row(read.row) and not (old self).has_missed(read.drive, read.row)
-  }
-
-  // This lemma is for an importer's release too.
-  proof stored_rows_can_be_read(@drives, reads)
-  prove every repair in repairs {
-    repair.drive >= @layout.data_drives and @drives.has_row(repair.row)
-  }
-
+  (number, picks) = (@scheduler.round, @scheduler.plan.picks)
+  proof round_can_be_carried_out(old self, planned, request_reads, reads, repairs)
   carry_out(edit @drives, reads, picks, repairs, edit @buffers)
+
   replies = reply.replies_to(picks, @buffers, number, before)
-  prove every block: Block {
-    if (old self).could_add(block, request_reads) { planned.can_still_serve(block) }
-  } by {
-    plan.spare_drives_are_usable(planned.plan, request_reads, block.row)
-  }
-
-  proof reply.fits_beside_requests(picks, @buffers, before, replies, request_reads)
-  proof urgent_only_wait_for_those_ahead(old self, planned, replies)
-  proof oldest_urgent_only_waits_for_oldest(old self, planned, replies)
-  caught_up = repairs.map(repair => CaughtUp { drive: repair.drive, row: repair.row })
-  prove every at, repair in repairs {
-    caught_up[at] == CaughtUp { drive: repair.drive, row: repair.row }
-  }
-
-  Round { number, reads, replies, caught_up }
+  proof replies_are_fair(old self, planned, request_reads, @buffers, replies)
+  Round { number, reads, replies, caught_up: catch_up.report(repairs) }
 }
 
 // Makes a round's reads, puts each pick's block in a buffer, and writes the rows that catch up.
@@ -554,17 +506,8 @@ pub spec fn Mirror.is_shut_out_by_oldest(self, ticket: Int, replies: [Reply]) ->
   }
 }
 
-// Whether some group gives a block, and only has working drives that read no other row.
-pub spec fn Mirror.could_add(self, block: Block, reads: [Read]) -> Bool {
-  any group: DriveSet {
-    recovery.gives(@layout.mixes, @row_counts, group, block)
-      and group & ~@scheduler.working == 0
-      and plan.fits_beside(reads, group, block.row)
-  }
-}
-
-// The same, but it only has to keep clear of the groups for these replies.
-pub spec fn Mirror.could_add_beside(self, block: Block, replies: [Reply]) -> Bool {
+// Whether a group of working drives gives a block, and collides with none of these replies' groups.
+pub spec fn Mirror.has_group_clear_of_all(self, block: Block, replies: [Reply]) -> Bool {
   any group: DriveSet {
     recovery.gives(@layout.mixes, @row_counts, group, block)
       and group & ~@scheduler.working == 0
@@ -572,9 +515,8 @@ pub spec fn Mirror.could_add_beside(self, block: Block, replies: [Reply]) -> Boo
   }
 }
 
-// The same, but only of those for a block that has an urgent request, or the oldest recoverable
-// one.
-pub spec fn Mirror.could_add_ahead(self, block: Block, replies: [Reply]) -> Bool {
+// The same, but it only has to keep clear of the replies whose blocks go ahead.
+pub spec fn Mirror.has_group_clear_of_those_ahead(self, block: Block, replies: [Reply]) -> Bool {
   opaque
   any group: DriveSet {
     recovery.gives(@layout.mixes, @row_counts, group, block)
@@ -585,6 +527,7 @@ pub spec fn Mirror.could_add_ahead(self, block: Block, replies: [Reply]) -> Bool
   }
 }
 
+// Whether a block has an urgent request, or the oldest recoverable one.
 pub spec fn Mirror.goes_ahead(self, block: Block) -> Bool {
   any ticket: Int {
     @is_waiting(ticket)

@@ -110,6 +110,20 @@ pub spec fn Plan.adds_pick_for(self, earlier: Plan, block: Block) -> Bool {
   @picks.size == earlier.picks.size + 1 and @picks[earlier.picks.size].block == block
 }
 
+// Whether the reads are just the picks' pieces on some drives.
+pub spec fn Plan.lists(self, reads: [Read], drives: DriveSet) -> Bool {
+  reads_each_drive_once(reads)
+    and (every read in reads { read.is_for(@picks) })
+    and (every read in reads {
+      has_bit(drives, read.drive) and has_bit(readers_of(@picks, read.row), read.drive)
+    })
+    and every drive in 0..max_drives {
+      if has_bit(drives, drive) {
+        any read in reads { read.drive == drive }
+      }
+    }
+}
+
 // The drives that are idle, or that read this row.
 pub spec fn Plan.usable_for(self, row: Int) -> DriveSet {
   (@working & ~@busy) | readers_of(@picks, row)

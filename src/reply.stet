@@ -111,6 +111,21 @@ pub spec fn answers_each_pick(replies: [Reply], picks: [Pick]) -> Bool {
   }
 }
 
+// Whether they answer just the requests for the picks' blocks, each from its own pick.
+pub spec fn are_replies_to(
+  replies: [Reply],
+  picks: [Pick],
+  blocks: [Frozen<List<u8>>],
+  before: Backlog,
+) -> Bool {
+  (every reply in replies {
+    reply.is_from(picks, blocks) and before.asked.get(reply.ticket)?.block == reply.block
+  })
+    and every ticket: Int {
+      has_ticket(replies, ticket) == before.is_served_by(picks, ticket)
+    }
+}
+
 // Each pick has a reply, so a group that keeps clear of the replies fits beside the picks' reads.
 pub proof fn fits_beside_requests(
   picks: [Pick],
@@ -120,13 +135,7 @@ pub proof fn fits_beside_requests(
   reads: [Read],
 ) {
   require before.has_demands_of(picks), every read in reads { read.is_for(picks) }
-  require every reply in replies {
-    reply.is_from(picks, blocks) and before.asked.get(reply.ticket)?.block == reply.block
-  }
-
-  require every ticket: Int {
-    has_ticket(replies, ticket) == before.is_served_by(picks, ticket)
-  }
+  require are_replies_to(replies, picks, blocks, before)
 
   claim answers_each_pick(replies, picks)
   claim every group: DriveSet {

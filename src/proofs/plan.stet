@@ -1,19 +1,6 @@
 // Why a plan's groups never collide, and why its reads are the pieces that they need.
 part of plan
 
-spec fn Plan.lists(self, reads: [Read], drives: DriveSet) -> Bool {
-  reads_each_drive_once(reads)
-    and (every read in reads { read.is_for(@picks) })
-    and (every read in reads {
-      has_bit(drives, read.drive) and has_bit(readers_of(@picks, read.row), read.drive)
-    })
-    and every drive in 0..max_drives {
-      if has_bit(drives, drive) {
-        any read in reads { read.drive == drive }
-      }
-    }
-}
-
 proof fn group_is_read(picks: [Pick], at: Size) {
   require at < picks.size
   claim picks[at].group & ~readers_of(picks, picks[at].block.row) == 0
