@@ -17,19 +17,22 @@ pub type Backlog {
   pub readonly urgent: Lane,  // It's closed until it's needed, so that it costs nothing till then.
   pub readonly size: Size = 0,
   next_ticket: Int = 0,
-  pub readonly rows: List<Size>,  // How many blocks each data drive has.
+  pub readonly row_counts: List<Size>,
   pub readonly asked: ProofOnly<List<Asked>> = proof_only([]),
 }
-  claim @rows.size <= max_drives and @asked.size == @next_ticket and @size <= @next_ticket
-  claim @zones.rows == @rows and @ordinary.rows == @rows and @ordinary.starts == @zones.starts
-  claim @urgent.rows.is_empty() or (@urgent.rows == @rows and @urgent.starts == @zones.starts)
+  claim @row_counts.size <= max_drives and @asked.size == @next_ticket and @size <= @next_ticket
+  claim @zones.row_counts == @row_counts
+    and @ordinary.row_counts == @row_counts
+    and @ordinary.starts == @zones.starts
+  claim @urgent.row_counts.is_empty()
+    or (@urgent.row_counts == @row_counts and @urgent.starts == @zones.starts)
   claim every block: Block {
     if @ordinary.demand_for(block) is some(demand) { demand.is_for(block, @asked) }
   }
   claim every block: Block {
     if @urgent.demand_for(block) is some(demand) { demand.is_for(block, @asked) }
   }
-  claim @size == requests_in(@ordinary, @urgent, @rows, @rows.size)
+  claim @size == requests_in(@ordinary, @urgent, @row_counts, @row_counts.size)
   // The urgent lane has just the blocks that an urgent request waits for, each in its oldest's
   // place.
   claim every block: Block {
@@ -41,34 +44,36 @@ pub type Backlog {
     }
   }
 
-// There's an item of rows for each data drive, which says how many blocks it has.
-pub fn Backlog.new(rows: [Size]) -> Backlog {
-  require rows.size <= max_drives
-  claim result.rows == rows and result.asked.is_empty() and result.size == 0
+pub fn Backlog.new(row_counts: [Size]) -> Backlog {
+  require row_counts.size <= max_drives
+  claim result.row_counts == row_counts and result.asked.is_empty() and result.size == 0
 
-  zones = Zones.new(rows)
+  zones = Zones.new(row_counts)
   Backlog {
-    ordinary: Lane.new(zones.starts, rows),
+    ordinary: Lane.new(zones.starts, row_counts),
     urgent: Lane.new(zones.starts, []),
     zones,
-    rows,
+    row_counts,
   }
 }
 
 // Gives a data drive more rows. Every request keeps its place.
-pub fn Backlog.grow(edit self, drive: Drive, rows: Size) {
-  proved require drive < @rows.size and rows > @rows[drive]
-  claim @rows == (old @rows).with_item_at(drive, rows)
+pub fn Backlog.grow(edit self, drive: Drive, row_count: Size) {
+  proved require drive < @row_counts.size and row_count > @row_counts[drive]
+  claim @row_counts == (old @row_counts).with_item_at(drive, row_count)
   claim every block: Block { identical(@demand_for(block), (old self).demand_for(block)) }
   claim never panics
 
-  @rows[drive] = rows
-  zones = Zones.new(@rows)
+  @row_counts[drive] = row_count
+  zones = Zones.new(@row_counts)
   old_zones = zones.starts.map(start => @zones.of_row(start))
-  @ordinary.grow(drive, @rows, zones.starts, old_zones)
-  if @urgent.is_open() { @urgent.grow(drive, @rows, zones.starts, old_zones) }
+  @ordinary.grow(drive, @row_counts, zones.starts, old_zones)
+  if @urgent.is_open() { @urgent.grow(drive, @row_counts, zones.starts, old_zones) }
   @zones = zones
-  proof one_block_changed(old self, @ordinary, @urgent, @rows, @rows.size, Block { drive, row: 0 })
+  proof one_block_changed(old self, @ordinary, @urgent, @row_counts, @row_counts.size, Block {
+    drive,
+    row: 0,
+  })
 }
 
 // Adds a request that could first be served in the given round, and returns its ticket.
@@ -79,7 +84,7 @@ pub inline fn Backlog.add(
   urgency: Urgency = :ordinary,
 ) -> Int {
   require @size < 1 << 56, @next_ticket < Int.max_value()  // These are their types' limits.
-  proved require block.is_in(@rows)
+  proved require block.is_in(@row_counts)
   claim never panics
   claim result == old @asked.size and @asked == old @asked + [Asked { block, first_round, urgency }]
   claim every ticket: Int {
@@ -90,14 +95,14 @@ pub inline fn Backlog.add(
 
   request = Request { ticket: @next_ticket, first_round }
   if urgency is :urgent or @urgent.wants(block) {
-    add_urgent(edit @urgent, @zones, @rows, block, request)
+    add_urgent(edit @urgent, @zones, @row_counts, block, request)
   }
 
   if urgency is :ordinary or @ordinary.wants(block) {
     @ordinary.add(@zones.of(block), block, request)
   }
 
-  proof one_block_changed(old self, @ordinary, @urgent, @rows, @rows.size, block)
+  proof one_block_changed(old self, @ordinary, @urgent, @row_counts, @row_counts.size, block)
   @size += 1
   @next_ticket += 1
   @asked = proof_only(@asked + [Asked { block, first_round, urgency }])
@@ -105,15 +110,16 @@ pub inline fn Backlog.add(
 }
 
 // This and remove_urgent aren't inline, which keeps them out of the ordinary requests' loops.
-fn add_urgent(edit urgent: Lane, zones: Zones, rows: [Size], block: Block, request: Request) {
-  proved require zones.rows == rows and block.is_in(rows)
-  proved require urgent.rows.is_empty() or (urgent.rows == rows and urgent.starts == zones.starts)
+fn add_urgent(edit urgent: Lane, zones: Zones, row_counts: [Size], block: Block, request: Request) {
+  proved require zones.row_counts == row_counts and block.is_in(row_counts)
+  proved require urgent.row_counts.is_empty()
+    or (urgent.row_counts == row_counts and urgent.starts == zones.starts)
   proved require urgent.can_take(request)
-  claim urgent.rows == rows and urgent.starts == zones.starts
+  claim urgent.row_counts == row_counts and urgent.starts == zones.starts
   claim urgent.has_added(old urgent, block, request)
   claim never panics
 
-  if not urgent.is_open() { urgent = Lane.new(zones.starts, rows) }
+  if not urgent.is_open() { urgent = Lane.new(zones.starts, row_counts) }
   urgent.add(zones.of(block), block, request)
 }
 
@@ -136,7 +142,7 @@ pub inline fn Backlog.remove(edit self, block: Block) -> Demand {
     @ordinary.remove(@zones.starts, zone, block)
   }
 
-  proof one_block_changed(old self, @ordinary, @urgent, @rows, @rows.size, block)
+  proof one_block_changed(old self, @ordinary, @urgent, @row_counts, @row_counts.size, block)
   @size -= 1 + demand.later.size
   demand
 }
@@ -149,7 +155,7 @@ fn remove_urgent(
   block: Block,
 ) -> Demand {
   proved require ordinary.starts == starts and urgent.starts == starts
-  proved require ordinary.rows == urgent.rows
+  proved require ordinary.row_counts == urgent.row_counts
   proved require is_in_zone(starts, zone, block.row) and urgent.is_wanted(block)
   claim identical(whole_demand(old ordinary, old urgent, block), some(result))
   claim ordinary.has_removed(old ordinary, block) and urgent.has_removed(old urgent, block)
@@ -168,7 +174,7 @@ pub inline fn Backlog.lane(self, urgency: Urgency) -> read Lane {
 }
 
 pub inline fn Backlog.wants(self, block: Block) -> Bool {
-  proved require block.is_in(@rows)
+  proved require block.is_in(@row_counts)
   claim never panics
   claim result == @is_wanted(block)
 
@@ -177,7 +183,7 @@ pub inline fn Backlog.wants(self, block: Block) -> Bool {
 
 // Returns the data drives whose blocks in this row are wanted, by either kind of request.
 pub inline fn Backlog.wanted_in(self, row: Int) -> DriveSet {
-  proved require has_row(@rows, row)
+  proved require has_row(@row_counts, row)
   claim never panics
   claim every drive in 0..max_drives { has_bit(result, drive) == @is_wanted(Block { drive, row }) }
 

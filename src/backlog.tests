@@ -6,13 +6,13 @@ data Waiting { block: Block, request: Request, urgency: Urgency }
 
 test "a backlog agrees with a plain list" (steps: List<Step>) {
   // The drives that get no requests put each row in a zone of its own, or two rows in one.
-  rows: List<Size> = each([3, 3, 3], [3, 3, 3, 1], [3, 3, 3, 1, 2], [3, 0, 0], [0, 1, 2])
-  var backlog = Backlog.new(rows), model = List<Waiting>(), added = 0
+  row_counts: List<Size> = each([3, 3, 3], [3, 3, 3, 1], [3, 3, 3, 1, 2], [3, 0, 0], [0, 1, 2])
+  var backlog = Backlog.new(row_counts), model = List<Waiting>(), added = 0
   for round, step in steps {
     match step {
       :add(drive, row, urgency) => {
         block = Block { drive, row }
-        if row >= backlog.rows[drive] { backlog.grow(drive, row + 1) }
+        if row >= backlog.row_counts[drive] { backlog.grow(drive, row + 1) }
         expect backlog.add(block, round, urgency) == added
         model.push(Waiting {
           block,
@@ -29,7 +29,7 @@ test "a backlog agrees with a plain list" (steps: List<Step>) {
         expect backlog.remove(block) == Demand { row, first: expected[0], later: expected[1..] }
         model.retain(each => each.block != block)
       }
-      :grow(drive) => backlog.grow(drive, backlog.rows[drive] + 1)
+      :grow(drive) => backlog.grow(drive, backlog.row_counts[drive] + 1)
     }
 
     expect_same(backlog, model)
@@ -56,7 +56,7 @@ fn expect_same(backlog: Backlog, model: [Waiting]) {
   }
 
   for drive in 0..3 {
-    for row in 0..min(3, backlog.rows.max() else 0) {
+    for row in 0..min(3, backlog.row_counts.max() else 0) {
       kinds = model.filter(each => each.block == Block { drive, row }).map(each => each.urgency)
       expect drive_set.has(backlog.wanted_in(row), drive) == not kinds.is_empty()
       for urgency in Urgency.all {
@@ -99,8 +99,8 @@ test "demands are still found after the gaps before them are closed" {
 test "requests keep their order when a drive grows past their rows" {
   var backlog = Backlog.new([1, 6])
   for row in [0, 2, 5, 1, 4, 3] { _ = backlog.add(Block { drive: 1, row }, 0) }
-  for (rows, oldest_past_its_end) in [(2, 2), (3, 5), (5, 5)] {
-    backlog.grow(0, rows)
+  for (row_count, oldest_past_its_end) in [(2, 2), (3, 5), (5, 5)] {
+    backlog.grow(0, row_count)
     var blocks = BlockSet { drives: 0b10 }
     blocks.pass_over(backlog.zones, Block { drive: 1, row: 0 })
     expect backlog.oldest_among(blocks)?.row == oldest_past_its_end

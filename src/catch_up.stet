@@ -15,31 +15,30 @@ pub data CaughtUp { drive: Drive, row: Int }
 pub data Repair { drive: Drive, row: Int, group: DriveSet }
 
 // Lets each drive that's catching up try its lowest missed row. It's given the reads for the
-// round's requests, and adds its own. There's an item of rows for each data drive, which says how
-// many blocks it has.
+// round's requests, and adds its own.
 pub fn choose_repairs(
   layout: Layout,
-  rows: [Size],
+  row_counts: [Size],
   lag: Lag,
   catching_up: DriveSet,
   working: DriveSet,
   edit reads: List<Read>,
 ) -> List<Repair> {
-  proved require is_consistent(layout, rows, lag, catching_up, working)
-  proved require are_allowed(reads, rows, working)
-  claim are_allowed(reads, rows, working) and extends(reads, old reads)
+  proved require is_consistent(layout, row_counts, lag, catching_up, working)
+  proved require are_allowed(reads, row_counts, working)
+  claim are_allowed(reads, row_counts, working) and extends(reads, old reads)
   claim if result.is_empty() { reads == old reads }
   claim are_in_order(result)
   claim every repair in result {
     has_bit(catching_up, repair.drive)
       and lag.is_lowest_missed(repair.drive, repair.row)
       and repair.row == lag.next_row(repair.drive)
-      and repair.is_made_from(reads, layout.mixes, rows, working)
+      and repair.is_made_from(reads, layout.mixes, row_counts, working)
   }
 
   claim every drive in 0..max_drives {
     if has_bit(catching_up, drive) and not repairs_drive(result, drive) {
-      not could_repair(layout.mixes, rows, working, reads, drive, lag.next_row(drive))
+      not could_repair(layout.mixes, row_counts, working, reads, drive, lag.next_row(drive))
     }
   }
 
@@ -57,13 +56,13 @@ pub fn choose_repairs(
       if has_bit(catching_up, done)
           and not has_bit(_rest.remaining, done)
           and not repairs_drive(repairs, done) {
-        not could_repair(layout.mixes, rows, working, reads, done, lag.next_row(done))
+        not could_repair(layout.mixes, row_counts, working, reads, done, lag.next_row(done))
       }
     }
 
     spec earlier = reads
     row = lag.lowest_missed(drive)
-    group = fetch_piece(layout, rows, working, drive, row, edit reads) else continue
+    group = fetch_piece(layout, row_counts, working, drive, row, edit reads) else continue
     proof plan.more_reads_keep_groups(earlier, reads)
     repairs.push(Repair { drive, row, group })
   }
@@ -74,20 +73,20 @@ pub fn choose_repairs(
 // Returns a group that gives a drive's piece of a row, and adds the reads that it still needs.
 fn fetch_piece(
   layout: Layout,
-  rows: [Size],
+  row_counts: [Size],
   working: DriveSet,
   drive: Drive,
   row: Int,
   edit reads: List<Read>,
 ) -> DriveSet? {
-  proved require rows.size == layout.data_drives and drive < layout.drives()
+  proved require row_counts.size == layout.data_drives and drive < layout.drives()
   proved require is_below(working, layout.drives())
-  proved require are_allowed(reads, rows, working) and has_row(rows, row)
-  claim are_allowed(reads, rows, working) and extends(reads, old reads)
+  proved require are_allowed(reads, row_counts, working) and has_row(row_counts, row)
+  claim are_allowed(reads, row_counts, working) and extends(reads, old reads)
   claim if result is some(group) {
-    (Repair { drive, row, group }).is_made_from(reads, layout.mixes, rows, working)
+    (Repair { drive, row, group }).is_made_from(reads, layout.mixes, row_counts, working)
   } else {
-    reads == old reads and not could_repair(layout.mixes, rows, working, reads, drive, row)
+    reads == old reads and not could_repair(layout.mixes, row_counts, working, reads, drive, row)
   }
 
   claim never panics
@@ -97,7 +96,7 @@ fn fetch_piece(
     if group & ~working == 0 and fits_beside(reads, group, row) { group & ~(idle | fetched) == 0 }
   }
 
-  group = try group_for_piece(layout, rows, drive, row, idle, fetched)
+  group = try group_for_piece(layout, row_counts, drive, row, idle, fetched)
   for reader in members(group & ~fetched) {
     invariant _rest.remaining & ~idle == 0
     invariant every read in reads { not has_bit(_rest.remaining, read.drive) }
@@ -123,15 +122,15 @@ pub inline fn report(repairs: [Repair]) -> List<CaughtUp> {
 // Whether a round that serves no request would catch up a row.
 pub fn can_repair_any(
   layout: Layout,
-  rows: [Size],
+  row_counts: [Size],
   lag: Lag,
   catching_up: DriveSet,
   working: DriveSet,
 ) -> Bool {
-  proved require is_consistent(layout, rows, lag, catching_up, working)
+  proved require is_consistent(layout, row_counts, lag, catching_up, working)
   claim result == any drive in 0..max_drives {
     has_bit(catching_up, drive)
-      and can_give_piece(layout.mixes, rows, working, drive, lag.next_row(drive))
+      and can_give_piece(layout.mixes, row_counts, working, drive, lag.next_row(drive))
   }
 
   claim never panics
@@ -141,12 +140,12 @@ pub fn can_repair_any(
     invariant _rest.remaining & ~catching_up == 0
     invariant every done in 0..max_drives {
       if has_bit(catching_up, done) and not has_bit(_rest.remaining, done) {
-        not can_give_piece(layout.mixes, rows, working, done, lag.next_row(done))
+        not can_give_piece(layout.mixes, row_counts, working, done, lag.next_row(done))
       }
     }
 
     row = lag.lowest_missed(drive)
-    if group_for_piece(layout, rows, drive, row, working, 0) is not none { return true }
+    if group_for_piece(layout, row_counts, drive, row, working, 0) is not none { return true }
   }
 
   false
@@ -175,29 +174,29 @@ fn idle_and_fetched(reads: [Read], working: DriveSet, row: Int) -> (DriveSet, Dr
 // Returns a group that gives a drive's piece of a row, and only has idle drives where it must.
 fn group_for_piece(
   layout: Layout,
-  rows: [Size],
+  row_counts: [Size],
   drive: Drive,
   row: Int,
   idle: DriveSet,
   fetched: DriveSet,
 ) -> DriveSet? {
-  proved require rows.size == layout.data_drives and drive < layout.drives()
+  proved require row_counts.size == layout.data_drives and drive < layout.drives()
   proved require is_below(idle | fetched, layout.drives())
-  claim (result is not none) == can_give_piece(layout.mixes, rows, idle | fetched, drive, row)
+  claim (result is not none) == can_give_piece(layout.mixes, row_counts, idle | fetched, drive, row)
   claim if result is some(group) {
-    group & ~(idle | fetched) == 0 and gives_piece(layout.mixes, rows, group, drive, row)
+    group & ~(idle | fetched) == 0 and gives_piece(layout.mixes, row_counts, group, drive, row)
   }
 
   claim never panics
 
   // A data drive that has ended has only zeros here, so its piece is as good as fetched.
-  ended = drives_ended_by(rows, row)
+  ended = drives_ended_by(row_counts, row)
   var span = Span.new(layout.mixes, first_drives(layout.data_drives))
   span.add(layout.mixes, fetched | ended)
   span.add(layout.mixes, idle)
-  proof recovery.ended_are_free_for_piece(layout.mixes, rows, idle | fetched, drive, row)
+  proof recovery.ended_are_free_for_piece(layout.mixes, row_counts, idle | fetched, drive, row)
   found = try span.group_for_mix(layout.mixes[drive])
-  proof recovery.piece_without_ended(layout.mixes, rows, found, drive, row)
+  proof recovery.piece_without_ended(layout.mixes, row_counts, found, drive, row)
   found & ~ended
 }
 
@@ -205,32 +204,33 @@ fn group_for_piece(
 
 pub spec fn is_consistent(
   layout: Layout,
-  rows: [Size],
+  row_counts: [Size],
   lag: Lag,
   catching_up: DriveSet,
   working: DriveSet,
 ) -> Bool {
-  rows.size == layout.data_drives
+  row_counts.size == layout.data_drives
     and lag.drives() == layout.drives()
     and is_below(working, layout.drives())
     and catching_up & ~lag.behind == 0
-    and misses_only_parity(lag, rows)
+    and misses_only_parity(lag, row_counts)
 }
 
 // Whether no data drive is behind, and each missed row is one that some data drive has.
-pub spec fn misses_only_parity(lag: Lag, rows: [Size]) -> Bool {
+pub spec fn misses_only_parity(lag: Lag, row_counts: [Size]) -> Bool {
   opaque
   every drive: Int {
     every row: Int {
-      if lag.has_missed(drive, row) { drive >= rows.size and has_row(rows, row) }
+      if lag.has_missed(drive, row) { drive >= row_counts.size and has_row(row_counts, row) }
     }
   }
 }
 
 // Whether they only read working drives, each once, in rows that some data drive has.
-pub spec fn are_allowed(reads: [Read], rows: [Size], working: DriveSet) -> Bool {
-  reads_each_drive_once(reads)
-    and every read in reads { has_bit(working, read.drive) and has_row(rows, read.row) }
+pub spec fn are_allowed(reads: [Read], row_counts: [Size], working: DriveSet) -> Bool {
+  reads_each_drive_once(reads) and every read in reads {
+    has_bit(working, read.drive) and has_row(row_counts, read.row)
+  }
 }
 
 pub spec fn are_in_order(repairs: [Repair]) -> Bool {
@@ -247,25 +247,25 @@ internal spec fn Repair.is_made_from(
   self,
   reads: [Read],
   mixes: [DriveSet],
-  rows: [Size],
+  row_counts: [Size],
   working: DriveSet,
 ) -> Bool {
   @group & ~working == 0
-    and gives_piece(mixes, rows, @group, @drive, @row)
+    and gives_piece(mixes, row_counts, @group, @drive, @row)
     and reads_group(reads, @group, @row)
 }
 
 // Whether some group gives a drive's piece, and only has working drives that read no other row.
 pub spec fn could_repair(
   mixes: [DriveSet],
-  rows: [Size],
+  row_counts: [Size],
   working: DriveSet,
   reads: [Read],
   drive: Int,
   row: Int,
 ) -> Bool {
   any group: DriveSet {
-    gives_piece(mixes, rows, group, drive, row)
+    gives_piece(mixes, row_counts, group, drive, row)
       and group & ~working == 0
       and fits_beside(reads, group, row)
   }

@@ -5,7 +5,7 @@ import unicode
 import ./deals
 import ./demand { Block, Demand }
 import ./drive_set
-import ./event { Event, Lengths, rows_after_publish, sizes_fit }
+import ./event { Event, Lengths, row_count_after_publish, sizes_fit }
 import ./layout { Layout }
 import ./scheduler { Scheduler }
 import ./waits { Waits }
@@ -35,26 +35,25 @@ const fewest_events_for_threads = 10_000
 // last event serves a request, or catches up a row.
 const most_rounds = (2 + drive_set.max_drives) * Size.max_items()
 
-// There's an item of rows for each data drive, which says how many blocks it has after the last
-// event.
-pub fn compare(layout: Layout, start: Lengths, rows: [Size], events: [Event]) -> Comparison {
-  require rows.size == layout.data_drives
+// The row counts are those after the last event.
+pub fn compare(layout: Layout, start: Lengths, row_counts: [Size], events: [Event]) -> Comparison {
+  require row_counts.size == layout.data_drives
   proved require start.accepts_all(layout.drives(), events) and sizes_fit(events)
-  proved require start.are_rows_after(rows, events, events.size)
+  proved require start.are_row_counts_after(row_counts, events, events.size)
   claim result.parity.accounts_for(events) and result.copies.accounts_for(events)
   claim result.planned.accounts_for(events)
   claim never panics
   claim terminates
 
-  spec ranking = deals.candidates_by_demand(rows, drive_demands(rows, events))
+  spec ranking = deals.candidates_by_demand(row_counts, drive_demands(row_counts, events))
   claim result.copies_deal.size == result.planned_deal.size == layout.drives() - layout.data_drives
   claim deals.is_even_deal(result.copies_deal, ranking)
-  claim deals.is_planned_deal(result.planned_deal, ranking, drive_demands(rows, events))
-  claim deals.wastes_no_copy(result.copies_deal, rows)
-    and deals.wastes_no_copy(result.planned_deal, rows)
-  claim if layout.drives() - layout.data_drives >= rows.count(count => count > 0) {
-    deals.copies_all_data(result.copies_deal, rows)
-      and deals.copies_all_data(result.planned_deal, rows)
+  claim deals.is_planned_deal(result.planned_deal, ranking, drive_demands(row_counts, events))
+  claim deals.wastes_no_copy(result.copies_deal, row_counts)
+    and deals.wastes_no_copy(result.planned_deal, row_counts)
+  claim if layout.drives() - layout.data_drives >= row_counts.count(count => count > 0) {
+    deals.copies_all_data(result.copies_deal, row_counts)
+      and deals.copies_all_data(result.planned_deal, row_counts)
   }
 
   // The lines differ only in their layouts, and the deals that it reports are the ones it played.
@@ -63,13 +62,13 @@ pub fn compare(layout: Layout, start: Lengths, rows: [Size], events: [Event]) ->
   claim identical(result.planned, play(layout.plain_copies(result.planned_deal), start, events))
 
   prove every at, event in events {
-    if event.block() is some(block) { block.is_in(rows) }
+    if event.block() is some(block) { block.is_in(row_counts) }
   } by {
     if event.block() is some(block) { start.only_grow(events, at, block.drive) }
   }
 
-  demands = drive_demands(rows, events)
-  candidates = deals.candidates_by_demand(rows, demands)
+  demands = drive_demands(row_counts, events)
+  candidates = deals.candidates_by_demand(row_counts, demands)
   copies_deal = deals.even_deal(candidates, layout.spare_drives())
   planned_deal = deals.planned_deal(candidates, demands, layout.spare_drives())
   layouts = [layout, layout.plain_copies(copies_deal), layout.plain_copies(planned_deal)]
@@ -91,22 +90,22 @@ pub fn compare(layout: Layout, start: Lengths, rows: [Size], events: [Event]) ->
 
 // Counts each data drive's blocks that are asked for. One fetch answers everyone who waits for
 // a block, so it only counts once in each stretch of events between two rounds.
-fn drive_demands(rows: [Size], events: [Event]) -> List<Size> {
+fn drive_demands(row_counts: [Size], events: [Event]) -> List<Size> {
   proved require every event in events {
-    if event.block() is some(block) { block.is_in(rows) }
+    if event.block() is some(block) { block.is_in(row_counts) }
   }
 
-  claim are_demands(result, rows, events)
+  claim are_demands(result, row_counts, events)
 
-  var demands = List.filled(rows.size, Size(0)), stretch_start = 0
-  var last_asked_at = rows.map(count => List.filled(count, -1))
+  var demands = List.filled(row_counts.size, Size(0)), stretch_start = 0
+  var last_asked_at = row_counts.map(count => List.filled(count, -1))
   for at, event in events {
     invariant every drive, demand in demands { demand == demand_before(events, at, drive) }
     invariant 0 <= stretch_start <= at
       and (stretch_start == 0 or events[stretch_start - 1] is :serve_round)
     invariant every i in stretch_start..at { events[i] is not :serve_round }
     invariant every drive, positions in last_asked_at {
-      positions.size == rows[drive] and every row, last in positions {
+      positions.size == row_counts[drive] and every row, last in positions {
         last < at and (last == -1 or (last >= 0 and events[last].block() == Block { drive, row }))
       }
     }
@@ -128,8 +127,8 @@ fn drive_demands(rows: [Size], events: [Event]) -> List<Size> {
   demands
 }
 
-spec fn are_demands(demands: [Size], rows: [Size], events: [Event]) -> Bool {
-  demands.size == rows.size
+spec fn are_demands(demands: [Size], row_counts: [Size], events: [Event]) -> Bool {
+  demands.size == row_counts.size
     and every drive, demand in demands { demand == demand_before(events, events.size, drive) }
 }
 
@@ -162,13 +161,13 @@ fn play(layout: Layout, start: Lengths, events: [Event]) -> Outcome {
     invariant outcome.is_level_with(scheduler)
       and scheduler.round + scheduler.backlog.asked.size <= done
     invariant scheduler.backlog.asked.size == requests_in(events[..done]) <= done
-    invariant start.are_rows_after(scheduler.backlog.rows, events, done)
+    invariant start.are_row_counts_after(scheduler.backlog.row_counts, events, done)
 
     match event {
       :request(block) => _ = scheduler.request(block)
       :urgent_request(block) => _ = scheduler.request(block, :urgent)
       :publish(drive, position, bytes) => {
-        proof rows_after_publish(
+        proof row_count_after_publish(
           start.size_after(events, done, drive),
           position,
           bytes.size,

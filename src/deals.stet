@@ -1,21 +1,22 @@
 // Decides what the spare drives copy. A deal has an item for each spare drive, in order, which is
 // the data drive that it copies.
 //
-// There's an item of rows and of demands for each data drive. Rows says how many blocks it has.
+// There's an item of demands for each data drive.
 import ./drive_set { max_drives }
 
 part proofs/deals
 
 // Lists the data drives that may be copied, with the highest demand first.
-pub fn candidates_by_demand(rows: [Size], demands: [Size]) -> List<Int> {
-  proved require rows.size == demands.size > 0
-  claim not result.is_empty() and is_ranking(result, rows, demands)
-  claim (every count in rows { count == 0 }) or result.size <= rows.count(count => count > 0) by {
-    if any count in rows { count > 0 } { no_more_than_are_filled(result, rows) }
+pub fn candidates_by_demand(row_counts: [Size], demands: [Size]) -> List<Int> {
+  proved require row_counts.size == demands.size > 0
+  claim not result.is_empty() and is_ranking(result, row_counts, demands)
+  claim (every count in row_counts { count == 0 })
+      or result.size <= row_counts.count(count => count > 0) by {
+    if any count in row_counts { count > 0 } { no_more_than_are_filled(result, row_counts) }
   }
 
-  are_all_empty = rows.all(count => count == 0)
-  demands.sorted_indexes((a, b) => a > b).filter(drive => rows[drive] > 0 or are_all_empty)
+  are_all_empty = row_counts.all(count => count == 0)
+  demands.sorted_indexes((a, b) => a > b).filter(drive => row_counts[drive] > 0 or are_all_empty)
 }
 
 // Deals the spare drives round and round the candidates.
@@ -59,15 +60,18 @@ fn holders(deal: [Int], drive: Int) -> Int { 1 + deal.count(copied => copied == 
 
 // The claims are written in terms of these definitions, which are never compiled.
 
-pub spec fn is_candidate(rows: [Size], drive: Int) -> Bool {
-  0 <= drive < rows.size and (rows[drive] != 0 or every count in rows { count == 0 })
+pub spec fn is_candidate(row_counts: [Size], drive: Int) -> Bool {
+  0 <= drive < row_counts.size
+    and (row_counts[drive] != 0 or every count in row_counts { count == 0 })
 }
 
 // Whether a list has just the candidates, with the highest demand first, and ties by drive number.
-pub spec fn is_ranking(list: [Int], rows: [Size], demands: [Size]) -> Bool {
-  rows.size == demands.size
-    and (every drive in list { is_candidate(rows, drive) })
-    and (every drive in 0..rows.size { list.has(drive) or not is_candidate(rows, drive) })
+pub spec fn is_ranking(list: [Int], row_counts: [Size], demands: [Size]) -> Bool {
+  row_counts.size == demands.size
+    and (every drive in list { is_candidate(row_counts, drive) })
+    and (every drive in 0..row_counts.size {
+      list.has(drive) or not is_candidate(row_counts, drive)
+    })
     and every j in 0..list.size {
       every i in 0..j {
         demands[list[i]] > demands[list[j]]
@@ -102,11 +106,12 @@ spec fn outranks(a: Int, b: Int, demands: [Size], dealt: [Int]) -> Bool {
 }
 
 // Whether it only copies drives that have something on them, unless none has.
-pub spec fn wastes_no_copy(deal: [Int], rows: [Size]) -> Bool {
-  (every count in rows { count == 0 }) or every drive in deal { (rows.get(drive) else 0) > 0 }
+pub spec fn wastes_no_copy(deal: [Int], row_counts: [Size]) -> Bool {
+  (every count in row_counts { count == 0 })
+    or every drive in deal { (row_counts.get(drive) else 0) > 0 }
 }
 
 // Whether each block is on a second drive, so that no single failure loses it.
-pub spec fn copies_all_data(deal: [Int], rows: [Size]) -> Bool {
-  every drive, count in rows { count == 0 or deal.has(drive) }
+pub spec fn copies_all_data(deal: [Int], row_counts: [Size]) -> Bool {
+  every drive, count in row_counts { count == 0 or deal.has(drive) }
 }

@@ -17,13 +17,14 @@ pub data Demand { row: Int, first: Request, later: List<Request> = [] }
 // What a ticket was given for. Proofs keep a list of these, by ticket, which the code never stores.
 pub data Asked { block: Block, first_round: Int, urgency: Urgency }
 
-// There's an item of rows for each data drive, which says how many blocks it has.
-internal spec fn Block.is_in(self, rows: [Size]) -> Bool {
-  0 <= @drive < rows.size and 0 <= @row < rows[@drive]
+// Throughout the package, row_counts has an item for each data drive, which says how many blocks it
+// has.
+internal spec fn Block.is_in(self, row_counts: [Size]) -> Bool {
+  0 <= @drive < row_counts.size and 0 <= @row < row_counts[@drive]
 }
 
-pub spec fn has_row(rows: [Size], row: Int) -> Bool {
-  any count in rows { 0 <= row < count }
+pub spec fn has_row(row_counts: [Size], row: Int) -> Bool {
+  any count in row_counts { 0 <= row < count }
 }
 
 pub spec fn Request.is_for(self, block: Block, asked: [Asked]) -> Bool {

@@ -278,7 +278,7 @@ pub spec fn overwritten(before: [u8], position: Int, bytes: [u8]) -> List<u8> {
 }
 
 // Returns how many blocks a data drive has. Its last may be short.
-pub fn Drives.rows(self, drive: Int) -> Size {
+pub fn Drives.row_count(self, drive: Int) -> Size {
   claim every row: Int { @has_block(Block { drive, row }) == (0 <= row < result) }
 
   @data_sizes[drive].ceil_div(@block_size)
@@ -295,7 +295,6 @@ pub inline fn Drives.read(self, drive: Int, row: Int) -> [u8] {
   @contents[drive][start..].first_items(@block_size)
 }
 
-// How many blocks each data drive has.
 pub spec fn Drives.row_counts(self) -> [Size] {
   @data_sizes.map(size => Size(size.ceil_div(@block_size)))
 }

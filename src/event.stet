@@ -17,7 +17,7 @@ pub type Event =
 pub data Lengths { block_size: BlockSize, sizes: List<Size> }
 
 pub fn Lengths.row_counts(self) -> List<Size> {
-  claim @are_rows_after(result, [], 0)
+  claim @are_row_counts_after(result, [], 0)
 
   @sizes.map(size => Size(size.ceil_div(@block_size)))
 }
@@ -37,7 +37,7 @@ pub spec fn Lengths.accepts_all(self, drives: Int, events: [Event]) -> Bool {
 pub spec fn Lengths.accepts(self, drives: Int, events: [Event], at: Int) -> Bool {
   0 <= at < events.size and match events[at] {
     :request(Block { drive, row }) | :urgent_request(Block { drive, row }) => {
-      0 <= drive < @sizes.size and 0 <= row < @rows_after(events, at, drive)
+      0 <= drive < @sizes.size and 0 <= row < @row_count_after(events, at, drive)
     }
     :publish(drive, position, _) => {
       0 <= drive < @sizes.size
@@ -56,13 +56,18 @@ pub spec fn sizes_fit(events: [Event]) -> Bool {
   }
 }
 
-// Whether rows says how many blocks each data drive has after the first few events.
-pub spec fn Lengths.are_rows_after(self, rows: [Size], events: [Event], count: Int) -> Bool {
-  rows.size == @sizes.size
-    and every drive, each in rows { each == @rows_after(events, count, drive) }
+// Whether these are the data drives' row counts after the first few events.
+pub spec fn Lengths.are_row_counts_after(
+  self,
+  row_counts: [Size],
+  events: [Event],
+  count: Int,
+) -> Bool {
+  row_counts.size == @sizes.size
+    and every drive, each in row_counts { each == @row_count_after(events, count, drive) }
 }
 
-pub spec fn Lengths.rows_after(self, events: [Event], count: Int, drive: Int) -> Int {
+pub spec fn Lengths.row_count_after(self, events: [Event], count: Int, drive: Int) -> Int {
   @size_after(events, count, drive).ceil_div(@block_size)
 }
 
@@ -98,7 +103,7 @@ pub proof fn Lengths.only_grow(self, events: [Event], count: Int, drive: Int) {
 }
 
 // A publish leaves a drive with the rows that it had, and those that its bytes fall in.
-pub proof fn rows_after_publish(size: Int, position: Int, count: Int, block_size: Int) {
+pub proof fn row_count_after_publish(size: Int, position: Int, count: Int, block_size: Int) {
   require 0 <= position <= size, count >= 0, block_size >= 1
   claim max(size, position + count).ceil_div(block_size)
     == if count == 0 {

@@ -18,7 +18,7 @@ test "every group gives back every block, whatever the drives' lengths" (
   drives = Drives.new(layout, block_size, data.list())
   for drive, bytes in data {
     blocks = bytes.chunks(block_size).list()
-    expect drives.rows(drive) == blocks.size
+    expect drives.row_count(drive) == blocks.size
     for row, expected in blocks {
       reads = List.filled_by(7, each => Read { drive: each, row })
       for group in u64(1)..128 {
@@ -32,6 +32,6 @@ test "every group gives back every block, whatever the drives' lengths" (
 test "a block may be larger than any drive" {
   drives = Drives.new(Layout.simplex(2), Int.max_value(), [[1, 2, 3], [7]])
   reads = [Read { drive: 0, row: 0 }, Read { drive: 2, row: 0 }]
-  expect drives.rows(0) == 1
+  expect drives.row_count(0) == 1
   expect rebuild_one(drives, reads, Block { drive: 1, row: 0 }, 0b101) == [7]
 }

@@ -95,4 +95,4 @@ pub spec fn Lag.count(self, drive: Int) -> Int {
 }
 
 // How many rows all the drives have missed.
-pub spec fn Lag.total(self) -> Int { @missed.sum(rows => rows.size()) }
+pub spec fn Lag.total(self) -> Int { @missed.sum(each => each.size()) }

@@ -16,11 +16,13 @@ pub type Lane {
   wanted_by_row: List<DriveSet>,
   pub readonly wanted_drives: DriveSet = 0,
   pub readonly starts: ProofOnly<List<Size>>,
-  pub readonly rows: ProofOnly<List<Size>>,
+  pub readonly row_counts: ProofOnly<List<Size>>,
 }
-  claim @queues.size == @rows.size <= max_drives
+  claim @queues.size == @row_counts.size <= max_drives
   claim every queue in @queues { queue.starts == @starts }
-  claim every drive, queue in @queues { queue.by_row.size == @rows[drive] <= @wanted_by_row.size }
+  claim every drive, queue in @queues {
+    queue.by_row.size == @row_counts[drive] <= @wanted_by_row.size
+  }
   claim every block: Block {
     if @demand_for(block) is some(demand) { demand.first.ticket < no_ticket }
   }
@@ -33,49 +35,50 @@ pub type Lane {
   claim is_below(@wanted_drives, @queues.size)
   claim every drive, queue in @queues { has_bit(@wanted_drives, drive) != queue.has_nothing() }
 
-// It's for data drives with this many rows each, whose zones begin at starts.
-pub fn Lane.new(starts: [Size], rows: [Size]) -> Lane {
-  proved require are_starts(starts) and rows.size <= max_drives
-  claim result.starts == starts and result.rows == rows
+// It's for data drives whose zones begin at starts.
+pub fn Lane.new(starts: [Size], row_counts: [Size]) -> Lane {
+  proved require are_starts(starts) and row_counts.size <= max_drives
+  claim result.starts == starts and result.row_counts == row_counts
   claim every block: Block { not result.is_wanted(block) }
 
   Lane {
-    queues: rows.map(count => Queue.new(starts, count)),
-    wanted_by_row: List.filled(rows.max() else 0, DriveSet(0)),
+    queues: row_counts.map(count => Queue.new(starts, count)),
+    wanted_by_row: List.filled(row_counts.max() else 0, DriveSet(0)),
     starts: proof_only(starts),
-    rows: proof_only(rows),
+    row_counts: proof_only(row_counts),
   }
 }
 
 // A lane that was made for no drives is closed, and wants nothing.
 pub inline fn Lane.is_open(self) -> Bool {
-  claim result == not @rows.is_empty()
+  claim result == not @row_counts.is_empty()
 
   not @queues.is_empty()
 }
 
 // Gives a data drive more rows, and moves to zones with other starts, as Queue.rezone does.
-pub fn Lane.grow(edit self, drive: Drive, rows: [Size], starts: [Size], old_zones: [Size]) {
-  proved require drive < @rows.size == rows.size and rows[drive] > @rows[drive]
-  proved require rows == @rows.with_item_at(drive, rows[drive])
+pub fn Lane.grow(edit self, drive: Drive, row_counts: [Size], starts: [Size], old_zones: [Size]) {
+  proved require drive < @row_counts.size == row_counts.size
+    and row_counts[drive] > @row_counts[drive]
+  proved require row_counts == @row_counts.with_item_at(drive, row_counts[drive])
   proved require are_starts(starts) and old_zones.size == starts.size
   proved require every zone, within in old_zones {
     within < @starts.size and @starts[within] <= starts[zone]
   }
 
-  claim @starts == starts and @rows == rows
+  claim @starts == starts and @row_counts == row_counts
   claim every block: Block { identical(@demand_for(block), (old self).demand_for(block)) }
   claim never panics
 
-  for each, edit queue in @queues { queue.rezone(starts, old_zones, rows[each]) }
-  @wanted_by_row.grow_to(rows[drive], 0)
+  for each, edit queue in @queues { queue.rezone(starts, old_zones, row_counts[each]) }
+  @wanted_by_row.grow_to(row_counts[drive], 0)
   @starts = proof_only(starts)
-  @rows = proof_only(rows)
+  @row_counts = proof_only(row_counts)
 }
 
 // Adds a request to its block's demand. A block that has none goes to the back.
 pub inline fn Lane.add(edit self, zone: Size, block: Block, request: Request) {
-  proved require block.is_in(@rows) and is_in_zone(@starts, zone, block.row)
+  proved require block.is_in(@row_counts) and is_in_zone(@starts, zone, block.row)
   proved require @can_take(request)
   claim @has_added(old self, block, request)
   claim never panics
@@ -114,7 +117,8 @@ pub inline fn Lane.remove(edit self, starts: [Size], zone: Size, block: Block) -
 }
 
 pub inline fn Lane.wants(self, block: Block) -> Bool {
-  proved require 0 <= block.drive < max_drives and (@rows.is_empty() or block.is_in(@rows))
+  proved require 0 <= block.drive < max_drives
+    and (@row_counts.is_empty() or block.is_in(@row_counts))
   claim never panics
   claim result == @is_wanted(block)
 
@@ -123,7 +127,7 @@ pub inline fn Lane.wants(self, block: Block) -> Bool {
 
 // Returns the data drives whose blocks in this row are wanted.
 pub inline fn Lane.wanted_in(self, row: Int) -> DriveSet {
-  proved require @rows.is_empty() or has_row(@rows, row)
+  proved require @row_counts.is_empty() or has_row(@row_counts, row)
   claim never panics
   claim every drive in 0..max_drives { has_bit(result, drive) == @is_wanted(Block { drive, row }) }
 
@@ -142,7 +146,7 @@ pub fn Lane.oldest_on(self, drive: Drive) -> Block {
 
 // Returns the first place that any of these blocks has.
 pub inline fn Lane.oldest_among(self, blocks: BlockSet) -> Place? {
-  proved require @rows.is_empty() or blocks.fits(@starts)
+  proved require @row_counts.is_empty() or blocks.fits(@starts)
   claim never panics
   claim if result is some(Place { block, ticket }) {
     blocks.covers(@starts, block) and @demand_for(block)?.first.ticket == ticket
@@ -174,7 +178,7 @@ pub inline fn Lane.oldest_among(self, blocks: BlockSet) -> Place? {
 }
 
 pub spec fn Lane.demand_for(self, block: Block) -> Demand? {
-  if block.is_in(@rows) { @queues[block.drive].by_row[block.row] } else { none }
+  if block.is_in(@row_counts) { @queues[block.drive].by_row[block.row] } else { none }
 }
 
 pub spec fn Lane.is_wanted(self, block: Block) -> Bool { @demand_for(block) is not none }

@@ -6,7 +6,7 @@ import ./comparison { Comparison }
 import ./demand { Block, Urgency }
 import ./drive_set { Drive, DriveSet }
 import ./drives { Drives, falls_in, is_block, overwritten }
-import ./event { Event, Lengths, rows_after_publish }
+import ./event { Event, Lengths, row_count_after_publish }
 import ./fetched { Fetched, can_rebuild, can_repair }
 import ./layout { Layout }
 import ./mirror_error { MirrorError }
@@ -21,11 +21,12 @@ part proofs/mirror
 pub type Mirror {
   pub readonly layout: Layout,
   drives: Drives,
-  row_counts: List<Size>,  // How many blocks each data drive has.
+  row_counts: List<Size>,
   scheduler: Scheduler,
   buffers: List<Frozen<List<u8>>> = [],  // The latest round's blocks come first.
 }
-  claim identical(@scheduler.groups.layout, @layout) and @scheduler.backlog.rows == @row_counts
+  claim identical(@scheduler.groups.layout, @layout)
+    and @scheduler.backlog.row_counts == @row_counts
   claim identical(@drives.layout, @layout) and @row_counts == @drives.row_counts()
   claim every block: Block { block.is_in(@row_counts) == @drives.has_block(block) }
   claim every pub method { @drives.block_size == old @drives.block_size }
@@ -89,7 +90,7 @@ pub fn Mirror.new(layout: Layout, block_size: Int, take data: List<List<u8>>) ->
   if data.size != layout.data_drives { fail :wrong_data_drive_count(data.size) }
 
   drives = Drives.new(layout, block_size, data)
-  row_counts = List.filled_by(layout.data_drives, drive => drives.rows(drive))
+  row_counts = List.filled_by(layout.data_drives, drive => drives.row_count(drive))
   Mirror { layout, drives, row_counts, scheduler: Scheduler.new(layout, row_counts) }
 }
 
@@ -160,10 +161,10 @@ pub fn Mirror.publish(edit self, drive: Int, position: Int, bytes: [u8]) fails M
   claim Drives.read never called
 
   check_publish(@layout, @drives.data_sizes, @scheduler.failed(), drive, position)
-  proof rows_after_publish(@drives.data_sizes[drive], position, bytes.size, @drives.block_size)
+  proof row_count_after_publish(@drives.data_sizes[drive], position, bytes.size, @drives.block_size)
   @drives.publish(drive, position, bytes, @scheduler.working)
   @scheduler.publish(drive, position, position + bytes.size, @drives.block_size)
-  @row_counts[drive] = @drives.rows(drive)
+  @row_counts[drive] = @drives.row_count(drive)
 }
 
 // Returns how many different rows a drive has missed, and not yet caught up.
@@ -391,8 +392,8 @@ pub fn Mirror.compare(self, events: [Event]) -> Comparison fails MirrorError {
 
   // That function's claims give the rules for the deals, and say that the three lines are fair.
   claim if succeeds {
-    last_rows = check_events(@layout, @lengths(), events)
-    identical(result, comparison.compare(@layout, @lengths(), last_rows, events))
+    last_counts = check_events(@layout, @lengths(), events)
+    identical(result, comparison.compare(@layout, @lengths(), last_counts, events))
   }
 
   start = @lengths()

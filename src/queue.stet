@@ -40,16 +40,16 @@ pub type Queue {
   claim are_in_order(@demands)
   claim every zone, found in @oldest { is_first(found, @demands, @starts[zone]) }
 
-// It's for a drive with this many rows, whose zones begin at starts.
-pub fn Queue.new(starts: [Size], rows: Size) -> Queue {
+// It's for a drive whose zones begin at starts.
+pub fn Queue.new(starts: [Size], row_count: Size) -> Queue {
   proved require are_starts(starts)
-  claim result.starts == starts and result.by_row.size == rows and result.has_nothing()
+  claim result.starts == starts and result.by_row.size == row_count and result.has_nothing()
 
   Queue {
-    positions: List.filled(rows, Size(0)),
+    positions: List.filled(row_count, Size(0)),
     oldest: List<Oldest?>.filled(starts.size, none),
     starts: proof_only(starts),
-    by_row: proof_only(no_demands(rows)),
+    by_row: proof_only(no_demands(row_count)),
   }
 }
 
@@ -137,14 +137,14 @@ pub inline fn Queue.remove(
 
 // Makes room for more rows, and moves the bookmarks to zones with other starts. Each new zone's
 // search goes on from the bookmark of its item in old_zones, which is the zone that it starts in.
-pub fn Queue.rezone(edit self, starts: [Size], old_zones: [Size], rows: Size) {
-  proved require are_starts(starts) and old_zones.size == starts.size and rows >= @by_row.size
+pub fn Queue.rezone(edit self, starts: [Size], old_zones: [Size], row_count: Size) {
+  proved require are_starts(starts) and old_zones.size == starts.size and row_count >= @by_row.size
   proved require every zone, within in old_zones {
     within < @starts.size and @starts[within] <= starts[zone]
   }
 
-  claim @starts == starts and @by_row.size == rows
-  claim identical(@by_row, old @by_row + no_demands(rows - old @by_row.size))
+  claim @starts == starts and @by_row.size == row_count
+  claim identical(@by_row, old @by_row + no_demands(row_count - old @by_row.size))
   claim never panics
 
   @oldest = List.filled_by(starts.size, zone => {
@@ -153,8 +153,8 @@ pub fn Queue.rezone(edit self, starts: [Size], old_zones: [Size], rows: Size) {
   })
 
   @starts = proof_only(starts)
-  @by_row = proof_only(@by_row + no_demands(rows - @by_row.size))
-  @positions.grow_to(rows, 0)
+  @by_row = proof_only(@by_row + no_demands(row_count - @by_row.size))
+  @positions.grow_to(row_count, 0)
 }
 
 // Finds the first demand for first_row or a later one. There's none before the index start.
@@ -183,7 +183,7 @@ fn Queue.close_gaps(edit self) {
   }
 }
 
-spec fn no_demands(rows: Size) -> [Demand?] { range_list(0, rows).map(_ => no_demand()) }
+spec fn no_demands(row_count: Size) -> [Demand?] { range_list(0, row_count).map(_ => no_demand()) }
 
 spec fn no_demand() -> Demand? { none }
 

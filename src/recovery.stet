@@ -10,52 +10,59 @@
 import ./demand { Block }
 import ./drive_set { Drive, DriveSet, max_drives }
 
-// Whether any XOR at all of some drives gives a block. There's an item of rows for each data drive,
-// which says how many blocks it has.
-pub spec fn can_give(mixes: [DriveSet], rows: [Size], drives: DriveSet, block: Block) -> Bool {
-  any group: DriveSet { group & ~drives == 0 and gives(mixes, rows, group, block) }
+// Whether any XOR at all of some drives gives a block.
+pub spec fn can_give(
+  mixes: [DriveSet],
+  row_counts: [Size],
+  drives: DriveSet,
+  block: Block,
+) -> Bool {
+  any group: DriveSet {
+    group & ~drives == 0 and gives(mixes, row_counts, group, block)
+  }
 }
 
-pub spec fn gives(mixes: [DriveSet], rows: [Size], group: DriveSet, block: Block) -> Bool {
+pub spec fn gives(mixes: [DriveSet], row_counts: [Size], group: DriveSet, block: Block) -> Bool {
   0 <= block.drive < max_drives
-    and mix_of(mixes, group) & ~ended_by(rows, block.row) == u64(1) << block.drive
+    and mix_of(mixes, group) & ~ended_by(row_counts, block.row) == u64(1) << block.drive
 }
 
 // Whether any XOR at all of some drives gives another's piece of a row.
 pub spec fn can_give_piece(
   mixes: [DriveSet],
-  rows: [Size],
+  row_counts: [Size],
   drives: DriveSet,
   target: Int,
   row: Int,
 ) -> Bool {
   any group: DriveSet {
-    group & ~drives == 0 and gives_piece(mixes, rows, group, target, row)
+    group & ~drives == 0 and gives_piece(mixes, row_counts, group, target, row)
   }
 }
 
 pub spec fn gives_piece(
   mixes: [DriveSet],
-  rows: [Size],
+  row_counts: [Size],
   group: DriveSet,
   target: Int,
   row: Int,
 ) -> Bool {
-  0 <= target < mixes.size and (mix_of(mixes, group) ^ mixes[target]) & ~ended_by(rows, row) == 0
+  0 <= target < mixes.size
+    and (mix_of(mixes, group) ^ mixes[target]) & ~ended_by(row_counts, row) == 0
 }
 
 // The data drives that are too short to have a row.
-pub spec fn ended_by(rows: [Size], row: Int) -> DriveSet {
+pub spec fn ended_by(row_counts: [Size], row: Int) -> DriveSet {
   opaque
 
   claim every drive in 0..max_drives {
-    has_bit(result, drive) == (drive < rows.size and rows[drive] <= row)
+    has_bit(result, drive) == (drive < row_counts.size and row_counts[drive] <= row)
   }
 
-  last = rows.last() else return 0
-  others = ended_by(rows[..rows.size - 1], row)
-  if last <= row and rows.size <= max_drives {
-    others | (u64(1) << (rows.size - 1))
+  last = row_counts.last() else return 0
+  others = ended_by(row_counts[..row_counts.size - 1], row)
+  if last <= row and row_counts.size <= max_drives {
+    others | (u64(1) << (row_counts.size - 1))
   } else {
     others
   }
@@ -142,15 +149,20 @@ pub proof fn mix_of_data_drives(mixes: [DriveSet], group: DriveSet) {
   }
 }
 
-pub proof fn fewer_give_less(mixes: [DriveSet], rows: [Size], fewer: DriveSet, more: DriveSet) {
+pub proof fn fewer_give_less(
+  mixes: [DriveSet],
+  row_counts: [Size],
+  fewer: DriveSet,
+  more: DriveSet,
+) {
   require fewer & ~more == 0
   claim every block: Block {
-    if can_give(mixes, rows, fewer, block) { can_give(mixes, rows, more, block) }
+    if can_give(mixes, row_counts, fewer, block) { can_give(mixes, row_counts, more, block) }
   }
 }
 
-pub proof fn none_give_nothing(mixes: [DriveSet], rows: [Size]) {
-  claim every block: Block { not can_give(mixes, rows, 0, block) }
+pub proof fn none_give_nothing(mixes: [DriveSet], row_counts: [Size]) {
+  claim every block: Block { not can_give(mixes, row_counts, 0, block) }
 
   mix_of_nothing(mixes)
 }
@@ -158,37 +170,38 @@ pub proof fn none_give_nothing(mixes: [DriveSet], rows: [Size]) {
 // A group that gives a block also gives one of its drive's where at least the same have ended.
 pub proof fn later_is_easier(
   mixes: [DriveSet],
-  rows: [Size],
+  row_counts: [Size],
   drives: DriveSet,
   block: Block,
   later: Block,
 ) {
-  require later.is_in(rows), later.drive == block.drive
-  require ended_by(rows, block.row) & ~ended_by(rows, later.row) == 0
-  claim if can_give(mixes, rows, drives, block) { can_give(mixes, rows, drives, later) }
+  require later.is_in(row_counts), later.drive == block.drive
+  require ended_by(row_counts, block.row) & ~ended_by(row_counts, later.row) == 0
+  claim if can_give(mixes, row_counts, drives, block) { can_give(mixes, row_counts, drives, later) }
 
   prove every group: DriveSet {
-    if gives(mixes, rows, group, block) { gives(mixes, rows, group, later) }
+    if gives(mixes, row_counts, group, block) { gives(mixes, row_counts, group, later) }
   } by {
     more_ended(
       mix_of(mixes, group),
-      ended_by(rows, block.row),
-      ended_by(rows, later.row),
+      ended_by(row_counts, block.row),
+      ended_by(row_counts, later.row),
       later.drive,
     )
   }
 }
 
 // Giving a block is the same as recovering its drive with the help of those that have ended.
-pub proof fn ended_are_free(mixes: [DriveSet], rows: [Size], drives: DriveSet, block: Block) {
-  spec ended = ended_by(rows, block.row)
+pub proof fn ended_are_free(mixes: [DriveSet], row_counts: [Size], drives: DriveSet, block: Block) {
+  spec ended = ended_by(row_counts, block.row)
 
-  require block.is_in(rows), are_data_drives(mixes, ended)
+  require block.is_in(row_counts), are_data_drives(mixes, ended)
 
-  claim can_give(mixes, rows, drives, block) == can_recover(mixes, drives | ended, block.drive)
+  claim can_give(mixes, row_counts, drives, block)
+    == can_recover(mixes, drives | ended, block.drive)
 
   prove every group: DriveSet {
-    if group & ~drives == 0 and gives(mixes, rows, group, block) {
+    if group & ~drives == 0 and gives(mixes, row_counts, group, block) {
       can_recover(mixes, drives | ended, block.drive)
     }
   } by {
@@ -200,20 +213,22 @@ pub proof fn ended_are_free(mixes: [DriveSet], rows: [Size], drives: DriveSet, b
 
   prove every group: DriveSet {
     if group & ~(drives | ended) == 0 and recovers(mixes, group, block.drive) {
-      can_give(mixes, rows, drives, block)
+      can_give(mixes, row_counts, drives, block)
     }
   } by {
-    without_ended(mixes, rows, group, block)
+    without_ended(mixes, row_counts, group, block)
     prove (group & ~ended) & ~drives == 0
   }
 }
 
-pub proof fn without_ended(mixes: [DriveSet], rows: [Size], group: DriveSet, block: Block) {
-  spec ended = ended_by(rows, block.row)
+pub proof fn without_ended(mixes: [DriveSet], row_counts: [Size], group: DriveSet, block: Block) {
+  spec ended = ended_by(row_counts, block.row)
 
-  require block.is_in(rows), are_data_drives(mixes, ended), recovers(mixes, group, block.drive)
+  require block.is_in(row_counts),
+    are_data_drives(mixes, ended),
+    recovers(mixes, group, block.drive)
 
-  claim gives(mixes, rows, group & ~ended, block)
+  claim gives(mixes, row_counts, group & ~ended, block)
 
   mix_of_data_drives(mixes, group & ended)
   mix_of_xor(mixes, group, group & ended)
@@ -223,21 +238,21 @@ pub proof fn without_ended(mixes: [DriveSet], rows: [Size], group: DriveSet, blo
 // Giving a drive's piece is the same as making its mix with the help of the drives that have ended.
 pub proof fn ended_are_free_for_piece(
   mixes: [DriveSet],
-  rows: [Size],
+  row_counts: [Size],
   drives: DriveSet,
   target: Drive,
   row: Int,
 ) {
-  spec ended = ended_by(rows, row)
+  spec ended = ended_by(row_counts, row)
 
   require target < mixes.size, are_data_drives(mixes, ended)
 
-  claim if can_give_piece(mixes, rows, drives, target, row) {
+  claim if can_give_piece(mixes, row_counts, drives, target, row) {
     can_mix(mixes, drives | ended, mixes[target])
   }
 
   prove every group: DriveSet {
-    if group & ~drives == 0 and gives_piece(mixes, rows, group, target, row) {
+    if group & ~drives == 0 and gives_piece(mixes, row_counts, group, target, row) {
       can_mix(mixes, drives | ended, mixes[target])
     }
   } by {
@@ -251,16 +266,16 @@ pub proof fn ended_are_free_for_piece(
 
 pub proof fn piece_without_ended(
   mixes: [DriveSet],
-  rows: [Size],
+  row_counts: [Size],
   group: DriveSet,
   target: Drive,
   row: Int,
 ) {
-  spec ended = ended_by(rows, row)
+  spec ended = ended_by(row_counts, row)
 
   require target < mixes.size, are_data_drives(mixes, ended), mix_of(mixes, group) == mixes[target]
 
-  claim gives_piece(mixes, rows, group & ~ended, target, row)
+  claim gives_piece(mixes, row_counts, group & ~ended, target, row)
 
   mix_of_data_drives(mixes, group & ended)
   mix_of_xor(mixes, group, group & ended)
@@ -270,24 +285,29 @@ pub proof fn piece_without_ended(
 // The data drives in a drive's mix give its piece of any row.
 pub proof fn sources_give_piece(
   mixes: [DriveSet],
-  rows: [Size],
+  row_counts: [Size],
   drives: DriveSet,
   target: Drive,
   row: Int,
 ) {
   require target < mixes.size, are_data_drives(mixes, mixes[target]), mixes[target] & ~drives == 0
-  claim can_give_piece(mixes, rows, drives, target, row)
+  claim can_give_piece(mixes, row_counts, drives, target, row)
 
   mix_of_data_drives(mixes, mixes[target])
 }
 
-pub proof fn own_drive_gives(mixes: [DriveSet], rows: [Size], drives: DriveSet, block: Block) {
-  require block.is_in(rows), has_bit(drives, block.drive)
+pub proof fn own_drive_gives(
+  mixes: [DriveSet],
+  row_counts: [Size],
+  drives: DriveSet,
+  block: Block,
+) {
+  require block.is_in(row_counts), has_bit(drives, block.drive)
   require block.drive < mixes.size, mixes[block.drive] == u64(1) << block.drive
-  claim can_give(mixes, rows, drives, block)
+  claim can_give(mixes, row_counts, drives, block)
 
   mix_of_one(mixes, block.drive)
-  prove gives(mixes, rows, u64(1) << block.drive, block)
+  prove gives(mixes, row_counts, u64(1) << block.drive, block)
 }
 
 // A drive that holds the target recovers it, along with a group that gives the rest of its mix.

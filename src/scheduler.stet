@@ -30,27 +30,26 @@ pub type Scheduler {
   pub readonly plan: Plan,                 // What the latest round served.
 }
   claim is_below(@working, @groups.layout.mixes.size) and @round >= 0
-  claim @backlog.rows.size == @groups.layout.data_drives
+  claim @backlog.row_counts.size == @groups.layout.data_drives
   claim @recoverable.fits(@backlog.zones.starts)
   claim every block: Block {
-    if block.is_in(@backlog.rows) {
+    if block.is_in(@backlog.row_counts) {
       @recoverable.covers(@backlog.zones.starts, block) == @can_give(@working, block)
     }
   }
-  claim @lag.drives() == @groups.layout.mixes.size and misses_only_parity(@lag, @backlog.rows)
+  claim @lag.drives() == @groups.layout.mixes.size and misses_only_parity(@lag, @backlog.row_counts)
   claim @working & @lag.behind == 0 and @catching_up & ~@lag.behind == 0
   claim every asked in @backlog.asked { 1 <= asked.first_round <= @round + 1 }
 
-// There's an item of rows for each data drive, which says how many blocks it has.
-pub fn Scheduler.new(layout: Layout, rows: [Size]) -> Scheduler {
-  require rows.size == layout.data_drives
-  claim identical(result.groups.layout, layout) and result.backlog.rows == rows
+pub fn Scheduler.new(layout: Layout, row_counts: [Size]) -> Scheduler {
+  require row_counts.size == layout.data_drives
+  claim identical(result.groups.layout, layout) and result.backlog.row_counts == row_counts
   claim result.backlog.asked.is_empty() and result.backlog.size == 0 and result.round == 0
   claim every drive: Drive { has_bit(result.working, drive) == (drive < layout.drives()) }
   claim result.lag.behind == 0
 
   working = first_drives(layout.drives())
-  backlog = Backlog.new(rows)
+  backlog = Backlog.new(row_counts)
   var groups = Groups.new(layout)
   recoverable = recoverable_blocks(edit groups, backlog.zones, working)
   lag = Lag.new(layout.drives())
@@ -59,7 +58,7 @@ pub fn Scheduler.new(layout: Layout, rows: [Size]) -> Scheduler {
 
 // Adds a request, and returns its ticket.
 pub inline fn Scheduler.request(edit self, block: Block, urgency: Urgency = :ordinary) -> Int {
-  proved require block.is_in(@backlog.rows)
+  proved require block.is_in(@backlog.row_counts)
   claim result == old @backlog.asked.size and @backlog.size == old @backlog.size + 1
   claim @backlog.asked == old @backlog.asked + [Asked { block, first_round: @round + 1, urgency }]
   claim every ticket: Int {
@@ -71,14 +70,14 @@ pub inline fn Scheduler.request(edit self, block: Block, urgency: Urgency = :ord
 
 // Notes a publish of a data drive's bytes from start up to, but not including, end.
 pub fn Scheduler.publish(edit self, drive: Drive, start: Size, end: Size, block_size: BlockSize) {
-  proved require drive < @backlog.rows.size and start <= end
-  claim @backlog.rows
+  proved require drive < @backlog.row_counts.size and start <= end
+  claim @backlog.row_counts
     == if start == end {
-      old @backlog.rows
+      old @backlog.row_counts
     } else {
-      (old @backlog.rows).with_item_at(
+      (old @backlog.row_counts).with_item_at(
         drive,
-        max((old @backlog.rows)[drive], end.ceil_div(block_size)),
+        max((old @backlog.row_counts)[drive], end.ceil_div(block_size)),
       )
     }
 
@@ -98,7 +97,7 @@ pub fn Scheduler.publish(edit self, drive: Drive, start: Size, end: Size, block_
 
   if start == end { return }
   (first_row, end_row) = (start / block_size, end.ceil_div(block_size))
-  if end_row > @backlog.rows[drive] {
+  if end_row > @backlog.row_counts[drive] {
     @backlog.grow(drive, end_row)
     @recoverable = recoverable_blocks(edit @groups, @backlog.zones, @working)
   }
@@ -107,7 +106,7 @@ pub fn Scheduler.publish(edit self, drive: Drive, start: Size, end: Size, block_
     falls_in(start, end, row, block_size) == (first_row <= row < end_row)
   }
 
-  prove every row in first_row..end_row { has_row(@backlog.rows, row) }
+  prove every row in first_row..end_row { has_row(@backlog.row_counts, row) }
   mixes = @groups.layout.mixes
   for parity in @groups.layout.data_drives..mixes.size {
     invariant @lag.drives() == mixes.size
@@ -164,21 +163,22 @@ fn Scheduler.set_working(edit self, drive: Drive, is_working: Bool) {
 // failed, that's zone 0 for all of them.
 fn recoverable_blocks(edit groups: Groups, zones: Zones, working: DriveSet) -> BlockSet {
   spec mixes = (old groups).layout.mixes
-  proved require is_below(working, mixes.size) and zones.rows.size == groups.layout.data_drives
+  proved require is_below(working, mixes.size)
+    and zones.row_counts.size == groups.layout.data_drives
   claim result.fits(zones.starts)
   claim every block: Block {
-    if block.is_in(zones.rows) {
-      result.covers(zones.starts, block) == can_give(mixes, zones.rows, working, block)
+    if block.is_in(zones.row_counts) {
+      result.covers(zones.starts, block) == can_give(mixes, zones.row_counts, working, block)
     }
   }
 
   var found = BlockSet { drives: 0 }
   for zone, ended in zones.ended {
     invariant every block: Block {
-      if block.is_in(zones.rows)
+      if block.is_in(zones.row_counts)
           and (has_bit(found.drives, block.drive)
             or (zones.starts.get(zone) else Int.max_value()) > block.row) {
-        found.covers(zones.starts, block) == can_give(mixes, zones.rows, working, block)
+        found.covers(zones.starts, block) == can_give(mixes, zones.row_counts, working, block)
       }
     }
 
@@ -215,7 +215,7 @@ pub fn Scheduler.has_work(self) -> Bool {
   claim never panics
 
   @can_serve()
-    or catch_up.can_repair_any(@groups.layout, @backlog.rows, @lag, @catching_up, @working)
+    or catch_up.can_repair_any(@groups.layout, @backlog.row_counts, @lag, @catching_up, @working)
 }
 
 // Whether the next round would serve a request.

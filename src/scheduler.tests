@@ -130,9 +130,9 @@ test "fifteen drives serve eight blocks of one drive, whichever are urgent" {
 }
 
 test "seven drives serve any four requests in one round, however long they are" {
-  rows: List<Size> = [each(4, 8, 12), each(4, 8, 12), each(4, 8, 12)]
-  starts = [0, 1, 2].flat_map(drive => List.filled_by(rows[drive] / 4, at => (drive, 4 * at)))
-  var scheduler = Scheduler.new(Layout.simplex(3), rows)
+  row_counts: List<Size> = [each(4, 8, 12), each(4, 8, 12), each(4, 8, 12)]
+  starts = [0, 1, 2].flat_map(drive => List.filled_by(row_counts[drive] / 4, at => (drive, 4 * at)))
+  var scheduler = Scheduler.new(Layout.simplex(3), row_counts)
   for order in 0..starts.size.pow(4) {
     for at in 0..4 {
       (drive, start) = starts[order / starts.size.pow(at) % starts.size]

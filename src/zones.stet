@@ -9,13 +9,13 @@ import ./recovery { ended_by }
 pub type Zones {
   pub readonly starts: List<Size>,     // Each zone's first row.
   pub readonly ended: List<DriveSet>,  // The data drives that have no blocks in each zone.
-  pub readonly rows: ProofOnly<List<Size>>,
+  pub readonly row_counts: ProofOnly<List<Size>>,
 }
-  claim are_starts(@starts) and @ended.size == @starts.size and @rows.size <= max_drives
-  claim every count in @rows { count <= @starts[@starts.size - 1] }
-  claim every zone, ended in @ended { ended == ended_by(@rows, @starts[zone]) }
+  claim are_starts(@starts) and @ended.size == @starts.size and @row_counts.size <= max_drives
+  claim every count in @row_counts { count <= @starts[@starts.size - 1] }
+  claim every zone, ended in @ended { ended == ended_by(@row_counts, @starts[zone]) }
   claim every zone in 0..@starts.size - 1 {
-    every count in @rows { count <= @starts[zone] or count >= @starts[zone + 1] }
+    every count in @row_counts { count <= @starts[zone] or count >= @starts[zone + 1] }
   }
 
 pub spec fn are_starts(starts: [Size]) -> Bool {
@@ -28,25 +28,28 @@ pub spec fn is_in_zone(starts: [Size], zone: Int, row: Int) -> Bool {
   0 <= zone < starts.size - 1 and starts[zone] <= row < starts[zone + 1]
 }
 
-// There's an item of rows for each data drive, which says how many blocks it has.
-pub fn Zones.new(rows: [Size]) -> Zones {
-  require rows.size <= max_drives
-  claim result.rows == rows
+pub fn Zones.new(row_counts: [Size]) -> Zones {
+  require row_counts.size <= max_drives
+  claim result.row_counts == row_counts
 
   var starts: List<Size> = [0]
-  for count in rows.sorted() {
+  for count in row_counts.sorted() {
     if count > starts[starts.size - 1] { starts.push(count) }
   }
 
-  Zones { ended: starts.map(start => drives_ended_by(rows, start)), starts, rows: proof_only(rows) }
+  Zones {
+    ended: starts.map(start => drives_ended_by(row_counts, start)),
+    starts,
+    row_counts: proof_only(row_counts),
+  }
 }
 
-pub fn drives_ended_by(rows: [Size], row: Int) -> DriveSet {
-  require rows.size <= max_drives
-  claim result == ended_by(rows, row)
+pub fn drives_ended_by(row_counts: [Size], row: Int) -> DriveSet {
+  require row_counts.size <= max_drives
+  claim result == ended_by(row_counts, row)
 
   var ended: DriveSet = 0
-  for drive, count in rows {
+  for drive, count in row_counts {
     if count <= row { ended |= only(drive) }
   }
 
@@ -55,9 +58,10 @@ pub fn drives_ended_by(rows: [Size], row: Int) -> DriveSet {
 
 // Returns the zone that a block is in.
 pub inline fn Zones.of(self, block: Block) -> Size {
-  proved require block.is_in(@rows)
+  proved require block.is_in(@row_counts)
   claim never panics
-  claim is_in_zone(@starts, result, block.row) and @ended[result] == ended_by(@rows, block.row)
+  claim is_in_zone(@starts, result, block.row)
+    and @ended[result] == ended_by(@row_counts, block.row)
 
   if block.row < @starts[1] { return 0 }
   @of_row(block.row)
@@ -88,7 +92,7 @@ pub spec fn BlockSet.zones_left(self, starts: [Size]) -> Int {
 }
 
 pub fn BlockSet.has(self, zones: Zones, block: Block) -> Bool {
-  proved require @fits(zones.starts) and block.is_in(zones.rows)
+  proved require @fits(zones.starts) and block.is_in(zones.row_counts)
   claim result == @covers(zones.starts, block)
 
   drive_set.has(@drives, block.drive) and zones.starts[@first_zones[block.drive]] <= block.row
@@ -96,15 +100,15 @@ pub fn BlockSet.has(self, zones: Zones, block: Block) -> Bool {
 
 // Leaves a block's drive with just its blocks in later zones.
 pub inline fn BlockSet.pass_over(edit self, zones: Zones, block: Block) {
-  proved require @fits(zones.starts) and block.is_in(zones.rows)
+  proved require @fits(zones.starts) and block.is_in(zones.row_counts)
   proved require @covers(zones.starts, block)
   claim never panics
   claim @fits(zones.starts) and @zones_left(zones.starts) < (old self).zones_left(zones.starts)
   claim every other: Block {
-    if other.is_in(zones.rows) and (old self).covers(zones.starts, other) {
+    if other.is_in(zones.row_counts) and (old self).covers(zones.starts, other) {
       @covers(zones.starts, other)
         or (other.drive == block.drive
-          and ended_by(zones.rows, other.row) & ~ended_by(zones.rows, block.row) == 0)
+          and ended_by(zones.row_counts, other.row) & ~ended_by(zones.row_counts, block.row) == 0)
     }
   }
 

@@ -77,7 +77,7 @@ fn expect_same_with_urgency(
 }
 
 // Returns a small release day, with rushes, and outages of drive 0 and two others.
-fn release_day(layout: Layout, rows: Int, per_round: Int, edit rng: Rng) -> List<Event> {
+fn release_day(layout: Layout, row_count: Int, per_round: Int, edit rng: Rng) -> List<Event> {
   var events = List<Event>(), failed = List<Int>()
   for round in 0..100 {
     if round % 20 == 15 {
@@ -89,7 +89,7 @@ fn release_day(layout: Layout, rows: Int, per_round: Int, edit rng: Rng) -> List
 
     for _ in 0..per_round + if round % 50 == 0 { 400 } else { 0 } {
       drive = if rng.chance(0.75) { 0 } else { 1 + rng.below(layout.data_drives - 1) }
-      events.push(:request(Block { drive, row: rng.below(rows) }))
+      events.push(:request(Block { drive, row: rng.below(row_count) }))
     }
 
     events.push(:serve_round)
@@ -102,10 +102,10 @@ test "release day has the plain version's answers" {
   set_time_limit(120s)
   (layout, per_round) =
     each((Layout.simplex(4), 6), (Layout.simplex(6), 24), (Layout.grid(12, 4), 3))
-  (rows, block_size) = each((12, 320), (300, 8))
+  (row_count, block_size) = each((12, 320), (300, 8))
   var rng = random.new(2027)
-  data = List.filled_by(layout.data_drives, _ => rng.bytes(rows * block_size))
-  events = release_day(layout, rows, per_round, edit rng)
+  data = List.filled_by(layout.data_drives, _ => rng.bytes(row_count * block_size))
+  events = release_day(layout, row_count, per_round, edit rng)
   expect_same_with_urgency(layout, block_size, data, events, edit rng)
 }
 

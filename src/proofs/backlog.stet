@@ -2,21 +2,21 @@
 part of backlog
 
 // Counts the requests for the first few data drives.
-spec fn requests_in(ordinary: Lane, urgent: Lane, rows: [Size], drives: Size) -> Int {
+spec fn requests_in(ordinary: Lane, urgent: Lane, row_counts: [Size], drives: Size) -> Int {
   claim result >= 0
 
   if drives == 0 { return 0 }
-  requests_in(ordinary, urgent, rows, drives - 1)
-    + requests_on(ordinary, urgent, drives - 1, rows.get(drives - 1) else 0)
+  requests_in(ordinary, urgent, row_counts, drives - 1)
+    + requests_on(ordinary, urgent, drives - 1, row_counts.get(drives - 1) else 0)
 }
 
 // Counts the requests for a data drive's first few rows.
-spec fn requests_on(ordinary: Lane, urgent: Lane, drive: Size, rows: Size) -> Int {
+spec fn requests_on(ordinary: Lane, urgent: Lane, drive: Size, row_count: Size) -> Int {
   claim result >= 0
 
-  if rows == 0 { return 0 }
-  requests_on(ordinary, urgent, drive, rows - 1)
-    + requests_for(ordinary, urgent, Block { drive, row: rows - 1 })
+  if row_count == 0 { return 0 }
+  requests_on(ordinary, urgent, drive, row_count - 1)
+    + requests_for(ordinary, urgent, Block { drive, row: row_count - 1 })
 }
 
 spec fn requests_for(ordinary: Lane, urgent: Lane, block: Block) -> Int {
@@ -29,24 +29,24 @@ proof fn one_block_changed(
   before: Backlog,
   ordinary: Lane,
   urgent: Lane,
-  rows: [Size],
+  row_counts: [Size],
   drives: Size,
   block: Block,
 ) {
-  require drives <= rows.size == before.rows.size
-  require every drive, count in before.rows { count <= rows[drive] }
+  require drives <= row_counts.size == before.row_counts.size
+  require every drive, count in before.row_counts { count <= row_counts[drive] }
   require differs_only_in(before, ordinary, urgent, block)
-  claim requests_in(ordinary, urgent, rows, drives)
-    == requests_in(before.ordinary, before.urgent, before.rows, drives)
-      + if block.is_in(rows) and block.drive < drives {
+  claim requests_in(ordinary, urgent, row_counts, drives)
+    == requests_in(before.ordinary, before.urgent, before.row_counts, drives)
+      + if block.is_in(row_counts) and block.drive < drives {
         gain(before, ordinary, urgent, block)
       } else {
         0
       }
 
   if drives > 0 {
-    one_block_changed(before, ordinary, urgent, rows, drives - 1, block)
-    one_row_changed(before, ordinary, urgent, drives - 1, rows[drives - 1], block)
+    one_block_changed(before, ordinary, urgent, row_counts, drives - 1, block)
+    one_row_changed(before, ordinary, urgent, drives - 1, row_counts[drives - 1], block)
   }
 }
 
@@ -55,20 +55,20 @@ proof fn one_row_changed(
   ordinary: Lane,
   urgent: Lane,
   drive: Size,
-  rows: Size,
+  row_count: Size,
   block: Block,
 ) {
-  require drive < before.rows.size, differs_only_in(before, ordinary, urgent, block)
-  claim requests_on(ordinary, urgent, drive, rows)
-    == requests_on(before.ordinary, before.urgent, drive, min(rows, before.rows[drive]))
-      + if block.drive == drive and 0 <= block.row < rows {
+  require drive < before.row_counts.size, differs_only_in(before, ordinary, urgent, block)
+  claim requests_on(ordinary, urgent, drive, row_count)
+    == requests_on(before.ordinary, before.urgent, drive, min(row_count, before.row_counts[drive]))
+      + if block.drive == drive and 0 <= block.row < row_count {
         gain(before, ordinary, urgent, block)
       } else {
         0
       }
 
-  if rows > 0 {
-    one_row_changed(before, ordinary, urgent, drive, rows - 1, block)
+  if row_count > 0 {
+    one_row_changed(before, ordinary, urgent, drive, row_count - 1, block)
   }
 }
 

@@ -12,7 +12,7 @@ spec fn keeps_state_of(before: Mirror, planned: Scheduler) -> Bool {
   planned.working == before.scheduler.working
     and planned.recoverable == before.scheduler.recoverable
     and planned.groups.layout.mixes == before.layout.mixes
-    and planned.backlog.rows == before.row_counts
+    and planned.backlog.row_counts == before.row_counts
     and planned.backlog.asked == before.scheduler.backlog.asked
 }
 

@@ -56,7 +56,7 @@ proof fn urgent_stay_first(before: Backlog, earlier: Scheduler, after: Scheduler
 
   require earlier.working == after.working, earlier.recoverable == after.recoverable
   require earlier.groups.layout.mixes == after.groups.layout.mixes,
-    earlier.backlog.rows == after.backlog.rows
+    earlier.backlog.row_counts == after.backlog.row_counts
   claim after.puts_urgent_first(before) by {
     unfold earlier.puts_urgent_first(before)
     unfold after.puts_urgent_first(before)
@@ -71,7 +71,7 @@ proof fn oldest_urgent_stays_served(before: Backlog, start: Scheduler, after: Sc
 
   require start.working == after.working, start.recoverable == after.recoverable
   require start.groups.layout.mixes == after.groups.layout.mixes,
-    start.backlog.rows == after.backlog.rows
+    start.backlog.row_counts == after.backlog.row_counts
   claim after.serves_oldest_urgent(before)
 }
 
@@ -120,7 +120,7 @@ proof fn still_tracks(
 
 proof fn fewer_are_usable(
   mixes: [DriveSet],
-  rows: [Size],
+  row_counts: [Size],
   earlier: Plan,
   picked_row: Int,
   group: DriveSet,
@@ -133,8 +133,8 @@ proof fn fewer_are_usable(
   }
 
   claim every block: Block {
-    if can_give(mixes, rows, later.usable_for(block.row), block) {
-      can_give(mixes, rows, earlier.usable_for(block.row), block)
+    if can_give(mixes, row_counts, later.usable_for(block.row), block) {
+      can_give(mixes, row_counts, earlier.usable_for(block.row), block)
     }
   } by {
     added = if block.row == picked_row { group } else { 0 }
@@ -144,7 +144,7 @@ proof fn fewer_are_usable(
 
 proof fn still_usable(
   mixes: [DriveSet],
-  rows: [Size],
+  row_counts: [Size],
   earlier: Plan,
   picked_row: Int,
   group: DriveSet,
@@ -157,21 +157,21 @@ proof fn still_usable(
     (earlier.idle() & ~group) | plan.readers_of(earlier.picks, block.row)
   }
 
-  require later.adds_group(earlier, picked_row, group), can_give(mixes, rows, usable, block)
+  require later.adds_group(earlier, picked_row, group), can_give(mixes, row_counts, usable, block)
 
-  claim can_give(mixes, rows, later.usable_for(block.row), block)
+  claim can_give(mixes, row_counts, later.usable_for(block.row), block)
 }
 
 proof fn earlier_zones_are_harder(mixes: [DriveSet], zones: Zones, drives: DriveSet, block: Block) {
-  require block.is_in(zones.rows)
+  require block.is_in(zones.row_counts)
   claim every other: Block {
     if other.drive == block.drive
-        and ended_by(zones.rows, other.row) & ~ended_by(zones.rows, block.row) == 0
-        and can_give(mixes, zones.rows, drives, other) {
-      can_give(mixes, zones.rows, drives, block)
+        and ended_by(zones.row_counts, other.row) & ~ended_by(zones.row_counts, block.row) == 0
+        and can_give(mixes, zones.row_counts, drives, other) {
+      can_give(mixes, zones.row_counts, drives, block)
     }
   } by {
-    recovery.later_is_easier(mixes, zones.rows, drives, other, block)
+    recovery.later_is_easier(mixes, zones.row_counts, drives, other, block)
   }
 }
 
@@ -179,20 +179,21 @@ proof fn earlier_zones_are_harder(mixes: [DriveSet], zones: Zones, drives: Drive
 proof fn zone_is_recovered(mixes: [DriveSet], zones: Zones, working: DriveSet, zone: Size) {
   require zone < zones.starts.size, recovery.are_data_drives(mixes, zones.ended[zone])
   claim every block: Block {
-    if block.is_in(zones.rows) and block.row >= zones.starts[zone] {
+    if block.is_in(zones.row_counts) and block.row >= zones.starts[zone] {
       if recovery.can_recover(mixes, working | zones.ended[zone], block.drive) {
-        can_give(mixes, zones.rows, working, block)
+        can_give(mixes, zones.row_counts, working, block)
       } else {
-        not (block.row < zones.starts[zone + 1] and can_give(mixes, zones.rows, working, block))
+        not (block.row < zones.starts[zone + 1]
+          and can_give(mixes, zones.row_counts, working, block))
       }
     }
   } by {
-    if block.is_in(zones.rows) and block.row >= zones.starts[zone] {
+    if block.is_in(zones.row_counts) and block.row >= zones.starts[zone] {
       first = Block { drive: block.drive, row: zones.starts[zone] }
-      recovery.ended_are_free(mixes, zones.rows, working, first)
-      recovery.later_is_easier(mixes, zones.rows, working, first, block)
+      recovery.ended_are_free(mixes, zones.row_counts, working, first)
+      recovery.later_is_easier(mixes, zones.row_counts, working, first, block)
       if block.row < zones.starts[zone + 1] {
-        recovery.later_is_easier(mixes, zones.rows, working, block, first)
+        recovery.later_is_easier(mixes, zones.row_counts, working, block, first)
       }
     }
   }
@@ -201,12 +202,12 @@ proof fn zone_is_recovered(mixes: [DriveSet], zones: Zones, working: DriveSet, z
 // Data drives are never behind, so if none has failed, they can make every block and every piece.
 pub proof fn data_drives_give_all(scheduler: Scheduler) {
   spec layout = scheduler.groups.layout
-  spec rows = scheduler.backlog.rows
+  spec row_counts = scheduler.backlog.row_counts
 
   require every drive in 0..layout.data_drives { not has_bit(scheduler.failed(), drive) }
 
   claim every block: Block {
-    if block.is_in(rows) { scheduler.can_give(scheduler.working, block) }
+    if block.is_in(row_counts) { scheduler.can_give(scheduler.working, block) }
   }
 
   claim every drive: Drive {
@@ -218,9 +219,9 @@ pub proof fn data_drives_give_all(scheduler: Scheduler) {
   }
 
   prove every block: Block {
-    if block.is_in(rows) { scheduler.can_give(scheduler.working, block) }
+    if block.is_in(row_counts) { scheduler.can_give(scheduler.working, block) }
   } by {
-    recovery.own_drive_gives(layout.mixes, rows, scheduler.working, block)
+    recovery.own_drive_gives(layout.mixes, row_counts, scheduler.working, block)
   }
 
   prove every drive: Drive {
@@ -228,7 +229,7 @@ pub proof fn data_drives_give_all(scheduler: Scheduler) {
   } by {
     recovery.sources_give_piece(
       layout.mixes,
-      rows,
+      row_counts,
       scheduler.working,
       drive,
       scheduler.lag.next_row(drive),

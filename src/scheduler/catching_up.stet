@@ -5,8 +5,8 @@ part of scheduler
 // finish back to work. It's given the plan's reads, and adds its own.
 pub fn Scheduler.end_round(edit self, edit reads: List<Read>) -> List<Repair> {
   spec before = old self
-  proved require are_allowed(reads, @backlog.rows, @working)
-  claim are_allowed(reads, @backlog.rows, before.working) and plan.extends(reads, old reads)
+  proved require are_allowed(reads, @backlog.row_counts, @working)
+  claim are_allowed(reads, @backlog.row_counts, before.working) and plan.extends(reads, old reads)
   claim catch_up.are_in_order(result) and every repair in result { before.allows(repair, reads) }
   claim if result.is_empty() { reads == old reads }
   claim if (old reads).is_empty() { result.is_empty() == not before.can_catch_up_any() }
@@ -18,8 +18,14 @@ pub fn Scheduler.end_round(edit self, edit reads: List<Read>) -> List<Repair> {
   claim never panics
   claim terminates
 
-  repairs =
-    catch_up.choose_repairs(@groups.layout, @backlog.rows, @lag, @catching_up, @working, edit reads)
+  repairs = catch_up.choose_repairs(
+    @groups.layout,
+    @backlog.row_counts,
+    @lag,
+    @catching_up,
+    @working,
+    edit reads,
+  )
   prove every repair in repairs {
     before.allows(repair, reads) and before.can_catch_up(repair.drive)
   }
@@ -70,7 +76,7 @@ fn Scheduler.mark_caught_up(edit self, drive: Drive) {
 // Ends a round, for a caller that only needs to know how many drives it read. Most rounds have
 // nothing to catch up, and then the reads needn't be listed.
 pub inline fn Scheduler.end_round_and_count_reads(edit self) -> Int {
-  proved require @plan.working == @working and are_stored(@plan.picks, @backlog.rows)
+  proved require @plan.working == @working and are_stored(@plan.picks, @backlog.row_counts)
   claim 0 <= result <= max_drives
   claim @lag.total()
     <= (old @lag).total() - Int(@plan.picks.is_empty() and (old self).can_catch_up_any())

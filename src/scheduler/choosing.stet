@@ -72,14 +72,14 @@ fn Scheduler.serve_oldest_urgent(
     spec earlier = @plan
     @pick(urgent, group, before)
     proof still_usable(
-      @groups.layout.mixes, @backlog.rows, earlier, urgent.row, group, @plan, oldest,
+      @groups.layout.mixes, @backlog.row_counts, earlier, urgent.row, group, @plan, oldest,
     )
   } else {
     @serve_oldest_of_all(oldest, before)
     prove @plan.picks.size == 1 and @plan.busy == @plan.picks[0].group
     proof recovery.fewer_give_less(
       @groups.layout.mixes,
-      @backlog.rows,
+      @backlog.row_counts,
       @plan.idle(),
       @plan.usable_for(urgent.row),
     )
@@ -189,7 +189,7 @@ fn Scheduler.serve_by_age(edit self, urgency: Urgency, before: ProofOnly<Backlog
   while @plan.idle() != 0
       and @backlog.lane(urgency).oldest_among(candidates) is some(Place { block, .. }) {
     invariant every other: Block {
-      if other.is_in(@backlog.rows) and @can_give(@plan.idle(), other) {
+      if other.is_in(@backlog.row_counts) and @can_give(@plan.idle(), other) {
         candidates.covers(@backlog.zones.starts, other)
       }
     }
@@ -199,16 +199,16 @@ fn Scheduler.serve_by_age(edit self, urgency: Urgency, before: ProofOnly<Backlog
     spec idle = @plan.idle()
     proof recovery.fewer_give_less(
       @groups.layout.mixes,
-      @backlog.rows,
+      @backlog.row_counts,
       idle,
       @plan.usable_for(block.row),
     )
     proof earlier_zones_are_harder(@groups.layout.mixes, @backlog.zones, idle, block)
     if not @try_pick(block, before) { candidates.pass_over(@backlog.zones, block) }
-    proof recovery.fewer_give_less(@groups.layout.mixes, @backlog.rows, @plan.idle(), idle)
+    proof recovery.fewer_give_less(@groups.layout.mixes, @backlog.row_counts, @plan.idle(), idle)
   }
 
-  proof recovery.none_give_nothing(@groups.layout.mixes, @backlog.rows)
+  proof recovery.none_give_nothing(@groups.layout.mixes, @backlog.row_counts)
 }
 
 // Serves what was passed over, wherever the pieces that are already fetched make that possible.
@@ -222,14 +222,14 @@ fn Scheduler.serve_open_rows(edit self, urgency: Urgency, before: ProofOnly<Back
 }
 
 inline fn Scheduler.serve_row(edit self, row: Int, urgency: Urgency, before: ProofOnly<Backlog>) {
-  proved require @has_planned_from(before) and has_row(@backlog.rows, row)
+  proved require @has_planned_from(before) and has_row(@backlog.row_counts, row)
   claim @is_done_with_row(urgency, row)
   claim never panics
   claim @has_planned_from(before) and @follows_in(urgency, old self)
 
   proof recovery.fewer_give_less(
     @groups.layout.mixes,
-    @backlog.rows,
+    @backlog.row_counts,
     @plan.usable_for(row),
     @working,
   )
@@ -272,7 +272,7 @@ inline fn Scheduler.try_pick(edit self, block: Block, before: ProofOnly<Backlog>
 inline fn Scheduler.pick(edit self, block: Block, group: DriveSet, before: ProofOnly<Backlog>) {
   proved require @has_planned_from(before) and @backlog.is_wanted(block)
   proved require group & ~@plan.usable_for(block.row) == 0
-  proved require gives(@groups.layout.mixes, @backlog.rows, group, block)
+  proved require gives(@groups.layout.mixes, @backlog.row_counts, group, block)
   claim never panics
   claim @has_planned_from(before) and @follows(old self) and @has_only_served(block, old self)
   claim @backlog.size < old @backlog.size and not @backlog.is_wanted(block)
@@ -289,34 +289,36 @@ inline fn Scheduler.pick(edit self, block: Block, group: DriveSet, before: Proof
 
   // allow(slow-guard): It only searches the open rows for a group that reuses a piece.
   @plan.add(pick, is_row_wanted)
-  proof fewer_are_usable(@groups.layout.mixes, @backlog.rows, earlier, block.row, group, @plan)
+  proof fewer_are_usable(
+    @groups.layout.mixes, @backlog.row_counts, earlier, block.row, group, @plan,
+  )
   prove are_moved(before, @plan.picks, @backlog)
-  prove are_sound(@plan.picks, @groups.layout.mixes, @backlog.rows)
+  prove are_sound(@plan.picks, @groups.layout.mixes, @backlog.row_counts)
   prove tracks_wanted_rows(@plan, @backlog) by {
     still_tracks(earlier, backlog, block.row, @plan, @backlog, is_row_wanted)
   }
 
-  prove every open in @plan.open_rows { has_row(@backlog.rows, open.row) }
+  prove every open in @plan.open_rows { has_row(@backlog.row_counts, open.row) }
 }
 
 // Returns a group that gives a block, from some idle drives and the fetched pieces of its row.
 inline fn Scheduler.choose_group(edit self, block: Block, idle: DriveSet) -> DriveSet? {
   spec mixes = (old @groups).layout.mixes
   spec usable = idle | plan.readers_of(old @plan.picks, block.row)
-  proved require block.is_in(@backlog.rows) and idle & ~@plan.idle() == 0
+  proved require block.is_in(@backlog.row_counts) and idle & ~@plan.idle() == 0
   proved require @plan.working == @working and @plan.is_tracking(block.row)
   claim never panics
   claim (result is not none) == @can_give(usable, block)
   claim if result is some(group) {
-    group & ~usable == 0 and gives(mixes, @backlog.rows, group, block)
+    group & ~usable == 0 and gives(mixes, @backlog.row_counts, group, block)
   }
 
   // A data drive that has ended has only zeros here, so its piece is as good as fetched.
   ended = @backlog.zones.ended[@backlog.zones.of(block)]
-  proof recovery.ended_are_free(mixes, @backlog.rows, usable, block)
+  proof recovery.ended_are_free(mixes, @backlog.row_counts, usable, block)
   fetched = @plan.fetched_in(block.row)
   prove idle | (fetched | ended) == usable | ended
   found = try @groups.choose(block.drive, idle, fetched | ended)
-  proof recovery.without_ended(mixes, @backlog.rows, found, block)
+  proof recovery.without_ended(mixes, @backlog.row_counts, found, block)
   found & ~ended
 }

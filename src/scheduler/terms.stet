@@ -4,7 +4,7 @@ part of scheduler
 // These describe the state between rounds.
 
 pub spec fn Scheduler.can_give(self, drives: DriveSet, block: Block) -> Bool {
-  can_give(@groups.layout.mixes, @backlog.rows, drives, block)
+  can_give(@groups.layout.mixes, @backlog.row_counts, drives, block)
 }
 
 // The requests that wait, and the rows that are missed.
@@ -27,13 +27,13 @@ pub spec fn Scheduler.would_miss(self, drive: Int, data_drive: Int) -> Bool {
 pub spec fn Scheduler.has_planned_from(self, before: Backlog) -> Bool {
   @plan.working == @working
     and are_moved(before, @plan.picks, @backlog)
-    and are_sound(@plan.picks, @groups.layout.mixes, @backlog.rows)
+    and are_sound(@plan.picks, @groups.layout.mixes, @backlog.row_counts)
     and tracks_wanted_rows(@plan, @backlog)
-    and every open in @plan.open_rows { has_row(@backlog.rows, open.row) }
+    and every open in @plan.open_rows { has_row(@backlog.row_counts, open.row) }
 }
 
-pub spec fn are_sound(picks: [Pick], mixes: [DriveSet], rows: [Size]) -> Bool {
-  every pick in picks { gives(mixes, rows, pick.group, pick.block) }
+pub spec fn are_sound(picks: [Pick], mixes: [DriveSet], row_counts: [Size]) -> Bool {
+  every pick in picks { gives(mixes, row_counts, pick.group, pick.block) }
 }
 
 // Whether the picks hold exactly the demands that have left a backlog, each once.
@@ -63,7 +63,7 @@ pub spec fn Scheduler.puts_urgent_first(self, before: Backlog) -> Bool {
   every block: Block {
     every group: DriveSet {
       if @backlog.urgent.is_wanted(block)
-          and gives(@groups.layout.mixes, @backlog.rows, group, block)
+          and gives(@groups.layout.mixes, @backlog.row_counts, group, block)
           and group & ~@working == 0 {
         any pick in @plan.picks {
           pick.block.row != block.row
@@ -91,8 +91,8 @@ pub spec fn Scheduler.first_pick_shuts_out(self, block: Block) -> Bool {
   not @plan.picks.is_empty() and not @can_give(@working & ~@plan.picks[0].group, block)
 }
 
-pub spec fn are_stored(picks: [Pick], rows: [Size]) -> Bool {
-  every pick in picks { has_row(rows, pick.block.row) }
+pub spec fn are_stored(picks: [Pick], row_counts: [Size]) -> Bool {
+  every pick in picks { has_row(row_counts, pick.block.row) }
 }
 
 // These describe a round that's partly chosen. Only its own steps and their lemmas use them.
@@ -162,7 +162,8 @@ spec fn Scheduler.has_only_served_those_ahead(self, before: Backlog) -> Bool {
 spec fn Scheduler.is_shut_out(self, block: Block) -> Bool {
   opaque
   every group: DriveSet {
-    if gives(@groups.layout.mixes, @backlog.rows, group, block) and group & ~@plan.working == 0 {
+    if gives(@groups.layout.mixes, @backlog.row_counts, group, block)
+        and group & ~@plan.working == 0 {
       any pick in @plan.picks { pick.block.row != block.row and pick.group & group != 0 }
     }
   }
@@ -173,7 +174,13 @@ spec fn Scheduler.is_shut_out(self, block: Block) -> Bool {
 // Whether a drive is catching up, and any XOR of the working drives gives its lowest missed row.
 pub spec fn Scheduler.can_catch_up(self, drive: Int) -> Bool {
   has_bit(@catching_up, drive)
-    and can_give_piece(@groups.layout.mixes, @backlog.rows, @working, drive, @lag.next_row(drive))
+    and can_give_piece(
+      @groups.layout.mixes,
+      @backlog.row_counts,
+      @working,
+      drive,
+      @lag.next_row(drive),
+    )
 }
 
 pub spec fn Scheduler.can_catch_up_any(self) -> Bool {
@@ -185,7 +192,7 @@ pub spec fn Scheduler.could_repair(self, drive: Int, reads: [Read]) -> Bool {
   has_bit(@catching_up, drive)
     and could_repair(
       @groups.layout.mixes,
-      @backlog.rows,
+      @backlog.row_counts,
       @working,
       reads,
       drive,
@@ -196,9 +203,9 @@ pub spec fn Scheduler.could_repair(self, drive: Int, reads: [Read]) -> Bool {
 pub spec fn Scheduler.allows(self, repair: Repair, reads: [Read]) -> Bool {
   has_bit(@catching_up, repair.drive)
     and @lag.is_lowest_missed(repair.drive, repair.row)
-    and repair.drive >= @backlog.rows.size
-    and has_row(@backlog.rows, repair.row)
-    and repair.is_made_from(reads, @groups.layout.mixes, @backlog.rows, @working)
+    and repair.drive >= @backlog.row_counts.size
+    and has_row(@backlog.row_counts, repair.row)
+    and repair.is_made_from(reads, @groups.layout.mixes, @backlog.row_counts, @working)
 }
 
 // Whether just these rows have stopped being missed, and no drive has failed or been restored.
