@@ -5,9 +5,9 @@
 
 pub module
 
+import ./src/block
 import ./src/catch_up
 import ./src/comparison
-import ./src/demand
 import ./src/drive_set
 import ./src/event
 import ./src/layout
@@ -15,6 +15,7 @@ import ./src/mirror
 import ./src/mirror_error
 import ./src/plan
 import ./src/reply
+import ./src/request
 import ./src/waits
 
 pub type Drive = drive_set.Drive
@@ -23,8 +24,8 @@ pub type LayoutError = layout.LayoutError
 
 pub type Mirror = mirror.Mirror
 pub type MirrorError = mirror_error.MirrorError
-pub type Block = demand.Block
-pub type Urgency = demand.Urgency
+pub type Block = block.Block
+pub type Urgency = request.Urgency
 pub type Round = mirror.Round
 pub type Reply = reply.Reply
 pub type Read = plan.Read

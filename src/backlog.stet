@@ -3,10 +3,11 @@
 // Each kind of request has a lane, in which a block's place is that of its oldest request of that
 // kind. Later requests of either kind join it there. So if a block is in both lanes, the one that
 // it entered first has all of its requests, in order, and nothing has to be merged.
-import ./demand { Asked, Block, Demand, Request, Urgency, has_row }
+import ./block { Block, has_row }
 import ./drive_set { Drive, DriveSet, max_drives }
 import ./lane { Lane }
 import ./plan { Pick }
+import ./request { Asked, Waitlist, Request, Urgency }
 import ./zones { BlockSet, Zones, is_in_zone }
 
 part proofs/backlog
@@ -27,20 +28,21 @@ pub type Backlog {
   claim @urgent.row_counts.is_empty()
     or (@urgent.row_counts == @row_counts and @urgent.starts == @zones.starts)
   claim every block: Block {
-    if @ordinary.demand_for(block) is some(demand) { demand.is_for(block, @asked) }
+    if @ordinary.waitlist_for(block) is some(waitlist) { waitlist.is_for(block, @asked) }
   }
   claim every block: Block {
-    if @urgent.demand_for(block) is some(demand) { demand.is_for(block, @asked) }
+    if @urgent.waitlist_for(block) is some(waitlist) { waitlist.is_for(block, @asked) }
   }
   claim @size == requests_in(@ordinary, @urgent, @row_counts, @row_counts.size)
   // The urgent lane has just the blocks that an urgent request waits for, each in its oldest's
   // place.
   claim every block: Block {
-    if @urgent.demand_for(block) is some(demand) { @is_urgent(demand.first.ticket) }
+    if @urgent.waitlist_for(block) is some(waitlist) { @is_urgent(waitlist.first.ticket) }
   }
   claim every ticket: Int {
     if @is_urgent(ticket) {
-      @urgent.demand_for(@asked[ticket].block) is some(demand) and demand.first.ticket <= ticket
+      @urgent.waitlist_for(@asked[ticket].block) is some(waitlist)
+        and waitlist.first.ticket <= ticket
     }
   }
 
@@ -61,7 +63,10 @@ pub fn Backlog.new(row_counts: [Size]) -> Backlog {
 pub fn Backlog.grow(edit self, drive: Drive, row_count: Size) {
   proved require drive < @row_counts.size and row_count > @row_counts[drive]
   claim @row_counts == (old @row_counts).with_item_at(drive, row_count)
-  claim every block: Block { identical(@demand_for(block), (old self).demand_for(block)) }
+  claim every block: Block {
+    identical(@waitlist_for(block), (old self).waitlist_for(block))
+  }
+
   claim never panics
 
   @row_counts[drive] = row_count
@@ -124,11 +129,14 @@ fn add_urgent(edit urgent: Lane, zones: Zones, row_counts: [Size], block: Block,
 }
 
 // Removes all the requests for a block that's wanted, of both kinds.
-pub inline fn Backlog.remove(edit self, block: Block) -> Demand {
+pub inline fn Backlog.remove(edit self, block: Block) -> Waitlist {
   proved require @is_wanted(block)
-  claim identical((old self).demand_for(block), some(result))
+  claim identical((old self).waitlist_for(block), some(result))
   claim every other: Block {
-    identical(@demand_for(other), if other == block { none } else { (old self).demand_for(other) })
+    identical(
+      @waitlist_for(other),
+      if other == block { none } else { (old self).waitlist_for(other) },
+    )
   }
 
   claim @ordinary.has_removed(old @ordinary, block) and @urgent.has_removed(old @urgent, block)
@@ -136,15 +144,15 @@ pub inline fn Backlog.remove(edit self, block: Block) -> Demand {
   claim never panics
 
   zone = @zones.of(block)
-  demand = if @urgent.wants(block) {
+  waitlist = if @urgent.wants(block) {
     remove_urgent(edit @ordinary, edit @urgent, @zones.starts, zone, block)
   } else {
     @ordinary.remove(@zones.starts, zone, block)
   }
 
   proof one_block_changed(old self, @ordinary, @urgent, @row_counts, @row_counts.size, block)
-  @size -= 1 + demand.later.size
-  demand
+  @size -= 1 + waitlist.later.size
+  waitlist
 }
 
 fn remove_urgent(
@@ -153,20 +161,20 @@ fn remove_urgent(
   starts: [Size],
   zone: Size,
   block: Block,
-) -> Demand {
+) -> Waitlist {
   proved require ordinary.starts == starts and urgent.starts == starts
   proved require ordinary.row_counts == urgent.row_counts
   proved require is_in_zone(starts, zone, block.row) and urgent.is_wanted(block)
-  claim identical(whole_demand(old ordinary, old urgent, block), some(result))
+  claim identical(whole_waitlist(old ordinary, old urgent, block), some(result))
   claim ordinary.has_removed(old ordinary, block) and urgent.has_removed(old urgent, block)
   claim ordinary.keeps_other_drives_of(old ordinary, block.drive)
     and urgent.keeps_other_drives_of(old urgent, block.drive)
   claim never panics
 
-  demand = urgent.remove(starts, zone, block)
-  if not ordinary.wants(block) { return demand }
+  waitlist = urgent.remove(starts, zone, block)
+  if not ordinary.wants(block) { return waitlist }
   other = ordinary.remove(starts, zone, block)
-  if demand.first.ticket < other.first.ticket { demand } else { other }
+  if waitlist.first.ticket < other.first.ticket { waitlist } else { other }
 }
 
 pub inline fn Backlog.lane(self, urgency: Urgency) -> read Lane {
@@ -228,17 +236,17 @@ pub inline fn Backlog.oldest_urgent_among(self, blocks: BlockSet) -> Block? {
   @urgent.oldest_among(blocks)?.block
 }
 
-pub spec fn Backlog.demand_for(self, block: Block) -> Demand? {
-  whole_demand(@ordinary, @urgent, block)
+pub spec fn Backlog.waitlist_for(self, block: Block) -> Waitlist? {
+  whole_waitlist(@ordinary, @urgent, block)
 }
 
-spec fn whole_demand(ordinary: Lane, urgent: Lane, block: Block) -> Demand? {
-  demand = urgent.demand_for(block) else return ordinary.demand_for(block)
-  other = ordinary.demand_for(block) else return demand
-  if demand.first.ticket < other.first.ticket { demand } else { other }
+spec fn whole_waitlist(ordinary: Lane, urgent: Lane, block: Block) -> Waitlist? {
+  waitlist = urgent.waitlist_for(block) else return ordinary.waitlist_for(block)
+  other = ordinary.waitlist_for(block) else return waitlist
+  if waitlist.first.ticket < other.first.ticket { waitlist } else { other }
 }
 
-pub spec fn Backlog.is_wanted(self, block: Block) -> Bool { @demand_for(block) is not none }
+pub spec fn Backlog.is_wanted(self, block: Block) -> Bool { @waitlist_for(block) is not none }
 
 pub spec fn Backlog.is_wanted_as(self, urgency: Urgency, block: Block) -> Bool {
   if urgency is :urgent { @urgent.is_wanted(block) } else { @ordinary.is_wanted(block) }
@@ -246,8 +254,8 @@ pub spec fn Backlog.is_wanted_as(self, urgency: Urgency, block: Block) -> Bool {
 
 pub spec fn Backlog.is_waiting(self, ticket: Int) -> Bool {
   0 <= ticket < @asked.size
-    and @demand_for(@asked[ticket].block) is some(demand)
-    and demand.has(ticket)
+    and @waitlist_for(@asked[ticket].block) is some(waitlist)
+    and waitlist.has(ticket)
 }
 
 // Whether a request waits, and was marked urgent.
@@ -271,7 +279,7 @@ pub spec fn Backlog.is_oldest_urgent_among(self, ticket: Int, blocks: BlockSet) 
 }
 
 pub spec fn Backlog.has_oldest_among(self, block: Block, blocks: BlockSet) -> Bool {
-  @demand_for(block) is some(demand) and @is_oldest_among(demand.first.ticket, blocks)
+  @waitlist_for(block) is some(waitlist) and @is_oldest_among(waitlist.first.ticket, blocks)
 }
 
 // Whether each lane still wants the drives that it did earlier, apart from one.
@@ -285,10 +293,10 @@ pub spec fn Backlog.goes_ahead(self, block: Block, blocks: BlockSet) -> Bool {
   @urgent.is_wanted(block) or @has_oldest_among(block, blocks)
 }
 
-// Whether each pick has the whole demand for its block, and no two have the same block.
-pub spec fn Backlog.has_demands_of(self, picks: [Pick]) -> Bool {
+// Whether each pick has the whole waitlist for its block, and no two have the same block.
+pub spec fn Backlog.has_waitlists_of(self, picks: [Pick]) -> Bool {
   every j, pick in picks {
-    identical(@demand_for(pick.block), some(pick.demand))
+    identical(@waitlist_for(pick.block), some(pick.waitlist))
       and every i in 0..j { picks[i].block != pick.block }
   }
 }

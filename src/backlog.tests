@@ -26,7 +26,7 @@ test "a backlog agrees with a plain list" (steps: List<Step>) {
         block = Block { drive, row }
         expected = model.filter(each => each.block == block).map(each => each.request)
         if expected.is_empty() { continue }
-        expect backlog.remove(block) == Demand { row, first: expected[0], later: expected[1..] }
+        expect backlog.remove(block) == Waitlist { row, first: expected[0], later: expected[1..] }
         model.retain(each => each.block != block)
       }
       :grow(drive) => backlog.grow(drive, backlog.row_counts[drive] + 1)
@@ -75,7 +75,7 @@ test "a block that's served out of turn goes to the back when it's wanted again"
   expect backlog.ordinary.oldest_on(0).row == 2
 }
 
-test "demands are still found after the gaps before them are closed" {
+test "waitlists are still found after the gaps before them are closed" {
   var backlog = Backlog.new([400])
   for row in 0..400 { _ = backlog.add(Block { drive: 0, row }, 0) }
   for row in 0..200 {
@@ -86,9 +86,9 @@ test "demands are still found after the gaps before them are closed" {
     expect backlog.remove(Block { drive: 0, row }).first.ticket == row
     first = Request { ticket: back.row, first_round: 0 }
     later: List<Request> = [Request { ticket, first_round: 1 }]
-    expect backlog.remove(back) == Demand { row: back.row, first, later }
+    expect backlog.remove(back) == Waitlist { row: back.row, first, later }
 
-    // Gaps are only closed to make room for a new demand.
+    // Gaps are only closed to make room for a new waitlist.
     _ = backlog.add(back, 2)
     _ = backlog.remove(back)
   }

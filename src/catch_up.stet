@@ -1,5 +1,5 @@
 // Decides which missed rows a round catches up, with what its requests have left over.
-import ./demand { has_row }
+import ./block { has_row }
 import ./drive_set { Drive, DriveSet, first_drives, is_below, max_drives, members, only }
 import ./lag { Lag }
 import ./layout { Layout }

@@ -1,6 +1,6 @@
 // Refuses the requests and publishes that a mirror can't accept, whether they're calls or a
 // comparison's events.
-import ./demand { Block }
+import ./block { Block }
 import ./drive_set { Drive, DriveSet, only }
 import ./event { Event, Lengths, has_failed_after, sizes_fit }
 import ./layout { Layout }

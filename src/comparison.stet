@@ -2,11 +2,12 @@
 // are just a layout in which nothing is mixed, so all three go through the same scheduler.
 import parallel
 import unicode
+import ./block { Block }
 import ./deals
-import ./demand { Block, Demand }
 import ./drive_set
 import ./event { Event, Lengths, row_count_after_publish, sizes_fit }
 import ./layout { Layout }
+import ./request { Waitlist }
 import ./scheduler { Scheduler }
 import ./waits { Waits }
 
@@ -203,28 +204,30 @@ inline fn Outcome.add_round(edit self, edit scheduler: Scheduler) {
   scheduler.next_round()
   @rounds += 1
   picks = scheduler.plan.picks
-  prove before.has_demands_of(picks)
-  prove before.size == scheduler.backlog.size + picks.sum(pick => pick.demand.size())
+  prove before.has_waitlists_of(picks)
+  prove before.size == scheduler.backlog.size + picks.sum(pick => pick.waitlist.size())
   for done, pick in picks {
-    invariant @waits.total() == (old @waits).total() + picks[..done].sum(each => each.demand.size())
+    invariant @waits.total()
+      == (old @waits).total() + picks[..done].sum(each => each.waitlist.size())
 
-    prove pick.demand.is_for(pick.block, before.asked)
-    prove picks[..done + 1].sum(each => each.demand.size()) <= picks.sum(each => each.demand.size())
-    add_waits(edit @waits, pick.demand, scheduler.round)
+    prove pick.waitlist.is_for(pick.block, before.asked)
+    prove picks[..done + 1].sum(each => each.waitlist.size())
+      <= picks.sum(each => each.waitlist.size())
+    add_waits(edit @waits, pick.waitlist, scheduler.round)
   }
 
   @reads += scheduler.end_round_and_count_reads()
 }
 
-inline fn add_waits(edit waits: Waits, demand: Demand, round: Int) {
-  proved require waits.total() + demand.size() <= Size.max_items() and round <= most_rounds
-  proved require 1 <= demand.first.first_round <= round
-  proved require every request in demand.later { 1 <= request.first_round <= round }
+inline fn add_waits(edit waits: Waits, waitlist: Waitlist, round: Int) {
+  proved require waits.total() + waitlist.size() <= Size.max_items() and round <= most_rounds
+  proved require 1 <= waitlist.first.first_round <= round
+  proved require every request in waitlist.later { 1 <= request.first_round <= round }
   claim never panics
-  claim waits.total() == (old waits).total() + demand.size()
+  claim waits.total() == (old waits).total() + waitlist.size()
 
-  waits.add(demand.first.wait_until(round))
-  for request in demand.later { waits.add(request.wait_until(round)) }
+  waits.add(waitlist.first.wait_until(round))
+  for request in waitlist.later { waits.add(request.wait_until(round)) }
 }
 
 // Whether it has counted the scheduler's rounds, and each request that no longer waits.

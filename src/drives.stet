@@ -4,7 +4,7 @@
 // parity drive that's up to date is at least as long as each of its data drives. This module
 // doesn't know which are up to date, so its callers have to prove that of each drive that they
 // read.
-import ./demand { Block }
+import ./block { Block }
 import ./drive_set { Drive, DriveSet, only }
 import ./layout { Layout }
 import ./mixing { byte_at, mixed_byte }

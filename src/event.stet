@@ -1,5 +1,5 @@
 // The events that a comparison plays, and which of them a real mirror would accept.
-import ./demand { Block }
+import ./block { Block }
 import ./drives { BlockSize }
 
 // Each case stands for a call of the Mirror method that has its name, with the same arguments,

@@ -1,6 +1,6 @@
 // The pieces that one round reads, and the XOR that puts its blocks back together from them.
+import ./block { Block }
 import ./catch_up { Repair }
-import ./demand { Block }
 import ./drive_set { Drive, DriveSet, max_drives }
 import ./drives { BlockSize, Drives, is_block }
 import ./mixing { byte_at, mixed_byte }

@@ -1,11 +1,11 @@
-import ./demand { Demand, Request }
 import ./layout { Layout }
 import ./plain
+import ./request { Waitlist, Request }
 
 fn rebuild_one(drives: Drives, reads: [Read], block: Block, group: DriveSet) -> List<u8> {
-  demand = Demand { row: block.row, first: Request { ticket: 0, first_round: 1 } }
+  waitlist = Waitlist { row: block.row, first: Request { ticket: 0, first_round: 1 } }
   var buffers: List<Frozen<List<u8>>> = [Frozen.of([0xff, 0xff])]
-  Fetched.new(drives, reads).rebuild([Pick { block, group, demand }], edit buffers)
+  Fetched.new(drives, reads).rebuild([Pick { block, group, waitlist }], edit buffers)
   buffers[0].value
 }
 

@@ -1,9 +1,10 @@
 // The order in which one kind of request, urgent or ordinary, wants its blocks. A round asks only
 // for the oldest on each data drive, and for those in the rows that it reads, so its cost doesn't
 // depend on how many are waiting.
-import ./demand { Block, Demand, Request, has_row }
+import ./block { Block, has_row }
 import ./drive_set { Drive, DriveSet, is_below, max_drives, members, only }
 import ./queue { Queue }
+import ./request { Waitlist, Request }
 import ./zones { BlockSet, are_starts, is_in_zone }
 
 const no_ticket = Int.max_value()  // Every ticket is lower.
@@ -24,12 +25,12 @@ pub type Lane {
     queue.by_row.size == @row_counts[drive] <= @wanted_by_row.size
   }
   claim every block: Block {
-    if @demand_for(block) is some(demand) { demand.first.ticket < no_ticket }
+    if @waitlist_for(block) is some(waitlist) { waitlist.first.ticket < no_ticket }
   }
   // The other fields only sum up the queues.
   claim every row, wanted in @wanted_by_row {
     every drive in 0..max_drives {
-      has_bit(wanted, drive) == (drive < @queues.size and @queues[drive].has_demand(row))
+      has_bit(wanted, drive) == (drive < @queues.size and @queues[drive].has_waitlist(row))
     }
   }
   claim is_below(@wanted_drives, @queues.size)
@@ -67,7 +68,10 @@ pub fn Lane.grow(edit self, drive: Drive, row_counts: [Size], starts: [Size], ol
   }
 
   claim @starts == starts and @row_counts == row_counts
-  claim every block: Block { identical(@demand_for(block), (old self).demand_for(block)) }
+  claim every block: Block {
+    identical(@waitlist_for(block), (old self).waitlist_for(block))
+  }
+
   claim never panics
 
   for each, edit queue in @queues { queue.rezone(starts, old_zones, row_counts[each]) }
@@ -76,7 +80,7 @@ pub fn Lane.grow(edit self, drive: Drive, row_counts: [Size], starts: [Size], ol
   @row_counts = proof_only(row_counts)
 }
 
-// Adds a request to its block's demand. A block that has none goes to the back.
+// Adds a request to its block's waitlist. A block that has none goes to the back.
 pub inline fn Lane.add(edit self, zone: Size, block: Block, request: Request) {
   proved require block.is_in(@row_counts) and is_in_zone(@starts, zone, block.row)
   proved require @can_take(request)
@@ -88,7 +92,7 @@ pub inline fn Lane.add(edit self, zone: Size, block: Block, request: Request) {
     queue.join(block.row, request)
   } else {
     prove every row, slot in queue.by_row {
-      identical((old self).demand_for(Block { drive: block.drive, row }), slot)
+      identical((old self).waitlist_for(Block { drive: block.drive, row }), slot)
     }
 
     queue.push(zone, block.row, request)
@@ -99,21 +103,21 @@ pub inline fn Lane.add(edit self, zone: Size, block: Block, request: Request) {
   }
 }
 
-// Removes the demand for a block that's wanted.
-pub inline fn Lane.remove(edit self, starts: [Size], zone: Size, block: Block) -> Demand {
+// Removes the waitlist for a block that's wanted.
+pub inline fn Lane.remove(edit self, starts: [Size], zone: Size, block: Block) -> Waitlist {
   require drive_set.has(@wanted_by_row[block.row], block.drive)
   proved require starts == @starts and is_in_zone(starts, zone, block.row) and @is_wanted(block)
-  claim identical((old self).demand_for(block), some(result))
+  claim identical((old self).waitlist_for(block), some(result))
   claim @has_removed(old self, block)
   claim @wanted_drives | (u64(1) << block.drive) == old @wanted_drives
   claim never panics
 
   proof drive_set.without_drive(@wanted_drives, block.drive)
   edit queue = @queues[block.drive]
-  demand = queue.remove(starts, zone, block.row, @wanted_by_row)
+  waitlist = queue.remove(starts, zone, block.row, @wanted_by_row)
   if queue.oldest_from(0) is none { @wanted_drives &= ~only(block.drive) }
   @wanted_by_row[block.row] &= ~only(block.drive)
-  demand
+  waitlist
 }
 
 pub inline fn Lane.wants(self, block: Block) -> Bool {
@@ -149,12 +153,12 @@ pub inline fn Lane.oldest_among(self, blocks: BlockSet) -> Place? {
   proved require @row_counts.is_empty() or blocks.fits(@starts)
   claim never panics
   claim if result is some(Place { block, ticket }) {
-    blocks.covers(@starts, block) and @demand_for(block)?.first.ticket == ticket
+    blocks.covers(@starts, block) and @waitlist_for(block)?.first.ticket == ticket
   }
 
   claim every block: Block {
-    if blocks.covers(@starts, block) and @demand_for(block) is some(demand) {
-      result is some(first) and first.ticket <= demand.first.ticket
+    if blocks.covers(@starts, block) and @waitlist_for(block) is some(waitlist) {
+      result is some(first) and first.ticket <= waitlist.first.ticket
     }
   }
 
@@ -162,10 +166,10 @@ pub inline fn Lane.oldest_among(self, blocks: BlockSet) -> Place? {
   for drive in members(blocks.drives & @wanted_drives) {
     invariant _rest.remaining & ~(blocks.drives & @wanted_drives) == 0
     invariant lowest_ticket == no_ticket
-      or (blocks.covers(@starts, found) and @demand_for(found)?.first.ticket == lowest_ticket)
+      or (blocks.covers(@starts, found) and @waitlist_for(found)?.first.ticket == lowest_ticket)
     invariant every block: Block {
-      if blocks.covers(@starts, block) and @demand_for(block) is some(demand) {
-        has_bit(_rest.remaining, block.drive) or lowest_ticket <= demand.first.ticket
+      if blocks.covers(@starts, block) and @waitlist_for(block) is some(waitlist) {
+        has_bit(_rest.remaining, block.drive) or lowest_ticket <= waitlist.first.ticket
       }
     }
 
@@ -177,30 +181,30 @@ pub inline fn Lane.oldest_among(self, blocks: BlockSet) -> Place? {
   if lowest_ticket == no_ticket { none } else { Place { block: found, ticket: lowest_ticket } }
 }
 
-pub spec fn Lane.demand_for(self, block: Block) -> Demand? {
+pub spec fn Lane.waitlist_for(self, block: Block) -> Waitlist? {
   if block.is_in(@row_counts) { @queues[block.drive].by_row[block.row] } else { none }
 }
 
-pub spec fn Lane.is_wanted(self, block: Block) -> Bool { @demand_for(block) is not none }
+pub spec fn Lane.is_wanted(self, block: Block) -> Bool { @waitlist_for(block) is not none }
 
 // Whether a request is newer than each that has a place.
 pub spec fn Lane.can_take(self, request: Request) -> Bool {
   request.ticket < no_ticket and every block: Block {
-    if @demand_for(block) is some(older) { older.first.ticket < request.ticket }
+    if @waitlist_for(block) is some(older) { older.first.ticket < request.ticket }
   }
 }
 
 pub spec fn Lane.has_added(self, before: Lane, block: Block, request: Request) -> Bool {
-  @demand_for(block) is some(after)
-    and after.adds(before.demand_for(block), request)
+  @waitlist_for(block) is some(after)
+    and after.adds(before.waitlist_for(block), request)
     and every other: Block {
-      other == block or identical(@demand_for(other), before.demand_for(other))
+      other == block or identical(@waitlist_for(other), before.waitlist_for(other))
     }
 }
 
 pub spec fn Lane.has_removed(self, before: Lane, block: Block) -> Bool {
   every other: Block {
-    identical(@demand_for(other), if other == block { none } else { before.demand_for(other) })
+    identical(@waitlist_for(other), if other == block { none } else { before.waitlist_for(other) })
   }
 }
 

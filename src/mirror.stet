@@ -1,9 +1,9 @@
 // Joins the scheduler to the drives. It has the calls that users make, and what each one promises.
 import ./backlog { Backlog }
+import ./block { Block, has_row }
 import ./catch_up { CaughtUp, Repair }
 import ./checks { check_block, check_events, check_publish }
 import ./comparison { Comparison }
-import ./demand { Block, Urgency }
 import ./drive_set { Drive, DriveSet }
 import ./drives { Drives, falls_in, is_block, overwritten }
 import ./event { Event, Lengths, row_count_after_publish }
@@ -13,6 +13,7 @@ import ./mirror_error { MirrorError }
 import ./plan { Pick, Read, reads_each_drive_once, reads_group }
 import ./recovery
 import ./reply { Reply, answers_each_once, has_ticket }
+import ./request { Urgency }
 import ./scheduler { Scheduler }
 
 part proofs/mirror

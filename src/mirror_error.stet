@@ -1,5 +1,5 @@
 // Why a mirror refuses a call, or a layout refuses a question about one of its drives.
-import ./demand { Block }
+import ./block { Block }
 
 pub type MirrorError =
   | bad_block_size(Int)

@@ -1,12 +1,13 @@
 // What one round serves, and from which drives. Every round is built here, in a mirror and in a
 // comparison, and this module only hands out idle drives.
-import ./demand { Block, Demand }
+import ./block { Block }
 import ./drive_set { Drive, DriveSet, is_within, max_drives, members }
+import ./request { Waitlist }
 
 part proofs/plan
 
 // A block that a round serves, the group that recovers it, and the requests that it answers.
-pub data Pick { block: Block, group: DriveSet, demand: Demand }
+pub data Pick { block: Block, group: DriveSet, waitlist: Waitlist }
 
 // One drive reads its piece of one row.
 pub data Read { drive: Drive, row: Int }

@@ -1,8 +1,8 @@
-import ./demand { Request }
+import ./request { Request }
 
 fn pick_for(row: Int, group: DriveSet) -> Pick {
-  demand = Demand { row, first: Request { ticket: 0, first_round: 1 } }
-  Pick { block: Block { drive: 0, row }, group, demand }
+  waitlist = Waitlist { row, first: Request { ticket: 0, first_round: 1 } }
+  Pick { block: Block { drive: 0, row }, group, waitlist }
 }
 
 test "groups for one row share a read" {

@@ -1,4 +1,4 @@
-test "a demand that stays at the front doesn't keep the gaps behind it" {
+test "a waitlist that stays at the front doesn't keep the gaps behind it" {
   starts: List<Size> = [0, 1, 9]
   var queue = Queue.new(starts, 9)
   queue.push(0, 0, Request { ticket: 0, first_round: 1 })
@@ -8,6 +8,6 @@ test "a demand that stays at the front doesn't keep the gaps behind it" {
     queue.push(1, row, Request { ticket, first_round: 1 })
     expect queue.oldest_from(0)?.ticket == 0 and queue.oldest_from(1)?.ticket == ticket - 1
     expect queue.remove(starts, 1, previous, []).first.ticket == ticket - 1
-    expect queue.demands.size <= fewest_gaps_to_close + 2
+    expect queue.waitlists.size <= fewest_gaps_to_close + 2
   }
 }

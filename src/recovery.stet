@@ -7,7 +7,7 @@
 // Data drives may differ in length, and one that has *ended* adds only zeros to the rows after
 // that. So a group *gives* a block if that XOR has the block's drive, and no other that has its
 // row.
-import ./demand { Block }
+import ./block { Block }
 import ./drive_set { Drive, DriveSet, max_drives }
 
 // Whether any XOR at all of some drives gives a block.

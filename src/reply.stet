@@ -1,8 +1,9 @@
 // Turns a round's picks into one reply for each request.
 import ./backlog { Backlog }
-import ./demand { Block, Request }
+import ./block { Block }
 import ./drive_set { DriveSet }
 import ./plan { Pick, Read, fits_beside }
+import ./request { Request }
 
 // The answer to one request.
 pub type Reply {
@@ -27,10 +28,10 @@ pub fn replies_to(
   round: Int,
   before: ProofOnly<Backlog>,
 ) -> List<Reply> {
-  proved require picks.size <= blocks.size and before.has_demands_of(picks)
+  proved require picks.size <= blocks.size and before.has_waitlists_of(picks)
   proved require round >= 0 and every asked in before.asked { asked.first_round >= 1 }
   claim never panics
-  claim answers_each_once(result) and result.size == picks.sum(pick => pick.demand.size())
+  claim answers_each_once(result) and result.size == picks.sum(pick => pick.waitlist.size())
   claim every reply in result {
     reply.answers(before, round) and reply.is_from(picks, blocks)
   }
@@ -60,13 +61,13 @@ inline fn add_replies(
   before: ProofOnly<Backlog>,
 ) {
   spec start = old replies.size
-  proved require identical(before.demand_for(pick.block), some(pick.demand))
+  proved require identical(before.waitlist_for(pick.block), some(pick.waitlist))
   proved require answers_each_once(replies)
   proved require every reply in replies {
     reply.answers(before, round) and reply.block != pick.block
   }
 
-  claim replies.size == start + pick.demand.size()
+  claim replies.size == start + pick.waitlist.size()
     and identical(replies[..start], (old replies)[..])
   claim every at in start..replies.size {
     replies[at].answers(before, round) and replies[at].is_for(pick, bytes)
@@ -74,12 +75,14 @@ inline fn add_replies(
 
   claim answers_each_once(replies) and answers_all_of(replies, pick)
 
-  prove pick.demand.is_for(pick.block, before.asked)
-  replies.push(Reply.to(pick.demand.first, pick, bytes, round))
-  for done, request in pick.demand.later {
+  prove pick.waitlist.is_for(pick.block, before.asked)
+  replies.push(Reply.to(pick.waitlist.first, pick, bytes, round))
+  for done, request in pick.waitlist.later {
     invariant replies.size == start + 1 + done and identical(replies[..start], (old replies)[..])
 
-    invariant every k in 0..done { replies[start + 1 + k].ticket == pick.demand.later[k].ticket }
+    invariant every k in 0..done {
+      replies[start + 1 + k].ticket == pick.waitlist.later[k].ticket
+    }
 
     replies.push(Reply.to(request, pick, bytes, round))
   }
@@ -134,7 +137,7 @@ pub proof fn fits_beside_requests(
   replies: [Reply],
   reads: [Read],
 ) {
-  require before.has_demands_of(picks), every read in reads { read.is_for(picks) }
+  require before.has_waitlists_of(picks), every read in reads { read.is_for(picks) }
   require are_replies_to(replies, picks, blocks, before)
 
   claim answers_each_pick(replies, picks)
@@ -147,14 +150,14 @@ pub proof fn fits_beside_requests(
   prove every pick in picks {
     any reply in replies { reply.block == pick.block and reply.members == pick.group }
   } by {
-    prove before.is_served_by(picks, pick.demand.first.ticket)
-    prove has_ticket(replies, pick.demand.first.ticket)
+    prove before.is_served_by(picks, pick.waitlist.first.ticket)
+    prove has_ticket(replies, pick.waitlist.first.ticket)
   }
 }
 
 spec fn answers_all_of(replies: [Reply], pick: Pick) -> Bool {
-  has_ticket(replies, pick.demand.first.ticket)
-    and every request in pick.demand.later { has_ticket(replies, request.ticket) }
+  has_ticket(replies, pick.waitlist.first.ticket)
+    and every request in pick.waitlist.later { has_ticket(replies, request.ticket) }
 }
 
 // Whether its ticket was waiting, for this block and for this long.

@@ -5,8 +5,8 @@
 // next_round, whose steps are in scheduler/choosing.stet, and then end_round, which is in
 // scheduler/catching_up.stet.
 import ./backlog { Backlog }
+import ./block { Block, has_row }
 import ./catch_up { Repair, are_allowed, could_repair, misses_only_parity, repairs_drive }
-import ./demand { Asked, Block, Urgency, has_row }
 import ./drive_set { Drive, DriveSet, first_drives, is_below, max_drives, members, only }
 import ./drives { BlockSize, falls_in }
 import ./groups { Groups }
@@ -15,6 +15,7 @@ import ./lane { Place }
 import ./layout { Layout }
 import ./plan { Pick, Plan, Read }
 import ./recovery { can_give, can_give_piece, ended_by, gives }
+import ./request { Asked, Urgency }
 import ./zones { BlockSet, Zones }
 
 part scheduler/choosing, scheduler/catching_up, scheduler/terms, proofs/scheduler
@@ -82,7 +83,7 @@ pub fn Scheduler.publish(edit self, drive: Drive, start: Size, end: Size, block_
     }
 
   claim every block: Block {
-    identical(@backlog.demand_for(block), (old @backlog).demand_for(block))
+    identical(@backlog.waitlist_for(block), (old @backlog).waitlist_for(block))
   }
 
   claim every other: Int {
@@ -224,8 +225,8 @@ pub fn Scheduler.can_serve(self) -> Bool {
   claim never panics
 
   oldest = @backlog.oldest_among(@recoverable) else return false
-  prove @backlog.demand_for(oldest) is some(demand)
-    and @backlog.is_waiting_for(demand.first.ticket, @recoverable)
+  prove @backlog.waitlist_for(oldest) is some(waitlist)
+    and @backlog.is_waiting_for(waitlist.first.ticket, @recoverable)
   true
 }
 

@@ -1,7 +1,7 @@
 // Cuts the rows into zones, with a cut wherever a data drive ends. The same groups give each of a
 // drive's blocks in one zone, and they all still work in later ones, where more drives have ended.
 // If the drives have equally many rows, those are all in zone 0.
-import ./demand { Block }
+import ./block { Block }
 import ./drive_set { DriveSet, max_drives, only }
 import ./recovery { ended_by }
 

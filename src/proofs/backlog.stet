@@ -20,7 +20,7 @@ spec fn requests_on(ordinary: Lane, urgent: Lane, drive: Size, row_count: Size) 
 }
 
 spec fn requests_for(ordinary: Lane, urgent: Lane, block: Block) -> Int {
-  whole_demand(ordinary, urgent, block)?.size() else 0
+  whole_waitlist(ordinary, urgent, block)?.size() else 0
 }
 
 // If only one block's requests differ from an earlier backlog's, the count differs by as many. The

@@ -41,7 +41,7 @@ proof fn plan_touches_only_its_picks(before: Mirror, planned: Scheduler, reads: 
   }
 
   claim if picks.is_empty() { reads.is_empty() }
-  claim every read in reads { demand.has_row(before.row_counts, read.row) }
+  claim every read in reads { has_row(before.row_counts, read.row) }
 
   scheduler.unserved_still_wait(backlog, picks, planned.backlog)
 
@@ -75,7 +75,7 @@ proof fn round_can_be_carried_out(
   plan.more_reads_keep_groups(request_reads, reads)
   prove every pick in picks { drives.has_block(pick.block) }
   prove every row: Int {
-    if demand.has_row(before.row_counts, row) { drives.has_row(row) }
+    if has_row(before.row_counts, row) { drives.has_row(row) }
   } by {
     if before.row_counts.find_where(count => 0 <= row < count) is some(drive) {
       prove drives.has_block(Block { drive, row })
@@ -152,13 +152,13 @@ proof fn urgent_only_wait_for_those_ahead(before: Mirror, planned: Scheduler, re
   prove every block: Block {
     if backlog.goes_ahead(block, planned.recoverable) { before.goes_ahead(block) }
   } by {
-    if backlog.urgent.demand_for(block) is some(demand) {
-      prove backlog.is_urgent(demand.first.ticket)
-        and before.block_for(demand.first.ticket) == block
+    if backlog.urgent.waitlist_for(block) is some(waitlist) {
+      prove backlog.is_urgent(waitlist.first.ticket)
+        and before.block_for(waitlist.first.ticket) == block
     } else if backlog.has_oldest_among(block, planned.recoverable)
-        and backlog.demand_for(block) is some(demand) {
-      prove before.is_oldest_recoverable(demand.first.ticket)
-        and before.block_for(demand.first.ticket) == block
+        and backlog.waitlist_for(block) is some(waitlist) {
+      prove before.is_oldest_recoverable(waitlist.first.ticket)
+        and before.block_for(waitlist.first.ticket) == block
     }
   }
 
@@ -194,9 +194,9 @@ proof fn oldest_urgent_only_waits_for_oldest(before: Mirror, planned: Scheduler,
         unfold planned.serves_oldest_urgent(backlog)
       }
 
-      prove backlog.demand_for(picks[0].block) is some(demand)
-        and before.is_oldest_recoverable(demand.first.ticket)
-        and before.block_for(demand.first.ticket) == picks[0].block
+      prove backlog.waitlist_for(picks[0].block) is some(waitlist)
+        and before.is_oldest_recoverable(waitlist.first.ticket)
+        and before.block_for(waitlist.first.ticket) == picks[0].block
       prove any reply in replies {
         reply.block == picks[0].block and reply.members == picks[0].group
       }

@@ -76,12 +76,13 @@ proof fn oldest_urgent_stays_served(before: Backlog, start: Scheduler, after: Sc
 }
 
 proof fn one_more_moved(before: Backlog, picks: [Pick], now: Backlog, pick: Pick, after: Backlog) {
-  require are_moved(before, picks, now), identical(now.demand_for(pick.block), some(pick.demand))
-  require after.size == now.size - pick.demand.size()
+  require are_moved(before, picks, now),
+    identical(now.waitlist_for(pick.block), some(pick.waitlist))
+  require after.size == now.size - pick.waitlist.size()
   require every other: Block {
     identical(
-      after.demand_for(other),
-      if other == pick.block { none } else { now.demand_for(other) },
+      after.waitlist_for(other),
+      if other == pick.block { none } else { now.waitlist_for(other) },
     )
   }
 

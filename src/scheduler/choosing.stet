@@ -281,7 +281,7 @@ inline fn Scheduler.pick(edit self, block: Block, group: DriveSet, before: Proof
 
   spec backlog = @backlog
   spec earlier = @plan
-  pick = Pick { block, group, demand: @backlog.remove(block) }
+  pick = Pick { block, group, waitlist: @backlog.remove(block) }
   proof one_more_moved(before, @plan.picks, backlog, pick, @backlog)
   is_row_wanted = @backlog.wanted_in(block.row) != 0
 

@@ -36,14 +36,14 @@ pub spec fn are_sound(picks: [Pick], mixes: [DriveSet], row_counts: [Size]) -> B
   every pick in picks { gives(mixes, row_counts, pick.group, pick.block) }
 }
 
-// Whether the picks hold exactly the demands that have left a backlog, each once.
+// Whether the picks hold exactly the waitlists that have left a backlog, each once.
 pub spec fn are_moved(before: Backlog, picks: [Pick], after: Backlog) -> Bool {
   opaque
-  before.has_demands_of(picks)
-    and before.size == after.size + picks.sum(pick => pick.demand.size())
+  before.has_waitlists_of(picks)
+    and before.size == after.size + picks.sum(pick => pick.waitlist.size())
     and (every pick in picks { not after.is_wanted(pick.block) })
     and every block: Block {
-      identical(after.demand_for(block), before.demand_for(block))
+      identical(after.waitlist_for(block), before.waitlist_for(block))
         or any pick in picks { pick.block == block }
     }
 }

@@ -1,7 +1,5 @@
-// A request, and the block that it asks for.
-
-// A block's address: the data drive that holds it, and its position there, both from 0.
-pub data Block { drive: Int, row: Int }
+// A request, and the others that wait for the same block.
+import ./block { Block }
 
 pub type Urgency = ordinary | urgent
 
@@ -12,20 +10,10 @@ pub data Request { ticket: Int, first_round: Int }
 pub fn Request.wait_until(self, round: Int) -> Int { round - @first_round + 1 }
 
 // All the requests for one block, oldest first. Most blocks have one, which needs no allocation.
-pub data Demand { row: Int, first: Request, later: List<Request> = [] }
+pub data Waitlist { row: Int, first: Request, later: List<Request> = [] }
 
 // What a ticket was given for. Proofs keep a list of these, by ticket, which the code never stores.
 pub data Asked { block: Block, first_round: Int, urgency: Urgency }
-
-// Throughout the package, row_counts has an item for each data drive, which says how many blocks it
-// has.
-internal spec fn Block.is_in(self, row_counts: [Size]) -> Bool {
-  0 <= @drive < row_counts.size and 0 <= @row < row_counts[@drive]
-}
-
-pub spec fn has_row(row_counts: [Size], row: Int) -> Bool {
-  any count in row_counts { 0 <= row < count }
-}
 
 pub spec fn Request.is_for(self, block: Block, asked: [Asked]) -> Bool {
   0 <= @ticket < asked.size
@@ -34,7 +22,7 @@ pub spec fn Request.is_for(self, block: Block, asked: [Asked]) -> Bool {
 }
 
 // Whether each of its requests was made for this block, and they're in order.
-pub spec fn Demand.is_for(self, block: Block, asked: [Asked]) -> Bool {
+pub spec fn Waitlist.is_for(self, block: Block, asked: [Asked]) -> Bool {
   @first.is_for(block, asked)
     and (every request in @later {
       request.is_for(block, asked) and request.ticket > @first.ticket
@@ -44,14 +32,14 @@ pub spec fn Demand.is_for(self, block: Block, asked: [Asked]) -> Bool {
     }
 }
 
-pub spec fn Demand.has(self, ticket: Int) -> Bool {
+pub spec fn Waitlist.has(self, ticket: Int) -> Bool {
   @first.ticket == ticket or any request in @later { request.ticket == ticket }
 }
 
-// Whether it has just the requests of an earlier demand, if there was one, and then one more.
-pub spec fn Demand.adds(self, before: Demand?, request: Request) -> Bool {
+// Whether it has just the requests of an earlier waitlist, if there was one, and then one more.
+pub spec fn Waitlist.adds(self, before: Waitlist?, request: Request) -> Bool {
   earlier = before else return @first == request and @later.is_empty()
   @first == earlier.first and @later == earlier.later + [request]
 }
 
-pub spec fn Demand.size(self) -> Int { 1 + @later.size }
+pub spec fn Waitlist.size(self) -> Int { 1 + @later.size }
