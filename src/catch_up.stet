@@ -8,55 +8,71 @@ import ./recovery { can_give_piece, gives_piece }
 import ./span { Span }
 import ./zones { drives_ended_by }
 
-// A drive got back a row that it had missed.
+// What a user is told: a drive got back a row that it had missed.
 pub data CaughtUp { drive: Drive, row: Int }
 
 // A missed row that a round catches up, and the group whose XOR gives the drive's piece of it.
-pub data Repair { drive: Drive, row: Int, group: DriveSet }
+pub data CatchUp { drive: Drive, row: Int, group: DriveSet }
 
 // Lets each drive that's catching up try its lowest missed row. It's given the reads for the
 // round's requests, and adds its own.
-pub fn choose_repairs(
+pub fn choose(
   layout: Layout,
   row_counts: [Size],
   lag: Lag,
   catching_up: DriveSet,
   working: DriveSet,
   edit reads: List<Read>,
-) -> List<Repair> {
+) -> List<CatchUp> {
   proved require is_consistent(layout, row_counts, lag, catching_up, working)
   proved require are_allowed(reads, row_counts, working)
   claim are_allowed(reads, row_counts, working) and extends(reads, old reads)
   claim if result.is_empty() { reads == old reads }
   claim are_in_order(result)
-  claim every repair in result {
-    has_bit(catching_up, repair.drive)
-      and lag.is_lowest_missed(repair.drive, repair.row)
-      and repair.row == lag.next_row(repair.drive)
-      and repair.is_made_from(reads, layout.mixes, row_counts, working)
+  claim every catch_up in result {
+    has_bit(catching_up, catch_up.drive)
+      and lag.is_lowest_missed(catch_up.drive, catch_up.row)
+      and catch_up.row == lag.next_row(catch_up.drive)
+      and catch_up.is_made_from(reads, layout.mixes, row_counts, working)
   }
 
   claim every drive in 0..max_drives {
-    if has_bit(catching_up, drive) and not repairs_drive(result, drive) {
-      not could_repair(layout.mixes, row_counts, working, reads, drive, lag.next_row(drive))
+    if has_bit(catching_up, drive) and not has_catch_up_for(result, drive) {
+      not could_catch_up_beside(
+        layout.mixes,
+        row_counts,
+        working,
+        reads,
+        drive,
+        lag.next_row(drive),
+      )
     }
   }
 
   claim never panics
   claim terminates
 
-  var repairs = List<Repair>()
+  var catch_ups = List<CatchUp>()
   for drive in members(catching_up) {
     invariant _rest.remaining & ~catching_up == 0
-    invariant every repair in repairs {
-      every later in 0..max_drives { later > repair.drive or not has_bit(_rest.remaining, later) }
+    invariant every catch_up in catch_ups {
+      every later in 0..max_drives {
+        later > catch_up.drive or not has_bit(_rest.remaining, later)
+      }
     }
 
     invariant every done in 0..max_drives {
       if has_bit(catching_up, done)
           and not has_bit(_rest.remaining, done)
-          and not repairs_drive(repairs, done) {
-        not could_repair(layout.mixes, row_counts, working, reads, done, lag.next_row(done))
+          and not has_catch_up_for(catch_ups, done) {
+        not could_catch_up_beside(
+          layout.mixes,
+          row_counts,
+          working,
+          reads,
+          done,
+          lag.next_row(done),
+        )
       }
     }
 
@@ -64,10 +80,10 @@ pub fn choose_repairs(
     row = lag.lowest_missed(drive)
     group = fetch_piece(layout, row_counts, working, drive, row, edit reads) else continue
     proof plan.more_reads_keep_groups(earlier, reads)
-    repairs.push(Repair { drive, row, group })
+    catch_ups.push(CatchUp { drive, row, group })
   }
 
-  repairs
+  catch_ups
 }
 
 // Returns a group that gives a drive's piece of a row, and adds the reads that it still needs.
@@ -84,9 +100,10 @@ fn fetch_piece(
   proved require are_allowed(reads, row_counts, working) and has_row(row_counts, row)
   claim are_allowed(reads, row_counts, working) and extends(reads, old reads)
   claim if result is some(group) {
-    (Repair { drive, row, group }).is_made_from(reads, layout.mixes, row_counts, working)
+    (CatchUp { drive, row, group }).is_made_from(reads, layout.mixes, row_counts, working)
   } else {
-    reads == old reads and not could_repair(layout.mixes, row_counts, working, reads, drive, row)
+    reads == old reads
+      and not could_catch_up_beside(layout.mixes, row_counts, working, reads, drive, row)
   }
 
   claim never panics
@@ -110,17 +127,17 @@ fn fetch_piece(
   group
 }
 
-// Returns what a user is told of them.
-pub inline fn report(repairs: [Repair]) -> List<CaughtUp> {
-  claim result.size == repairs.size and every at, repair in repairs {
-    result[at] == CaughtUp { drive: repair.drive, row: repair.row }
+// Returns what a user is told of a round's catch-ups.
+pub inline fn report(catch_ups: [CatchUp]) -> List<CaughtUp> {
+  claim result.size == catch_ups.size and every at, catch_up in catch_ups {
+    result[at] == CaughtUp { drive: catch_up.drive, row: catch_up.row }
   }
 
-  repairs.map(repair => CaughtUp { drive: repair.drive, row: repair.row })
+  catch_ups.map(catch_up => CaughtUp { drive: catch_up.drive, row: catch_up.row })
 }
 
 // Whether a round that serves no request would catch up a row.
-pub fn can_repair_any(
+pub fn can_catch_up_any(
   layout: Layout,
   row_counts: [Size],
   lag: Lag,
@@ -233,17 +250,17 @@ pub spec fn are_allowed(reads: [Read], row_counts: [Size], working: DriveSet) ->
   }
 }
 
-pub spec fn are_in_order(repairs: [Repair]) -> Bool {
-  every j in 0..repairs.size {
-    every i in 0..j { repairs[i].drive < repairs[j].drive }
+pub spec fn are_in_order(catch_ups: [CatchUp]) -> Bool {
+  every j in 0..catch_ups.size {
+    every i in 0..j { catch_ups[i].drive < catch_ups[j].drive }
   }
 }
 
-pub spec fn repairs_drive(repairs: [Repair], drive: Int) -> Bool {
-  any repair in repairs { repair.drive == drive }
+pub spec fn has_catch_up_for(catch_ups: [CatchUp], drive: Int) -> Bool {
+  any catch_up in catch_ups { catch_up.drive == drive }
 }
 
-internal spec fn Repair.is_made_from(
+internal spec fn CatchUp.is_made_from(
   self,
   reads: [Read],
   mixes: [DriveSet],
@@ -256,7 +273,7 @@ internal spec fn Repair.is_made_from(
 }
 
 // Whether some group gives a drive's piece, and only has working drives that read no other row.
-pub spec fn could_repair(
+pub spec fn could_catch_up_beside(
   mixes: [DriveSet],
   row_counts: [Size],
   working: DriveSet,

@@ -229,7 +229,7 @@ spec fn is_changed_by(after: [u8], before: [u8], position: Int, change: [u8]) ->
 }
 
 // Overwrites a parity drive's piece of a row.
-pub fn Drives.repair(edit self, drive: Drive, row: Int, piece: [u8]) {
+pub fn Drives.catch_up(edit self, drive: Drive, row: Int, piece: [u8]) {
   proved require drive >= @stored.size and @has_row(row) and @is_piece(drive, row, piece)
   claim @is_right_in(drive, row)
   claim every each: Int {

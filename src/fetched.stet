@@ -1,6 +1,6 @@
 // The pieces that one round reads, and the XOR that puts its blocks back together from them.
 import ./block { Block }
-import ./catch_up { Repair }
+import ./catch_up { CatchUp }
 import ./drive_set { Drive, DriveSet, max_drives }
 import ./drives { BlockSize, Drives, is_block }
 import ./mixing { byte_at, mixed_byte }
@@ -90,20 +90,20 @@ pub fn Fetched.rebuild(self, picks: [Pick], edit buffers: List<Frozen<List<u8>>>
 }
 
 // Returns the piece that a drive has missed.
-pub fn Fetched.piece_for(self, repair: Repair) -> List<u8> {
-  proved require can_repair(@drives, @reads, repair)
-  claim @drives.is_piece(repair.drive, repair.row, result)
+pub fn Fetched.piece_for(self, catch_up: CatchUp) -> List<u8> {
+  proved require can_make_piece(@drives, @reads, catch_up)
+  claim @drives.is_piece(catch_up.drive, catch_up.row, result)
 
   var pieces = List<[u8]>()
-  @gather(repair.group, repair.row, edit pieces)
+  @gather(catch_up.group, catch_up.row, edit pieces)
   var bytes = List.filled(pieces.map(piece => piece.size).max() else 0, u8(0))
   xor.combine(edit bytes, pieces, [])
   spec mixes = @drives.layout.mixes
-  spec ended = ended_by(@drives.row_counts(), repair.row)
+  spec ended = ended_by(@drives.row_counts(), catch_up.row)
   proof xor.ends_with_longest(pieces, bytes.size)
-  proof drop_ended(@drives, mixes[repair.drive], repair.row)
-  prove mix_of(mixes, repair.group) & ~ended == mixes[repair.drive] & ~ended
-  prove repair.row * @block_size + @block_size <= Int.max_value()
+  proof drop_ended(@drives, mixes[catch_up.drive], catch_up.row)
+  prove mix_of(mixes, catch_up.group) & ~ended == mixes[catch_up.drive] & ~ended
+  prove catch_up.row * @block_size + @block_size <= Int.max_value()
   prove every at in 0..@block_size { byte_at(bytes, at) == xor_at(pieces, at) }
   bytes
 }
@@ -156,16 +156,16 @@ pub spec fn can_rebuild(drives: Drives, reads: [Read], pick: Pick) -> Bool {
 }
 
 // The same, for a row that a drive catches up.
-pub spec fn can_repair(drives: Drives, reads: [Read], repair: Repair) -> Bool {
-  drives.has_row(repair.row)
+pub spec fn can_make_piece(drives: Drives, reads: [Read], catch_up: CatchUp) -> Bool {
+  drives.has_row(catch_up.row)
     and gives_piece(
       drives.layout.mixes,
       drives.row_counts(),
-      repair.group,
-      repair.drive,
-      repair.row,
+      catch_up.group,
+      catch_up.drive,
+      catch_up.row,
     )
-    and reads_group(reads, repair.group, repair.row)
+    and reads_group(reads, catch_up.group, catch_up.row)
 }
 
 // Whether the XOR of some pieces is a block of the data.

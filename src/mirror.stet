@@ -1,13 +1,13 @@
 // Joins the scheduler to the drives. It has the calls that users make, and what each one promises.
 import ./backlog { Backlog }
 import ./block { Block, has_row }
-import ./catch_up { CaughtUp, Repair }
+import ./catch_up { CaughtUp, CatchUp }
 import ./checks { check_block, check_events, check_publish }
 import ./comparison { Comparison }
 import ./drive_set { Drive, DriveSet }
 import ./drives { Drives, falls_in, is_block, overwritten }
 import ./event { Event, Lengths, row_count_after_publish }
-import ./fetched { Fetched, can_rebuild, can_repair }
+import ./fetched { Fetched, can_rebuild, can_make_piece }
 import ./layout { Layout }
 import ./mirror_error { MirrorError }
 import ./plan { Pick, Read, reads_each_drive_once, reads_group }
@@ -253,7 +253,7 @@ pub fn Mirror.serve_round(edit self) -> Round {
 
   claim every drive: Drive {
     result.caught_up.any(each => each.drive == drive)
-      or not (old @scheduler).could_repair(drive, result.reads)
+      or not (old @scheduler).could_catch_up_beside(drive, result.reads)
   }
 
   claim every drive: Drive {
@@ -276,14 +276,14 @@ pub fn Mirror.serve_round(edit self) -> Round {
   spec request_reads = reads
   proof plan_touches_only_its_picks(old self, planned, request_reads)
 
-  repairs = @scheduler.end_round(edit reads)
+  catch_ups = @scheduler.end_round(edit reads)
   (number, picks) = (@scheduler.round, @scheduler.plan.picks)
-  proof round_can_be_carried_out(old self, planned, request_reads, reads, repairs)
-  carry_out(edit @drives, reads, picks, repairs, edit @buffers)
+  proof round_can_be_carried_out(old self, planned, request_reads, reads, catch_ups)
+  carry_out(edit @drives, reads, picks, catch_ups, edit @buffers)
 
   replies = reply.replies_to(picks, @buffers, number, before)
   proof replies_are_fair(old self, planned, request_reads, @buffers, replies)
-  Round { number, reads, replies, caught_up: catch_up.report(repairs) }
+  Round { number, reads, replies, caught_up: catch_up.report(catch_ups) }
 }
 
 // Makes a round's reads, puts each pick's block in a buffer, and writes the rows that catch up.
@@ -291,14 +291,14 @@ inline fn carry_out(
   edit drives: Drives,
   reads: [Read],
   picks: [Pick],
-  repairs: [Repair],
+  catch_ups: [CatchUp],
   edit buffers: List<Frozen<List<u8>>>,
 ) {
   proved require reads_each_drive_once(reads)
     and every read in reads { drives.can_read(read.drive, read.row) }
   proved require every pick in picks { can_rebuild(drives, reads, pick) }
-  proved require every repair in repairs {
-    can_repair(drives, reads, repair) and repair.drive >= drives.stored.size
+  proved require every catch_up in catch_ups {
+    can_make_piece(drives, reads, catch_up) and catch_up.drive >= drives.stored.size
   }
 
   claim buffers.size >= picks.size
@@ -306,7 +306,7 @@ inline fn carry_out(
     is_block(buffers[at].value, drives.stored, drives.block_size, pick.block)
   }
 
-  claim every repair in repairs { drives.is_right_in(repair.drive, repair.row) }
+  claim every catch_up in catch_ups { drives.is_right_in(catch_up.drive, catch_up.row) }
   claim every drive: Int {
     every row: Int {
       if (old drives).is_right_in(drive, row) { drives.is_right_in(drive, row) }
@@ -317,16 +317,19 @@ inline fn carry_out(
 
   fetched = Fetched.new(drives, reads)
   fetched.rebuild(picks, edit buffers)
-  pieces = repairs.map(repair => fetched.piece_for(repair))
-  for at, repair in repairs {
-    invariant every done in 0..at { drives.is_right_in(repairs[done].drive, repairs[done].row) }
+  pieces = catch_ups.map(catch_up => fetched.piece_for(catch_up))
+  for at, catch_up in catch_ups {
+    invariant every done in 0..at {
+      drives.is_right_in(catch_ups[done].drive, catch_ups[done].row)
+    }
+
     invariant every drive: Int {
       every row: Int {
         if (old drives).is_right_in(drive, row) { drives.is_right_in(drive, row) }
       }
     }
 
-    drives.repair(repair.drive, repair.row, pieces[at])
+    drives.catch_up(catch_up.drive, catch_up.row, pieces[at])
   }
 }
 

@@ -2,11 +2,13 @@
 // bytes.
 //
 // This file keeps what lasts between rounds: the requests, and each drive's state. A round is
-// next_round, whose steps are in scheduler/choosing.stet, and then end_round, which is in
-// scheduler/catching_up.stet.
+// next_round, whose steps are in scheduler/plan_round.stet, and then end_round, which is in
+// scheduler/end_round.stet.
 import ./backlog { Backlog }
 import ./block { Block, has_row }
-import ./catch_up { Repair, are_allowed, could_repair, misses_only_parity, repairs_drive }
+import ./catch_up {
+  CatchUp, are_allowed, could_catch_up_beside, has_catch_up_for, misses_only_parity,
+}
 import ./drive_set { Drive, DriveSet, first_drives, is_below, max_drives, members, only }
 import ./drives { BlockSize, falls_in }
 import ./groups { Groups }
@@ -18,7 +20,7 @@ import ./recovery { can_give, can_give_piece, ended_by, gives }
 import ./request { Asked, Urgency }
 import ./zones { BlockSet, Zones }
 
-part scheduler/choosing, scheduler/catching_up, scheduler/terms, proofs/scheduler
+part scheduler/plan_round, scheduler/end_round, scheduler/terms, proofs/scheduler
 
 pub type Scheduler {
   pub readonly groups: Groups,
@@ -216,7 +218,7 @@ pub fn Scheduler.has_work(self) -> Bool {
   claim never panics
 
   @can_serve()
-    or catch_up.can_repair_any(@groups.layout, @backlog.row_counts, @lag, @catching_up, @working)
+    or catch_up.can_catch_up_any(@groups.layout, @backlog.row_counts, @lag, @catching_up, @working)
 }
 
 // Whether the next round would serve a request.

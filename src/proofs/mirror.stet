@@ -56,7 +56,7 @@ proof fn round_can_be_carried_out(
   planned: Scheduler,
   request_reads: [Read],
   reads: [Read],
-  repairs: [Repair],
+  catch_ups: [CatchUp],
 ) {
   spec drives = before.drives
   spec picks = planned.plan.picks
@@ -64,12 +64,12 @@ proof fn round_can_be_carried_out(
   require is_plan_for(before, planned), plan.extends(reads, request_reads)
   require every pick in picks { reads_group(request_reads, pick.group, pick.block.row) }
   require catch_up.are_allowed(reads, before.row_counts, planned.working)
-  require every repair in repairs { planned.allows(repair, reads) }
+  require every catch_up in catch_ups { planned.allows(catch_up, reads) }
 
   claim every read in reads { drives.can_read(read.drive, read.row) }
   claim every pick in picks { can_rebuild(drives, reads, pick) }
-  claim every repair in repairs {
-    can_repair(drives, reads, repair) and repair.drive >= drives.stored.size
+  claim every catch_up in catch_ups {
+    can_make_piece(drives, reads, catch_up) and catch_up.drive >= drives.stored.size
   }
 
   plan.more_reads_keep_groups(request_reads, reads)
@@ -87,8 +87,8 @@ proof fn round_can_be_carried_out(
   }
 
   stored_rows_can_be_read(drives, reads)
-  prove every repair in repairs {
-    repair.drive >= before.layout.data_drives and drives.has_row(repair.row)
+  prove every catch_up in catch_ups {
+    catch_up.drive >= before.layout.data_drives and drives.has_row(catch_up.row)
   }
 }
 

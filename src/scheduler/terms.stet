@@ -188,9 +188,9 @@ pub spec fn Scheduler.can_catch_up_any(self) -> Bool {
 }
 
 // The same, but without the drives that read another row.
-pub spec fn Scheduler.could_repair(self, drive: Int, reads: [Read]) -> Bool {
+pub spec fn Scheduler.could_catch_up_beside(self, drive: Int, reads: [Read]) -> Bool {
   has_bit(@catching_up, drive)
-    and could_repair(
+    and could_catch_up_beside(
       @groups.layout.mixes,
       @backlog.row_counts,
       @working,
@@ -200,23 +200,23 @@ pub spec fn Scheduler.could_repair(self, drive: Int, reads: [Read]) -> Bool {
     )
 }
 
-pub spec fn Scheduler.allows(self, repair: Repair, reads: [Read]) -> Bool {
-  has_bit(@catching_up, repair.drive)
-    and @lag.is_lowest_missed(repair.drive, repair.row)
-    and repair.drive >= @backlog.row_counts.size
-    and has_row(@backlog.row_counts, repair.row)
-    and repair.is_made_from(reads, @groups.layout.mixes, @backlog.row_counts, @working)
+pub spec fn Scheduler.allows(self, catch_up: CatchUp, reads: [Read]) -> Bool {
+  has_bit(@catching_up, catch_up.drive)
+    and @lag.is_lowest_missed(catch_up.drive, catch_up.row)
+    and catch_up.drive >= @backlog.row_counts.size
+    and has_row(@backlog.row_counts, catch_up.row)
+    and catch_up.is_made_from(reads, @groups.layout.mixes, @backlog.row_counts, @working)
 }
 
 // Whether just these rows have stopped being missed, and no drive has failed or been restored.
-pub spec fn Scheduler.has_caught_up(self, before: Scheduler, repairs: [Repair]) -> Bool {
+pub spec fn Scheduler.has_caught_up(self, before: Scheduler, catch_ups: [CatchUp]) -> Bool {
   @failed() == before.failed()
-    and @lag.total() == before.lag.total() - repairs.size
+    and @lag.total() == before.lag.total() - catch_ups.size
     and every drive: Int {
       every row: Int {
         @lag.has_missed(drive, row)
           == (before.lag.has_missed(drive, row)
-            and not any repair in repairs { repair.drive == drive and repair.row == row })
+            and not any catch_up in catch_ups { catch_up.drive == drive and catch_up.row == row })
       }
     }
 }

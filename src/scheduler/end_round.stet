@@ -3,48 +3,45 @@ part of scheduler
 
 // Gives what the round's requests have left to the drives that are catching up, and puts those that
 // finish back to work. It's given the plan's reads, and adds its own.
-pub fn Scheduler.end_round(edit self, edit reads: List<Read>) -> List<Repair> {
+pub fn Scheduler.end_round(edit self, edit reads: List<Read>) -> List<CatchUp> {
   spec before = old self
   proved require are_allowed(reads, @backlog.row_counts, @working)
   claim are_allowed(reads, @backlog.row_counts, before.working) and plan.extends(reads, old reads)
-  claim catch_up.are_in_order(result) and every repair in result { before.allows(repair, reads) }
+  claim catch_up.are_in_order(result)
+    and every catch_up in result { before.allows(catch_up, reads) }
   claim if result.is_empty() { reads == old reads }
   claim if (old reads).is_empty() { result.is_empty() == not before.can_catch_up_any() }
   claim every drive in 0..max_drives {
-    repairs_drive(result, drive) or not before.could_repair(drive, reads)
+    has_catch_up_for(result, drive) or not before.could_catch_up_beside(drive, reads)
   }
 
   claim @has_caught_up(before, result)
   claim never panics
   claim terminates
 
-  repairs = catch_up.choose_repairs(
-    @groups.layout,
-    @backlog.row_counts,
-    @lag,
-    @catching_up,
-    @working,
-    edit reads,
-  )
-  prove every repair in repairs {
-    before.allows(repair, reads) and before.can_catch_up(repair.drive)
+  catch_ups =
+    catch_up.choose(@groups.layout, @backlog.row_counts, @lag, @catching_up, @working, edit reads)
+  prove every catch_up in catch_ups {
+    before.allows(catch_up, reads) and before.can_catch_up(catch_up.drive)
   }
 
-  prove repairs.is_empty() or before.can_catch_up(repairs[0].drive)
+  prove catch_ups.is_empty() or before.can_catch_up(catch_ups[0].drive)
   prove every drive in 0..max_drives {
-    if reads.is_empty() and before.can_catch_up(drive) { before.could_repair(drive, reads) }
+    if reads.is_empty() and before.can_catch_up(drive) {
+      before.could_catch_up_beside(drive, reads)
+    }
   }
 
-  for done, Repair { drive, .. } in repairs {
-    invariant every later in done..repairs.size {
-      has_bit(@catching_up, repairs[later].drive)
-        and @lag.next_row(repairs[later].drive) == repairs[later].row
+  for done, CatchUp { drive, .. } in catch_ups {
+    invariant every later in done..catch_ups.size {
+      has_bit(@catching_up, catch_ups[later].drive)
+        and @lag.next_row(catch_ups[later].drive) == catch_ups[later].row
     }
 
     @mark_caught_up(drive)
   }
 
-  repairs
+  catch_ups
 }
 
 fn Scheduler.mark_caught_up(edit self, drive: Drive) {
