@@ -1,13 +1,13 @@
-// Finds a group that recovers a block from the drives that a round can still use.
+// Finds a group that isolates a data drive, among the drives that a round can still use.
 //
 // Most requests are met from a short table of small groups, at one AND for each. Elimination
 // handles the rest, so a group is never missed, however oddly the drives have failed.
 import ./drive_set { Drive, DriveSet, first_drives, is_below, is_within, max_drives, members, only }
 import ./layout { Layout }
-import ./recovery { can_recover, recovers }
+import ./recovery { can_isolate, isolates }
 import ./span { Span }
 
-// How to recover one data drive.
+// How to isolate one data drive.
 type Target {
   holders: DriveSet,  // The drives whose mixes include it. Every group has at least one of them.
   small_groups: List<DriveSet>,  // Smallest first, starting with the drive itself.
@@ -30,7 +30,7 @@ pub type Groups {
 
 spec fn Target.is_for(self, mixes: [DriveSet], target: Int) -> Bool {
   recovery.has_holders(mixes, @holders, target)
-    and every group in @small_groups { recovers(mixes, group, target) }
+    and every group in @small_groups { isolates(mixes, group, target) }
 }
 
 pub fn Groups.new(layout: Layout) -> Groups {
@@ -48,7 +48,7 @@ fn tabulate(layout: Layout, target: Drive) -> Target {
   mixes = layout.mixes
   var holders: DriveSet = 0, small_groups = List<DriveSet>()
   for drive, mix in mixes {
-    invariant every group in small_groups { recovers(mixes, group, target) }
+    invariant every group in small_groups { isolates(mixes, group, target) }
 
     if not drive_set.has(mix, target) { continue }
     holders |= only(drive)
@@ -95,10 +95,10 @@ pub inline fn Groups.choose(
   @idle_span.group_for(target)
 }
 
-// Whether it's a group of the usable drives that recovers the target, or none if there isn't one.
+// Whether it's a group of the usable drives that isolates the target, or none if there isn't one.
 spec fn is_answer(found: DriveSet?, mixes: [DriveSet], usable: DriveSet, target: Int) -> Bool {
-  group = found else return not can_recover(mixes, usable, target)
-  group & ~usable == 0 and recovers(mixes, group, target)
+  group = found else return not can_isolate(mixes, usable, target)
+  group & ~usable == 0 and isolates(mixes, group, target)
 }
 
 fn Groups.span_idle(edit self, idle: DriveSet) {
@@ -121,7 +121,7 @@ fn Groups.choose_with_reuse(
   claim is_answer(result, @layout.mixes, idle | fetched, target)
 
   @span_idle(idle)
-  if not @idle_span.would_recover(@layout.mixes, fetched, target) { return none }
+  if not @idle_span.would_isolate(@layout.mixes, fetched, target) { return none }
 
   @scratch.clear()
   @scratch.add(@layout.mixes, fetched)
@@ -142,12 +142,12 @@ fn Groups.choose_with_reuse(
   @scratch.group_for(target)
 }
 
-// Returns the data drives that the working drives can recover.
-pub fn Groups.recoverable(edit self, working: DriveSet) -> DriveSet {
+// Returns the data drives that the working drives can isolate.
+pub fn Groups.isolated_by(edit self, working: DriveSet) -> DriveSet {
   proved require is_below(working, @layout.mixes.size)
   claim every drive in 0..max_drives {
     has_bit(result, drive)
-      == (drive < @layout.data_drives and can_recover(@layout.mixes, working, drive))
+      == (drive < @layout.data_drives and can_isolate(@layout.mixes, working, drive))
   }
 
   var found: DriveSet = 0
@@ -155,7 +155,7 @@ pub fn Groups.recoverable(edit self, working: DriveSet) -> DriveSet {
   @scratch.add(@layout.mixes, working)
   for target in 0..@targets.size {
     invariant every drive in 0..max_drives {
-      has_bit(found, drive) == (drive < target and can_recover(@layout.mixes, working, drive))
+      has_bit(found, drive) == (drive < target and can_isolate(@layout.mixes, working, drive))
     }
 
     if @scratch.group_for(target) is not none { found |= only(target) }

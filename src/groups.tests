@@ -35,15 +35,15 @@ test "choose agrees with trying every XOR" (seed: u32) {
     usable = rng.next() & first_drives(layout.drives())
     fetched = if rng.chance(0.5) { usable & rng.next() } else { 0 }
     target = rng.below(layout.data_drives)
-    is_possible = plain.can_recover(plain.selected(layout.mixes, usable), target)
-    expect drive_set.has(groups.recoverable(usable), target) == is_possible
+    is_possible = plain.can_isolate(plain.selected(layout.mixes, usable), target)
+    expect drive_set.has(groups.isolated_by(usable), target) == is_possible
 
     chosen = groups.choose(target, usable & ~fetched, fetched)
     expect (chosen is not none) == is_possible
     group = chosen else continue
     expect group & ~usable == 0
     expect plain.xor_all(plain.selected(layout.mixes, group)) == u64(1) << target
-    if plain.can_recover(plain.selected(layout.mixes, fetched), target) {
+    if plain.can_isolate(plain.selected(layout.mixes, fetched), target) {
       expect group & ~fetched == 0
     }
   }

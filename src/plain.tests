@@ -11,7 +11,7 @@ pub fn every_xor(mixes: [u64]) -> Set<u64> {
   found
 }
 
-pub fn can_recover(mixes: [u64], target: Int) -> Bool { every_xor(mixes).has(u64(1) << target) }
+pub fn can_isolate(mixes: [u64], target: Int) -> Bool { every_xor(mixes).has(u64(1) << target) }
 
 // Returns the items whose positions are bits of the mask.
 pub fn selected(mixes: [u64], mask: u64) -> List<u64> {

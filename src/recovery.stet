@@ -2,11 +2,11 @@
 // never compiled. They share nothing with the code that searches for groups.
 //
 // A drive's *mix* is the set of data drives whose blocks are XORed together on it. A *group*
-// recovers a data drive if the XOR of its members' mixes is that drive alone.
+// *isolates* a data drive if the XOR of its members' mixes is that drive alone.
 //
 // Data drives may differ in length, and one that has *ended* adds only zeros to the rows after
 // that. So a group *gives* a block if that XOR has the block's drive, and no other that has its
-// row.
+// row. A block can be *recovered* if some group of the working drives gives it.
 import ./block { Block }
 import ./drive_set { Drive, DriveSet, max_drives }
 
@@ -68,9 +68,9 @@ pub spec fn ended_by(row_counts: [Size], row: Int) -> DriveSet {
   }
 }
 
-// Whether any XOR at all of some drives gives a data drive.
-pub spec fn can_recover(mixes: [DriveSet], drives: DriveSet, target: Int) -> Bool {
-  any group: DriveSet { group & ~drives == 0 and recovers(mixes, group, target) }
+// Whether any XOR at all of some drives isolates a data drive.
+pub spec fn can_isolate(mixes: [DriveSet], drives: DriveSet, target: Int) -> Bool {
+  any group: DriveSet { group & ~drives == 0 and isolates(mixes, group, target) }
 }
 
 // Whether any XOR at all of some drives has this mix.
@@ -78,7 +78,7 @@ pub spec fn can_mix(mixes: [DriveSet], drives: DriveSet, mix: DriveSet) -> Bool 
   any group: DriveSet { group & ~drives == 0 and mix_of(mixes, group) == mix }
 }
 
-pub spec fn recovers(mixes: [DriveSet], group: DriveSet, target: Int) -> Bool {
+pub spec fn isolates(mixes: [DriveSet], group: DriveSet, target: Int) -> Bool {
   0 <= target < max_drives and mix_of(mixes, group) == u64(1) << target
 }
 
@@ -191,28 +191,28 @@ pub proof fn later_is_easier(
   }
 }
 
-// Giving a block is the same as recovering its drive with the help of those that have ended.
+// Giving a block is the same as isolating its drive with the help of those that have ended.
 pub proof fn ended_are_free(mixes: [DriveSet], row_counts: [Size], drives: DriveSet, block: Block) {
   spec ended = ended_by(row_counts, block.row)
 
   require block.is_in(row_counts), are_data_drives(mixes, ended)
 
   claim can_give(mixes, row_counts, drives, block)
-    == can_recover(mixes, drives | ended, block.drive)
+    == can_isolate(mixes, drives | ended, block.drive)
 
   prove every group: DriveSet {
     if group & ~drives == 0 and gives(mixes, row_counts, group, block) {
-      can_recover(mixes, drives | ended, block.drive)
+      can_isolate(mixes, drives | ended, block.drive)
     }
   } by {
     extra = mix_of(mixes, group) & ended
     mix_of_data_drives(mixes, extra)
     mix_of_xor(mixes, group, extra)
-    prove recovers(mixes, group ^ extra, block.drive) and (group ^ extra) & ~(drives | ended) == 0
+    prove isolates(mixes, group ^ extra, block.drive) and (group ^ extra) & ~(drives | ended) == 0
   }
 
   prove every group: DriveSet {
-    if group & ~(drives | ended) == 0 and recovers(mixes, group, block.drive) {
+    if group & ~(drives | ended) == 0 and isolates(mixes, group, block.drive) {
       can_give(mixes, row_counts, drives, block)
     }
   } by {
@@ -226,7 +226,7 @@ pub proof fn without_ended(mixes: [DriveSet], row_counts: [Size], group: DriveSe
 
   require block.is_in(row_counts),
     are_data_drives(mixes, ended),
-    recovers(mixes, group, block.drive)
+    isolates(mixes, group, block.drive)
 
   claim gives(mixes, row_counts, group & ~ended, block)
 
@@ -310,11 +310,11 @@ pub proof fn own_drive_gives(
   prove gives(mixes, row_counts, u64(1) << block.drive, block)
 }
 
-// A drive that holds the target recovers it, along with a group that gives the rest of its mix.
+// A drive that holds the target isolates it, along with a group that gives the rest of its mix.
 pub proof fn holder_completes(mixes: [DriveSet], holder: Drive, rest: DriveSet, target: Drive) {
   require holder < mixes.size, not has_bit(rest, holder)
   require mix_of(mixes, rest) == mixes[holder] ^ (u64(1) << target)
-  claim recovers(mixes, (u64(1) << holder) | rest, target)
+  claim isolates(mixes, (u64(1) << holder) | rest, target)
 
   mix_of_one(mixes, holder)
   mix_of_xor(mixes, u64(1) << holder, rest)
@@ -323,7 +323,7 @@ pub proof fn holder_completes(mixes: [DriveSet], holder: Drive, rest: DriveSet, 
 
 pub proof fn needs_a_holder(mixes: [DriveSet], holders: DriveSet, drives: DriveSet, target: Drive) {
   require has_holders(mixes, holders, target), holders & drives == 0
-  claim not can_recover(mixes, drives, target)
+  claim not can_isolate(mixes, drives, target)
 
   prove every group: DriveSet {
     if group & ~drives == 0 { not has_bit(mix_of(mixes, group), target) }

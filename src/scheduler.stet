@@ -187,7 +187,7 @@ fn recoverable_blocks(edit groups: Groups, zones: Zones, working: DriveSet) -> B
 
     missing = first_drives(groups.layout.data_drives) & ~ended & ~found.drives
     if missing == 0 { break }
-    regained = missing & groups.recoverable(working | ended)
+    regained = missing & groups.isolated_by(working | ended)
     proof zone_is_recovered(mixes, zones, working, zone)
     spec earlier = found
     for drive in members(regained) {

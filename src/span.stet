@@ -1,6 +1,6 @@
-// Works out what a set of drives can recover, by Gaussian elimination with XOR as addition.
+// Works out what a set of drives can isolate, by Gaussian elimination with XOR as addition.
 import ./drive_set { Drive, DriveSet, is_below, lowest, max_drives, members, only }
-import ./recovery { are_data_drives, can_mix, can_recover, mix_of, recovers }
+import ./recovery { are_data_drives, can_isolate, can_mix, isolates, mix_of }
 
 part proofs/span
 
@@ -29,7 +29,7 @@ pub type Span {
   claim every pivot in 0..max_drives {
     if has_bit(@pivots, pivot) { is_row(@recipes[pivot].mix, pivot, @basis, @known) }
   }
-  // The recipes cancel each drive that was added, so nothing that those can recover is missed.
+  // The recipes cancel each drive that was added, so nothing that those can isolate is missed.
   claim cancels_each(@basis, @known, @mixes, @added)
 
 pub inline fn Span.new(mixes: [DriveSet], data_drives: DriveSet) -> Span {
@@ -95,10 +95,10 @@ inline fn Span.add_recipe(edit self, drive: Drive, mix: DriveSet) {
   @basis = proof_only(@basis + [recipe.mix])
 }
 
-// Returns a group of the added drives that recovers a data drive, if there is one.
+// Returns a group of the added drives that isolates a data drive, if there is one.
 pub fn Span.group_for(self, target: Drive) -> DriveSet? {
-  claim if result is some(group) { group & ~@added == 0 and recovers(@mixes, group, target) }
-  claim (result is not none) == can_recover(@mixes, @added, target)
+  claim if result is some(group) { group & ~@added == 0 and isolates(@mixes, group, target) }
+  claim (result is not none) == can_isolate(@mixes, @added, target)
 
   @group_for_mix(only(target))
 }
@@ -122,10 +122,10 @@ pub inline fn Span.group_for_mix(self, mix: DriveSet) -> DriveSet? {
   if rest.mix == 0 { rest.group } else { none }
 }
 
-// Whether a data drive could be recovered if some more drives were added. They aren't kept.
-pub fn Span.would_recover(edit self, mixes: [DriveSet], more: DriveSet, target: Drive) -> Bool {
+// Whether a data drive could be isolated if some more drives were added. They aren't kept.
+pub fn Span.would_isolate(edit self, mixes: [DriveSet], more: DriveSet, target: Drive) -> Bool {
   proved require mixes == @mixes and is_below(more, mixes.size)
-  claim result == can_recover(mixes, @added | more, target) and @added == old @added
+  claim result == can_isolate(mixes, @added | more, target) and @added == old @added
 
   (known, pivots, added, basis) = (@known, @pivots, @added, @basis)
   @add(mixes, more)

@@ -13,7 +13,7 @@ test "a group is found exactly when some XOR gives the target" (
   var span = Span.new(mixes, drive_set.first_drives(data_drives))
   span.add(mixes, drives)
   found = span.group_for(target)
-  expect (found is not none) == plain.can_recover(plain.selected(mixes, drives), target)
+  expect (found is not none) == plain.can_isolate(plain.selected(mixes, drives), target)
   if found is some(group) {
     expect group & ~drives == 0
     expect plain.xor_all(plain.selected(mixes, group)) == u64(1) << target

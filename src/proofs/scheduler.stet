@@ -176,12 +176,12 @@ proof fn earlier_zones_are_harder(mixes: [DriveSet], zones: Zones, drives: Drive
   }
 }
 
-// What the drives recover with the help of those that have ended, they give from that zone on.
+// What the drives isolate with the help of those that have ended, they give from that zone on.
 proof fn zone_is_recovered(mixes: [DriveSet], zones: Zones, working: DriveSet, zone: Size) {
   require zone < zones.starts.size, recovery.are_data_drives(mixes, zones.ended[zone])
   claim every block: Block {
     if block.is_in(zones.row_counts) and block.row >= zones.starts[zone] {
-      if recovery.can_recover(mixes, working | zones.ended[zone], block.drive) {
+      if recovery.can_isolate(mixes, working | zones.ended[zone], block.drive) {
         can_give(mixes, zones.row_counts, working, block)
       } else {
         not (block.row < zones.starts[zone + 1]
