@@ -211,9 +211,9 @@ fn group_for_piece(
   var span = Span.new(layout.mixes, first_drives(layout.data_drives))
   span.add(layout.mixes, fetched | ended)
   span.add(layout.mixes, idle)
-  proof recovery.ended_are_free_for_piece(layout.mixes, row_counts, idle | fetched, drive, row)
+  proof recovery.ended_are_free(layout.mixes, ended, idle | fetched, layout.mixes[drive])
   found = try span.group_for_mix(layout.mixes[drive])
-  proof recovery.piece_without_ended(layout.mixes, row_counts, found, drive, row)
+  proof recovery.without_ended(layout.mixes, row_counts, found, drive, row)
   found & ~ended
 }
 

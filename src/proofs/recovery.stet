@@ -80,11 +80,58 @@ pub proof fn later_is_easier(
   }
 }
 
+// If a group has some mix but for the drives that have ended, those can make up the difference.
+pub proof fn ended_are_free(mixes: [DriveSet], ended: DriveSet, drives: DriveSet, mix: DriveSet) {
+  require are_data_drives(mixes, ended)
+  claim every group: DriveSet {
+    if group & ~drives == 0 and (mix_of(mixes, group) ^ mix) & ~ended == 0 {
+      can_mix(mixes, drives | ended, mix)
+    }
+  } by {
+    extra = mix_of(mixes, group) ^ mix
+    prove extra & ~ended == 0
+    mix_of_data_drives(mixes, extra)
+    mix_of_xor(mixes, group, extra)
+    prove mix_of(mixes, group ^ extra) == mix and (group ^ extra) & ~(drives | ended) == 0
+  }
+}
+
+// A group doesn't need the drives that have ended, whether it's for a block or for a drive's piece.
+pub proof fn without_ended(
+  mixes: [DriveSet],
+  row_counts: [Size],
+  group: DriveSet,
+  target: Drive,
+  row: Int,
+) {
+  spec ended = ended_by(row_counts, row)
+  spec block = Block { drive: target, row }
+
+  require are_data_drives(mixes, ended)
+
+  claim if block.is_in(row_counts) and isolates(mixes, group, target) {
+    gives(mixes, row_counts, group & ~ended, block)
+  }
+
+  claim if target < mixes.size and mix_of(mixes, group) == mixes[target] {
+    gives_piece(mixes, row_counts, group & ~ended, target, row)
+  }
+
+  mix_of_data_drives(mixes, group & ended)
+  mix_of_xor(mixes, group, group & ended)
+  prove group ^ (group & ended) == group & ~ended
+}
+
 // Giving a block is the same as isolating its drive with the help of those that have ended.
-pub proof fn ended_are_free(mixes: [DriveSet], row_counts: [Size], drives: DriveSet, block: Block) {
+pub proof fn giving_is_isolating(
+  mixes: [DriveSet],
+  row_counts: [Size],
+  drives: DriveSet,
+  block: Block,
+) {
   spec ended = ended_by(row_counts, block.row)
 
-  require block.is_in(row_counts), are_data_drives(mixes, ended)
+  require block.is_in(row_counts), block.drive < max_drives, are_data_drives(mixes, ended)
 
   claim can_give(mixes, row_counts, drives, block)
     == can_isolate(mixes, drives | ended, block.drive)
@@ -94,10 +141,9 @@ pub proof fn ended_are_free(mixes: [DriveSet], row_counts: [Size], drives: Drive
       can_isolate(mixes, drives | ended, block.drive)
     }
   } by {
-    extra = mix_of(mixes, group) & ended
-    mix_of_data_drives(mixes, extra)
-    mix_of_xor(mixes, group, extra)
-    prove isolates(mixes, group ^ extra, block.drive) and (group ^ extra) & ~(drives | ended) == 0
+    prove (mix_of(mixes, group) ^ (u64(1) << block.drive)) & ~ended == 0
+    ended_are_free(mixes, ended, drives, u64(1) << block.drive)
+    prove can_mix(mixes, drives | ended, u64(1) << block.drive)
   }
 
   prove every group: DriveSet {
@@ -105,70 +151,9 @@ pub proof fn ended_are_free(mixes: [DriveSet], row_counts: [Size], drives: Drive
       can_give(mixes, row_counts, drives, block)
     }
   } by {
-    without_ended(mixes, row_counts, group, block)
+    without_ended(mixes, row_counts, group, block.drive, block.row)
     prove (group & ~ended) & ~drives == 0
   }
-}
-
-pub proof fn without_ended(mixes: [DriveSet], row_counts: [Size], group: DriveSet, block: Block) {
-  spec ended = ended_by(row_counts, block.row)
-
-  require block.is_in(row_counts),
-    are_data_drives(mixes, ended),
-    isolates(mixes, group, block.drive)
-
-  claim gives(mixes, row_counts, group & ~ended, block)
-
-  mix_of_data_drives(mixes, group & ended)
-  mix_of_xor(mixes, group, group & ended)
-  prove group ^ (group & ended) == group & ~ended
-}
-
-// Giving a drive's piece is the same as making its mix with the help of the drives that have ended.
-pub proof fn ended_are_free_for_piece(
-  mixes: [DriveSet],
-  row_counts: [Size],
-  drives: DriveSet,
-  target: Drive,
-  row: Int,
-) {
-  spec ended = ended_by(row_counts, row)
-
-  require target < mixes.size, are_data_drives(mixes, ended)
-
-  claim if can_give_piece(mixes, row_counts, drives, target, row) {
-    can_mix(mixes, drives | ended, mixes[target])
-  }
-
-  prove every group: DriveSet {
-    if group & ~drives == 0 and gives_piece(mixes, row_counts, group, target, row) {
-      can_mix(mixes, drives | ended, mixes[target])
-    }
-  } by {
-    extra = mix_of(mixes, group) ^ mixes[target]
-    prove extra & ~ended == 0
-    mix_of_data_drives(mixes, extra)
-    mix_of_xor(mixes, group, extra)
-    prove mix_of(mixes, group ^ extra) == mixes[target] and (group ^ extra) & ~(drives | ended) == 0
-  }
-}
-
-pub proof fn piece_without_ended(
-  mixes: [DriveSet],
-  row_counts: [Size],
-  group: DriveSet,
-  target: Drive,
-  row: Int,
-) {
-  spec ended = ended_by(row_counts, row)
-
-  require target < mixes.size, are_data_drives(mixes, ended), mix_of(mixes, group) == mixes[target]
-
-  claim gives_piece(mixes, row_counts, group & ~ended, target, row)
-
-  mix_of_data_drives(mixes, group & ended)
-  mix_of_xor(mixes, group, group & ended)
-  prove group ^ (group & ended) == group & ~ended
 }
 
 // The data drives in a drive's mix give its piece of any row.

@@ -191,7 +191,7 @@ proof fn zone_is_recovered(mixes: [DriveSet], zones: Zones, working: DriveSet, z
   } by {
     if block.is_in(zones.row_counts) and block.row >= zones.starts[zone] {
       first = Block { drive: block.drive, row: zones.starts[zone] }
-      recovery.ended_are_free(mixes, zones.row_counts, working, first)
+      recovery.giving_is_isolating(mixes, zones.row_counts, working, first)
       recovery.later_is_easier(mixes, zones.row_counts, working, first, block)
       if block.row < zones.starts[zone + 1] {
         recovery.later_is_easier(mixes, zones.row_counts, working, block, first)

@@ -315,10 +315,10 @@ inline fn Scheduler.choose_group(edit self, block: Block, idle: DriveSet) -> Dri
 
   // A data drive that has ended has only zeros here, so its piece is as good as fetched.
   ended = @backlog.zones.ended[@backlog.zones.of(block)]
-  proof recovery.ended_are_free(mixes, @backlog.row_counts, usable, block)
+  proof recovery.giving_is_isolating(mixes, @backlog.row_counts, usable, block)
   fetched = @plan.fetched_in(block.row)
   prove idle | (fetched | ended) == usable | ended
   found = try @groups.choose(block.drive, idle, fetched | ended)
-  proof recovery.without_ended(mixes, @backlog.row_counts, found, block)
+  proof recovery.without_ended(mixes, @backlog.row_counts, found, block.drive, block.row)
   found & ~ended
 }
