@@ -213,7 +213,7 @@ fn group_for_piece(
   span.add(layout.mixes, idle)
   proof recovery.ended_are_free(layout.mixes, ended, idle | fetched, layout.mixes[drive])
   found = try span.group_for_mix(layout.mixes[drive])
-  proof recovery.without_ended(layout.mixes, row_counts, found, drive, row)
+  proof recovery.without_ended(layout.mixes, row_counts, found, row)
   found & ~ended
 }
 

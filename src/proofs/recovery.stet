@@ -97,24 +97,19 @@ pub proof fn ended_are_free(mixes: [DriveSet], ended: DriveSet, drives: DriveSet
 }
 
 // A group doesn't need the drives that have ended, whether it's for a block or for a drive's piece.
-pub proof fn without_ended(
-  mixes: [DriveSet],
-  row_counts: [Size],
-  group: DriveSet,
-  target: Drive,
-  row: Int,
-) {
+pub proof fn without_ended(mixes: [DriveSet], row_counts: [Size], group: DriveSet, row: Int) {
   spec ended = ended_by(row_counts, row)
-  spec block = Block { drive: target, row }
 
   require are_data_drives(mixes, ended)
 
-  claim if block.is_in(row_counts) and isolates(mixes, group, target) {
-    gives(mixes, row_counts, group & ~ended, block)
+  claim every block: Block {
+    if block.row == row and block.is_in(row_counts) and isolates(mixes, group, block.drive) {
+      gives(mixes, row_counts, group & ~ended, block)
+    }
   }
 
-  claim if target < mixes.size and mix_of(mixes, group) == mixes[target] {
-    gives_piece(mixes, row_counts, group & ~ended, target, row)
+  claim every target, mix in mixes {
+    if mix_of(mixes, group) == mix { gives_piece(mixes, row_counts, group & ~ended, target, row) }
   }
 
   mix_of_data_drives(mixes, group & ended)
@@ -151,7 +146,7 @@ pub proof fn giving_is_isolating(
       can_give(mixes, row_counts, drives, block)
     }
   } by {
-    without_ended(mixes, row_counts, group, block.drive, block.row)
+    without_ended(mixes, row_counts, group, block.row)
     prove (group & ~ended) & ~drives == 0
   }
 }

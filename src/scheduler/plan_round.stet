@@ -319,6 +319,6 @@ inline fn Scheduler.choose_group(edit self, block: Block, idle: DriveSet) -> Dri
   fetched = @plan.fetched_in(block.row)
   prove idle | (fetched | ended) == usable | ended
   found = try @groups.choose(block.drive, idle, fetched | ended)
-  proof recovery.without_ended(mixes, @backlog.row_counts, found, block.drive, block.row)
+  proof recovery.without_ended(mixes, @backlog.row_counts, found, block.row)
   found & ~ended
 }
