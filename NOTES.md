@@ -25,12 +25,10 @@
 These are the ones that neither SPEC.md nor README.md gives.
 
 ### Requests
-- A drive's last block may be short, and comes back at its own length.
 - Only a drive's length tells the mirror that it has nothing in a row. A block that happens to be
   all zeros is read, and needed, like any other.
-- Tickets count up in one series, whatever the urgency, and a request that's refused takes none.
-- A request's wait counts the round that serves it, so the shortest is 1. A round that serves
-  nothing still counts.
+- A request that's refused takes no ticket.
+- A round that serves nothing still counts toward a request's wait.
 - A request can't be withdrawn. One that can't be recovered keeps its place and holds nobody up.
 - Among the urgent requests, a block's place is that of its oldest urgent ticket, and among the
   ordinary ones, that of its oldest ordinary ticket. Once it's served, it has neither place.
@@ -53,7 +51,7 @@ These are the ones that neither SPEC.md nor README.md gives.
 
 ### In a comparison
 - Each line starts from the mirror's present lengths, with no drive failed or behind and nothing
-  waiting. After the last event, it runs until it has no work. The mirror itself never changes.
+  waiting. The mirror itself never changes.
 - If a real mirror would refuse several of the events, the reason is the one for the first.
 - The events are cut at each round, into stretches that include those before the first round and
   after the last. A data drive's *demand* is the number of its different blocks that are asked for

@@ -1,15 +1,42 @@
 # batchcode
-Parity for popular files. When everyone wants blocks from the same drive, this package serves
-several of them in one round, by XORing pieces from drives that would otherwise sit idle.
+This Stet package is for a download mirror on which everyone wants blocks from the same drive. It
+serves several of them at once, by XORing pieces from drives that would otherwise sit idle. It also
+compares the waits with those of plain copies on as many drives.
 
-With data drives `a`, `b` and `c`, four more simulated drives hold `a^b`, `a^c`, `b^c` and `a^b^c`.
+**The drives are simulated in memory.** The package reads no disk and saves nothing, and it counts
+time in rounds.
+
+You give a mirror the bytes of its *data drives*, and a *layout* that says which XORs of them its
+other drives hold. Those are its *parity* or *spare* drives. Drives are numbered from 0, with the
+data drives first.
+
+- A **block** is what you ask for. Each data drive is cut into blocks of a size that you choose. Its
+  last block may be short, and comes back at its own length.
+- A **row** is a block's position on its drive, from 0. A parity drive's *piece* of a row is the XOR
+  of its data drives' blocks in that row.
+- A **round** is one step of time, in which each drive can read one piece. A request's *wait* is the
+  number of rounds until it's served, counting that one, so the shortest is 1.
+- A **group** is a set of drives whose pieces XOR to a block. A block can be *recovered* if it has a
+  group whose drives all work.
+- A **ticket** is the number that you get for a request, and its reply has the same one. Tickets
+  count up from 0.
+
+With data drives `a`, `b` and `c`, four parity drives can hold `a^b`, `a^c`, `b^c` and `a^b^c`.
 A block of `a` can then come from any of four separate groups: `a` itself, `b` with `a^b`, `c` with
-`a^c`, or `b^c` with `a^b^c`. Plain copies, spread evenly over the same seven drives, give it three
-at most.
+`a^c`, or `b^c` with `a^b^c`. So one round can serve four of `a`'s blocks. Plain copies, spread
+evenly over the same seven drives, serve three at most.
 
 ## Using it
-Add this folder to your project with `stet add path/to/batchcode mirror/batchcode`. Your first
-`stet release` takes a few minutes, since it proves the package's claims that your program needs.
+Make a project, and add this folder to it:
+
+```sh
+stet new my_mirror tool empty
+cd my_mirror
+stet add path/to/batchcode mirror/batchcode
+```
+
+Replace its src/main.stet with this program, and run `stet run`. The program sets up those seven
+drives, fails the popular one, and still serves three of its blocks in the first round.
 
 ```stet
 import mirror/batchcode { Block, Event, Layout, Mirror }
@@ -43,6 +70,13 @@ parity        4         0        1.0     1        1            7
 copies        4         0        1.3     2        2            4
 planned       4         0        1.3     2        2            4
 ```
+
+The table at the end is explained under "Parity or copies?". To ship your program, run
+`stet release`. The first release takes a few minutes, since it proves the package's claims that
+your program needs.
+
+The other examples on this page aren't whole programs. To run one, keep the `import` line above, and
+put the example inside `fn main() { … }`.
 
 | Call | What it does |
 |-|-|
@@ -117,9 +151,6 @@ drives that have requests of their own. On `grid(12, 4)`, ask for a block of dri
 one of each data drive, all in different rows. The next round serves 48 of those 49, but 46 if all
 but the first are urgent.
 
-One fetch answers everyone who waits for a block, urgent or not. In a comparison, an urgent request
-is `Event.urgent_request(block)`.
-
 ## Publishing
 You can publish while the mirror serves. Waiting requests keep their tickets and places, and get
 each block as it stands in the round that serves them. Working parity drives are updated at once.
@@ -158,8 +189,7 @@ A drive that's catching up isn't read, and misses further publishes too. It neve
 a request, so **a mirror with no idle drives may put off catching up indefinitely.**
 
 A publish is refused if its drive isn't a data drive or has failed, or if its position is negative
-or past the drive's length. In a comparison, it's
-`Event.publish(drive, position, Frozen.of(bytes))`.
+or past the drive's length.
 
 ## How a round is chosen
 Each step gets the drives and fetched pieces that are left, and leaves out the requests that can't
@@ -172,12 +202,14 @@ be recovered.
    - Each data drive that's still idle serves its own oldest one.
    - The remaining drives go to the remaining ones, oldest first.
    - Those that were passed over are served if the pieces already fetched make that possible.
-4. The other ordinary requests follow in the same way. If none chose in step 2, the oldest of them
-   chooses first.
+4. The other ordinary requests follow in the same way. One ordinary request a round chooses early,
+   so if none chose in step 2, the oldest of these chooses first.
 5. Each drive that's catching up, lowest number first, gets its lowest missed row if the idle drives
    and the fetched pieces can give it.
 
-One fetch answers everyone who waits for the same block. The choice is greedy, so it doesn't always
+One fetch answers everyone who waits for the same block, urgent or not.
+
+The choice is greedy, so it doesn't always
 serve the most that it could. These counts are for a mirror whose drives all work, with no other
 request waiting.
 
@@ -193,7 +225,8 @@ request waiting.
   fewer.
 
 ## Parity or copies?
-A comparison fills the spare drives in three ways, and has an outcome for each.
+A comparison plays a list of events three times, with the spare drives filled in three ways. Each
+way is a *line* of its table.
 
 | Line | What the spare drives hold |
 |-|-|
@@ -201,16 +234,57 @@ A comparison fills the spare drives in three ways, and has an outcome for each.
 | `copies` | Copies of whole data drives, dealt evenly, for an operator who doesn't know what will be popular. Any left over go to the drives in most demand. |
 | `planned` | Copies for an operator who does know. Each data drive gets one, if there are enough for all, and the rest follow the demand. |
 
-NOTES.md has the exact rules, and says how demand is counted. A comparison's `copies_deal` and
-`planned_deal` list the data drive that each spare drive copies, so you can set either one up:
+NOTES.md has the exact rules, and says how demand is counted.
+
+### Reading a comparison
+Each event stands for one of a mirror's calls. They are `Event.request(block)`,
+`Event.urgent_request(block)`, `Event.publish(drive, position, Frozen.of(bytes))`,
+`Event.fail_drive(n)`, `Event.restore_drive(n)` and `Event.serve_round`. After the last one, rounds
+go on until there's no work.
 
 ```stet
-deal = mirror.compare(rush).planned_deal
-layout = Layout.custom(mirror.layout.data_drives, deal.map(drive => [drive]))
+data = ["the big release fix!", "the handbook, vol. 1"].map(text => copy text.bytes)
+mirror = Mirror.new(Layout.simplex(2), 4, data)
+rush = List.filled_by(5, row => Event.request(Block { drive: 0, row }))
+comparison = mirror.compare(rush)
+
+outcome = comparison.parity
+Console.print("{outcome.waits.served()} served in {outcome.rounds} rounds, by {outcome.reads} reads")
+if outcome.waits.mean() is some(mean) and outcome.waits.percentile(50) is some(median) {
+  Console.print("the mean wait is {mean}, and the median is {median}")
+}
+
+// This is the layout that the planned line had, which you can give to Mirror.new.
+layout = Layout.custom(2, comparison.planned_deal.map(drive => [drive]))
+Console.print("the plan makes drive 2 a copy of {layout.sources(2)}")
+```
+```text
+5 served in 3 rounds, by 7 reads
+the mean wait is 1.8, and the median is 2
+the plan makes drive 2 a copy of [0]
 ```
 
-`stet build demo/main.stet -o tmp/demo && tmp/demo` plays five days on 15 drives, 4 of them data.
-No request is urgent.
+A comparison's `parity`, `copies` and `planned` are each an `Outcome`, and `table()` returns all
+three as text. Its `copies_deal` and `planned_deal` list the data drive that each spare drive
+copies, in order.
+
+| In an outcome | What it says |
+|-|-|
+| `rounds` | How many rounds ran, including those after the last event. |
+| `reads` | How many pieces were read, for requests and for catching up. |
+| `unserved` | How many requests couldn't be recovered by the end. The waits leave these out. |
+| `waits.served()` | How many requests were served. If none was, the next three return `none`. |
+| `waits.mean()` | The mean wait, in rounds. |
+| `waits.percentile(p)` | The shortest wait that at least p percent of the served requests didn't exceed. **It panics unless p is from 1 to 100.** |
+| `waits.longest()` | The longest wait. |
+
+Always look at `unserved` too. With too few spare drives to copy every data drive, a plan may give
+them all to the favorite. It can then have the lowest mean wait, and be the only line that loses a
+failed drive's blocks.
+
+### Which one wins
+In this folder, `stet build demo/main.stet -o tmp/demo && tmp/demo` plays five days on 15 drives, 4
+of them data. No request is urgent.
 
 | Mean wait, in rounds | `parity` | `copies` | `planned` |
 |-|-:|-:|-:|
@@ -230,10 +304,6 @@ No request is urgent.
 
 On the last day, the even deal leaves the favorite's drives no idle round, so the copy that missed
 the release is of no use until the rush is over.
-
-Read the unserved column too, since the waits leave those requests out. With too few spare drives to
-copy every data drive, a plan may give them all to the favorite. It can then have the lowest mean
-wait, and be the only line that loses a failed drive's blocks.
 
 Copies whose rows are striped over the spare drives aren't compared, and may do better than any of
 the three.

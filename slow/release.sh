@@ -20,10 +20,8 @@ readme_block() {
 # release NAME releases $work/NAME.stet, and expects it to print $work/NAME.txt.
 release() (
   echo "Releasing $1"
-  mkdir "$work/$1"
+  stet new "$work/$1" tool empty
   cd "$work/$1"
-  stet new . tool
-  rm -rf src/* test/*
   stet add "$package" mirror/batchcode
   cp "../$1.stet" src/main.stet
   stet release --fresh -o out/caller
@@ -37,12 +35,13 @@ readme_block stet 1 > "$work/first_example.stet"
 release first_example
 
 {
-  echo 'import mirror/batchcode { Block, Layout, Mirror }'
-  printf '\nfn main() {\n  urgent_requests()\n  publishing()\n}\n'
+  readme_block stet 1 | grep '^import'
+  printf '\nfn main() {\n  urgent_requests()\n  publishing()\n  comparing()\n}\n'
   printf '\nfn urgent_requests() {\n%s\n}\n' "$(readme_block stet 2 | sed 's/^./  &/')"
   printf '\nfn publishing() {\n%s\n}\n' "$(readme_block stet 3 | sed 's/^./  &/')"
+  printf '\nfn comparing() {\n%s\n}\n' "$(readme_block stet 4 | sed 's/^./  &/')"
 } > "$work/other_examples.stet"
-{ readme_block text 2; readme_block text 3; } > "$work/other_examples.txt"
+{ readme_block text 2; readme_block text 3; readme_block text 4; } > "$work/other_examples.txt"
 release other_examples
 
 # A call that's added to the package has to be added to this caller too.
