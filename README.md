@@ -100,9 +100,6 @@ put the example inside `fn main() { … }`.
 Each of a mirror's calls refuses a wrong drive with a `MirrorError`, and so do `separate_groups` and
 `sources`.
 
-A layout has at most 64 drives, because a set of drives is one machine word. For more, use several
-mirrors.
-
 Past its end, a short drive counts as zeros, so no group needs it there, even if it has failed. Once
 `b` has ended, `a^b` is as good as a copy of `a`.
 
@@ -133,23 +130,7 @@ ticket 3: 'ase ', waited 3
 
 **The oldest request that can be recovered is still served in every round, even if it's ordinary.**
 It chooses just after the oldest urgent request, or just before, if that one's group would leave it
-with none.
-
-**That's all that an ordinary request is promised.** It can wait until every older request has been
-served, of either kind, and till then a round may serve no ordinary one at all. At worst, that's one
-round for each request that's waiting when you make it, and one for itself, not counting the rounds
-in which it can't be recovered. Later requests can't take it past that. On `simplex(4)`, an ordinary
-request for drive 1 waits 501 rounds behind 4,000 urgent ones for different blocks of drive 0.
-
-**An urgent request can wait out a whole rush too,** even where rounds serve several blocks, since
-each round's oldest request may take a drive that it can't do without. On `simplex(2)` with drive 2
-failed, ask for 4,000 blocks of each data drive in turn. Every round serves two, and an urgent
-request for drive 0 that's made after them still waits 4,001 rounds.
-
-**Marks can lower how many requests a round serves,** since an urgent request's group may take
-drives that have requests of their own. On `grid(12, 4)`, ask for a block of drive 0, and then for
-one of each data drive, all in different rows. The next round serves 48 of those 49, but 46 if all
-but the first are urgent.
+with none. Either kind of request can still wait a long time, as "Limits" shows.
 
 ## Publishing
 You can publish while the mirror serves. Waiting requests keep their tickets and places, and get
@@ -186,7 +167,7 @@ round 2 caught up row 3 of drive 2
 ```
 
 A drive that's catching up isn't read, and misses further publishes too. It never takes a drive from
-a request, so **a mirror with no idle drives may put off catching up indefinitely.**
+a request.
 
 A publish is refused if its drive isn't a data drive or has failed, or if its position is negative
 or past the drive's length.
@@ -208,21 +189,6 @@ be recovered.
    and the fetched pieces can give it.
 
 One fetch answers everyone who waits for the same block, urgent or not.
-
-The choice is greedy, so it doesn't always
-serve the most that it could. These counts are for a mirror whose drives all work, with no other
-request waiting.
-
-- `simplex(3)` serves any 4 requests in one round, if none is urgent or all are. If just some are
-  urgent, it may serve only 3.
-- `simplex(4)` serves 8 requests for one drive, whichever are urgent, if the drives are of one
-  length.
-- If none is urgent or all are, `simplex(4)` serves all of 8 requests for a mix of drives in 97% of
-  orders, and never fewer than 6. That's for different rows, on drives of one length. If just some
-  are urgent, it serves all 8 less often.
-- If the drives are of one length, a rush for one of them gets as many blocks a round as
-  `separate_groups` lists. On a custom layout whose drives differ in length, it may now and then get
-  fewer.
 
 ## Parity or copies?
 A comparison plays a list of events three times, with the spare drives filled in three ways. Each
@@ -305,8 +271,60 @@ of them data. No request is urgent.
 On the last day, the even deal leaves the favorite's drives no idle round, so the copy that missed
 the release is of no use until the rush is over.
 
-Copies whose rows are striped over the spare drives aren't compared, and may do better than any of
-the three.
+## Limits
+### Size
+- **A layout has at most 64 drives,** because a set of drives is one machine word. For more, use
+  several mirrors.
+- **Every drive has to fit in memory,** parity included.
+
+### How many requests a round serves
+**The choice is greedy, so a round doesn't always serve the most that it could.** These counts are
+for a mirror whose drives all work, with no other request waiting.
+
+- `simplex(3)` serves any 4 requests in one round, if none is urgent or all are. If just some are
+  urgent, it may serve only 3.
+- `simplex(4)` serves 8 requests for one drive, whichever are urgent, if the drives are of one
+  length.
+- If none is urgent or all are, `simplex(4)` serves all of 8 requests for a mix of drives in 97% of
+  orders, and never fewer than 6. That's for different rows, on drives of one length. If just some
+  are urgent, it serves all 8 less often.
+- If the drives are of one length, a rush for one of them gets as many blocks a round as
+  `separate_groups` lists.
+- **On a custom layout whose drives differ in length, a rush may get fewer in every round.**
+  `Layout.custom(6, [[0, 1, 3, 4], [0, 1, 2, 3, 5], [0, 2, 4, 5], [4, 5]])` lists 3 separate groups
+  for drive 0. If drive 2 is empty, each round serves only 2 of its blocks, so 3 new requests a
+  round fall ever further behind.
+
+### Urgency
+- **An ordinary request can wait until every older request has been served,** of either kind, and
+  till then a round may serve no ordinary one at all. At worst, that's one round for each request
+  that's waiting when you make it, and one for itself, not counting the rounds in which it can't be
+  recovered. Later requests can't take it past that. On `simplex(4)`, an ordinary request for drive
+  1 waits 501 rounds behind 4,000 urgent ones for different blocks of drive 0.
+- **An urgent request can wait out a whole rush too,** even where rounds serve several blocks, since
+  each round's oldest request may take a drive that it can't do without. On `simplex(2)` with drive
+  2 failed, ask for 4,000 blocks of each data drive in turn. Every round serves two, and an urgent
+  request for drive 0 that's made after them still waits 4,001 rounds.
+- **Marks can lower how many requests a round serves,** since an urgent request's group may take
+  drives that have requests of their own. On `grid(12, 4)`, ask for a block of drive 0, and then for
+  one of each data drive, all in different rows. The next round serves 48 of those 49, but 46 if all
+  but the first are urgent.
+
+### Catching up
+- **A drive that's one row behind protects none of its rows,** since it isn't read until it has
+  caught up. It may also be unable to catch up while one of its data drives has failed.
+- **Catching up can stall indefinitely, even while most drives are idle.** On `grid(3, 3)`, a rush
+  for drive 0 reads 4 of the 15 drives a round, but keeps drive 9 from catching up a row that needs
+  drive 0. And a drive only gains one row a round, so a publish to another row before each round
+  keeps it behind, even with no requests at all.
+
+### Comparing
+- **The same number of drives can be very different amounts of space,** if the data drives differ in
+  length. The three lines get the same number, and the table says nothing of space. Put 4,000 blocks
+  on drive 0 of `grid(12, 4)`, and 10 on each other data drive. After a rush for drive 0, the spare
+  drives hold 8,140 blocks for `parity`, 4,150 for `copies` and 64,000 for `planned`.
+- **Copies whose rows are striped over the spare drives aren't compared,** and may do better than
+  any of the three.
 
 ## Speed and memory
 bench/release_day.stet serves 2 million requests for 4 KiB blocks from each of three mirrors, with
@@ -336,9 +354,10 @@ a shared EPYC server, and are about a third longer when it's busy.
   an extra copy.
 
 ## What's proved
-These hold for every layout, for drives of any lengths, and whatever has been requested or
-published, or has failed. The claims are in src/mirror.stet and proved.stet, and
-`stet prove --list-claims` lists them.
+A rule that's proved is checked by the compiler for every input, and one that's only tested has been
+tried on some. These hold for every layout, for drives of any lengths, and whatever has been
+requested or published, or has failed. The claims are in src/mirror.stet and proved.stet, and `stet
+prove --list-claims` lists them.
 
 **Reads**
 - A round reads no drive twice, and never reads one that has failed or is catching up. The reads
@@ -408,7 +427,7 @@ published, or has failed. The claims are in src/mirror.stet and proved.stet, and
   and a program that makes every call. The gate doesn't run it, since it takes several minutes.
 - `simplex`, `grid` and `custom` store the combinations that they say, and `separate_groups` lists
   as many groups as the table gives.
-- How many requests a round serves.
+- How many requests a round serves, and the other examples under "Limits".
 - The longest that a request can wait, though that follows from the oldest being served.
 - No drive is read for a row that it has no bytes in, and nothing is read for a missed row that the
   round can't catch up.

@@ -207,8 +207,12 @@ test "a busy drive isn't needed for the rows past its end" {
   expect texts(mirror.serve_round()) == ["docs", "rele", "ase,"]
 }
 
+fn tangled_layout() -> Layout {
+  Layout.custom(6, [[0, 1, 3, 4], [0, 1, 2, 3, 5], [0, 2, 4, 5], [4, 5]])
+}
+
 test "an empty drive can cost a rush one of a custom layout's separate groups" {
-  layout = Layout.custom(6, [[0, 1, 3, 4], [0, 1, 2, 3, 5], [0, 2, 4, 5], [4, 5]])
+  layout = tangled_layout()
   expect layout.separate_groups(0).size == 3
   var even = even_mirror(layout, 3, block_size: 1)
   ask(edit even, 0, [0, 1, 2])
@@ -219,4 +223,12 @@ test "an empty drive can cost a rush one of a custom layout's separate groups" {
   first = uneven.serve_round()
   expect tickets(first) == [0, 1] and groups(first) == [[0], [4, 5, 8]]
   expect uneven.serve_round().replies.map(reply => (reply.ticket, reply.waited)) == [(2, 2)]
+}
+
+test "a custom layout with an empty drive can fall short of its separate groups in every round" {
+  var mirror = blank_mirror(tangled_layout(), [300, 300, 0, 300, 300, 300])
+  for round in 0..100 {
+    ask(edit mirror, 0, [3 * round, 3 * round + 1, 3 * round + 2])
+    expect mirror.serve_round().replies.size == 2
+  }
 }
