@@ -89,7 +89,6 @@ pub proof fn ended_are_free(mixes: [DriveSet], ended: DriveSet, drives: DriveSet
     }
   } by {
     extra = mix_of(mixes, group) ^ mix
-    prove extra & ~ended == 0
     mix_of_data_drives(mixes, extra)
     mix_of_xor(mixes, group, extra)
     prove mix_of(mixes, group ^ extra) == mix and (group ^ extra) & ~(drives | ended) == 0
@@ -138,7 +137,6 @@ pub proof fn giving_is_isolating(
   } by {
     prove (mix_of(mixes, group) ^ (u64(1) << block.drive)) & ~ended == 0
     ended_are_free(mixes, ended, drives, u64(1) << block.drive)
-    prove can_mix(mixes, drives | ended, u64(1) << block.drive)
   }
 
   prove every group: DriveSet {

@@ -45,7 +45,9 @@ proof fn shut_out_by_those_ahead(before: Backlog, now: Scheduler) {
   }
 
   require now.plan.working == now.working
-  claim now.puts_urgent_first(before) by { unfold now.puts_urgent_first(before) }
+  claim now.puts_urgent_first(before) by {
+    unfold now.puts_urgent_first(before)  // This saves an importer's release a long search.
+  }
 }
 
 proof fn urgent_stay_first(before: Backlog, earlier: Scheduler, after: Scheduler) {
@@ -59,7 +61,7 @@ proof fn urgent_stay_first(before: Backlog, earlier: Scheduler, after: Scheduler
     earlier.backlog.row_counts == after.backlog.row_counts
   claim after.puts_urgent_first(before) by {
     unfold earlier.puts_urgent_first(before)
-    unfold after.puts_urgent_first(before)
+    unfold after.puts_urgent_first(before)  // This saves an importer's release a long search.
   }
 }
 
