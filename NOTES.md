@@ -52,7 +52,7 @@ These are the ones that neither SPEC.md nor README.md gives.
 ### In a comparison
 - Each line starts from the mirror's present lengths, with no drive failed or behind and nothing
   waiting. The mirror itself never changes.
-- If a real mirror would refuse several of the events, the reason is the one for the first.
+- A refused comparison gives a real mirror's reason for the first event that it would refuse.
 - The events are cut at each round, into stretches that include those before the first round and
   after the last. A data drive's *demand* is the number of its different blocks that are asked for
   in each stretch, added up. So repeats, urgent or not, count once within a stretch, and again in a

@@ -97,6 +97,9 @@ put the example inside `fn main() { … }`.
 | `can_recover(block)` | Says whether any XOR of the working drives gives the block. |
 | `compare(events)` | Plays requests, publishes, failures and rounds on this layout and on two deals of plain copies with as many drives. Returns the waits of all three, and the two deals. |
 
+A reply has its `ticket`, its `block`, that block's `bytes` and the rounds that it `waited`, and
+`group()` lists the drives that it came from.
+
 Each of a mirror's calls refuses a wrong drive with a `MirrorError`, and so do `separate_groups` and
 `sources`.
 
@@ -215,8 +218,9 @@ rush = List.filled_by(5, row => Event.request(Block { drive: 0, row }))
 comparison = mirror.compare(rush)
 
 outcome = comparison.parity
-Console.print("{outcome.waits.served()} served in {outcome.rounds} rounds, by {outcome.reads} reads")
-if outcome.waits.mean() is some(mean) and outcome.waits.percentile(50) is some(median) {
+waits = outcome.waits
+Console.print("{waits.served()} served in {outcome.rounds} rounds, by {outcome.reads} reads")
+if waits.mean() is some(mean) and waits.percentile(50) is some(median) {
   Console.print("the mean wait is {mean}, and the median is {median}")
 }
 
@@ -305,7 +309,7 @@ for a mirror whose drives all work, with no other request waiting.
   each round's oldest request may take a drive that it can't do without. On `simplex(2)` with drive
   2 failed, ask for 4,000 blocks of each data drive in turn. Every round serves two, and an urgent
   request for drive 0 that's made after them still waits 4,001 rounds.
-- **Marks can lower how many requests a round serves,** since an urgent request's group may take
+- **Urgency can lower how many requests a round serves,** since an urgent request's group may take
   drives that have requests of their own. On `grid(12, 4)`, ask for a block of drive 0, and then for
   one of each data drive, all in different rows. The next round serves 48 of those 49, but 46 if all
   but the first are urgent.
@@ -315,8 +319,8 @@ for a mirror whose drives all work, with no other request waiting.
   caught up. It may also be unable to catch up while one of its data drives has failed.
 - **Catching up can stall indefinitely, even while most drives are idle.** On `grid(3, 3)`, a rush
   for drive 0 reads 4 of the 15 drives a round, but keeps drive 9 from catching up a row that needs
-  drive 0. And a drive only gains one row a round, so a publish to another row before each round
-  keeps it behind, even with no requests at all.
+  drive 0. And a drive only gains one row a round, so if it misses another row before each round,
+  it stays behind, even with no requests at all.
 
 ### Comparing
 - **The same number of drives can be very different amounts of space,** if the data drives differ in
@@ -325,6 +329,7 @@ for a mirror whose drives all work, with no other request waiting.
   drives hold 8,140 blocks for `parity`, 4,150 for `copies` and 64,000 for `planned`.
 - **Copies whose rows are striped over the spare drives aren't compared,** and may do better than
   any of the three.
+- **`percentile` only takes 1 to 100,** and panics if it's given any other number.
 
 ## Speed and memory
 bench/release_day.stet serves 2 million requests for 4 KiB blocks from each of three mirrors, with
